@@ -1,0 +1,138 @@
+// A command's phrase, such as "go (up | down) [{number}]", and the forms that it can take.
+import ./words { Refusal, refusal }
+
+// Brackets multiply, so a phrase that has more forms than this is refused. Slots don't count.
+const max_forms = 256
+const max_marks = 200
+const signs = "[]()|"
+
+// One piece of a phrase as it's written.
+pub type Mark = word(Text) | slot(list: Text) | sign(Char)
+
+pub type Token = word(Text) | slot(list: Text)
+
+// One way through a phrase's brackets, such as "go up {number}".
+pub type Form = List<Token>
+
+pub type Phrase { pub readonly marks: List<Mark>, pub readonly forms: List<Form> }
+
+pub fn parse(typed: Str) -> Phrase { Phrase.of(read_marks(typed)) }
+
+pub fn Phrase.of(marks: [Mark]) -> Phrase {
+  if marks.is_empty() { fail refusal("Write the words that you’ll say.") }
+  if marks.size > max_marks { fail refusal("That’s too long to say in one breath.") }
+  var at: Size = 0
+  forms = read_choices(marks, edit at)
+  if marks.get(at) is some(:sign(stray)) { fail refusal("This “{stray}” has nothing to close.") }
+  if forms.any(form => form.is_empty()) {
+    fail refusal("Some part has to be said, so it can’t all be optional.")
+  }
+
+  Phrase { marks, forms }
+}
+
+pub Phrase is Shown, FromText {
+  misfit = "must be a phrase"
+
+  fn read(text: Str) -> Phrase? {
+    parse(text) catch _ { return none }
+  }
+
+  fn text(self) -> Text {
+    List.filled_by(@marks.size, at => "{@space_before(at)}{@marks[at].text()}").join("")
+  }
+}
+
+pub fn Phrase.space_before(self, at: Size) -> Str {
+  is_tight = at == 0 or @marks[at - 1] is :sign('[' | '(') or @marks[at] is :sign(']' | ')')
+  if is_tight { "" } else { " " }
+}
+
+// The names of the word lists that fill its slots.
+pub fn Phrase.lists(self) -> List<Text> {
+  @marks.filter_map(mark => if mark is :slot(list) { some(copy list) } else { none })
+}
+
+pub fn Mark.text(self) -> Text {
+  match self {
+    :word(word) => word
+    :slot(list) => "\{{list}}"
+    :sign(sign) => "{sign}"
+  }
+}
+
+fn read_marks(typed: Str) -> List<Mark> {
+  var marks = List<Mark>(), rest: Str = typed
+  loop {
+    end = rest.bytes.find_where(c => c == '{' or c == '}' or signs.has(c)) else rest.size
+    for word in words.split(rest[..end]) { marks.push(:word(word)) }
+    if end == rest.size { return marks }
+
+    if rest[end] == '}' { fail refusal("This “}” has nothing to close.") }
+    if rest[end] == '{' {
+      (name, after) = rest[end + 1..].cut('}')
+      marks.push(read_slot(name))
+      rest = after else fail refusal("A “\{” is never closed.")
+    } else {
+      marks.push(:sign(Char(rest[end])))
+      rest = rest[end + 1..]
+    }
+  }
+}
+
+fn read_slot(typed: Str) -> Mark {
+  name = typed.trim().lower_ascii()
+  if not words.is_list_name(name) {
+    fail refusal("Put a word list’s name between the braces, as in \{number}.")
+  }
+
+  :slot(name)
+}
+
+// Reads "a | b | c", up to a closing bracket or the end.
+fn read_choices(marks: [Mark], edit at: Size) -> List<Form> fails Refusal {
+  var forms = Set<Form>()
+  loop {
+    start = at
+    for form in read_sequence(marks, edit at) { _ = forms.add(form) }
+    if at == start {
+      fail refusal("Brackets can’t be empty, and nor can either side of a “|”.")
+    }
+
+    if marks.get(at) is not some(:sign('|')) { return limited(forms.keys()) }
+    at += 1
+  }
+}
+
+fn read_sequence(marks: [Mark], edit at: Size) -> List<Form> fails Refusal {
+  var forms: List<Form> = [[]]
+  while marks.get(at) is some(mark) and mark is not :sign('|' | ']' | ')') {
+    at += 1
+    endings: List<Form> = match mark {
+      :word(word) => [[:word(word)]]
+      :slot(list) => [[:slot(list)]]
+      :sign(opening) => read_brackets(marks, edit at, opening)
+    }
+
+    forms = limited(forms.flat_map(form => endings.map(ending => form + ending)))
+  }
+
+  forms
+}
+
+fn read_brackets(marks: [Mark], edit at: Size, opening: Char) -> List<Form> fails Refusal {
+  var forms = read_choices(marks, edit at)
+  closing: Char = if opening == '[' { ']' } else { ')' }
+  if marks.get(at) != some(:sign(closing)) { fail refusal("A “{opening}” is never closed.") }
+  at += 1
+  if opening == '[' { forms.insert(0, []) }
+  forms
+}
+
+fn limited(take forms: List<Form>) -> List<Form> fails Refusal {
+  if forms.size > max_forms {
+    fail refusal("Its brackets give more than {max_forms} forms. Move some choices to a word list.")
+  }
+
+  forms
+}

@@ -1,0 +1,107 @@
+// Nested contexts, and which of them can be active at the same moment.
+import json { Json }
+
+// Contexts, word lists and commands all draw their ids from one counter.
+pub type Id = Size
+
+// The outermost context, which is always active.
+pub const everywhere: Id = 0
+
+// Contexts that have the same parent and the same group take turns, as applications do. One with
+// no group is a switch, which can be on beside any of the others.
+pub data Context { name: Text, parent: Id?, group: Text = "" }
+pub Context is Json
+
+pub type Contexts = Map<Id, Context>
+
+// A situation is all that's active at one moment. It has whatever its contexts are nested in, and
+// no two that take turns.
+pub spec fn is_situation(contexts: Contexts, active: [Id]) -> Bool {
+  is_closed(contexts, active) and every a in active {
+    every b in active { not take_turns(contexts, a, b) }
+  }
+}
+
+pub spec fn has_all(active: [Id], wanted: [Id]) -> Bool {
+  every id in wanted { active.has(id) }
+}
+
+spec fn is_closed(contexts: Contexts, active: [Id]) -> Bool {
+  every id in active {
+    if contexts.get(id) is some(context) and context.parent is some(parent) { active.has(parent) }
+  }
+}
+
+spec fn take_turns(contexts: Contexts, a: Id, b: Id) -> Bool {
+  first = contexts.get(a) else return false
+  second = contexts.get(b) else return false
+  a != b and first.group != "" and first.group == second.group and first.parent == second.parent
+}
+
+// Returns the least that has to be active for all of `wanted` to be, or none if they never can.
+pub fn situation_with(contexts: Contexts, wanted: [Id]) -> List<Id>? {
+  claim if result is some(active) { is_situation(contexts, active) and has_all(active, wanted) }
+  claim if result is none {
+    every other: List<Id> {
+      not (is_situation(contexts, other) and has_all(other, wanted))
+    }
+  }
+
+  active = with_ancestors(contexts, wanted)
+  if active.any(a => active.any(b => are_rivals(contexts, a, b))) { return none }
+  active
+}
+
+fn are_rivals(contexts: Contexts, a: Id, b: Id) -> Bool {
+  claim result == take_turns(contexts, a, b)
+
+  (some(first), some(second)) = (contexts.get(a), contexts.get(b)) else return false
+  if a == b or first.group.is_empty() { return false }
+  first.parent == second.parent and first.group == second.group
+}
+
+// Returns `ids`, and then everything that they're nested in.
+fn with_ancestors(contexts: Contexts, ids: [Id]) -> List<Id> {
+  claim is_closed(contexts, result) and has_all(result, ids)
+  claim every other: List<Id> {
+    if is_closed(contexts, other) and has_all(other, ids) { has_all(other, result) }
+  }
+
+  var found: List<Id> = copy ids, at: Size = 0
+  while at < found.size {
+    invariant at <= found.size and has_all(found, ids)
+    invariant every done in 0..at {
+      if contexts.get(found[done])?.parent is some(parent) { found.has(parent) }
+    }
+
+    invariant every other: List<Id> {
+      if is_closed(contexts, other) and has_all(other, ids) { has_all(other, found) }
+    }
+
+    if contexts.get(found[at])?.parent is some(parent) and not found.has(parent) {
+      found.push(parent)
+    }
+
+    at += 1
+  }
+
+  found
+}
+
+// Returns a context and those that it's nested in, from the inside out.
+pub fn lineage(contexts: Contexts, id: Id) -> List<Id> { with_ancestors(contexts, [id]) }
+
+pub fn is_within(contexts: Contexts, id: Id, outer: Id) -> Bool { lineage(contexts, id).has(outer) }
+
+// Returns a context's full name, such as "Editor › Python".
+pub fn path(contexts: Contexts, id: Id) -> Text {
+  shown = lineage(contexts, id).filter(step => step != everywhere or step == id)
+  shown.reversed().map(step => copy contexts[step].name).join(" › ")
+}
+
+// Names a situation by its innermost contexts, as in "Editor › Python + Debugging".
+pub fn describe(contexts: Contexts, active: [Id]) -> Text {
+  innermost =
+    Set.of(active).keys().filter(id => not active.any(other => contexts[other].parent == id))
+  innermost.map(id => path(contexts, id)).join(" + ")
+}

@@ -26,11 +26,6 @@ pub fn split(typed: Str) -> List<Text> {
 // Returns the words with one space between each two.
 pub fn tidy(typed: Str) -> Text { split(typed).join(" ") }
 
-pub fn is_tidy(text: Str) -> Bool {
-  tidied = tidy(text) catch _ { return false }
-  tidied == text and not text.is_empty()
-}
-
 // A list's name is never spoken, so it's kept to what is easy to type between braces.
 pub fn is_list_name(name: Str) -> Bool {
   not name.is_empty() and name.bytes.all(c => c is 'a'..='z' | '_')
@@ -59,4 +54,3 @@ expect split("tab 2") fails Refusal {
 
 expect split("what?") fails Refusal { message: "“?” can’t be spoken. Write it as a word." }
 expect split("say '") fails Refusal { .. }
-expect is_tidy("go up") and not is_tidy("go  up") and not is_tidy("Go") and not is_tidy("")

@@ -1,0 +1,38 @@
+// Short ways to build a vocabulary in a test.
+import ./contexts { Context, Id, everywhere }
+import ./phrase
+import ./vocabulary { Command, Vocabulary }
+import ./word_lists
+
+pub const editor: Id = 1
+pub const browser: Id = 2
+pub const python: Id = 3
+pub const meeting: Id = 4
+
+// It has two applications, a language in one of them, a switch, and a list of numbers.
+pub fn desk() -> Vocabulary {
+  var all = Vocabulary()
+  all.save_context(none, Context { name: "Editor", parent: everywhere, group: "app" })
+  all.save_context(none, Context { name: "Browser", parent: everywhere, group: "app" })
+  all.save_context(none, Context { name: "Python", parent: editor, group: "language" })
+  all.save_context(none, Context { name: "Meeting", parent: everywhere })
+  add_list(edit all, "number", "one: 1\ntwo: 2\nten: 10")
+  all
+}
+
+pub fn command(said: Str, context: Id = everywhere, action: Str = "") -> Command {
+  Command { phrase: phrase.parse(said), action, context }
+}
+
+pub fn add(
+  edit all: Vocabulary,
+  said: Str,
+  context: Id = everywhere,
+  action: Str = "",
+) -> ignorable Id {
+  all.save_command(none, command(said, context, action))
+}
+
+pub fn add_list(edit all: Vocabulary, name: Str, lines: Str) -> ignorable Id {
+  all.save_list(none, name, word_lists.read_entries(lines))
+}

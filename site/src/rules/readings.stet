@@ -1,0 +1,123 @@
+// Expands a command into the things that can be said for it.
+import ./contexts { Id }
+import ./phrase { Form, Phrase, Token }
+import ./vocabulary { Vocabulary }
+
+// Counting stops here, since a few slots in a row would soon overflow.
+pub const countless = 1_000_000_000
+
+// One way to say a command. `pieces` has what's said for each token of the form.
+pub data Reading { command: Id, form: Form, pieces: List<Text> }
+
+pub fn Reading.said(self) -> Text { @pieces.join(" ") }
+
+// The command really can be said this way.
+pub spec fn is_reading(all: Vocabulary, reading: Reading) -> Bool {
+  command = all.commands.get(reading.command) else return false
+  command.phrase.forms.has(reading.form)
+    and reading.pieces.size == reading.form.size
+    and every at, token in reading.form {
+      match token {
+        :word(word) => reading.pieces[at] == word
+        :slot(name) => all.lists.get(name) is some(list)
+          and any entry in list.entries { entry.spoken == reading.pieces[at] }
+      }
+    }
+}
+
+pub fn Reading.is_valid(self, all: Vocabulary) -> Bool {
+  claim result == is_reading(all, self)
+
+  command = all.commands.get(@command) else return false
+  if not command.phrase.forms.has(@form) or @pieces.size != @form.size { return false }
+  every at, token in @form { accepts(all, token, @pieces[at]) }
+}
+
+fn accepts(all: Vocabulary, token: Token, said: Str) -> Bool {
+  match token {
+    :word(word) => word == said
+    :slot(name) => (all.lists.get(name) else return false).entries.any(it => it.spoken == said)
+  }
+}
+
+// Returns the command's action with its slots filled. "{number}" is the first number that was said,
+// and "{number 2}" is the second. One that wasn't said is left blank.
+pub fn Reading.action(self, all: Vocabulary) -> Text {
+  command = all.commands[@command]
+  var filled = "", rest: Str = command.action
+  while rest.cut('{') is (before, some(after)) {
+    filled += before
+    if after.cut('}') is (slot, some(later)) and @value_for(all, slot) is some(value) {
+      filled += value
+      rest = later
+    } else {
+      filled += "\{"
+      rest = after
+    }
+  }
+
+  filled + rest
+}
+
+// It's none for braces that name no slot, as in a snippet of code.
+fn Reading.value_for(self, all: Vocabulary, slot: Str) -> Text? {
+  (name, ordinal) = slot.cut(' ')
+  if not all.commands[@command].phrase.lists().has(name) { return none }
+  var remaining = try (ordinal else "1").to_int()
+  for at, token in @form {
+    if token != :slot(name) { continue }
+    if remaining == 1 {
+      return all.lists[name].entries.first_where(it => it.spoken == @pieces[at])?.value
+    }
+
+    if remaining > 1 { remaining -= 1 }
+  }
+
+  ""
+}
+
+// The number of ways to say a phrase, up to `countless`.
+pub fn count(all: Vocabulary, phrase: Phrase) -> Int {
+  min(phrase.forms.sum(form => count_form(all, form)), countless)
+}
+
+fn count_form(all: Vocabulary, form: Form) -> Int {
+  var ways = 1
+  for token in form {
+    if token is :slot(name) { ways = min(ways * all.lists[name].entries.size, countless) }
+  }
+
+  ways
+}
+
+// Returns up to `limit` ways to say a command. The forms take turns, so that a few show them all.
+pub fn expand(all: Vocabulary, id: Id, limit: Size) -> List<Reading> {
+  var found = List<Reading>()
+  for round in 0..limit {
+    for form in all.commands[id].phrase.forms {
+      if found.size == limit { return found }
+      if round < count_form(all, form) {
+        found.push(Reading { command: id, form, pieces: fill(all, form, round) })
+      }
+    }
+  }
+
+  found
+}
+
+// The slots count up as an odometer's wheels do.
+fn fill(all: Vocabulary, form: Form, number: Int) -> List<Text> {
+  var pieces = List<Text>(), rest = number
+  for token in reverse form {
+    match token {
+      :word(word) => pieces.push(word)
+      :slot(name) => {
+        entries = all.lists[name].entries
+        pieces.push(entries[rest % entries.size].spoken)
+        rest /= entries.size
+      }
+    }
+  }
+
+  pieces.reversed()
+}

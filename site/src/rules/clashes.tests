@@ -1,0 +1,44 @@
+import ./contexts { everywhere }
+import ./helpers { add, add_list, browser, desk, editor, meeting, python }
+
+// Each clash as its pieces, with "/" between them and " + " between two commands in a row.
+fn report(commands: [(Str, Id)]) -> List<Text> {
+  var all = desk()
+  add_list(edit all, "teen", "ten one\nten two")
+  for (said, context) in commands { add(edit all, said, context) }
+  find(all).map(found => {
+    parts = found.parts.map(part => part.pieces.join("/")).join(" + ")
+    "{found.kind.name}: {found.whole.pieces.join("/")} = {parts}"
+  })
+}
+
+expect report([]) == []
+expect report([("close tab", editor), ("close tab", browser)]) == []
+expect report([("close tab", python), ("close tab", browser)]) == []
+expect report([("close", python), ("Close", everywhere)]) == ["duplicate: close = close"]
+expect report([("mute", meeting), ("mute", browser)]) == ["duplicate: mute = mute"]
+expect report([("go [up] [up]", editor)]) == []
+
+test "slots clash with words and with other slots, wherever their edges fall" {
+  expect report([(`tab {number}`, editor), ("tab two", editor)]) == ["duplicate: tab/two = tab/two"]
+  expect report([(`go {teen}`, editor), (`go {number} two`, editor)])
+    == ["duplicate: go/ten two = go/ten/two"]
+}
+
+test "a chain needs all three of its commands to be active at once" {
+  expect report([("save all", everywhere), ("save", editor), ("all", python)])
+    == ["chain: save/all = save + all"]
+  expect report([("save all", everywhere), ("save", editor), ("all", browser)]) == []
+}
+
+test "a chain can use one command twice, or split an entry" {
+  expect report([("up up", editor), ("up", editor)]) == ["chain: up/up = up + up"]
+  expect report([(`go {teen}`, editor), ("go ten", editor), (`{number}`, editor)])
+    == ["chain: go/ten one = go/ten + one"]
+}
+
+test "phrases with more expansions than could be listed are still compared" {
+  many = `{number} `.repeat(30)
+  found = report([("{many} ten", editor), ("two {many}", editor)])
+  expect found == ["duplicate: two/{"one/".repeat(29)}ten = two/{"one/".repeat(29)}ten"]
+}

@@ -1,0 +1,144 @@
+// Finds what can be said in two ways, by walking two networks in step.
+//
+// One side reads an utterance as a whole command. The other, its rival, reads it as one command or
+// as two in a row. Each pair of places is visited once, nearest first, so examples come out short.
+import ./network { Ending, Network, start }
+import ./readings { Reading }
+
+// The same utterance, read as `whole` and as each of `parts` in turn.
+pub data Match { whole: Reading, parts: List<Reading> }
+
+// Inside a list's tree, `back` is the state to return to.
+data Place { state: Size, back: Size? = none }
+
+// Once the rival is in its second command, `split` is the state where its first ended.
+data Position { whole: Place, rival: Place, split: Size? = none }
+
+// What a step adds to the example: an entry that filled a slot on one side.
+type Note = nothing | whole_entry(Text) | rival_entry(Text)
+
+data Visit { position: Position, previous: Size, note: Note }
+
+type Walk {
+  whole: Frozen<Network>,
+  rivals: List<Frozen<Network>>,
+  visits: List<Visit>,
+  seen: Set<Position> = Set(),
+  current: Size = 0,
+}
+
+// `rivals` has the network for each of the rival's commands, so there are one or two.
+pub fn matches(whole: Frozen<Network>, rivals: [Frozen<Network>]) -> List<Match> {
+  require 1 <= rivals.size <= 2
+
+  position = Position { whole: Place { state: start }, rival: Place { state: start } }
+  var walk = Walk { whole, rivals, visits: [Visit { position, previous: 0, note: :nothing }] }
+  var found = List<Match>()
+  while walk.current < walk.visits.size {
+    walk.collect(edit found)
+    walk.step()
+    walk.current += 1
+  }
+
+  found
+}
+
+fn Walk.step(edit self) {
+  here = copy @visits[@current].position
+  whole = copy @whole
+  rival = copy @rivals[if here.split is none { 0 } else { 1 }]
+  for (place, entry) in silent_moves(whole, here.whole) {
+    @visit(Position { ..here, whole: place }, entry.map(it => Note.whole_entry(it)) else :nothing)
+  }
+
+  for (place, entry) in silent_moves(rival, here.rival) {
+    @visit(Position { ..here, rival: place }, entry.map(it => Note.rival_entry(it)) else :nothing)
+  }
+
+  rival_state = rival.states[here.rival.state]
+  if @awaits_second(here) and not rival_state.endings.is_empty() {
+    @visit(Position { ..here, rival: Place { state: start }, split: here.rival.state }, :nothing)
+  }
+
+  for symbol, next in whole.states[here.whole.state].next {
+    if rival_state.next.get(symbol) is some(rival_next) {
+      @visit(here.moved(next, rival_next), :nothing)
+    }
+  }
+}
+
+// The moves that take no speech: into a slot's list, or back out of it with an entry.
+fn silent_moves(network: Network, place: Place) -> List<(Place, Text?)> {
+  state = network.states[place.state]
+  var moves = List<(Place, Text?)>()
+  for name, after in state.slots {
+    moves.push((Place { state: network.list_starts[name], back: after }, none))
+  }
+
+  if state.entry is some(entry) and place.back is some(back) {
+    moves.push((Place { state: back }, some(entry)))
+  }
+
+  moves
+}
+
+fn Position.moved(self, whole: Size, rival: Size) -> Position {
+  Position {
+    ..self,
+    whole: Place { ..@whole, state: whole },
+    rival: Place { ..@rival, state: rival },
+  }
+}
+
+fn Walk.awaits_second(self, position: Position) -> Bool {
+  @rivals.size == 2 and position.split is none
+}
+
+fn Walk.visit(edit self, position: Position, take note: Note) {
+  if @seen.add(position) { @visits.push(Visit { position, previous: @current, note }) }
+}
+
+// Adds a match for each way that both sides can end at the current position.
+fn Walk.collect(self, edit found: List<Match>) {
+  here = @visits[@current].position
+  if @awaits_second(here) { return }
+  for whole in @whole.states[here.whole.state].endings {
+    for last in @rivals[@rivals.size - 1].states[here.rival.state].endings {
+      if here.split is some(split) {
+        for first in @rivals[0].states[split].endings {
+          found.push(@trace(whole, [first, copy last]))
+        }
+      } else if last.command != whole.command {
+        found.push(@trace(whole, [last]))
+      }
+    }
+  }
+}
+
+// Follows the visits back to the start, to learn which entries were said.
+fn Walk.trace(self, whole: Ending, parts: [Ending]) -> Match {
+  var whole_entries = Deque<Text>(), rival_entries = Deque<Text>(), at = @current
+  while at > 0 {
+    match @visits[at].note {
+      :whole_entry(entry) => whole_entries.push_front(entry)
+      :rival_entry(entry) => rival_entries.push_front(entry)
+      :nothing => {}
+    }
+
+    at = @visits[at].previous
+  }
+
+  Match {
+    whole: read(whole, edit whole_entries),
+    parts: parts.map(part => read(part, edit rival_entries)),
+  }
+}
+
+fn read(ending: Ending, edit entries: Deque<Text>) -> Reading {
+  pieces = ending.form.map(token => match token {
+    :word(word) => copy word
+    :slot(_) => entries.pop_front() else panic("each slot on a path was left with an entry")
+  })
+
+  Reading { command: ending.command, form: ending.form, pieces }
+}

@@ -2,11 +2,13 @@
 import json { Json }
 import ./contexts { Id, has_all, is_situation }
 import ./readings { Reading, is_reading }
-import ./search { Match }
+import ./search { Match, Slip }
 import ./vocabulary { Vocabulary }
 
-pub type Kind = duplicate | chain
+pub type Kind = duplicate | chain | sound_alike
 pub Kind is Json
+
+pub fn Kind.is_guess(self) -> Bool { self == :sound_alike }
 
 // What a clash is between. In a chain the whole command comes first, and otherwise the older one.
 pub data Key { kind: Kind, commands: List<Id> }
@@ -18,13 +20,17 @@ pub type Clash {
   pub readonly parts: List<Reading>,
   // Contexts that can all be active at once, and in which every command here is.
   pub readonly situation: List<Id>,
+  pub readonly slip: Slip?,
 }
   // A duplicate has one other reading, and a chain has two in a row. Both have the very same words.
   claim match @kind {
     :duplicate =>
       @parts.size == 1 and @parts[0].command != @whole.command and @whole.said() == @parts[0].said()
     :chain => @parts.size == 2 and @whole.said() == "{@parts[0].said()} {@parts[1].said()}"
+    :sound_alike => @parts.size == 1 and @parts[0].command != @whole.command
   }
+  // It's called a guess exactly when its two readings aren't the same words.
+  claim @kind.is_guess() == (@whole.said() != @parts.map(part => part.said()).join(" "))
 
 // Each reading is one that its command really has, and they can all be active at the same moment.
 pub spec fn is_real(all: Vocabulary, clash: Clash) -> Bool {
@@ -61,7 +67,7 @@ pub fn confirm(all: Vocabulary, kind: Kind, found: Match) -> Clash? {
   wanted = [all.commands[found.whole.command].context]
     + found.parts.map(part => all.commands[part.command].context)
   situation = try contexts.situation_with(all.contexts, wanted)
-  Clash { kind, whole: found.whole, parts: found.parts, situation }
+  Clash { kind, whole: found.whole, parts: found.parts, situation, slip: found.slip }
 }
 
 fn is_example(all: Vocabulary, kind: Kind, found: Match) -> Bool {
@@ -73,6 +79,7 @@ fn is_example(all: Vocabulary, kind: Kind, found: Match) -> Bool {
   match (kind, found.parts[..]) {
     (:duplicate, [other]) => other.command != found.whole.command and said == other.said()
     (:chain, [first, second]) => said == "{first.said()} {second.said()}"
+    (:sound_alike, [other]) => other.command != found.whole.command and said != other.said()
     else => false
   }
 }

@@ -42,3 +42,26 @@ test "phrases with more expansions than could be listed are still compared" {
   found = report([("{many} ten", editor), ("two {many}", editor)])
   expect found == ["duplicate: two/{"one/".repeat(29)}ten = two/{"one/".repeat(29)}ten"]
 }
+
+test "phrases that sound the same, or nearly, are guessed at" {
+  expect report([("go right", editor), ("go write", editor)])
+    == ["sound_alike: go/right = go/write"]
+  expect report([("check out", editor), ("checkout", editor)])
+    == ["sound_alike: check/out = checkout"]
+  expect report([(`tab {number}`, editor), ("tab too", python)])
+    == ["sound_alike: tab/two = tab/too"]
+  expect report([("pop", editor), ("bop", editor)]) == ["sound_alike: pop = bop"]
+  expect report([("line", editor), ("lines", editor)]) == ["sound_alike: line = lines"]
+}
+
+test "there's no guess about two slips, or about commands that are never together" {
+  expect report([("pop", editor), ("bob", editor)]) == []
+  expect report([("right", editor), ("write", browser)]) == []
+}
+
+test "a guess prefers an example that sounds just the same, and gives way to a duplicate" {
+  expect report([("pin | go right", editor), ("bin | go write", editor)])
+    == ["sound_alike: go/right = go/write"]
+  expect report([("right | go on", editor), ("write | go on", editor)])
+    == ["duplicate: go/on = go/on"]
+}

@@ -5,9 +5,10 @@ import ./clash { Key }
 import ./clashes
 import ./contexts { Context, Id, everywhere }
 import ./helpers { add, add_list }
+import ./sounds
 import ./vocabulary { Vocabulary }
 
-const words: List<Text> = ["go", "pin", "bin", "go pin"]
+const words: List<Text> = ["go", "pin", "bins", "go pin"]
 
 const parts: List<Text> = [
   "go",
@@ -22,7 +23,7 @@ const parts: List<Text> = [
   `[{red} bin]`,
 ]
 
-// There are only three words, so most of these vocabularies have clashes of every kind.
+// There are only four words, so most of these vocabularies have clashes of every kind.
 pub fn random_vocabulary(seed: u64) -> Vocabulary {
   var rng = random.new(seed), all = Vocabulary()
   for number in 1..=4 {
@@ -71,15 +72,28 @@ fn situations(all: Vocabulary) -> List<List<Id>> {
   })
 }
 
+fn sound_alike(a: [Text], b: [Text]) -> Bool {
+  if a.size < b.size { return sound_alike(b, a) }
+  a == b or any at in 0..a.size {
+    before = a[..at]
+    after = a[at + 1..]
+    (sounds.is_faint(a[at]) and b == before + after)
+      or sounds.close_to(a[at]).any(close => b == before + [copy close] + after)
+  }
+}
+
 fn expected_clashes(all: Vocabulary) -> Set<Key> {
   var keys = Set<Key>()
   said = Map.of(all.commands.keys(), id => (id, phrases(all, id)))
+  heard = Map.of(said.keys(), id => (id, said[id].map(it => sounds.pronounce(it))))
   for active in situations(all) {
     ids = all.commands.keys().filter(id => active.has(all.commands[id].context))
     for a in ids {
       for b in ids {
         if a < b and said[a].any(it => said[b].has(it)) {
           _ = keys.add(Key { kind: :duplicate, commands: [a, b] })
+        } else if a < b and heard[a].any(one => heard[b].any(other => sound_alike(one, other))) {
+          _ = keys.add(Key { kind: :sound_alike, commands: [a, b] })
         }
 
         for c in ids {
@@ -107,4 +121,5 @@ test "the random vocabularies have plenty to find" {
     .flat_map(it => it)
   expect keys.count(key => key.kind == :duplicate) > 20
   expect keys.count(key => key.kind == :chain) > 20
+  expect keys.count(key => key.kind == :sound_alike) > 20
 }

@@ -2,20 +2,31 @@
 //
 // One side reads an utterance as a whole command. The other, its rival, reads it as one command or
 // as two in a row. Each pair of places is visited once, nearest first, so examples come out short.
-import ./network { Ending, Network, start }
+import ./network { Ending, Network, State, start }
 import ./readings { Reading }
+import ./sounds
 
 // The same utterance, read as `whole` and as each of `parts` in turn.
-pub data Match { whole: Reading, parts: List<Reading> }
+pub data Match { whole: Reading, parts: List<Reading>, slip: Slip? = none }
+
+// The one sound in which the two sides differ. It's empty on a side that has no sound there.
+pub data Slip { whole: Text, rival: Text }
+
+// Where one command meets one other, either could be called the whole. This picks the older.
+pub fn Match.older_first(take self) -> Match {
+  if @parts.size != 1 or @whole.command < @parts[0].command { return self }
+  slip = @slip.map(it => Slip { whole: it.rival, rival: it.whole })
+  Match { whole: @parts[0], parts: [@whole], slip }
+}
 
 // Inside a list's tree, `back` is the state to return to.
 data Place { state: Size, back: Size? = none }
 
 // Once the rival is in its second command, `split` is the state where its first ended.
-data Position { whole: Place, rival: Place, split: Size? = none }
+data Position { whole: Place, rival: Place, split: Size? = none, may_slip: Bool }
 
-// What a step adds to the example: an entry that filled a slot on one side.
-type Note = nothing | whole_entry(Text) | rival_entry(Text)
+// What a step adds to the example: an entry that filled a slot on one side, or a misheard sound.
+type Note = nothing | whole_entry(Text) | rival_entry(Text) | slip(Slip)
 
 data Visit { position: Position, previous: Size, note: Note }
 
@@ -27,11 +38,16 @@ type Walk {
   current: Size = 0,
 }
 
-// `rivals` has the network for each of the rival's commands, so there are one or two.
-pub fn matches(whole: Frozen<Network>, rivals: [Frozen<Network>]) -> List<Match> {
+// `rivals` has the network for each of the rival's commands, so there are one or two. With
+// `may_slip`, the networks are of sounds, and the two sides may differ in one of them.
+pub fn matches(
+  whole: Frozen<Network>,
+  rivals: [Frozen<Network>],
+  may_slip: Bool = false,
+) -> List<Match> {
   require 1 <= rivals.size <= 2
 
-  position = Position { whole: Place { state: start }, rival: Place { state: start } }
+  position = Position { whole: Place { state: start }, rival: Place { state: start }, may_slip }
   var walk = Walk { whole, rivals, visits: [Visit { position, previous: 0, note: :nothing }] }
   var found = List<Match>()
   while walk.current < walk.visits.size {
@@ -63,6 +79,31 @@ fn Walk.step(edit self) {
   for symbol, next in whole.states[here.whole.state].next {
     if rival_state.next.get(symbol) is some(rival_next) {
       @visit(here.moved(next, rival_next), :nothing)
+    }
+  }
+
+  if here.may_slip {
+    @slip(Position { ..here, may_slip: false }, whole.states[here.whole.state], rival_state)
+  }
+}
+
+// Takes a step in which one side has a sound that's close to the other's, or a faint one by itself.
+fn Walk.slip(edit self, here: Position, whole: State, rival: State) {
+  for sound, next in whole.next {
+    for close in sounds.close_to(sound) {
+      if rival.next.get(close) is some(rival_next) {
+        @visit(here.moved(next, rival_next), :slip(Slip { whole: sound, rival: close }))
+      }
+    }
+
+    if sounds.is_faint(sound) {
+      @visit(here.moved(next, here.rival.state), :slip(Slip { whole: sound, rival: "" }))
+    }
+  }
+
+  for sound, next in rival.next {
+    if sounds.is_faint(sound) {
+      @visit(here.moved(here.whole.state, next), :slip(Slip { whole: "", rival: sound }))
     }
   }
 }
@@ -118,10 +159,12 @@ fn Walk.collect(self, edit found: List<Match>) {
 // Follows the visits back to the start, to learn which entries were said.
 fn Walk.trace(self, whole: Ending, parts: [Ending]) -> Match {
   var whole_entries = Deque<Text>(), rival_entries = Deque<Text>(), at = @current
+  var slip: Slip? = none
   while at > 0 {
     match @visits[at].note {
       :whole_entry(entry) => whole_entries.push_front(entry)
       :rival_entry(entry) => rival_entries.push_front(entry)
+      :slip(misheard) => slip = misheard
       :nothing => {}
     }
 
@@ -131,6 +174,7 @@ fn Walk.trace(self, whole: Ending, parts: [Ending]) -> Match {
   Match {
     whole: read(whole, edit whole_entries),
     parts: parts.map(part => read(part, edit rival_entries)),
+    slip,
   }
 }
 

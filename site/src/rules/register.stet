@@ -1,0 +1,106 @@
+// All that's saved: the vocabulary, the clashes that are deliberate, and words to rename with.
+import json { Json }
+import ./clash { Clash, Key }
+import ./contexts { Id }
+import ./vocabulary { Vocabulary }
+import ./words { Refusal, refusal }
+
+// Other files can't write the vocabulary, so every change to it goes through `revise`.
+pub type Register {
+  pub readonly vocabulary: Vocabulary,
+  pub readonly overrides: List<Key> = [],
+  pub spare_words: List<Text> = [],
+}
+  // Whatever is done to a register, no override outlives a change to one of its commands.
+  claim every method {
+    every key in @overrides {
+      identical(@vocabulary, old @vocabulary) or are_unchanged(old @vocabulary, @vocabulary, key)
+    }
+  }
+
+pub Register is Json
+
+pub fn Register.new() -> Register { Register { vocabulary: Vocabulary() } }
+
+// A command has changed if its phrase, action or context has, or a list that fills one of its
+// slots.
+spec fn are_unchanged(was: Vocabulary, now: Vocabulary, key: Key) -> Bool {
+  every id in key.commands {
+    was.commands.get(id) is some(command)
+      and now.commands.get(id) == command
+      and every mark in command.phrase.marks {
+        if mark is :slot(name) { was.lists.get(name) == now.lists.get(name) }
+      }
+  }
+}
+
+// An override that lapses is gone for good, even if the command is later changed back.
+pub fn Register.revise(edit self, take revised: Vocabulary) {
+  claim identical(@vocabulary, revised) and @spare_words == old @spare_words
+  claim every key: Key {
+    @overrides.has(key)
+      == ((old @overrides).has(key) and are_unchanged(old @vocabulary, revised, key))
+  }
+
+  @overrides = @overrides.filter(key => key.commands.all(id => is_same(@vocabulary, revised, id)))
+  @vocabulary = revised
+}
+
+fn is_same(was: Vocabulary, now: Vocabulary, id: Id) -> Bool {
+  command = was.commands.get(id) else return false
+  now.commands.get(id) == command and command.phrase.marks.all(mark => match mark {
+    :slot(name) => was.lists.get(name) == now.lists.get(name)
+    else => true
+  })
+}
+
+// Makes a change to the vocabulary. One that's refused leaves everything as it was.
+pub fn Register.change<R: Owned>(
+  edit self,
+  make_change: pure fn(edit Vocabulary) -> R fails Refusal,
+) -> R {
+  var revised = copy @vocabulary
+  outcome = make_change(edit revised)
+  @revise(revised)
+  outcome
+}
+
+// Marks one clash as deliberate, or takes the mark off.
+pub fn Register.set_deliberate(edit self, key: Key, is_deliberate: Bool) {
+  claim @overrides.has(key) == is_deliberate and identical(@vocabulary, old @vocabulary)
+  claim every other: Key {
+    other == key or @overrides.has(other) == (old @overrides).has(other)
+  }
+
+  @overrides.retain(other => other != key)
+  if is_deliberate { @overrides.push(key) }
+}
+
+// Returns the clashes that call for attention.
+pub fn Register.open(self, clashes: [Clash]) -> List<Clash> {
+  claim result == clashes.filter(found => not @overrides.has(found.key()))
+
+  silent = Set.of(@overrides)
+  clashes.filter(found => not silent.has(found.key()))
+}
+
+// Takes words or short phrases with commas or line breaks between them, and skips any that it has.
+pub fn Register.add_spare_words(edit self, typed: Str) {
+  offered = typed.replace("\n", ",").split(',').list().map(it => words.tidy(it))
+  for word in offered {
+    if not word.is_empty() and not @spare_words.has(word) { @spare_words.push(word) }
+  }
+}
+
+// Reads a register that was saved, or that someone has edited by hand.
+pub fn read(text: Str) -> Register fails Refusal {
+  register = json.decode<Register>(text) catch e { fail refusal("{e}.") }
+  register.vocabulary.check()
+  var respelled = Register()
+  respelled.add_spare_words(register.spare_words.join(","))
+  if respelled.spare_words != register.spare_words {
+    fail refusal("Its spare words aren’t plain words.")
+  }
+
+  register
+}

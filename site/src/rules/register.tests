@@ -1,0 +1,74 @@
+import ./clashes
+import ./contexts { Context, everywhere }
+import ./helpers { add, add_list, command, desk, editor, python }
+import ./word_lists
+
+// The desk's own ids end at 5.
+const general: Id = 6
+const special: Id = 7
+
+fn overridden() -> Register {
+  var all = desk()
+  add(edit all, `tab {number}`, action: "switch")
+  add(edit all, "tab one", editor, action: "first")
+  var register = Register()
+  register.revise(all)
+  expect count_open(register) == 1
+  register.set_deliberate(Key { kind: :duplicate, commands: [general, special] }, true)
+  register
+}
+
+fn count_open(register: Register) -> Int { register.open(clashes.find(register.vocabulary)).size }
+
+test "an override stays silent through changes to other things" {
+  var register = overridden()
+  _ = register.change((edit all) => add(edit all, "save"))
+  _ = register.change((edit all) => add_list(edit all, "color", "red"))
+  _ = register.change((edit all) => all.save_context(editor, Context {
+    name: "Vim",
+    parent: everywhere,
+  }))
+
+  _ = register.change((edit all) => all.save_command(special, command("Tab  one", editor, "first")))
+  expect count_open(register) == 0
+}
+
+test "an override lapses when either command changes, and changing it back doesn't restore it" {
+  var register = overridden()
+  was = copy register.vocabulary
+  var all = copy was
+  match each(0..5) {
+    0 => all.save_command(special, command("tab (one | first)", editor, "first"))
+    1 => all.save_command(special, command("tab one", editor, "last"))
+    2 => all.save_command(special, command("tab one", python, "first"))
+    3 => all.save_command(general, command(`tab {number}`, action: "jump"))
+    else => all.save_list(all.lists["number"].id, "number", word_lists.read_entries("one\nsix"))
+  }
+
+  register.revise(all)
+  expect count_open(register) == 1
+  register.revise(was)
+  expect count_open(register) == 1
+}
+
+test "an override doesn't cover a third command with the same phrase" {
+  var register = overridden()
+  _ = register.change((edit all) => add(edit all, "tab one", python))
+  expect count_open(register) == 2
+}
+
+test "spare words are tidied and kept once, and none is added if one is refused" {
+  var register = Register()
+  register.add_spare_words("Slurp, yank\n\nslurp,zip it,")
+  expect register.add_spare_words("fine, b4") fails Refusal { .. }
+  expect register.spare_words == ["slurp", "yank", "zip it"]
+}
+
+test "a register reads back from JSON, unless it's damaged" {
+  saved = json.encode(overridden())
+  expect read(saved) == overridden()
+  expect read(saved.replace(`{number}`, `{color}`)) fails Refusal { .. }
+  expect read(saved.replace("tab one", "tab (one")) fails Refusal { .. }
+  expect read(saved.replace(`"spare_words":[]`, `"spare_words":["b4"]`)) fails Refusal { .. }
+  expect read("[]") fails Refusal { .. }
+}

@@ -6,25 +6,49 @@ import ./search { Match }
 import ./sounds
 import ./vocabulary { Vocabulary }
 
+// Some of a vocabulary's commands, made ready to search by their words and by their sounds.
+pub type Index { words: Frozen<Network>, sounds: Frozen<Network> }
+
+fn Index.of(all: Vocabulary, commands: [Id]) -> Index {
+  Index {
+    words: Frozen.of(Network(all, commands, said => said.split(' ').list().map(it => Text(it)))),
+    sounds: Frozen.of(Network(all, commands, sounds.pronounce)),
+  }
+}
+
+pub fn Index.without(all: Vocabulary, id: Id) -> Index {
+  Index.of(all, all.commands.keys().filter(other => other != id))
+}
+
 // Returns one clash for each set of commands that has any, with duplicates first and guesses last.
 pub fn find(all: Vocabulary) -> List<Clash> {
   claim every found in result { is_real(all, found) }
 
-  words = by_words(all, all.commands.keys())
+  index = Index.of(all, all.commands.keys())
   var proposed = Map<Key, Match>()
-  propose(edit proposed, :duplicate, search.matches(words, [words]))
-  propose(edit proposed, :chain, search.matches(words, [words, words]))
-  heard = by_sounds(all, all.commands.keys())
-  propose(edit proposed, :sound_alike, search.matches(heard, [heard], may_slip: true))
+  propose(edit proposed, :duplicate, search.matches(index.words, [index.words]))
+  propose(edit proposed, :chain, search.matches(index.words, [index.words, index.words]))
+  propose(edit proposed, :sound_alike, search.matches(index.sounds, [index.sounds], may_slip: true))
   confirmed(all, proposed)
 }
 
-fn by_words(all: Vocabulary, commands: [Id]) -> Frozen<Network> {
-  Frozen.of(Network(all, commands, said => said.split(' ').list().map(word => Text(word))))
-}
+// Returns just the clashes that one command is in. `others` has all the rest, so it can be kept
+// while many versions of that command are tried.
+pub fn involving(all: Vocabulary, id: Id, others: Index) -> List<Clash> {
+  claim every found in result { is_real(all, found) }
 
-fn by_sounds(all: Vocabulary, commands: [Id]) -> Frozen<Network> {
-  Frozen.of(Network(all, commands, sounds.pronounce))
+  own = Index.of(all, [id])
+  var proposed = Map<Key, Match>()
+  propose(edit proposed, :duplicate, search.matches(own.words, [others.words]))
+
+  // Each of a chain's three places is taken by this command or by another, and not all by others.
+  for places in 1..8 {
+    taken = [1, 2, 4].map(place => copy if places & place != 0 { own.words } else { others.words })
+    propose(edit proposed, :chain, search.matches(taken[0], taken[1..]))
+  }
+
+  propose(edit proposed, :sound_alike, search.matches(own.sounds, [others.sounds], may_slip: true))
+  confirmed(all, proposed)
 }
 
 // The first example of each clash is kept, since the search finds short ones first, unless a later

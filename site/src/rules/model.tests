@@ -5,6 +5,7 @@ import ./clash { Key }
 import ./clashes
 import ./contexts { Context, Id, everywhere }
 import ./helpers { add, add_list }
+import ./renaming
 import ./sounds
 import ./vocabulary { Vocabulary }
 
@@ -122,4 +123,27 @@ test "the random vocabularies have plenty to find" {
   expect keys.count(key => key.kind == :duplicate) > 20
   expect keys.count(key => key.kind == :chain) > 20
   expect keys.count(key => key.kind == :sound_alike) > 20
+}
+
+test "a search for one command's clashes finds just those" (seed: u64) {
+  all = random_vocabulary(seed)
+  expected = expected_clashes(all).keys()
+  for id in all.commands.keys() {
+    found = clashes.involving(all, id, clashes.Index.without(all, id))
+    expect Set.of(found.map(it => it.key())) == Set.of(expected.filter(key => key.commands.has(id)))
+  }
+}
+
+test "a rename that's offered has no clash, and one that's turned down has" (seed: u64) {
+  all = random_vocabulary(seed)
+  id = all.commands.keys().first() else return
+  for target in renaming.targets(all.commands[id].phrase) {
+    advice = renaming.advise(all, id, target, ["go", "pins", "zap"], clashes.Index.without(all, id))
+    for verdict in advice.offers + advice.turned_down {
+      var renamed = copy all
+      renamed.commands[id].phrase = verdict.phrase
+      is_clear = expected_clashes(renamed).keys().all(key => not key.commands.has(id))
+      expect is_clear == advice.offers.has(verdict)
+    }
+  }
 }

@@ -1,0 +1,34 @@
+import ./helpers { add, browser, desk, editor }
+
+fn target_words(said: Str) -> List<Text> {
+  parsed = phrase.parse(said)
+  targets(parsed).map(target => target.words(parsed))
+}
+
+expect target_words(`select line {number} [up]`) == ["select line", "select", "line", "up"]
+expect target_words(`{number}`) == [""]
+
+test "unused and short words come first, and one that would clash is turned down" {
+  var all = desk()
+  id = add(edit all, `select line {number}`, editor)
+  add(edit all, "grab one", editor)
+  add(edit all, `pop {number}`, editor)
+  add(edit all, `zap {number}`, browser)
+  add(edit all, `nab {number} now`, editor)
+  add(edit all, "now", editor)
+
+  spare: List<Text> = ["slurp", "zap", "grab", "bop", "nab", "yank", "select line"]
+  advice = advise(all, id, Target { from: 0, to: 2 }, spare, Index.without(all, id))
+  expect advice.offers.map(it => it.phrase.text())
+    == [`yank {number}`, `slurp {number}`, `zap {number}`]
+  expect advice.turned_down.map(it => "{it.word}: {it.clash?.kind.name else ""}")
+    == ["bop: sound_alike", "nab: chain", "grab: duplicate"]
+}
+
+test "no more than nine words are offered" {
+  var all = desk()
+  id = add(edit all, `{number}`)
+  spare = List.filled_by(12, n => "z{"a".repeat(n)}p")
+  advice = advise(all, id, Target { from: 0, to: 0 }, spare, Index.without(all, id))
+  expect advice.offers.size == 9 and advice.offers[1].phrase.text() == `zap {number}`
+}

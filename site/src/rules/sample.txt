@@ -85,9 +85,9 @@ context Everywhere
 ship {letter}: shift-{letter}
 {modifier} {letter}: {modifier}-{letter}
 numb {number}: type {number}
-go {direction} [{number}]: {direction} ×{number}
+go {direction} [{number}]: press {direction} {number}
 go word (left | right): ctrl-arrow
-select {direction} [{number}]: shift-{direction} ×{number}
+select {direction} [{number}]: shift-{direction} {number}
 select all: ctrl-a
 select line: home shift-end
 clear line: home shift-end backspace

@@ -25,6 +25,12 @@ pub fn close_to(sound: Str) -> List<Text> { neighbors.get(sound) else [] }
 
 pub fn is_faint(sound: Str) -> Bool { faint.has(sound) }
 
+// For two phrases that are one slip apart, returns where `heard` has a sound that `other` lacks.
+pub fn odd_one_out(heard: [Text], other: [Text]) -> Size? {
+  at = heard.common_prefix(other).size
+  if at < heard.size and heard.size >= other.size { at } else { none }
+}
+
 fn pronounce_word(spelled: Str) -> List<Text> {
   word = spelled.replace("'", "")
   var sounds = List<Text>(), at: Size = 0

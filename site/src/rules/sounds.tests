@@ -32,3 +32,7 @@ test "every word that can be typed makes some sound" (typed: Text) {
   said = words.split(typed) catch _ { return }
   for word in said { expect not pronounce(word).is_empty() }
 }
+
+expect odd_one_out(pronounce("stab"), pronounce("tab")) == 0
+expect odd_one_out(pronounce("tab"), pronounce("stab")) is none
+expect odd_one_out(pronounce("two"), pronounce("too")) is none

@@ -1,0 +1,19 @@
+.clash { display: grid; grid-template-columns: minmax(0, 1fr) minmax(0, 1fr); gap: 0.5rem 1.25rem; padding: 0.75rem 1rem 1rem }
+.clash.is-guess { border: 1px dashed var(--guess) }
+
+header { grid-column: 1 / -1; display: flex; flex-wrap: wrap; align-items: center; gap: 0.4rem 0.6rem }
+header p { flex: 1 1 12rem; font-size: 0.875rem }
+
+.example { display: grid; place-items: center }
+ul { display: grid; align-content: center; gap: 0.4rem; margin: 0; padding: 0 }
+
+.reading { display: flex; align-items: center; gap: 0.6rem; margin: 0; padding: 0.1rem 0 0.1rem 0.6rem; border-left: 3px solid var(--ink) }
+.reading > div { flex: 1; min-width: 0; line-height: 1.35; overflow-wrap: anywhere }
+.effect { font-size: 0.82rem }
+.place-0 { --ink: var(--reading-0) }
+.place-1 { --ink: var(--reading-1) }
+.place-2 { --ink: var(--reading-2) }
+
+@media (max-width: 62rem) {
+  .clash { grid-template-columns: minmax(0, 1fr); gap: 0.75rem }
+}

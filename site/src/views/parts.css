@@ -1,0 +1,16 @@
+.slot { color: var(--primary-text); font-style: italic }
+.sign { color: var(--muted-foreground) }
+
+code { padding: 0; background: none; border: 0; font-size: 0.82rem; overflow-wrap: anywhere }
+
+.tag {
+  display: inline-block;
+  flex: none;
+  min-width: 1.75rem;
+  padding: 0 0.35rem;
+  border-radius: 5px;
+  background: var(--label);
+  color: var(--label-text);
+  font: 600 0.8rem / 1.4rem var(--font-mono);
+  text-align: center;
+}

@@ -1,18 +1,60 @@
-// The register that this browser keeps, and what follows from it.
+// The register that this browser keeps, what follows from it, and Undo.
 import storage
+import extra/undo
+import widgets/toasts
+import ./rules/clash { Key }
 import ./rules/clashes
 import ./rules/register { Register }
 import ./rules/sample
 
 const sample_register: Register = sample.build()
 
-live saved = storage.slot("register", sample_register, from_text: read_saved)
+var history = undo.History<Register>.new(max_steps: 100)
+
+// Undo would erase what another tab has done, so its history ends there.
+live saved = storage.slot(
+  "register",
+  sample_register,
+  from_text: read_saved,
+  on.outside_change: @history.clear(),
+)
 
 pub live current: Register = @saved.value
 pub live vocabulary = @current.vocabulary
 pub live all_clashes = clashes.find(@vocabulary)
 pub live open_clashes = @current.open(@all_clashes)
+pub live can_undo = @history.can_undo()
+pub live can_redo = @history.can_redo()
 
 fn read_saved(text: Str) -> Register? {
   register.read(text) catch _ { return none }
+}
+
+// Saves a change as one step for Undo.
+pub fn change<R: Owned, E>(make_change: pure fn(edit Register) -> R fails E) -> R fails E {
+  before = copy @current
+  outcome = @saved.change((edit it) => make_change(edit it))
+  if @current != before { @history.record(before) }
+  outcome
+}
+
+pub fn set_deliberate(key: Key, is_deliberate: Bool) {
+  change((edit it) => it.set_deliberate(key, is_deliberate))
+  toasts.show(
+    if is_deliberate {
+      "Marked as deliberate. It stays silent until one of its commands changes."
+    } else {
+      "That clash is open again."
+    }
+  )
+}
+
+pub fn go_back() {
+  var restored = copy @current
+  if @history.undo(edit restored) { @saved.set(restored) }
+}
+
+pub fn go_forward() {
+  var restored = copy @current
+  if @history.redo(edit restored) { @saved.set(restored) }
 }

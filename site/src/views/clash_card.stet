@@ -7,12 +7,13 @@ import ../rules/vocabulary { Vocabulary }
 import ./diagram { BothReadings, BothSounds }
 import ./parts { ActionText, PhraseText, Tag }
 
-pub view ClashCard(all: Vocabulary, clash: Clash, number: Str) {
+pub view ClashCard(all: Vocabulary, clash: Clash, number: Str, children: view()) {
   <article class="clash sheet-card" class.is-guess={clash.kind.is_guess()}>
     <header>
       <Tag label={number}/>
       <KindBadge kind={clash.kind}/>
       <p class="muted">{explanation(all, clash)}</p>
+      children()
     </header>
     <div class="example">
       if clash.kind.is_guess() {

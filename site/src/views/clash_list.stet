@@ -1,10 +1,57 @@
+// The clashes in the chosen context, a page at a time.
+import icons { Icon }
+import extra/data_table/pagination { Pagination }
+import ../place
+import ../rules/contexts
+import ../rules/overview { Filter }
 import ../store
 import ./clash_card { ClashCard }
 
 pub view ClashList() {
-  <section class="panel">
-    for at, clash in store.open_clashes key at {
-      <ClashCard all={store.vocabulary} clash={clash} number="{at + 1}"/>
+  live is_deliberate = place.filter == :deliberate
+
+  <div class="panel">
+    <header>
+      <hgroup>
+        <h2>{overview.tally(place.open_clashes).summary()}</h2>
+        <p>
+          "{contexts.path(store.vocabulary.contexts, place.context)}: {overview.extent(store.vocabulary, place.commands)}"
+        </p>
+      </hgroup>
+      <Filters/>
+    </header>
+    for at, clash in place.shown_clashes key clash.key() {
+      <ClashCard all={store.vocabulary} clash={clash} number="{at + 1}">
+        <button class="small" on.click={store.set_deliberate(clash.key(), not @is_deliberate)}>
+          <Icon name={if @is_deliberate { icons.bell } else { icons.bell_off }}/>
+          if @is_deliberate { "Reopen" } else { "It’s deliberate" }
+        </button>
+      </ClashCard>
     }
-  </section>
+    if place.shown_clashes.is_empty() {
+      <div class="empty"><Icon name={icons.ear}/><p>{nothing_under(place.filter)}</p></div>
+    }
+    if place.page_count > 1 {
+      <Pagination page={place.page} page_count={place.page_count} on.change={place.turn_to(value)}/>
+    }
+  </div>
+}
+
+view Filters() {
+  <div class="segmented" role="group" aria-label="Show">
+    for filter in Filter.all {
+      <button aria-pressed={place.filter == filter} on.click={place.choose_filter(filter)}>
+        "{filter.label} "
+        <span class="muted">"{overview.filtered(store.current, place.clashes, filter).size}"</span>
+      </button>
+    }
+  </div>
+}
+
+table nothing_under(filter: Filter) -> Str {
+  :open       => "Nothing here needs your attention."
+  :duplicates => "There are no open duplicates here."
+  :chains     => "There’s no open clash here between a command and two in a row."
+  :guesses    => "There are no open guesses here. A recognizer may still mishear what spelling can’t show."
+  :deliberate => "Nothing here is marked as deliberate. A clash that you mean to keep waits here in silence, until one of its commands changes."
 }

@@ -1,0 +1,45 @@
+// Where the person is in the page, and so which rows it shows.
+import ./rules/contexts { Id, everywhere }
+import ./rules/overview { Filter }
+import ./store
+
+// A single digit is then enough to pick any clash on the page.
+const clashes_per_page = 9
+
+var chosen_context = everywhere
+var chosen_page: Size = 1
+pub var filter = Filter.open
+
+// The chosen context may since have been deleted, and the chosen page emptied.
+pub live context: Id = if store.vocabulary.contexts.has(@chosen_context) {
+  @chosen_context
+} else {
+  everywhere
+}
+
+pub live page = min(@chosen_page, @page_count)
+
+pub live commands = store.vocabulary.commands_within(@context)
+pub live clashes = overview.within(store.vocabulary, store.all_clashes, @context)
+pub live open_clashes = store.current.open(@clashes)
+live listed = overview.filtered(store.current, @clashes, @filter)
+pub live page_count: Size = max(1, @listed.size.ceil_div(clashes_per_page))
+live first_shown = (@page - 1) * clashes_per_page
+
+pub live shown_clashes =
+  copy @listed[@first_shown..min(@first_shown + clashes_per_page, @listed.size)]
+
+pub fn choose_context(id: Id) {
+  @chosen_context = id
+  @chosen_page = 1
+}
+
+pub fn choose_filter(chosen: Filter) {
+  @filter = chosen
+  @chosen_page = 1
+}
+
+pub fn turn_to(number: Int) {
+  @chosen_page = number.clamp(1, @page_count)
+  Window.scroll_to("top")
+}

@@ -1,0 +1,64 @@
+// Which clashes a list shows, and the figures that go with it.
+import ./clash { Clash, Kind }
+import ./contexts { Id }
+import ./readings
+import ./register { Register }
+import ./vocabulary { Vocabulary }
+
+pub table Filter | label: Str     | kind: Kind? {
+  open           | "Open"         | none
+  duplicates     | "Duplicates"   | :duplicate
+  chains         | "Two in a row" | :chain
+  guesses        | "Guesses"      | :sound_alike
+  deliberate     | "Deliberate"   | none
+}
+
+pub fn filtered(register: Register, clashes: [Clash], filter: Filter) -> List<Clash> {
+  // A deliberate clash shows up nowhere but under its own filter, and no other is ever hidden.
+  claim every found in result {
+    register.overrides.has(found.key()) == (filter == :deliberate)
+  }
+
+  claim if filter == :open {
+    every found in clashes { register.overrides.has(found.key()) or result.has(found) }
+  }
+
+  if filter == :deliberate {
+    return clashes.filter(found => register.overrides.has(found.key()))
+  }
+
+  register.open(clashes).filter(found => filter.kind is none or filter.kind == found.kind)
+}
+
+// The clashes that have a command in this context, or in one that's inside it.
+pub fn within(all: Vocabulary, clashes: [Clash], context: Id) -> List<Clash> {
+  inside = Set.of(all.commands_within(context))
+  clashes.filter(found => found.key().commands.any(id => inside.has(id)))
+}
+
+// Guesses are never counted in with the clashes that are certain.
+pub data Tally { exact: Int = 0, guesses: Int = 0 }
+
+pub fn tally(clashes: [Clash]) -> Tally {
+  guesses = clashes.count(found => found.kind.is_guess())
+  Tally { exact: clashes.size - guesses, guesses }
+}
+
+pub fn Tally.summary(self) -> Text {
+  exact = if @exact == 0 { "No clashes" } else { @exact.with_noun("clash", "clashes") }
+  if @guesses == 0 { exact } else { "{exact}, {@guesses.with_noun("guess", "guesses")}" }
+}
+
+// Says how many commands there are, and how many things can be said for them.
+pub fn extent(all: Vocabulary, commands: [Id]) -> Text {
+  ways = commands.sum(id => readings.count(all, all.commands[id].phrase))
+  "{commands.size.with_noun("command", "commands")}, said in {ways_text(ways)}"
+}
+
+pub fn ways_text(ways: Int) -> Text {
+  if ways >= readings.countless { "a billion ways or more" } else { ways.with_noun("way", "ways") }
+}
+
+expect Tally { guesses: 1 }.summary() == "No clashes, 1 guess"
+expect Tally { exact: 2 }.summary() == "2 clashes"
+expect ways_text(1234) == "1,234 ways" and ways_text(readings.countless) == "a billion ways or more"

@@ -1,0 +1,74 @@
+import test_tabs { css, open_tab }
+
+with test_tabs
+
+test "an exact clash shows its phrase, and what each reading would do" {
+  tab = open_tab("/")
+  expect tab.texts(css(".clash:nth-of-type(5) .said")) == ["self", "dot"]
+  expect tab.texts(css(".clash:nth-of-type(5) .phrase")) == ["self dot", "self", `{symbol}`]
+  expect tab.texts(css(".clash:nth-of-type(5) .effect"))
+    == [`type "self." · Editor › Python`, `type "self" · Editor › Python`, "type . · Everywhere"]
+}
+
+test "a guess is marked as one, and shows the sound that differs" {
+  tab = open_tab("/")
+  expect tab.texts(css(".clash:nth-of-type(8) .badge")) == ["Guess"]
+  expect tab.texts(css(".clash:nth-of-type(8) .said")) == ["pit", "pip"]
+  expect tab.texts(css(".clash:nth-of-type(8) mark")) == ["t", "p"]
+}
+
+test "the figures agree with the sample's planted clashes" {
+  tab = open_tab("/")
+  expect tab.texts(css("main h2")) == ["7 clashes, 4 guesses"]
+  expect tab.texts(css(".segmented button"))
+    == ["Open 11", "Duplicates 4", "Two in a row 3", "Guesses 4", "Deliberate 2"]
+  tab.click("Two in a row 3")
+  expect tab.texts(css(".words")) == ["self dot", "link air air", "git stash pop"]
+  tab.click("Deliberate 2")
+  expect tab.texts(css(".words")) == ["copy that", "paste that"]
+}
+
+test "choosing a context narrows the list to what's inside it" {
+  tab = open_tab("/")
+  expect tab.texts(css(".count")) == ["7", "3", "1", "1", "3", "2", "1", "1", "1"]
+  tab.click(css(".name", text: "Browser"))
+  expect tab.texts(css("main h2")) == ["3 clashes, 1 guess"]
+  expect tab.texts(css(".words")) == ["select all", "send it", "link air air"]
+
+  // Mail has five plain commands, and "reply [all]".
+  tab.click(css(".name", text: "Mail"))
+  expect tab.is_visible("Browser › Mail: 6 commands, said in 7 ways")
+}
+
+test "a deliberate clash goes silent, stays so after a reload, and can be reopened" {
+  tab = open_tab("/")
+  tab.click(css(".clash:nth-of-type(3) header button"))
+  tab.reload()
+  expect tab.texts(css("main h2")) == ["6 clashes, 4 guesses"]
+  expect not tab.texts(css(".words")).has("find it")
+  tab.click("Deliberate 3")
+  expect tab.texts(css(".words")) == ["copy that", "paste that", "find it"]
+  tab.click(css(".clash:nth-of-type(3) header button"))
+  expect tab.texts(css("main h2")) == ["7 clashes, 4 guesses"]
+}
+
+test "emptying the last page goes back to the one before" {
+  tab = open_tab("/")
+  tab.click("Next page")
+  expect tab.count(css(".clash")) == 2
+  for _ in 0..2 { tab.click(css(".clash:nth-of-type(1) header button")) }
+  expect tab.count(css(".clash")) == 9
+}
+
+test "Undo and Redo take a step each, and another tab's change ends them" {
+  tab = open_tab("/")
+  tab.click(css(".clash:nth-of-type(1) header button"))
+  tab.click("Undo")
+  expect tab.is_visible("Open 11") and tab.is_disabled("Undo")
+  tab.click("Redo")
+  expect tab.is_visible("Open 10")
+
+  other = open_tab("/")
+  other.click(css(".clash:nth-of-type(1) header button"))
+  expect tab.is_visible("Open 9") and tab.is_disabled("Undo")
+}

@@ -1,0 +1,52 @@
+// The contexts, down the side of the page. Choosing one narrows the lists to what's inside it.
+import extra/tree_view
+import extra/viewers/trees
+import ../place
+import ../rules/contexts { Context, Id }
+import ../rules/labels
+import ../rules/overview
+import ../store
+import ./parts { Tag }
+
+pub view ContextTree() {
+  live outline = trees.from_records(
+    store.vocabulary.contexts.keys(),
+    id => trees.Item { id: "{id}", label: store.vocabulary.contexts[id].name, starts_open: true },
+    id => store.vocabulary.contexts[id].parent.map(parent => "{parent}"),
+  )
+  live tree = tree_view.tree(
+    @outline,
+    selected: "{place.context}",
+    selects_branches: true,
+    on.select: place.choose_context(id_of(value)),
+  )
+
+  <aside aria-label="Contexts">
+    <header><h2>"Contexts"</h2></header>
+    <tree_view.Rows tree={@tree} label="Contexts">
+      view row(it) {
+        <tree_view.TreeRow tree={@tree} row={it}><ContextRow id={id_of(it.id)}/></tree_view.TreeRow>
+      }
+    </tree_view.Rows>
+    <p class="muted">
+      "Neighbors in the same group take turns, so their commands never clash. A context with no group can be on beside any of them."
+    </p>
+  </aside>
+}
+
+fn id_of(row: Str) -> Id { row.to_int() else panic("a row's id is its context's") }
+
+view ContextRow(id: Id) {
+  live tally = overview.tally(overview.within(store.vocabulary, store.open_clashes, id))
+
+  context = store.vocabulary.contexts.get(id) else return
+
+  <span class="context">
+    <Tag label={labels.label(id)}/>
+    <span class="name">{context.name}</span>
+    <small class="group">{context.group}</small>
+    if @tally.exact > 0 {
+      <span class="count" role="img" aria-label={@tally.summary()}>"{@tally.exact}"</span>
+    }
+  </span>
+}

@@ -22,11 +22,12 @@
 }
 
 body { background: var(--paper) }
+h1, h2, h3, p { margin: 0 }
 
 .spoken { font-family: var(--font-spoken); font-size: 1.15em }
 
 .panel { display: grid; grid-template-columns: minmax(0, 1fr); gap: 1rem }
 .panel > header { display: flex; flex-wrap: wrap; align-items: end; justify-content: space-between; gap: 0.75rem }
-.panel > header h2 { font-size: 1.9rem; font-weight: 500; line-height: 1.15 }
+.panel > header h2 { font: 2rem / 1.2 var(--font-spoken) }
 
 .sheet-card { background: var(--sheet); border: 1px solid var(--border); border-radius: 12px }

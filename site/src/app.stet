@@ -1,6 +1,9 @@
+import widgets/tabs
 import widgets/toasts
 import widgets/tooltips
+import ./place { Tab }
 import ./views/clash_list { ClashList }
+import ./views/command_table { CommandTable }
 import ./views/context_tree { ContextTree }
 import ./views/top_bar { TopBar }
 
@@ -9,9 +12,29 @@ view Page() {
     <TopBar/>
     <div class="body">
       <ContextTree/>
-      <main><ClashList/></main>
+      <Panels/>
     </div>
     <toasts.ToastList/>
     <tooltips.Tooltips/>
   </div>
+}
+
+view Panels() {
+  <main>
+    <tabs.Tabs
+      id="panels"
+      aria-label="Views"
+      items={Tab.all}
+      selected={place.tab}
+      on.select={place.choose_tab(value)}
+    >
+      view label(tab) { "{tab.label}" }
+    </tabs.Tabs>
+    <tabs.Panel id="panels">
+      match place.tab {
+        :clashes => <ClashList/>
+        :commands => <CommandTable/>
+      }
+    </tabs.Panel>
+  </main>
 }

@@ -1,4 +1,5 @@
 // Where the person is in the page, and so which rows it shows.
+import extra/data_table { Query }
 import ./rules/contexts { Id, everywhere }
 import ./rules/overview { Filter }
 import ./store
@@ -6,6 +7,13 @@ import ./store
 // A single digit is then enough to pick any clash on the page.
 const clashes_per_page = 9
 
+pub table Tab | label: Str {
+  clashes     | "Clashes"
+  commands    | "Commands"
+}
+
+pub var tab = Tab.clashes
+pub var query = Query { page_size: 50 }
 var chosen_context = everywhere
 var chosen_page: Size = 1
 pub var filter = Filter.open
@@ -29,8 +37,13 @@ live first_shown = (@page - 1) * clashes_per_page
 pub live shown_clashes =
   copy @listed[@first_shown..min(@first_shown + clashes_per_page, @listed.size)]
 
+pub fn choose_tab(chosen: Tab) { @tab = chosen }
+
+pub fn show_query(next: Query) { @query = next }
+
 pub fn choose_context(id: Id) {
   @chosen_context = id
+  @query.page = 1
   @chosen_page = 1
 }
 

@@ -44,6 +44,18 @@ pub fn tally(clashes: [Clash]) -> Tally {
   Tally { exact: clashes.size - guesses, guesses }
 }
 
+pub fn tally_by_command(clashes: [Clash]) -> Map<Id, Tally> {
+  var tallies = Map<Id, Tally>()
+  for found in clashes {
+    for id in Set.of(found.key().commands) {
+      edit own = tallies.get_or_insert(id, Tally {})
+      if found.kind.is_guess() { own.guesses += 1 } else { own.exact += 1 }
+    }
+  }
+
+  tallies
+}
+
 pub fn Tally.summary(self) -> Text {
   exact = if @exact == 0 { "No clashes" } else { @exact.with_noun("clash", "clashes") }
   if @guesses == 0 { exact } else { "{exact}, {@guesses.with_noun("guess", "guesses")}" }

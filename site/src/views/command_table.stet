@@ -1,0 +1,99 @@
+// The commands in the chosen context, to search and sort.
+import fields
+import extra/data_table
+import ../place
+import ../rules/contexts { Id }
+import ../rules/labels
+import ../rules/overview { Tally }
+import ../rules/readings
+import ../store
+import ./parts { ActionText, PhraseText, Tag }
+
+data Row {
+  id: Id,
+  label: Text,
+  phrase: Text,
+  action: Text,
+  context: Text,
+  ways: Int,
+  exact: Int,
+  guesses: Int,
+}
+
+Row is fields.Fields
+
+pub view CommandTable() {
+  live columns = [
+    data_table.column("label", "Label", cell_class: "card-top", searchable: false),
+    data_table.column("phrase", "Phrase", cell_class: "wrap card-top"),
+    data_table.column("action", "Action", cell_class: "wrap"),
+    data_table.column("context", "Context", cell_class: "wrap"),
+    data_table.column("ways", "Ways", searchable: false),
+    data_table.column("exact", "Clashes", searchable: false),
+  ]
+  live table = data_table.table(
+    rows(),
+    row => row.label,
+    @columns,
+    place.query,
+    on.query: place.show_query(value),
+  )
+
+  <div class="panel">
+    <header>
+      <hgroup>
+        <h2>{contexts.path(store.vocabulary.contexts, place.context)}</h2>
+        <p>{overview.extent(store.vocabulary, place.commands)}</p>
+      </hgroup>
+      <data_table.Search table={@table} label="Search commands"/>
+    </header>
+    <data_table.Table
+      table={@table}
+      label="Commands"
+      class="in-pane sheet-card"
+      empty="There are no commands here yet."
+    >
+      view cell(row, field) { <Cell row={row} field={field}/> }
+    </data_table.Table>
+    <data_table.Footer table={@table}/>
+  </div>
+}
+
+fn rows() -> List<Row> {
+  all = store.vocabulary
+  tallies = overview.tally_by_command(store.open_clashes)
+  place.commands.map(id => {
+    command = all.commands[id]
+    tally = tallies.get(id) else Tally {}
+    Row {
+      id,
+      label: labels.label(id),
+      phrase: command.phrase.text(),
+      action: command.action,
+      context: contexts.path(all.contexts, command.context),
+      ways: readings.count(all, command.phrase),
+      exact: tally.exact,
+      guesses: tally.guesses,
+    }
+  })
+}
+
+view Cell(row: Row, field: Str) {
+  command = store.vocabulary.commands.get(row.id) else return
+
+  match field {
+    "label" => <Tag label={row.label}/>
+    "phrase" => <PhraseText phrase={command.phrase}/>
+    "action" => <ActionText action={row.action}/>
+    "context" => <span class="muted">{row.context}</span>
+    "ways" => "{row.ways.with_commas()}{if row.ways == readings.countless { "+" } else { "" }}"
+    else => {
+      if row.exact > 0 {
+        <span class="badge danger">{row.exact.with_noun("clash", "clashes")}</span>
+      }
+      if row.guesses > 0 {
+        <span class="badge warning">{row.guesses.with_noun("guess", "guesses")}</span>
+      }
+    }
+  }
+}

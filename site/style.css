@@ -31,3 +31,7 @@ h1, h2, h3, p { margin: 0 }
 .panel > header h2 { font: 2rem / 1.2 var(--font-spoken) }
 
 .sheet-card { background: var(--sheet); border: 1px solid var(--border); border-radius: 12px }
+
+/* A dialog hangs from the top, so that its fields stay put while its preview grows. */
+dialog.roomy { width: min(52rem, 100vw - 1rem); max-width: none; max-height: 90dvh; margin-top: 5dvh; padding: 1.5rem }
+dialog.roomy h2 { font: 1.5rem / 1.2 var(--font-spoken) }

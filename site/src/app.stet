@@ -1,8 +1,10 @@
 import widgets/tabs
 import widgets/toasts
 import widgets/tooltips
+import ./dialogs
 import ./place { Tab }
 import ./views/clash_list { ClashList }
+import ./views/command_editor { CommandEditor }
 import ./views/command_table { CommandTable }
 import ./views/context_tree { ContextTree }
 import ./views/top_bar { TopBar }
@@ -14,6 +16,7 @@ view Page() {
       <ContextTree/>
       <Panels/>
     </div>
+    <OpenDialog/>
     <toasts.ToastList/>
     <tooltips.Tooltips/>
   </div>
@@ -37,4 +40,12 @@ view Panels() {
       }
     </tabs.Panel>
   </main>
+}
+
+view OpenDialog() {
+  shown = dialogs.shown else return
+
+  match shown {
+    :command(draft) => <CommandEditor original={draft}/>
+  }
 }

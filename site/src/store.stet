@@ -4,8 +4,11 @@ import extra/undo
 import widgets/toasts
 import ./rules/clash { Key }
 import ./rules/clashes
+import ./rules/contexts { Id }
 import ./rules/register { Register }
 import ./rules/sample
+import ./rules/vocabulary { Vocabulary }
+import ./rules/words { Refusal }
 
 const sample_register: Register = sample.build()
 
@@ -36,6 +39,25 @@ pub fn change<R: Owned, E>(make_change: pure fn(edit Register) -> R fails E) -> 
   outcome = @saved.change((edit it) => make_change(edit it))
   if @current != before { @history.record(before) }
   outcome
+}
+
+// Changes the vocabulary, and says so, along with any overrides that the change has ended.
+pub fn revise<R: Owned>(
+  notice: Str,
+  make_change: pure fn(edit Vocabulary) -> R fails Refusal,
+) -> R {
+  overrides = Set.of(@current.overrides)
+  outcome = change((edit it) => it.change((edit all) => make_change(edit all)))
+  reopened = @open_clashes.count(found => overrides.has(found.key()))
+  warning = reopened.with_noun("deliberate clash is", "deliberate clashes are")
+  toasts.show(if reopened == 0 { notice } else { "{notice} {warning} open again." })
+  outcome
+}
+
+pub fn remove_command(id: Id) {
+  revise("Deleted the command.", (edit all) => all.remove_command(id)) catch e {
+    toasts.show(e.message, kind: :error)
+  }
 }
 
 pub fn set_deliberate(key: Key, is_deliberate: Bool) {

@@ -4,13 +4,15 @@ import ../rules/contexts
 import ../rules/labels
 import ../rules/readings { Reading }
 import ../rules/vocabulary { Vocabulary }
+import ./command_buttons { CommandButtons }
 import ./diagram { BothReadings, BothSounds }
 import ./parts { ActionText, PhraseText, Tag }
 
-pub view ClashCard(all: Vocabulary, clash: Clash, number: Str, children: view()) {
+// A card with no `number` is a preview, whose commands have no buttons.
+pub view ClashCard(all: Vocabulary, clash: Clash, number: Str? = none, children: view()) {
   <article class="clash sheet-card" class.is-guess={clash.kind.is_guess()}>
     <header>
-      <Tag label={number}/>
+      if number is some(label) { <Tag label={label}/> }
       <KindBadge kind={clash.kind}/>
       <p class="muted">{explanation(all, clash)}</p>
       children()
@@ -23,8 +25,9 @@ pub view ClashCard(all: Vocabulary, clash: Clash, number: Str, children: view())
       }
     </div>
     <ul>
-      <ReadingRow all={all} reading={clash.whole} place={0}/>
-      for at, part in clash.parts key at { <ReadingRow all={all} reading={part} place={at + 1}/> }
+      for at, reading in [copy clash.whole] + clash.parts key at {
+        <ReadingRow all={all} reading={reading} place={at} has_buttons={number is not none}/>
+      }
     </ul>
   </article>
 }
@@ -49,7 +52,7 @@ fn explanation(all: Vocabulary, clash: Clash) -> Text {
 }
 
 // `place` gives the row the color that its reading has in the diagram.
-pub view ReadingRow(all: Vocabulary, reading: Reading, place: Size) {
+pub view ReadingRow(all: Vocabulary, reading: Reading, place: Size, has_buttons: Bool) {
   command = all.commands.get(reading.command) else return
 
   <li class="reading place-{place}">
@@ -61,5 +64,6 @@ pub view ReadingRow(all: Vocabulary, reading: Reading, place: Size) {
         <span class="muted">" · {contexts.path(all.contexts, command.context)}"</span>
       </div>
     </div>
+    if has_buttons { <CommandButtons id={reading.command}/> }
   </li>
 }

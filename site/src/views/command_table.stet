@@ -7,6 +7,7 @@ import ../rules/labels
 import ../rules/overview { Tally }
 import ../rules/readings
 import ../store
+import ./command_buttons { CommandButtons }
 import ./parts { ActionText, PhraseText, Tag }
 
 data Row {
@@ -30,6 +31,7 @@ pub view CommandTable() {
     data_table.column("context", "Context", cell_class: "wrap"),
     data_table.column("ways", "Ways", searchable: false),
     data_table.column("exact", "Clashes", searchable: false),
+    data_table.actions_column("Buttons", width: 88),
   ]
   live table = data_table.table(
     rows(),
@@ -87,7 +89,7 @@ view Cell(row: Row, field: Str) {
     "action" => <ActionText action={row.action}/>
     "context" => <span class="muted">{row.context}</span>
     "ways" => "{row.ways.with_commas()}{if row.ways == readings.countless { "+" } else { "" }}"
-    else => {
+    "exact" => {
       if row.exact > 0 {
         <span class="badge danger">{row.exact.with_noun("clash", "clashes")}</span>
       }
@@ -95,5 +97,6 @@ view Cell(row: Row, field: Str) {
         <span class="badge warning">{row.guesses.with_noun("guess", "guesses")}</span>
       }
     }
+    else => <CommandButtons id={row.id}/>
   }
 }

@@ -15,11 +15,12 @@ test "the table shows each command's context, its ways and its open clashes" {
     "Everywhere",
     "64",
     "1 clash1 guess",
+    "",
   ]
 
   // It's in two places of one chain, which is still one clash.
   tab.type("Search commands", "follow the link")
-  expect tab.texts(css("tbody td"))[4..] == ["702", "1 clash"]
+  expect tab.texts(css("tbody td"))[4..] == ["702", "1 clash", ""]
   tab.type("Search commands", "copy that")
   expect tab.count(css("tbody tr")) == 2 and tab.count(css("tbody .badge")) == 0
 }

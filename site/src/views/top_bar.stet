@@ -1,4 +1,5 @@
 import icons { Icon }
+import ../dialogs
 import ../store
 
 pub view TopBar() {
@@ -22,6 +23,9 @@ pub view TopBar() {
         on.click={store.go_forward()}
       >
         <Icon name={icons.redo_2}/>
+      </button>
+      <button class="primary" on.click={dialogs.new_command()}>
+        <Icon name={icons.plus}/>"New command"
       </button>
     </div>
   </header>

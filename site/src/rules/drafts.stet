@@ -1,0 +1,34 @@
+// What would happen if a command that's being typed were saved.
+import ./clash { Clash }
+import ./clashes { Index }
+import ./contexts { Id }
+import ./phrase
+import ./register { Register }
+import ./vocabulary { Command, Vocabulary }
+
+// `id` is none for a command that's new.
+pub data Draft { id: Id?, phrase: Text = "", action: Text = "", context: Id }
+
+// `vocabulary` has the draft in it, under `id`. `clashes` are the open ones that it would be in.
+pub data Preview { vocabulary: Vocabulary, id: Id, clashes: List<Clash> }
+
+pub fn Draft.of(all: Vocabulary, id: Id) -> Draft? {
+  command = try all.commands.get(id)
+  Draft { id, phrase: command.phrase.text(), action: command.action, context: command.context }
+}
+
+pub fn Draft.save(self, edit all: Vocabulary) -> ignorable Id {
+  all.save_command(@id, Command {
+    phrase: phrase.parse(@phrase),
+    action: @action.trim(),
+    context: @context,
+  })
+}
+
+// `others` has every command but the draft's own.
+pub fn Draft.preview(self, register: Register, others: Index) -> Preview {
+  var revised = copy register
+  id = revised.change((edit all) => @save(edit all))
+  found = revised.open(clashes.involving(revised.vocabulary, id, others))
+  Preview { vocabulary: revised.vocabulary, id, clashes: found }
+}

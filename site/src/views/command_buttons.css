@@ -1,0 +1,1 @@
+.buttons { display: inline-flex; flex: none; color: var(--muted-foreground) }

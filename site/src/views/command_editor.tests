@@ -1,0 +1,65 @@
+import test_tabs { css, open_tab }
+import ../helpers { heading, open_with }
+import ../rules/helpers as rules
+
+with test_tabs
+
+test "a new command's expansions and clashes show as it's typed, and follow its context" {
+  var all = rules.desk()
+  rules.add(edit all, "tab ten", rules.python)
+  tab = open_with(all)
+  tab.click("New command")
+  tab.type("Phrase", `Tab [{number}]`)
+  tab.type("Action", `alt-{number}`)
+  expect tab.texts(css(".expansions li"))
+    == ["tab alt-", "tab one alt-1", "tab two alt-2", "tab ten alt-10"]
+  expect tab.texts(css("dialog h3")) == ["Said in 4 ways", "1 clash"]
+  expect tab.texts(css("dialog .words")) == ["tab ten"]
+
+  tab.type("Active in", "Browser")
+  expect tab.texts(css("dialog h3")) == ["Said in 4 ways", "No clashes"]
+  tab.click("Save")
+  tab.click("Commands")
+  expect tab.texts(css("tbody tr:last-of-type td"))[..5]
+    == ["ah", `tab [{number}]`, `alt-{number}`, "Browser", "4"]
+}
+
+test "a phrase with a mistake isn't saved, and Cancel leaves nothing behind" {
+  tab = open_with(rules.desk())
+  tab.click("New command")
+  tab.type("Phrase", `go {color}`)
+  tab.click("Save")
+  expect tab.texts(css(".problem")) == ["There’s no word list called “color”."]
+  tab.click("Cancel")
+  expect tab.is_disabled("Undo")
+  tab.click("New command")
+  expect tab.value("Phrase") == ""
+}
+
+test "an override survives a save that changes nothing, and lapses at one that does" {
+  tab = open_tab("/")
+  tab.click("Deliberate 2")
+  tab.click("Edit at")
+  expect tab.texts(css("dialog h3"))[1] == "No clashes"
+  tab.click("Save")
+  expect heading(tab) == "7 clashes, 4 guesses"
+
+  tab.click("Edit at")
+  tab.type("Action", "ctrl-insert")
+  expect tab.texts(css("dialog h3"))[1] == "1 clash"
+  tab.click("Save")
+  expect heading(tab) == "8 clashes, 4 guesses"
+  expect tab.is_visible("Saved the command. 1 deliberate clash is open again.")
+  tab.click("Undo")
+  expect heading(tab) == "7 clashes, 4 guesses"
+}
+
+test "a command that another tab deletes isn't brought back by saving it" {
+  (tab, other) = (open_tab("/"), open_tab("/"))
+  tab.click("Edit ds")
+  other.click("Edit ds")
+  other.click("Delete")
+  tab.click("Save")
+  expect tab.texts(css(".problem")) == ["That command has been deleted."]
+  expect heading(other) == "6 clashes, 4 guesses"
+}

@@ -1,0 +1,42 @@
+// What the dialogs that edit something have in common.
+import widgets/dialog
+import ../dialogs
+import ../rules/contexts { Id }
+import ../store
+
+// A stray click outside doesn't close it, since that would lose what's been typed.
+pub view FormDialog(
+  title: Str,
+  accept: Str,
+  problem: Str,
+  children: view(),
+  extra_buttons: view(),
+  on.save,
+) {
+  <dialog.AlertDialog class="roomy" aria-label={title} on.close={dialogs.close()}>
+    <form on.submit={on.save()}>
+      <h2>{title}</h2>
+      children()
+      <footer>
+        extra_buttons()
+        <p class="problem danger" role="alert">{problem}</p>
+        <button type="button" on.click={dialogs.close()}>"Cancel"</button>
+        <button class="primary">{accept}</button>
+      </footer>
+    </form>
+  </dialog.AlertDialog>
+}
+
+pub view ContextField(label: Str, edit context: Id, choices: [Id]) {
+  live paths = choices.map(id => (contexts.path(store.vocabulary.contexts, id), id))
+
+  <label>
+    {label}
+    <select value={edit @context}>
+      for (path, id) in @paths.sorted_by(((path, id)) => (id != contexts.everywhere, copy path))
+          key id {
+        <option value="{id}">{path}</option>
+      }
+    </select>
+  </label>
+}

@@ -7,6 +7,8 @@ import ./views/clash_list { ClashList }
 import ./views/command_editor { CommandEditor }
 import ./views/command_table { CommandTable }
 import ./views/context_tree { ContextTree }
+import ./store
+import ./views/rename_dialog { RenameDialog }
 import ./views/top_bar { TopBar }
 
 view Page() {
@@ -47,5 +49,8 @@ view OpenDialog() {
 
   match shown {
     :command(draft) => <CommandEditor original={draft}/>
+    :rename(id) => if store.vocabulary.commands.get(id) is some(command) {
+      <RenameDialog key={command.phrase.text()} id={id} command={command}/>
+    }
   }
 }

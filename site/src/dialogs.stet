@@ -4,9 +4,16 @@ import ./rules/contexts { Id }
 import ./rules/drafts { Draft }
 import ./store
 
-pub type Dialog = command(Draft)
+pub type Dialog = command(Draft) | rename(Id)
 
 pub var shown: Dialog? = none
+
+// Another tab may delete the command that's being renamed.
+task close_when_orphaned {
+  run while @shown is some(:rename(id)) and not store.vocabulary.commands.has(id)
+
+  close()
+}
 
 pub fn new_command() {
   @shown = :command(Draft { id: none, context: place.context })
@@ -15,5 +22,7 @@ pub fn new_command() {
 pub fn edit_command(id: Id) {
   @shown = :command(Draft.of(store.vocabulary, id) else return)
 }
+
+pub fn open(dialog: Dialog) { @shown = dialog }
 
 pub fn close() { @shown = none }

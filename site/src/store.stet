@@ -54,10 +54,15 @@ pub fn revise<R: Owned>(
   outcome
 }
 
-pub fn remove_command(id: Id) {
-  revise("Deleted the command.", (edit all) => all.remove_command(id)) catch e {
+// The same, for a change that has no form in which to show a refusal.
+pub fn attempt(notice: Str, make_change: pure fn(edit Vocabulary) fails Refusal) {
+  revise(notice, (edit all) => make_change(edit all)) catch e {
     toasts.show(e.message, kind: :error)
   }
+}
+
+pub fn remove_command(id: Id) {
+  attempt("Deleted the command.", (edit all) => all.remove_command(id))
 }
 
 pub fn set_deliberate(key: Key, is_deliberate: Bool) {

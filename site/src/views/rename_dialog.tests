@@ -1,0 +1,46 @@
+import test_tabs { css, open_tab }
+import ../helpers { heading, open_with }
+import ../rules/helpers as rules
+
+with test_tabs
+
+test "renaming offers the safe words, says why the rest aren't, and ends the clash" {
+  var all = rules.desk()
+  for said in ["save all", "save", "all", "pop", "nab"] { rules.add(edit all, said) }
+  tab = open_with(all, spare_words: "slurp, nab, bop, zap")
+  tab.click("Rename ag")
+  expect tab.texts(css(".offer")) == ["1 zap", "2 slurp"]
+  expect tab.texts(css("dialog li")) == [
+    "bop Guess It may sound like “pop”, which is command aj.",
+    "nab Duplicate “nab” is already command ak.",
+  ]
+
+  tab.press("right")
+  expect tab.texts(css(".offer")) == ["1 bop all", "2 zap all", "3 slurp all"]
+  expect tab.texts(css("dialog li"))
+    == ["nab Two in a row “nab all” would also be “nab” and then “all”."]
+  tab.press("4")
+  tab.press("0")
+  expect heading(tab) == "1 clash"
+  tab.press("3")
+  expect heading(tab) == "No clashes" and tab.is_visible("Renamed it to “slurp all”.")
+  tab.click("Commands")
+  expect tab.texts(css("tbody .spoken")) == ["slurp all", "save", "all", "pop", "nab"]
+}
+
+test "with no spare words, it says where to add some" {
+  var all = rules.desk()
+  for _ in 0..2 { rules.add(edit all, "save") }
+  tab = open_with(all)
+  tab.click("Rename ag")
+  expect tab.is_visible("You have no spare words yet. Add some under Spare words.")
+}
+
+test "it closes if another tab deletes the command" {
+  (tab, other) = (open_tab("/"), open_tab("/"))
+  tab.click("Rename ds")
+  expect tab.count(css("dialog")) == 1
+  other.click("Edit ds")
+  other.click("Delete")
+  expect tab.count(css("dialog")) == 0
+}

@@ -1,3 +1,4 @@
+import widgets/dialog
 import widgets/tabs
 import widgets/toasts
 import widgets/tooltips
@@ -6,6 +7,7 @@ import ./place { Tab }
 import ./views/clash_list { ClashList }
 import ./views/command_editor { CommandEditor }
 import ./views/command_table { CommandTable }
+import ./views/context_editor { ContextEditor }
 import ./views/context_tree { ContextTree }
 import ./store
 import ./views/rename_dialog { RenameDialog }
@@ -19,6 +21,7 @@ view Page() {
       <Panels/>
     </div>
     <OpenDialog/>
+    <dialog.ConfirmDialog/>
     <toasts.ToastList/>
     <tooltips.Tooltips/>
   </div>
@@ -49,6 +52,7 @@ view OpenDialog() {
 
   match shown {
     :command(draft) => <CommandEditor original={draft}/>
+    :context(id, original) => <ContextEditor id={id} original={original}/>
     :rename(id) => if store.vocabulary.commands.get(id) is some(command) {
       <RenameDialog key={command.phrase.text()} id={id} command={command}/>
     }

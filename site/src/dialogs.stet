@@ -1,10 +1,10 @@
 // Which dialog is open, if any.
 import ./place
-import ./rules/contexts { Id }
+import ./rules/contexts { Context, Id }
 import ./rules/drafts { Draft }
 import ./store
 
-pub type Dialog = command(Draft) | rename(Id)
+pub type Dialog = command(Draft) | rename(Id) | context(id: Id?, original: Context)
 
 pub var shown: Dialog? = none
 
@@ -21,6 +21,14 @@ pub fn new_command() {
 
 pub fn edit_command(id: Id) {
   @shown = :command(Draft.of(store.vocabulary, id) else return)
+}
+
+pub fn new_context() {
+  @shown = :context(none, Context { name: "", parent: place.context })
+}
+
+pub fn edit_context(id: Id) {
+  @shown = :context(id, store.vocabulary.contexts.get(id) else return)
 }
 
 pub fn open(dialog: Dialog) { @shown = dialog }

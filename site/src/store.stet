@@ -1,6 +1,7 @@
 // The register that this browser keeps, what follows from it, and Undo.
 import storage
 import extra/undo
+import widgets/dialog
 import widgets/toasts
 import ./rules/clash { Key }
 import ./rules/clashes
@@ -63,6 +64,24 @@ pub fn attempt(notice: Str, make_change: pure fn(edit Vocabulary) fails Refusal)
 
 pub fn remove_command(id: Id) {
   attempt("Deleted the command.", (edit all) => all.remove_command(id))
+}
+
+// Returns false if the person thinks better of it.
+pub fn remove_context(id: Id) -> Bool {
+  name = copy (@vocabulary.contexts.get(id) else return true).name
+  commands = @vocabulary.commands_within(id).size.with_noun("command", "commands")
+  detail = "This deletes all that’s inside it, including {commands}."
+  if not await dialog.confirm(
+    "Delete {name}?",
+    detail,
+    accept: "Delete the context",
+    is_destructive: true,
+  ) {
+    return false
+  }
+
+  attempt("Deleted {name}.", (edit all) => all.remove_context(id))
+  true
 }
 
 pub fn set_deliberate(key: Key, is_deliberate: Bool) {

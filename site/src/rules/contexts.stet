@@ -1,5 +1,6 @@
 // Nested contexts, and which of them can be active at the same moment.
 import json { Json }
+import unicode
 
 // Contexts, word lists and commands all draw their ids from one counter.
 pub type Id = Size
@@ -11,6 +12,11 @@ pub const everywhere: Id = 0
 // no group is a switch, which can be on beside any of the others.
 pub data Context { name: Text, parent: Id?, group: Text = "" }
 pub Context is Json
+
+// Groups are compared by how they're spelled, so each has just one spelling.
+pub fn Context.tidy(name: Str, parent: Id, group: Str) -> Context {
+  Context { name: unicode.trim(name), parent, group: unicode.lower(unicode.trim(group)) }
+}
 
 pub type Contexts = Map<Id, Context>
 

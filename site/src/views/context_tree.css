@@ -1,6 +1,6 @@
 aside { display: grid; align-content: start; gap: 0.5rem; min-width: 0 }
-header { display: flex; align-items: center; justify-content: space-between; min-height: 2.5rem }
-h2 { color: var(--muted-foreground); font: 600 0.75rem var(--font-sans); letter-spacing: 0.08em; text-transform: uppercase }
+header { display: flex; align-items: center; min-height: 2.5rem }
+h2 { flex: 1; color: var(--muted-foreground); font: 600 0.75rem var(--font-sans); letter-spacing: 0.08em; text-transform: uppercase }
 p { font-size: 0.8rem }
 
 aside :global([role="tree"]) { max-height: 60dvh; border: 0; background: none }

@@ -1,8 +1,10 @@
 // The contexts, down the side of the page. Choosing one narrows the lists to what's inside it.
+import icons { Icon }
 import extra/tree_view
 import extra/viewers/trees
+import ../dialogs
 import ../place
-import ../rules/contexts { Context, Id }
+import ../rules/contexts { Id, everywhere }
 import ../rules/labels
 import ../rules/overview
 import ../store
@@ -22,7 +24,26 @@ pub view ContextTree() {
   )
 
   <aside aria-label="Contexts">
-    <header><h2>"Contexts"</h2></header>
+    <header>
+      <h2>"Contexts"</h2>
+      <button
+        class="ghost icon small"
+        aria-label="Edit context"
+        data-tip="Edit the chosen context"
+        disabled={place.context == everywhere}
+        on.click={dialogs.edit_context(place.context)}
+      >
+        <Icon name={icons.pencil}/>
+      </button>
+      <button
+        class="ghost icon small"
+        aria-label="New context"
+        data-tip="New context"
+        on.click={dialogs.new_context()}
+      >
+        <Icon name={icons.plus}/>
+      </button>
+    </header>
     <tree_view.Rows tree={@tree} label="Contexts">
       view row(it) {
         <tree_view.TreeRow tree={@tree} row={it}><ContextRow id={id_of(it.id)}/></tree_view.TreeRow>

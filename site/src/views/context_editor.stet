@@ -1,0 +1,87 @@
+// Adds or changes a context, and says which others it would take turns with.
+import widgets/combobox { Combobox }
+import ../dialogs
+import ../place
+import ../rules/contexts { Context, Id, everywhere }
+import ../store
+import ./form { ContextField, FormDialog }
+
+pub view ContextEditor(id: Id?, original: Context) {
+  var name = original.name
+  var parent = original.parent else everywhere
+  var group = original.group
+  var problem = ""
+  live all = store.vocabulary.contexts
+  live context = Context.tidy(@name, @parent, @group)
+  live neighbors = @all.keys()
+    .filter(other => other != id and @all[other].parent == @parent)
+    .map(other => copy @all[other])
+  live groups = Set.of(@neighbors.map(it => copy it.group)).keys().filter(it => it != "")
+
+  fn save() {
+    (saved_id, finished) = (id, copy @context)
+    place.choose_context(
+      store.revise(
+        "Saved the context.",
+        (edit all) => all.save_context(saved_id, finished),
+      ) catch e {
+        @problem = e.message
+        return
+      }
+    )
+    dialogs.close()
+  }
+
+  <FormDialog
+    title={if id is none { "New context" } else { "Edit context" }}
+    accept="Save"
+    problem={@problem}
+    on.save={save()}
+  >
+    <label>
+      "Name" <input autofocus autocomplete="off" value={edit @name} on.input={@problem = ""}/>
+    </label>
+    <div class="columns">
+      <ContextField label="Inside" context={edit @parent} choices={possible_parents(id)}/>
+      <label>
+        "Group"
+        <Combobox
+          placeholder="such as app or language"
+          text={@group}
+          options={@groups}
+          on.input={@group = value}
+          on.pick={@group = value}
+        >
+          view row(option) { "{option}" }
+        </Combobox>
+      </label>
+    </div>
+    <p class="alert" role="status">{consequence(@context, @neighbors)}</p>
+    view extra_buttons() {
+      if id is some(known) {
+        <button
+          type="button"
+          class="ghost danger"
+          on.click={if await store.remove_context(known) { dialogs.close() }}
+        >
+          "Delete"
+        </button>
+      }
+    }
+  </FormDialog>
+}
+
+fn possible_parents(id: Id?) -> List<Id> {
+  all = store.vocabulary.contexts
+  all.keys().filter(other => not (id is some(own) and contexts.is_within(all, other, own)))
+}
+
+fn consequence(context: Context, neighbors: [Context]) -> Text {
+  if context.group.is_empty() {
+    return "With no group it’s a switch, which can be on beside any of its neighbors."
+  }
+
+  rivals = neighbors.filter(it => it.group == context.group).map(it => copy it.name)
+  if rivals.is_empty() { return "No neighbor is in the group “{context.group}” yet." }
+  "It’s never active together with {rivals.join(" or ")}, so their commands can’t clash."
+}

@@ -32,6 +32,16 @@ h1, h2, h3, p { margin: 0 }
 
 .sheet-card { background: var(--sheet); border: 1px solid var(--border); border-radius: 12px }
 
+.chips { display: flex; flex-wrap: wrap; gap: 0.35rem; margin: 0; padding: 0; list-style: none }
+.chips li { margin: 0; padding: 0.1rem 0.6rem; border: 1px solid var(--border); border-radius: var(--radius) }
+.chips li.more { align-self: center; border: 0 }
+.chips code { padding: 0; border: 0; background: none; color: var(--muted-foreground); font-size: 0.75rem }
+
+/* A hint is kept out of its field's label, so that the field has a short name to say. */
+.hint { margin-top: -0.6rem; font-size: 0.82rem }
+
+textarea.lines { min-height: 12rem; max-height: 45dvh; font-family: var(--font-mono) }
+
 /* A dialog hangs from the top, so that its fields stay put while its preview grows. */
 dialog.roomy { width: min(52rem, 100vw - 1rem); max-width: none; max-height: 90dvh; margin-top: 5dvh; padding: 1.5rem }
 dialog.roomy h2 { font: 1.5rem / 1.2 var(--font-spoken) }

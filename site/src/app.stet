@@ -10,7 +10,10 @@ import ./views/command_table { CommandTable }
 import ./views/context_editor { ContextEditor }
 import ./views/context_tree { ContextTree }
 import ./store
+import ./views/list_cards { ListCards }
+import ./views/list_editor { ListEditor }
 import ./views/rename_dialog { RenameDialog }
+import ./views/spare_words { SpareWords }
 import ./views/top_bar { TopBar }
 
 view Page() {
@@ -42,6 +45,8 @@ view Panels() {
       match place.tab {
         :clashes => <ClashList/>
         :commands => <CommandTable/>
+        :lists => <ListCards/>
+        :spare_words => <SpareWords/>
       }
     </tabs.Panel>
   </main>
@@ -53,6 +58,7 @@ view OpenDialog() {
   match shown {
     :command(draft) => <CommandEditor original={draft}/>
     :context(id, original) => <ContextEditor id={id} original={original}/>
+    :list(id, name, lines) => <ListEditor id={id} original_name={name} original_lines={lines}/>
     :rename(id) => if store.vocabulary.commands.get(id) is some(command) {
       <RenameDialog key={command.phrase.text()} id={id} command={command}/>
     }

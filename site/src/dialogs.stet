@@ -2,9 +2,14 @@
 import ./place
 import ./rules/contexts { Context, Id }
 import ./rules/drafts { Draft }
+import ./rules/word_lists
 import ./store
 
-pub type Dialog = command(Draft) | rename(Id) | context(id: Id?, original: Context)
+pub type Dialog =
+  | command(Draft)
+  | rename(Id)
+  | context(id: Id?, original: Context)
+  | list(id: Id?, name: Text, lines: Text)
 
 pub var shown: Dialog? = none
 
@@ -29,6 +34,13 @@ pub fn new_context() {
 
 pub fn edit_context(id: Id) {
   @shown = :context(id, store.vocabulary.contexts.get(id) else return)
+}
+
+pub fn new_list() { @shown = :list(none, "", "") }
+
+pub fn edit_list(id: Id) {
+  name = store.vocabulary.list_name(id) else return
+  @shown = :list(id, name, word_lists.write_entries(store.vocabulary.lists[name].entries))
 }
 
 pub fn open(dialog: Dialog) { @shown = dialog }

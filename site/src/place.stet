@@ -10,6 +10,8 @@ const clashes_per_page = 9
 pub table Tab | label: Str {
   clashes     | "Clashes"
   commands    | "Commands"
+  lists       | "Word lists"
+  spare_words | "Spare words"
 }
 
 pub var tab = Tab.clashes

@@ -84,6 +84,10 @@ pub fn remove_context(id: Id) -> Bool {
   true
 }
 
+pub fn remove_spare_word(word: Str) {
+  change((edit it) => it.spare_words.retain(other => other != word))
+}
+
 pub fn set_deliberate(key: Key, is_deliberate: Bool) {
   change((edit it) => it.set_deliberate(key, is_deliberate))
   toasts.show(

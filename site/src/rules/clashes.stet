@@ -1,10 +1,12 @@
 // Finds the clashes in a vocabulary.
 import ./clash { Clash, Key, Kind, is_real }
-import ./contexts { Id }
+import ./contexts { Id, everywhere }
 import ./network { Network }
+import ./phrase
 import ./search { Match }
 import ./sounds
-import ./vocabulary { Vocabulary }
+import ./vocabulary { Command, Vocabulary }
+import ./word_lists { Entry }
 
 // Some of a vocabulary's commands, made ready to search by their words and by their sounds.
 pub type Index { words: Frozen<Network>, sounds: Frozen<Network> }
@@ -74,4 +76,16 @@ fn confirmed(all: Vocabulary, proposed: Map<Key, Match>) -> List<Clash> {
   }
 
   clashes
+}
+
+// Guesses which entries of one list could be taken for each other. No two commands are involved,
+// so it makes each entry a command, in a vocabulary of their own.
+pub fn confusable_entries(entries: [Entry]) -> List<(Text, Text)> {
+  var all = Vocabulary()
+  for entry in entries {
+    said = phrase.parse(entry.spoken) catch _ { continue }  // It's too long to be misheard.
+    all.commands[all.commands.size] = Command { phrase: said, action: "", context: everywhere }
+  }
+
+  find(all).filter(it => it.kind.is_guess()).map(it => (it.whole.said(), it.parts[0].said()))
 }

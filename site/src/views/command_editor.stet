@@ -46,7 +46,7 @@ pub view CommandEditor(original: Draft) {
         on.input={@problem = ""}
       />
     </label>
-    <p class="syntax muted">
+    <p class="hint muted">
       <code>"(up | down)"</code>" is a choice, "<code>"[please]"</code>" is optional, and "
       <code>`{number}`</code>" is a word list. Yours are: {list_names()}."
     </p>
@@ -96,7 +96,7 @@ view Consequences(preview: Preview) {
   live ways = readings.count(@all, @all.commands[preview.id].phrase)
 
   <h3>"Said in {overview.ways_text(@ways)}"</h3>
-  <ul class="expansions">
+  <ul class="chips">
     for at, reading in readings.expand(@all, preview.id, expansions_shown) key at {
       <li><span class="spoken">{reading.said()}</span>" "<code>{reading.action(@all)}</code></li>
     }

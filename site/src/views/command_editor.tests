@@ -11,7 +11,7 @@ test "a new command's expansions and clashes show as it's typed, and follow its 
   tab.click("New command")
   tab.type("Phrase", `Tab [{number}]`)
   tab.type("Action", `alt-{number}`)
-  expect tab.texts(css(".expansions li"))
+  expect tab.texts(css(".chips li"))
     == ["tab alt-", "tab one alt-1", "tab two alt-2", "tab ten alt-10"]
   expect tab.texts(css("dialog h3")) == ["Said in 4 ways", "1 clash"]
   expect tab.texts(css("dialog .words")) == ["tab ten"]

@@ -1,0 +1,53 @@
+import test_tabs { css, open_tab }
+import ../helpers { heading, open_with }
+import ../rules/helpers as rules
+
+with test_tabs
+
+test "each list shows its entries, its use, and the entries that may be misheard" {
+  tab = open_tab("/")
+  tab.click("Word lists")
+  expect heading(tab) == "7 word lists"
+  expect tab.texts(css("article h3"))[..2] == [`{branch}`, `{direction}`]
+  expect tab.texts(css("article header p"))[..2]
+    == ["3 entries, in 1 command", "4 entries, in 5 commands"]
+  expect tab.texts(css("article:nth-of-type(4) li"))
+    == ["control ctrl", "shift", "option alt", "super"]
+  expect tab.texts(css("article:nth-of-type(5) .confusable"))
+    == ["Guess These may sound alike: fifteen ≈ fifty."]
+}
+
+test "a new entry can make a clash, and a new name reaches the phrases" {
+  var all = rules.desk()
+  for said in [`tab {number}`, "tab last"] { rules.add(edit all, said) }
+  tab = open_with(all)
+  tab.click("Word lists")
+  tab.click("Edit number")
+  expect tab.value("Entries") == "one: 1\ntwo: 2\nten: 10"
+  tab.type("Name", "Place")
+  tab.type("Entries", "one: 1\nlast: 9")
+  tab.click("Save")
+  tab.click("Clashes")
+  expect tab.texts(css(".words")) == ["tab last"]
+  expect tab.texts(css(".phrase")) == [`tab {place}`, "tab last"]
+}
+
+test "a bad line is pointed out, and a list can only be deleted while no command uses it" {
+  tab = open_tab("/")
+  tab.click("Word lists")
+  tab.click("New word list")
+  tab.type("Name", "color")
+  tab.type("Entries", "red\nRed")
+  tab.click("Save")
+  expect tab.texts(css(".problem")) == ["Line 2: “red” is in the list already."]
+  tab.type("Entries", "red")
+  tab.click("Save")
+  expect heading(tab) == "8 word lists"
+
+  tab.click("Edit color")
+  tab.click("Delete")
+  expect heading(tab) == "7 word lists"
+  tab.click("Edit branch")
+  tab.click("Delete")
+  expect tab.texts(css(".problem")) == ["“branch” fills a slot in 1 command, so it has to stay."]
+}

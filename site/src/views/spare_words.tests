@@ -1,0 +1,23 @@
+import test_tabs { css }
+import ../helpers { heading, open_with }
+import ../rules/helpers as rules
+
+with test_tabs
+
+test "spare words are added, counted where they're used, and removed" {
+  var all = rules.desk()
+  for said in ["zap it", "go (zap | nab)", "zapper"] { rules.add(edit all, said) }
+  tab = open_with(all, spare_words: "slurp")
+  tab.click("Spare words")
+  tab.type("Words to add", "Zap, b4")
+  tab.click("Add")
+  expect tab.is_visible("Write numbers as you say them, such as “two” for 2.")
+  expect heading(tab) == "1 spare word"
+
+  tab.type("Words to add", "Zap, slurp")
+  tab.click("Add")
+  expect tab.texts(css("main li > div")) == ["slurp", "zap in 2 commands"]
+  expect tab.value("Words to add") == ""
+  tab.click("Remove slurp")
+  expect tab.texts(css("main li .spoken")) == ["zap"]
+}

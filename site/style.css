@@ -30,6 +30,9 @@ h1, h2, h3, p { margin: 0 }
 .panel > header { display: flex; flex-wrap: wrap; align-items: end; justify-content: space-between; gap: 0.75rem }
 .panel > header h2 { font: 2rem / 1.2 var(--font-spoken) }
 
+/* Wherever a guess is shown, it has a dashed edge. */
+.badge.guessed { outline: 1px dashed var(--guess); outline-offset: -1px; background: none; color: var(--guess) }
+
 .sheet-card { background: var(--sheet); border: 1px solid var(--border); border-radius: 12px }
 
 .chips { display: flex; flex-wrap: wrap; gap: 0.35rem; margin: 0; padding: 0; list-style: none }
@@ -45,3 +48,6 @@ textarea.lines { min-height: 12rem; max-height: 45dvh; font-family: var(--font-m
 /* A dialog hangs from the top, so that its fields stay put while its preview grows. */
 dialog.roomy { width: min(52rem, 100vw - 1rem); max-width: none; max-height: 90dvh; margin-top: 5dvh; padding: 1.5rem }
 dialog.roomy h2 { font: 1.5rem / 1.2 var(--font-spoken) }
+
+/* Toasts keep clear of the bar along the bottom. */
+.toasts { --toasts-inset: auto 1rem 4.5rem auto }

@@ -1,7 +1,7 @@
 .app { max-width: 84rem; margin-inline: auto; padding: 0 1.5rem 6rem }
 .body { display: grid; grid-template-columns: 16.5rem minmax(0, 1fr); align-items: start; gap: 2rem; padding-top: 0.75rem }
 .body > :global(aside) { position: sticky; top: 0.75rem }
-main { display: grid; grid-template-columns: minmax(0, 1fr); gap: 1rem }
+main { display: grid; grid-template-columns: minmax(0, 1fr); gap: 1rem; outline: 0 }
 
 @media (max-width: 48rem) {
   .app { padding-inline: 0.75rem }

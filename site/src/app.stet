@@ -1,7 +1,9 @@
 import widgets/dialog
+import widgets/shortcuts
 import widgets/tabs
 import widgets/toasts
 import widgets/tooltips
+import ./actions
 import ./dialogs
 import ./place { Tab }
 import ./views/clash_list { ClashList }
@@ -10,19 +12,22 @@ import ./views/command_table { CommandTable }
 import ./views/context_editor { ContextEditor }
 import ./views/context_tree { ContextTree }
 import ./store
+import ./views/help { Help }
 import ./views/list_cards { ListCards }
 import ./views/list_editor { ListEditor }
+import ./views/pick_bar { PickBar }
 import ./views/rename_dialog { RenameDialog }
 import ./views/spare_words { SpareWords }
 import ./views/top_bar { TopBar }
 
 view Page() {
-  <div class="app">
+  <div class="app" on.keydown={actions.press(event)}>
     <TopBar/>
     <div class="body">
       <ContextTree/>
       <Panels/>
     </div>
+    <PickBar/>
     <OpenDialog/>
     <dialog.ConfirmDialog/>
     <toasts.ToastList/>
@@ -31,7 +36,7 @@ view Page() {
 }
 
 view Panels() {
-  <main>
+  <main id="main" tabindex="-1">
     <tabs.Tabs
       id="panels"
       aria-label="Views"
@@ -59,6 +64,12 @@ view OpenDialog() {
     :command(draft) => <CommandEditor original={draft}/>
     :context(id, original) => <ContextEditor id={id} original={original}/>
     :list(id, name, lines) => <ListEditor id={id} original_name={name} original_lines={lines}/>
+    :palette => <shortcuts.Palette
+      commands={actions.available}
+      on.run={actions.run(value)}
+      on.close={dialogs.close()}
+    />
+    :help => <Help/>
     :rename(id) => if store.vocabulary.commands.get(id) is some(command) {
       <RenameDialog key={command.phrase.text()} id={id} command={command}/>
     }

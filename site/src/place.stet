@@ -16,6 +16,7 @@ pub table Tab | label: Str {
 
 pub var tab = Tab.clashes
 pub var query = Query { page_size: 50 }
+var command_pages: Size = 1
 var chosen_context = everywhere
 var chosen_page: Size = 1
 pub var filter = Filter.open
@@ -58,3 +59,21 @@ pub fn turn_to(number: Int) {
   @chosen_page = number.clamp(1, @page_count)
   Window.scroll_to("top")
 }
+
+pub fn next_filter() {
+  if @tab == :clashes {
+    choose_filter(Filter.all[(Int(@filter) + 1) % Filter.all.size])
+  }
+
+  @tab = :clashes
+}
+
+// The table pages its own rows, and says how many pages it has through `command_pages`.
+pub fn turn_page(step: Int) {
+  if @tab == :clashes { turn_to(@page + step) }
+  if @tab == :commands {
+    @query.page = (min(@query.page, @command_pages) + step).clamp(1, @command_pages)
+  }
+}
+
+pub fn set_command_pages(count: Size) { @command_pages = max(1, count) }

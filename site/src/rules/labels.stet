@@ -3,6 +3,7 @@
 // A command, a context or a word list has letters that come from its id, so they stay the same
 // through any sort, search or reload. Other rows come and go, and are numbered where they're shown.
 import ./contexts { Id }
+import ./vocabulary { Vocabulary }
 
 // A label ends with two letters from a to t. After the first 400, letters from u to z go in front.
 // So a label is known to be complete without a pause or an Enter.
@@ -46,6 +47,17 @@ proof fn leading_is_unique(a: Size, b: Size) {
   if a > 0 and b > 0 {
     leading_is_unique((a - 1) / leading_letters, (b - 1) / leading_letters)
   }
+}
+
+// Spells a label in the person's own alphabet, if they have a word list called "letter".
+pub fn spelled(all: Vocabulary, typed: Str) -> Text? {
+  alphabet = try all.lists.get("letter")
+  var said = List<Text>()
+  for letter in typed.chars {
+    said.push((try alphabet.entries.first_where(it => it.value == "{letter}")).spoken)
+  }
+
+  said.join(" ")
 }
 
 // Numbers all have as many digits as the last, for the same reason.

@@ -17,3 +17,6 @@ ul { display: grid; align-content: center; gap: 0.4rem; margin: 0; padding: 0 }
 @media (max-width: 62rem) {
   .clash { grid-template-columns: minmax(0, 1fr); gap: 0.75rem }
 }
+
+.clash:has(> header :global(.is-picked)) { box-shadow: 0 0 0 2px var(--picked) }
+.reading:has(:global(.is-picked)) { background: color-mix(in srgb, var(--label) 45%, transparent) }

@@ -36,7 +36,7 @@ pub view KindBadge(kind: Kind) {
   match kind {
     :duplicate => <span class="badge danger">"Duplicate"</span>
     :chain => <span class="badge hue-4">"Two in a row"</span>
-    :sound_alike => <span class="badge warning">"Guess"</span>
+    :sound_alike => <span class="badge guessed">"Guess"</span>
   }
 }
 

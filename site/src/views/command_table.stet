@@ -41,6 +41,12 @@ pub view CommandTable() {
     on.query: place.show_query(value),
   )
 
+  task count_pages {
+    restart on @table.page_count
+
+    place.set_command_pages(@table.page_count)
+  }
+
   <div class="panel">
     <header>
       <hgroup>
@@ -94,7 +100,7 @@ view Cell(row: Row, field: Str) {
         <span class="badge danger">{row.exact.with_noun("clash", "clashes")}</span>
       }
       if row.guesses > 0 {
-        <span class="badge warning">{row.guesses.with_noun("guess", "guesses")}</span>
+        <span class="badge guessed">{row.guesses.with_noun("guess", "guesses")}</span>
       }
     }
     else => <CommandButtons id={row.id}/>

@@ -2,6 +2,7 @@
 import icons { Icon }
 import extra/tree_view
 import extra/viewers/trees
+import ../actions
 import ../dialogs
 import ../place
 import ../rules/contexts { Id, everywhere }
@@ -44,7 +45,16 @@ pub view ContextTree() {
         <Icon name={icons.plus}/>
       </button>
     </header>
-    <tree_view.Rows tree={@tree} label="Contexts">
+    // The tree keeps the letters that it hears from the rest of the page, but here they spell
+    // labels.
+    <tree_view.Rows
+      tree={@tree}
+      label="Contexts"
+      on.keydown={
+        event.stop_propagation()
+        actions.press(event)
+      }
+    >
       view row(it) {
         <tree_view.TreeRow tree={@tree} row={it}><ContextRow id={id_of(it.id)}/></tree_view.TreeRow>
       }

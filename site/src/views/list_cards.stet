@@ -66,7 +66,7 @@ view ListCard(name: Str, list: WordList) {
     </ul>
     if not @pairs.is_empty() {
       <p class="confusable">
-        <span class="badge warning">"Guess"</span>" These may sound alike: {describe(@pairs)}."
+        <span class="badge guessed">"Guess"</span>" These may sound alike: {describe(@pairs)}."
       </p>
     }
   </article>

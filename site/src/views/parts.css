@@ -14,3 +14,4 @@ code { padding: 0; background: none; border: 0; font-size: 0.82rem; overflow-wra
   font: 600 0.8rem / 1.4rem var(--font-mono);
   text-align: center;
 }
+.tag.is-picked { outline: 0; background: var(--picked); color: #241c00; scroll-margin-block: 3rem 14rem }

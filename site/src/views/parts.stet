@@ -1,5 +1,9 @@
 // Small pieces that many views draw.
+import ../dialogs
+import ../picking
+import ../rules/labels
 import ../rules/phrase { Phrase }
+import ../store
 
 pub view PhraseText(phrase: Phrase) {
   <span class="spoken">
@@ -18,6 +22,14 @@ pub view ActionText(action: Str) {
   if action.is_empty() { <span class="muted">"no action"</span> } else { <code>{action}</code> }
 }
 
+// A row's label. Its row is highlighted by the style sheet while it's picked.
 pub view Tag(label: Str) {
-  <span class="tag">{label}</span>
+  <span
+    class="tag"
+    class.is-picked={picking.label == label and dialogs.shown is none}
+    tabindex="-1"
+    title={labels.spelled(store.vocabulary, label).map(said => "Say “{said}”")}
+  >
+    {label}
+  </span>
 }

@@ -1,5 +1,6 @@
 // All that can be done by a key. The keys, the palette and the bar at the bottom share these lists.
 import widgets/shortcuts { Command }
+import ./backups
 import ./dialogs
 import ./picking { Pick }
 import ./place { Tab }
@@ -25,6 +26,8 @@ pub type Action =
   | new_command
   | new_context
   | new_list
+  | paste
+  | download
   | undo
   | redo
   | palette
@@ -43,6 +46,8 @@ pub const general: List<Command<Action>> = [
   Command { id: :new_command, label: "New command", keys: "shift+n" },
   Command { id: :new_context, label: "New context", keys: "shift+x" },
   Command { id: :new_list, label: "New word list", keys: "shift+l" },
+  Command { id: :paste, label: "Paste commands", keys: "shift+p" },
+  Command { id: :download, label: "Download a backup", keys: "shift+b" },
   Command { id: :undo, label: "Undo", keys: "mod+z" },
   Command { id: :redo, label: "Redo", keys: "mod+shift+z" },
   Command { id: :clear_pick, label: "Leave a row or a field", keys: "escape" },
@@ -115,6 +120,8 @@ pub action run(chosen: Action) {
     :new_command => dialogs.new_command()
     :new_context => dialogs.new_context()
     :new_list => dialogs.new_list()
+    :paste => dialogs.open(:paste)
+    :download => backups.download()
     :undo => store.go_back()
     :redo => store.go_forward()
     :palette => dialogs.open(:palette)

@@ -15,6 +15,8 @@ import ./store
 import ./views/help { Help }
 import ./views/list_cards { ListCards }
 import ./views/list_editor { ListEditor }
+import ./views/notices { Notice }
+import ./views/paste_dialog { PasteDialog }
 import ./views/pick_bar { PickBar }
 import ./views/rename_dialog { RenameDialog }
 import ./views/spare_words { SpareWords }
@@ -23,6 +25,7 @@ import ./views/top_bar { TopBar }
 view Page() {
   <div class="app" on.keydown={actions.press(event)}>
     <TopBar/>
+    <Notice/>
     <div class="body">
       <ContextTree/>
       <Panels/>
@@ -69,6 +72,7 @@ view OpenDialog() {
       on.run={actions.run(value)}
       on.close={dialogs.close()}
     />
+    :paste => <PasteDialog/>
     :help => <Help/>
     :rename(id) => if store.vocabulary.commands.get(id) is some(command) {
       <RenameDialog key={command.phrase.text()} id={id} command={command}/>

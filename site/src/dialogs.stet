@@ -10,7 +10,7 @@ pub type Dialog =
   | rename(Id)
   | context(id: Id?, original: Context)
   | list(id: Id?, name: Text, lines: Text)
-  | palette
+  | paste | palette
   | help
 
 pub var shown: Dialog? = none

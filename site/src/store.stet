@@ -6,18 +6,20 @@ import widgets/toasts
 import ./rules/clash { Key }
 import ./rules/clashes
 import ./rules/contexts { Id }
+import ./rules/pasting { Outcome }
 import ./rules/register { Register }
 import ./rules/sample
 import ./rules/vocabulary { Vocabulary }
 import ./rules/words { Refusal }
 
-const sample_register: Register = sample.build()
+pub const storage_key = "register"
+pub const sample_register: Register = sample.build()
 
 var history = undo.History<Register>.new(max_steps: 100)
 
 // Undo would erase what another tab has done, so its history ends there.
 live saved = storage.slot(
-  "register",
+  storage_key,
   sample_register,
   from_text: read_saved,
   on.outside_change: @history.clear(),
@@ -27,6 +29,7 @@ pub live current: Register = @saved.value
 pub live vocabulary = @current.vocabulary
 pub live all_clashes = clashes.find(@vocabulary)
 pub live open_clashes = @current.open(@all_clashes)
+pub live is_unreadable = @saved.is_unreadable
 pub live can_undo = @history.can_undo()
 pub live can_redo = @history.can_redo()
 
@@ -82,6 +85,16 @@ pub fn remove_context(id: Id) -> Bool {
 
   attempt("Deleted {name}.", (edit all) => all.remove_context(id))
   true
+}
+
+pub fn paste(context: Id, lines: Str) -> Outcome {
+  outcome = change((edit it) => it.change((edit all) => pasting.add_lines(edit all, context, lines))) catch _ {
+    panic("pasting hands back the lines that it refuses")
+  }
+
+  skipped = if outcome.known > 0 { ", and skipped {outcome.known} that you had" } else { "" }
+  toasts.show("Added {outcome.added.with_noun("command", "commands")}{skipped}.")
+  outcome
 }
 
 pub fn remove_spare_word(word: Str) {

@@ -1,4 +1,7 @@
 import icons { Icon }
+import uploads
+import widgets/menus
+import ../backups
 import ../dialogs
 import ../store
 
@@ -24,9 +27,24 @@ pub view TopBar() {
       >
         <Icon name={icons.redo_2}/>
       </button>
+      <button class="ghost icon" aria-label="Download a backup" data-tip="Download a backup" on.click={backups.download()}><Icon name={icons.download}/></button>
+      <uploads.FileButton class="ghost icon" aria-label="Open a backup" data-tip="Open a backup" accept=".json" multiple={false} on.files={for file in value { backups.open(file) }}>
+        <Icon name={icons.folder_open}/>
+      </uploads.FileButton>
+      <MoreMenu/>
       <button class="primary" on.click={dialogs.new_command()}>
         <Icon name={icons.plus}/>"New command"
       </button>
     </div>
   </header>
+}
+
+view MoreMenu() {
+  <menus.Menu class="ghost icon" aria-label="More">
+    view label() { <Icon name={icons.ellipsis}/> }
+    <menus.MenuItem on.click={dialogs.open(:paste)}>"Paste commands"</menus.MenuItem>
+    <menus.MenuItem on.click={backups.start_empty()}>"Start empty"</menus.MenuItem>
+    <menus.MenuItem on.click={backups.load_sample()}>"Load the sample"</menus.MenuItem>
+    <menus.MenuItem on.click={dialogs.open(:help)}>"Help"</menus.MenuItem>
+  </menus.Menu>
 }

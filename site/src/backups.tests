@@ -1,0 +1,50 @@
+import test_tabs { css, open_blank_tab, open_tab }
+import ./helpers { heading }
+
+with test_tabs
+
+test "someone starts their own register by pasting, and mends the lines that were refused" {
+  tab = open_tab("/")
+  tab.click("Start your own")
+  tab.click("Paste your commands")
+  tab.type(css("textarea"), "save: ctrl-s\ntab 2: alt-2\nsave all: ctrl-k\nall: ctrl-a")
+  tab.click("Add")
+  expect tab.value(css("textarea")) == "tab 2: alt-2"
+  expect tab.texts(css(".problem")) == ["1 line needs mending."]
+  expect tab.texts(css(".refused"))
+    == ["tab 2: alt-2 Write numbers as you say them, such as “two” for 2."]
+  tab.type(css("textarea"), "tab two: alt-2\nsave: ctrl-s")
+  tab.click("Add")
+  expect tab.is_visible("Added 1 command, and skipped 1 that you had.")
+  expect heading(tab) == "1 clash" and tab.is_visible("Everywhere: 4 commands, said in 4 ways")
+}
+
+test "a backup brings everything back, overrides included" {
+  tab = open_tab("/")
+  tab.click(css(".clash:nth-of-type(1) header button"))
+  tab.click("Download a backup")
+  backup = copy tab.downloads()[0].body
+
+  tab.click("More")
+  tab.click("Start empty")
+  tab.click("Replace")
+  expect heading(tab) == "No clashes"
+  tab.add_file("mine.json", "application/json", backup)
+  tab.type(css("input[type=file]"), "mine.json")
+  expect heading(tab) == "6 clashes, 4 guesses" and tab.is_visible("Deliberate 3")
+}
+
+test "a file that isn't a register changes nothing" {
+  tab = open_tab("/")
+  tab.add_file("notes.json", "application/json", "[1]".bytes)
+  tab.type(css("input[type=file]"), "notes.json")
+  expect tab.has_text(css(".toast"), "That file isn’t a register.") and tab.is_disabled("Undo")
+}
+
+test "saved text that's damaged is owned up to, and can be downloaded" {
+  tab = open_blank_tab()
+  tab.store(:local, "register", "half a regis")
+  tab.visit("/")
+  tab.click("Download what was saved")
+  expect tab.downloads()[0].body == "half a regis".bytes
+}

@@ -39,6 +39,7 @@ pub const general: List<Command<Action>> = [
   Command { id: :show(:commands), label: "Go to all commands", keys: "shift+a" },
   Command { id: :show(:lists), label: "Go to the word lists", keys: "shift+w" },
   Command { id: :show(:spare_words), label: "Go to the spare words", keys: "shift+s" },
+  Command { id: :show(:try_phrase), label: "Try a phrase", keys: "shift+t" },
   Command { id: :next_filter, label: "Show the next kind of clash", keys: "shift+f" },
   Command { id: :turn_page(1), label: "Next page", keys: "]" },
   Command { id: :turn_page(-1), label: "Previous page", keys: "[" },
@@ -110,13 +111,11 @@ pub action run(chosen: Action) {
       picking.clear()
       Window.focus("main")
     }
+    :show(:try_phrase) => go_to_field(:try_phrase)
     :show(tab) => place.choose_tab(tab)
     :turn_page(step) => place.turn_page(step)
     :next_filter => place.next_filter()
-    :search => {
-      place.choose_tab(:commands)
-      Window.focus_match("main input", 0)
-    }
+    :search => go_to_field(:commands)
     :new_command => dialogs.new_command()
     :new_context => dialogs.new_context()
     :new_list => dialogs.new_list()
@@ -127,4 +126,9 @@ pub action run(chosen: Action) {
     :palette => dialogs.open(:palette)
     :help => dialogs.open(:help)
   }
+}
+
+fn go_to_field(tab: Tab) {
+  place.choose_tab(tab)
+  Window.focus_match("main input", 0)
 }

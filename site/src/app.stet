@@ -21,6 +21,7 @@ import ./views/pick_bar { PickBar }
 import ./views/rename_dialog { RenameDialog }
 import ./views/spare_words { SpareWords }
 import ./views/top_bar { TopBar }
+import ./views/try_phrase { TryPhrase }
 
 view Page() {
   <div class="app" on.keydown={actions.press(event)}>
@@ -55,6 +56,7 @@ view Panels() {
         :commands => <CommandTable/>
         :lists => <ListCards/>
         :spare_words => <SpareWords/>
+        :try_phrase => <TryPhrase/>
       }
     </tabs.Panel>
   </main>

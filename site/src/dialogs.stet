@@ -10,7 +10,8 @@ pub type Dialog =
   | rename(Id)
   | context(id: Id?, original: Context)
   | list(id: Id?, name: Text, lines: Text)
-  | paste | palette
+  | paste
+  | palette
   | help
 
 pub var shown: Dialog? = none

@@ -88,7 +88,9 @@ pub fn remove_context(id: Id) -> Bool {
 }
 
 pub fn paste(context: Id, lines: Str) -> Outcome {
-  outcome = change((edit it) => it.change((edit all) => pasting.add_lines(edit all, context, lines))) catch _ {
+  outcome = change(
+    (edit it) => it.change((edit all) => pasting.add_lines(edit all, context, lines))
+  ) catch _ {
     panic("pasting hands back the lines that it refuses")
   }
 

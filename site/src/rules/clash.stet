@@ -90,3 +90,5 @@ pub fn key_of(kind: Kind, whole: Reading, parts: [Reading]) -> Key {
 }
 
 pub fn Clash.key(self) -> Key { key_of(@kind, @whole, @parts) }
+
+pub fn Clash.readings(self) -> List<Reading> { [copy @whole] + @parts }

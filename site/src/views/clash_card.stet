@@ -25,7 +25,7 @@ pub view ClashCard(all: Vocabulary, clash: Clash, number: Str? = none, children:
       }
     </div>
     <ul>
-      for at, reading in [copy clash.whole] + clash.parts key at {
+      for at, reading in clash.readings() key at {
         <ReadingRow all={all} reading={reading} place={at} has_buttons={number is not none}/>
       }
     </ul>

@@ -6,17 +6,27 @@ import ../store
 pub view Notice() {
   if store.is_unreadable {
     <div class="notice damaged" role="alert">
-      <p>"What this browser had saved can’t be read, so this is the sample. Download it before you change anything."</p>
-      <button class="small" on.click={backups.download_unreadable()}>"Download what was saved"</button>
+      <p>
+        "What this browser had saved can’t be read, so this is the sample. Download it before you change anything."
+      </p>
+      <button class="small" on.click={backups.download_unreadable()}>
+        "Download what was saved"
+      </button>
     </div>
   } else if store.vocabulary == store.sample_register.vocabulary {
     <div class="notice">
-      <p><strong>"Which of your voice commands get in each other’s way?"</strong>" This is a sample register, with some clashes to sort out."</p>
+      <p>
+        <strong>"Which of your voice commands get in each other’s way?"</strong>
+        " This is a sample register, with some clashes to sort out."
+      </p>
       <button class="small" on.click={backups.start_empty()}>"Start your own"</button>
     </div>
   } else if store.vocabulary.commands.is_empty() {
     <div class="notice">
-      <p><strong>"There are no commands yet."</strong>" Add a context for each application and a word list for each slot, and then paste yours in."</p>
+      <p>
+        <strong>"There are no commands yet."</strong>
+        " Add a context for each application and a word list for each slot, and then paste yours in."
+      </p>
       <button class="small" on.click={dialogs.open(:paste)}>"Paste your commands"</button>
     </div>
   }

@@ -20,10 +20,22 @@ pub view PasteDialog() {
   <FormDialog title="Paste commands" accept="Add" problem={problem(@outcome)} on.save={add()}>
     <label>
       "Commands"
-      <textarea class="lines" autofocus spellcheck="false" placeholder="save file: ctrl-s" value={edit @lines}></textarea>
+      <textarea
+        class="lines"
+        autofocus
+        spellcheck="false"
+        placeholder="save file: ctrl-s"
+        value={edit @lines}
+      ></textarea>
     </label>
-    <p class="hint muted">"Write one to a line: the phrase, a colon and the action. A line that begins with # is skipped."</p>
-    <ContextField label="Active in" context={edit @context} choices={store.vocabulary.contexts.keys()}/>
+    <p class="hint muted">
+      "Write one to a line: the phrase, a colon and the action. A line that begins with # is skipped."
+    </p>
+    <ContextField
+      label="Active in"
+      context={edit @context}
+      choices={store.vocabulary.contexts.keys()}
+    />
     for at, refused in @outcome.refused key at {
       <p class="refused"><code>{refused.line}</code>" {refused.reason}"</p>
     }

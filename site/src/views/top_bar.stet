@@ -27,8 +27,22 @@ pub view TopBar() {
       >
         <Icon name={icons.redo_2}/>
       </button>
-      <button class="ghost icon" aria-label="Download a backup" data-tip="Download a backup" on.click={backups.download()}><Icon name={icons.download}/></button>
-      <uploads.FileButton class="ghost icon" aria-label="Open a backup" data-tip="Open a backup" accept=".json" multiple={false} on.files={for file in value { backups.open(file) }}>
+      <button
+        class="ghost icon"
+        aria-label="Download a backup"
+        data-tip="Download a backup"
+        on.click={backups.download()}
+      >
+        <Icon name={icons.download}/>
+      </button>
+      <uploads.FileButton
+        class="ghost icon"
+        aria-label="Open a backup"
+        data-tip="Open a backup"
+        accept=".json"
+        multiple={false}
+        on.files={for file in value { backups.open(file) }}
+      >
         <Icon name={icons.folder_open}/>
       </uploads.FileButton>
       <MoreMenu/>

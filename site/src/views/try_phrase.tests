@@ -1,0 +1,27 @@
+import test_tabs { css, open_tab }
+
+with test_tabs
+
+test "a phrase shows each way that it could be heard, within the chosen context" {
+  tab = open_tab("/")
+  tab.click("Try a phrase")
+  tab.type("Something to say", "Tab two")
+  expect tab.texts(css(".effect")) == ["alt-2 · Editor", "ctrl-2 · Browser"]
+  tab.click(css(".name", text: "Python"))
+  expect tab.texts(css(".effect")) == ["alt-2 · Editor"]
+
+  tab.type("Something to say", "save slap")
+  expect tab.texts(css("article p"))
+    == ["Two in a row It’s heard as “save” and then “slap”, in Editor › Python."]
+  tab.type("Something to say", "safe")
+  expect tab.texts(css("article p")) == ["Guess It may be misheard as “save”, in Editor › Python."]
+}
+
+test "half of a longer command does nothing, and what can't be said is refused" {
+  tab = open_tab("/")
+  tab.click("Try a phrase")
+  tab.type("Something to say", "ship")
+  expect tab.is_visible("No command answers to that, and nor do any two in a row.")
+  tab.type("Something to say", "go [up]")
+  expect tab.is_visible("“[” can’t be spoken. Write it as a word.")
+}

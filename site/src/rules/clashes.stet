@@ -43,14 +43,24 @@ pub fn involving(all: Vocabulary, id: Id, others: Index) -> List<Clash> {
   var proposed = Map<Key, Match>()
   propose(edit proposed, :duplicate, search.matches(own.words, [others.words]))
 
-  // Each of a chain's three places is taken by this command or by another, and not all by others.
-  for places in 1..8 {
-    taken = [1, 2, 4].map(place => copy if places & place != 0 { own.words } else { others.words })
-    propose(edit proposed, :chain, search.matches(taken[0], taken[1..]))
+  for places in chain_places(own.words, others.words) {
+    propose(edit proposed, :chain, search.matches(places[0], places[1..]))
   }
 
   propose(edit proposed, :sound_alike, search.matches(own.sounds, [others.sounds], may_slip: true))
   confirmed(all, proposed)
+}
+
+// The ways for one command to be in a chain: as the whole, the first part or the second.
+fn chain_places(own: Frozen<Network>, others: Frozen<Network>) -> List<List<Frozen<Network>>> {
+  var places: List<List<Frozen<Network>>> = [
+    [own, own, own], [own, own, others], [own, others, own], [own, others, others],
+    [others, own, own], [others, own, others],
+  ]
+
+  // This search is by far the slowest, and can usually be ruled out at a glance.
+  if others.has_later(own.openings()) { places.push([others, others, own]) }
+  places
 }
 
 // The first example of each clash is kept, since the search finds short ones first, unless a later

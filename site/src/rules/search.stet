@@ -1,7 +1,7 @@
 // Finds what can be said in two ways, by walking two networks in step.
 //
 // One side reads an utterance as a whole command. The other, its rival, reads it as one command or
-// as two in a row. Each pair of places is visited once, nearest first, so examples come out short.
+// as two in a row. The nearest pairs of places are visited first, so examples come out short.
 import ./network { Ending, Network, State, start }
 import ./readings { Reading }
 import ./sounds
@@ -63,6 +63,11 @@ fn Walk.step(edit self) {
   here = copy @visits[@current].position
   whole = copy @whole
   rival = copy @rivals[if here.split is none { 0 } else { 1 }]
+  if @rivals.size == 1
+      and is_one_command(whole.states[here.whole.state], rival.states[here.rival.state]) {
+    return
+  }
+
   for (place, entry) in silent_moves(whole, here.whole) {
     @visit(Position { ..here, whole: place }, entry.map(it => Note.whole_entry(it)) else :nothing)
   }
@@ -78,13 +83,20 @@ fn Walk.step(edit self) {
 
   for symbol, next in whole.states[here.whole.state].next {
     if rival_state.next.get(symbol) is some(rival_next) {
-      @visit(here.moved(next, rival_next), :nothing)
+      // In a tree there's one way to take this step, so it needn't be looked up in `seen`.
+      position = here.moved(next, rival_next)
+      @visits.push(Visit { position, previous: @current, note: :nothing })
     }
   }
 
   if here.may_slip {
     @slip(Position { ..here, may_slip: false }, whole.states[here.whole.state], rival_state)
   }
+}
+
+// A command isn't its own duplicate, so there's nothing to find once it's alone on both sides.
+fn is_one_command(whole: State, rival: State) -> Bool {
+  whole.owner is :only(_) and whole.owner == rival.owner
 }
 
 // Takes a step in which one side has a sound that's close to the other's, or a faint one by itself.

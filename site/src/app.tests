@@ -1,0 +1,68 @@
+import test_tabs { css, open_tab }
+import ./helpers { heading, open_with }
+import ./rules/contexts { Context, everywhere }
+import ./rules/helpers as rules
+import ./rules/vocabulary { Vocabulary }
+
+with test_tabs
+
+const verbs = """
+  open close move copy paste select delete find show hide fold split join run stop build test push
+  pull merge jump mark swap wrap sort
+  """
+
+const nouns = """
+  file tab line word block window panel buffer project branch commit symbol class method string
+  comment bracket error warning result folder image table column row page link bookmark history
+  setting theme plugin task terminal output cursor region macro snippet import
+  """
+
+const spares = "slurp, wipe, nab, chuck, bop, zap, tuck, snip, plonk, dart, glide, hatch"
+
+// A thousand commands, of which a third take one of a hundred numbers, in ten applications.
+fn large_vocabulary() -> Vocabulary {
+  var all = Vocabulary()
+  apps = List.filled_by(10, n => all.save_context(none, Context {
+    name: "App {n}",
+    parent: everywhere,
+    group: "app",
+  }))
+
+  digits = "zero one two three four five six seven eight nine".words().list()
+  rules.add_list(
+    edit all,
+    "number",
+    List.filled_by(100, n => "{digits[n / 10]} {digits[n % 10]}: {n}").join("\n"),
+  )
+  for verb in verbs.words() {
+    for noun in nouns.words() {
+      n = all.commands.size
+      slot = if n % 3 == 0 { `[{number}]` } else { "" }
+      rules.add(
+        edit all,
+        "{verb} {noun} {slot}",
+        if n % 4 == 0 { everywhere } else { apps[n % 10] },
+      )
+    }
+  }
+
+  all
+}
+
+test "a register of a thousand commands can be added to and renamed in" {
+  set_time_limit(2m)
+  tab = open_with(large_vocabulary(), spares)
+  expect tab.is_visible("Everywhere: 1,000 commands, said in 34,400 ways")
+  tab.click("New command")
+  expect tab.count(css("dialog")) == 1
+  tab.type("Phrase", "open file four two")
+  expect tab.texts(css("dialog .words")) == ["open file four two"]
+  tab.click("Save")
+  expect heading(tab).starts_with("1 clash")
+  for key in ["v", "k", "m"] { tab.press(key) }
+  expect tab.is_visible("open file four two")
+  tab.press("shift+r")
+  expect tab.count(css(".offer")) == 9
+  tab.press("1")
+  expect heading(tab).starts_with("No clashes")
+}

@@ -21,7 +21,8 @@
   --picked: light-dark(#d9a400, #e0bf62);
 }
 
-body { background: var(--paper) }
+html, body { background: var(--paper) }
+.segmented { display: flex; flex: 0 1 auto; flex-wrap: wrap; max-width: 100%; height: auto }
 h1, h2, h3, p { margin: 0 }
 
 .spoken { font-family: var(--font-spoken); font-size: 1.15em }

@@ -1,4 +1,4 @@
-import test_tabs { css, open_tab }
+import test_tabs { css, open_tab, role }
 import ./helpers { heading, open_with }
 import ./rules/contexts { Context, everywhere }
 import ./rules/helpers as rules
@@ -65,4 +65,18 @@ test "a register of a thousand commands can be added to and renamed in" {
   expect tab.count(css(".offer")) == 9
   tab.press("1")
   expect heading(tab).starts_with("No clashes")
+}
+
+test "every tab fits a phone" {
+  tab = open_tab("/")
+  tab.resize(360, 740)
+  for name in ["Commands", "Word lists", "Spare words", "Try a phrase", "Clashes"] {
+    tab.click(role(:tab, name))
+    expect not tab.overflows_horizontally(css("html"))
+  }
+}
+
+test "random clicking and typing never breaks the page" {
+  set_time_limit(2m)
+  open_tab("/").run_random_steps(150)
 }

@@ -105,9 +105,10 @@ pub fn path(contexts: Contexts, id: Id) -> Text {
   shown.reversed().map(step => copy contexts[step].name).join(" › ")
 }
 
-// Names a situation by its innermost contexts, as in "Editor › Python + Debugging".
+// Says where a situation is by its innermost contexts, as in "in Editor › Python + Meeting".
 pub fn describe(contexts: Contexts, active: [Id]) -> Text {
+  if active.all(id => id == everywhere) { return "everywhere" }
   innermost =
     Set.of(active).keys().filter(id => not active.any(other => contexts[other].parent == id))
-  innermost.map(id => path(contexts, id)).join(" + ")
+  "in " + innermost.map(id => path(contexts, id)).join(" + ")
 }

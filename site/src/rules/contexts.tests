@@ -31,15 +31,15 @@ test "contexts that take turns are never together, and nor is what's inside them
 }
 
 test "a context goes with itself, with what it's in, and with a switch" {
-  expect together([everywhere, everywhere]) == "Everywhere"
-  expect together([python, python]) == "Editor › Python"
-  expect together([editor, rust]) == "Editor › Rust"
-  expect together([python, debugging]) == "Editor › Python + Editor › Debugging"
-  expect together([meeting, browser]) == "Meeting + Browser"
+  expect together([everywhere, everywhere]) == "everywhere"
+  expect together([python, python]) == "in Editor › Python"
+  expect together([editor, rust]) == "in Editor › Rust"
+  expect together([python, debugging]) == "in Editor › Python + Editor › Debugging"
+  expect together([meeting, browser]) == "in Meeting + Browser"
 }
 
 test "a group's name only counts among contexts with the same parent" {
-  expect together([mail, browser]) == "Browser › Mail"
+  expect together([mail, browser]) == "in Browser › Mail"
 }
 
 expect is_within(desk(), rust, editor) and is_within(desk(), rust, rust)

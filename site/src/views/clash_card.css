@@ -20,3 +20,9 @@ ul { display: grid; align-content: center; gap: 0.4rem; margin: 0; padding: 0 }
 
 .clash:has(> header :global(.is-picked)) { box-shadow: 0 0 0 2px var(--picked) }
 .reading:has(:global(.is-picked)) { background: color-mix(in srgb, var(--label) 45%, transparent) }
+
+@media (max-width: 36rem) {
+  header { justify-content: space-between }
+  header p { order: 1; flex-basis: 100% }
+  header .badge { margin-inline-end: auto }
+}

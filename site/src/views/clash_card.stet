@@ -48,7 +48,7 @@ fn explanation(all: Vocabulary, clash: Clash) -> Text {
     :sound_alike => "These may be one sound apart"
   }
 
-  "{trouble}, in {contexts.describe(all.contexts, clash.situation)}."
+  "{trouble}, {contexts.describe(all.contexts, clash.situation)}."
 }
 
 // `place` gives the row the color that its reading has in the diagram.

@@ -4,6 +4,11 @@ with test_tabs
 
 test "an exact clash shows its phrase, and what each reading would do" {
   tab = open_tab("/")
+  expect tab.texts(css(".clash:nth-of-type(4) header p"))
+    == ["Two commands answer to this, in Browser › Mail + Meeting."]
+  expect tab.attribute(css(".clash:nth-of-type(5) .over"), "data-label") == "cs"
+  expect tab.attribute(css(".clash:nth-of-type(5) .reading-2 .under"), "data-label") == "aj"
+  expect tab.texts(css(".clash:nth-of-type(5) li .tag")) == ["cs", "ct", "aj"]
   expect tab.texts(css(".clash:nth-of-type(5) .said")) == ["self", "dot"]
   expect tab.texts(css(".clash:nth-of-type(5) .phrase")) == ["self dot", "self", `{symbol}`]
   expect tab.texts(css(".clash:nth-of-type(5) .effect"))
@@ -13,6 +18,10 @@ test "an exact clash shows its phrase, and what each reading would do" {
 test "a guess is marked as one, and shows the sound that differs" {
   tab = open_tab("/")
   expect tab.texts(css(".clash:nth-of-type(8) .badge")) == ["Guess"]
+  expect tab.texts(css(".is-guess header p")) == [
+    "These may be one sound apart, in Editor › Python.",
+    "These may sound the same, in Browser › Mail.",
+  ]
   expect tab.texts(css(".clash:nth-of-type(8) .said")) == ["pit", "pip"]
   expect tab.texts(css(".clash:nth-of-type(8) mark")) == ["t", "p"]
 }

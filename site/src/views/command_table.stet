@@ -26,7 +26,7 @@ Row is fields.Fields
 pub view CommandTable() {
   live columns = [
     data_table.column("label", "Label", cell_class: "card-top", searchable: false),
-    data_table.column("phrase", "Phrase", cell_class: "wrap card-top"),
+    data_table.column("phrase", "Phrase", cell_class: "wrap"),
     data_table.column("action", "Action", cell_class: "wrap"),
     data_table.column("context", "Context", cell_class: "wrap"),
     data_table.column("ways", "Ways", searchable: false),

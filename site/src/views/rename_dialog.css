@@ -1,6 +1,5 @@
 h2 :global(.spoken) { font-size: 1em; font-weight: 600 }
 h3 { font-size: 0.9rem }
-.segmented { flex-wrap: wrap }
 
 .offers { display: grid; grid-template-columns: repeat(auto-fill, minmax(14rem, 1fr)); gap: 0.5rem }
 .offer { display: flex; align-items: center; justify-content: start; gap: 0.6rem; padding: 0.7rem; border: 1px solid var(--border); border-radius: var(--radius); font-size: 1.05rem; text-align: start }

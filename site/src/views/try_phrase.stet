@@ -18,9 +18,7 @@ pub view TryPhrase() {
     <header>
       <hgroup>
         <h2>"What would this do?"</h2>
-        <p>
-          "It’s tried against every command that can be active along with {contexts.path(store.vocabulary.contexts, place.context)}."
-        </p>
+        <p>{scope()}</p>
       </hgroup>
     </header>
     <input
@@ -45,6 +43,14 @@ pub view TryPhrase() {
   </div>
 }
 
+fn scope() -> Text {
+  if place.context == contexts.everywhere {
+    return "It’s tried against all your commands. Choose a context to narrow that."
+  }
+
+  "It’s tried against every command that can be active in {contexts.path(store.vocabulary.contexts, place.context)}."
+}
+
 fn try_out(typed: Str, index: Index) -> Outcome {
   :heard(hearing.hear(store.vocabulary, typed, place.context, index) catch e {
     return :refused(e.message)
@@ -62,7 +68,7 @@ view HearingCard(hearing: Hearing) {
         <KindBadge kind={hearing.kind}/>
       }
       if hearing.kind.is_guess() { " It may be misheard as " } else { " It’s heard as " }
-      "{@said}, in {contexts.describe(store.vocabulary.contexts, hearing.situation)}."
+      "{@said}, {contexts.describe(store.vocabulary.contexts, hearing.situation)}."
     </p>
     <ul>
       for at, reading in hearing.readings key at {

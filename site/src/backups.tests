@@ -48,3 +48,15 @@ test "saved text that's damaged is owned up to, and can be downloaded" {
   tab.click("Download what was saved")
   expect tab.downloads()[0].body == "half a regis".bytes
 }
+
+test "pasted and new commands go to the chosen context" {
+  tab = open_tab("/")
+  tab.click(css(".name", text: "Meeting"))
+  tab.press("shift+p")
+  tab.type(css("textarea"), "raise hand")
+  tab.click("Add")
+  tab.click("New command")
+  tab.type("Phrase", "lower hand")
+  tab.click("Save")
+  expect tab.is_visible("Meeting: 7 commands, said in 8 ways")
+}

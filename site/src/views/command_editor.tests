@@ -42,7 +42,7 @@ test "an override survives a save that changes nothing, and lapses at one that d
   tab.click("Edit at")
   expect tab.texts(css("dialog h3"))[1] == "No clashes"
   tab.click("Save")
-  expect heading(tab) == "7 clashes, 4 guesses"
+  expect heading(tab) == "7 clashes, 4 guesses" and tab.is_disabled("Undo")
 
   tab.click("Edit at")
   tab.type("Action", "ctrl-insert")

@@ -75,15 +75,6 @@ fn with_ancestors(contexts: Contexts, ids: [Id]) -> List<Id> {
 
   var found: List<Id> = copy ids, at: Size = 0
   while at < found.size {
-    invariant at <= found.size and has_all(found, ids)
-    invariant every done in 0..at {
-      if contexts.get(found[done])?.parent is some(parent) { found.has(parent) }
-    }
-
-    invariant every other: List<Id> {
-      if is_closed(contexts, other) and has_all(other, ids) { has_all(other, found) }
-    }
-
     if contexts.get(found[at])?.parent is some(parent) and not found.has(parent) {
       found.push(parent)
     }

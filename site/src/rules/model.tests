@@ -1,10 +1,12 @@
 // A slow and obvious clash finder, which the real one is compared with. It lists every phrase of
-// every command and every situation, and shares no code with the search.
-import random
+// every command and every situation. It reads each phrase as it was typed, so it shares no code
+// with the parser or the search.
+import random { Rng }
 import ./clash { Key }
 import ./clashes
 import ./contexts { Context, Id, everywhere }
 import ./helpers { add, add_list }
+import ./phrase
 import ./renaming
 import ./sounds
 import ./vocabulary { Vocabulary }
@@ -24,9 +26,12 @@ const parts: List<Text> = [
   `[{red} bin]`,
 ]
 
+// A vocabulary, and each of its phrases as it was typed.
+data World { all: Vocabulary, typed: Map<Id, Text> }
+
 // There are only four words, so most of these vocabularies have clashes of every kind.
-pub fn random_vocabulary(seed: u64) -> Vocabulary {
-  var rng = random.new(seed), all = Vocabulary()
+fn random_world(seed: u64) -> World {
+  var rng = random.new(seed), all = Vocabulary(), typed = Map<Id, Text>()
   for number in 1..=4 {
     group = ["", "app", "app", "mode"][rng.below(4)]
     all.save_context(none, Context { name: "{number}", parent: rng.below(number), group })
@@ -37,28 +42,63 @@ pub fn random_vocabulary(seed: u64) -> Vocabulary {
     add_list(edit all, name, entries.keys().join("\n"))
   }
 
-  for _ in 0..8 {
-    said = List.filled_by(1 + rng.below(3), _ => copy parts[rng.below(parts.size)]).join(" ")
-    _ = add(edit all, said, rng.below(5)) catch _ { continue }  // It was all optional.
+  for depth in [0, 0, 0, 0, 0, 0, 0, 0, 1, 2] {
+    said = random_phrase(edit rng, depth)
+    if is_allowed(said) { typed[add(edit all, said, rng.below(5))] = said }
   }
 
-  all
+  World { all, typed }
 }
 
-fn phrases(all: Vocabulary, id: Id) -> List<Text> {
-  all.commands[id].phrase.forms.flat_map(form => {
+// Up to three parts in a row, of which one has brackets that go `depth` deeper.
+fn random_phrase(edit rng: Rng, depth: Int) -> Text {
+  count = if depth == 0 { 1 + rng.below(3) } else { rng.below(2) }
+  var row = List.filled_by(count, _ => copy parts[rng.below(parts.size)])
+  if depth == 0 { return row.join(" ") }
+
+  var choices = List.filled_by(rng.below(3), _ => copy parts[rng.below(parts.size)])
+  choices.push(random_phrase(edit rng, depth - 1))
+  rng.shuffle(edit choices)
+  inside = choices.join(" | ")
+  row.push(if rng.below(2) == 0 { "({inside})" } else { "[{inside}]" })
+  rng.shuffle(edit row)
+  row.join([" ", " ", " ", " | "][rng.below(4)])
+}
+
+// Writes a phrase out with no brackets, by putting each choice in place of the innermost pair.
+fn forms(typed: Str) -> Set<Text> {
+  var done = Set<Text>(), waiting: List<Text> = ["({typed})"]
+  while waiting.pop() is some(text) {
+    close = text.bytes.find_where(c => c is ')' | ']') else {
+      _ = done.add(text.words().list().join(" "))
+      continue
+    }
+
+    open = text.bytes[..close].find_last_where(c => c is '(' | '[') else panic("it has no pair")
+    inside = text[open + 1..close] + if text[open] == '[' { "|" } else { "" }
+    for choice in inside.split('|') { waiting.push("{text[..open]} {choice} {text[close + 1..]}") }
+  }
+
+  done
+}
+
+fn is_allowed(typed: Str) -> Bool { not forms(typed).has("") and forms(typed).size <= 256 }
+
+// All that can be said for a phrase, with a space after each word.
+fn phrases(all: Vocabulary, typed: Str) -> Set<Text> {
+  Set.of(forms(typed).keys().flat_map(form => {
     var said: List<Text> = [""]
-    for token in form {
-      choices: List<Text> = match token {
-        :word(word) => [word]
-        :slot(name) => all.lists[name].entries.map(entry => copy entry.spoken)
+    for word in form.words() {
+      choices: List<Text> = match word.strip_prefix(`{`)?.strip_suffix(`}`) {
+        some(name) => all.lists[name].entries.map(entry => copy entry.spoken)
+        none => [word]
       }
 
       said = said.flat_map(start => choices.map(choice => "{start}{choice} "))
     }
 
     said
-  })
+  }))
 }
 
 fn situations(all: Vocabulary) -> List<List<Id>> {
@@ -83,65 +123,106 @@ fn sound_alike(a: [Text], b: [Text]) -> Bool {
   }
 }
 
-fn expected_clashes(all: Vocabulary) -> Set<Key> {
+fn expected_clashes(world: World) -> Set<Key> {
   var keys = Set<Key>()
-  said = Map.of(all.commands.keys(), id => (id, phrases(all, id)))
-  heard = Map.of(said.keys(), id => (id, said[id].map(it => sounds.pronounce(it))))
-  for active in situations(all) {
-    ids = all.commands.keys().filter(id => active.has(all.commands[id].context))
-    for a in ids {
-      for b in ids {
-        if a < b and said[a].any(it => said[b].has(it)) {
-          _ = keys.add(Key { kind: :duplicate, commands: [a, b] })
-        } else if a < b and heard[a].any(one => heard[b].any(other => sound_alike(one, other))) {
-          _ = keys.add(Key { kind: :sound_alike, commands: [a, b] })
-        }
+  ids = world.typed.keys()
+  said = Map.of(ids, id => (id, phrases(world.all, world.typed[id])))
+  heard = Map.of(ids, id => (id, said[id].keys().map(it => sounds.pronounce(it))))
+  for a in ids {
+    for b in ids {
+      if a < b and said[a].keys().any(it => said[b].has(it)) {
+        _ = keys.add(Key { kind: :duplicate, commands: [a, b] })
+      } else if a < b and heard[a].any(one => heard[b].any(other => sound_alike(one, other))) {
+        _ = keys.add(Key { kind: :sound_alike, commands: [a, b] })
+      }
 
-        for c in ids {
-          if said[b].any(first => said[c].any(second => said[a].has(first + second))) {
-            _ = keys.add(Key { kind: :chain, commands: [a, b, c] })
-          }
+      rests = said[a].keys().flat_map(whole => after_each(said[b], whole))
+      for c in ids {
+        if rests.any(rest => said[c].has(rest)) {
+          _ = keys.add(Key { kind: :chain, commands: [a, b, c] })
         }
       }
     }
   }
 
-  keys
+  possible = situations(world.all)
+  Set.of(
+    keys.keys().filter(
+      key => possible.any(
+        active => key.commands.all(id => active.has(world.all.commands[id].context))
+      )
+    )
+  )
 }
 
+// What's left of `whole` after each of the `openings` that it begins with.
+fn after_each(openings: Set<Text>, whole: Str) -> List<Text> {
+  openings.keys().filter_map(opening => whole.strip_prefix(opening).map(rest => Text(rest)))
+}
+
+test "brackets give just the forms that writing them out does, however they nest" (seed: u64) {
+  var rng = random.new(seed)
+  for depth in 0..=4 {
+    typed = random_phrase(edit rng, depth)
+    parsed = phrase.parse(typed) catch _ {
+      expect not is_allowed(typed)
+      continue
+    }
+
+    written = parsed.forms.map(
+      form => form
+        .map(token => match token {
+          :word(word) => copy word
+          :slot(list) => "\{{list}}"
+        })
+        .join(" ")
+    )
+    expect is_allowed(typed) and written.sorted() == forms(typed).keys().sorted()
+    expect forms(parsed.text()) == forms(typed)
+  }
+}
+
+expect forms(`a [b (c | [{d}])] | e`).keys().sorted() == ["a", "a b", "a b c", `a b {d}`, "e"]
+
 test "the search finds just the clashes that listing everything does, once each" (seed: u64) {
-  all = random_vocabulary(seed)
-  keys = clashes.find(all).map(found => found.key())
-  expect Set.of(keys) == expected_clashes(all)
+  world = random_world(seed)
+  keys = clashes.find(world.all).map(found => found.key())
+  expect Set.of(keys) == expected_clashes(world)
   expect Set.of(keys).size == keys.size
 }
 
-test "the random vocabularies have plenty to find" {
-  keys = List
-    .filled_by(20, seed => expected_clashes(random_vocabulary(u64(seed))).keys())
-    .flat_map(it => it)
+test "the random vocabularies have plenty to find, and brackets inside brackets" {
+  worlds = List.filled_by(20, seed => random_world(u64(seed)))
+  keys = worlds.flat_map(world => expected_clashes(world).keys())
   expect keys.count(key => key.kind == :duplicate) > 20
   expect keys.count(key => key.kind == :chain) > 20
   expect keys.count(key => key.kind == :sound_alike) > 20
+  expect worlds.count(world => world.typed.any((_, typed) => is_nested(typed))) > 10
+}
+
+fn is_nested(typed: Str) -> Bool {
+  brackets = typed.bytes.filter(c => "([])".has(c))
+  any at in 1..brackets.size { "([".has(brackets[at - 1]) and "([".has(brackets[at]) }
 }
 
 test "a search for one command's clashes finds just those" (seed: u64) {
-  all = random_vocabulary(seed)
-  expected = expected_clashes(all).keys()
-  for id in all.commands.keys() {
-    found = clashes.involving(all, id, clashes.Index.without(all, id))
+  world = random_world(seed)
+  expected = expected_clashes(world).keys()
+  for id in world.typed.keys() {
+    found = clashes.involving(world.all, id, clashes.Index.without(world.all, id))
     expect Set.of(found.map(it => it.key())) == Set.of(expected.filter(key => key.commands.has(id)))
   }
 }
 
 test "a rename that's offered has no clash, and one that's turned down has" (seed: u64) {
-  all = random_vocabulary(seed)
+  world = random_world(seed)
+  all = world.all
   id = all.commands.keys().first() else return
   for target in renaming.targets(all.commands[id].phrase) {
     advice = renaming.advise(all, id, target, ["go", "pins", "zap"], clashes.Index.without(all, id))
     for verdict in advice.offers + advice.turned_down {
-      var renamed = copy all
-      renamed.commands[id].phrase = verdict.phrase
+      var renamed = copy world
+      renamed.typed[id] = verdict.phrase.text()
       is_clear = expected_clashes(renamed).keys().all(key => not key.commands.has(id))
       expect is_clear == advice.offers.has(verdict)
     }

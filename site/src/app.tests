@@ -67,6 +67,19 @@ test "a register of a thousand commands can be added to and renamed in" {
   expect heading(tab).starts_with("No clashes")
 }
 
+test "sixty applications can all have the same phrases" {
+  set_time_limit(2m)
+  tab = open_with(rules.alike_applications(60))
+  expect heading(tab) == "240 clashes"
+
+  // It's a duplicate in each application, and the second half of "tab close" there too.
+  tab.click("New command")
+  tab.type("Phrase", "close")
+  expect tab.texts(css("dialog h3")) == ["Said in 1 way", "120 clashes"]
+  tab.click("Save")
+  expect heading(tab) == "360 clashes"
+}
+
 test "every tab fits a phone" {
   tab = open_tab("/")
   tab.resize(360, 740)

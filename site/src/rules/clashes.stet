@@ -28,9 +28,13 @@ pub fn find(all: Vocabulary) -> List<Clash> {
 
   index = Index.of(all, all.commands.keys())
   var proposed = Map<Key, Match>()
-  propose(edit proposed, :duplicate, search.matches(index.words, [index.words]))
-  propose(edit proposed, :chain, search.matches(index.words, [index.words, index.words]))
-  propose(edit proposed, :sound_alike, search.matches(index.sounds, [index.sounds], may_slip: true))
+  propose(edit proposed, :duplicate, search.matches(all, index.words, [index.words]))
+  propose(edit proposed, :chain, search.matches(all, index.words, [index.words, index.words]))
+  propose(
+    edit proposed,
+    :sound_alike,
+    search.matches(all, index.sounds, [index.sounds], may_slip: true),
+  )
   confirmed(all, proposed)
 }
 
@@ -41,13 +45,17 @@ pub fn involving(all: Vocabulary, id: Id, others: Index) -> List<Clash> {
 
   own = Index.of(all, [id])
   var proposed = Map<Key, Match>()
-  propose(edit proposed, :duplicate, search.matches(own.words, [others.words]))
+  propose(edit proposed, :duplicate, search.matches(all, own.words, [others.words]))
 
   for places in chain_places(own.words, others.words) {
-    propose(edit proposed, :chain, search.matches(places[0], places[1..]))
+    propose(edit proposed, :chain, search.matches(all, places[0], places[1..]))
   }
 
-  propose(edit proposed, :sound_alike, search.matches(own.sounds, [others.sounds], may_slip: true))
+  propose(
+    edit proposed,
+    :sound_alike,
+    search.matches(all, own.sounds, [others.sounds], may_slip: true),
+  )
   confirmed(all, proposed)
 }
 

@@ -1,5 +1,6 @@
+import sim
 import ./contexts { everywhere }
-import ./helpers { add, add_list, browser, desk, editor, meeting, python }
+import ./helpers { add, add_list, alike_applications, browser, desk, editor, meeting, python }
 
 // Each clash as its pieces, with "/" between them and " + " between two commands in a row.
 fn report(commands: [(Str, Id)]) -> List<Text> {
@@ -64,4 +65,24 @@ test "a guess prefers an example that sounds just the same, and gives way to a d
     == ["sound_alike: go/right = go/write"]
   expect report([("right | go on", editor), ("write | go on", editor)])
     == ["duplicate: go/on = go/on"]
+}
+
+test "applications that have the same phrases each get their own clashes, and no more" {
+  all = alike_applications(60)
+  found = find(all)
+  expect found.size == 240
+  for app in all.contexts.keys()[1..] {
+    expect found.filter(it => it.situation.has(app)).map(it => it.whole.said())
+      == ["tab close", "tab next", "go back", "find next"]
+  }
+}
+
+// This counts all that's allocated, even if it's soon freed. Trying every mix took over 600 MB.
+test "phrases aren't tried in every mix of three applications" {
+  var all = alike_applications(60)
+  expect sim.bytes_allocated(() => _ = find(all)) < 20_000_000
+
+  id = add(edit all, "close", all.contexts.keys()[1])
+  others = Index.without(all, id)
+  expect sim.bytes_allocated(() => _ = involving(all, id, others)) < 200_000
 }

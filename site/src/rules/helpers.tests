@@ -20,6 +20,19 @@ pub fn desk() -> Vocabulary {
   all
 }
 
+// Each application has the same ten phrases, of which four also read as two commands in a row.
+pub fn alike_applications(count: Size) -> Vocabulary {
+  var all = Vocabulary()
+  for n in 0..count {
+    app = all.save_context(none, Context { name: "App {n}", parent: everywhere, group: "app" })
+    for said in "tab,close,next,go,back,find,tab close,tab next,go back,find next".split(',') {
+      add(edit all, said, app)
+    }
+  }
+
+  all
+}
+
 pub fn command(said: Str, context: Id = everywhere, action: Str = "") -> Command {
   Command { phrase: phrase.parse(said), action, context }
 }

@@ -5,6 +5,7 @@
 import ./network { Ending, Network, State, start }
 import ./readings { Reading }
 import ./sounds
+import ./vocabulary { Vocabulary }
 
 // The same utterance, read as `whole` and as each of `parts` in turn.
 pub data Match { whole: Reading, parts: List<Reading>, slip: Slip? = none }
@@ -41,6 +42,7 @@ type Walk {
 // `rivals` has the network for each of the rival's commands, so there are one or two. With
 // `may_slip`, the networks are of sounds, and the two sides may differ in one of them.
 pub fn matches(
+  all: Vocabulary,
   whole: Frozen<Network>,
   rivals: [Frozen<Network>],
   may_slip: Bool = false,
@@ -51,7 +53,7 @@ pub fn matches(
   var walk = Walk { whole, rivals, visits: [Visit { position, previous: 0, note: :nothing }] }
   var found = List<Match>()
   while walk.current < walk.visits.size {
-    walk.collect(edit found)
+    walk.collect(all, edit found)
     walk.step()
     walk.current += 1
   }
@@ -151,15 +153,19 @@ fn Walk.visit(edit self, position: Position, take note: Note) {
   if @seen.add(position) { @visits.push(Visit { position, previous: @current, note }) }
 }
 
-// Adds a match for each way that both sides can end at the current position.
-fn Walk.collect(self, edit found: List<Match>) {
+// Adds a match for each way that both sides can end at the current position. Many applications may
+// have the same phrase, so commands that are never together are dropped here, a pair at a time.
+fn Walk.collect(self, all: Vocabulary, edit found: List<Match>) {
   here = @visits[@current].position
   if @awaits_second(here) { return }
   for whole in @whole.states[here.whole.state].endings {
     for last in @rivals[@rivals.size - 1].states[here.rival.state].endings {
+      if not all.can_be_together([whole.command, last.command]) { continue }
       if here.split is some(split) {
         for first in @rivals[0].states[split].endings {
-          found.push(@trace(whole, [first, copy last]))
+          if all.can_be_together([whole.command, first.command, last.command]) {
+            found.push(@trace(whole, [first, copy last]))
+          }
         }
       } else if last.command != whole.command {
         found.push(@trace(whole, [last]))

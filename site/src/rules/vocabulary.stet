@@ -1,7 +1,7 @@
 // Everything that can be said: the commands, and the contexts and word lists that they use.
 import json { Json }
 import unicode
-import ./contexts { Context, Contexts, Id, everywhere }
+import ./contexts { Context, Contexts, Id, everywhere, is_situation }
 import ./phrase { Mark, Phrase }
 import ./word_lists { Entry, WordList }
 import ./words { Refusal, refusal }
@@ -76,6 +76,19 @@ pub fn Vocabulary.remove_context(edit self, id: Id) {
 
 pub fn Vocabulary.commands_within(self, context: Id) -> List<Id> {
   @commands.keys().filter(id => contexts.is_within(@contexts, @commands[id].context, context))
+}
+
+// `active` is a mix of contexts that can be on at once, and all these commands are active in it.
+pub spec fn are_active(all: Vocabulary, commands: [Id], active: [Id]) -> Bool {
+  is_situation(all.contexts, active) and every id in commands {
+    all.commands.get(id) is some(command) and active.has(command.context)
+  }
+}
+
+pub fn Vocabulary.can_be_together(self, commands: [Id]) -> Bool {
+  claim result == any active: List<Id> { are_active(self, commands, active) }
+
+  contexts.situation_with(@contexts, commands.map(id => @commands[id].context)) is not none
 }
 
 // A list that gets a new name takes its slots along, in phrases and in actions.

@@ -60,5 +60,5 @@ fn replace_with(next: Register, notice: Str) {
   store.change((edit it) => it = copy next)
   picking.clear()
   place.choose_context(everywhere)
-  toasts.show(notice)
+  store.announce(notice)
 }

@@ -22,6 +22,7 @@ live saved = storage.slot(
   storage_key,
   sample_register,
   from_text: read_saved,
+  shows_notice: false,
   on.outside_change: @history.clear(),
 )
 
@@ -30,6 +31,7 @@ pub live vocabulary = @current.vocabulary
 pub live all_clashes = clashes.find(@vocabulary)
 pub live open_clashes = @current.open(@all_clashes)
 pub live is_unreadable = @saved.is_unreadable
+pub live is_unsaved = @saved.has_failed
 pub live can_undo = @history.can_undo()
 pub live can_redo = @history.can_redo()
 
@@ -45,6 +47,21 @@ pub fn change<R: Owned, E>(make_change: pure fn(edit Register) -> R fails E) -> 
   outcome
 }
 
+pub fn save_again() { put(@current) }
+
+// After a failed save, this tab doesn't hear of another's work. `set` would erase that, where
+// `change` goes on failing.
+fn put(take next: Register) { @saved.change((edit it) => it = copy next) }
+
+// Says that a change has been made, unless the browser wouldn't keep it.
+pub fn announce(notice: Str) {
+  if @is_unsaved {
+    toasts.show("That change shows here, but it couldn’t be saved.", kind: :warning)
+  } else {
+    toasts.show(notice)
+  }
+}
+
 // Changes the vocabulary, and says so, along with any overrides that the change has ended.
 pub fn revise<R: Owned>(
   notice: Str,
@@ -54,7 +71,7 @@ pub fn revise<R: Owned>(
   outcome = change((edit it) => it.change((edit all) => make_change(edit all)))
   reopened = @open_clashes.count(found => overrides.has(found.key()))
   warning = reopened.with_noun("deliberate clash is", "deliberate clashes are")
-  toasts.show(if reopened == 0 { notice } else { "{notice} {warning} open again." })
+  announce(if reopened == 0 { notice } else { "{notice} {warning} open again." })
   outcome
 }
 
@@ -95,7 +112,7 @@ pub fn paste(context: Id, lines: Str) -> Outcome {
   }
 
   skipped = if outcome.known > 0 { ", and skipped {outcome.known} that you had" } else { "" }
-  toasts.show("Added {outcome.added.with_noun("command", "commands")}{skipped}.")
+  announce("Added {outcome.added.with_noun("command", "commands")}{skipped}.")
   outcome
 }
 
@@ -105,7 +122,7 @@ pub fn remove_spare_word(word: Str) {
 
 pub fn set_deliberate(key: Key, is_deliberate: Bool) {
   change((edit it) => it.set_deliberate(key, is_deliberate))
-  toasts.show(
+  announce(
     if is_deliberate {
       "Marked as deliberate. It stays silent until one of its commands changes."
     } else {
@@ -116,10 +133,10 @@ pub fn set_deliberate(key: Key, is_deliberate: Bool) {
 
 pub fn go_back() {
   var restored = copy @current
-  if @history.undo(edit restored) { @saved.set(restored) }
+  if @history.undo(edit restored) { put(restored) }
 }
 
 pub fn go_forward() {
   var restored = copy @current
-  if @history.redo(edit restored) { @saved.set(restored) }
+  if @history.redo(edit restored) { put(restored) }
 }

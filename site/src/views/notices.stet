@@ -1,9 +1,20 @@
-// What the page says above its lists: that this is the sample, or that there's nothing here yet.
+// What the page says above its lists: that something isn't saved or can't be read, that this is the
+// sample, or that there's nothing here yet.
 import ../backups
 import ../dialogs
 import ../store
 
 pub view Notice() {
+  if store.is_unsaved {
+    <div class="notice damaged" role="alert">
+      <p>
+        "Your latest changes aren’t saved, so download them before you leave. This browser’s storage may be full, or another tab may have saved since."
+      </p>
+      <button class="small" on.click={backups.download()}>"Download these changes"</button>
+      <button class="small" on.click={store.save_again()}>"Try saving again"</button>
+    </div>
+  }
+
   if store.is_unreadable {
     <div class="notice damaged" role="alert">
       <p>

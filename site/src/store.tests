@@ -1,0 +1,103 @@
+import test_tabs { BrowserTab, css, open_tab, role, wait }
+import ./helpers { heading, open_with }
+import ./rules/helpers as rules
+
+with test_tabs
+
+const not_saved = "That change shows here, but it couldn’t be saved."
+
+// It has one duplicate, and no room for another byte.
+fn open_full() -> BrowserTab {
+  var all = rules.desk()
+  for _ in 0..2 { rules.add(edit all, "save") }
+  tab = open_with(all)
+  tab.set_storage_full(true)
+  tab
+}
+
+fn add_command(tab: BrowserTab, said: Str) {
+  tab.click("New command")
+  tab.type("Phrase", said)
+  tab.click("Save")
+}
+
+fn is_warning(tab: BrowserTab) -> Bool {
+  tab.texts(role(:alert)).any(text => text.starts_with("Your latest changes aren’t saved"))
+}
+
+test "no change is said to be saved when storage is full, and what was saved is left alone" {
+  tab = open_full()
+  before = tab.stored(:local, "register")
+  expect not is_warning(tab)
+  match each(0..4) {
+    0 => add_command(tab, "save")
+    1 => tab.click("It’s deliberate")
+    2 => {
+      tab.press("shift+p")
+      tab.type(css("textarea"), "raise hand")
+      tab.click("Add")
+    }
+    else => {
+      tab.click("More")
+      tab.click("Load the sample")
+      tab.click("Replace")
+    }
+  }
+
+  expect tab.count(css(".toast")) == 1 and tab.is_visible(not_saved)
+  wait(1m)
+  expect is_warning(tab) and tab.stored(:local, "register") == before
+}
+
+test "changes that couldn't be saved build on each other, and can be undone and downloaded" {
+  tab = open_full()
+  for said in ["save", "zap", "save"] { add_command(tab, said) }
+  expect heading(tab) == "6 clashes"
+  tab.click("Undo")
+  expect heading(tab) == "3 clashes" and is_warning(tab)
+  tab.click("Download these changes")
+  backup = register.read(tab.downloads()[0].body.utf8_lossy())
+  expect backup.vocabulary.commands.values().map(it => it.phrase.text())
+    == ["save", "save", "save", "zap"]
+}
+
+test "once there's room, trying again or making another change saves them all" {
+  tab = open_full()
+  add_command(tab, "save")
+  tab.click("Try saving again")
+  expect is_warning(tab)
+
+  tab.set_storage_full(false)
+  if each(true, false) {
+    tab.click("Try saving again")
+  } else {
+    add_command(tab, "zap")
+    expect tab.is_visible("Saved the command.")
+  }
+
+  expect not is_warning(tab)
+  tab.reload()
+  expect heading(tab) == "3 clashes"
+}
+
+test "a tab that couldn't save never erases what another has saved since" {
+  tab = open_full()
+  for said in ["save", "pop", "nab"] { add_command(tab, said) }
+  tab.click("Undo")
+  tab.set_storage_full(false)
+  add_command(open_tab("/"), "zap")
+  theirs = tab.stored(:local, "register")
+
+  tab.click(each("Undo", "Redo", "Try saving again"))
+  expect tab.stored(:local, "register") == theirs and is_warning(tab)
+}
+
+test "undoing all that wasn't saved brings in the other tab's work, and ends Redo" {
+  tab = open_full()
+  add_command(tab, "save")
+  tab.set_storage_full(false)
+  add_command(open_tab("/"), "zap")
+  tab.click("Undo")
+  expect heading(tab) == "1 clash" and tab.is_visible("Everywhere: 3 commands, said in 3 ways")
+  expect not is_warning(tab) and tab.is_disabled("Redo")
+}

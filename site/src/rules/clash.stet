@@ -89,6 +89,23 @@ pub fn key_of(kind: Kind, whole: Reading, parts: [Reading]) -> Key {
   Key { kind, commands: if kind == :chain { commands } else { commands.sorted() } }
 }
 
-pub fn Clash.key(self) -> Key { key_of(@kind, @whole, @parts) }
+pub spec fn Clash.involves(self, id: Id) -> Bool {
+  @whole.command == id or any part in @parts { part.command == id }
+}
+
+pub fn Clash.key(self) -> Key {
+  // It names every command in the clash, and no other.
+  claim result.kind == @kind and every id: Id { result.commands.has(id) == @involves(id) }
+
+  // It doesn't depend on the example, or on which of two commands was called the whole.
+  claim result.commands
+    == if @kind == :chain {
+      [@whole.command, @parts[0].command, @parts[1].command]
+    } else {
+      [min(@whole.command, @parts[0].command), max(@whole.command, @parts[0].command)]
+    }
+
+  key_of(@kind, @whole, @parts)
+}
 
 pub fn Clash.readings(self) -> List<Reading> { [copy @whole] + @parts }

@@ -15,6 +15,17 @@ pub type Token = word(Text) | slot(list: Text)
 pub type Form = List<Token>
 
 pub type Phrase { pub readonly marks: List<Mark>, pub readonly forms: List<Form> }
+  // Something has to be said, and no form has a slot that the written phrase lacks.
+  claim every form in @forms { not form.is_empty() }
+  claim has_slots_from(@marks, @forms)
+
+spec fn has_slots_from(marks: [Mark], forms: [Form]) -> Bool {
+  every form in forms {
+    every token in form {
+      if token is :slot(list) { marks.has(:slot(list)) }
+    }
+  }
+}
 
 pub fn parse(typed: Str) -> Phrase { Phrase.of(read_marks(typed)) }
 
@@ -91,10 +102,19 @@ fn read_slot(typed: Str) -> Mark {
 
 // Reads "a | b | c", up to a closing bracket or the end.
 fn read_choices(marks: [Mark], edit at: Size) -> List<Form> fails Refusal {
+  claim if succeeds { has_slots_from(marks, result) }
+
   var forms = Set<Form>()
   loop {
+    invariant has_slots_from(marks, forms.keys())
+
     start = at
-    for form in read_sequence(marks, edit at) { _ = forms.add(form) }
+    for form in read_sequence(marks, edit at) {
+      invariant has_slots_from(marks, forms.keys())
+
+      _ = forms.add(form)
+    }
+
     if at == start {
       fail refusal("Brackets can’t be empty, and nor can either side of a “|”.")
     }
@@ -105,6 +125,8 @@ fn read_choices(marks: [Mark], edit at: Size) -> List<Form> fails Refusal {
 }
 
 fn read_sequence(marks: [Mark], edit at: Size) -> List<Form> fails Refusal {
+  claim if succeeds { has_slots_from(marks, result) }
+
   var forms: List<Form> = [[]]
   while marks.get(at) is some(mark) and mark is not :sign('|' | ']' | ')') {
     at += 1
@@ -121,6 +143,8 @@ fn read_sequence(marks: [Mark], edit at: Size) -> List<Form> fails Refusal {
 }
 
 fn read_brackets(marks: [Mark], edit at: Size, opening: Char) -> List<Form> fails Refusal {
+  claim if succeeds { has_slots_from(marks, result) }
+
   var forms = read_choices(marks, edit at)
   closing: Char = if opening == '[' { ']' } else { ')' }
   if marks.get(at) != some(:sign(closing)) { fail refusal("A “{opening}” is never closed.") }

@@ -2,6 +2,7 @@
 import json { Json }
 import ./clash { Clash, Key }
 import ./contexts { Id }
+import ./readings { Reading, is_reading }
 import ./vocabulary { Vocabulary }
 import ./words { Refusal, refusal }
 
@@ -24,14 +25,16 @@ pub fn Register.new() -> Register { Register { vocabulary: Vocabulary() } }
 
 // A command has changed if its phrase, action or context has, or a list that fills one of its
 // slots.
+spec fn is_unchanged(was: Vocabulary, now: Vocabulary, id: Id) -> Bool {
+  was.commands.get(id) is some(command)
+    and now.commands.get(id) == command
+    and every mark in command.phrase.marks {
+      if mark is :slot(name) { was.lists.get(name) == now.lists.get(name) }
+    }
+}
+
 spec fn are_unchanged(was: Vocabulary, now: Vocabulary, key: Key) -> Bool {
-  every id in key.commands {
-    was.commands.get(id) is some(command)
-      and now.commands.get(id) == command
-      and every mark in command.phrase.marks {
-        if mark is :slot(name) { was.lists.get(name) == now.lists.get(name) }
-      }
-  }
+  every id in key.commands { is_unchanged(was, now, id) }
 }
 
 // An override that lapses is gone for good, even if the command is later changed back.
@@ -40,6 +43,23 @@ pub fn Register.revise(edit self, take revised: Vocabulary) {
   claim every key: Key {
     @overrides.has(key)
       == ((old @overrides).has(key) and are_unchanged(old @vocabulary, revised, key))
+  }
+
+  // So a clash stays silent just if it was, and none of the commands in it has changed.
+  claim every found: Clash {
+    @overrides.has(found.key())
+      == ((old @overrides).has(found.key()) and every id: Id {
+        if found.involves(id) { is_unchanged(old @vocabulary, revised, id) }
+      })
+  }
+
+  // No new way to say a command can hide behind an old override.
+  claim every key in @overrides {
+    every reading: Reading {
+      if key.commands.has(reading.command) and is_reading(revised, reading) {
+        is_reading(old @vocabulary, reading)
+      }
+    }
   }
 
   @overrides = @overrides.filter(key => key.commands.all(id => is_same(@vocabulary, revised, id)))
@@ -59,6 +79,11 @@ pub fn Register.change<R: Owned>(
   edit self,
   make_change: pure fn(edit Vocabulary) -> R fails Refusal,
 ) -> R {
+  claim if fails { identical(self, old self) }
+  claim every key in old @overrides {
+    if are_unchanged(old @vocabulary, @vocabulary, key) { @overrides.has(key) }
+  }
+
   var revised = copy @vocabulary
   outcome = make_change(edit revised)
   @revise(revised)

@@ -88,7 +88,18 @@ fn with_ancestors(contexts: Contexts, ids: [Id]) -> List<Id> {
 // Returns a context and those that it's nested in, from the inside out.
 pub fn lineage(contexts: Contexts, id: Id) -> List<Id> { with_ancestors(contexts, [id]) }
 
-pub fn is_within(contexts: Contexts, id: Id, outer: Id) -> Bool { lineage(contexts, id).has(outer) }
+// `outer` is the context itself or one that it's nested in, so `id` is never active without it.
+pub spec fn is_inside(contexts: Contexts, id: Id, outer: Id) -> Bool {
+  every active: List<Id> {
+    if is_closed(contexts, active) and active.has(id) { active.has(outer) }
+  }
+}
+
+pub fn is_within(contexts: Contexts, id: Id, outer: Id) -> Bool {
+  claim result == is_inside(contexts, id, outer)
+
+  lineage(contexts, id).has(outer)
+}
 
 // Returns a context's full name, such as "Editor › Python".
 pub fn path(contexts: Contexts, id: Id) -> Text {

@@ -1,6 +1,6 @@
 // Which clashes a list shows, and the figures that go with it.
 import ./clash { Clash, Kind }
-import ./contexts { Id }
+import ./contexts { Id, is_inside }
 import ./readings
 import ./register { Register }
 import ./vocabulary { Vocabulary }
@@ -13,7 +13,21 @@ pub table Filter | label: Str     | kind: Kind? {
   deliberate     | "Deliberate"   | none
 }
 
+spec fn is_under(register: Register, found: Clash, filter: Filter) -> Bool {
+  is_open = not register.overrides.has(found.key())
+  match filter {
+    :open => is_open
+    :duplicates => is_open and found.kind == :duplicate
+    :chains => is_open and found.kind == :chain
+    :guesses => is_open and found.kind == :sound_alike
+    :deliberate => not is_open
+  }
+}
+
 pub fn filtered(register: Register, clashes: [Clash], filter: Filter) -> List<Clash> {
+  // Each filter shows all of its kind, once each and in order.
+  claim result == clashes.filter(found => is_under(register, found, filter))
+
   // A deliberate clash shows up nowhere but under its own filter, and no other is ever hidden.
   claim every found in result {
     register.overrides.has(found.key()) == (filter == :deliberate)
@@ -23,23 +37,40 @@ pub fn filtered(register: Register, clashes: [Clash], filter: Filter) -> List<Cl
     every found in clashes { register.overrides.has(found.key()) or result.has(found) }
   }
 
-  if filter == :deliberate {
-    return clashes.filter(found => register.overrides.has(found.key()))
-  }
-
-  register.open(clashes).filter(found => filter.kind is none or filter.kind == found.kind)
+  silent = Set.of(register.overrides)
+  clashes.filter(found => {
+    is_kind = filter.kind is none or filter.kind == found.kind
+    is_kind and silent.has(found.key()) == (filter == :deliberate)
+  })
 }
 
 // The clashes that have a command in this context, or in one that's inside it.
 pub fn within(all: Vocabulary, clashes: [Clash], context: Id) -> List<Clash> {
+  claim result == clashes.filter(found => touches(all, found, context))
+
   inside = Set.of(all.commands_within(context))
+  prove every found in clashes {
+    found.key().commands.any(id => inside.has(id)) == touches(all, found, context)
+  }
+
   clashes.filter(found => found.key().commands.any(id => inside.has(id)))
+}
+
+spec fn touches(all: Vocabulary, found: Clash, context: Id) -> Bool {
+  any id: Id {
+    found.involves(id)
+      and all.commands.get(id) is some(command)
+      and is_inside(all.contexts, command.context, context)
+  }
 }
 
 // Guesses are never counted in with the clashes that are certain.
 pub data Tally { exact: Int = 0, guesses: Int = 0 }
 
 pub fn tally(clashes: [Clash]) -> Tally {
+  claim result.exact == clashes.count(found => found.kind is :duplicate | :chain)
+  claim result.guesses == clashes.count(found => found.kind == :sound_alike)
+
   guesses = clashes.count(found => found.kind.is_guess())
   Tally { exact: clashes.size - guesses, guesses }
 }

@@ -1,7 +1,7 @@
 // Everything that can be said: the commands, and the contexts and word lists that they use.
 import json { Json }
 import unicode
-import ./contexts { Context, Contexts, Id, everywhere, is_situation }
+import ./contexts { Context, Contexts, Id, everywhere, is_inside, is_situation }
 import ./phrase { Mark, Phrase }
 import ./word_lists { Entry, WordList }
 import ./words { Refusal, refusal }
@@ -75,6 +75,11 @@ pub fn Vocabulary.remove_context(edit self, id: Id) {
 }
 
 pub fn Vocabulary.commands_within(self, context: Id) -> List<Id> {
+  claim every id: Id {
+    result.has(id)
+      == (@commands.get(id) is some(command) and is_inside(@contexts, command.context, context))
+  }
+
   @commands.keys().filter(id => contexts.is_within(@contexts, @commands[id].context, context))
 }
 

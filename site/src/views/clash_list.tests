@@ -81,3 +81,16 @@ test "Undo and Redo take a step each, and another tab's change ends them" {
   other.click(css(".clash:nth-of-type(1) header button"))
   expect tab.is_visible("Open 9") and tab.is_disabled("Undo")
 }
+
+test "each filter lists all of its kind, and a deliberate guess leaves Guesses" {
+  tab = open_tab("/")
+  tab.click("Duplicates 4")
+  expect tab.texts(css(".words")) == ["go down", "select all", "find it", "send it"]
+  tab.click("Guesses 4")
+  expect tab.texts(css(".reading-0 .said"))
+    == ["pit", "go right", "state for", "git check out main"]
+  tab.click(css(".clash:nth-of-type(2) header button"))
+  expect tab.texts(css(".reading-0 .said")) == ["pit", "state for", "git check out main"]
+  tab.click("Deliberate 3")
+  expect tab.texts(css(".clash .badge")) == ["Duplicate", "Duplicate", "Guess"]
+}

@@ -4,7 +4,6 @@ import ./contexts { Id, everywhere }
 import ./network { Network }
 import ./phrase
 import ./search { Match }
-import ./sounds
 import ./vocabulary { Command, Vocabulary }
 import ./word_lists { Entry }
 
@@ -13,8 +12,8 @@ pub type Index { words: Frozen<Network>, sounds: Frozen<Network> }
 
 fn Index.of(all: Vocabulary, commands: [Id]) -> Index {
   Index {
-    words: Frozen.of(Network(all, commands, said => said.split(' ').list().map(it => Text(it)))),
-    sounds: Frozen.of(Network(all, commands, sounds.pronounce)),
+    words: Frozen.of(Network(all, commands, :words)),
+    sounds: Frozen.of(Network(all, commands, :sounds)),
   }
 }
 

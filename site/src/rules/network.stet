@@ -3,94 +3,203 @@
 // A word list has one tree of its own, which each slot calls and then returns from. So a phrase
 // with four slots costs four steps here, and not the millions of phrases that it expands to.
 import ./contexts { Id }
-import ./phrase { Form }
+import ./phrase { Form, Token }
+import ./sounds
 import ./vocabulary { Vocabulary }
+import ./word_lists { Entry, WordList }
+
+part proofs/network
 
 pub const start: Size = 0
+
+// No step leads back to the start.
+pub type Later = Size where it > start
+
+// What a tree branches on.
+pub type Spelling = words | sounds
+
+pub fn Spelling.symbols(self, said: Str) -> List<Text> {
+  match self {
+    :words => said.split(' ').list().map(word => Text(word))
+    :sounds => sounds.pronounce(said)
+  }
+}
 
 // A form of a command, which has been said in full.
 pub data Ending { command: Id, form: Form }
 
-// The commands that a state leads to. A list's states have none, since any command may call them.
-pub type Owner = nobody | only(Id) | several
+// The commands that a state leads to. Any number of them may call a list's states.
+pub type Owner = only(Id) | several
 
 pub data State {
-  owner: Owner = :nobody,
-  next: Map<Text, Size> = Map(),
+  owner: Owner,
+  next: Map<Text, Later> = Map(),
   // For each list that can be said here, the state that comes after it.
-  slots: Map<Text, Size> = Map(),
+  slots: Map<Text, Later> = Map(),
   endings: List<Ending> = [],
   // In a list's tree, the entry that ends here.
   entry: Text? = none,
 }
 
-pub type Network { pub readonly states: List<State>, pub readonly list_starts: Map<Text, Size> }
+pub type Network {
+  pub readonly spelling: Spelling,
+  pub readonly states: List<State>,
+  pub readonly list_starts: Map<Text, Later>,
+}
 
-// `spell` turns words into the symbols that the tree branches on.
-pub fn Network.new(all: Vocabulary, commands: [Id], spell: fn(Str) -> List<Text>) -> Network {
-  var network = Network { states: [State {}], list_starts: Map() }
-  for id in commands {
-    phrase = all.commands[id].phrase
-    for name in phrase.lists() { network.add_list(all, name, spell) }
-    for form in phrase.forms { network.add_form(Ending { command: id, form }, spell) }
+// It has a path for each form of the command, and for each entry of the lists in its slots.
+pub spec fn Network.knows(self, all: Vocabulary, id: Id) -> Bool {
+  command = all.commands.get(id) else return false
+  (every form in command.phrase.forms { has_form(@spelling, @states, id, form) })
+    and every mark in command.phrase.marks {
+      if mark is :slot(name) { @list_starts.has(name) }
+    }
+    and has_lists(self, all.lists)
+}
+
+pub fn Network.new(all: Vocabulary, commands: [Id], spelling: Spelling) -> Network {
+  claim result.spelling == spelling and every id in commands { result.knows(all, id) }
+
+  var network = Network { spelling, states: [State { owner: :several }], list_starts: Map() }
+  for at, id in commands {
+    invariant network.spelling == spelling and has_lists(network, all.lists)
+    invariant every done in commands[..at] { network.knows(all, done) }
+
+    spec before = network
+    network.add_command(all, id)
+    prove every done in commands[..at] { network.knows(all, done) } by {
+      still_knows(before, network, all, done)
+    }
   }
 
   network
 }
 
-fn Network.add_list(edit self, all: Vocabulary, name: Str, spell: fn(Str) -> List<Text>) {
+fn Network.add_command(edit self, all: Vocabulary, id: Id) {
+  proved require has_lists(self, all.lists)
+  claim extends(old self, self) and @knows(all, id)
+
+  phrase = all.commands[id].phrase
+  names = phrase.lists()
+  for at, name in names {
+    invariant extends(old self, self) and has_lists(self, all.lists)
+    invariant every done in names[..at] { @list_starts.has(done) }
+
+    @add_list(all, name)
+  }
+
+  for at, form in phrase.forms {
+    invariant extends(old self, self) and has_lists(self, all.lists)
+    invariant every name in names { @list_starts.has(name) }
+    invariant every done in phrase.forms[..at] { has_form(@spelling, @states, id, done) }
+
+    spec before = self
+    add_form(edit @states, @spelling, Ending { command: id, form })
+    proof keeps_lists(before, self, all.lists)
+  }
+}
+
+fn Network.add_list(edit self, all: Vocabulary, name: Str) {
+  proved require has_lists(self, all.lists)
+  claim extends(old self, self) and has_lists(self, all.lists) and @list_starts.has(name)
+
   if @list_starts.has(name) { return }
-  first = @add_state()
+  first = add_entries(edit @states, @spelling, all.lists[name].entries)
+  proof keeps_lists(old self, self, all.lists)
   @list_starts[name] = first
-  for entry in all.lists[name].entries {
-    last = @add_path(first, spell(entry.spoken), :nobody)
-    if @states[last].entry is none { @states[last].entry = entry.spoken }
-  }
 }
 
-fn Network.add_form(edit self, ending: Ending, spell: fn(Str) -> List<Text>) {
+fn add_entries(edit states: List<State>, spelling: Spelling, entries: [Entry]) -> Later {
+  claim grows(old states, states)
+  claim every entry in entries { has_entry(spelling, states, result, entry.spoken) }
+
+  first = add_state(edit states, :several)
+  for at, entry in entries {
+    invariant grows(old states, states)
+    invariant every done in entries[..at] { has_entry(spelling, states, first, done.spoken) }
+
+    add_entry(edit states, spelling, first, entry.spoken)
+  }
+
+  first
+}
+
+fn add_entry(edit states: List<State>, spelling: Spelling, first: Size, spoken: Str) {
+  claim grows(old states, states) and has_entry(spelling, states, first, spoken)
+
+  last = add_path(edit states, first, spelling.symbols(spoken), :several)
+  spec before = states
+  if states[last].entry is none { states[last].entry = spoken }
+  prove grows(before, states)
+}
+
+fn add_form(edit states: List<State>, spelling: Spelling, ending: Ending) {
+  claim grows(old states, states) and has_form(spelling, states, ending.command, ending.form)
+
   var at = start
-  for token in ending.form {
+  for done, token in ending.form {
+    invariant grows(old states, states)
+    invariant follow_form(spelling, states, ending.form[..done], ending.command) == at
+
+    spec before = states
     at = match token {
-      :word(word) => @add_path(at, spell(word), :only(ending.command))
-      :slot(name) => @add_slot(at, name, :only(ending.command))
+      :word(word) => add_path(edit states, at, spelling.symbols(word), :only(ending.command))
+      :slot(name) => add_slot(edit states, at, name, :only(ending.command))
     }
+
+    proof keeps_form(spelling, before, states, ending.form[..done], ending.command)
   }
 
-  @states[at].endings.push(ending)
+  spec before = states
+  states[at].endings.push(ending)
+  proof keeps_form(spelling, before, states, ending.form, ending.command)
 }
 
-fn Network.add_path(edit self, from: Size, symbols: [Text], owner: Owner) -> Size {
+fn add_path(edit states: List<State>, from: Size, symbols: [Text], owner: Owner) -> Size {
+  claim grows(old states, states) and follow(states, from, symbols, owner) == result
+
   var at = from
-  for symbol in symbols {
-    next = @states[at].next.get(symbol) else @add_state()
-    @states[at].next[symbol] = next
-    @states[next].share_with(owner)
-    at = next
+  for done, symbol in symbols {
+    invariant grows(old states, states) and follow(states, from, symbols[..done], owner) == at
+
+    spec before = states
+    at = add_symbol(edit states, at, symbol, owner)
+    proof keeps_path(before, states, from, symbols[..done], owner)
   }
 
   at
 }
 
-fn Network.add_slot(edit self, from: Size, name: Str, owner: Owner) -> Size {
-  next = @states[from].slots.get(name) else @add_state()
-  @states[from].slots[name] = next
-  @states[next].share_with(owner)
+fn add_symbol(edit states: List<State>, from: Size, symbol: Str, owner: Owner) -> Size {
+  claim grows(old states, states) and after_symbol(states, from, symbol, owner) == result
+
+  next = states[from].next.get(symbol) else add_state(edit states, owner)
+  states[from].next[symbol] = next
+  states[next].share_with(owner)
   next
 }
 
-fn Network.add_state(edit self) -> Size {
-  @states.push(State {})
-  @states.size - 1
+fn add_slot(edit states: List<State>, from: Size, name: Str, owner: Owner) -> Size {
+  claim grows(old states, states) and after_slot(states, from, name, owner) == result
+
+  next = states[from].slots.get(name) else add_state(edit states, owner)
+  states[from].slots[name] = next
+  states[next].share_with(owner)
+  next
+}
+
+fn add_state(edit states: List<State>, owner: Owner) -> Later {
+  states.push(State { owner })
+  states.size - 1
 }
 
 fn State.share_with(edit self, owner: Owner) {
-  @owner = if @owner == :nobody or @owner == owner { owner } else { :several }
+  if @owner != owner { @owner = :several }
 }
 
 // The symbols that a command can begin with.
 pub fn Network.openings(self) -> List<Text> {
-  firsts = [start] + @states[start].slots.keys().map(name => @list_starts[name])
+  firsts = [start] + @states[start].slots.keys().map(name => Size(@list_starts[name]))
   firsts.flat_map(first => @states[first].next.keys())
 }
 

@@ -4,11 +4,13 @@
 // with four slots costs four steps here, and not the millions of phrases that it expands to.
 import ./contexts { Id }
 import ./phrase { Form, Token }
+import ./readings { Reading, is_reading }
 import ./sounds
 import ./vocabulary { Vocabulary }
 import ./word_lists { Entry, WordList }
 
 part proofs/network
+part proofs/routes
 
 pub const start: Size = 0
 
@@ -23,6 +25,10 @@ pub fn Spelling.symbols(self, said: Str) -> List<Text> {
     :words => said.split(' ').list().map(word => Text(word))
     :sounds => sounds.pronounce(said)
   }
+}
+
+pub spec fn Spelling.of(self, pieces: [Text]) -> [Text] {
+  pieces.flat_map(piece => @symbols(piece))
 }
 
 // A form of a command, which has been said in full.
@@ -41,6 +47,9 @@ pub data State {
   entry: Text? = none,
 }
 
+// Inside a list's tree, `back` is the state to return to.
+pub data Place { state: Size, back: Size? = none }
+
 pub type Network {
   pub readonly spelling: Spelling,
   pub readonly states: List<State>,
@@ -54,7 +63,7 @@ pub spec fn Network.knows(self, all: Vocabulary, id: Id) -> Bool {
     and every mark in command.phrase.marks {
       if mark is :slot(name) { @list_starts.has(name) }
     }
-    and has_lists(self, all.lists)
+    and has_roots(self, all.lists)
 }
 
 pub fn Network.new(all: Vocabulary, commands: [Id], spelling: Spelling) -> Network {
@@ -62,7 +71,7 @@ pub fn Network.new(all: Vocabulary, commands: [Id], spelling: Spelling) -> Netwo
 
   var network = Network { spelling, states: [State { owner: :several }], list_starts: Map() }
   for at, id in commands {
-    invariant network.spelling == spelling and has_lists(network, all.lists)
+    invariant network.spelling == spelling and has_roots(network, all.lists)
     invariant every done in commands[..at] { network.knows(all, done) }
 
     spec before = network
@@ -76,46 +85,46 @@ pub fn Network.new(all: Vocabulary, commands: [Id], spelling: Spelling) -> Netwo
 }
 
 fn Network.add_command(edit self, all: Vocabulary, id: Id) {
-  proved require has_lists(self, all.lists)
+  proved require has_roots(self, all.lists)
   claim extends(old self, self) and @knows(all, id)
 
   phrase = all.commands[id].phrase
   names = phrase.lists()
   for at, name in names {
-    invariant extends(old self, self) and has_lists(self, all.lists)
+    invariant extends(old self, self) and has_roots(self, all.lists)
     invariant every done in names[..at] { @list_starts.has(done) }
 
     @add_list(all, name)
   }
 
   for at, form in phrase.forms {
-    invariant extends(old self, self) and has_lists(self, all.lists)
+    invariant extends(old self, self) and has_roots(self, all.lists)
     invariant every name in names { @list_starts.has(name) }
     invariant every done in phrase.forms[..at] { has_form(@spelling, @states, id, done) }
 
     spec before = self
     add_form(edit @states, @spelling, Ending { command: id, form })
-    proof keeps_lists(before, self, all.lists)
+    proof keeps_roots(before, self, all.lists)
   }
 }
 
 fn Network.add_list(edit self, all: Vocabulary, name: Str) {
-  proved require has_lists(self, all.lists)
-  claim extends(old self, self) and has_lists(self, all.lists) and @list_starts.has(name)
+  proved require has_roots(self, all.lists)
+  claim extends(old self, self) and has_roots(self, all.lists) and @list_starts.has(name)
 
   if @list_starts.has(name) { return }
   first = add_entries(edit @states, @spelling, all.lists[name].entries)
-  proof keeps_lists(old self, self, all.lists)
+  proof keeps_roots(old self, self, all.lists)
   @list_starts[name] = first
 }
 
 fn add_entries(edit states: List<State>, spelling: Spelling, entries: [Entry]) -> Later {
-  claim grows(old states, states)
+  claim grows(old states, states) and is_open(states, result, :several)
   claim every entry in entries { has_entry(spelling, states, result, entry.spoken) }
 
   first = add_state(edit states, :several)
   for at, entry in entries {
-    invariant grows(old states, states)
+    invariant grows(old states, states) and is_open(states, first, :several)
     invariant every done in entries[..at] { has_entry(spelling, states, first, done.spoken) }
 
     add_entry(edit states, spelling, first, entry.spoken)

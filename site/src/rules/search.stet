@@ -2,7 +2,7 @@
 //
 // One side reads an utterance as a whole command. The other, its rival, reads it as one command or
 // as two in a row. The nearest pairs of places are visited first, so examples come out short.
-import ./network { Ending, Network, State, start }
+import ./network { Ending, Network, Place, State, start }
 import ./readings { Reading }
 import ./sounds
 import ./vocabulary { Vocabulary }
@@ -19,9 +19,6 @@ pub fn Match.older_first(take self) -> Match {
   slip = @slip.map(it => Slip { whole: it.rival, rival: it.whole })
   Match { whole: @parts[0], parts: [@whole], slip }
 }
-
-// Inside a list's tree, `back` is the state to return to.
-data Place { state: Size, back: Size? = none }
 
 // Once the rival is in its second command, `split` is the state where its first ended.
 data Position { whole: Place, rival: Place, split: Size? = none, may_slip: Bool }

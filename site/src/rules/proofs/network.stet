@@ -2,10 +2,13 @@
 part of network
 
 // A step may only lead to a state that's open to its owner, since the search prunes by that.
+spec fn is_open(states: [State], at: Size, owner: Owner) -> Bool {
+  states.get(at) is some(state) and (state.owner == :several or state.owner == owner)
+}
+
 spec fn admitted(states: [State], next: Later?, owner: Owner) -> Size? {
   to = try next
-  state = try states.get(to)
-  if state.owner == :several or state.owner == owner { some(to) } else { none }
+  if is_open(states, to, owner) { some(to) } else { none }
 }
 
 spec fn after_symbol(states: [State], from: Size, symbol: Str, owner: Owner) -> Size? {
@@ -17,11 +20,15 @@ spec fn after_slot(states: [State], from: Size, name: Str, owner: Owner) -> Size
 }
 
 spec fn follow(states: [State], from: Size, symbols: [Text], owner: Owner) -> Size? {
+  claim if result is some(to) { to == from or is_open(states, to, owner) }
+
   last = symbols.last() else return from
   after_symbol(states, try follow(states, from, symbols[..symbols.size - 1], owner), last, owner)
 }
 
 spec fn follow_form(spelling: Spelling, states: [State], form: [Token], id: Id) -> Size? {
+  claim if result is some(to) { to == start or is_open(states, to, :only(id)) }
+
   last = form.last() else return start
   at = try follow_form(spelling, states, form[..form.size - 1], id)
   match last {
@@ -31,9 +38,11 @@ spec fn follow_form(spelling: Spelling, states: [State], form: [Token], id: Id) 
 }
 
 spec fn has_form(spelling: Spelling, states: [State], id: Id, form: [Token]) -> Bool {
-  follow_form(spelling, states, form, id) is some(last)
-    and states.get(last) is some(state)
-    and any ending in state.endings { ending.command == id }
+  follow_form(spelling, states, form, id) is some(last) and ends(states, last, id)
+}
+
+pub spec fn ends(states: [State], at: Size, id: Id) -> Bool {
+  states.get(at) is some(state) and any ending in state.endings { ending.command == id }
 }
 
 spec fn has_entry(spelling: Spelling, states: [State], first: Size, spoken: Str) -> Bool {
@@ -42,11 +51,14 @@ spec fn has_entry(spelling: Spelling, states: [State], first: Size, spoken: Str)
     and state.entry is not none
 }
 
-spec fn has_lists(network: Network, lists: Map<Text, WordList>) -> Bool {
-  every name, first in network.list_starts {
-    lists.get(name) is some(list) and every entry in list.entries {
-      has_entry(network.spelling, network.states, first, entry.spoken)
-    }
+// The start and each list's tree are open to every command, and a tree has all of its entries.
+spec fn has_roots(network: Network, lists: Map<Text, WordList>) -> Bool {
+  is_open(network.states, start, :several) and every name, first in network.list_starts {
+    lists.get(name) is some(list)
+      and is_open(network.states, first, :several)
+      and every entry in list.entries {
+        has_entry(network.spelling, network.states, first, entry.spoken)
+      }
   }
 }
 
@@ -90,12 +102,12 @@ proof fn keeps_form(spelling: Spelling, was: [State], now: [State], form: [Token
   if form.size > 0 { keeps_form(spelling, was, now, form[..form.size - 1], id) }
 }
 
-proof fn keeps_lists(was: Network, now: Network, lists: Map<Text, WordList>) {
-  require extends(was, now), identical(was.list_starts, now.list_starts), has_lists(was, lists)
-  claim has_lists(now, lists)
+proof fn keeps_roots(was: Network, now: Network, lists: Map<Text, WordList>) {
+  require extends(was, now), identical(was.list_starts, now.list_starts), has_roots(was, lists)
+  claim has_roots(now, lists)
 }
 
 proof fn still_knows(was: Network, now: Network, all: Vocabulary, id: Id) {
-  require extends(was, now), was.knows(all, id), has_lists(now, all.lists)
+  require extends(was, now), was.knows(all, id), has_roots(now, all.lists)
   claim now.knows(all, id)
 }

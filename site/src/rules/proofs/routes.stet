@@ -1,0 +1,163 @@
+// Why each way to say a command has a route through a network that knows it.
+part of network
+
+// A move says the next symbol, goes into a slot's list, or comes back with an entry.
+pub spec type Move = speak | enter(list: Text) | leave
+
+pub spec fn Network.after_silent(self, from: Place, move: Move) -> Place? {
+  state = try @states.get(from.state)
+  match move {
+    :enter(name) =>
+      some(Place { state: try @list_starts.get(name), back: Size(try state.slots.get(name)) })
+    :leave if state.entry is not none => some(Place { state: try from.back })
+    else => none
+  }
+}
+
+pub spec fn Network.after_spoken(self, from: Place, symbol: Str) -> Place? {
+  Place { ..from, state: try (try @states.get(from.state)).next.get(symbol) }
+}
+
+// Making these moves says just these symbols, and ends the command. No state on the way belongs to
+// another command alone.
+pub spec fn Network.leads(self, from: Place, moves: [Move], symbols: [Text], id: Id) -> Bool {
+  decreases moves.size
+
+  if not is_open(@states, from.state, :only(id)) { return false }
+  move = moves.first() else return symbols.is_empty() and ends(@states, from.state, id)
+  if move is not :speak {
+    return @after_silent(from, move) is some(to) and @leads(to, moves[1..], symbols, id)
+  }
+
+  symbol = symbols.first() else return false
+  @after_spoken(from, symbol) is some(to) and @leads(to, moves[1..], symbols[1..], id)
+}
+
+spec fn speaking(symbols: [Text]) -> [Move] { symbols.map(_ => Move.speak) }
+
+spec fn moves_for(spelling: Spelling, token: Token, piece: Str) -> [Move] {
+  spoken = speaking(spelling.symbols(piece))
+  if token is :slot(name) { [Move.enter(name)] + spoken + [Move.leave] } else { spoken }
+}
+
+pub spec fn route(spelling: Spelling, form: [Token], pieces: [Text]) -> [Move] {
+  decreases form.size
+
+  (some(token), some(piece)) = (form.last(), pieces.last()) else return []
+  route(spelling, form[..form.size - 1], pieces[..pieces.size - 1])
+    + moves_for(spelling, token, piece)
+}
+
+pub spec fn Network.can_say(self, reading: Reading) -> Bool {
+  moves = route(@spelling, reading.form, reading.pieces)
+  @leads(Place { state: start }, moves, @spelling.of(reading.pieces), reading.command)
+}
+
+pub proof fn says_what_it_knows(network: Network, all: Vocabulary, reading: Reading) {
+  require network.knows(all, reading.command), is_reading(all, reading)
+  claim network.can_say(reading)
+
+  prove has_form(network.spelling, network.states, reading.command, reading.form)
+  prove every at, token in reading.form { fills(network, token, reading.pieces[at]) }
+
+  form_leads(network, reading.form, reading.pieces, reading.command, [], [])
+}
+
+spec fn fills(network: Network, token: Token, piece: Str) -> Bool {
+  match token {
+    :word(word) => piece == word
+    :slot(name) => network.list_starts.get(name) is some(first)
+      and is_open(network.states, first, :several)
+      and has_entry(network.spelling, network.states, first, piece)
+  }
+}
+
+// Each of these lemmas puts some moves in front of a route that's known to lead on.
+proof fn form_leads(
+  network: Network,
+  form: [Token],
+  pieces: [Text],
+  id: Id,
+  moves: [Move],
+  symbols: [Text],
+) {
+  decreases form.size
+  require is_open(network.states, start, :several), form.size == pieces.size
+  require every at, token in form { fills(network, token, pieces[at]) }
+  require follow_form(network.spelling, network.states, form, id) is some(to)
+    and network.leads(Place { state: to }, moves, symbols, id)
+  claim network.leads(
+    Place { state: start },
+    route(network.spelling, form, pieces) + moves,
+    network.spelling.of(pieces) + symbols,
+    id,
+  )
+
+  if form.is_empty() { return }
+  last = form.size - 1
+  from = follow_form(network.spelling, network.states, form[..last], id) else start
+  said = network.spelling.symbols(pieces[last])
+  if form[last] is :slot(name) {
+    slot_leads(network, from, name, pieces[last], id, moves, symbols)
+  } else {
+    path_leads(network, Place { state: from }, said, :only(id), id, moves, symbols)
+  }
+
+  form_leads(
+    network,
+    form[..last],
+    pieces[..last],
+    id,
+    moves_for(network.spelling, form[last], pieces[last]) + moves,
+    said + symbols,
+  )
+  prove network.spelling.of(pieces) == network.spelling.of(pieces[..last]) + said
+}
+
+proof fn slot_leads(
+  network: Network,
+  from: Size,
+  name: Text,
+  piece: Str,
+  id: Id,
+  moves: [Move],
+  symbols: [Text],
+) {
+  require is_open(network.states, from, :only(id)), fills(network, :slot(name), piece)
+  require after_slot(network.states, from, name, :only(id)) is some(to)
+    and network.leads(Place { state: to }, moves, symbols, id)
+  claim network.leads(
+    Place { state: from },
+    moves_for(network.spelling, :slot(name), piece) + moves,
+    network.spelling.symbols(piece) + symbols,
+    id,
+  )
+
+  inside = network.after_silent(Place { state: from }, :enter(name)) else Place { state: start }
+  said = network.spelling.symbols(piece)
+  path_leads(network, inside, said, :several, id, [Move.leave] + moves, symbols)
+  prove (moves_for(network.spelling, :slot(name), piece) + moves)[1..]
+    == speaking(said) + ([Move.leave] + moves)
+}
+
+proof fn path_leads(
+  network: Network,
+  from: Place,
+  path: [Text],
+  owner: Owner,
+  id: Id,
+  moves: [Move],
+  symbols: [Text],
+) {
+  decreases path.size
+  require owner == :several or owner == :only(id), is_open(network.states, from.state, owner)
+  require follow(network.states, from.state, path, owner) is some(to)
+    and network.leads(Place { ..from, state: to }, moves, symbols, id)
+  claim network.leads(from, speaking(path) + moves, path + symbols, id)
+
+  if path.is_empty() { return }
+  last = path.size - 1
+  path_leads(network, from, path[..last], owner, id, [Move.speak] + moves, [path[last]] + symbols)
+  prove speaking(path) + moves == speaking(path[..last]) + ([Move.speak] + moves)
+  prove path + symbols == path[..last] + ([path[last]] + symbols)
+}

@@ -2,13 +2,18 @@
 //
 // One side reads an utterance as a whole command. The other, its rival, reads it as one command or
 // as two in a row. The nearest pairs of places are visited first, so examples come out short.
-import ./network { Ending, Network, Place, State, start }
+import ./contexts { Id }
+import ./network { Ending, Move, Network, Place, State, ends, route, start }
 import ./readings { Reading }
 import ./sounds
-import ./vocabulary { Vocabulary }
+import ./vocabulary { Vocabulary, are_together }
+
+part proofs/search
 
 // The same utterance, read as `whole` and as each of `parts` in turn.
 pub data Match { whole: Reading, parts: List<Reading>, slip: Slip? = none }
+
+pub spec fn Match.commands(self) -> [Id] { [@whole.command] + @parts.map(part => part.command) }
 
 // The one sound in which the two sides differ. It's empty on a side that has no sound there.
 pub data Slip { whole: Text, rival: Text }
@@ -35,6 +40,35 @@ type Walk {
   seen: Set<Position> = Set(),
   current: Size = 0,
 }
+  claim 1 <= @rivals.size <= 2
+  claim every position in @seen { has_visit(@visits, position) }
+
+// The networks have routes for these readings, which come to the same symbols, or nearly.
+pub spec fn is_findable(
+  whole: Network,
+  rivals: [Frozen<Network>],
+  may_slip: Bool,
+  wanted: Match,
+) -> Bool {
+  said = whole.spelling.of(wanted.whole.pieces)
+  whole.can_say(wanted.whole) and match (rivals, wanted.parts[..]) {
+    ([rival], [other]) => other.command != wanted.whole.command
+      and rival.can_say(other)
+      and meet(said, rival.spelling.of(other.pieces), may_slip)
+    ([early, late], [first, second]) => early.can_say(first)
+      and late.can_say(second)
+      and said == early.spelling.of(first.pieces) + late.spelling.of(second.pieces)
+    else => false
+  }
+}
+
+spec fn meet(a: [Text], b: [Text], may_slip: Bool) -> Bool {
+  a == b or (may_slip and sounds.are_alike(a, b))
+}
+
+pub spec fn has_match(found: [Match], commands: [Id]) -> Bool {
+  any one in found { one.commands() == commands }
+}
 
 // `rivals` has the network for each of the rival's commands, so there are one or two. With
 // `may_slip`, the networks are of sounds, and the two sides may differ in one of them.
@@ -45,27 +79,68 @@ pub fn matches(
   may_slip: Bool = false,
 ) -> List<Match> {
   require 1 <= rivals.size <= 2
+  claim every wanted: Match {
+    if is_findable(whole, rivals, may_slip, wanted) and are_together(all, wanted.commands()) {
+      has_match(result, wanted.commands())
+    }
+  }
 
-  position = Position { whole: Place { state: start }, rival: Place { state: start }, may_slip }
+  position = origin(may_slip)
   var walk = Walk { whole, rivals, visits: [Visit { position, previous: 0, note: :nothing }] }
   var found = List<Match>()
   while walk.current < walk.visits.size {
+    invariant identical(walk.whole, whole) and identical(walk.rivals, rivals)
+    invariant has_visit(walk.visits, position) and walk.current <= walk.visits.size
+    invariant every at in 0..walk.current {
+      is_stepped(whole, rivals, walk.visits, walk.visits[at].position)
+    }
+
+    invariant every at in 0..walk.current {
+      is_collected(all, whole, rivals, found, walk.visits[at].position)
+    }
+
     walk.collect(all, edit found)
     walk.step()
     walk.current += 1
+  }
+
+  prove is_finished(all, walk, found)
+  prove every wanted: Match {
+    if is_findable(whole, rivals, may_slip, wanted) and are_together(all, wanted.commands()) {
+      has_match(found, wanted.commands())
+    }
+  } by {
+    finds(Run { all, walk, found, commands: wanted.commands() }, position, wanted)
   }
 
   found
 }
 
 fn Walk.step(edit self) {
+  claim goes_on(old self, self)
+  claim old @visits.get(@current) is some(visit)
+    and is_stepped(@whole, @rivals, @visits, visit.position)
+
   here = copy @visits[@current].position
   whole = copy @whole
-  rival = copy @rivals[if here.split is none { 0 } else { 1 }]
-  if @rivals.size == 1
-      and is_one_command(whole.states[here.whole.state], rival.states[here.rival.state]) {
-    return
+  rival = copy @rivals[if here.split is none { 0 } else { @rivals.size - 1 }]
+  whole_state = whole.states[here.whole.state]
+  rival_state = rival.states[here.rival.state]
+  if @rivals.size == 1 and is_one_command(whole_state, rival_state) { return }
+
+  @step_silently(here, whole, rival)
+  if @awaits_second(here) and not rival_state.endings.is_empty() {
+    @visit(here.after_first(), :nothing)
   }
+
+  @step_together(here, whole_state, rival_state)
+  if here.may_slip {
+    @slip(Position { ..here, may_slip: false }, whole_state, rival_state)
+  }
+}
+
+fn Walk.step_silently(edit self, here: Position, whole: Network, rival: Network) {
+  claim goes_on(old self, self) and has_silent_steps(@visits, here, whole, rival)
 
   for (place, entry) in silent_moves(whole, here.whole) {
     @visit(Position { ..here, whole: place }, entry.map(it => Note.whole_entry(it)) else :nothing)
@@ -74,22 +149,16 @@ fn Walk.step(edit self) {
   for (place, entry) in silent_moves(rival, here.rival) {
     @visit(Position { ..here, rival: place }, entry.map(it => Note.rival_entry(it)) else :nothing)
   }
+}
 
-  rival_state = rival.states[here.rival.state]
-  if @awaits_second(here) and not rival_state.endings.is_empty() {
-    @visit(Position { ..here, rival: Place { state: start }, split: here.rival.state }, :nothing)
-  }
+fn Walk.step_together(edit self, here: Position, whole: State, rival: State) {
+  claim goes_on(old self, self) and has_shared_steps(@visits, here, whole, rival)
 
-  for symbol, next in whole.states[here.whole.state].next {
-    if rival_state.next.get(symbol) is some(rival_next) {
+  for symbol, next in whole.next {
+    if rival.next.get(symbol) is some(rival_next) {
       // In a tree there's one way to take this step, so it needn't be looked up in `seen`.
-      position = here.moved(next, rival_next)
-      @visits.push(Visit { position, previous: @current, note: :nothing })
+      @push(here.moved(next, rival_next), :nothing)
     }
-  }
-
-  if here.may_slip {
-    @slip(Position { ..here, may_slip: false }, whole.states[here.whole.state], rival_state)
   }
 }
 
@@ -100,6 +169,8 @@ fn is_one_command(whole: State, rival: State) -> Bool {
 
 // Takes a step in which one side has a sound that's close to the other's, or a faint one by itself.
 fn Walk.slip(edit self, here: Position, whole: State, rival: State) {
+  claim goes_on(old self, self) and has_slips(@visits, here, whole, rival)
+
   for sound, next in whole.next {
     for close in sounds.close_to(sound) {
       if rival.next.get(close) is some(rival_next) {
@@ -121,6 +192,12 @@ fn Walk.slip(edit self, here: Position, whole: State, rival: State) {
 
 // The moves that take no speech: into a slot's list, or back out of it with an entry.
 fn silent_moves(network: Network, place: Place) -> List<(Place, Text?)> {
+  claim every move: Move {
+    if network.after_silent(place, move) is some(to) {
+      any found in result { found.0 == to }
+    }
+  }
+
   state = network.states[place.state]
   var moves = List<(Place, Text?)>()
   for name, after in state.slots {
@@ -134,6 +211,10 @@ fn silent_moves(network: Network, place: Place) -> List<(Place, Text?)> {
   moves
 }
 
+fn origin(may_slip: Bool) -> Position {
+  Position { whole: Place { state: start }, rival: Place { state: start }, may_slip }
+}
+
 fn Position.moved(self, whole: Size, rival: Size) -> Position {
   Position {
     ..self,
@@ -142,17 +223,33 @@ fn Position.moved(self, whole: Size, rival: Size) -> Position {
   }
 }
 
+fn Position.after_first(self) -> Position {
+  Position { ..self, rival: Place { state: start }, split: @rival.state }
+}
+
 fn Walk.awaits_second(self, position: Position) -> Bool {
   @rivals.size == 2 and position.split is none
 }
 
 fn Walk.visit(edit self, position: Position, take note: Note) {
+  claim goes_on(old self, self) and has_visit(@visits, position)
+
   if @seen.add(position) { @visits.push(Visit { position, previous: @current, note }) }
+}
+
+fn Walk.push(edit self, position: Position, take note: Note) {
+  claim goes_on(old self, self) and has_visit(@visits, position)
+
+  @visits.push(Visit { position, previous: @current, note })
 }
 
 // Adds a match for each way that both sides can end at the current position. Many applications may
 // have the same phrase, so commands that are never together are dropped here, a pair at a time.
 fn Walk.collect(self, all: Vocabulary, edit found: List<Match>) {
+  claim every one in old found { found.has(one) }
+  claim @visits.get(@current) is some(visit)
+    and is_collected(all, @whole, @rivals, found, visit.position)
+
   here = @visits[@current].position
   if @awaits_second(here) { return }
   for whole in @whole.states[here.whole.state].endings {
@@ -173,6 +270,8 @@ fn Walk.collect(self, all: Vocabulary, edit found: List<Match>) {
 
 // Follows the visits back to the start, to learn which entries were said.
 fn Walk.trace(self, whole: Ending, parts: [Ending]) -> Match {
+  claim result.commands() == [whole.command] + parts.map(part => part.command)
+
   var whole_entries = Deque<Text>(), rival_entries = Deque<Text>(), at = @current
   var slip: Slip? = none
   while at > 0 {

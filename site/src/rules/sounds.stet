@@ -25,6 +25,29 @@ pub fn close_to(sound: Str) -> List<Text> { neighbors.get(sound) else [] }
 
 pub fn is_faint(sound: Str) -> Bool { faint.has(sound) }
 
+// They're the same sounds, but for at most one slip.
+pub spec fn are_alike(a: [Text], b: [Text]) -> Bool {
+  decreases a.size
+
+  a == b
+    or slips_first(a, b)
+    or (a.size > 0 and b.size > 0 and a[0] == b[0] and are_alike(a[1..], b[1..]))
+}
+
+// Their first sounds are close, or one begins with a faint sound of its own. The rest is the same.
+pub spec fn slips_first(a: [Text], b: [Text]) -> Bool {
+  (a.size > 0 and b.size > 0 and are_close(a[0], b[0]) and a[1..] == b[1..])
+    or (a.size > 0 and faint.has(a[0]) and a[1..] == b)
+    or (b.size > 0 and faint.has(b[0]) and a == b[1..])
+}
+
+spec fn are_close(a: Str, b: Str) -> Bool {
+  neighbors.get(a) is some(near_a)
+    and neighbors.get(b) is some(near_b)
+    and near_a.has(b)
+    and near_b.has(a)
+}
+
 // For two phrases that are one slip apart, returns where `heard` has a sound that `other` lacks.
 pub fn odd_one_out(heard: [Text], other: [Text]) -> Size? {
   at = heard.common_prefix(other).size

@@ -36,3 +36,7 @@ test "every word that can be typed makes some sound" (typed: Text) {
 expect odd_one_out(pronounce("stab"), pronounce("tab")) == 0
 expect odd_one_out(pronounce("tab"), pronounce("stab")) is none
 expect odd_one_out(pronounce("two"), pronounce("too")) is none
+
+test "closeness goes both ways" {
+  for sound, others in neighbors { expect others.all(other => close_to(other).has(sound)) }
+}

@@ -90,8 +90,12 @@ pub spec fn are_active(all: Vocabulary, commands: [Id], active: [Id]) -> Bool {
   }
 }
 
+pub spec fn are_together(all: Vocabulary, commands: [Id]) -> Bool {
+  any active: List<Id> { are_active(all, commands, active) }
+}
+
 pub fn Vocabulary.can_be_together(self, commands: [Id]) -> Bool {
-  claim result == any active: List<Id> { are_active(self, commands, active) }
+  claim result == are_together(self, commands)
 
   contexts.situation_with(@contexts, commands.map(id => @commands[id].context)) is not none
 }

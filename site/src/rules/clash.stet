@@ -2,8 +2,10 @@
 import json { Json }
 import ./contexts { Id, has_all, is_situation }
 import ./readings { Reading, is_reading }
+import ./network { Spelling }
 import ./search { Match, Slip }
-import ./vocabulary { Vocabulary }
+import ./sounds
+import ./vocabulary { Vocabulary, are_together }
 
 pub type Kind = duplicate | chain | sound_alike
 pub Kind is Json
@@ -43,6 +45,29 @@ spec fn is_heard(all: Vocabulary, reading: Reading, active: [Id]) -> Bool {
   is_reading(all, reading) and active.has(all.commands[reading.command].context)
 }
 
+// These readings really do get in each other's way, so the person has to be told.
+pub spec fn collide(all: Vocabulary, kind: Kind, example: Match) -> Bool {
+  whole = example.whole
+  is_reading(all, whole)
+    and (every part in example.parts { is_reading(all, part) })
+    and are_together(all, example.commands())
+    and match (kind, example.parts[..]) {
+      (:duplicate, [other]) => other.command != whole.command and whole.words() == other.words()
+      (:chain, [first, second]) => whole.words() == first.words() + " " + second.words()
+      (:sound_alike, [other]) => other.command != whole.command
+        and sounds.are_alike(Spelling.sounds.of(whole.pieces), Spelling.sounds.of(other.pieces))
+      else => false
+    }
+}
+
+// It's a clash of that kind between just those commands, though a duplicate will do for a guess.
+pub spec fn Key.covers(self, kind: Kind, commands: [Id]) -> Bool {
+  if kind == :chain { return @kind == :chain and @commands == commands }
+  (@kind == kind or @kind == :duplicate)
+    and commands is [a, b]
+    and @commands == [min(a, b), max(a, b)]
+}
+
 // Returns none if the commands can never be active together.
 pub fn confirm(all: Vocabulary, kind: Kind, found: Match) -> Clash? {
   claim if result is some(clash) {
@@ -59,6 +84,8 @@ pub fn confirm(all: Vocabulary, kind: Kind, found: Match) -> Clash? {
         and every part in found.parts { is_heard(all, part, active) })
     }
   }
+
+  claim (result is none) == not are_together(all, found.commands())
 
   if not is_example(all, kind, found) {
     panic("the search gave an example that doesn't read both ways")
@@ -85,6 +112,11 @@ fn is_example(all: Vocabulary, kind: Kind, found: Match) -> Bool {
 }
 
 pub fn key_of(kind: Kind, whole: Reading, parts: [Reading]) -> Key {
+  claim result.kind == kind
+  claim if kind == :chain or parts.size == 1 {
+    result.covers(kind, [whole.command] + parts.map(part => part.command))
+  }
+
   commands = [whole.command] + parts.map(part => part.command)
   Key { kind, commands: if kind == :chain { commands } else { commands.sorted() } }
 }

@@ -1,16 +1,29 @@
 // Finds the clashes in a vocabulary.
-import ./clash { Clash, Key, Kind, is_real }
+import ./clash { Clash, Key, Kind, collide, is_real }
 import ./contexts { Id, everywhere }
-import ./network { Network }
+import ./network { Network, Spelling, is_spelled, says_what_it_knows }
 import ./phrase
-import ./search { Match }
-import ./vocabulary { Command, Vocabulary }
+import ./readings { Reading, is_reading }
+import ./search { Match, has_match, is_findable }
+import ./vocabulary { Command, Vocabulary, are_together }
 import ./word_lists { Entry }
+
+part proofs/clashes
 
 // Some of a vocabulary's commands, made ready to search by their words and by their sounds.
 pub type Index { words: Frozen<Network>, sounds: Frozen<Network> }
+  claim @words.spelling == :words and @sounds.spelling == :sounds
+
+// It has this command, as the vocabulary now has it.
+pub spec fn Index.knows(self, all: Vocabulary, id: Id) -> Bool {
+  opaque
+
+  @words.knows(all, id) and @sounds.knows(all, id)
+}
 
 fn Index.of(all: Vocabulary, commands: [Id]) -> Index {
+  claim every id in commands { result.knows(all, id) }
+
   Index {
     words: Frozen.of(Network(all, commands, :words)),
     sounds: Frozen.of(Network(all, commands, :sounds)),
@@ -21,20 +34,50 @@ pub fn Index.without(all: Vocabulary, id: Id) -> Index {
   Index.of(all, all.commands.keys().filter(other => other != id))
 }
 
+// One of these clashes is between the example's commands.
+pub spec fn reports(clashes: [Clash], kind: Kind, example: Match) -> Bool {
+  any found in clashes { found.key().covers(kind, example.commands()) }
+}
+
 // Returns one clash for each set of commands that has any, with duplicates first and guesses last.
 pub fn find(all: Vocabulary) -> List<Clash> {
   claim every found in result { is_real(all, found) }
 
+  // No clash is missed.
+  claim every kind: Kind {
+    every example: Match {
+      if collide(all, kind, example) { reports(result, kind, example) }
+    }
+  }
+
   index = Index.of(all, all.commands.keys())
-  var proposed = Map<Key, Match>()
-  propose(edit proposed, :duplicate, search.matches(all, index.words, [index.words]))
-  propose(edit proposed, :chain, search.matches(all, index.words, [index.words, index.words]))
-  propose(
-    edit proposed,
-    :sound_alike,
-    search.matches(all, index.sounds, [index.sounds], may_slip: true),
-  )
-  confirmed(all, proposed)
+  prove every id: Id {
+    if all.commands.has(id) { index.knows(all, id) }
+  }
+
+  var proposed = Proposals {}
+  proposed.search(all, :duplicate, index.words, [index.words])
+  proposed.search(all, :chain, index.words, [index.words, index.words])
+  proposed.search(all, :sound_alike, index.sounds, [index.sounds])
+  prove every example: Match {
+    if collide(all, :duplicate, example) { proposed.cover(:duplicate, example.commands()) }
+  } by {
+    duplicate_is_findable(all, example, index, index)
+  }
+
+  prove every example: Match {
+    if collide(all, :chain, example) { proposed.cover(:chain, example.commands()) }
+  } by {
+    chain_is_findable(all, example, index, index, index)
+  }
+
+  prove every example: Match {
+    if collide(all, :sound_alike, example) { proposed.cover(:sound_alike, example.commands()) }
+  } by {
+    guess_is_findable(all, example, index, index)
+  }
+
+  proposed.confirmed(all)
 }
 
 // Returns just the clashes that one command is in. `others` has all the rest, so it can be kept
@@ -43,19 +86,15 @@ pub fn involving(all: Vocabulary, id: Id, others: Index) -> List<Clash> {
   claim every found in result { is_real(all, found) }
 
   own = Index.of(all, [id])
-  var proposed = Map<Key, Match>()
-  propose(edit proposed, :duplicate, search.matches(all, own.words, [others.words]))
+  var proposed = Proposals {}
+  proposed.search(all, :duplicate, own.words, [others.words])
 
   for places in chain_places(own.words, others.words) {
-    propose(edit proposed, :chain, search.matches(all, places[0], places[1..]))
+    proposed.search(all, :chain, places[0], places[1..])
   }
 
-  propose(
-    edit proposed,
-    :sound_alike,
-    search.matches(all, own.sounds, [others.sounds], may_slip: true),
-  )
-  confirmed(all, proposed)
+  proposed.search(all, :sound_alike, own.sounds, [others.sounds])
+  proposed.confirmed(all)
 }
 
 // The ways for one command to be in a chain: as the whole, the first part or the second.
@@ -70,26 +109,77 @@ fn chain_places(own: Frozen<Network>, others: Frozen<Network>) -> List<List<Froz
   places
 }
 
-// The first example of each clash is kept, since the search finds short ones first, unless a later
-// one needs no slip. Duplicates have to be proposed first, as there's nothing to guess about them.
-fn propose(edit proposed: Map<Key, Match>, kind: Kind, take matches: List<Match>) {
-  for found in take matches {
-    key = clash.key_of(kind, found.whole, found.parts)
-    if kind.is_guess() and proposed.has(Key { ..key, kind: :duplicate }) { continue }
-    if proposed.get(key) is some(known) and (known.slip is none or found.slip is not none) {
-      continue
+// An example of each clash that the searches have come upon.
+type Proposals { examples: Map<Key, Match> = Map() }
+  claim every key, example in @examples {
+    key == clash.key_of(key.kind, example.whole, example.parts)
+  }
+
+// Duplicates have to be searched for first, as there's nothing to guess about them.
+fn Proposals.search(
+  edit self,
+  all: Vocabulary,
+  kind: Kind,
+  whole: Frozen<Network>,
+  rivals: [Frozen<Network>],
+) {
+  require rivals.size == if kind == :chain { 2 } else { 1 }
+  claim every key, _ in old @examples { @examples.has(key) }
+  claim every wanted: Match {
+    if is_findable(whole, rivals, kind.is_guess(), wanted)
+        and are_together(all, wanted.commands()) {
+      @cover(kind, wanted.commands())
+    }
+  }
+
+  matches = search.matches(all, whole, rivals, may_slip: kind.is_guess())
+  for at, found in matches {
+    invariant every key, _ in old @examples { @examples.has(key) }
+    invariant every done in matches[..at] {
+      if done.parts.size == rivals.size { @cover(kind, done.commands()) }
     }
 
-    proposed[key] = found.older_first()
+    @add(kind, found)
   }
 }
 
-fn confirmed(all: Vocabulary, proposed: Map<Key, Match>) -> List<Clash> {
+// The first example of each clash is kept, since the search finds short ones first, unless a later
+// one needs no slip.
+fn Proposals.add(edit self, kind: Kind, found: Match) {
+  claim every key, _ in old @examples { @examples.has(key) }
+  claim if found.parts.size == if kind == :chain { 2 } else { 1 } { @cover(kind, found.commands()) }
+
+  example = found.older_first()
+  key = clash.key_of(kind, example.whole, example.parts)
+  if kind.is_guess() and @examples.has(Key { ..key, kind: :duplicate }) { return }
+  if @examples.get(key) is some(known) and (known.slip is none or example.slip is not none) {
+    return
+  }
+
+  @examples[key] = example
+}
+
+fn Proposals.confirmed(self, all: Vocabulary) -> List<Clash> {
   claim every found in result { is_real(all, found) }
+  claim every kind: Kind {
+    every example: Match {
+      if @cover(kind, example.commands()) and are_together(all, example.commands()) {
+        reports(result, kind, example)
+      }
+    }
+  }
 
   var clashes = List<Clash>()
-  for key in proposed.keys().sorted_by(key => (Int(key.kind), copy key.commands)) {
-    if clash.confirm(all, key.kind, proposed[key]) is some(found) { clashes.push(found) }
+  keys = @examples.keys().sorted_by(key => (Int(key.kind), copy key.commands))
+  for at, key in keys {
+    invariant every found in clashes { is_real(all, found) }
+    invariant every done in keys[..at] {
+      if are_together(all, done.commands) {
+        any found in clashes { found.key() == done }
+      }
+    }
+
+    if clash.confirm(all, key.kind, @examples[key]) is some(found) { clashes.push(found) }
   }
 
   clashes

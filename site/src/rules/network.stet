@@ -21,6 +21,8 @@ pub type Later = Size where it > start
 pub type Spelling = words | sounds
 
 pub fn Spelling.symbols(self, said: Str) -> List<Text> {
+  claim if self == :words { result == said.bytes.parts(' ') }
+
   match self {
     :words => said.split(' ').list().map(word => Text(word))
     :sounds => sounds.pronounce(said)
@@ -148,6 +150,7 @@ fn add_form(edit states: List<State>, spelling: Spelling, ending: Ending) {
   var at = start
   for done, token in ending.form {
     invariant grows(old states, states)
+    invariant are_spelled(spelling, ending.form[..done])
     invariant follow_form(spelling, states, ending.form[..done], ending.command) == at
 
     spec before = states

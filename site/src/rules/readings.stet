@@ -11,6 +11,9 @@ pub data Reading { command: Id, form: Form, pieces: List<Text> }
 
 pub fn Reading.said(self) -> Text { @pieces.join(" ") }
 
+// The same, for claims about readings of any length.
+pub spec fn Reading.words(self) -> [u8] { @pieces.join(" ") }
+
 // The command really can be said this way.
 pub spec fn is_reading(all: Vocabulary, reading: Reading) -> Bool {
   command = all.commands.get(reading.command) else return false

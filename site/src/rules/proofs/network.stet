@@ -37,8 +37,21 @@ spec fn follow_form(spelling: Spelling, states: [State], form: [Token], id: Id) 
   }
 }
 
+// This is what `symbols` claims, which a proof only knows of a call that has really been made.
+pub spec fn is_spelled(spelling: Spelling, said: Str) -> Bool {
+  spelling != :words or spelling.symbols(said) == said.bytes.parts(' ')
+}
+
+spec fn are_spelled(spelling: Spelling, form: [Token]) -> Bool {
+  every token in form {
+    if token is :word(word) { is_spelled(spelling, word) }
+  }
+}
+
 spec fn has_form(spelling: Spelling, states: [State], id: Id, form: [Token]) -> Bool {
-  follow_form(spelling, states, form, id) is some(last) and ends(states, last, id)
+  follow_form(spelling, states, form, id) is some(last)
+    and ends(states, last, id)
+    and are_spelled(spelling, form)
 }
 
 pub spec fn ends(states: [State], at: Size, id: Id) -> Bool {
@@ -49,6 +62,7 @@ spec fn has_entry(spelling: Spelling, states: [State], first: Size, spoken: Str)
   follow(states, first, spelling.symbols(spoken), :several) is some(last)
     and states.get(last) is some(state)
     and state.entry is not none
+    and is_spelled(spelling, spoken)
 }
 
 // The start and each list's tree are open to every command, and a tree has all of its entries.

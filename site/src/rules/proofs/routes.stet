@@ -56,6 +56,7 @@ pub spec fn Network.can_say(self, reading: Reading) -> Bool {
 pub proof fn says_what_it_knows(network: Network, all: Vocabulary, reading: Reading) {
   require network.knows(all, reading.command), is_reading(all, reading)
   claim network.can_say(reading)
+  claim every piece in reading.pieces { is_spelled(network.spelling, piece) }
 
   prove has_form(network.spelling, network.states, reading.command, reading.form)
   prove every at, token in reading.form { fills(network, token, reading.pieces[at]) }

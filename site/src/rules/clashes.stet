@@ -1,10 +1,11 @@
 // Finds the clashes in a vocabulary.
 import ./clash { Clash, Key, Kind, collide, is_real }
 import ./contexts { Id, everywhere }
-import ./network { Network, Spelling, is_spelled, says_what_it_knows }
+import ./network { Network, Spelling, has_later_word, has_opening, is_spelled, says_what_it_knows }
 import ./phrase
 import ./readings { Reading, is_reading }
 import ./search { Match, has_match, is_findable }
+import ./sounds
 import ./vocabulary { Command, Vocabulary, are_together }
 import ./word_lists { Entry }
 
@@ -21,6 +22,12 @@ pub spec fn Index.knows(self, all: Vocabulary, id: Id) -> Bool {
   @words.knows(all, id) and @sounds.knows(all, id)
 }
 
+pub spec fn Index.knows_all_but(self, all: Vocabulary, id: Id) -> Bool {
+  every other: Id {
+    if other != id and all.commands.has(other) { @knows(all, other) }
+  }
+}
+
 fn Index.of(all: Vocabulary, commands: [Id]) -> Index {
   claim every id in commands { result.knows(all, id) }
 
@@ -31,6 +38,8 @@ fn Index.of(all: Vocabulary, commands: [Id]) -> Index {
 }
 
 pub fn Index.without(all: Vocabulary, id: Id) -> Index {
+  claim result.knows_all_but(all, id)
+
   Index.of(all, all.commands.keys().filter(other => other != id))
 }
 
@@ -68,7 +77,7 @@ pub fn find(all: Vocabulary) -> List<Clash> {
   prove every example: Match {
     if collide(all, :chain, example) { proposed.cover(:chain, example.commands()) }
   } by {
-    chain_is_findable(all, example, index, index, index)
+    chain_is_findable(all, example, Places { whole: index, first: index, second: index })
   }
 
   prove every example: Match {
@@ -83,29 +92,113 @@ pub fn find(all: Vocabulary) -> List<Clash> {
 // Returns just the clashes that one command is in. `others` has all the rest, so it can be kept
 // while many versions of that command are tried.
 pub fn involving(all: Vocabulary, id: Id, others: Index) -> List<Clash> {
-  claim every found in result { is_real(all, found) }
+  claim every found in result { is_real(all, found) and found.involves(id) }
+
+  // None of that command's clashes is missed.
+  claim if others.knows_all_but(all, id) {
+    every kind: Kind {
+      every example: Match {
+        if collides_with(all, id, kind, example) { reports(result, kind, example) }
+      }
+    }
+  }
 
   own = Index.of(all, [id])
   var proposed = Proposals {}
-  proposed.search(all, :duplicate, own.words, [others.words])
-
-  for places in chain_places(own.words, others.words) {
-    proposed.search(all, :chain, places[0], places[1..])
-  }
-
-  proposed.search(all, :sound_alike, own.sounds, [others.sounds])
-  proposed.confirmed(all)
+  proposed.search_pairs(all, id, :duplicate, own, others)
+  proposed.search_chains(all, id, own, others)
+  proposed.search_pairs(all, id, :sound_alike, own, others)
+  proposed.confirmed(all).filter(found => found.key().commands.has(id))
 }
 
+pub spec fn collides_with(all: Vocabulary, id: Id, kind: Kind, example: Match) -> Bool {
+  collide(all, kind, example) and example.commands().has(id)
+}
+
+fn Proposals.search_pairs(
+  edit self,
+  all: Vocabulary,
+  id: Id,
+  kind: Kind,
+  own: Index,
+  others: Index,
+) {
+  require kind != :chain
+  claim @keep(old self)
+  claim if own.knows(all, id) and others.knows_all_but(all, id) { @cover_all(all, id, kind) }
+
+  if kind.is_guess() {
+    @search(all, kind, own.sounds, [others.sounds])
+  } else {
+    @search(all, kind, own.words, [others.words])
+  }
+
+  prove every example: Match {
+    if own.knows(all, id)
+        and others.knows_all_but(all, id)
+        and collides_with(all, id, kind, example) {
+      @cover(kind, example.commands())
+    }
+  } by {
+    turned = own_first(id, example)
+    turning_changes_nothing(all, id, kind, example)
+    duplicate_is_findable(all, turned, own, others)
+    guess_is_findable(all, turned, own, others)
+    prove @cover(kind, turned.commands())
+  }
+}
+
+fn Proposals.search_chains(edit self, all: Vocabulary, id: Id, own: Index, others: Index) {
+  claim @keep(old self)
+  claim if own.knows(all, id) and others.knows_all_but(all, id) { @cover_all(all, id, :chain) }
+
+  places = chain_places(own, others)
+  prove every example: Match {
+    if own.knows(all, id)
+        and others.knows_all_but(all, id)
+        and collides_with(all, id, :chain, example) {
+      place_of(id, example) < places.size and places[place_of(id, example)].know(all, example)
+    }
+  } by {
+    second_begins_later(all, example, Places { whole: others, first: others, second: own })
+  }
+
+  for at, place in places {
+    invariant @keep(old self)
+    invariant every done in places[..at] {
+      every example: Match {
+        if done.know(all, example) { @cover(:chain, example.commands()) }
+      }
+    }
+
+    @search(all, :chain, place.whole.words, [place.first.words, place.second.words])
+    prove every example: Match {
+      if place.know(all, example) { @cover(:chain, example.commands()) }
+    } by {
+      chain_is_findable(all, example, place)
+    }
+  }
+}
+
+// Where to look for each of a chain's three commands.
+data Places { whole: Index, first: Index, second: Index }
+
 // The ways for one command to be in a chain: as the whole, the first part or the second.
-fn chain_places(own: Frozen<Network>, others: Frozen<Network>) -> List<List<Frozen<Network>>> {
-  var places: List<List<Frozen<Network>>> = [
-    [own, own, own], [own, own, others], [own, others, own], [own, others, others],
-    [others, own, own], [others, own, others],
+fn chain_places(own: Index, others: Index) -> List<Places> {
+  var places: List<Places> = [
+    Places { whole: own, first: own, second: own },
+    Places { whole: own, first: own, second: others },
+    Places { whole: own, first: others, second: own },
+    Places { whole: own, first: others, second: others },
+    Places { whole: others, first: own, second: own },
+    Places { whole: others, first: own, second: others },
   ]
 
   // This search is by far the slowest, and can usually be ruled out at a glance.
-  if others.has_later(own.openings()) { places.push([others, others, own]) }
+  if others.words.has_later(own.words.openings()) {
+    places.push(Places { whole: others, first: others, second: own })
+  }
+
   places
 }
 
@@ -124,7 +217,7 @@ fn Proposals.search(
   rivals: [Frozen<Network>],
 ) {
   require rivals.size == if kind == :chain { 2 } else { 1 }
-  claim every key, _ in old @examples { @examples.has(key) }
+  claim @keep(old self)
   claim every wanted: Match {
     if is_findable(whole, rivals, kind.is_guess(), wanted)
         and are_together(all, wanted.commands()) {
@@ -134,7 +227,7 @@ fn Proposals.search(
 
   matches = search.matches(all, whole, rivals, may_slip: kind.is_guess())
   for at, found in matches {
-    invariant every key, _ in old @examples { @examples.has(key) }
+    invariant @keep(old self)
     invariant every done in matches[..at] {
       if done.parts.size == rivals.size { @cover(kind, done.commands()) }
     }
@@ -146,7 +239,7 @@ fn Proposals.search(
 // The first example of each clash is kept, since the search finds short ones first, unless a later
 // one needs no slip.
 fn Proposals.add(edit self, kind: Kind, found: Match) {
-  claim every key, _ in old @examples { @examples.has(key) }
+  claim @keep(old self)
   claim if found.parts.size == if kind == :chain { 2 } else { 1 } { @cover(kind, found.commands()) }
 
   example = found.older_first()

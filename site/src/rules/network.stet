@@ -211,11 +211,17 @@ fn State.share_with(edit self, owner: Owner) {
 
 // The symbols that a command can begin with.
 pub fn Network.openings(self) -> List<Text> {
+  claim every symbol: Text {
+    if @can_open_with(symbol) { result.has(symbol) }
+  }
+
   firsts = [start] + @states[start].slots.keys().map(name => Size(@list_starts[name]))
   firsts.flat_map(first => @states[first].next.keys())
 }
 
 // Whether any of these symbols is in a word list, or in a command after its beginning.
 pub fn Network.has_later(self, symbols: [Text]) -> Bool {
+  claim result == any symbol in symbols { @says_later(symbol) }
+
   @states[start + 1..].any(state => symbols.any(symbol => state.next.has(symbol)))
 }

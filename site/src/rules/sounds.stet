@@ -48,6 +48,13 @@ spec fn are_close(a: Str, b: Str) -> Bool {
     and near_b.has(a)
 }
 
+pub proof fn likeness_is_mutual(a: [Text], b: [Text]) {
+  decreases a.size
+  claim are_alike(a, b) == are_alike(b, a)
+
+  if a.size > 0 and b.size > 0 { likeness_is_mutual(a[1..], b[1..]) }
+}
+
 // For two phrases that are one slip apart, returns where `heard` has a sound that `other` lacks.
 pub fn odd_one_out(heard: [Text], other: [Text]) -> Size? {
   at = heard.common_prefix(other).size

@@ -5,33 +5,41 @@ spec fn Proposals.cover(self, kind: Kind, commands: [Id]) -> Bool {
   any key, _ in @examples { key.covers(kind, commands) }
 }
 
+spec fn Proposals.keep(self, earlier: Proposals) -> Bool {
+  every key, _ in earlier.examples { @examples.has(key) }
+}
+
+spec fn Proposals.cover_all(self, all: Vocabulary, id: Id, kind: Kind) -> Bool {
+  every example: Match {
+    if collides_with(all, id, kind, example) { @cover(kind, example.commands()) }
+  }
+}
+
 proof fn duplicate_is_findable(all: Vocabulary, example: Match, whole: Index, rival: Index) {
   claim if collide(all, :duplicate, example)
       and whole.knows(all, example.whole.command)
       and rival.knows(all, example.parts[0].command) {
     is_findable(whole.words, [rival.words], false, example)
   } by {
-    has_route(whole.words, all, example.whole)
-    has_route(rival.words, all, example.parts[0])
+    has_route(whole, all, example.whole)
+    has_route(rival, all, example.parts[0])
   }
 }
 
-proof fn chain_is_findable(
-  all: Vocabulary,
-  example: Match,
-  whole: Index,
-  first: Index,
-  second: Index,
-) {
-  claim if collide(all, :chain, example)
-      and whole.knows(all, example.whole.command)
-      and first.knows(all, example.parts[0].command)
-      and second.knows(all, example.parts[1].command) {
-    is_findable(whole.words, [first.words, second.words], false, example)
+spec fn Places.know(self, all: Vocabulary, example: Match) -> Bool {
+  collide(all, :chain, example)
+    and @whole.knows(all, example.whole.command)
+    and @first.knows(all, example.parts[0].command)
+    and @second.knows(all, example.parts[1].command)
+}
+
+proof fn chain_is_findable(all: Vocabulary, example: Match, places: Places) {
+  claim if places.know(all, example) {
+    is_findable(places.whole.words, [places.first.words, places.second.words], false, example)
   } by {
-    has_route(whole.words, all, example.whole)
-    has_route(first.words, all, example.parts[0])
-    has_route(second.words, all, example.parts[1])
+    has_route(places.whole, all, example.whole)
+    has_route(places.first, all, example.parts[0])
+    has_route(places.second, all, example.parts[1])
     parts_join(example.parts[0].words(), ' ', example.parts[1].words())
   }
 }
@@ -47,13 +55,13 @@ proof fn guess_is_findable(all: Vocabulary, example: Match, whole: Index, rival:
   }
 }
 
-proof fn has_route(network: Network, all: Vocabulary, reading: Reading) {
-  require network.spelling == :words, network.knows(all, reading.command), is_reading(all, reading)
-  claim network.can_say(reading) and reading.pieces.size > 0
+proof fn has_route(index: Index, all: Vocabulary, reading: Reading) {
+  require index.knows(all, reading.command), is_reading(all, reading)
+  claim index.words.can_say(reading) and reading.pieces.size > 0
   claim every piece in reading.pieces { is_spelled(:words, piece) }
   claim Spelling.words.of(reading.pieces) == reading.words().parts(' ')
 
-  says_what_it_knows(network, all, reading)
+  says_what_it_knows(index.words, all, reading)
   has_the_same_words(reading.pieces)
 }
 
@@ -68,5 +76,54 @@ proof fn has_the_same_words(pieces: [Text]) {
   if last > 0 {
     has_the_same_words(pieces[..last])
     parts_join(pieces[..last].join(" "), ' ', pieces[last])
+  }
+}
+
+// `involving` only searches for a pair with its own command as the whole.
+spec fn own_first(id: Id, example: Match) -> Match {
+  if example.whole.command == id or example.parts.size != 1 { return example }
+  Match { whole: example.parts[0], parts: [example.whole] }
+}
+
+proof fn turning_changes_nothing(all: Vocabulary, id: Id, kind: Kind, example: Match) {
+  require kind != :chain, collides_with(all, id, kind, example)
+
+  spec turned = own_first(id, example)
+  claim collide(all, kind, turned) and turned.whole.command == id
+  claim every key: Key {
+    key.covers(kind, turned.commands()) == key.covers(kind, example.commands())
+  }
+
+  if kind == :sound_alike {
+    sounds.likeness_is_mutual(
+      Spelling.sounds.of(example.whole.pieces),
+      Spelling.sounds.of(example.parts[0].pieces),
+    )
+  }
+}
+
+// Which of `chain_places` has this example.
+spec fn place_of(id: Id, example: Match) -> Size {
+  [first, second] = example.parts[..] else return 0
+  (early, late) = (Int(first.command != id), Int(second.command != id))
+  if example.whole.command == id { 2 * early + late } else { 4 + 2 * early + late }
+}
+
+// The second part's first word is one that the whole command has after its beginning.
+proof fn second_begins_later(all: Vocabulary, example: Match, places: Places) {
+  claim if places.know(all, example) {
+    any word: Text {
+      places.second.words.can_open_with(word) and places.whole.words.says_later(word)
+    }
+  } by {
+    chain_is_findable(all, example, places)
+    has_route(places.first, all, example.parts[0])
+    has_route(places.second, all, example.parts[1])
+    has_opening(places.second.words, example.parts[1])
+    has_later_word(
+      places.whole.words,
+      example.whole,
+      Spelling.words.of(example.parts[0].pieces).size,
+    )
   }
 }

@@ -162,3 +162,86 @@ proof fn path_leads(
   prove speaking(path) + moves == speaking(path[..last]) + ([Move.speak] + moves)
   prove path + symbols == path[..last] + ([path[last]] + symbols)
 }
+
+pub spec fn Network.can_open_with(self, symbol: Str) -> Bool {
+  root = @states.get(start) else return false
+  root.next.has(symbol) or any name, _ in root.slots {
+    @list_starts.get(name) is some(first)
+      and @states.get(first) is some(state)
+      and state.next.has(symbol)
+  }
+}
+
+pub spec fn Network.says_later(self, symbol: Str) -> Bool {
+  any at, state in @states { at > start and state.next.has(symbol) }
+}
+
+pub proof fn has_opening(network: Network, reading: Reading) {
+  spec said = Spelling.words.of(reading.pieces)
+
+  require network.spelling == :words, network.can_say(reading)
+  require reading.form.size == reading.pieces.size, reading.pieces.size > 0
+  require every piece in reading.pieces { is_spelled(:words, piece) }
+
+  claim said.size > 0 and network.can_open_with(said[0])
+
+  begins_with_a_word(reading.form, reading.pieces)
+}
+
+proof fn begins_with_a_word(form: [Token], pieces: [Text]) {
+  decreases form.size
+  require form.size == pieces.size, pieces.size > 0, is_spelled(:words, pieces[0])
+
+  spec moves = route(:words, form, pieces)
+  claim moves.size > 0
+    and (moves[0] is :speak or (moves[0] is :enter(_) and moves.size > 1 and moves[1] is :speak))
+
+  if form.size > 1 {
+    begins_with_a_word(form[..form.size - 1], pieces[..form.size - 1])
+  }
+}
+
+pub proof fn has_later_word(network: Network, reading: Reading, at: Int) {
+  spec said = network.spelling.of(reading.pieces)
+
+  require network.can_say(reading), 0 < at < said.size
+
+  claim network.says_later(said[at])
+
+  moves = route(network.spelling, reading.form, reading.pieces)
+  never_returns(network, Place { state: start }, moves, said, reading.command, at)
+}
+
+proof fn never_returns(
+  network: Network,
+  from: Place,
+  moves: [Move],
+  symbols: [Text],
+  id: Id,
+  at: Int,
+) {
+  decreases moves.size
+  require network.leads(from, moves, symbols, id), 0 <= at < symbols.size
+  require from.back != start, at > 0 or from.state > start
+  claim network.says_later(symbols[at])
+
+  if moves[0] is not :speak {
+    never_returns(
+      network,
+      network.after_silent(from, moves[0]) else from,
+      moves[1..],
+      symbols,
+      id,
+      at,
+    )
+  } else if at > 0 {
+    never_returns(
+      network,
+      network.after_spoken(from, symbols[0]) else from,
+      moves[1..],
+      symbols[1..],
+      id,
+      at - 1,
+    )
+  }
+}

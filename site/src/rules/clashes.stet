@@ -28,6 +28,23 @@ pub spec fn Index.knows_all_but(self, all: Vocabulary, id: Id) -> Bool {
   }
 }
 
+// An index can be kept while only the command that it leaves out changes.
+pub proof fn index_stays_fresh(index: Index, was: Vocabulary, now: Vocabulary, id: Id) {
+  require identical(was.lists, now.lists)
+  require every other: Id {
+    other == id or identical(was.commands.get(other), now.commands.get(other))
+  }
+
+  claim if index.knows_all_but(was, id) { index.knows_all_but(now, id) }
+
+  prove every other: Id {
+    if other != id and index.knows(was, other) { index.knows(now, other) }
+  } by {
+    unfold index.knows(was, other)
+    unfold index.knows(now, other)
+  }
+}
+
 fn Index.of(all: Vocabulary, commands: [Id]) -> Index {
   claim every id in commands { result.knows(all, id) }
 

@@ -1,9 +1,10 @@
 // Offers safer names for a command, from the person's own list of spare words.
-import ./clash { Clash }
-import ./clashes { Index }
+import ./clash { Clash, Kind, is_real }
+import ./clashes { Index, collides_with, index_stays_fresh }
 import ./contexts { Id }
 import ./phrase { Mark, Phrase }
-import ./vocabulary { Vocabulary }
+import ./search { Match }
+import ./vocabulary { Command, Vocabulary }
 
 // One digit is then enough to pick any of them.
 const max_offers = 9
@@ -18,6 +19,12 @@ pub data Advice { offers: List<Verdict> = [], turned_down: List<Verdict> = [] }
 
 // Each run of plain words can be replaced, and so can each word of a longer run.
 pub fn targets(phrase: Phrase) -> List<Target> {
+  // Renaming never takes away a slot or a bracket.
+  claim result.size > 0 and every target in result {
+    target.from <= target.to <= phrase.marks.size
+      and every mark in phrase.marks[target.from..target.to] { mark is :word(_) }
+  }
+
   var found = List<Target>(), from: Size = 0
   for at in 0..=phrase.marks.size {
     if phrase.marks.get(at) is some(:word(_)) { continue }
@@ -41,17 +48,53 @@ pub fn advise(
   spare_words: [Text],
   others: Index,
 ) -> Advice {
+  require all.commands.has(id), target.from <= target.to <= all.commands[id].phrase.marks.size
+  spec original = all.commands[id].phrase
+
   // Only the person's own words are offered, and never one for which a clash was found.
   claim every offer in result.offers { spare_words.has(offer.word) and offer.clash is none }
 
+  // The phrase that's offered is the old one, with just that word in just the target's place.
+  claim every offer in result.offers { is_reworded(original, target, offer) }
+
+  // Taking an offer leaves the command with no duplicate, chain or guess.
+  claim if others.knows_all_but(all, id) {
+    every offer in result.offers { is_safe(all, id, offer) }
+  }
+
+  // A word is only turned down for a real clash, and none is passed over while there's room.
+  claim every verdict in result.turned_down {
+    is_reworded(original, target, verdict) and is_fair(all, id, verdict)
+  }
+
+  claim result.offers.size == max_offers
+    or every word in spare_words { is_settled(result, original, target, word) }
+
   current = all.commands[id].phrase
   var advice = Advice {}, trial = copy all
-  for word in by_preference(all, spare_words) {
+  preferred = by_preference(all, spare_words)
+  for at, word in preferred {
+    invariant trial.commands.get(id) is some(tried) and is_renamed(all, trial, id, tried.phrase)
+    invariant every done in preferred[..at] { is_settled(advice, current, target, done) }
+    invariant every offer in advice.offers {
+      spare_words.has(offer.word) and offer.clash is none and is_reworded(current, target, offer)
+    }
+
+    invariant if others.knows_all_but(all, id) {
+      every offer in advice.offers { is_safe(all, id, offer) }
+    }
+
+    invariant every verdict in advice.turned_down {
+      is_reworded(current, target, verdict) and is_fair(all, id, verdict)
+    }
+
     if advice.offers.size == max_offers { break }
     renamed = replaced(current, target, word) catch _ { continue }  // It would be too long.
     if renamed == current { continue }
     trial.commands[id].phrase = renamed
-    verdict = Verdict { word, phrase: renamed, clash: clashes.involving(trial, id, others).first() }
+    prove is_renamed(all, trial, id, renamed)
+    proof index_stays_fresh(others, all, trial, id)
+    verdict = Verdict { word, phrase: renamed, clash: worst_clash(trial, id, others) }
     if verdict.clash is none {
       advice.offers.push(verdict)
     } else {
@@ -62,9 +105,63 @@ pub fn advise(
   advice
 }
 
+fn worst_clash(all: Vocabulary, id: Id, others: Index) -> Clash? {
+  claim if result is some(found) { is_real(all, found) and found.involves(id) }
+  claim if result is none and others.knows_all_but(all, id) { is_clear(all, id) }
+
+  clashes.involving(all, id, others).first()
+}
+
+// `renamed` is the same vocabulary, except that this command has this phrase.
+spec fn is_renamed(all: Vocabulary, renamed: Vocabulary, id: Id, phrase: Phrase) -> Bool {
+  all.commands.get(id) is some(command)
+    and renamed.commands.get(id) == Command { ..command, phrase }
+    and identical(renamed.contexts, all.contexts)
+    and identical(renamed.lists, all.lists)
+    and every other: Id {
+      other == id or identical(renamed.commands.get(other), all.commands.get(other))
+    }
+}
+
+spec fn is_safe(all: Vocabulary, id: Id, offer: Verdict) -> Bool {
+  any renamed: Vocabulary {
+    is_renamed(all, renamed, id, offer.phrase) and is_clear(renamed, id)
+  }
+}
+
+spec fn is_clear(all: Vocabulary, id: Id) -> Bool {
+  opaque
+
+  every kind: Kind {
+    every example: Match { not collides_with(all, id, kind, example) }
+  }
+}
+
+spec fn is_reworded(original: Phrase, target: Target, verdict: Verdict) -> Bool {
+  require target.from <= target.to <= original.marks.size
+
+  verdict.phrase.marks
+    == original.marks[..target.from] + as_marks(verdict.word) + original.marks[target.to..]
+}
+
+spec fn is_fair(all: Vocabulary, id: Id, verdict: Verdict) -> Bool {
+  verdict.clash is some(found) and found.involves(id) and any renamed: Vocabulary {
+    is_renamed(all, renamed, id, verdict.phrase) and is_real(renamed, found)
+  }
+}
+
+// It has a verdict, unless it makes no phrase or the same one.
+spec fn is_settled(advice: Advice, original: Phrase, target: Target, word: Str) -> Bool {
+  if replaced(original, target, word) returns renamed and renamed != original {
+    (any offer in advice.offers { offer.word == word })
+      or any verdict in advice.turned_down { verdict.word == word }
+  }
+}
+
 // Words that no phrase has yet come first, and then the shortest.
 fn by_preference(all: Vocabulary, spare_words: [Text]) -> List<Text> {
   claim every word in result { spare_words.has(word) }
+  claim every word in spare_words { result.has(word) }
 
   spare_words.sorted_by(word => (not users(all, word).is_empty(), word.char_count()))
 }
@@ -82,4 +179,10 @@ fn replaced(phrase: Phrase, target: Target, said: Str) -> Phrase {
   Phrase.of(phrase.marks[..target.from] + as_marks(said) + phrase.marks[target.to..])
 }
 
-fn as_marks(said: Str) -> List<Mark> { said.split(' ').list().map(word => Mark.word(word)) }
+fn as_marks(said: Str) -> List<Mark> {
+  spec words = said.bytes.parts(' ')
+  claim result.size == words.size
+  claim every at, mark in result { mark is :word(word) and word == words[at] }
+
+  said.split(' ').list().map(word => Mark.word(word))
+}

@@ -35,13 +35,19 @@ pub type Clash {
   claim @kind.is_guess() == (@whole.said() != @parts.map(part => part.said()).join(" "))
 
 // Each reading is one that its command really has, and they can all be active at the same moment.
+// They're the same words, unless it's a guess.
 pub spec fn is_real(all: Vocabulary, clash: Clash) -> Bool {
   is_situation(all.contexts, clash.situation)
     and is_heard(all, clash.whole, clash.situation)
-    and every part in clash.parts { is_heard(all, part, clash.situation) }
+    and (every part in clash.parts { is_heard(all, part, clash.situation) })
+    and if clash.kind == :chain {
+      clash.whole.words() == clash.parts[0].words() + " " + clash.parts[1].words()
+    } else {
+      (clash.whole.words() == clash.parts[0].words()) == (clash.kind == :duplicate)
+    }
 }
 
-spec fn is_heard(all: Vocabulary, reading: Reading, active: [Id]) -> Bool {
+pub spec fn is_heard(all: Vocabulary, reading: Reading, active: [Id]) -> Bool {
   is_reading(all, reading) and active.has(all.commands[reading.command].context)
 }
 

@@ -1,24 +1,118 @@
 // Every way that one utterance could be taken.
-import ./clash { Kind }
-import ./clashes { Index }
-import ./contexts { Id }
-import ./drafts { Draft }
-import ./readings { Reading }
-import ./vocabulary { Vocabulary }
-import ./words
+import ./clash { Clash, Kind, is_heard, is_real }
+import ./clashes { Index, collides_with, index_stays_fresh, reports }
+import ./contexts { Id, is_situation }
+import ./network { Spelling }
+import ./phrase { Mark, Phrase, Token }
+import ./readings { Reading, is_reading }
+import ./search { Match }
+import ./sounds
+import ./vocabulary { Command, Vocabulary, are_active }
+
+part proofs/hearing
 
 // `kind` says how the readings meet the utterance: as one command, as two, or only by their sound.
 pub data Hearing { kind: Kind, readings: List<Reading>, situation: List<Id> }
 
+// These are real ways to say their commands, which can be active at once, along with `context`.
+spec fn is_possible(all: Vocabulary, context: Id, hearing: Hearing) -> Bool {
+  is_situation(all.contexts, hearing.situation)
+    and hearing.situation.has(context)
+    and every reading in hearing.readings { is_heard(all, reading, hearing.situation) }
+}
+
+// One command or two come to the very words that were said. A guess is one that doesn't.
+spec fn fits(said: [Text], hearing: Hearing) -> Bool {
+  match (hearing.kind, hearing.readings[..]) {
+    (:duplicate, [one]) => one.words() == said.join(" ")
+    (:chain, [first, second]) => first.words() + " " + second.words() == said.join(" ")
+    (:sound_alike, [one]) => one.words() != said.join(" ")
+    else => false
+  }
+}
+
+spec fn is_due(all: Vocabulary, said: [Text], context: Id, hearing: Hearing) -> Bool {
+  is_possible(all, context, hearing)
+    and fits(said, hearing)
+    and (not hearing.kind.is_guess()
+      or sounds.are_alike(Spelling.sounds.of(said), Spelling.sounds.of(hearing.readings[0].pieces)))
+}
+
+// It's the same commands, heard in the same way, though an exact hearing will do for a guess.
+spec fn stands_for(shown: Hearing, due: Hearing) -> Bool {
+  (shown.kind == due.kind or (shown.kind == :duplicate and due.kind.is_guess()))
+    and shown.readings.size == due.readings.size
+    and every at, reading in shown.readings { reading.command == due.readings[at].command }
+}
+
 // The utterance is tried as a new command in `context`, and each of its clashes is a way to hear
 // it.
-pub fn hear(all: Vocabulary, typed: Str, context: Id, index: Index) -> List<Hearing> {
+pub fn hear(all: Vocabulary, said: [Text], context: Id, index: Index) -> List<Hearing> {
+  require not all.commands.has(all.next_id)
+  claim if succeeds {
+    every shown in result { is_possible(all, context, shown) and fits(said, shown) }
+  }
+
+  // No way to hear it is left out.
+  claim if succeeds and index.knows_all_but(all, all.next_id) {
+    every due: Hearing {
+      if is_due(all, said, context, due) {
+        any shown in result { stands_for(shown, due) }
+      }
+    }
+  }
+
   var trial = copy all
-  id = Draft { id: none, phrase: words.tidy(typed), context }.save(edit trial)
-  clashes.involving(trial, id, index).filter_map(found => {
-    // A longer command that only begins or ends with the utterance isn't a way to hear it.
-    if found.kind == :chain and found.whole.command != id { return none }
-    readings = found.readings().filter(reading => reading.command != id)
-    Hearing { kind: found.kind, readings, situation: found.situation }
-  })
+  spoken = Phrase.of(said.map(word => Mark.word(word)))
+  prove spoken.forms == [said.map(word => Token.word(word))]
+  id = trial.save_command(none, Command { phrase: spoken, action: "", context })
+  prove id == all.next_id and is_trial(all, trial, said, context)
+  proof index_stays_fresh(index, all, trial, id)
+
+  found = clashes.involving(trial, id, index)
+  var hearings = List<Hearing>()
+  for at, one in found {
+    invariant every shown in hearings { is_possible(all, context, shown) and fits(said, shown) }
+    invariant every done in found[..at] {
+      if is_about(done, id) {
+        any shown in hearings { is_hearing_of(done, id, shown) }
+      }
+    }
+
+    if as_hearing(one, id) is some(hearing) {
+      proof is_sound(all, trial, said, context, one, hearing)
+      hearings.push(hearing)
+    }
+  }
+
+  prove every due: Hearing {
+    if index.knows_all_but(all, id) and is_due(all, said, context, due) {
+      any shown in hearings { stands_for(shown, due) }
+    }
+  } by {
+    example = as_example(id, said, due)
+    is_a_collision(all, trial, said, context, due)
+    prove reports(found, due.kind, example)
+    prove every one in found {
+      if one.key().covers(due.kind, example.commands()) {
+        is_about(one, id) and every shown in hearings {
+          if is_hearing_of(one, id, shown) { stands_for(shown, due) }
+        }
+      }
+    }
+  }
+
+  hearings
+}
+
+fn as_hearing(found: Clash, id: Id) -> Hearing? {
+  claim (result is not none) == is_about(found, id)
+  claim if result is some(hearing) { is_hearing_of(found, id, hearing) }
+
+  is_whole = found.whole.command == id
+
+  // A longer command that only begins or ends with the utterance isn't a way to hear it.
+  if found.kind == :chain and not is_whole { return none }
+  readings = if is_whole { copy found.parts } else { [copy found.whole] }
+  Hearing { kind: found.kind, readings, situation: found.situation }
 }

@@ -5,6 +5,7 @@ import random { Rng }
 import ./clash { Key }
 import ./clashes
 import ./contexts { Context, Id, everywhere }
+import ./hearing
 import ./helpers { add, add_list }
 import ./phrase
 import ./renaming
@@ -227,4 +228,26 @@ test "a rename that's offered has no clash, and one that's turned down has" (see
       expect is_clear == advice.offers.has(verdict)
     }
   }
+}
+
+test "an utterance is heard in just the ways that listing everything gives" (seed: u64) {
+  world = random_world(seed)
+  var rng = random.new(seed), tried = copy world
+  said = List.filled_by(1 + rng.below(3), _ => copy words[rng.below(words.size)]).join(" ")
+  context = rng.below(5)
+  id = add(edit tried.all, said, context)
+  tried.typed[id] = said
+  expected = expected_clashes(tried).keys().filter_map(key => {
+    is_heard = if key.kind == :chain { key.commands[0] == id } else { key.commands.has(id) }
+    if is_heard {
+      some(Key { ..key, commands: key.commands.filter(it => it != id) })
+    } else {
+      none
+    }
+  })
+
+  spoken = said.words().list().map(word => Text(word))
+  heard = hearing.hear(world.all, spoken, context, clashes.Index.without(world.all, id))
+  keys = heard.map(it => Key { kind: it.kind, commands: it.readings.map(one => one.command) })
+  expect Set.of(keys) == Set.of(expected) and keys.size == expected.size
 }

@@ -27,9 +27,22 @@ spec fn has_slots_from(marks: [Mark], forms: [Form]) -> Bool {
   }
 }
 
+spec fn are_words(marks: [Mark]) -> Bool {
+  every mark in marks { mark is :word(_) }
+}
+
+// Plain words can be said in just one way, which is as they're written.
+spec fn is_only_form(forms: [Form], marks: [Mark]) -> Bool {
+  forms is [form]
+    and form.size == marks.size
+    and every at, mark in marks { mark is :word(word) and form[at] == :word(word) }
+}
+
 pub fn parse(typed: Str) -> Phrase { Phrase.of(read_marks(typed)) }
 
 pub fn Phrase.of(marks: [Mark]) -> Phrase {
+  claim if succeeds and are_words(marks) { is_only_form(result.forms, marks) }
+
   if marks.is_empty() { fail refusal("Write the words that you’ll say.") }
   if marks.size > max_marks { fail refusal("That’s too long to say in one breath.") }
   var at: Size = 0
@@ -102,11 +115,16 @@ fn read_slot(typed: Str) -> Mark {
 
 // Reads "a | b | c", up to a closing bracket or the end.
 fn read_choices(marks: [Mark], edit at: Size) -> List<Form> fails Refusal {
+  claim if succeeds and old at == 0 and are_words(marks) {
+    at == marks.size and is_only_form(result, marks)
+  }
+
   claim if succeeds { has_slots_from(marks, result) }
 
   var forms = Set<Form>()
   loop {
     invariant has_slots_from(marks, forms.keys())
+    invariant if old at == 0 and are_words(marks) { at == 0 and forms.is_empty() }
 
     start = at
     for form in read_sequence(marks, edit at) {
@@ -125,10 +143,18 @@ fn read_choices(marks: [Mark], edit at: Size) -> List<Form> fails Refusal {
 }
 
 fn read_sequence(marks: [Mark], edit at: Size) -> List<Form> fails Refusal {
+  claim if succeeds and old at == 0 and are_words(marks) {
+    at == marks.size and is_only_form(result, marks)
+  }
+
   claim if succeeds { has_slots_from(marks, result) }
 
   var forms: List<Form> = [[]]
   while marks.get(at) is some(mark) and mark is not :sign('|' | ']' | ')') {
+    invariant if old at == 0 and are_words(marks) {
+      at <= marks.size and is_only_form(forms, marks[..at])
+    }
+
     at += 1
     endings: List<Form> = match mark {
       :word(word) => [[:word(word)]]

@@ -4,6 +4,7 @@ import ../place
 import ../rules/clashes { Index }
 import ../rules/contexts
 import ../rules/hearing { Hearing }
+import ../rules/words
 import ../store
 import ./clash_card { KindBadge, ReadingRow }
 
@@ -52,7 +53,7 @@ fn scope() -> Text {
 }
 
 fn try_out(typed: Str, index: Index) -> Outcome {
-  :heard(hearing.hear(store.vocabulary, typed, place.context, index) catch e {
+  :heard(hearing.hear(store.vocabulary, words.split(typed), place.context, index) catch e {
     return :refused(e.message)
   })
 }

@@ -101,3 +101,30 @@ test "undoing all that wasn't saved brings in the other tab's work, and ends Red
   expect heading(tab) == "1 clash" and tab.is_visible("Everywhere: 3 commands, said in 3 ways")
   expect not is_warning(tab) and tab.is_disabled("Redo")
 }
+
+// The proofs of these three stop at the index that the page gives them, so it has to be kept fresh.
+test "the editor, Rename and Try a phrase all take in a command that another tab adds" {
+  var all = rules.desk()
+  for _ in 0..2 { rules.add(edit all, "save") }
+  tab = open_with(all, spare_words: "zap, slurp")
+  (shown, before, after): (Str, List<Text>, List<Text>) = match each(0..3) {
+    0 => {
+      tab.click("New command")
+      tab.type("Phrase", "zap")
+      ("dialog h3", ["Said in 1 way", "No clashes"], ["Said in 1 way", "1 clash"])
+    }
+    1 => {
+      tab.click("Rename ag")
+      (".offer", ["1 zap", "2 slurp"], ["1 slurp"])
+    }
+    else => {
+      tab.click("Try a phrase")
+      tab.type("Something to say", "zap")
+      ("article p", [], ["One command It’s heard as “zap”, everywhere."])
+    }
+  }
+
+  expect tab.texts(css(shown)) == before
+  add_command(open_tab("/"), "zap")
+  expect tab.texts(css(shown)) == after
+}

@@ -65,9 +65,17 @@ pub spec fn reports(clashes: [Clash], kind: Kind, example: Match) -> Bool {
   any found in clashes { found.key().covers(kind, example.commands()) }
 }
 
+spec fn are_distinct(clashes: [Clash]) -> Bool {
+  every later in 0..clashes.size {
+    every earlier in 0..later { clashes[earlier].key() != clashes[later].key() }
+  }
+}
+
 // Returns one clash for each set of commands that has any, with duplicates first and guesses last.
 pub fn find(all: Vocabulary) -> List<Clash> {
   claim every found in result { is_real(all, found) }
+
+  claim are_distinct(result)
 
   // No clash is missed.
   claim every kind: Kind {
@@ -271,6 +279,7 @@ fn Proposals.add(edit self, kind: Kind, found: Match) {
 
 fn Proposals.confirmed(self, all: Vocabulary) -> List<Clash> {
   claim every found in result { is_real(all, found) }
+  claim are_distinct(result)
   claim every kind: Kind {
     every example: Match {
       if @cover(kind, example.commands()) and are_together(all, example.commands()) {
@@ -282,13 +291,15 @@ fn Proposals.confirmed(self, all: Vocabulary) -> List<Clash> {
   var clashes = List<Clash>()
   keys = @examples.keys().sorted_by(key => (Int(key.kind), copy key.commands))
   for at, key in keys {
-    invariant every found in clashes { is_real(all, found) }
+    invariant every found in clashes { is_real(all, found) and keys[..at].has(found.key()) }
+    invariant are_distinct(clashes)
     invariant every done in keys[..at] {
       if are_together(all, done.commands) {
         any found in clashes { found.key() == done }
       }
     }
 
+    prove not keys[..at].has(key)
     if clash.confirm(all, key.kind, @examples[key]) is some(found) { clashes.push(found) }
   }
 

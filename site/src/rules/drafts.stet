@@ -1,9 +1,10 @@
 // What would happen if a command that's being typed were saved.
-import ./clash { Clash }
-import ./clashes { Index }
+import ./clash { Clash, Kind, is_real }
+import ./clashes { Index, collides_with, reports }
 import ./contexts { Id }
 import ./phrase
 import ./register { Register }
+import ./search { Match }
 import ./vocabulary { Command, Vocabulary }
 
 // `id` is none for a command that's new.
@@ -27,6 +28,24 @@ pub fn Draft.save(self, edit all: Vocabulary) -> ignorable Id {
 
 // `others` has every command but the draft's own.
 pub fn Draft.preview(self, register: Register, others: Index) -> Preview {
+  claim if succeeds {
+    every found in result.clashes {
+      is_real(result.vocabulary, found) and found.involves(result.id)
+    }
+  }
+
+  // The editor hides no clash, unless it's one that was marked as deliberate.
+  claim if succeeds and others.knows_all_but(result.vocabulary, result.id) {
+    every kind: Kind {
+      every example: Match {
+        if collides_with(result.vocabulary, result.id, kind, example) {
+          reports(result.clashes, kind, example)
+            or any key in register.overrides { key.covers(kind, example.commands()) }
+        }
+      }
+    }
+  }
+
   var revised = copy register
   id = revised.change((edit all) => @save(edit all))
   found = revised.open(clashes.involving(revised.vocabulary, id, others))

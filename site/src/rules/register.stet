@@ -80,6 +80,7 @@ pub fn Register.change<R: Owned>(
   make_change: pure fn(edit Vocabulary) -> R fails Refusal,
 ) -> R {
   claim if fails { identical(self, old self) }
+  claim every key in @overrides { (old @overrides).has(key) }
   claim every key in old @overrides {
     if are_unchanged(old @vocabulary, @vocabulary, key) { @overrides.has(key) }
   }

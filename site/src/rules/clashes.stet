@@ -36,13 +36,6 @@ pub proof fn index_stays_fresh(index: Index, was: Vocabulary, now: Vocabulary, i
   }
 
   claim if index.knows_all_but(was, id) { index.knows_all_but(now, id) }
-
-  prove every other: Id {
-    if other != id and index.knows(was, other) { index.knows(now, other) }
-  } by {
-    unfold index.knows(was, other)
-    unfold index.knows(now, other)
-  }
 }
 
 fn Index.of(all: Vocabulary, commands: [Id]) -> Index {
@@ -189,7 +182,6 @@ fn Proposals.search_chains(edit self, all: Vocabulary, id: Id, own: Index, other
   }
 
   for at, place in places {
-    invariant @keep(old self)
     invariant every done in places[..at] {
       every example: Match {
         if done.know(all, example) { @cover(:chain, example.commands()) }

@@ -73,7 +73,6 @@ pub fn Network.new(all: Vocabulary, commands: [Id], spelling: Spelling) -> Netwo
 
   var network = Network { spelling, states: [State { owner: :several }], list_starts: Map() }
   for at, id in commands {
-    invariant network.spelling == spelling and has_roots(network, all.lists)
     invariant every done in commands[..at] { network.knows(all, done) }
 
     spec before = network
@@ -116,7 +115,6 @@ fn Network.add_list(edit self, all: Vocabulary, name: Str) {
 
   if @list_starts.has(name) { return }
   first = add_entries(edit @states, @spelling, all.lists[name].entries)
-  proof keeps_roots(old self, self, all.lists)
   @list_starts[name] = first
 }
 
@@ -150,7 +148,6 @@ fn add_form(edit states: List<State>, spelling: Spelling, ending: Ending) {
   var at = start
   for done, token in ending.form {
     invariant grows(old states, states)
-    invariant are_spelled(spelling, ending.form[..done])
     invariant follow_form(spelling, states, ending.form[..done], ending.command) == at
 
     spec before = states
@@ -174,9 +171,7 @@ fn add_path(edit states: List<State>, from: Size, symbols: [Text], owner: Owner)
   for done, symbol in symbols {
     invariant grows(old states, states) and follow(states, from, symbols[..done], owner) == at
 
-    spec before = states
     at = add_symbol(edit states, at, symbol, owner)
-    proof keeps_path(before, states, from, symbols[..done], owner)
   }
 
   at

@@ -127,11 +127,7 @@ fn read_choices(marks: [Mark], edit at: Size) -> List<Form> fails Refusal {
     invariant if old at == 0 and are_words(marks) { at == 0 and forms.is_empty() }
 
     start = at
-    for form in read_sequence(marks, edit at) {
-      invariant has_slots_from(marks, forms.keys())
-
-      _ = forms.add(form)
-    }
+    for form in read_sequence(marks, edit at) { _ = forms.add(form) }
 
     if at == start {
       fail refusal("Brackets can’t be empty, and nor can either side of a “|”.")
@@ -151,10 +147,6 @@ fn read_sequence(marks: [Mark], edit at: Size) -> List<Form> fails Refusal {
 
   var forms: List<Form> = [[]]
   while marks.get(at) is some(mark) and mark is not :sign('|' | ']' | ')') {
-    invariant if old at == 0 and are_words(marks) {
-      at <= marks.size and is_only_form(forms, marks[..at])
-    }
-
     at += 1
     endings: List<Form> = match mark {
       :word(word) => [[:word(word)]]

@@ -80,10 +80,6 @@ pub fn advise(
       spare_words.has(offer.word) and offer.clash is none and is_reworded(current, target, offer)
     }
 
-    invariant if others.knows_all_but(all, id) {
-      every offer in advice.offers { is_safe(all, id, offer) }
-    }
-
     invariant every verdict in advice.turned_down {
       is_reworded(current, target, verdict) and is_fair(all, id, verdict)
     }

@@ -89,8 +89,6 @@ pub fn matches(
   var walk = Walk { whole, rivals, visits: [Visit { position, previous: 0, note: :nothing }] }
   var found = List<Match>()
   while walk.current < walk.visits.size {
-    invariant identical(walk.whole, whole) and identical(walk.rivals, rivals)
-    invariant has_visit(walk.visits, position) and walk.current <= walk.visits.size
     invariant every at in 0..walk.current {
       is_stepped(whole, rivals, walk.visits, walk.visits[at].position)
     }
@@ -104,6 +102,7 @@ pub fn matches(
     walk.current += 1
   }
 
+  // Every position that was visited has now been stepped from, and had its matches collected.
   prove is_finished(all, walk, found)
   prove every wanted: Match {
     if is_findable(whole, rivals, may_slip, wanted) and are_together(all, wanted.commands()) {

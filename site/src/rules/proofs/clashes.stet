@@ -40,6 +40,8 @@ proof fn chain_is_findable(all: Vocabulary, example: Match, places: Places) {
     has_route(places.whole, all, example.whole)
     has_route(places.first, all, example.parts[0])
     has_route(places.second, all, example.parts[1])
+
+    // The whole's words are the first part's, and then the second's.
     parts_join(example.parts[0].words(), ' ', example.parts[1].words())
   }
 }
@@ -72,11 +74,7 @@ proof fn has_the_same_words(pieces: [Text]) {
   claim Spelling.words.of(pieces) == pieces.join(" ").parts(' ')
 
   last = pieces.size - 1
-  prove Spelling.words.symbols(pieces[last]) == pieces[last].bytes.parts(' ')
-  if last > 0 {
-    has_the_same_words(pieces[..last])
-    parts_join(pieces[..last].join(" "), ' ', pieces[last])
-  }
+  if last > 0 { has_the_same_words(pieces[..last]) }
 }
 
 // `involving` only searches for a pair with its own command as the whole.

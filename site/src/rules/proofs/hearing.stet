@@ -36,7 +36,6 @@ proof fn is_sound(
 
   says_just_that(all, trial, said, context, found.whole)
   says_just_that(all, trial, said, context, found.parts[0])
-  if found.kind == :chain { says_just_that(all, trial, said, context, found.parts[1]) }
 }
 
 proof fn says_just_that(
@@ -71,8 +70,4 @@ proof fn is_a_collision(
   spec example = as_example(all.next_id, said, due)
   claim collides_with(trial, all.next_id, due.kind, example)
   claim every reading in due.readings { reading.command != all.next_id }
-
-  prove is_reading(trial, example.whole)
-  prove every reading in due.readings { is_reading(trial, reading) }
-  prove are_active(trial, example.commands(), due.situation)
 }

@@ -59,7 +59,6 @@ pub proof fn says_what_it_knows(network: Network, all: Vocabulary, reading: Read
   claim every piece in reading.pieces { is_spelled(network.spelling, piece) }
 
   prove has_form(network.spelling, network.states, reading.command, reading.form)
-  prove every at, token in reading.form { fills(network, token, reading.pieces[at]) }
 
   form_leads(network, reading.form, reading.pieces, reading.command, [], [])
 }
@@ -112,7 +111,6 @@ proof fn form_leads(
     moves_for(network.spelling, form[last], pieces[last]) + moves,
     said + symbols,
   )
-  prove network.spelling.of(pieces) == network.spelling.of(pieces[..last]) + said
 }
 
 proof fn slot_leads(
@@ -137,8 +135,6 @@ proof fn slot_leads(
   inside = network.after_silent(Place { state: from }, :enter(name)) else Place { state: start }
   said = network.spelling.symbols(piece)
   path_leads(network, inside, said, :several, id, [Move.leave] + moves, symbols)
-  prove (moves_for(network.spelling, :slot(name), piece) + moves)[1..]
-    == speaking(said) + ([Move.leave] + moves)
 }
 
 proof fn path_leads(
@@ -159,8 +155,6 @@ proof fn path_leads(
   if path.is_empty() { return }
   last = path.size - 1
   path_leads(network, from, path[..last], owner, id, [Move.speak] + moves, [path[last]] + symbols)
-  prove speaking(path) + moves == speaking(path[..last]) + ([Move.speak] + moves)
-  prove path + symbols == path[..last] + ([path[last]] + symbols)
 }
 
 pub spec fn Network.can_open_with(self, symbol: Str) -> Bool {

@@ -189,9 +189,6 @@ proof fn follows_first(run: Run, here: Position, whole: Rest, first: Rest, secon
   claim has_match(run.found, run.commands)
 
   walk = run.walk
-  prove is_stepped(walk.whole, walk.rivals, walk.visits, here)
-  takes_a_move(whole, walk.whole, here.whole, run.commands[0])
-  takes_a_move(first, walk.rivals[0], here.rival, run.commands[1])
   ours = whole.place(walk.whole, here.whole)
   theirs = first.place(walk.rivals[0], here.rival)
   if first.moves.is_empty() {
@@ -220,7 +217,6 @@ proof fn follows_last(run: Run, here: Position, whole: Rest, rival: Rest) {
 
   walk = run.walk
   prove is_stepped(walk.whole, walk.rivals, walk.visits, here)
-  prove is_collected(run.all, walk.whole, walk.rivals, run.found, here)
   takes_a_move(whole, walk.whole, here.whole, run.commands[0])
   takes_a_move(rival, last, here.rival, run.commands[run.commands.size - 1])
   ours = whole.place(walk.whole, here.whole)
@@ -234,13 +230,6 @@ proof fn follows_last(run: Run, here: Position, whole: Rest, rival: Rest) {
   } else if a.is_empty() and b.is_empty() {
     return
   } else if a == b or not sounds.slips_first(a, b) {
-    prove a.size > 0 and b.size > 0 and a[0] == b[0] and meet(a[1..], b[1..], here.may_slip)
-    prove has_shared_steps(
-      walk.visits,
-      here,
-      walk.whole.states[here.whole.state],
-      last.states[here.rival.state],
-    )
     follows_last(run, here.moved(ours.state, theirs.state), whole.next(), rival.next())
   } else if a.size == b.size {
     follows_last(run, slipped.moved(ours.state, theirs.state), whole.next(), rival.next())

@@ -5,7 +5,7 @@ import ./readings { Reading, is_reading }
 import ./network { Spelling }
 import ./search { Match, Slip }
 import ./sounds
-import ./vocabulary { Vocabulary, are_together }
+import ./vocabulary { Vocabulary, are_active, are_together }
 
 pub type Kind = duplicate | chain | sound_alike
 pub Kind is Json
@@ -64,6 +64,16 @@ pub spec fn collide(all: Vocabulary, kind: Kind, example: Match) -> Bool {
         and sounds.are_alike(Spelling.sounds.of(whole.pieces), Spelling.sounds.of(other.pieces))
       else => false
     }
+}
+
+// `collide` isn't too narrow, which would leave nothing to miss: each real exact clash is one.
+pub proof fn exact_clashes_collide(all: Vocabulary, clash: Clash) {
+  require is_real(all, clash), not clash.kind.is_guess()
+
+  spec example = Match { whole: clash.whole, parts: clash.parts }
+  claim collide(all, clash.kind, example)
+
+  prove are_active(all, example.commands(), clash.situation)
 }
 
 // It's a clash of that kind between just those commands, though a duplicate will do for a guess.

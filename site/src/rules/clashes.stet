@@ -67,7 +67,6 @@ spec fn are_distinct(clashes: [Clash]) -> Bool {
 // Returns one clash for each set of commands that has any, with duplicates first and guesses last.
 pub fn find(all: Vocabulary) -> List<Clash> {
   claim every found in result { is_real(all, found) }
-
   claim are_distinct(result)
 
   // No clash is missed.
@@ -126,6 +125,8 @@ pub fn involving(all: Vocabulary, id: Id, others: Index) -> List<Clash> {
   proposed.search_pairs(all, id, :duplicate, own, others)
   proposed.search_chains(all, id, own, others)
   proposed.search_pairs(all, id, :sound_alike, own, others)
+
+  // `own` is in every search, so this should drop nothing. It's what the first claim rests on.
   proposed.confirmed(all).filter(found => found.key().commands.has(id))
 }
 

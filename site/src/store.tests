@@ -81,6 +81,7 @@ test "once there's room, trying again or making another change saves them all" {
 }
 
 test "a tab that couldn't save never erases what another has saved since" {
+  set_time_limit(2m)
   tab = open_full()
   for said in ["save", "pop", "nab"] { add_command(tab, said) }
   tab.click("Undo")

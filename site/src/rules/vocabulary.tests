@@ -57,6 +57,26 @@ test "renaming a list renames its slots, and a list in use can't be deleted" {
   expect all.lists.is_empty()
 }
 
+test "renaming a list leaves alone the braces in an action that aren't its slots" {
+  var all = desk()
+  numbers = all.lists["number"]
+  id = add(edit all, `skip {number}`, action: `type f"{number + 1} {number -1}" {number} times`)
+  all.save_list(numbers.id, "count", numbers.entries)
+  expect all.commands[id].action == `type f"{number + 1} {number -1}" {count} times`
+}
+
+test "a list can't take a name that would turn part of an action into a slot" {
+  var all = desk()
+  numbers = all.lists["number"]
+  add(edit all, `print {number}`, action: `type f"{count}" {number} times`)
+  was = copy all
+  expect all.save_list(numbers.id, "count", numbers.entries) fails Refusal {
+    message: `The action of “print {number}” has “{count}” in it, which would become a slot.`,
+  }
+
+  expect all == was
+}
+
 test "a list needs a name of its own, and an entry" {
   var all = desk()
   expect add_list(edit all, "number", "a") fails Refusal { .. }

@@ -1,4 +1,5 @@
 import ./helpers { add, add_list, browser, command, desk, editor, python }
+import ./readings
 
 test "a command needs its lists and its context" {
   var all = desk()
@@ -75,6 +76,39 @@ test "a list can't take a name that would turn part of an action into a slot" {
   }
 
   expect all == was
+}
+
+const action_pieces: List<Text> = [
+  `{number}`,
+  `{number 2}`,
+  `{count}`,
+  `{number`,
+  `{count`,
+  `{`,
+  `}`,
+  `}`,
+  " ",
+  " 2",
+  " + 1",
+  "s",
+]
+
+// All that can be said for a command, and what each would do.
+fn effects(all: Vocabulary, id: Id) -> List<(Text, Text)> {
+  readings.expand(all, id, 99).map(reading => (reading.said(), reading.action(all)))
+}
+
+test "renaming a list never changes what a command does" (picks: List<u8>) {
+  var all = desk()
+  action = picks.map(pick => action_pieces[pick % action_pieces.size]).join("")
+  id = add(edit all, each(`go {number} [{number}]`, "go"), action: action)
+  was = copy all
+  _ = all.save_list(was.lists["number"].id, "count", was.lists["number"].entries) catch _ {
+    expect all == was and was.commands_using("number") == [id] and action.contains(`{count`)
+    return
+  }
+
+  expect effects(all, id) == effects(was, id)
 }
 
 test "a list needs a name of its own, and an entry" {

@@ -1,4 +1,5 @@
 // Expands a command into the things that can be said for it.
+import ./action_slots { Slot }
 import ./contexts { Id }
 import ./phrase { Form, Phrase, Token }
 import ./vocabulary { Vocabulary }
@@ -46,34 +47,21 @@ fn accepts(all: Vocabulary, token: Token, said: Str) -> Bool {
 // Returns the command's action with its slots filled. "{number}" is the first number that was said,
 // and "{number 2}" is the second. One that wasn't said is left blank.
 pub fn Reading.action(self, all: Vocabulary) -> Text {
-  command = all.commands[@command]
-  var filled = "", rest: Str = command.action
-  while rest.cut('{') is (before, some(after)) {
-    filled += before
-    if after.cut('}') is (slot, some(later)) and @value_for(all, slot) is some(value) {
-      filled += value
-      rest = later
-    } else {
-      filled += "\{"
-      rest = after
-    }
-  }
-
-  filled + rest
+  action_slots.replaced(all.commands[@command].action, slot => @value_for(all, slot))
 }
 
-// It's none for braces that name no slot, as in a snippet of code.
-fn Reading.value_for(self, all: Vocabulary, slot: Str) -> Text? {
-  (name, ordinal) = slot.cut(' ')
+// It's none for a list that the phrase doesn't have.
+fn Reading.value_for(self, all: Vocabulary, slot: Slot) -> Text? {
+  name = slot.list
   if not all.commands[@command].phrase.lists().has(name) { return none }
-  var remaining = try (ordinal else "1").to_int()
+  var remaining = slot.ordinal else 1
   for at, token in @form {
     if token != :slot(name) { continue }
     if remaining == 1 {
       return all.lists[name].entries.first_where(it => it.spoken == @pieces[at])?.value
     }
 
-    if remaining > 1 { remaining -= 1 }
+    remaining -= 1
   }
 
   ""

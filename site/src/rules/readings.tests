@@ -18,6 +18,7 @@ expect expanded(`{number} to {number}`, `{number 2}<{number}`, limit: 4)
 
 // Other braces stay as they are, and a value isn't filled in again.
 expect expanded(`if {number}`, `if x { {number} } {y} {`, limit: 1) == [`if one=if x { 1 } {y} {`]
+expect expanded(`{number}`, `{number +1}{number 0}`, limit: 1) == [`one={number +1}{number 0}`]
 expect expanded(`{brace} {number}`, `{brace}`, limit: 1) == [`open one={number}`]
 
 test "a count that would overflow stops at a billion" {

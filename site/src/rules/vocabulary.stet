@@ -1,6 +1,7 @@
 // Everything that can be said: the commands, and the contexts and word lists that they use.
 import json { Json }
 import unicode
+import ./action_slots { Slot }
 import ./contexts { Context, Contexts, Id, everywhere, is_inside, is_situation }
 import ./phrase { Mark, Phrase }
 import ./word_lists { Entry, WordList }
@@ -129,12 +130,26 @@ fn check_list(name: Str, entries: [Entry]) {
 
 fn Vocabulary.rename_list(edit self, from: Str, to: Str) {
   if from == to { return }
-  for id in @commands_using(from) {
+  users = @commands_using(from)
+  for id in users {
+    command = @commands[id]
+    if action_slots.mentions(command.action, to) {
+      fail refusal(
+        "The action of “{command.phrase}” has “\{{to}}” in it, which would become a slot."
+      )
+    }
+  }
+
+  for id in users {
     edit command = @commands[id]
     marks =
       command.phrase.marks.map(mark => if mark == :slot(from) { Mark.slot(to) } else { copy mark })
     command.phrase = Phrase.of(marks)
-    command.action = command.action.replace("\{{from}}", "\{{to}}").replace("\{{from} ", "\{{to} ")
+    command.action = action_slots.replaced(command.action, slot => if slot.list == from {
+      Slot { ..slot, list: to }.text()
+    } else {
+      none
+    })
   }
 
   @lists.retain((name, _) => name != from)

@@ -43,6 +43,12 @@ test "each mistake gets a sentence of its own" {
   expect complaint("(a|b) ".repeat(9)).starts_with("Its brackets give more than 256 forms")
 }
 
+test "a phrase for spelling up to ten letters has ten forms" {
+  typed = `spell {letter}` + ` [{letter}]`.repeat(9)
+  expect complaint(typed) == "none"
+  expect forms_of(typed) == List.filled_by(10, extra => "spell" + " <letter>".repeat(extra + 1))
+}
+
 const pieces: List<Text> = ["go", "Up", " ", "-", "[", "]", "(", ")", "|", `{n}`, "é", "'"]
 
 test "a phrase reads back from how it's written" (picks: List<u8>) {

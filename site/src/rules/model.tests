@@ -163,24 +163,33 @@ fn after_each(openings: Set<Text>, whole: Str) -> List<Text> {
 
 test "brackets give just the forms that writing them out does, however they nest" (seed: u64) {
   var rng = random.new(seed)
-  for depth in 0..=4 {
-    typed = random_phrase(edit rng, depth)
-    parsed = phrase.parse(typed) catch _ {
-      expect not is_allowed(typed)
-      continue
-    }
+  for depth in 0..=4 { expect_same_forms(random_phrase(edit rng, depth)) }
+}
 
-    written = parsed.forms.map(
-      form => form
-        .map(token => match token {
-          :word(word) => copy word
-          :slot(list) => "\{{list}}"
-        })
-        .join(" ")
-    )
-    expect is_allowed(typed) and written.sorted() == forms(typed).keys().sorted()
-    expect forms(parsed.text()) == forms(typed)
+// These rows fall on both sides of the limit, and many of their ways through come to the same form.
+test "a phrase is refused for its forms only if too many of them differ" (seed: u64) {
+  var rng = random.new(seed)
+  brackets = ["[go]", "[go]", "[go]", `[{red}]`, "(go | go go)", "[pin | bin]"]
+  row = List.filled_by(7 + rng.below(4), _ => Text(brackets[rng.below(brackets.size)]))
+  expect_same_forms("pin {row.join(" ")}")
+}
+
+fn expect_same_forms(typed: Str) {
+  parsed = phrase.parse(typed) catch _ {
+    expect not is_allowed(typed)
+    return
   }
+
+  written = parsed.forms.map(
+    form => form
+      .map(token => match token {
+        :word(word) => copy word
+        :slot(list) => "\{{list}}"
+      })
+      .join(" ")
+  )
+  expect is_allowed(typed) and written.sorted() == forms(typed).keys().sorted()
+  expect forms(parsed.text()) == forms(typed)
 }
 
 expect forms(`a [b (c | [{d}])] | e`).keys().sorted() == ["a", "a b", "a b c", `a b {d}`, "e"]

@@ -154,7 +154,8 @@ fn read_sequence(marks: [Mark], edit at: Size) -> List<Form> fails Refusal {
       :sign(opening) => read_brackets(marks, edit at, opening)
     }
 
-    forms = limited(forms.flat_map(form => endings.map(ending => form + ending)))
+    // In "go [up] [up]" two ways through come to one form, which only counts once.
+    forms = limited(Set.of(forms.flat_map(form => endings.map(ending => form + ending))).keys())
   }
 
   forms

@@ -1,6 +1,6 @@
 import ./clashes
 import ./contexts { Context, everywhere }
-import ./helpers { add, add_list, command, desk, editor, python }
+import ./helpers { add, add_list, browser, command, desk, editor, python }
 import ./word_lists
 
 // The desk's own ids end at 5.
@@ -71,4 +71,13 @@ test "a register reads back from JSON, unless it's damaged" {
   expect read(saved.replace("tab one", "tab (one")) fails Refusal { .. }
   expect read(saved.replace(`"spare_words":[]`, `"spare_words":["b4"]`)) fails Refusal { .. }
   expect read("[]") fails Refusal { .. }
+}
+
+test "applications take turns however a backup capitalizes their group" {
+  var all = desk()
+  for context in [editor, browser] { add(edit all, "tab close", context) }
+  all.contexts[browser].group = "App"
+  var edited = Register()
+  edited.revise(all)
+  expect count_open(read(json.encode(edited))) == 0
 }

@@ -19,6 +19,19 @@ test "putting a switch in a group ends its clashes with that group's other conte
   expect heading(tab) == "No clashes"
 }
 
+test "a group is the same whether its accent is typed as one character or two" {
+  var all = rules.desk()
+  all.contexts[rules.browser].group = "fen\u{ea}tre"
+  for context in [rules.meeting, rules.browser] { rules.add(edit all, "send it", context) }
+  tab = open_with(all)
+  tab.click(css(".name", text: "Meeting"))
+  tab.click("Edit context")
+  tab.type("Group", "fene\u{302}tre")
+  expect tab.is_visible("It’s never active together with Browser, so their commands can’t clash.")
+  tab.click("Save")
+  expect heading(tab) == "No clashes"
+}
+
 test "a new context starts inside the chosen one, and needs a name of its own" {
   tab = open_with(rules.desk())
   tab.click(css(".name", text: "Editor"))

@@ -41,7 +41,11 @@ spec fn is_closed(contexts: Contexts, active: [Id]) -> Bool {
 spec fn take_turns(contexts: Contexts, a: Id, b: Id) -> Bool {
   first = contexts.get(a) else return false
   second = contexts.get(b) else return false
-  a != b and first.group != "" and first.group == second.group and first.parent == second.parent
+  group = unicode.name_key(first.group)
+  a != b
+    and first.parent == second.parent
+    and group != ""
+    and group == unicode.name_key(second.group)
 }
 
 // Returns the least that has to be active for all of `wanted` to be, or none if they never can.

@@ -13,9 +13,14 @@ pub const everywhere: Id = 0
 pub data Context { name: Text, parent: Id?, group: Text = "" }
 pub Context is Json
 
-// Groups are compared by how they're spelled, so each has just one spelling.
 pub fn Context.tidy(name: Str, parent: Id, group: Str) -> Context {
   Context { name: unicode.trim(name), parent, group: unicode.lower(unicode.trim(group)) }
+}
+
+// A backup may spell one group in several ways.
+pub fn Context.is_grouped_with(self, other: Context) -> Bool {
+  if @parent != other.parent or unicode.trim(@group).is_empty() { return false }
+  @group == other.group or unicode.name_key(@group) == unicode.name_key(other.group)
 }
 
 pub type Contexts = Map<Id, Context>
@@ -41,11 +46,10 @@ spec fn is_closed(contexts: Contexts, active: [Id]) -> Bool {
 spec fn take_turns(contexts: Contexts, a: Id, b: Id) -> Bool {
   first = contexts.get(a) else return false
   second = contexts.get(b) else return false
-  group = unicode.name_key(first.group)
   a != b
     and first.parent == second.parent
-    and group != ""
-    and group == unicode.name_key(second.group)
+    and unicode.trim(first.group) != ""
+    and unicode.name_key(first.group) == unicode.name_key(second.group)
 }
 
 // Returns the least that has to be active for all of `wanted` to be, or none if they never can.
@@ -66,8 +70,7 @@ fn are_rivals(contexts: Contexts, a: Id, b: Id) -> Bool {
   claim result == take_turns(contexts, a, b)
 
   (some(first), some(second)) = (contexts.get(a), contexts.get(b)) else return false
-  if a == b or first.group.is_empty() { return false }
-  first.parent == second.parent and first.group == second.group
+  a != b and first.is_grouped_with(second)
 }
 
 // Returns `ids`, and then everything that they're nested in.

@@ -81,7 +81,7 @@ fn consequence(context: Context, neighbors: [Context]) -> Text {
     return "With no group it’s a switch, which can be on beside any of its neighbors."
   }
 
-  rivals = neighbors.filter(it => it.group == context.group).map(it => copy it.name)
+  rivals = neighbors.filter(it => it.is_grouped_with(context)).map(it => copy it.name)
   if rivals.is_empty() { return "No neighbor is in the group “{context.group}” yet." }
   "It’s never active together with {rivals.join(" or ")}, so their commands can’t clash."
 }

@@ -81,3 +81,11 @@ test "applications take turns however a backup capitalizes their group" {
   edited.revise(all)
   expect count_open(read(json.encode(edited))) == 0
 }
+
+test "a backup that has used up its ids refuses a new command" {
+  saved = json.encode(overridden()).replace(`"next_id":8`, `"next_id":` + "{1 << 56}")
+  var register = read(saved)
+  expect register.change((edit all) => add(edit all, "save")) fails Refusal {
+    message: "This register has run out of labels.",
+  }
+}

@@ -89,3 +89,38 @@ test "a backup that has used up its ids refuses a new command" {
     message: "This register has run out of labels.",
   }
 }
+
+type Edit =
+  | command(Text)
+  | context(name: Text, parent: u8)
+  | list(Text)
+  | spare_words(Text)
+  | remove(u8)
+
+fn Register.apply(edit self, step: Edit) {
+  contexts = @vocabulary.contexts.keys()
+  match step {
+    :command(typed) => _ = @change((edit all) => add(edit all, "go {typed}", action: typed))
+    :context(name, parent) => _ = @change(
+      (edit all) => all.save_context(
+        none,
+        Context.tidy(name, contexts[parent % contexts.size], name),
+      )
+    )
+    :list(typed) => _ = @change((edit all) => add_list(edit all, "words", "go: {typed}"))
+    :spare_words(typed) => @add_spare_words(typed)
+    :remove(at) => @change((edit all) => all.remove_context(contexts[at % contexts.size]))
+  }
+}
+
+// One that didn't would be lost at the next reload.
+test "each edit is refused or leaves a register that reads back" (steps: List<Edit>, room: u8) {
+  var all = copy overridden().vocabulary
+  all.next_id = each(all.next_id, (1 << 53) - 1, (1 << 56) - room % 4)
+  var register = Register()
+  register.revise(all)
+  for step in steps {
+    _ = register.apply(step) catch _ { continue }
+    expect read(json.encode(register)) == register
+  }
+}

@@ -195,8 +195,9 @@ pub fn Vocabulary.check(self) {
 }
 
 fn Vocabulary.new_id(edit self) -> Id {
-  @next_id += 1
-  @next_id - 1
+  id = @next_id
+  @next_id = Id.of(id + 1) else fail refusal("This register has run out of labels.")
+  id
 }
 
 fn gone(what: Str) -> Refusal { refusal("That {what} has been deleted.") }

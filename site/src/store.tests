@@ -1,6 +1,8 @@
+import json
 import test_tabs { BrowserTab, css, open_tab, role, wait }
 import ./helpers { heading, open_with }
 import ./rules/helpers as rules
+import ./rules/register
 
 with test_tabs
 
@@ -101,6 +103,31 @@ test "undoing all that wasn't saved brings in the other tab's work, and ends Red
   tab.click("Undo")
   expect heading(tab) == "1 clash" and tab.is_visible("Everywhere: 3 commands, said in 3 ways")
   expect not is_warning(tab) and tab.is_disabled("Redo")
+}
+
+// A tab that's frozen in the background doesn't hear what another saves. This returns what it
+// saved.
+fn save_unheard(tab: BrowserTab) -> Text {
+  var theirs = tab.stored(:local, "register").map(it => register.read(it)) else sample_register
+  _ = theirs.change((edit all) => rules.add(edit all, "precious"))
+  text = json.encode(theirs)
+  tab.store(:local, "register", text, is_heard: false)
+  text
+}
+
+test "Undo in a tab that was frozen doesn't erase what another has saved since" {
+  tab = open_with(rules.desk())
+  add_command(tab, "zap")
+  theirs = save_unheard(tab)
+  tab.click("Undo")
+  expect tab.stored(:local, "register") == theirs
+}
+
+test "a frozen tab that still shows the sample doesn't replace the person's work unasked" {
+  tab = open_tab("/")
+  theirs = save_unheard(tab)
+  tab.click("Start your own")
+  expect tab.stored(:local, "register") == theirs
 }
 
 // The proofs of these three stop at the index that the page gives them, so it has to be kept fresh.

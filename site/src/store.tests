@@ -8,6 +8,9 @@ with test_tabs
 
 const not_saved = "That change shows here, but it couldn’t be saved."
 
+const behind =
+  "Another tab had changed the register, so nothing was done. Look again, and repeat it."
+
 // It has one duplicate, and no room for another byte.
 fn open_full() -> BrowserTab {
   var all = rules.desk()
@@ -128,6 +131,49 @@ test "a frozen tab that still shows the sample doesn't replace the person's work
   theirs = save_unheard(tab)
   tab.click("Start your own")
   expect tab.stored(:local, "register") == theirs
+}
+
+test "no change is made to a register that the tab hasn't shown, and the tab then catches up" {
+  set_time_limit(2m)
+  var all = rules.desk()
+  for _ in 0..2 { rules.add(edit all, "save") }
+  tab = open_with(all, spare_words: "zap")
+  for said in ["pop", "nab"] { add_command(tab, said) }
+  tab.click("Undo")
+  wait(1m)
+  theirs = save_unheard(tab)
+
+  keys = each(
+    "ctrl+z",
+    "ctrl+shift+z",
+    "1 shift+d",
+    "a g delete",
+    "a f delete",
+    "a g shift+r 1",
+    "a g shift+e s enter",
+    "shift+x s enter",
+    "shift+p s tab tab tab enter",
+    "shift+s 1 delete",
+  )
+  for key in keys.split(' ') { tab.press(key) }
+  expect tab.stored(:local, "register") == theirs and tab.has_text(css("body"), behind)
+  if tab.count(css("dialog")) > 0 { tab.click("Cancel") }
+  tab.press("shift+c")
+  expect tab.is_visible("Everywhere: 4 commands, said in 4 ways")
+  expect tab.is_disabled("Undo") and tab.is_disabled("Redo")
+}
+
+test "a frozen tab catches up when it's shown again, unless it has changes that aren't saved" {
+  tab = open_full()
+  has_unsaved = each(true, false)
+  if has_unsaved { add_command(tab, "save") }
+  tab.set_storage_full(false)
+  tab.hide()
+  _ = save_unheard(tab)
+  tab.show()
+  expect tab.is_visible("Everywhere: 3 commands, said in 3 ways")
+  expect heading(tab) == if has_unsaved { "3 clashes" } else { "1 clash" }
+  expect is_warning(tab) == has_unsaved
 }
 
 // The proofs of these three stop at the index that the page gives them, so it has to be kept fresh.

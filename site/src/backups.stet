@@ -57,7 +57,7 @@ fn replace_with(next: Register, notice: Str) {
     return
   }
 
-  store.change((edit it) => it = copy next)
+  store.change((edit it) => it = copy next) catch e { return store.report(e) }
   picking.clear()
   place.choose_context(everywhere)
   store.announce(notice)

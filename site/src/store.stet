@@ -1,5 +1,6 @@
 // The register that this browser keeps, what follows from it, and Undo.
 import storage
+import tab
 import extra/undo
 import widgets/dialog
 import widgets/toasts
@@ -10,7 +11,7 @@ import ./rules/pasting { Outcome }
 import ./rules/register { Register }
 import ./rules/sample
 import ./rules/vocabulary { Vocabulary }
-import ./rules/words { Refusal }
+import ./rules/words { Refusal, refusal }
 
 pub const storage_key = "register"
 pub const sample_register: Register = sample.build()
@@ -39,19 +40,43 @@ fn read_saved(text: Str) -> Register? {
   register.read(text) catch _ { return none }
 }
 
+// A tab that's frozen in the background doesn't hear of the others' saves.
+task catch_up {
+  run while tab.visible
+
+  if not @is_unsaved { @saved.read_again() }
+}
+
 // Saves a change as one step for Undo.
-pub fn change<R: Owned, E>(make_change: pure fn(edit Register) -> R fails E) -> R fails E {
+pub fn change<R: Owned>(make_change: pure fn(edit Register) -> R fails Refusal) -> R {
   before = copy @current
-  outcome = @saved.change((edit it) => make_change(edit it))
+  outcome = write((edit it) => make_change(edit it))
   if @current != before { @history.record(before) }
   outcome
 }
 
+// Every save comes through here. It only changes the register that the person was looking at, so it
+// never erases what they haven't seen. The slot's `set` would, even after a failed save.
+fn write<R: Owned>(make_change: pure fn(edit Register) -> R fails Refusal) -> R {
+  shown = copy @current
+  @saved.change((edit it) => {
+    if it != shown {
+      fail refusal(
+        "Another tab had changed the register, so nothing was done. Look again, and repeat it."
+      )
+    }
+
+    make_change(edit it)
+  })
+}
+
+pub fn report(refused: Refusal) { toasts.show(refused.message, kind: :error) }
+
 pub fn save_again() { put(@current) }
 
-// After a failed save, this tab doesn't hear of another's work. `set` would erase that, where
-// `change` goes on failing.
-fn put(take next: Register) { @saved.change((edit it) => it = copy next) }
+fn put(take next: Register) {
+  write((edit it) => it = copy next) catch e { report(e) }
+}
 
 // Says that a change has been made, unless the browser wouldn't keep it.
 pub fn announce(notice: Str) {
@@ -77,9 +102,7 @@ pub fn revise<R: Owned>(
 
 // The same, for a change that has no form in which to show a refusal.
 pub fn attempt(notice: Str, make_change: pure fn(edit Vocabulary) fails Refusal) {
-  revise(notice, (edit all) => make_change(edit all)) catch e {
-    toasts.show(e.message, kind: :error)
-  }
+  revise(notice, (edit all) => make_change(edit all)) catch e { report(e) }
 }
 
 pub fn remove_command(id: Id) {
@@ -105,11 +128,8 @@ pub fn remove_context(id: Id) -> Bool {
 }
 
 pub fn paste(context: Id, lines: Str) -> Outcome {
-  outcome = change(
-    (edit it) => it.change((edit all) => pasting.add_lines(edit all, context, lines))
-  ) catch _ {
-    panic("pasting hands back the lines that it refuses")
-  }
+  outcome =
+    change((edit it) => it.change((edit all) => pasting.add_lines(edit all, context, lines)))
 
   skipped = if outcome.known > 0 { ", and skipped {outcome.known} that you had" } else { "" }
   announce("Added {outcome.added.with_noun("command", "commands")}{skipped}.")
@@ -117,11 +137,11 @@ pub fn paste(context: Id, lines: Str) -> Outcome {
 }
 
 pub fn remove_spare_word(word: Str) {
-  change((edit it) => it.spare_words.retain(other => other != word))
+  change((edit it) => it.spare_words.retain(other => other != word)) catch e { report(e) }
 }
 
 pub fn set_deliberate(key: Key, is_deliberate: Bool) {
-  change((edit it) => it.set_deliberate(key, is_deliberate))
+  change((edit it) => it.set_deliberate(key, is_deliberate)) catch e { return report(e) }
   announce(
     if is_deliberate {
       "Marked as deliberate. It stays silent until one of its commands changes."

@@ -9,15 +9,21 @@ pub view PasteDialog() {
   var lines = ""
   var context = place.context
   var outcome = Outcome {}
+  var problem = ""
 
   fn add() {
     (typed, chosen) = (copy @lines, @context)
-    @outcome = store.paste(chosen, typed)
+    @outcome = store.paste(chosen, typed) catch e {
+      @problem = e.message
+      return
+    }
+
+    @problem = to_mend(@outcome)
     @lines = @outcome.refused.map(it => copy it.line).join("\n")
     if @lines.is_empty() { dialogs.close() }
   }
 
-  <FormDialog title="Paste commands" accept="Add" problem={problem(@outcome)} on.save={add()}>
+  <FormDialog title="Paste commands" accept="Add" problem={@problem} on.save={add()}>
     <label>
       "Commands"
       <textarea
@@ -42,7 +48,7 @@ pub view PasteDialog() {
   </FormDialog>
 }
 
-fn problem(outcome: Outcome) -> Text {
+fn to_mend(outcome: Outcome) -> Text {
   if outcome.refused.is_empty() { return "" }
   "{outcome.refused.size.with_noun("line needs", "lines need")} mending."
 }

@@ -51,3 +51,17 @@ test "a bad line is pointed out, and a list can only be deleted while no command
   tab.click("Delete")
   expect tab.texts(css(".problem")) == ["“branch” fills a slot in 1 command, so it has to stay."]
 }
+
+test "saving a list doesn't drop, unasked, the entries that another tab has added since" {
+  (tab, other) = (open_with(rules.desk()), open_tab("/"))
+  for one in [tab, other] {
+    one.click("Word lists")
+    one.click("Edit number")
+  }
+
+  other.type("Entries", "one: 1\ntwo: 2\nsix: 6\nten: 10")
+  other.click("Save")
+  tab.type("Name", "count")
+  tab.click("Save")
+  expect other.texts(css("article li")) == ["one 1", "two 2", "six 6", "ten 10"]
+}

@@ -14,8 +14,13 @@ pub view FormDialog(
   on.save,
 ) {
   <dialog.AlertDialog class="roomy" aria-label={title} on.close={dialogs.close()}>
-    <form on.submit={on.save()}>
+    <form on.submit={if not dialogs.is_outdated or await may_replace() { await on.save() }}>
       <h2>{title}</h2>
+      if dialogs.is_outdated {
+        <p class="alert warning" role="alert">
+          "Another tab has changed this since you opened it."
+        </p>
+      }
       children()
       <footer>
         extra_buttons()
@@ -25,6 +30,16 @@ pub view FormDialog(
       </footer>
     </form>
   </dialog.AlertDialog>
+}
+
+fn may_replace() -> Bool {
+  await dialog.confirm(
+    "Replace the other tab’s version?",
+    "What you see here takes the place of what was saved there.",
+    accept: "Replace it",
+    decline: "Go back",
+    is_destructive: true,
+  )
 }
 
 pub view ContextField(label: Str, edit context: Id, choices: [Id]) {

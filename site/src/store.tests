@@ -66,6 +66,13 @@ test "changes that couldn't be saved build on each other, and can be undone and 
     == ["save", "save", "save", "zap"]
 }
 
+test "the browser asks before a tab is left with changes that couldn't be saved" {
+  tab = open_full()
+  add_command(tab, "zap")
+  tab.reload()
+  expect tab.browser_messages() == ["Leave site?"]
+}
+
 test "once there's room, trying again or making another change saves them all" {
   tab = open_full()
   add_command(tab, "save")
@@ -82,7 +89,7 @@ test "once there's room, trying again or making another change saves them all" {
 
   expect not is_warning(tab)
   tab.reload()
-  expect heading(tab) == "3 clashes"
+  expect heading(tab) == "3 clashes" and tab.browser_messages() == []
 }
 
 test "a tab that couldn't save never erases what another has saved since" {

@@ -65,3 +65,12 @@ test "saving a list doesn't drop, unasked, the entries that another tab has adde
   tab.click("Save")
   expect other.texts(css("article li")) == ["one 1", "two 2", "six 6", "ten 10"]
 }
+
+// Everywhere else, Escape is how to leave a field.
+test "Escape doesn't throw away the entries that have been dictated" {
+  tab = open_with(rules.desk())
+  tab.press("shift+l")
+  tab.type("Entries", "red\ngreen\nblue")
+  tab.press("escape")
+  expect tab.count(css("textarea")) == 1
+}

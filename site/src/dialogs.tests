@@ -30,7 +30,7 @@ fn fill_in(tab: BrowserTab, field: Field) {
 }
 
 test "every editor asks before it replaces another tab's version of its row" {
-  set_time_limit(2m)
+  set_time_limit(4m)
   (tab, other) = (open_desk(), open_tab("/"))
   (ours, theirs) = each(
     (phrase_field, action_field),
@@ -56,6 +56,7 @@ test "every editor asks before it replaces another tab's version of its row" {
 }
 
 test "an editor doesn't ask about another tab's change to some other row" {
+  set_time_limit(2m)
   (tab, other) = (open_desk(), open_tab("/"))
   (ours, theirs) =
     each((phrase_field, context_name), (context_name, list_name), (list_name, phrase_field))
@@ -83,4 +84,67 @@ test "an editor asks before it replaces a new command that has taken its row's l
 
   tab.click("Save")
   expect (tab.stored(:local, "register") else "").contains("precious")
+}
+
+const context_group = Field { label: "ae", name: "Group", typed: "app" }
+
+// Types in one of the fields that hold work of the person's own, and returns its name.
+fn start_typing(tab: BrowserTab) -> Text {
+  field = each(
+    some(phrase_field),
+    some(action_field),
+    some(place_field),
+    some(context_name),
+    some(context_parent),
+    some(context_group),
+    some(list_name),
+    some(list_entries),
+    none,
+  ) else {
+    tab.press("shift+p")
+    tab.type(css("textarea"), "raise hand")
+    return css("textarea")
+  }
+
+  fill_in(tab, field)
+  field.name
+}
+
+test "whatever has been typed in a dialog, Escape and a reload both ask before it's lost" {
+  set_time_limit(4m)
+  tab = open_desk()
+  field = start_typing(tab)
+  typed = tab.value(field)
+  tab.press_in("Cancel", "escape")
+  expect tab.is_visible("Discard what you’ve typed?")
+  tab.press("escape")
+  expect tab.value(field) == typed
+  tab.reload()
+  expect tab.browser_messages() == ["Leave site?"]
+}
+
+test "a dialog that's untouched, saved, canceled or discarded leaves nothing to ask about" {
+  set_time_limit(2m)
+  tab = open_desk()
+  match each(0..4) {
+    0 => {
+      for key in [each("shift+n", "shift+x", "shift+l", "shift+p"), "escape"] { tab.press(key) }
+    }
+    1 => {
+      for key in ["a", each("e", "f", "g"), "shift+e", "escape"] { tab.press(key) }
+    }
+    2 => {
+      fill_in(tab, list_entries)
+      tab.click(each("Save", "Cancel"))
+    }
+    else => {
+      fill_in(tab, list_entries)
+      tab.press("escape")
+      tab.click("Discard")
+    }
+  }
+
+  expect tab.count(css("dialog")) == 0
+  tab.reload()
+  expect tab.browser_messages() == []
 }

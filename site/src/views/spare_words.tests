@@ -21,3 +21,13 @@ test "spare words are added, counted where they're used, and removed" {
   tab.click("Remove slurp")
   expect tab.texts(css("main li .spoken")) == ["zap"]
 }
+
+test "words that haven't been added yet outlast a look at another view, and a reload asks" {
+  tab = open_with(rules.desk())
+  tab.click("Spare words")
+  tab.type("Words to add", "zap, nab")
+  for key in ["escape", "shift+c", "shift+s"] { tab.press(key) }
+  expect tab.value("Words to add") == "zap, nab"
+  tab.reload()
+  expect tab.browser_messages() == ["Leave site?"]
+}

@@ -1,4 +1,5 @@
 // The register that this browser keeps, what follows from it, and Undo.
+import router
 import storage
 import tab
 import extra/undo
@@ -45,6 +46,12 @@ task catch_up {
   run while tab.visible
 
   if not @is_unsaved { @saved.read_again() }
+}
+
+task guard_unsaved {
+  run while @is_unsaved
+
+  await router.ask_before_leaving("Leave without your latest changes, which aren’t saved?")
 }
 
 // Saves a change as one step for Undo.

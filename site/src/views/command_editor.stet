@@ -33,6 +33,7 @@ pub view CommandEditor(original: Draft) {
     title={if original.id is none { "New command" } else { "Edit command" }}
     accept="Save"
     problem={@problem}
+    has_typing={@draft != original}
     on.save={save()}
   >
     <label>

@@ -36,6 +36,7 @@ pub view ContextEditor(id: Id?, original: Context) {
     title={if id is none { "New context" } else { "Edit context" }}
     accept="Save"
     problem={@problem}
+    has_typing={Context { name: @name, parent: @parent, group: @group } != original}
     on.save={save()}
   >
     <label>

@@ -1,19 +1,31 @@
 // What the dialogs that edit something have in common.
+import router
 import widgets/dialog
 import ../dialogs
 import ../rules/contexts { Id }
 import ../store
 
-// A stray click outside doesn't close it, since that would lose what's been typed.
+// Only Cancel throws away what's been typed without asking. A stray click outside does nothing.
 pub view FormDialog(
   title: Str,
   accept: Str,
   problem: Str,
+  has_typing: Bool,
   children: view(),
   extra_buttons: view(),
   on.save,
 ) {
-  <dialog.AlertDialog class="roomy" aria-label={title} on.close={dialogs.close()}>
+  task guard_typing {
+    run while has_typing
+
+    await router.ask_before_leaving("Leave without saving what you’ve typed?")
+  }
+
+  <dialog.AlertDialog
+    class="roomy"
+    aria-label={title}
+    on.close={if not has_typing or await may_discard() { dialogs.close() }}
+  >
     <form on.submit={if not dialogs.is_outdated or await may_replace() { await on.save() }}>
       <h2>{title}</h2>
       if dialogs.is_outdated {
@@ -30,6 +42,15 @@ pub view FormDialog(
       </footer>
     </form>
   </dialog.AlertDialog>
+}
+
+fn may_discard() -> Bool {
+  await dialog.confirm(
+    "Discard what you’ve typed?",
+    accept: "Discard",
+    decline: "Go back",
+    is_destructive: true,
+  )
 }
 
 fn may_replace() -> Bool {

@@ -37,6 +37,7 @@ pub view ListEditor(id: Id?, original_name: Str, original_lines: Str) {
     title={if id is none { "New word list" } else { "Edit word list" }}
     accept="Save"
     problem={@problem}
+    has_typing={@name != original_name or @lines != original_lines}
     on.save={save()}
   >
     <label>

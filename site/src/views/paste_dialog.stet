@@ -23,7 +23,13 @@ pub view PasteDialog() {
     if @lines.is_empty() { dialogs.close() }
   }
 
-  <FormDialog title="Paste commands" accept="Add" problem={@problem} on.save={add()}>
+  <FormDialog
+    title="Paste commands"
+    accept="Add"
+    problem={@problem}
+    has_typing={not @lines.is_blank()}
+    on.save={add()}
+  >
     <label>
       "Commands"
       <textarea

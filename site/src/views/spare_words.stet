@@ -1,12 +1,21 @@
 // The person's own short words, which renaming draws on.
 import icons { Icon }
+import router
 import ../rules/labels
 import ../rules/renaming
 import ../store
 import ./parts { Tag }
 
+// It's kept out here so that it outlasts a look at another view.
+var typed = ""
+
+task guard_typing {
+  run while not @typed.is_blank()
+
+  await router.ask_before_leaving("Leave without adding the spare words that you’ve typed?")
+}
+
 pub view SpareWords() {
-  var typed = ""
   var problem = ""
   live words = store.current.spare_words
 

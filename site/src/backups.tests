@@ -1,4 +1,4 @@
-import test_tabs { css, open_blank_tab, open_tab }
+import test_tabs { BrowserTab, css, open_blank_tab, open_tab }
 import ./helpers { heading }
 
 with test_tabs
@@ -41,12 +41,23 @@ test "a file that isn't a register changes nothing" {
   expect tab.has_text(css(".toast"), "That file isn’t a register.") and tab.is_disabled("Undo")
 }
 
-test "saved text that's damaged is owned up to, and can be downloaded" {
+fn open_damaged() -> BrowserTab {
   tab = open_blank_tab()
   tab.store(:local, "register", "half a regis")
   tab.visit("/")
+  tab
+}
+
+test "saved text that's damaged is owned up to, and can be downloaded" {
+  tab = open_damaged()
   tab.click("Download what was saved")
   expect tab.downloads()[0].body == "half a regis".bytes
+}
+
+test "a stray key in the sample doesn't put the damaged text out of reach" {
+  tab = open_damaged()
+  for key in ["1", "shift+d"] { tab.press(key) }
+  expect tab.is_visible("Download what was saved")
 }
 
 test "pasted and new commands go to the chosen context" {

@@ -60,6 +60,28 @@ test "a stray key in the sample doesn't put the damaged text out of reach" {
   expect tab.is_visible("Download what was saved")
 }
 
+test "damaged text can be downloaded after any change or reload, until the person deletes it" {
+  set_time_limit(2m)
+  tab = open_damaged()
+  for key in each("1 shift+d", "1 shift+d ctrl+z", "d s delete", "shift+n s enter").split(' ') {
+    tab.press(key)
+  }
+
+  if each(true, false) {
+    tab.click("More")
+    tab.click("Start empty")
+    if tab.count(css("dialog")) > 0 { tab.click("Replace") }
+    tab.reload()
+  }
+
+  tab.click("Download what was saved")
+  expect tab.downloads()[0].body == "half a regis".bytes
+
+  tab.click("Delete what was saved")
+  tab.click("Delete it")
+  expect not tab.is_visible("Download what was saved") and tab.stored_keys(:local) == ["register"]
+}
+
 test "pasted and new commands go to the chosen context" {
   tab = open_tab("/")
   tab.click(css(".name", text: "Meeting"))

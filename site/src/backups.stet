@@ -1,6 +1,7 @@
 // Takes the whole register out of the browser, or puts another in its place.
 import browser
 import json
+import storage
 import widgets/dialog
 import widgets/toasts
 import ./picking
@@ -9,15 +10,37 @@ import ./rules/contexts { everywhere }
 import ./rules/register { Register }
 import ./store
 
+// The register's slot moves text that it can't read to this key, when it saves over it.
+const set_aside_key = "{store.storage_key}.unread"
+
+live set_aside = storage.slot(set_aside_key, "", from_text: as_it_is)
+
+pub live has_set_aside = @set_aside.found is not none
+
+fn as_it_is(text: Str) -> Text? { text }
+
 pub fn download() {
   Files.download(File([json.pretty(json.encode(store.current))], "spoken-commands.json"))
 }
 
 // Offers the saved text that couldn't be read, so that it can be mended and opened.
 pub fn download_unreadable() {
-  Files.download(
-    File([Storage.get(:local, store.storage_key) else ""], "spoken-commands-damaged.json")
-  )
+  key = if store.is_unreadable { store.storage_key } else { set_aside_key }
+  Files.download(File([Storage.get(:local, key) else ""], "spoken-commands-damaged.json"))
+}
+
+pub action delete_set_aside() {
+  skip if running
+
+  detail = "Undo can’t bring it back, so download it first if you may want it."
+  if await dialog.confirm(
+    "Delete what couldn’t be read?",
+    detail,
+    accept: "Delete it",
+    is_destructive: true,
+  ) {
+    _ = Storage.set(:local, set_aside_key, none)
+  }
 }
 
 pub action open(file: File) {

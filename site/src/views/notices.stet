@@ -15,6 +15,16 @@ pub view Notice() {
     </div>
   }
 
+  if backups.has_set_aside and not store.is_unreadable {
+    <div class="notice damaged">
+      <p>"What this browser had saved earlier couldn’t be read, and has been set aside."</p>
+      <button class="small" on.click={backups.download_unreadable()}>
+        "Download what was saved"
+      </button>
+      <button class="small" on.click={backups.delete_set_aside()}>"Delete what was saved"</button>
+    </div>
+  }
+
   if store.is_unreadable {
     <div class="notice damaged" role="alert">
       <p>

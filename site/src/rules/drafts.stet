@@ -3,7 +3,7 @@ import ./clash { Clash, Kind, is_real }
 import ./clashes { Index, collides_with, reports }
 import ./contexts { Id }
 import ./phrase
-import ./register { Register }
+import ./register { Register, are_unchanged }
 import ./search { Match }
 import ./vocabulary { Command, Vocabulary }
 
@@ -34,13 +34,15 @@ pub fn Draft.preview(self, register: Register, others: Index) -> Preview {
     }
   }
 
-  // The editor hides no clash, unless it's one that was marked as deliberate.
+  // The editor hides no clash, unless it was marked as deliberate and would still be after saving.
   claim if succeeds and others.knows_all_but(result.vocabulary, result.id) {
     every kind: Kind {
       every example: Match {
         if collides_with(result.vocabulary, result.id, kind, example) {
-          reports(result.clashes, kind, example)
-            or any key in register.overrides { key.covers(kind, example.commands()) }
+          reports(result.clashes, kind, example) or any key in register.overrides {
+            key.covers(kind, example.commands())
+              and are_unchanged(register.vocabulary, result.vocabulary, key)
+          }
         }
       }
     }

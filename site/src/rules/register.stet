@@ -33,7 +33,7 @@ spec fn is_unchanged(was: Vocabulary, now: Vocabulary, id: Id) -> Bool {
     }
 }
 
-spec fn are_unchanged(was: Vocabulary, now: Vocabulary, key: Key) -> Bool {
+pub spec fn are_unchanged(was: Vocabulary, now: Vocabulary, key: Key) -> Bool {
   every id in key.commands { is_unchanged(was, now, id) }
 }
 

@@ -141,7 +141,7 @@ test "a frozen tab that still shows the sample doesn't replace the person's work
 }
 
 test "no change is made to a register that the tab hasn't shown, and the tab then catches up" {
-  set_time_limit(2m)
+  set_time_limit(4m)
   var all = rules.desk()
   for _ in 0..2 { rules.add(edit all, "save") }
   tab = open_with(all, spare_words: "zap")

@@ -5,7 +5,7 @@ import ../dialogs
 import ../rules/contexts { Id }
 import ../store
 
-// Only Cancel throws away what's been typed without asking. A stray click outside does nothing.
+// Escape and a reload ask before they lose what's been typed, and a click outside does nothing.
 pub view FormDialog(
   title: Str,
   accept: Str,

@@ -49,3 +49,11 @@ pub fn add(
 pub fn add_list(edit all: Vocabulary, name: Str, lines: Str) -> ignorable Id {
   all.save_list(none, name, word_lists.read_entries(lines))
 }
+
+// Its one command takes "go twenty one" as line 21, and as line 20 and column 1.
+pub fn lines_and_columns() -> Vocabulary {
+  var all = Vocabulary()
+  add_list(edit all, "n", "one: 1\ntwenty: 20\ntwenty one: 21")
+  add(edit all, `go {n} [{n}]`, action: `line {n} column {n 2}`)
+  all
+}

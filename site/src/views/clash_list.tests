@@ -1,4 +1,6 @@
 import test_tabs { css, open_tab }
+import ../helpers { heading, open_with }
+import ../rules/helpers as rules
 
 with test_tabs
 
@@ -93,4 +95,14 @@ test "each filter lists all of its kind, and a deliberate guess leaves Guesses" 
   expect tab.texts(css(".reading-0 .said")) == ["pit", "state for", "git check out main"]
   tab.click("Deliberate 3")
   expect tab.texts(css(".clash .badge")) == ["Duplicate", "Duplicate", "Guess"]
+}
+
+test "a command with two readings is a duplicate, whose card shows what each would do" {
+  tab = open_with(rules.lines_and_columns())
+  expect heading(tab) == "1 clash"
+  tab.click("Duplicates 1")
+  expect tab.texts(css(".clash header p")) == ["One command has two readings of this, everywhere."]
+  expect tab.texts(css(".words")) == ["go twenty one"]
+  expect tab.texts(css(".effect code")).map(it => Text(it.trim())).sorted()
+    == ["line 20 column 1", "line 21 column"]
 }

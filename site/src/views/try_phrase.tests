@@ -1,4 +1,6 @@
 import test_tabs { css, open_tab }
+import ../helpers { open_with }
+import ../rules/helpers as rules
 
 with test_tabs
 
@@ -24,4 +26,14 @@ test "half of a longer command does nothing, and what can't be said is refused" 
   expect tab.is_visible("No command answers to that, and nor do any two in a row.")
   tab.type("Something to say", "go [up]")
   expect tab.is_visible("“[” can’t be spoken. Write it as a word.")
+}
+
+test "both of one command's readings are shown, for just the words that have two" {
+  tab = open_with(rules.lines_and_columns())
+  tab.click("Try a phrase")
+  tab.type("Something to say", "go twenty one")
+  expect tab.texts(css(".effect code")).map(it => Text(it.trim())).sorted()
+    == ["line 20 column 1", "line 21 column"]
+  tab.type("Something to say", "go one twenty")
+  expect tab.texts(css(".effect code")) == ["line 1 column 20"]
 }

@@ -1,7 +1,7 @@
 // A clash between commands. The search proposes each one, and only `confirm` can make it.
 import json { Json }
 import ./contexts { Id, has_all, is_situation }
-import ./readings { Reading, is_reading }
+import ./readings { Reading, are_different, is_reading }
 import ./network { Spelling }
 import ./search { Match, Slip }
 import ./sounds
@@ -58,7 +58,7 @@ pub spec fn collide(all: Vocabulary, kind: Kind, example: Match) -> Bool {
     and (every part in example.parts { is_reading(all, part) })
     and are_together(all, example.commands())
     and match (kind, example.parts[..]) {
-      (:duplicate, [other]) => other.command != whole.command and whole.words() == other.words()
+      (:duplicate, [other]) => are_different(whole, other) and whole.words() == other.words()
       (:chain, [first, second]) => whole.words() == first.words() + " " + second.words()
       (:sound_alike, [other]) => other.command != whole.command
         and sounds.are_alike(Spelling.sounds.of(whole.pieces), Spelling.sounds.of(other.pieces))

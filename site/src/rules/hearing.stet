@@ -4,7 +4,7 @@ import ./clashes { Index, collides_with, index_stays_fresh, reports }
 import ./contexts { Id, is_situation }
 import ./network { Spelling }
 import ./phrase { Mark, Phrase, Token }
-import ./readings { Reading, is_reading }
+import ./readings { Reading, are_different, is_reading }
 import ./search { Match }
 import ./sounds
 import ./vocabulary { Command, Vocabulary, are_active }
@@ -45,6 +45,19 @@ spec fn stands_for(shown: Hearing, due: Hearing) -> Bool {
     and every at, reading in shown.readings { reading.command == due.readings[at].command }
 }
 
+// Two of these are one command's, and fill its slots in different ways.
+spec fn shows_twice(hearings: [Hearing], id: Id) -> Bool {
+  any one in hearings {
+    any other in hearings { are_two_readings(one, other, id) }
+  }
+}
+
+spec fn are_two_readings(one: Hearing, other: Hearing, id: Id) -> Bool {
+  (:duplicate, [a], :duplicate, [b]) = (one.kind, one.readings[..], other.kind, other.readings[..])
+    else return false
+  a.command == id and b.command == id and are_different(a, b)
+}
+
 // The utterance is tried as a new command in `context`, and each of its clashes is a way to hear
 // it.
 pub fn hear(all: Vocabulary, said: [Text], context: Id, index: Index) -> List<Hearing> {
@@ -58,6 +71,21 @@ pub fn hear(all: Vocabulary, said: [Text], context: Id, index: Index) -> List<He
     every due: Hearing {
       if is_due(all, said, context, due) {
         any shown in result { stands_for(shown, due) }
+      }
+    }
+  }
+
+  // Nor is a command's second reading.
+  claim if succeeds and index.knows_all_but(all, all.next_id) {
+    every id: Id {
+      every one: Hearing {
+        every other: Hearing {
+          if is_due(all, said, context, one)
+              and is_due(all, said, context, other)
+              and are_two_readings(one, other, id) {
+            shows_twice(result, id)
+          }
+        }
       }
     }
   }

@@ -51,6 +51,23 @@ fn random_world(seed: u64) -> World {
   World { all, typed }
 }
 
+// One command, whose slots can often trade words with each other and with the plain words.
+fn slotted_world(seed: u64) -> World {
+  var rng = random.new(seed), all = Vocabulary()
+  for name in ["red", "blue"] {
+    entries = List.filled_by(1 + rng.below(3), _ => ["go", "pin", "go go", "go pin"][rng.below(4)])
+    add_list(edit all, name, Set.of(entries.map(it => Text(it))).keys().join("\n"))
+  }
+
+  choices = ["go", "pin", "[go]", `{red}`, `{red}`, `{blue}`, `[{red}]`, `({blue} | go)`]
+  var row = List.filled_by(2 + rng.below(3), _ => Text(choices[rng.below(choices.size)]))
+  first = row.join(" ")
+  rng.shuffle(edit row)
+  said = if rng.below(2) == 0 { "go {first}" } else { "go ({first} | {row.join(" ")})" }
+  id = add(edit all, said)
+  World { all, typed: Map.of([id], it => (it, copy said)) }
+}
+
 // Up to three parts in a row, of which one has brackets that go `depth` deeper.
 fn random_phrase(edit rng: Rng, depth: Int) -> Text {
   count = if depth == 0 { 1 + rng.below(3) } else { rng.below(2) }
@@ -85,21 +102,38 @@ fn forms(typed: Str) -> Set<Text> {
 
 fn is_allowed(typed: Str) -> Bool { not forms(typed).has("") and forms(typed).size <= 256 }
 
-// All that can be said for a phrase, with a space after each word.
-fn phrases(all: Vocabulary, typed: Str) -> Set<Text> {
-  Set.of(forms(typed).keys().flat_map(form => {
-    var said: List<Text> = [""]
+// What's said, and the entries that were taken for it. Each word has a space after it.
+data Way { said: Text, taken: Text }
+
+fn ways(all: Vocabulary, typed: Str) -> List<Way> {
+  forms(typed).keys().flat_map(form => {
+    var found: List<Way> = [Way { said: "", taken: "" }]
     for word in form.words() {
-      choices: List<Text> = match word.strip_prefix(`{`)?.strip_suffix(`}`) {
-        some(name) => all.lists[name].entries.map(entry => copy entry.spoken)
-        none => [word]
+      choices: List<Way> = match word.strip_prefix(`{`)?.strip_suffix(`}`) {
+        some(name) =>
+          all.lists[name].entries.map(it => Way { said: it.spoken, taken: "{name}={it.spoken}," })
+        none => [Way { said: word, taken: "" }]
       }
 
-      said = said.flat_map(start => choices.map(choice => "{start}{choice} "))
+      found = found.flat_map(start => choices.map(choice => Way {
+        said: "{start.said}{choice.said} ",
+        taken: start.taken + choice.taken,
+      }))
     }
 
-    said
-  }))
+    found
+  })
+}
+
+fn phrases(all: Vocabulary, typed: Str) -> Set<Text> {
+  Set.of(ways(all, typed).map(way => copy way.said))
+}
+
+// The phrases that fill a command's slots in more than one way.
+fn twice_read(all: Vocabulary, typed: Str) -> List<Text> {
+  var takings = Map<Text, Set<Text>>()
+  for way in ways(all, typed) { _ = takings.get_or_insert(way.said, Set()).add(way.taken) }
+  takings.keys().filter(said => takings[said].size > 1)
 }
 
 fn situations(all: Vocabulary) -> List<List<Id>> {
@@ -130,6 +164,10 @@ fn expected_clashes(world: World) -> Set<Key> {
   said = Map.of(ids, id => (id, phrases(world.all, world.typed[id])))
   heard = Map.of(ids, id => (id, said[id].keys().map(it => sounds.pronounce(it))))
   for a in ids {
+    if not twice_read(world.all, world.typed[a]).is_empty() {
+      _ = keys.add(Key { kind: :duplicate, commands: [a, a] })
+    }
+
     for b in ids {
       if a < b and said[a].keys().any(it => said[b].has(it)) {
         _ = keys.add(Key { kind: :duplicate, commands: [a, b] })
@@ -201,6 +239,18 @@ test "the search finds just the clashes that listing everything does, once each"
   expect Set.of(keys).size == keys.size
 }
 
+test "a command is its own duplicate just when some words fill its slots in two ways" (seed: u64) {
+  for round in 0..10 {
+    world = slotted_world(seed +% u64(round))
+    expect Set.of(clashes.find(world.all).map(found => found.key())) == expected_clashes(world)
+  }
+}
+
+test "many of the slotted commands have two readings, and many don't" {
+  worlds = List.filled_by(60, seed => slotted_world(u64(seed)))
+  expect 15 < worlds.count(it => twice_read(it.all, it.typed.values()[0]).is_empty()) < 45
+}
+
 test "the random vocabularies have plenty to find, and brackets inside brackets" {
   worlds = List.filled_by(20, seed => random_world(u64(seed)))
   keys = worlds.flat_map(world => expected_clashes(world).keys())
@@ -240,10 +290,20 @@ test "a rename that's offered has no clash, and one that's turned down has" (see
 }
 
 test "an utterance is heard in just the ways that listing everything gives" (seed: u64) {
-  world = random_world(seed)
-  var rng = random.new(seed), tried = copy world
+  var rng = random.new(seed)
   said = List.filled_by(1 + rng.below(3), _ => copy words[rng.below(words.size)]).join(" ")
-  context = rng.below(5)
+  expect_same_hearings(random_world(seed), said, rng.below(5))
+}
+
+test "a command is heard twice for just the words that fill its slots in two ways" (seed: u64) {
+  world = slotted_world(seed)
+  var rng = random.new(seed), said = phrases(world.all, world.typed.values()[0]).keys()
+  rng.shuffle(edit said)
+  for one in said[..min(said.size, 5)] { expect_same_hearings(world, one.trim(), everywhere) }
+}
+
+fn expect_same_hearings(world: World, said: Str, context: Id) {
+  var tried = copy world
   id = add(edit tried.all, said, context)
   tried.typed[id] = said
   expected = expected_clashes(tried).keys().filter_map(key => {
@@ -258,5 +318,10 @@ test "an utterance is heard in just the ways that listing everything gives" (see
   spoken = said.words().list().map(word => Text(word))
   heard = hearing.hear(world.all, spoken, context, clashes.Index.without(world.all, id))
   keys = heard.map(it => Key { kind: it.kind, commands: it.readings.map(one => one.command) })
-  expect Set.of(keys) == Set.of(expected) and keys.size == expected.size
+  twice = expected.filter(
+    key => key.kind == :duplicate
+      and twice_read(world.all, world.typed[key.commands[0]]).has("{said} ")
+  )
+  expect Set.of(keys) == Set.of(expected) and keys.size == expected.size + twice.size
+  expect twice.all(key => keys.count(it => it == key) == 2) and Set.of(heard).size == heard.size
 }

@@ -15,6 +15,23 @@ pub fn Reading.said(self) -> Text { @pieces.join(" ") }
 // The same, for claims about readings of any length.
 pub spec fn Reading.words(self) -> [u8] { @pieces.join(" ") }
 
+// An entry that was taken for a slot.
+pub data Filling { list: Text, entry: Text }
+
+// The entries that a form takes, in the order said.
+pub spec fn taken(form: [Token], pieces: [Text]) -> [Filling] {
+  decreases form.size
+
+  (some(token), some(piece)) = (form.last(), pieces.last()) else return []
+  earlier = taken(form[..form.size - 1], pieces[..pieces.size - 1])
+  if token is :slot(list) { earlier + [Filling { list, entry: piece }] } else { earlier }
+}
+
+// They're more than two ways through one command's brackets.
+pub spec fn are_different(a: Reading, b: Reading) -> Bool {
+  a.command != b.command or taken(a.form, a.pieces) != taken(b.form, b.pieces)
+}
+
 // The command really can be said this way.
 pub spec fn is_reading(all: Vocabulary, reading: Reading) -> Bool {
   command = all.commands.get(reading.command) else return false

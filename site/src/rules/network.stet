@@ -4,7 +4,7 @@
 // with four slots costs four steps here, and not the millions of phrases that it expands to.
 import ./contexts { Id }
 import ./phrase { Form, Token }
-import ./readings { Reading, is_reading }
+import ./readings { Filling, Reading, is_reading }
 import ./sounds
 import ./vocabulary { Vocabulary }
 import ./word_lists { Entry, WordList }
@@ -45,8 +45,8 @@ pub data State {
   // For each list that can be said here, the state that comes after it.
   slots: Map<Text, Later> = Map(),
   endings: List<Ending> = [],
-  // In a list's tree, the entry that ends here.
-  entry: Text? = none,
+  // In a list's tree, the entries that end here. Several may sound the same.
+  entries: List<Filling> = [],
 }
 
 // Inside a list's tree, `back` is the state to return to.
@@ -114,31 +114,31 @@ fn Network.add_list(edit self, all: Vocabulary, name: Str) {
   claim extends(old self, self) and has_roots(self, all.lists) and @list_starts.has(name)
 
   if @list_starts.has(name) { return }
-  first = add_entries(edit @states, @spelling, all.lists[name].entries)
+  first = add_entries(edit @states, @spelling, name, all.lists[name].entries)
   @list_starts[name] = first
 }
 
-fn add_entries(edit states: List<State>, spelling: Spelling, entries: [Entry]) -> Later {
+fn add_entries(edit states: List<State>, spelling: Spelling, list: Str, entries: [Entry]) -> Later {
   claim grows(old states, states) and is_open(states, result, :several)
-  claim every entry in entries { has_entry(spelling, states, result, entry.spoken) }
+  claim every entry in entries { has_entry(spelling, states, result, list, entry.spoken) }
 
   first = add_state(edit states, :several)
   for at, entry in entries {
     invariant grows(old states, states) and is_open(states, first, :several)
-    invariant every done in entries[..at] { has_entry(spelling, states, first, done.spoken) }
+    invariant every done in entries[..at] { has_entry(spelling, states, first, list, done.spoken) }
 
-    add_entry(edit states, spelling, first, entry.spoken)
+    add_entry(edit states, spelling, first, list, entry.spoken)
   }
 
   first
 }
 
-fn add_entry(edit states: List<State>, spelling: Spelling, first: Size, spoken: Str) {
-  claim grows(old states, states) and has_entry(spelling, states, first, spoken)
+fn add_entry(edit states: List<State>, spelling: Spelling, first: Size, list: Str, spoken: Str) {
+  claim grows(old states, states) and has_entry(spelling, states, first, list, spoken)
 
   last = add_path(edit states, first, spelling.symbols(spoken), :several)
   spec before = states
-  if states[last].entry is none { states[last].entry = spoken }
+  states[last].entries.push(Filling { list, entry: spoken })
   prove grows(before, states)
 }
 

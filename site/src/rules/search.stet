@@ -4,7 +4,7 @@
 // as two in a row. The nearest pairs of places are visited first, so examples come out short.
 import ./contexts { Id }
 import ./network { Ending, Move, Network, Place, State, ends, route, start }
-import ./readings { Reading }
+import ./readings { Filling, Reading }
 import ./sounds
 import ./vocabulary { Vocabulary, are_together }
 
@@ -29,7 +29,7 @@ pub fn Match.older_first(take self) -> Match {
 data Position { whole: Place, rival: Place, split: Size? = none, may_slip: Bool }
 
 // What a step adds to the example: an entry that filled a slot on one side, or a misheard sound.
-type Note = nothing | whole_entry(Text) | rival_entry(Text) | slip(Slip)
+type Note = nothing | whole_entry(Filling) | rival_entry(Filling) | slip(Slip)
 
 data Visit { position: Position, previous: Size, note: Note }
 
@@ -190,7 +190,7 @@ fn Walk.slip(edit self, here: Position, whole: State, rival: State) {
 }
 
 // The moves that take no speech: into a slot's list, or back out of it with an entry.
-fn silent_moves(network: Network, place: Place) -> List<(Place, Text?)> {
+fn silent_moves(network: Network, place: Place) -> List<(Place, Filling?)> {
   claim every move: Move {
     if network.after_silent(place, move) is some(to) {
       any found in result { found.0 == to }
@@ -198,13 +198,13 @@ fn silent_moves(network: Network, place: Place) -> List<(Place, Text?)> {
   }
 
   state = network.states[place.state]
-  var moves = List<(Place, Text?)>()
+  var moves = List<(Place, Filling?)>()
   for name, after in state.slots {
     moves.push((Place { state: network.list_starts[name], back: after }, none))
   }
 
-  if state.entry is some(entry) and place.back is some(back) {
-    moves.push((Place { state: back }, some(entry)))
+  if place.back is some(back) {
+    for entry in state.entries { moves.push((Place { state: back }, some(entry))) }
   }
 
   moves
@@ -275,8 +275,8 @@ fn Walk.trace(self, whole: Ending, parts: [Ending]) -> Match {
   var slip: Slip? = none
   while at > 0 {
     match @visits[at].note {
-      :whole_entry(entry) => whole_entries.push_front(entry)
-      :rival_entry(entry) => rival_entries.push_front(entry)
+      :whole_entry(taken) => whole_entries.push_front(taken.entry)
+      :rival_entry(taken) => rival_entries.push_front(taken.entry)
       :slip(misheard) => slip = misheard
       :nothing => {}
     }

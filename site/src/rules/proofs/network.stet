@@ -58,10 +58,10 @@ pub spec fn ends(states: [State], at: Size, id: Id) -> Bool {
   states.get(at) is some(state) and any ending in state.endings { ending.command == id }
 }
 
-spec fn has_entry(spelling: Spelling, states: [State], first: Size, spoken: Str) -> Bool {
+spec fn has_entry(spelling: Spelling, states: [State], first: Size, list: Str, spoken: Str) -> Bool {
   follow(states, first, spelling.symbols(spoken), :several) is some(last)
     and states.get(last) is some(state)
-    and state.entry is not none
+    and state.entries.has(Filling { list, entry: spoken })
     and is_spelled(spelling, spoken)
 }
 
@@ -71,7 +71,7 @@ spec fn has_roots(network: Network, lists: Map<Text, WordList>) -> Bool {
     lists.get(name) is some(list)
       and is_open(network.states, first, :several)
       and every entry in list.entries {
-        has_entry(network.spelling, network.states, first, entry.spoken)
+        has_entry(network.spelling, network.states, first, name, entry.spoken)
       }
   }
 }
@@ -85,7 +85,7 @@ spec fn keeps(was: State, now: State) -> Bool {
     and (every symbol, next in was.next { now.next.get(symbol) == next })
     and (every name, next in was.slots { now.slots.get(name) == next })
     and (every ending in was.endings { now.endings.has(ending) })
-    and (was.entry is none or now.entry is not none)
+    and every filling in was.entries { now.entries.has(filling) }
 }
 
 spec fn extends(was: Network, now: Network) -> Bool {

@@ -2,14 +2,14 @@
 part of network
 
 // A move says the next symbol, goes into a slot's list, or comes back with an entry.
-pub spec type Move = speak | enter(list: Text) | leave
+pub spec type Move = speak | enter(list: Text) | leave(Filling)
 
 pub spec fn Network.after_silent(self, from: Place, move: Move) -> Place? {
   state = try @states.get(from.state)
   match move {
     :enter(name) =>
       some(Place { state: try @list_starts.get(name), back: Size(try state.slots.get(name)) })
-    :leave if state.entry is not none => some(Place { state: try from.back })
+    :leave(filling) if state.entries.has(filling) => some(Place { state: try from.back })
     else => none
   }
 }
@@ -37,7 +37,8 @@ spec fn speaking(symbols: [Text]) -> [Move] { symbols.map(_ => Move.speak) }
 
 spec fn moves_for(spelling: Spelling, token: Token, piece: Str) -> [Move] {
   spoken = speaking(spelling.symbols(piece))
-  if token is :slot(name) { [Move.enter(name)] + spoken + [Move.leave] } else { spoken }
+  :slot(list) = token else return spoken
+  [Move.enter(list)] + spoken + [Move.leave(Filling { list, entry: piece })]
 }
 
 pub spec fn route(spelling: Spelling, form: [Token], pieces: [Text]) -> [Move] {
@@ -68,7 +69,7 @@ spec fn fills(network: Network, token: Token, piece: Str) -> Bool {
     :word(word) => piece == word
     :slot(name) => network.list_starts.get(name) is some(first)
       and is_open(network.states, first, :several)
-      and has_entry(network.spelling, network.states, first, piece)
+      and has_entry(network.spelling, network.states, first, name, piece)
   }
 }
 
@@ -134,7 +135,8 @@ proof fn slot_leads(
 
   inside = network.after_silent(Place { state: from }, :enter(name)) else Place { state: start }
   said = network.spelling.symbols(piece)
-  path_leads(network, inside, said, :several, id, [Move.leave] + moves, symbols)
+  back = Move.leave(Filling { list: name, entry: piece })
+  path_leads(network, inside, said, :several, id, [back] + moves, symbols)
 }
 
 proof fn path_leads(

@@ -12,7 +12,8 @@ pub Kind is Json
 
 pub fn Kind.is_guess(self) -> Bool { self == :sound_alike }
 
-// What a clash is between. In a chain the whole command comes first, and otherwise the older one.
+// What a clash is between. In a chain the whole command comes first, and otherwise the older one. A
+// command that has two readings is named twice.
 pub data Key { kind: Kind, commands: List<Id> }
 pub Key is Json
 
@@ -27,7 +28,7 @@ pub type Clash {
   // A duplicate has one other reading, and a chain has two in a row. Both have the very same words.
   claim match @kind {
     :duplicate =>
-      @parts.size == 1 and @parts[0].command != @whole.command and @whole.said() == @parts[0].said()
+      @parts.size == 1 and are_different(@whole, @parts[0]) and @whole.said() == @parts[0].said()
     :chain => @parts.size == 2 and @whole.said() == "{@parts[0].said()} {@parts[1].said()}"
     :sound_alike => @parts.size == 1 and @parts[0].command != @whole.command
   }
@@ -120,7 +121,8 @@ fn is_example(all: Vocabulary, kind: Kind, found: Match) -> Bool {
 
   said = found.whole.said()
   match (kind, found.parts[..]) {
-    (:duplicate, [other]) => other.command != found.whole.command and said == other.said()
+    (:duplicate, [other]) => said == other.said()
+      and (other.command != found.whole.command or other.fillings() != found.whole.fillings())
     (:chain, [first, second]) => said == "{first.said()} {second.said()}"
     (:sound_alike, [other]) => other.command != found.whole.command and said != other.said()
     else => false
@@ -157,3 +159,8 @@ pub fn Clash.key(self) -> Key {
 }
 
 pub fn Clash.readings(self) -> List<Reading> { [copy @whole] + @parts }
+
+// It's between two readings of one command.
+pub fn Clash.is_internal(self) -> Bool {
+  @kind == :duplicate and @whole.command == @parts[0].command
+}

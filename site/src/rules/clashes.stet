@@ -1,6 +1,7 @@
 // Finds the clashes in a vocabulary.
 import ./clash { Clash, Key, Kind, collide, is_real }
 import ./contexts { Id, everywhere }
+import ./examples
 import ./network { Network, Spelling, has_later_word, has_opening, is_spelled, says_what_it_knows }
 import ./phrase
 import ./readings { Reading, is_reading }
@@ -83,6 +84,7 @@ pub fn find(all: Vocabulary) -> List<Clash> {
 
   var proposed = Proposals {}
   proposed.search(all, :duplicate, index.words, [index.words])
+  proposed.search_inside(all, all.commands.keys())
   proposed.search(all, :chain, index.words, [index.words, index.words])
   proposed.search(all, :sound_alike, index.sounds, [index.sounds])
   prove every example: Match {
@@ -123,6 +125,7 @@ pub fn involving(all: Vocabulary, id: Id, others: Index) -> List<Clash> {
   own = Index.of(all, [id])
   var proposed = Proposals {}
   proposed.search_pairs(all, id, :duplicate, own, others)
+  proposed.search_inside(all, [id])
   proposed.search_chains(all, id, own, others)
   proposed.search_pairs(all, id, :sound_alike, own, others)
 
@@ -164,6 +167,15 @@ fn Proposals.search_pairs(
     duplicate_is_findable(all, turned, own, others)
     guess_is_findable(all, turned, own, others)
     prove @cover(kind, turned.commands())
+  }
+}
+
+// Looks for two readings within each of these commands.
+fn Proposals.search_inside(edit self, all: Vocabulary, commands: [Id]) {
+  claim @keep(old self)
+
+  for id in commands {
+    if examples.two_readings(all, id) is some(found) { @add(:duplicate, found) }
   }
 }
 

@@ -27,6 +27,18 @@ pub spec fn taken(form: [Token], pieces: [Text]) -> [Filling] {
   if token is :slot(list) { earlier + [Filling { list, entry: piece }] } else { earlier }
 }
 
+pub fn Reading.fillings(self) -> List<Filling> {
+  require @form.size == @pieces.size
+  claim result == taken(@form, @pieces)
+
+  var found = List<Filling>()
+  for at, token in @form {
+    if token is :slot(list) { found.push(Filling { list, entry: @pieces[at] }) }
+  }
+
+  found
+}
+
 // They're more than two ways through one command's brackets.
 pub spec fn are_different(a: Reading, b: Reading) -> Bool {
   a.command != b.command or taken(a.form, a.pieces) != taken(b.form, b.pieces)

@@ -1,4 +1,4 @@
-import ./helpers { add, browser, desk, editor }
+import ./helpers { add, browser, desk, editor, lines_and_columns }
 
 fn target_words(said: Str) -> List<Text> {
   parsed = phrase.parse(said)
@@ -31,4 +31,12 @@ test "no more than nine words are offered" {
   spare = List.filled_by(12, n => "z{"a".repeat(n)}p")
   advice = advise(all, id, Target { from: 0, to: 0 }, spare, Index.without(all, id))
   expect advice.offers.size == 9 and advice.offers[1].phrase.text() == `zap {number}`
+}
+
+test "no word is offered that leaves a command with two readings" {
+  all = lines_and_columns()
+  id = all.commands.keys()[0]
+  advice = advise(all, id, Target { from: 0, to: 1 }, ["zap"], Index.without(all, id))
+  expect advice.offers.is_empty()
+    and advice.turned_down.map(it => it.clash?.is_internal()) == [some(true)]
 }

@@ -26,12 +26,12 @@ pub fn Match.older_first(take self) -> Match {
 }
 
 // Once the rival is in its second command, `split` is the state where its first ended.
-data Position { whole: Place, rival: Place, split: Size? = none, may_slip: Bool }
+pub data Position { whole: Place, rival: Place, split: Size? = none, may_slip: Bool }
 
 // What a step adds to the example: an entry that filled a slot on one side, or a misheard sound.
-type Note = nothing | whole_entry(Filling) | rival_entry(Filling) | slip(Slip)
+pub type Note = nothing | whole_entry(Filling) | rival_entry(Filling) | slip(Slip)
 
-data Visit { position: Position, previous: Size, note: Note }
+pub data Visit { position: Position, previous: Size, note: Note }
 
 type Walk {
   whole: Frozen<Network>,
@@ -161,7 +161,7 @@ fn Walk.step_together(edit self, here: Position, whole: State, rival: State) {
   }
 }
 
-// A command isn't its own duplicate, so there's nothing to find once it's alone on both sides.
+// This walk only compares different commands, so it stops once one is alone on both sides.
 fn is_one_command(whole: State, rival: State) -> Bool {
   whole.owner is :only(_) and whole.owner == rival.owner
 }
@@ -190,7 +190,7 @@ fn Walk.slip(edit self, here: Position, whole: State, rival: State) {
 }
 
 // The moves that take no speech: into a slot's list, or back out of it with an entry.
-fn silent_moves(network: Network, place: Place) -> List<(Place, Filling?)> {
+pub fn silent_moves(network: Network, place: Place) -> List<(Place, Filling?)> {
   claim every move: Move {
     if network.after_silent(place, move) is some(to) {
       any found in result { found.0 == to }
@@ -210,11 +210,11 @@ fn silent_moves(network: Network, place: Place) -> List<(Place, Filling?)> {
   moves
 }
 
-fn origin(may_slip: Bool) -> Position {
+pub fn origin(may_slip: Bool) -> Position {
   Position { whole: Place { state: start }, rival: Place { state: start }, may_slip }
 }
 
-fn Position.moved(self, whole: Size, rival: Size) -> Position {
+pub fn Position.moved(self, whole: Size, rival: Size) -> Position {
   Position {
     ..self,
     whole: Place { ..@whole, state: whole },
@@ -257,31 +257,31 @@ fn Walk.collect(self, all: Vocabulary, edit found: List<Match>) {
       if here.split is some(split) {
         for first in @rivals[0].states[split].endings {
           if all.can_be_together([whole.command, first.command, last.command]) {
-            found.push(@trace(whole, [first, copy last]))
+            found.push(trace(@visits, @current, whole, [first, copy last]))
           }
         }
       } else if last.command != whole.command {
-        found.push(@trace(whole, [last]))
+        found.push(trace(@visits, @current, whole, [last]))
       }
     }
   }
 }
 
 // Follows the visits back to the start, to learn which entries were said.
-fn Walk.trace(self, whole: Ending, parts: [Ending]) -> Match {
+pub fn trace(visits: [Visit], last: Size, whole: Ending, parts: [Ending]) -> Match {
   claim result.commands() == [whole.command] + parts.map(part => part.command)
 
-  var whole_entries = Deque<Text>(), rival_entries = Deque<Text>(), at = @current
+  var whole_entries = Deque<Text>(), rival_entries = Deque<Text>(), at = last
   var slip: Slip? = none
   while at > 0 {
-    match @visits[at].note {
+    match visits[at].note {
       :whole_entry(taken) => whole_entries.push_front(taken.entry)
       :rival_entry(taken) => rival_entries.push_front(taken.entry)
       :slip(misheard) => slip = misheard
       :nothing => {}
     }
 
-    at = @visits[at].previous
+    at = visits[at].previous
   }
 
   Match {

@@ -9,7 +9,7 @@ ul { display: grid; align-content: center; gap: 0.4rem; margin: 0; padding: 0 }
 
 .reading { display: flex; align-items: center; gap: 0.6rem; margin: 0; padding: 0.1rem 0 0.1rem 0.6rem; border-left: 3px solid var(--ink) }
 .reading > div { flex: 1; min-width: 0; line-height: 1.35; overflow-wrap: anywhere }
-.effect { font-size: 0.82rem }
+.entries, .effect { font-size: 0.82rem }
 .place-0 { --ink: var(--reading-0) }
 .place-1 { --ink: var(--reading-1) }
 .place-2 { --ink: var(--reading-2) }

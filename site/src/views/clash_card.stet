@@ -26,7 +26,7 @@ pub view ClashCard(all: Vocabulary, clash: Clash, number: Str? = none, children:
     </div>
     <ul>
       for at, reading in clash.readings() key at {
-        <ReadingRow all={all} reading={reading} place={at} has_buttons={number is not none}/>
+        <ReadingRow all={all} reading={reading} place={at} has_buttons={number is not none} shows_entries={clash.is_internal()}/>
       }
     </ul>
   </article>
@@ -42,6 +42,7 @@ pub view KindBadge(kind: Kind) {
 
 fn explanation(all: Vocabulary, clash: Clash) -> Text {
   trouble = match clash.kind {
+    :duplicate if clash.is_internal() => "One command has two readings of this"
     :duplicate => "Two commands answer to this"
     :chain => "This is one command, and also two"
     :sound_alike if clash.slip is none => "These may sound the same"
@@ -51,14 +52,16 @@ fn explanation(all: Vocabulary, clash: Clash) -> Text {
   "{trouble}, {contexts.describe(all.contexts, clash.situation)}."
 }
 
-// `place` gives the row the color that its reading has in the diagram.
-pub view ReadingRow(all: Vocabulary, reading: Reading, place: Size, has_buttons: Bool) {
+// `place` gives the row the color that its reading has in the diagram. Two readings of one command
+// can have the same action, so their rows show the entries too.
+pub view ReadingRow(all: Vocabulary, reading: Reading, place: Size, has_buttons: Bool, shows_entries: Bool = false) {
   command = all.commands.get(reading.command) else return
 
   <li class="reading place-{place}">
     <Tag label={labels.label(reading.command)}/>
     <div>
       <div class="phrase"><PhraseText phrase={command.phrase}/></div>
+      if shows_entries { <div class="entries">{entries_text(reading)}</div> }
       <div class="effect">
         <ActionText action={reading.action(all)}/>
         <span class="muted">" · {contexts.path(all.contexts, command.context)}"</span>
@@ -66,4 +69,9 @@ pub view ReadingRow(all: Vocabulary, reading: Reading, place: Size, has_buttons:
     </div>
     if has_buttons { <CommandButtons id={reading.command}/> }
   </li>
+}
+
+fn entries_text(reading: Reading) -> Text {
+  entries = reading.fillings().map(it => "“{it.entry}” from {it.list}")
+  if entries.is_empty() { "No entry is taken" } else { entries.join(", then ") }
 }

@@ -105,4 +105,25 @@ test "a command with two readings is a duplicate, whose card shows what each wou
   expect tab.texts(css(".words")) == ["go twenty one"]
   expect tab.texts(css(".effect code")).map(it => Text(it.trim())).sorted()
     == ["line 20 column 1", "line 21 column"]
+  expect tab.texts(css(".entries")).sorted()
+    == ["“twenty one” from n", "“twenty” from n, then “one” from n"]
+}
+
+test "a mark on two readings silences no other clash, and lapses when their list changes" {
+  tab = open_with(rules.lines_and_columns())
+  tab.click("It’s deliberate")
+  tab.reload()
+  expect heading(tab) == "No clashes" and tab.is_visible("Deliberate 1")
+
+  tab.click("New command")
+  tab.type("Phrase", "go twenty one")
+  tab.click("Save")
+  expect tab.texts(css(".clash header p")) == ["Two commands answer to this, everywhere."]
+  expect tab.is_visible("Deliberate 1")
+
+  for key in ["a", "b", "shift+e"] { tab.press(key) }
+  tab.type("Entries", "one: 1\ntwenty: 20\ntwenty one: 21\ntwo: 2")
+  tab.click("Save")
+  tab.click("Clashes")
+  expect heading(tab) == "2 clashes" and tab.is_visible("Deliberate 0")
 }

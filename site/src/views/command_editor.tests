@@ -63,3 +63,13 @@ test "a command that another tab deletes isn't brought back by saving it" {
   expect tab.texts(css(".problem")) == ["That command has been deleted."]
   expect heading(other) == "6 clashes, 4 guesses"
 }
+
+test "the editor shows a phrase's two readings as it's typed" {
+  tab = open_with(rules.lines_and_columns())
+  tab.click("New command")
+  tab.type("Phrase", `jump {n} [{n}]`)
+  expect tab.texts(css("dialog h3"))[1] == "1 clash"
+  expect tab.texts(css("dialog .words")) == ["jump twenty one"]
+  tab.type("Phrase", `jump {n} [by {n}]`)
+  expect tab.texts(css("dialog h3"))[1] == "No clashes"
+}

@@ -105,6 +105,7 @@ view TurnedDown(id: Id, verdicts: [Verdict]) {
 fn reason(id: Id, clash: Clash) -> Text {
   other = if clash.whole.command == id { clash.parts[0] } else { clash.whole }
   match clash.kind {
+    :duplicate if clash.is_internal() => "“{other.said()}” would have two readings."
     :duplicate => "“{other.said()}” is already command {labels.label(other.command)}."
     :chain => "“{clash.whole.said()}” would also be “{clash.parts[0].said()}” and then “{clash.parts[1].said()}”."
     :sound_alike =>

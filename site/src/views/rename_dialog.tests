@@ -44,3 +44,14 @@ test "it closes if another tab deletes the command" {
   other.click("Delete")
   expect tab.count(css("dialog")) == 0
 }
+
+test "a word that would give the command two readings is turned down" {
+  var all = rules.lines_and_columns()
+  all.commands[2] = rules.command(`go {n} [up]`)
+  rules.add(edit all, "go one up")
+  tab = open_with(all, spare_words: "one, zap")
+  tab.click("Rename ac")
+  tab.press("right")
+  expect tab.texts(css(".offer")) == [`1 go {n} [zap]`]
+  expect tab.texts(css("dialog li")) == ["one Duplicate “go twenty one” would have two readings."]
+}

@@ -1,0 +1,129 @@
+// Finds one example of a clash among commands that are already known, by a depth-first walk.
+//
+// The main search forgets how it came to a position. This one remembers just enough to tell whether
+// an example is of the sort that's wanted, so it never has to list the ways to say a command.
+import ./contexts { Id }
+import ./network { Ending, Network }
+import ./readings { Filling, Reading, are_different, is_reading }
+import ./search { Match, Note, Position, Visit }
+import ./vocabulary { Vocabulary }
+
+// These are two ways for the command to take the same words.
+pub spec fn is_read_twice(all: Vocabulary, id: Id, a: Reading, b: Reading) -> Bool {
+  a.command == id
+    and b.command == id
+    and is_reading(all, a)
+    and is_reading(all, b)
+    and a.words() == b.words()
+    and are_different(a, b)
+}
+
+// Finds words that fill a command's slots in two ways.
+pub fn two_readings(all: Vocabulary, id: Id) -> Match? {
+  claim if result is some(found) { found.commands() == [id, id] }
+  claim if result is none {
+    every a: Reading {
+      every b: Reading { not is_read_twice(all, id, a, b) }
+    }
+  }
+
+  if all.commands[id].phrase.lists().is_empty() { return none }
+  own = Frozen.of(Network(all, [id], :words))
+  Quest { whole: own, rivals: [own], commands: [id, id] }.first()
+}
+
+// The networks to walk in step, and the commands that an example has to be between.
+data Quest { whole: Frozen<Network>, rivals: List<Frozen<Network>>, commands: List<Id> }
+
+data Step { to: Position, note: Note = :nothing }
+
+// The entries that one side has taken, and the other has yet to. In `go ({n} one | one {n})`, both
+// sides can take the same entry at different words.
+data Lead { whole: List<Filling> = [], rival: List<Filling> = [] }
+  where whole.is_empty() or rival.is_empty()
+
+// `lead` is none once the two readings are sure to differ.
+data Trail { position: Position, lead: Lead? }
+
+fn Quest.first(self) -> Match? {
+  origin = search.origin(may_slip: false)
+  var visits: List<Visit> = [Visit { position: origin, previous: 0, note: :nothing }]
+  var waiting: List<(Trail, Size)> = [(Trail { position: origin, lead: Lead {} }, 0)]
+  var seen = Seen {}
+  while waiting.pop() is some((trail, at)) {
+    if not seen.add(trail) { continue }
+    if trail.lead != Lead {} and @endings(trail.position) is some(endings) {
+      return search.trace(visits, at, endings[0], endings[1..])
+    }
+
+    for step in reverse @steps(trail.position) {
+      waiting.push((trail.after(step), visits.size))
+      visits.push(Visit { position: step.to, previous: at, note: step.note })
+    }
+  }
+
+  none
+}
+
+fn Quest.steps(self, here: Position) -> List<Step> {
+  rival = @rivals[0]
+  var steps = List<Step>()
+  for (place, entry) in search.silent_moves(@whole, here.whole) {
+    note = entry.map(it => Note.whole_entry(it)) else :nothing
+    steps.push(Step { to: Position { ..here, whole: place }, note })
+  }
+
+  for (place, entry) in search.silent_moves(rival, here.rival) {
+    note = entry.map(it => Note.rival_entry(it)) else :nothing
+    steps.push(Step { to: Position { ..here, rival: place }, note })
+  }
+
+  ours = @whole.states[here.whole.state].next
+  theirs = rival.states[here.rival.state].next
+
+  // Each of a long list's entries can meet the start of another, so this goes through the shorter.
+  for symbol, _ in if ours.size <= theirs.size { ours } else { theirs } {
+    if ours.get(symbol) is some(next) and theirs.get(symbol) is some(rival_next) {
+      steps.push(Step { to: here.moved(next, rival_next) })
+    }
+  }
+
+  steps
+}
+
+// The form in which each command ends here, if they all do.
+fn Quest.endings(self, here: Position) -> List<Ending>? {
+  whole = try ending(@whole, here.whole.state, @commands[0])
+  [whole, try ending(@rivals[0], here.rival.state, @commands[1])]
+}
+
+fn ending(network: Network, state: Size, id: Id) -> Ending? {
+  network.states[state].endings.first_where(it => it.command == id)
+}
+
+fn Trail.after(self, step: Step) -> Trail {
+  Trail { position: step.to, lead: if @lead is some(lead) { lead.after(step.note) } else { none } }
+}
+
+fn Lead.after(self, note: Note) -> Lead? {
+  (whole, rival) = match note {
+    :whole_entry(entry) => (@whole + [entry], copy @rival)
+    :rival_entry(entry) => (copy @whole, @rival + [entry])
+    else => return self
+  }
+
+  if whole.is_empty() or rival.is_empty() { return Lead { whole, rival } }
+  if whole[0] == rival[0] { Lead { whole: whole[1..], rival: rival[1..] } } else { none }
+}
+
+// A position can be reached with very many leads, but two are enough: whatever is said from there
+// on makes up for at most one of them.
+type Seen { leads: Map<Position, List<Lead?>> = Map() }
+
+// Returns false if there's no need to follow this trail.
+fn Seen.add(edit self, trail: Trail) -> Bool {
+  edit leads = @leads.get_or_insert(trail.position, [])
+  if leads.size >= 2 or leads.has(trail.lead) { return false }
+  leads.push(trail.lead)
+  true
+}

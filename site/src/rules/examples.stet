@@ -3,7 +3,7 @@
 // The main search forgets how it came to a position. This one remembers just enough to tell whether
 // an example is of the sort that's wanted, so it never has to list the ways to say a command.
 import ./contexts { Id }
-import ./network { Ending, Network }
+import ./network { Ending, Network, Spelling }
 import ./readings { Filling, Reading, are_different, is_reading }
 import ./search { Match, Note, Position, Visit }
 import ./vocabulary { Vocabulary }
@@ -18,51 +18,80 @@ pub spec fn is_read_twice(all: Vocabulary, id: Id, a: Reading, b: Reading) -> Bo
     and are_different(a, b)
 }
 
-// Finds words that fill a command's slots in two ways.
-pub fn two_readings(all: Vocabulary, id: Id) -> Match? {
+// Finds words that fill a command's slots in two ways. With `said`, no other words will do.
+pub fn two_readings(all: Vocabulary, id: Id, said: Str? = none) -> Match? {
   claim if result is some(found) { found.commands() == [id, id] }
   claim if result is none {
     every a: Reading {
-      every b: Reading { not is_read_twice(all, id, a, b) }
+      every b: Reading {
+        if is_read_twice(all, id, a, b) { said is some(words) and a.words() != words }
+      }
     }
   }
 
   if all.commands[id].phrase.lists().is_empty() { return none }
   own = Frozen.of(Network(all, [id], :words))
-  Quest { whole: own, rivals: [own], commands: [id, id] }.first()
+  listed: List<Wording> = if said is some(words) { [Wording.of(:words, words, words)] } else { [] }
+  Quest { whole: own, rivals: [own], commands: [id, id], listed, wants_listed: said is not none }
+    .first()
 }
 
-// The networks to walk in step, and the commands that an example has to be between.
-data Quest { whole: Frozen<Network>, rivals: List<Frozen<Network>>, commands: List<Id> }
+// The symbols that each side says.
+data Wording { whole: List<Text>, rival: List<Text> }
 
-data Step { to: Position, note: Note = :nothing }
+fn Wording.of(spelling: Spelling, whole: Str, rival: Str) -> Wording {
+  Wording { whole: spelling.symbols(whole), rival: spelling.symbols(rival) }
+}
+
+data Quest {
+  whole: Frozen<Network>,
+  rivals: List<Frozen<Network>>,
+  commands: List<Id>,
+  // An example has to have one of these wordings, or else none of them.
+  listed: List<Wording>,
+  wants_listed: Bool,
+}
+
+// `whole` and `rival` are the symbols that it says, if any.
+data Step { to: Position, note: Note = :nothing, whole: Text? = none, rival: Text? = none }
 
 // The entries that one side has taken, and the other has yet to. In `go ({n} one | one {n})`, both
 // sides can take the same entry at different words.
 data Lead { whole: List<Filling> = [], rival: List<Filling> = [] }
   where whole.is_empty() or rival.is_empty()
 
+// `listed` has what's left of each listed wording that has been followed so far.
+data Spot { position: Position, listed: List<Wording> }
+
 // `lead` is none once the two readings are sure to differ.
-data Trail { position: Position, lead: Lead? }
+data Trail { spot: Spot, lead: Lead? }
 
 fn Quest.first(self) -> Match? {
   origin = search.origin(may_slip: false)
   var visits: List<Visit> = [Visit { position: origin, previous: 0, note: :nothing }]
-  var waiting: List<(Trail, Size)> = [(Trail { position: origin, lead: Lead {} }, 0)]
+  var waiting: List<(Trail, Size)> =
+    [(Trail { spot: Spot { position: origin, listed: @listed }, lead: Lead {} }, 0)]
   var seen = Seen {}
   while waiting.pop() is some((trail, at)) {
+    if @wants_listed and trail.spot.listed.is_empty() { continue }
     if not seen.add(trail) { continue }
-    if trail.lead != Lead {} and @endings(trail.position) is some(endings) {
+    if @accepts(trail) and @endings(trail.spot.position) is some(endings) {
       return search.trace(visits, at, endings[0], endings[1..])
     }
 
-    for step in reverse @steps(trail.position) {
+    for step in reverse @steps(trail.spot.position) {
       waiting.push((trail.after(step), visits.size))
       visits.push(Visit { position: step.to, previous: at, note: step.note })
     }
   }
 
   none
+}
+
+// Whether an example that ended here would be of the sort that's wanted.
+fn Quest.accepts(self, trail: Trail) -> Bool {
+  is_listed = trail.spot.listed.any(rest => rest.whole.is_empty() and rest.rival.is_empty())
+  is_listed == @wants_listed and not (trail.lead is some(lead) and lead.is_even())
 }
 
 fn Quest.steps(self, here: Position) -> List<Step> {
@@ -84,7 +113,7 @@ fn Quest.steps(self, here: Position) -> List<Step> {
   // Each of a long list's entries can meet the start of another, so this goes through the shorter.
   for symbol, _ in if ours.size <= theirs.size { ours } else { theirs } {
     if ours.get(symbol) is some(next) and theirs.get(symbol) is some(rival_next) {
-      steps.push(Step { to: here.moved(next, rival_next) })
+      steps.push(Step { to: here.moved(next, rival_next), whole: symbol, rival: symbol })
     }
   }
 
@@ -102,8 +131,22 @@ fn ending(network: Network, state: Size, id: Id) -> Ending? {
 }
 
 fn Trail.after(self, step: Step) -> Trail {
-  Trail { position: step.to, lead: if @lead is some(lead) { lead.after(step.note) } else { none } }
+  Trail {
+    spot: Spot { position: step.to, listed: @spot.listed.filter_map(rest => rest.after(step)) },
+    lead: if @lead is some(lead) { lead.after(step.note) } else { none },
+  }
 }
+
+fn Wording.after(self, step: Step) -> Wording? {
+  Wording { whole: try rest_after(@whole, step.whole), rival: try rest_after(@rival, step.rival) }
+}
+
+fn rest_after(symbols: [Text], said: Text?) -> List<Text>? {
+  symbol = said else return symbols
+  if symbols.first() == symbol { symbols[1..] } else { none }
+}
+
+fn Lead.is_even(self) -> Bool { @whole.is_empty() and @rival.is_empty() }
 
 fn Lead.after(self, note: Note) -> Lead? {
   (whole, rival) = match note {
@@ -116,13 +159,13 @@ fn Lead.after(self, note: Note) -> Lead? {
   if whole[0] == rival[0] { Lead { whole: whole[1..], rival: rival[1..] } } else { none }
 }
 
-// A position can be reached with very many leads, but two are enough: whatever is said from there
+// A spot can be reached with very many leads, but two are enough: whatever is said from there
 // on makes up for at most one of them.
-type Seen { leads: Map<Position, List<Lead?>> = Map() }
+type Seen { leads: Map<Spot, List<Lead?>> = Map() }
 
 // Returns false if there's no need to follow this trail.
 fn Seen.add(edit self, trail: Trail) -> Bool {
-  edit leads = @leads.get_or_insert(trail.position, [])
+  edit leads = @leads.get_or_insert(trail.spot, [])
   if leads.size >= 2 or leads.has(trail.lead) { return false }
   leads.push(trail.lead)
   true

@@ -2,6 +2,7 @@
 import ./clash { Clash, Kind, is_heard, is_real }
 import ./clashes { Index, collides_with, index_stays_fresh, reports }
 import ./contexts { Id, is_situation }
+import ./examples
 import ./network { Spelling }
 import ./phrase { Mark, Phrase, Token }
 import ./readings { Reading, are_different, is_reading }
@@ -58,8 +59,6 @@ spec fn are_two_readings(one: Hearing, other: Hearing, id: Id) -> Bool {
   a.command == id and b.command == id and are_different(a, b)
 }
 
-// The utterance is tried as a new command in `context`, and each of its clashes is a way to hear
-// it.
 pub fn hear(all: Vocabulary, said: [Text], context: Id, index: Index) -> List<Hearing> {
   require not all.commands.has(all.next_id)
   claim if succeeds {
@@ -86,6 +85,40 @@ pub fn hear(all: Vocabulary, said: [Text], context: Id, index: Index) -> List<He
             shows_twice(result, id)
           }
         }
+      }
+    }
+  }
+
+  var hearings = List<Hearing>()
+  for hearing in by_commands(all, said, context, index) {
+    hearings.append(with_second_reading(all, hearing))
+  }
+
+  hearings
+}
+
+// Returns two hearings in place of one, if its command can fill its slots with the words in two ways.
+fn with_second_reading(all: Vocabulary, hearing: Hearing) -> List<Hearing> {
+  if hearing.kind != :duplicate { return [hearing] }
+  known = hearing.readings[0]
+  found = examples.two_readings(all, known.command, said: known.said()) else return [hearing]
+  both = clash.confirm(all, :duplicate, found) else panic("the command can be active")
+  if both.whole.said() != known.said() { panic("the search gave an example with other words") }
+  both.readings().map(reading => Hearing { ..hearing, readings: [reading] })
+}
+
+// The utterance is tried as a new command in `context`, and each of its clashes is a way to hear
+// it.
+fn by_commands(all: Vocabulary, said: [Text], context: Id, index: Index) -> List<Hearing> {
+  require not all.commands.has(all.next_id)
+  claim if succeeds {
+    every shown in result { is_possible(all, context, shown) and fits(said, shown) }
+  }
+
+  claim if succeeds and index.knows_all_but(all, all.next_id) {
+    every due: Hearing {
+      if is_due(all, said, context, due) {
+        any shown in result { stands_for(shown, due) }
       }
     }
   }

@@ -32,7 +32,9 @@ pub view TryPhrase() {
     match @outcome {
       :refused(message) => <div class="empty"><Icon name={icons.mic}/><p>{message}</p></div>
       :heard(hearings) => {
-        for at, one in hearings key at { <HearingCard hearing={one}/> }
+        for at, one in hearings key at {
+          <HearingCard hearing={one} shows_entries={is_heard_twice(one, hearings)}/>
+        }
         if hearings.is_empty() {
           <div class="empty">
             <Icon name={icons.circle_check}/>
@@ -58,7 +60,14 @@ fn try_out(typed: Str, index: Index) -> Outcome {
   })
 }
 
-view HearingCard(hearing: Hearing) {
+fn is_heard_twice(one: Hearing, hearings: [Hearing]) -> Bool {
+  one.kind == :duplicate
+    and hearings.count(
+      it => it.kind == :duplicate and it.readings[0].command == one.readings[0].command
+    ) > 1
+}
+
+view HearingCard(hearing: Hearing, shows_entries: Bool) {
   live said = hearing.readings.map(it => "“{it.said()}”").join(" and then ")
 
   <article class="sheet-card">
@@ -78,6 +87,7 @@ view HearingCard(hearing: Hearing) {
           reading={reading}
           place={if hearing.kind == :chain { at + 1 } else { 0 }}
           has_buttons
+          shows_entries={shows_entries}
         />
       }
     </ul>

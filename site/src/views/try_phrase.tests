@@ -34,6 +34,9 @@ test "both of one command's readings are shown, for just the words that have two
   tab.type("Something to say", "go twenty one")
   expect tab.texts(css(".effect code")).map(it => Text(it.trim())).sorted()
     == ["line 20 column 1", "line 21 column"]
+  expect tab.texts(css(".entries")).sorted()
+    == ["“twenty one” from n", "“twenty” from n, then “one” from n"]
   tab.type("Something to say", "go one twenty")
+  expect tab.count(css(".entries")) == 0
   expect tab.texts(css(".effect code")) == ["line 1 column 20"]
 }

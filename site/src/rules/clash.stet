@@ -164,3 +164,10 @@ pub fn Clash.readings(self) -> List<Reading> { [copy @whole] + @parts }
 pub fn Clash.is_internal(self) -> Bool {
   @kind == :duplicate and @whole.command == @parts[0].command
 }
+
+// What's said for its other reading, which is the whole's words unless it's a guess.
+pub fn Clash.rival_said(self) -> Text { if @kind.is_guess() { @parts[0].said() } else { @whole.said() } }
+
+pub fn Clash.is_worded_like(self, other: Clash) -> Bool {
+  @whole.said() == other.whole.said() and @rival_said() == other.rival_said()
+}

@@ -2,6 +2,7 @@
 //
 // The main search forgets how it came to a position. This one remembers just enough to tell whether
 // an example is of the sort that's wanted, so it never has to list the ways to say a command.
+import ./clash { Clash, collide, is_real }
 import ./contexts { Id }
 import ./network { Ending, Network, Spelling }
 import ./readings { Filling, Reading, are_different, is_reading }
@@ -31,9 +32,37 @@ pub fn two_readings(all: Vocabulary, id: Id, said: Str? = none) -> Match? {
 
   if all.commands[id].phrase.lists().is_empty() { return none }
   own = Frozen.of(Network(all, [id], :words))
-  listed: List<Wording> = if said is some(words) { [Wording.of(:words, words, words)] } else { [] }
-  Quest { whole: own, rivals: [own], commands: [id, id], listed, wants_listed: said is not none }
-    .first()
+  var quest = Quest { whole: own, rivals: [own], commands: [id, id], lead: Lead {} }
+  if said is some(words) {
+    quest.listed = [Wording.of(:words, words, words)]
+    quest.wants_listed = true
+  }
+
+  quest.first()
+}
+
+// Returns up to `limit` more examples of a clash, each in words of its own.
+pub fn others(all: Vocabulary, known: Clash, limit: Size) -> List<Clash> {
+  spelling = Spelling.words
+  commands = known.readings().map(reading => reading.command)
+  networks = commands.map(id => Frozen.of(Network(all, [id], spelling)))
+  var quest = Quest {
+    whole: networks[0],
+    rivals: networks[1..],
+    commands,
+    lead: if known.is_internal() { Lead {} } else { none },
+  }
+
+  var shown: List<Clash> = [known]
+  while shown.size <= limit {
+    quest.listed = shown.map(it => Wording.of(spelling, it.whole.said(), it.rival_said()))
+    example = quest.first() else break
+    found = clash.confirm(all, known.kind, example) else panic("its commands can be together")
+    if shown.any(it => it.is_worded_like(found)) { panic("the search gave an example again") }
+    shown.push(found)
+  }
+
+  shown[1..]
 }
 
 // The symbols that each side says.
@@ -47,9 +76,11 @@ data Quest {
   whole: Frozen<Network>,
   rivals: List<Frozen<Network>>,
   commands: List<Id>,
+  // It's even if the two sides have to take different entries, and otherwise none.
+  lead: Lead?,
   // An example has to have one of these wordings, or else none of them.
-  listed: List<Wording>,
-  wants_listed: Bool,
+  listed: List<Wording> = [],
+  wants_listed: Bool = false,
 }
 
 // `whole` and `rival` are the symbols that it says, if any.
@@ -69,8 +100,9 @@ data Trail { spot: Spot, lead: Lead? }
 fn Quest.first(self) -> Match? {
   origin = search.origin(may_slip: false)
   var visits: List<Visit> = [Visit { position: origin, previous: 0, note: :nothing }]
-  var waiting: List<(Trail, Size)> =
-    [(Trail { spot: Spot { position: origin, listed: @listed }, lead: Lead {} }, 0)]
+  var waiting: List<(Trail, Size)> = [
+    (Trail { spot: Spot { position: origin, listed: @listed }, lead: @lead }, 0),
+  ]
   var seen = Seen {}
   while waiting.pop() is some((trail, at)) {
     if @wants_listed and trail.spot.listed.is_empty() { continue }
@@ -95,7 +127,7 @@ fn Quest.accepts(self, trail: Trail) -> Bool {
 }
 
 fn Quest.steps(self, here: Position) -> List<Step> {
-  rival = @rivals[0]
+  rival = @rivals[if here.split is none { 0 } else { @rivals.size - 1 }]
   var steps = List<Step>()
   for (place, entry) in search.silent_moves(@whole, here.whole) {
     note = entry.map(it => Note.whole_entry(it)) else :nothing
@@ -105,6 +137,10 @@ fn Quest.steps(self, here: Position) -> List<Step> {
   for (place, entry) in search.silent_moves(rival, here.rival) {
     note = entry.map(it => Note.rival_entry(it)) else :nothing
     steps.push(Step { to: Position { ..here, rival: place }, note })
+  }
+
+  if @awaits_second(here) and not rival.states[here.rival.state].endings.is_empty() {
+    steps.push(Step { to: here.after_first() })
   }
 
   ours = @whole.states[here.whole.state].next
@@ -120,10 +156,15 @@ fn Quest.steps(self, here: Position) -> List<Step> {
   steps
 }
 
+fn Quest.awaits_second(self, here: Position) -> Bool { @rivals.size == 2 and here.split is none }
+
 // The form in which each command ends here, if they all do.
 fn Quest.endings(self, here: Position) -> List<Ending>? {
+  if @awaits_second(here) { return none }
   whole = try ending(@whole, here.whole.state, @commands[0])
-  [whole, try ending(@rivals[0], here.rival.state, @commands[1])]
+  last = try ending(@rivals[@rivals.size - 1], here.rival.state, @commands[@commands.size - 1])
+  split = here.split else return [whole, last]
+  [whole, try ending(@rivals[0], split, @commands[1]), last]
 }
 
 fn ending(network: Network, state: Size, id: Id) -> Ending? {

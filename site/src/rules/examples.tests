@@ -1,4 +1,5 @@
 import sim
+import ./clashes
 import ./helpers { add, add_list, desk }
 
 // Both readings as their pieces, or "" if the command has no words with two.
@@ -30,4 +31,33 @@ test "a run of words that can be cut into entries in millions of ways isn't trie
   (words, slots) = ("one ".repeat(40), `{ones} `.repeat(30))
   said = "({words} {slots} up | {slots} {words} down)"
   expect sim.bytes_allocated(() => _ = both(said)) < 50_000_000
+}
+
+// The words of the first clash's example, and of up to six more.
+fn worded(commands: [Str]) -> List<Text> {
+  var all = desk()
+  add_list(edit all, "ones", "one\none one")
+  for said in commands { add(edit all, said) }
+  known = clashes.find(all).first_where(it => not it.is_internal()) else panic("there's no clash")
+  ([copy known] + others(all, known, 6)).map(it => it.whole.said())
+}
+
+expect worded([`tab {number}`, "tab (one | ten)"]) == ["tab one", "tab ten"]
+expect worded([`go {number} up`, "go", `{number} up`]) == ["go one up", "go two up", "go ten up"]
+
+test "a phrase that's two commands in two ways is one example" {
+  expect worded(["go up now", "go [up]", "[up] now"]) == ["go up now"]
+}
+
+test "other examples are found without listing the ways to say a command" {
+  (numbers, ones) = (`{number} `.repeat(30), `{ones} `.repeat(30))
+  (commands, count) = each(
+    ([Text("go {numbers}"), "go {numbers}"], 7),
+    // They have millions of beginnings in common, which all come to nothing.
+    ([Text("go {numbers} up | stop"), "go {numbers} down | stop"], 1),
+    // One phrase has millions of readings.
+    ([Text("go {ones}"), "go {"one ".repeat(45)}"], 1),
+  )
+  expect worded([commands[0], commands[1]]).size == count
+  expect sim.bytes_allocated(() => _ = worded([commands[0], commands[1]])) < 50_000_000
 }

@@ -2,9 +2,10 @@
 // every command and every situation. It reads each phrase as it was typed, so it shares no code
 // with the parser or the search.
 import random { Rng }
-import ./clash { Key }
+import ./clash { Clash, Key }
 import ./clashes
 import ./contexts { Context, Id, everywhere }
+import ./examples
 import ./hearing
 import ./helpers { add, add_list }
 import ./phrase
@@ -271,6 +272,38 @@ test "a search for one command's clashes finds just those" (seed: u64) {
   for id in world.typed.keys() {
     found = clashes.involving(world.all, id, clashes.Index.without(world.all, id))
     expect Set.of(found.map(it => it.key())) == Set.of(expected.filter(key => key.commands.has(id)))
+  }
+}
+
+// All that a mark on this clash silences. Each is what's said on its two sides.
+fn silenced(world: World, key: Key) -> Set<(Text, Text)> {
+  said = key.commands.map(id => phrases(world.all, world.typed[id]))
+  exact = match key.kind {
+    :duplicate if key.commands[0] == key.commands[1] =>
+      twice_read(world.all, world.typed[key.commands[0]])
+    :duplicate => said[0].keys().filter(it => said[1].has(it))
+    else => said[0].keys().filter(it => after_each(said[1], it).any(rest => said[2].has(rest)))
+  }
+
+  Set.of(exact.map(it => (copy it, copy it)))
+}
+
+fn wording(found: Clash) -> (Text, Text) {
+  ("{found.whole.said()} ", found.parts.map(part => "{part.said()} ").join(""))
+}
+
+test "a clash's other examples are different ones that its mark silences, and all if there's room" (
+  seed: u64,
+) {
+  for world in [random_world(seed), slotted_world(seed)] {
+    for found in clashes.find(world.all) {
+      if found.kind.is_guess() { continue }
+      expected = silenced(world, found.key())
+      others = examples.others(world.all, found, 6)
+      shown = [wording(found)] + others.map(wording)
+      expect others.all(it => it.key() == found.key()) and shown.all(it => expected.has(it))
+      expect Set.of(shown).size == shown.size and shown.size == min(expected.size, 7)
+    }
   }
 }
 

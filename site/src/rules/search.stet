@@ -222,7 +222,7 @@ pub fn Position.moved(self, whole: Size, rival: Size) -> Position {
   }
 }
 
-fn Position.after_first(self) -> Position {
+pub fn Position.after_first(self) -> Position {
   Position { ..self, rival: Place { state: start }, split: @rival.state }
 }
 

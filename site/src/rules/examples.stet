@@ -4,9 +4,10 @@
 // an example is of the sort that's wanted, so it never has to list the ways to say a command.
 import ./clash { Clash, collide, is_real }
 import ./contexts { Id }
-import ./network { Ending, Network, Spelling }
+import ./network { Ending, Network, Spelling, State }
 import ./readings { Filling, Reading, are_different, is_reading }
-import ./search { Match, Note, Position, Visit }
+import ./search { Match, Note, Position, Slip, Visit }
+import ./sounds
 import ./vocabulary { Vocabulary }
 
 // These are two ways for the command to take the same words.
@@ -43,7 +44,7 @@ pub fn two_readings(all: Vocabulary, id: Id, said: Str? = none) -> Match? {
 
 // Returns up to `limit` more examples of a clash, each in words of its own.
 pub fn others(all: Vocabulary, known: Clash, limit: Size) -> List<Clash> {
-  spelling = Spelling.words
+  spelling: Spelling = if known.kind.is_guess() { :sounds_and_words } else { :words }
   commands = known.readings().map(reading => reading.command)
   networks = commands.map(id => Frozen.of(Network(all, [id], spelling)))
   var quest = Quest {
@@ -91,28 +92,32 @@ data Step { to: Position, note: Note = :nothing, whole: Text? = none, rival: Tex
 data Lead { whole: List<Filling> = [], rival: List<Filling> = [] }
   where whole.is_empty() or rival.is_empty()
 
-// `listed` has what's left of each listed wording that has been followed so far.
-data Spot { position: Position, listed: List<Wording> }
+// How many symbols of a listed wording each side has said.
+data Progress { wording: Size, whole: Size = 0, rival: Size = 0 }
+
+// `followed` has the listed wordings that begin with what's been said so far.
+data Spot { position: Position, followed: List<Progress> }
 
 // `lead` is none once the two readings are sure to differ.
 data Trail { spot: Spot, lead: Lead? }
 
 fn Quest.first(self) -> Match? {
-  origin = search.origin(may_slip: false)
+  origin = search.origin(may_slip: @is_by_ear())
   var visits: List<Visit> = [Visit { position: origin, previous: 0, note: :nothing }]
+  followed = List.filled_by(@listed.size, wording => Progress { wording })
   var waiting: List<(Trail, Size)> = [
-    (Trail { spot: Spot { position: origin, listed: @listed }, lead: @lead }, 0),
+    (Trail { spot: Spot { position: origin, followed }, lead: @lead }, 0),
   ]
   var seen = Seen {}
   while waiting.pop() is some((trail, at)) {
-    if @wants_listed and trail.spot.listed.is_empty() { continue }
+    if @wants_listed and trail.spot.followed.is_empty() { continue }
     if not seen.add(trail) { continue }
     if @accepts(trail) and @endings(trail.spot.position) is some(endings) {
       return search.trace(visits, at, endings[0], endings[1..])
     }
 
     for step in reverse @steps(trail.spot.position) {
-      waiting.push((trail.after(step), visits.size))
+      waiting.push((@after(trail, step), visits.size))
       visits.push(Visit { position: step.to, previous: at, note: step.note })
     }
   }
@@ -122,14 +127,33 @@ fn Quest.first(self) -> Match? {
 
 // Whether an example that ended here would be of the sort that's wanted.
 fn Quest.accepts(self, trail: Trail) -> Bool {
-  is_listed = trail.spot.listed.any(rest => rest.whole.is_empty() and rest.rival.is_empty())
+  is_listed = trail.spot.followed.any(
+    it => it.whole == @listed[it.wording].whole.size and it.rival == @listed[it.wording].rival.size
+  )
   is_listed == @wants_listed and not (trail.lead is some(lead) and lead.is_even())
 }
 
 fn Quest.steps(self, here: Position) -> List<Step> {
   rival = @rivals[if here.split is none { 0 } else { @rivals.size - 1 }]
+  whole_state = @whole.states[here.whole.state]
+  rival_state = rival.states[here.rival.state]
+  var steps = silent_steps(here, @whole, rival)
+  if @awaits_second(here) and not rival_state.endings.is_empty() {
+    steps.push(Step { to: here.after_first() })
+  }
+
+  steps.append(shared_steps(here, whole_state, rival_state))
+  if @is_by_ear() { steps.append(written_steps(here, whole_state, rival_state)) }
+  if here.may_slip {
+    steps.append(slips(Position { ..here, may_slip: false }, whole_state, rival_state))
+  }
+
+  steps
+}
+
+fn silent_steps(here: Position, whole: Network, rival: Network) -> List<Step> {
   var steps = List<Step>()
-  for (place, entry) in search.silent_moves(@whole, here.whole) {
+  for (place, entry) in search.silent_moves(whole, here.whole) {
     note = entry.map(it => Note.whole_entry(it)) else :nothing
     steps.push(Step { to: Position { ..here, whole: place }, note })
   }
@@ -139,22 +163,68 @@ fn Quest.steps(self, here: Position) -> List<Step> {
     steps.push(Step { to: Position { ..here, rival: place }, note })
   }
 
-  if @awaits_second(here) and not rival.states[here.rival.state].endings.is_empty() {
-    steps.push(Step { to: here.after_first() })
-  }
+  steps
+}
 
-  ours = @whole.states[here.whole.state].next
-  theirs = rival.states[here.rival.state].next
-
-  // Each of a long list's entries can meet the start of another, so this goes through the shorter.
-  for symbol, _ in if ours.size <= theirs.size { ours } else { theirs } {
-    if ours.get(symbol) is some(next) and theirs.get(symbol) is some(rival_next) {
+// Each of a long list's entries can meet the start of another, so this goes through the shorter
+// side.
+fn shared_steps(here: Position, whole: State, rival: State) -> List<Step> {
+  var steps = List<Step>()
+  for symbol, _ in if whole.next.size <= rival.next.size { whole.next } else { rival.next } {
+    if whole.next.get(symbol) is some(next) and rival.next.get(symbol) is some(rival_next) {
       steps.push(Step { to: here.moved(next, rival_next), whole: symbol, rival: symbol })
     }
   }
 
   steps
 }
+
+// How a word is written can't be heard, so each side passes that by itself.
+fn written_steps(here: Position, whole: State, rival: State) -> List<Step> {
+  var steps = List<Step>()
+  for symbol, next in whole.next {
+    if sounds.is_written(symbol) {
+      steps.push(Step { to: here.moved(next, here.rival.state), whole: symbol })
+    }
+  }
+
+  for symbol, next in rival.next {
+    if sounds.is_written(symbol) {
+      steps.push(Step { to: here.moved(here.whole.state, next), rival: symbol })
+    }
+  }
+
+  steps
+}
+
+fn slips(here: Position, whole: State, rival: State) -> List<Step> {
+  var steps = List<Step>()
+  for sound, next in whole.next {
+    for close in sounds.close_to(sound) {
+      if rival.next.get(close) is some(rival_next) {
+        steps.push(slip(here.moved(next, rival_next), sound, close))
+      }
+    }
+
+    if sounds.is_faint(sound) {
+      steps.push(slip(here.moved(next, here.rival.state), sound, none))
+    }
+  }
+
+  for sound, next in rival.next {
+    if sounds.is_faint(sound) {
+      steps.push(slip(here.moved(here.whole.state, next), none, sound))
+    }
+  }
+
+  steps
+}
+
+fn slip(to: Position, whole: Text?, rival: Text?) -> Step {
+  Step { to, note: :slip(Slip { whole: whole else "", rival: rival else "" }), whole, rival }
+}
+
+fn Quest.is_by_ear(self) -> Bool { @whole.spelling == :sounds_and_words }
 
 fn Quest.awaits_second(self, here: Position) -> Bool { @rivals.size == 2 and here.split is none }
 
@@ -171,20 +241,26 @@ fn ending(network: Network, state: Size, id: Id) -> Ending? {
   network.states[state].endings.first_where(it => it.command == id)
 }
 
-fn Trail.after(self, step: Step) -> Trail {
+fn Quest.after(self, trail: Trail, step: Step) -> Trail {
+  followed = trail.spot.followed.filter_map(it => it.after(@listed[it.wording], step))
   Trail {
-    spot: Spot { position: step.to, listed: @spot.listed.filter_map(rest => rest.after(step)) },
-    lead: if @lead is some(lead) { lead.after(step.note) } else { none },
+    spot: Spot { position: step.to, followed },
+    lead: if trail.lead is some(lead) { lead.after(step.note) } else { none },
   }
 }
 
-fn Wording.after(self, step: Step) -> Wording? {
-  Wording { whole: try rest_after(@whole, step.whole), rival: try rest_after(@rival, step.rival) }
+// It's none if the step strays from the wording.
+fn Progress.after(self, wording: Wording, step: Step) -> Progress? {
+  Progress {
+    ..self,
+    whole: try count_after(wording.whole, @whole, step.whole),
+    rival: try count_after(wording.rival, @rival, step.rival),
+  }
 }
 
-fn rest_after(symbols: [Text], said: Text?) -> List<Text>? {
-  symbol = said else return symbols
-  if symbols.first() == symbol { symbols[1..] } else { none }
+fn count_after(symbols: [Text], count: Size, said: Text?) -> Size? {
+  symbol = said else return count
+  if symbols.get(count) == symbol { count + 1 } else { none }
 }
 
 fn Lead.is_even(self) -> Bool { @whole.is_empty() and @rival.is_empty() }

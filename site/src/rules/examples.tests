@@ -37,13 +37,25 @@ test "a run of words that can be cut into entries in millions of ways isn't trie
 fn worded(commands: [Str]) -> List<Text> {
   var all = desk()
   add_list(edit all, "ones", "one\none one")
+  add_list(edit all, "way", "right\nwrite")
   for said in commands { add(edit all, said) }
   known = clashes.find(all).first_where(it => not it.is_internal()) else panic("there's no clash")
-  ([copy known] + others(all, known, 6)).map(it => it.whole.said())
+  ([copy known] + others(all, known, 6)).map(it => if it.kind.is_guess() {
+    "{it.whole.said()}~{it.rival_said()}"
+  } else {
+    it.whole.said()
+  })
 }
 
 expect worded([`tab {number}`, "tab (one | ten)"]) == ["tab one", "tab ten"]
 expect worded([`go {number} up`, "go", `{number} up`]) == ["go one up", "go two up", "go ten up"]
+
+expect worded(["pin | bat", "bin | pat"]) == ["pin~bin", "bat~pat"]
+
+test "words that sound just the same each have a pair of their own" {
+  expect worded([`go {way}`, "go rite"]) == ["go right~go rite", "go write~go rite"]
+  expect worded(["go rite", "go (right | write)"]) == ["go rite~go right", "go rite~go write"]
+}
 
 test "a phrase that's two commands in two ways is one example" {
   expect worded(["go up now", "go [up]", "[up] now"]) == ["go up now"]
@@ -53,10 +65,13 @@ test "other examples are found without listing the ways to say a command" {
   (numbers, ones) = (`{number} `.repeat(30), `{ones} `.repeat(30))
   (commands, count) = each(
     ([Text("go {numbers}"), "go {numbers}"], 7),
+    (["pin {numbers}", "bin {numbers}"], 7),
     // They have millions of beginnings in common, which all come to nothing.
     ([Text("go {numbers} up | stop"), "go {numbers} down | stop"], 1),
+    (["go {numbers} up | pin", "go {numbers} down | bin"], 1),
     // One phrase has millions of readings.
     ([Text("go {ones}"), "go {"one ".repeat(45)}"], 1),
+    (["pin {ones}", "bin {"one ".repeat(45)}"], 1),
   )
   expect worded([commands[0], commands[1]]).size == count
   expect sim.bytes_allocated(() => _ = worded([commands[0], commands[1]])) < 50_000_000

@@ -69,6 +69,25 @@ fn slotted_world(seed: u64) -> World {
   World { all, typed: Map.of([id], it => (it, copy said)) }
 }
 
+// Two commands that are never duplicates, made of words that sound the same, or nearly.
+fn echoing_world(seed: u64) -> World {
+  var rng = random.new(seed), all = Vocabulary(), typed = Map<Id, Text>()
+  echoes = ["two", "too", "to", "do", "to do", "twos", "h"]
+  for name in ["red", "blue"] {
+    entries = List.filled_by(2 + rng.below(4), _ => Text(echoes[rng.below(echoes.size)]))
+    add_list(edit all, name, Set.of(entries).keys().join("\n"))
+  }
+
+  choices = ["to", "(do | two)", "[too]", `{red}`, `{blue}`, `[{red}]`]
+  for first in ["right", ["write", "rights"][rng.below(2)]] {
+    rest = List.filled_by(1 + rng.below(2), _ => Text(choices[rng.below(choices.size)]))
+    said = "{first} {rest.join(" ")}"
+    typed[add(edit all, said)] = said
+  }
+
+  World { all, typed }
+}
+
 // Up to three parts in a row, of which one has brackets that go `depth` deeper.
 fn random_phrase(edit rng: Rng, depth: Int) -> Text {
   count = if depth == 0 { 1 + rng.below(3) } else { rng.below(2) }
@@ -282,10 +301,24 @@ fn silenced(world: World, key: Key) -> Set<(Text, Text)> {
     :duplicate if key.commands[0] == key.commands[1] =>
       twice_read(world.all, world.typed[key.commands[0]])
     :duplicate => said[0].keys().filter(it => said[1].has(it))
-    else => said[0].keys().filter(it => after_each(said[1], it).any(rest => said[2].has(rest)))
+    :chain => said[0].keys().filter(it => after_each(said[1], it).any(rest => said[2].has(rest)))
+    :sound_alike => return alike_pairs(said[0].keys(), said[1].keys())
   }
 
   Set.of(exact.map(it => (copy it, copy it)))
+}
+
+fn alike_pairs(ours: [Text], theirs: [Text]) -> Set<(Text, Text)> {
+  var pairs = Set<(Text, Text)>()
+  heard = theirs.map(it => sounds.pronounce(it))
+  for one in ours {
+    own = sounds.pronounce(one)
+    for at, other in theirs {
+      if sound_alike(own, heard[at]) { _ = pairs.add((one, other)) }
+    }
+  }
+
+  pairs
 }
 
 fn wording(found: Clash) -> (Text, Text) {
@@ -295,9 +328,8 @@ fn wording(found: Clash) -> (Text, Text) {
 test "a clash's other examples are different ones that its mark silences, and all if there's room" (
   seed: u64,
 ) {
-  for world in [random_world(seed), slotted_world(seed)] {
+  for world in [random_world(seed), slotted_world(seed), echoing_world(seed)] {
     for found in clashes.find(world.all) {
-      if found.kind.is_guess() { continue }
       expected = silenced(world, found.key())
       others = examples.others(world.all, found, 6)
       shown = [wording(found)] + others.map(wording)
@@ -305,6 +337,13 @@ test "a clash's other examples are different ones that its mark silences, and al
       expect Set.of(shown).size == shown.size and shown.size == min(expected.size, 7)
     }
   }
+}
+
+test "the echoing commands have guesses with few pairs, and with more than a card shows" {
+  counts = List
+    .filled_by(60, seed => echoing_world(u64(seed)))
+    .map(world => silenced(world, Key { kind: :sound_alike, commands: world.typed.keys() }).size)
+  expect counts.count(it => 1 < it < 7) > 10 and counts.count(it => it >= 7) > 3
 }
 
 test "a rename that's offered has no clash, and one that's turned down has" (seed: u64) {

@@ -17,8 +17,8 @@ pub const start: Size = 0
 // No step leads back to the start.
 pub type Later = Size where it > start
 
-// What a tree branches on.
-pub type Spelling = words | sounds
+// What a tree branches on. With `sounds_and_words`, words that sound the same get paths of their own.
+pub type Spelling = words | sounds | sounds_and_words
 
 pub fn Spelling.symbols(self, said: Str) -> List<Text> {
   claim if self == :words { result == said.bytes.parts(' ') }
@@ -26,6 +26,7 @@ pub fn Spelling.symbols(self, said: Str) -> List<Text> {
   match self {
     :words => said.split(' ').list().map(word => Text(word))
     :sounds => sounds.pronounce(said)
+    :sounds_and_words => sounds.transcribe(said)
   }
 }
 

@@ -21,6 +21,13 @@ const faint: List<Text> = ["s", "z", "t", "d", "n", "h"]
 // The gaps between words make no sound, so "check out" and "checkout" come out the same.
 pub fn pronounce(said: Str) -> List<Text> { said.split(' ').list().flat_map(pronounce_word) }
 
+// Each word's sounds, and then the word itself. That has a space in front, which no sound has.
+pub fn transcribe(said: Str) -> List<Text> {
+  said.split(' ').list().flat_map(word => pronounce_word(word) + [" {word}"])
+}
+
+pub fn is_written(symbol: Str) -> Bool { symbol.starts_with(" ") }
+
 pub fn close_to(sound: Str) -> List<Text> { neighbors.get(sound) else [] }
 
 pub fn is_faint(sound: Str) -> Bool { faint.has(sound) }

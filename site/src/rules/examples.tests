@@ -27,6 +27,15 @@ test "readings differ in an entry, in its list, in their order, or in whether on
   expect both(`pick ({fruit} | apple)`) == "pick/apple = pick/apple"
 }
 
+test "a word that's in two lists has two readings, and their other words don't" {
+  var all = Vocabulary()
+  add_list(edit all, "fruit", "apple\norange")
+  add_list(edit all, "color", "orange\ngreen")
+  add(edit all, `pick ({fruit} | {color})`)
+  found = clashes.find(all)
+  expect found.map(it => it.whole.said()) == ["pick orange"] and others(all, found[0], 6) == []
+}
+
 test "a run of words that can be cut into entries in millions of ways isn't tried in each" {
   (words, slots) = ("one ".repeat(40), `{ones} `.repeat(30))
   said = "({words} {slots} up | {slots} {words} down)"

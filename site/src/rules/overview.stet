@@ -1,9 +1,12 @@
 // Which clashes a list shows, and the figures that go with it.
 import ./clash { Clash, Kind }
 import ./contexts { Id, is_inside }
+import ./examples
 import ./readings
 import ./register { Register }
 import ./vocabulary { Vocabulary }
+
+const others_shown = 5
 
 pub table Filter | label: Str     | kind: Kind? {
   open           | "Open"         | none
@@ -62,6 +65,14 @@ spec fn touches(all: Vocabulary, found: Clash, context: Id) -> Bool {
       and all.commands.get(id) is some(command)
       and is_inside(all.contexts, command.context, context)
   }
+}
+
+// What a mark on a clash silences, besides its own example.
+pub data Coverage { others: List<Clash>, has_more: Bool }
+
+pub fn coverage(all: Vocabulary, known: Clash) -> Coverage {
+  found = examples.others(all, known, others_shown + 1)
+  Coverage { others: found[..min(found.size, others_shown)], has_more: found.size > others_shown }
 }
 
 // Guesses are never counted in with the clashes that are certain.

@@ -4,8 +4,13 @@
 header { grid-column: 1 / -1; display: flex; flex-wrap: wrap; align-items: center; gap: 0.4rem 0.6rem }
 header p { flex: 1 1 12rem; font-size: 0.875rem }
 
-.example { display: grid; place-items: center }
-ul { display: grid; align-content: center; gap: 0.4rem; margin: 0; padding: 0 }
+.example { display: grid; place-items: center; align-content: center; gap: 0.6rem }
+.others { display: grid; gap: 0.3rem; font-size: 0.82rem; text-align: center; overflow-wrap: anywhere }
+.others ul { justify-content: center }
+.is-guess .others li:not(.more) { border: 1px dashed var(--guess) }
+.alike { color: var(--guess) }
+
+.readings { display: grid; align-content: center; gap: 0.4rem; margin: 0; padding: 0 }
 
 .reading { display: flex; align-items: center; gap: 0.6rem; margin: 0; padding: 0.1rem 0 0.1rem 0.6rem; border-left: 3px solid var(--ink) }
 .reading > div { flex: 1; min-width: 0; line-height: 1.35; overflow-wrap: anywhere }

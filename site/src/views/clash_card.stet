@@ -2,13 +2,14 @@
 import ../rules/clash { Clash, Kind }
 import ../rules/contexts
 import ../rules/labels
+import ../rules/overview
 import ../rules/readings { Reading }
 import ../rules/vocabulary { Vocabulary }
 import ./command_buttons { CommandButtons }
 import ./diagram { BothReadings, BothSounds }
 import ./parts { ActionText, PhraseText, Tag }
 
-// A card with no `number` is a preview, whose commands have no buttons.
+// A card with no `number` is a preview, which has no buttons and no other phrases.
 pub view ClashCard(all: Vocabulary, clash: Clash, number: Str? = none, children: view()) {
   <article class="clash sheet-card" class.is-guess={clash.kind.is_guess()}>
     <header>
@@ -23,13 +24,38 @@ pub view ClashCard(all: Vocabulary, clash: Clash, number: Str? = none, children:
       } else {
         <BothReadings clash={clash}/>
       }
+      if number is not none { <OtherPhrases all={all} clash={clash}/> }
     </div>
-    <ul>
+    <ul class="readings">
       for at, reading in clash.readings() key at {
         <ReadingRow all={all} reading={reading} place={at} has_buttons={number is not none} shows_entries={clash.is_internal()}/>
       }
     </ul>
   </article>
+}
+
+view OtherPhrases(all: Vocabulary, clash: Clash) {
+  live coverage = overview.coverage(all, clash)
+
+  if not @coverage.others.is_empty() {
+    <div class="others">
+      <p class="muted">
+        if clash.kind.is_guess() { "The same mark covers these guesses" } else { "The same mark covers" }
+      </p>
+      <ul class="chips">
+        for at, other in @coverage.others key at {
+          <li>
+            <span class="spoken">{other.whole.said()}</span>
+            if clash.kind.is_guess() {
+              " "<span class="alike" role="img" aria-label="may sound like">"≈"</span>" "
+              <span class="spoken">{other.rival_said()}</span>
+            }
+          </li>
+        }
+        if @coverage.has_more { <li class="more muted">"and more"</li> }
+      </ul>
+    </div>
+  }
 }
 
 pub view KindBadge(kind: Kind) {

@@ -1,5 +1,6 @@
-import test_tabs { css, open_tab }
+import test_tabs { BrowserTab, css, open_tab }
 import ../helpers { heading, open_with }
+import ../rules/contexts { everywhere }
 import ../rules/helpers as rules
 
 with test_tabs
@@ -102,7 +103,7 @@ test "a command with two readings is a duplicate, whose card shows what each wou
   expect heading(tab) == "1 clash"
   tab.click("Duplicates 1")
   expect tab.texts(css(".clash header p")) == ["One command has two readings of this, everywhere."]
-  expect tab.texts(css(".words")) == ["go twenty one"]
+  expect tab.texts(css(".words")) == ["go twenty one"] and tab.count(css(".others")) == 0
   expect tab.texts(css(".effect code")).map(it => Text(it.trim())).sorted()
     == ["line 20 column 1", "line 21 column"]
   expect tab.texts(css(".entries")).sorted()
@@ -126,4 +127,55 @@ test "a mark on two readings silences no other clash, and lapses when their list
   tab.click("Save")
   tab.click("Clashes")
   expect heading(tab) == "2 clashes" and tab.is_visible("Deliberate 0")
+}
+
+fn phrases(tab: BrowserTab) -> List<Text> { tab.texts(css(".words, .others li")) }
+
+test "a card lists the other phrases that its mark covers, before and after it's marked" {
+  var all = rules.desk()
+  rules.add(edit all, `tab {number}`)
+  rules.add(edit all, "tab (one | ten)", rules.editor)
+  tab = open_with(all)
+  expect heading(tab) == "1 clash" and phrases(tab) == ["tab one", "tab ten"]
+  tab.click("It’s deliberate")
+  tab.reload()
+  tab.click("Deliberate 1")
+  expect phrases(tab) == ["tab one", "tab ten"]
+}
+
+test "a card says that there are more just when it can't show them all" {
+  var all = rules.desk()
+  for context in [everywhere, rules.editor] { rules.add(edit all, `tab {number}`, context) }
+  tab = open_with(all)
+  six: List<Text> = ["tab one", "tab two", "tab three", "tab four", "tab five", "tab six"]
+  for has_seven in [false, true] {
+    for key in ["a", "f", "shift+e"] { tab.press(key) }
+    tab.type("Entries", "one\ntwo\nthree\nfour\nfive\nsix" + if has_seven { "\nseven" } else { "" })
+    tab.click("Save")
+    tab.click("Clashes")
+    expect phrases(tab) == if has_seven { six + ["and more"] } else { six }
+  }
+}
+
+test "a guess lists its other pairs as guesses" {
+  var all = rules.desk()
+  for said in ["pin | bat", "bin | pat"] { rules.add(edit all, said) }
+  tab = open_with(all)
+  expect heading(tab) == "No clashes, 1 guess"
+  expect tab.texts(css(".said")) == ["pin", "bin"]
+  expect tab.texts(css(".others p, .others li"))
+    == ["The same mark covers these guesses", "bat ≈ pat"]
+}
+
+test "a card's phrases follow an edit to one of its commands, and go with it" {
+  var all = rules.desk()
+  for said in [`tab {number}`, "tab (one | ten)"] { rules.add(edit all, said) }
+  tab = open_with(all)
+  tab.click("Edit ah")
+  tab.type("Phrase", "tab (two | ten)")
+  tab.click("Save")
+  expect phrases(tab) == ["tab two", "tab ten"]
+  tab.click("Edit ah")
+  tab.click("Delete")
+  expect heading(tab) == "No clashes" and phrases(tab) == []
 }

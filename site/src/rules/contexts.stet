@@ -25,6 +25,17 @@ pub fn Context.is_grouped_with(self, other: Context) -> Bool {
 
 pub type Contexts = Map<Id, Context>
 
+// The group that a new context starts in: the commonest among its neighbors, and then the oldest's.
+pub fn usual_group(contexts: Contexts, parent: Id) -> Text {
+  grouped = contexts.keys()
+    .filter(id => contexts[id].parent == parent and not unicode.trim(contexts[id].group).is_empty())
+  leader = grouped.min_by(
+    id => (-grouped.count(other => contexts[other].is_grouped_with(contexts[id])), id)
+  )
+
+  if leader is some(id) { contexts[id].group } else if parent == everywhere { "app" } else { "" }
+}
+
 // A situation is all that's active at one moment. It has whatever its contexts are nested in, and
 // no two that take turns.
 pub spec fn is_situation(contexts: Contexts, active: [Id]) -> Bool {

@@ -44,3 +44,30 @@ test "a group's name only counts among contexts with the same parent" {
 
 expect is_within(desk(), rust, editor) and is_within(desk(), rust, rust)
 expect not is_within(desk(), editor, rust)
+
+// Its neighbors are listed from the youngest to the oldest, as a backup may have them.
+fn usual_among(groups: [Str]) -> Text {
+  var all = desk()
+  for at, group in reverse groups {
+    all[10 + at] = Context { name: "{at}", parent: meeting, group }
+  }
+
+  usual_group(all, meeting)
+}
+
+test "a new context joins most of its grouped neighbors, or the oldest of those that tie" {
+  expect usual_among(["mode", "site", "site"]) == "site"
+  expect usual_among(["", "", " ", " ", "site"]) == "site"
+  expect usual_among(["pane", "site", "mode", "mode", "site"]) == "site"
+  expect usual_among(["mode", "Site", "site"]) == "Site"
+  expect usual_among([]) == "" and usual_among([""]) == ""
+}
+
+test "with no grouped neighbor, only a context directly inside Everywhere is an application" {
+  var all = desk()
+  expect usual_group(all, editor) == "language" and usual_group(all, python) == ""
+  for id in [editor, browser] { all[id].group = "" }
+  expect usual_group(all, everywhere) == "app"
+  all[meeting].group = "mode"
+  expect usual_group(all, everywhere) == "mode"
+}

@@ -9,9 +9,16 @@ import ./form { ContextField, FormDialog }
 pub view ContextEditor(id: Id?, original: Context) {
   var name = original.name
   var parent = original.parent else everywhere
-  var group = original.group
+  var typed_group: Text? = none
   var problem = ""
   live all = store.vocabulary.contexts
+  live untouched_group = if id is none {
+    contexts.usual_group(@all, @parent)
+  } else {
+    copy original.group
+  }
+
+  live group = @typed_group else @untouched_group
   live context = Context.tidy(@name, @parent, @group)
   live neighbors = @all.keys()
     .filter(other => other != id and @all[other].parent == @parent)
@@ -36,7 +43,7 @@ pub view ContextEditor(id: Id?, original: Context) {
     title={if id is none { "New context" } else { "Edit context" }}
     accept="Save"
     problem={@problem}
-    has_typing={Context { name: @name, parent: @parent, group: @group } != original}
+    has_typing={@name != original.name or @parent != original.parent or @group != @untouched_group}
     on.save={save()}
   >
     <label>
@@ -50,8 +57,8 @@ pub view ContextEditor(id: Id?, original: Context) {
           placeholder="such as app or language"
           text={@group}
           options={@groups}
-          on.input={@group = value}
-          on.pick={@group = value}
+          on.input={@typed_group = value}
+          on.pick={@typed_group = value}
         >
           view row(option) { "{option}" }
         </Combobox>

@@ -1,4 +1,4 @@
-import test_tabs { css, open_tab }
+import test_tabs { BrowserTab, css, open_tab }
 import ../helpers { heading, open_with }
 import ../rules/helpers as rules
 
@@ -62,4 +62,70 @@ test "deleting a context asks first, counts what goes with it, and can be undone
   expect heading(tab) == "4 clashes, 3 guesses" and tab.count(css("dialog")) == 0
   tab.click("Undo")
   expect tab.is_visible("Mail")
+}
+
+test "a new context's group follows Inside until it's edited" {
+  tab = open_tab("/")
+  tab.click("New context")
+  expect tab.value("Group") == "app"
+  tab.type("Inside", "Editor")
+  expect tab.value("Group") == "language"
+  tab.type("Inside", "Terminal")
+  expect tab.value("Group") == ""
+  tab.type("Group", "mode")
+  tab.type("Inside", "Editor")
+  expect tab.value("Group") == "mode"
+  tab.type("Group", "")
+  tab.type("Inside", "Everywhere")
+  expect tab.value("Group") == ""
+}
+
+test "Escape asks about a new context's group only once it has been changed" {
+  tab = open_tab("/")
+  tab.click("New context")
+  tab.press("escape")
+  expect tab.count(css("dialog")) == 0
+  tab.click("New context")
+  tab.type("Group", "")
+  tab.press_in("Cancel", "escape")
+  expect tab.is_visible("Discard what you’ve typed?")
+}
+
+test "editing a context leaves its group alone, even if it's moved" {
+  tab = open_with(rules.desk())
+  (name, group) = each(("Meeting", ""), ("Browser", "app"))
+  tab.click(css(".name", text: name))
+  tab.click("Edit context")
+  expect tab.value("Group") == group
+  tab.type("Inside", "Editor")
+  tab.click("Save")
+  tab.reload()
+  tab.click(css(".name", text: name))
+  tab.click("Edit context")
+  expect tab.value("Group") == group
+}
+
+fn add_with_tab_close(tab: BrowserTab, name: Str, is_switch: Bool = false) {
+  tab.click(css(".name", text: "Everywhere"))
+  tab.click("New context")
+  tab.type("Name", name)
+  if is_switch { tab.type("Group", "") }
+  tab.click("Save")
+  tab.click("New command")
+  tab.type("Phrase", "tab close")
+  tab.click("Save")
+  tab.click(css(".name", text: "Everywhere"))
+}
+
+test "new applications take turns, and one whose group is cleared is a switch" {
+  set_time_limit(2m)
+  tab = open_tab("/")
+  tab.click("Start your own")
+  for name in ["Firefox", "Slack"] { add_with_tab_close(tab, name) }
+  expect heading(tab) == "No clashes" and tab.is_visible("Everywhere: 2 commands, said in 2 ways")
+  add_with_tab_close(tab, "Meeting", is_switch: true)
+  expect tab.texts(css(".clash header p")) == [
+    "Two commands answer to this, in Firefox + Meeting.",
+    "Two commands answer to this, in Slack + Meeting.",
+  ]
 }

@@ -5,6 +5,7 @@
 import ./clash { Clash, collide, is_real }
 import ./contexts { Id }
 import ./network { Ending, Network, Spelling, State }
+import ./phrase { Form, Token }
 import ./readings { Filling, Reading, are_different, is_reading }
 import ./search { Match, Note, Position, Slip, Visit }
 import ./sounds
@@ -31,7 +32,7 @@ pub fn two_readings(all: Vocabulary, id: Id, said: Str? = none) -> Match? {
     }
   }
 
-  if all.commands[id].phrase.lists().is_empty() { return none }
+  if is_read_one_way(all, all.commands[id].phrase.forms) { return none }
   own = Frozen.of(Network(all, [id], :words))
   var quest = Quest { whole: own, rivals: [own], commands: [id, id], lead: Lead {} }
   if said is some(words) {
@@ -40,6 +41,28 @@ pub fn two_readings(all: Vocabulary, id: Id, said: Str? = none) -> Match? {
   }
 
   quest.first()
+}
+
+// Most commands plainly have one reading, which saves a walk through their lists. Each piece is one
+// word, but for a slot at the end, and any two forms part at plain words or where one of them ends.
+fn is_read_one_way(all: Vocabulary, forms: [Form]) -> Bool {
+  forms.all(form => is_word_by_word(all, form))
+    and forms.all(a => forms.all(b => not part_at_a_slot(a, b)))
+}
+
+fn is_word_by_word(all: Vocabulary, form: [Token]) -> Bool {
+  every at, token in form {
+    match token {
+      :word(word) => not word.has(' ')
+      :slot(name) =>
+        at == form.size - 1 or all.lists[name].entries.all(it => not it.spoken.has(' '))
+    }
+  }
+}
+
+fn part_at_a_slot(a: [Token], b: [Token]) -> Bool {
+  at = a.common_prefix(b).size
+  at < a.size and at < b.size and (a[at] is :slot(_) or b[at] is :slot(_))
 }
 
 // Returns up to `limit` more examples of a clash, each in words of its own.

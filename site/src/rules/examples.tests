@@ -85,3 +85,14 @@ test "other examples are found without listing the ways to say a command" {
   expect worded([commands[0], commands[1]]).size == count
   expect sim.bytes_allocated(() => _ = worded([commands[0], commands[1]])) < 50_000_000
 }
+
+test "a command that plainly has one reading isn't walked" {
+  var all = desk()
+  add_list(
+    edit all,
+    "long",
+    List.filled_by(500, n => "a{"b".repeat(n % 20)} c{"d".repeat(n / 20)}").join("\n"),
+  )
+  id = add(edit all, `go (up | down) {number} [{long}]`)
+  expect sim.bytes_allocated(() => _ = two_readings(all, id)) < 1000
+}

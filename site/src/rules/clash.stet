@@ -71,10 +71,9 @@ pub spec fn collide(all: Vocabulary, kind: Kind, example: Match) -> Bool {
 pub proof fn exact_clashes_collide(all: Vocabulary, clash: Clash) {
   require is_real(all, clash), not clash.kind.is_guess()
 
-  spec example = Match { whole: clash.whole, parts: clash.parts }
-  claim collide(all, clash.kind, example)
+  claim collide(all, clash.kind, clash.example())
 
-  prove are_active(all, example.commands(), clash.situation)
+  prove are_active(all, clash.example().commands(), clash.situation)
 }
 
 // It's a clash of that kind between just those commands, though a duplicate will do for a guess.
@@ -158,6 +157,8 @@ pub fn Clash.key(self) -> Key {
   key_of(@kind, @whole, @parts)
 }
 
+pub spec fn Clash.example(self) -> Match { Match { whole: @whole, parts: @parts } }
+
 pub fn Clash.readings(self) -> List<Reading> { [copy @whole] + @parts }
 
 // It's between two readings of one command.
@@ -166,7 +167,9 @@ pub fn Clash.is_internal(self) -> Bool {
 }
 
 // What's said for its other reading, which is the whole's words unless it's a guess.
-pub fn Clash.rival_said(self) -> Text { if @kind.is_guess() { @parts[0].said() } else { @whole.said() } }
+pub fn Clash.rival_said(self) -> Text {
+  if @kind.is_guess() { @parts[0].said() } else { @whole.said() }
+}
 
 pub fn Clash.is_worded_like(self, other: Clash) -> Bool {
   @whole.said() == other.whole.said() and @rival_said() == other.rival_said()

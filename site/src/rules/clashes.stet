@@ -85,12 +85,20 @@ pub fn find(all: Vocabulary) -> List<Clash> {
   var proposed = Proposals {}
   proposed.search(all, :duplicate, index.words, [index.words])
   proposed.search_inside(all, all.commands.keys())
+  prove every id: Id {
+    if all.commands.has(id) { proposed.cover_inside(all, id) }
+  }
+
   proposed.search(all, :chain, index.words, [index.words, index.words])
   proposed.search(all, :sound_alike, index.sounds, [index.sounds])
   prove every example: Match {
     if collide(all, :duplicate, example) { proposed.cover(:duplicate, example.commands()) }
   } by {
     duplicate_is_findable(all, example, index, index)
+    prove proposed.cover_inside(all, example.whole.command)
+    prove if example.parts[0].command == example.whole.command {
+      examples.is_read_twice(all, example.whole.command, example)
+    }
   }
 
   prove every example: Match {
@@ -125,7 +133,6 @@ pub fn involving(all: Vocabulary, id: Id, others: Index) -> List<Clash> {
   own = Index.of(all, [id])
   var proposed = Proposals {}
   proposed.search_pairs(all, id, :duplicate, own, others)
-  proposed.search_inside(all, [id])
   proposed.search_chains(all, id, own, others)
   proposed.search_pairs(all, id, :sound_alike, own, others)
 
@@ -153,6 +160,7 @@ fn Proposals.search_pairs(
     @search(all, kind, own.sounds, [others.sounds])
   } else {
     @search(all, kind, own.words, [others.words])
+    @search_inside(all, [id])
   }
 
   prove every example: Match {
@@ -166,6 +174,10 @@ fn Proposals.search_pairs(
     turning_changes_nothing(all, id, kind, example)
     duplicate_is_findable(all, turned, own, others)
     guess_is_findable(all, turned, own, others)
+    prove if turned.parts[0].command == id {
+      examples.is_read_twice(all, id, turned) and @cover_inside(all, id)
+    }
+
     prove @cover(kind, turned.commands())
   }
 }
@@ -173,8 +185,11 @@ fn Proposals.search_pairs(
 // Looks for two readings within each of these commands.
 fn Proposals.search_inside(edit self, all: Vocabulary, commands: [Id]) {
   claim @keep(old self)
+  claim every id in commands { @cover_inside(all, id) }
 
-  for id in commands {
+  for at, id in commands {
+    invariant @keep(old self) and every done in commands[..at] { @cover_inside(all, done) }
+
     if examples.two_readings(all, id) is some(found) { @add(:duplicate, found) }
   }
 }

@@ -54,8 +54,8 @@ spec fn shows_twice(hearings: [Hearing], id: Id) -> Bool {
 }
 
 spec fn are_two_readings(one: Hearing, other: Hearing, id: Id) -> Bool {
-  (:duplicate, [a], :duplicate, [b]) = (one.kind, one.readings[..], other.kind, other.readings[..])
-    else return false
+  (:duplicate, [a], :duplicate, [b]) =
+    (one.kind, one.readings[..], other.kind, other.readings[..]) else return false
   a.command == id and b.command == id and are_different(a, b)
 }
 
@@ -89,22 +89,66 @@ pub fn hear(all: Vocabulary, said: [Text], context: Id, index: Index) -> List<He
     }
   }
 
+  found = by_commands(all, said, context, index)
   var hearings = List<Hearing>()
-  for hearing in by_commands(all, said, context, index) {
-    hearings.append(with_second_reading(all, hearing))
+  for at, hearing in found {
+    invariant every shown in hearings { is_possible(all, context, shown) and fits(said, shown) }
+    invariant every done in found[..at] { is_shown_fully(all, hearings, done) }
+
+    spec before = hearings
+    more = with_second_reading(all, hearing)
+    hearings.extend(more)
+    prove every done in found[..at] { is_shown_fully(all, hearings, done) } by {
+      stays_shown(all, before, hearings, done)
+    }
+
+    proof stays_shown(all, more, hearings, hearing)
+  }
+
+  prove every id: Id {
+    every one: Hearing {
+      every other: Hearing {
+        if index.knows_all_but(all, all.next_id)
+            and is_due(all, said, context, one)
+            and is_due(all, said, context, other)
+            and are_two_readings(one, other, id) {
+          shows_twice(hearings, id)
+        }
+      }
+    }
+  } by {
+    example = Match { whole: one.readings[0], parts: other.readings }
+    prove are_active(all, example.commands(), one.situation)
+    prove examples.is_read_twice(all, id, example)
+    prove every shown in found {
+      if stands_for(shown, one) {
+        shown.kind == :duplicate
+          and shown.readings[0].command == id
+          and not examples.has_one_reading_of(all, id, shown.readings[0].words())
+      }
+    }
   }
 
   hearings
 }
 
-// Returns two hearings in place of one, if its command can fill its slots with the words in two ways.
+// Returns two hearings in place of one, if its command can fill its slots with the words in two
+// ways.
 fn with_second_reading(all: Vocabulary, hearing: Hearing) -> List<Hearing> {
+  claim every shown in result { is_as_good(all, shown, hearing) }
+  claim is_shown_fully(all, result, hearing)
+
   if hearing.kind != :duplicate { return [hearing] }
-  known = hearing.readings[0]
-  found = examples.two_readings(all, known.command, said: known.said()) else return [hearing]
+  [known] = hearing.readings[..] else panic("a duplicate is heard as one command")
+  words = known.said()
+  prove words == known.words()
+  found = examples.two_readings(all, known.command, said: words) else return [hearing]
   both = clash.confirm(all, :duplicate, found) else panic("the command can be active")
-  if both.whole.said() != known.said() { panic("the search gave an example with other words") }
-  both.readings().map(reading => Hearing { ..hearing, readings: [reading] })
+  if both.whole.said() != words { panic("the search gave an example with other words") }
+  one = Hearing { ..hearing, readings: [both.whole] }
+  other = Hearing { ..hearing, readings: both.parts }
+  prove are_two_readings(one, other, known.command)
+  [one, other]
 }
 
 // The utterance is tried as a new command in `context`, and each of its clashes is a way to hear

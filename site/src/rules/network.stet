@@ -4,7 +4,7 @@
 // with four slots costs four steps here, and not the millions of phrases that it expands to.
 import ./contexts { Id }
 import ./phrase { Form, Token }
-import ./readings { Filling, Reading, is_reading }
+import ./readings { Filling, Reading, is_reading, taken }
 import ./sounds
 import ./vocabulary { Vocabulary }
 import ./word_lists { Entry, WordList }
@@ -17,11 +17,13 @@ pub const start: Size = 0
 // No step leads back to the start.
 pub type Later = Size where it > start
 
-// What a tree branches on. With `sounds_and_words`, words that sound the same get paths of their own.
+// What a tree branches on. With `sounds_and_words`, words that sound the same get paths of their
+// own.
 pub type Spelling = words | sounds | sounds_and_words
 
 pub fn Spelling.symbols(self, said: Str) -> List<Text> {
   claim if self == :words { result == said.bytes.parts(' ') }
+  claim if self == :sounds_and_words { sounds.is_transcript(result, said) }
 
   match self {
     :words => said.split(' ').list().map(word => Text(word))

@@ -1,7 +1,7 @@
 // Which clashes a list shows, and the figures that go with it.
-import ./clash { Clash, Kind }
+import ./clash { Clash, Kind, is_real }
 import ./contexts { Id, is_inside }
-import ./examples
+import ./examples { are_all_different, show_all }
 import ./readings
 import ./register { Register }
 import ./vocabulary { Vocabulary }
@@ -71,6 +71,21 @@ spec fn touches(all: Vocabulary, found: Clash, context: Id) -> Bool {
 pub data Coverage { others: List<Clash>, has_more: Bool }
 
 pub fn coverage(all: Vocabulary, known: Clash) -> Coverage {
+  // Each has the readings that the clash is about, and the same mark silences it.
+  claim every other in result.others { is_real(all, other) and other.key() == known.key() }
+  claim result.others.size <= 5 and are_all_different([known] + result.others)
+
+  // Either nothing is left out, or there are five and another example that's none of them.
+  claim if result.has_more {
+    result.others.size == 5 and any more: Clash {
+      is_real(all, more)
+        and more.key() == known.key()
+        and are_all_different([known] + result.others + [more])
+    }
+  } else {
+    show_all(all, [known] + result.others, known)
+  }
+
   found = examples.others(all, known, others_shown + 1)
   Coverage { others: found[..min(found.size, others_shown)], has_more: found.size > others_shown }
 }

@@ -3,16 +3,20 @@
 // The main search forgets how it came to a position. This one remembers just enough to tell whether
 // an example is of the sort that's wanted, so it never has to list the ways to say a command.
 import ./contexts { Id }
-import ./network { Ending, Network, Spelling, State }
-import ./readings { Filling }
-import ./search { Match, Note, Position, Slip, Visit }
+import ./network { Ending, Move, Network, Place, Spelling, State, ends, entries_of, start }
+import ./readings { Filling, taken }
+import ./search { Match, Note, Position, Rest, Slip, Visit, meet, takes_a_move }
 import ./sounds
 
-// The symbols that each side says.
+part proofs/quest
+
+// The words that each side says.
 pub data Wording { whole: List<Text>, rival: List<Text> }
 
-pub fn Wording.of(spelling: Spelling, whole: Str, rival: Str) -> Wording {
-  Wording { whole: spelling.symbols(whole), rival: spelling.symbols(rival) }
+pub fn Wording.of(whole: Str, rival: Str) -> Wording {
+  claim result.whole == whole.bytes.parts(' ') and result.rival == rival.bytes.parts(' ')
+
+  Wording { whole: Spelling.words.symbols(whole), rival: Spelling.words.symbols(rival) }
 }
 
 pub data Quest {
@@ -24,8 +28,33 @@ pub data Quest {
   // An example has to have one of these wordings, or else none of them.
   listed: List<Wording> = [],
   wants_listed: Bool = false,
+} where 1 <= rivals.size <= 2 and commands.size == rivals.size + 1
+
+// The networks have routes for these readings, which meet, and are of the sort that's wanted.
+pub spec fn Quest.wants(self, example: Match) -> Bool {
+  if example.commands() != @commands { return false }
+  (whole, first, last) = (example.whole, example.parts[0], example.parts[@rivals.size - 1])
+  ours = @whole.spelling.of(whole.pieces)
+  theirs = @rivals[0].spelling.of(first.pieces)
+    + if @rivals.size == 2 { @rivals[1].spelling.of(last.pieces) } else { [] }
+  @whole.can_say(whole)
+    and @rivals[0].can_say(first)
+    and @rivals[@rivals.size - 1].can_say(last)
+    and meet(@heard(ours), @heard(theirs), @is_by_ear())
+    and (any wording in @listed {
+      wording.whole == @words_in(ours) and wording.rival == @words_in(theirs)
+    }) == @wants_listed
+    and (not @wants_different
+      or (@rivals.size == 1 and taken(whole.form, whole.pieces) != taken(first.form, first.pieces)))
 }
-  where 1 <= rivals.size <= 2 and commands.size == rivals.size + 1
+
+pub spec fn Quest.heard(self, symbols: [Text]) -> [Text] {
+  if @is_by_ear() { sounds.audible(symbols) } else { symbols }
+}
+
+pub spec fn Quest.words_in(self, symbols: [Text]) -> [[u8]] {
+  if @is_by_ear() { sounds.written(symbols) } else { symbols.map(it => it.bytes) }
+}
 
 // What one side does in a step.
 type Act = waits | says(Text) | takes(Filling)
@@ -37,7 +66,7 @@ data Step { to: Position, whole: Act = :waits, rival: Act = :waits }
 data Lead { whole: List<Filling> = [], rival: List<Filling> = [] }
   where whole.is_empty() or rival.is_empty()
 
-// How many symbols of a listed wording each side has said.
+// How many words of a listed wording each side has said.
 data Progress { wording: Size, whole: Size = 0, rival: Size = 0 }
 
 // `followed` has the listed wordings that begin with what's been said so far.
@@ -47,28 +76,99 @@ data Spot { position: Position, followed: List<Progress> }
 data Trail { spot: Spot, lead: Lead? }
 
 pub fn Quest.first(self) -> Match? {
+  claim if result is some(found) { found.commands() == @commands }
+  claim if result is none {
+    every example: Match { not @wants(example) }
+  }
+
   origin = @origin()
   var visits: List<Visit> = [Visit { position: origin.spot.position, previous: 0, note: :nothing }]
   var waiting: List<(Trail, Size)> = [(origin, 0)]
   var seen = Seen {}
   while waiting.pop() is some((trail, at)) {
-    here = trail.spot.position
+    invariant every example: Match {
+      if @wants(example) { @is_pending(seen, waiting, @plan_for(example)) }
+    }
+
+    invariant every plan: Plan {
+      if @is_served(seen, plan) {
+        not @is_done(plan) and @is_pending(seen, waiting, @next(plan))
+      }
+    }
+
     if @wants_listed and trail.spot.followed.is_empty() { continue }
-    if not seen.add(trail) { continue }
-    if @accepts(trail) and @endings(here) is some(endings) {
+    spec before = seen
+    is_new = seen.add(trail)
+    proof keeps_enough(self, before, seen, trail, is_new)
+    if not is_new { continue }
+    if @example_at(trail) is some(endings) {
       return search.trace(visits, at, endings[0], endings[1..])
     }
 
-    for step in reverse @steps(here) {
-      waiting.push((@after(trail, step), visits.size))
-      visits.push(Visit { position: step.to, previous: at, note: step.note(here) })
+    spec earlier = waiting
+    successors = @successors(trail)
+    for index, (next, note) in reverse successors {
+      invariant every one in earlier { waiting.has(one) }
+      invariant every done in successors[index..] {
+        any one in waiting { identical(one.0, done.0) }
+      }
+
+      waiting.push((next, visits.size))
+      visits.push(Visit { position: next.spot.position, previous: at, note })
     }
+  }
+
+  prove every example: Match { not @wants(example) } by {
+    none_is_served(self, seen, @plan_for(example))
   }
 
   none
 }
 
+// The form in which each command ends, if this trail ends in an example.
+fn Quest.example_at(self, trail: Trail) -> List<Ending>? {
+  claim if result is some(endings) { endings.map(it => it.command) == @commands }
+  claim if result is none {
+    every plan: Plan { not (@is_viable(trail, plan) and @is_done(plan)) }
+  }
+
+  if @accepts(trail) { @endings(trail.spot.position) } else { none }
+}
+
+fn Quest.successors(self, trail: Trail) -> List<(Trail, Note)> {
+  claim every plan: Plan {
+    if @is_viable(trail, plan) and not @is_done(plan) {
+      any found in result { @is_viable(found.0, @next(plan)) }
+    }
+  }
+
+  here = trail.spot.position
+  steps = @steps(here)
+  found = steps.map(step => (@after(trail, step), step.note(here)))
+  prove every plan: Plan {
+    if @is_viable(trail, plan) and not @is_done(plan) {
+      any one in found { @is_viable(one.0, @next(plan)) }
+    }
+  } by {
+    takes_a_step(self, steps, plan)
+    goes_on(self, plan)
+    prove @is_promising(trail, @next(plan).future().behind(@step(plan)))
+    prove every at, step in steps {
+      if step == @step(plan) { @is_viable(found[at].0, @next(plan)) }
+    }
+  }
+
+  found
+}
+
 fn Quest.origin(self) -> Trail {
+  claim every example: Match {
+    if @wants(example) { @is_viable(result, @plan_for(example)) }
+  } by {
+    network.takes_its_entries(@whole.spelling, example.whole.form, example.whole.pieces)
+    network.takes_its_entries(@rivals[0].spelling, example.parts[0].form, example.parts[0].pieces)
+  }
+
   followed = List.filled_by(@listed.size, wording => Progress { wording })
   Trail {
     spot: Spot { position: search.origin(may_slip: @is_by_ear()), followed },
@@ -85,6 +185,8 @@ fn Quest.accepts(self, trail: Trail) -> Bool {
 }
 
 fn Quest.steps(self, here: Position) -> List<Step> {
+  claim @has_steps(result, here)
+
   rival = @rivals[if here.split is none { 0 } else { @rivals.size - 1 }]
   whole_state = @whole.states[here.whole.state]
   rival_state = rival.states[here.rival.state]
@@ -94,17 +196,22 @@ fn Quest.steps(self, here: Position) -> List<Step> {
   }
 
   steps.append(shared_steps(here, whole_state, rival_state))
-  if @is_by_ear() { steps.append(lone_steps(here, whole_state, rival_state, sounds.is_written)) }
+  if @is_by_ear() {
+    steps.append(lone_steps(here, whole_state, rival_state, :written))
+  }
+
   if here.may_slip {
     slipped = Position { ..here, may_slip: false }
     steps.append(close_steps(slipped, whole_state, rival_state))
-    steps.append(lone_steps(slipped, whole_state, rival_state, sounds.is_faint))
+    steps.append(lone_steps(slipped, whole_state, rival_state, :faint))
   }
 
   steps
 }
 
 fn silent_steps(here: Position, whole: Network, rival: Network) -> List<Step> {
+  claim has_silent_steps(result, here, whole, rival)
+
   var steps = List<Step>()
   for (place, entry) in search.silent_moves(whole, here.whole) {
     steps.push(Step { to: Position { ..here, whole: place }, whole: taking(entry) })
@@ -117,32 +224,53 @@ fn silent_steps(here: Position, whole: Network, rival: Network) -> List<Step> {
   steps
 }
 
-fn taking(entry: Filling?) -> Act { if entry is some(taken) { :takes(taken) } else { :waits } }
+fn taking(entry: Filling?) -> Act {
+  if entry is some(taken) { :takes(taken) } else { :waits }
+}
 
 // Each of a long list's entries can meet the start of another, so this goes through the shorter
 // side.
 fn shared_steps(here: Position, whole: State, rival: State) -> List<Step> {
+  claim has_shared_steps(result, here, whole, rival)
+
   var steps = List<Step>()
-  for symbol, _ in if whole.next.size <= rival.next.size { whole.next } else { rival.next } {
+  shorter = if whole.next.size <= rival.next.size { whole.next } else { rival.next }
+  for symbol, _ in shorter {
+    invariant every done, _ in shorter {
+      _rest.has(done) or has_shared_step(steps, here, whole, rival, done)
+    }
+
     if whole.next.get(symbol) is some(next) and rival.next.get(symbol) is some(rival_next) {
-      steps.push(Step { to: here.moved(next, rival_next), whole: :says(symbol), rival: :says(symbol) })
+      steps.push(Step {
+        to: here.moved(next, rival_next),
+        whole: :says(symbol),
+        rival: :says(symbol),
+      })
     }
   }
 
   steps
 }
 
-// The steps in which one side says a symbol that the other can do without.
-fn lone_steps(here: Position, whole: State, rival: State, may_pass: pure fn(Str) -> Bool) -> List<Step> {
+// A symbol that one side can say without the other.
+type Loner = written | faint
+
+fn Loner.has(self, symbol: Str) -> Bool {
+  if self == :written { sounds.is_written(symbol) } else { sounds.is_faint(symbol) }
+}
+
+fn lone_steps(here: Position, whole: State, rival: State, loner: Loner) -> List<Step> {
+  claim has_lone_steps(result, here, whole, rival, loner)
+
   var steps = List<Step>()
   for symbol, next in whole.next {
-    if may_pass(symbol) {
+    if loner.has(symbol) {
       steps.push(Step { to: here.moved(next, here.rival.state), whole: :says(symbol) })
     }
   }
 
   for symbol, next in rival.next {
-    if may_pass(symbol) {
+    if loner.has(symbol) {
       steps.push(Step { to: here.moved(here.whole.state, next), rival: :says(symbol) })
     }
   }
@@ -151,11 +279,17 @@ fn lone_steps(here: Position, whole: State, rival: State, may_pass: pure fn(Str)
 }
 
 fn close_steps(here: Position, whole: State, rival: State) -> List<Step> {
+  claim has_close_steps(result, here, whole, rival)
+
   var steps = List<Step>()
   for sound, next in whole.next {
     for close in sounds.close_to(sound) {
       if rival.next.get(close) is some(rival_next) {
-        steps.push(Step { to: here.moved(next, rival_next), whole: :says(sound), rival: :says(close) })
+        steps.push(Step {
+          to: here.moved(next, rival_next),
+          whole: :says(sound),
+          rival: :says(close),
+        })
       }
     }
   }
@@ -170,9 +304,11 @@ fn Step.note(self, from: Position) -> Note {
   :slip(Slip { whole: @whole.symbol(), rival: @rival.symbol() })
 }
 
-fn Act.symbol(self) -> Text { if self is :says(symbol) { symbol } else { "" } }
+fn Act.symbol(self) -> Text {
+  if self is :says(symbol) { symbol } else { "" }
+}
 
-fn Quest.is_by_ear(self) -> Bool { @whole.spelling == :sounds_and_words }
+pub fn Quest.is_by_ear(self) -> Bool { @whole.spelling == :sounds_and_words }
 
 fn Quest.awaits_second(self, here: Position) -> Bool { @rivals.size == 2 and here.split is none }
 
@@ -181,8 +317,8 @@ fn Quest.endings(self, here: Position) -> List<Ending>? {
   if @awaits_second(here) { return none }
   whole = try ending(@whole, here.whole.state, @commands[0])
   last = try ending(@rivals[@rivals.size - 1], here.rival.state, @commands[@commands.size - 1])
-  split = here.split else return [whole, last]
-  [whole, try ending(@rivals[0], split, @commands[1]), last]
+  if @rivals.size == 1 { return [whole, last] }
+  [whole, try ending(@rivals[0], try here.split, @commands[1]), last]
 }
 
 fn ending(network: Network, state: Size, id: Id) -> Ending? {
@@ -190,7 +326,12 @@ fn ending(network: Network, state: Size, id: Id) -> Ending? {
 }
 
 fn Quest.after(self, trail: Trail, step: Step) -> Trail {
-  followed = trail.spot.followed.filter_map(it => it.after(@listed[it.wording], step))
+  claim result.spot.position == step.to
+  claim every future: Future {
+    @is_promising(result, future) == @is_promising(trail, future.behind(step))
+  }
+
+  followed = trail.spot.followed.filter_map(it => @progress_after(it, step))
   Trail {
     spot: Spot { position: step.to, followed },
     lead: if trail.lead is some(lead) { lead.after(step) } else { none },
@@ -198,22 +339,45 @@ fn Quest.after(self, trail: Trail, step: Step) -> Trail {
 }
 
 // It's none if the step strays from the wording.
-fn Progress.after(self, wording: Wording, step: Step) -> Progress? {
+fn Quest.progress_after(self, progress: Progress, step: Step) -> Progress? {
+  claim every future: Future {
+    (result is some(next) and @completes(next, future)) == @completes(progress, future.behind(step))
+  } by {
+    prove @words_in(future.behind(step).whole)
+      == @words_in(step.whole.symbols()) + @words_in(future.whole)
+    prove @words_in(future.behind(step).rival)
+      == @words_in(step.rival.symbols()) + @words_in(future.rival)
+  }
+
+  wording = @listed[progress.wording]
   Progress {
-    ..self,
-    whole: try count_after(wording.whole, @whole, step.whole),
-    rival: try count_after(wording.rival, @rival, step.rival),
+    ..progress,
+    whole: try @count_after(wording.whole, progress.whole, step.whole),
+    rival: try @count_after(wording.rival, progress.rival, step.rival),
   }
 }
 
-fn count_after(symbols: [Text], count: Size, act: Act) -> Size? {
+fn Quest.count_after(self, words: [Text], count: Size, act: Act) -> Size? {
+  spec said = @words_in(act.symbols())
+  claim result
+    == if said is [word] {
+      if words.get(count) is some(listed) and listed == word { some(count + 1) } else { none }
+    } else {
+      some(count)
+    }
+
   :says(symbol) = act else return count
-  if symbols.get(count) == symbol { count + 1 } else { none }
+  word = if @is_by_ear() { symbol.strip_prefix(" ") else return count } else { symbol[..] }
+  if words.get(count) is some(listed) and listed == word { count + 1 } else { none }
 }
 
 fn Lead.is_even(self) -> Bool { @whole.is_empty() and @rival.is_empty() }
 
 fn Lead.after(self, step: Step) -> Lead? {
+  claim every future: Future {
+    evens_out(result, future) == evens_out(self, future.behind(step))
+  }
+
   var whole = copy @whole, rival = copy @rival
   if step.whole is :takes(entry) { whole.push(entry) }
   if step.rival is :takes(entry) { rival.push(entry) }
@@ -224,9 +388,12 @@ fn Lead.after(self, step: Step) -> Lead? {
 // A spot can be reached with very many leads, but two are enough: whatever is said from there
 // on makes up for at most one of them.
 type Seen { leads: Map<Spot, List<Lead?>> = Map() }
+  claim every _, leads in @leads { leads.size < 2 or leads[0] != leads[1] }
 
 // Returns false if there's no need to follow this trail.
 fn Seen.add(edit self, trail: Trail) -> Bool {
+  claim was_added(old self, self, trail, result)
+
   edit leads = @leads.get_or_insert(trail.spot, [])
   if leads.size >= 2 or leads.has(trail.lead) { return false }
   leads.push(trail.lead)

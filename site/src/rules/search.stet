@@ -62,7 +62,7 @@ pub spec fn is_findable(
   }
 }
 
-spec fn meet(a: [Text], b: [Text], may_slip: Bool) -> Bool {
+pub spec fn meet(a: [Text], b: [Text], may_slip: Bool) -> Bool {
   a == b or (may_slip and sounds.are_alike(a, b))
 }
 
@@ -193,7 +193,7 @@ fn Walk.slip(edit self, here: Position, whole: State, rival: State) {
 pub fn silent_moves(network: Network, place: Place) -> List<(Place, Filling?)> {
   claim every move: Move {
     if network.after_silent(place, move) is some(to) {
-      any found in result { found.0 == to }
+      any found in result { found.0 == to and found.1 == move.entry() }
     }
   }
 
@@ -205,6 +205,14 @@ pub fn silent_moves(network: Network, place: Place) -> List<(Place, Filling?)> {
 
   if place.back is some(back) {
     for entry in state.entries { moves.push((Place { state: back }, some(entry))) }
+  }
+
+  prove every name, after in state.slots {
+    moves.has((Place { state: network.list_starts[name], back: after }, none))
+  }
+
+  prove every entry in state.entries {
+    if place.back is some(back) { moves.has((Place { state: back }, some(entry))) }
   }
 
   moves

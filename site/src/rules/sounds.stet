@@ -21,12 +21,34 @@ const faint: List<Text> = ["s", "z", "t", "d", "n", "h"]
 // The gaps between words make no sound, so "check out" and "checkout" come out the same.
 pub fn pronounce(said: Str) -> List<Text> { said.split(' ').list().flat_map(pronounce_word) }
 
-// Each word's sounds, and then the word itself. That has a space in front, which no sound has.
+// The sounds, and then the words as they're written. Those have a space in front, which no sound
+// has.
 pub fn transcribe(said: Str) -> List<Text> {
-  said.split(' ').list().flat_map(word => pronounce_word(word) + [" {word}"])
+  claim is_transcript(result, said)
+
+  heard = pronounce(said)
+  if heard.any(is_written) { panic("a sound begins with a space") }
+  words = said.split(' ').list().map(word => " {word}")
+  prove audible(heard) == heard and audible(words) == []
+  prove written(heard) == [] and written(words) == said.bytes.parts(' ')
+  heard + words
+}
+
+pub spec fn is_transcript(symbols: [Text], said: Str) -> Bool {
+  opaque
+
+  pronounce(said) returns _
+    and audible(symbols) == pronounce(said)
+    and written(symbols) == said.bytes.parts(' ')
 }
 
 pub fn is_written(symbol: Str) -> Bool { symbol.starts_with(" ") }
+
+pub spec fn audible(symbols: [Text]) -> [Text] { symbols.filter(it => not it.starts_with(" ")) }
+
+pub spec fn written(symbols: [Text]) -> [[u8]] {
+  symbols.flat_map(it => if it.starts_with(" ") { [it.bytes[1..]] } else { [] })
+}
 
 pub fn close_to(sound: Str) -> List<Text> { neighbors.get(sound) else [] }
 

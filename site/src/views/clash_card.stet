@@ -28,7 +28,13 @@ pub view ClashCard(all: Vocabulary, clash: Clash, number: Str? = none, children:
     </div>
     <ul class="readings">
       for at, reading in clash.readings() key at {
-        <ReadingRow all={all} reading={reading} place={at} has_buttons={number is not none} shows_entries={clash.is_internal()}/>
+        <ReadingRow
+          all={all}
+          reading={reading}
+          place={at}
+          has_buttons={number is not none}
+          shows_entries={clash.is_internal()}
+        />
       }
     </ul>
   </article>
@@ -40,7 +46,11 @@ view OtherPhrases(all: Vocabulary, clash: Clash) {
   if not @coverage.others.is_empty() {
     <div class="others">
       <p class="muted">
-        if clash.kind.is_guess() { "The same mark covers these guesses" } else { "The same mark covers" }
+        if clash.kind.is_guess() {
+          "The same mark covers these guesses"
+        } else {
+          "The same mark covers"
+        }
       </p>
       <ul class="chips">
         for at, other in @coverage.others key at {
@@ -80,7 +90,13 @@ fn explanation(all: Vocabulary, clash: Clash) -> Text {
 
 // `place` gives the row the color that its reading has in the diagram. Two readings of one command
 // can have the same action, so their rows show the entries too.
-pub view ReadingRow(all: Vocabulary, reading: Reading, place: Size, has_buttons: Bool, shows_entries: Bool = false) {
+pub view ReadingRow(
+  all: Vocabulary,
+  reading: Reading,
+  place: Size,
+  has_buttons: Bool,
+  shows_entries: Bool = false,
+) {
   command = all.commands.get(reading.command) else return
 
   <li class="reading place-{place}">

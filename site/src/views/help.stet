@@ -9,7 +9,10 @@ pub view Help() {
     <div class="columns">
       <div class="stack">
         <h2>"What it finds"</h2>
-        <p><KindBadge kind={:duplicate}/>" Two commands answer to the same words, or one can fill its slots with them in two ways."</p>
+        <p>
+          <KindBadge kind={:duplicate}/>
+          " Two commands answer to the same words, or one can fill its slots with them in two ways."
+        </p>
         <p>
           <KindBadge kind={:chain}/>" A command’s words also run two commands, one after the other."
         </p>

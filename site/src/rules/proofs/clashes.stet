@@ -15,8 +15,13 @@ spec fn Proposals.cover_all(self, all: Vocabulary, id: Id, kind: Kind) -> Bool {
   }
 }
 
+spec fn Proposals.cover_inside(self, all: Vocabulary, id: Id) -> Bool {
+  @cover(:duplicate, [id, id]) or examples.has_one_reading(all, id)
+}
+
 proof fn duplicate_is_findable(all: Vocabulary, example: Match, whole: Index, rival: Index) {
   claim if collide(all, :duplicate, example)
+      and example.whole.command != example.parts[0].command
       and whole.knows(all, example.whole.command)
       and rival.knows(all, example.parts[0].command) {
     is_findable(whole.words, [rival.words], false, example)
@@ -64,17 +69,7 @@ proof fn has_route(index: Index, all: Vocabulary, reading: Reading) {
   claim Spelling.words.of(reading.pieces) == reading.words().parts(' ')
 
   says_what_it_knows(index.words, all, reading)
-  has_the_same_words(reading.pieces)
-}
-
-// It makes no difference where the edges between the pieces fall.
-proof fn has_the_same_words(pieces: [Text]) {
-  decreases pieces.size
-  require pieces.size > 0, every piece in pieces { is_spelled(:words, piece) }
-  claim Spelling.words.of(pieces) == pieces.join(" ").parts(' ')
-
-  last = pieces.size - 1
-  if last > 0 { has_the_same_words(pieces[..last]) }
+  network.has_the_same_words(reading.pieces)
 }
 
 // `involving` only searches for a pair with its own command as the whole.

@@ -71,3 +71,30 @@ proof fn is_a_collision(
   claim collides_with(trial, all.next_id, due.kind, example)
   claim every reading in due.readings { reading.command != all.next_id }
 }
+
+// It's the same hearing, or has another of that command's readings of the same words.
+spec fn is_as_good(all: Vocabulary, shown: Hearing, hearing: Hearing) -> Bool {
+  identical(shown, hearing)
+    or (shown.kind == :duplicate
+      and hearing.kind == :duplicate
+      and shown.situation == hearing.situation
+      and shown.readings[..] is [ours]
+      and hearing.readings.first() is some(theirs)
+      and ours.command == theirs.command
+      and ours.words() == theirs.words()
+      and is_reading(all, ours))
+}
+
+// One of these has its commands, and two do if its command can read its words in two ways.
+spec fn is_shown_fully(all: Vocabulary, hearings: [Hearing], hearing: Hearing) -> Bool {
+  (any shown in hearings { shown.kind == hearing.kind and stands_for(shown, hearing) })
+    and if hearing.kind == :duplicate and hearing.readings.first() is some(known) {
+      shows_twice(hearings, known.command)
+        or examples.has_one_reading_of(all, known.command, known.words())
+    }
+}
+
+proof fn stays_shown(all: Vocabulary, was: [Hearing], now: [Hearing], hearing: Hearing) {
+  require is_shown_fully(all, was, hearing), every one in was { now.has(one) }
+  claim is_shown_fully(all, now, hearing)
+}

@@ -39,7 +39,8 @@ spec fn follow_form(spelling: Spelling, states: [State], form: [Token], id: Id) 
 
 // This is what `symbols` claims, which a proof only knows of a call that has really been made.
 pub spec fn is_spelled(spelling: Spelling, said: Str) -> Bool {
-  spelling != :words or spelling.symbols(said) == said.bytes.parts(' ')
+  (spelling != :words or spelling.symbols(said) == said.bytes.parts(' '))
+    and (spelling != :sounds_and_words or sounds.is_transcript(spelling.symbols(said), said))
 }
 
 spec fn are_spelled(spelling: Spelling, form: [Token]) -> Bool {
@@ -58,7 +59,13 @@ pub spec fn ends(states: [State], at: Size, id: Id) -> Bool {
   states.get(at) is some(state) and any ending in state.endings { ending.command == id }
 }
 
-spec fn has_entry(spelling: Spelling, states: [State], first: Size, list: Str, spoken: Str) -> Bool {
+spec fn has_entry(
+  spelling: Spelling,
+  states: [State],
+  first: Size,
+  list: Str,
+  spoken: Str,
+) -> Bool {
   follow(states, first, spelling.symbols(spoken), :several) is some(last)
     and states.get(last) is some(state)
     and state.entries.has(Filling { list, entry: spoken })

@@ -4,6 +4,10 @@ part of network
 // A move says the next symbol, goes into a slot's list, or comes back with an entry.
 pub spec type Move = speak | enter(list: Text) | leave(Filling)
 
+pub spec fn Move.entry(self) -> Filling? {
+  if self is :leave(filling) { some(filling) } else { none }
+}
+
 pub spec fn Network.after_silent(self, from: Place, move: Move) -> Place? {
   state = try @states.get(from.state)
   match move {
@@ -49,6 +53,19 @@ pub spec fn route(spelling: Spelling, form: [Token], pieces: [Text]) -> [Move] {
     + moves_for(spelling, token, piece)
 }
 
+pub spec fn entries_of(moves: [Move]) -> [Filling] {
+  moves.flat_map(move => if move is :leave(filling) { [filling] } else { [] })
+}
+
+pub proof fn takes_its_entries(spelling: Spelling, form: [Token], pieces: [Text]) {
+  decreases form.size
+  claim entries_of(route(spelling, form, pieces)) == taken(form, pieces)
+
+  if form.size > 0 and pieces.size > 0 {
+    takes_its_entries(spelling, form[..form.size - 1], pieces[..pieces.size - 1])
+  }
+}
+
 pub spec fn Network.can_say(self, reading: Reading) -> Bool {
   moves = route(@spelling, reading.form, reading.pieces)
   @leads(Place { state: start }, moves, @spelling.of(reading.pieces), reading.command)
@@ -62,6 +79,28 @@ pub proof fn says_what_it_knows(network: Network, all: Vocabulary, reading: Read
   prove has_form(network.spelling, network.states, reading.command, reading.form)
 
   form_leads(network, reading.form, reading.pieces, reading.command, [], [])
+}
+
+// It makes no difference where the edges between the pieces fall.
+pub proof fn has_the_same_words(pieces: [Text]) {
+  decreases pieces.size
+  require pieces.size > 0, every piece in pieces { is_spelled(:words, piece) }
+  claim Spelling.words.of(pieces) == pieces.join(" ").parts(' ')
+
+  last = pieces.size - 1
+  if last > 0 { has_the_same_words(pieces[..last]) }
+}
+
+pub proof fn has_its_sounds_and_words(pieces: [Text]) {
+  decreases pieces.size
+  require pieces.size > 0, every piece in pieces { is_spelled(:sounds_and_words, piece) }
+
+  spec symbols = Spelling.sounds_and_words.of(pieces)
+  claim sounds.audible(symbols) == Spelling.sounds.of(pieces)
+  claim sounds.written(symbols) == pieces.join(" ").parts(' ')
+
+  last = pieces.size - 1
+  if last > 0 { has_its_sounds_and_words(pieces[..last]) }
 }
 
 spec fn fills(network: Network, token: Token, piece: Str) -> Bool {

@@ -107,22 +107,22 @@ spec fn is_finished(all: Vocabulary, walk: Walk, found: [Match]) -> Bool {
 }
 
 // What's left of one side's route.
-spec data Rest { moves: [Move], symbols: [Text] }
+pub spec data Rest { moves: [Move], symbols: [Text] }
 
-spec fn Rest.of(network: Network, reading: Reading) -> Rest {
+pub spec fn Rest.of(network: Network, reading: Reading) -> Rest {
   Rest {
     moves: route(network.spelling, reading.form, reading.pieces),
     symbols: network.spelling.of(reading.pieces),
   }
 }
 
-spec fn Rest.is_silent(self) -> Bool { @moves.size > 0 and @moves[0] is not :speak }
+pub spec fn Rest.is_silent(self) -> Bool { @moves.size > 0 and @moves[0] is not :speak }
 
-spec fn Rest.leads(self, network: Network, from: Place, id: Id) -> Bool {
+pub spec fn Rest.leads(self, network: Network, from: Place, id: Id) -> Bool {
   network.leads(from, @moves, @symbols, id)
 }
 
-spec fn Rest.next(self) -> Rest {
+pub spec fn Rest.next(self) -> Rest {
   if @moves.is_empty() { return self }
   Rest {
     moves: @moves[1..],
@@ -131,13 +131,13 @@ spec fn Rest.next(self) -> Rest {
 }
 
 // Where its first move goes.
-spec fn Rest.place(self, network: Network, from: Place) -> Place {
+pub spec fn Rest.place(self, network: Network, from: Place) -> Place {
   if @is_silent() { return network.after_silent(from, @moves[0]) else from }
   symbol = @symbols.first() else return from
   network.after_spoken(from, symbol) else from
 }
 
-proof fn takes_a_move(rest: Rest, network: Network, from: Place, id: Id) {
+pub proof fn takes_a_move(rest: Rest, network: Network, from: Place, id: Id) {
   require rest.leads(network, from, id)
   claim network.states.get(from.state) is some(state)
     and (state.owner == :several or state.owner == :only(id))

@@ -1,0 +1,379 @@
+// Why the depth-first walk misses nothing. A plan is the rest of some wanted example. Whenever the
+// walk leaves a trail from which a plan could be carried out, it keeps one for the plan's next
+// step.
+part of quest
+
+// What each side has yet to say, and the entries that it has yet to take.
+spec data Future {
+  whole: [Text],
+  rival: [Text],
+  whole_entries: [Filling],
+  rival_entries: [Filling],
+}
+
+spec fn Act.symbols(self) -> [Text] {
+  if self is :says(symbol) { [symbol] } else { [] }
+}
+
+spec fn Act.entries(self) -> [Filling] {
+  if self is :takes(entry) { [entry] } else { [] }
+}
+
+spec fn Future.behind(self, step: Step) -> Future {
+  Future {
+    whole: step.whole.symbols() + @whole,
+    rival: step.rival.symbols() + @rival,
+    whole_entries: step.whole.entries() + @whole_entries,
+    rival_entries: step.rival.entries() + @rival_entries,
+  }
+}
+
+// The two sides would end up with the same entries.
+spec fn evens_out(lead: Lead?, future: Future) -> Bool {
+  lead is some(it) and it.whole + future.whole_entries == it.rival + future.rival_entries
+}
+
+spec fn Quest.completes(self, progress: Progress, future: Future) -> Bool {
+  @listed.get(progress.wording) is some(wording)
+    and progress.whole <= wording.whole.size
+    and progress.rival <= wording.rival.size
+    and wording.whole[progress.whole..] == @words_in(future.whole)
+    and wording.rival[progress.rival..] == @words_in(future.rival)
+}
+
+// Going on from the trail in this way would give an example of the sort that's wanted.
+spec fn Quest.is_promising(self, trail: Trail, future: Future) -> Bool {
+  (any progress in trail.spot.followed { @completes(progress, future) }) == @wants_listed
+    and not evens_out(trail.lead, future)
+}
+
+// `later` is the route of the rival's second command, until it begins.
+spec data Plan { position: Position, whole: Rest, rival: Rest, later: Rest }
+
+spec fn nothing_left() -> Rest { Rest { moves: [], symbols: [] } }
+
+spec fn Quest.plan_for(self, example: Match) -> Plan {
+  Plan {
+    position: search.origin(may_slip: @is_by_ear()),
+    whole: Rest.of(@whole, example.whole),
+    rival: if example.parts.first() is some(first) {
+      Rest.of(@rivals[0], first)
+    } else {
+      nothing_left()
+    },
+    later: if example.parts[..] is [_, second] and @rivals.size == 2 {
+      Rest.of(@rivals[1], second)
+    } else {
+      nothing_left()
+    },
+  }
+}
+
+spec fn Plan.future(self) -> Future {
+  Future {
+    whole: @whole.symbols,
+    rival: @rival.symbols + @later.symbols,
+    whole_entries: entries_of(@whole.moves),
+    rival_entries: entries_of(@rival.moves) + entries_of(@later.moves),
+  }
+}
+
+spec fn Plan.size(self) -> Int {
+  @whole.moves.size + @rival.moves.size + @later.moves.size + Int(@position.split is none)
+}
+
+spec fn Quest.rival_at(self, here: Position) -> Network {
+  @rivals[if here.split is none { 0 } else { @rivals.size - 1 }]
+}
+
+// Its routes lead to the ends of the commands, and what they say meets.
+spec fn Quest.can_follow(self, plan: Plan) -> Bool {
+  here = plan.position
+  rival = @commands[if here.split is none { 1 } else { @commands.size - 1 }]
+  plan.whole.leads(@whole, here.whole, @commands[0])
+    and plan.rival.leads(@rival_at(here), here.rival, rival)
+    and meet(@heard(plan.future().whole), @heard(plan.future().rival), here.may_slip)
+    and (here.split is not some(split) or ends(@rivals[0].states, split, @commands[1]))
+    and if @awaits_second(here) {
+      plan.later.leads(@rivals[1], Place { state: start }, @commands[2])
+    } else {
+      plan.later.moves.is_empty() and plan.later.symbols.is_empty()
+    }
+}
+
+spec fn Quest.is_viable(self, trail: Trail, plan: Plan) -> Bool {
+  trail.spot.position == plan.position and @can_follow(plan) and @is_promising(trail, plan.future())
+}
+
+spec fn Quest.is_done(self, plan: Plan) -> Bool {
+  not @awaits_second(plan.position) and plan.whole.moves.is_empty() and plan.rival.moves.is_empty()
+}
+
+// Which sides make their next move, and whether that uses up the slip.
+spec data Turn { whole: Bool = false, rival: Bool = false, slips: Bool = false }
+
+spec fn Quest.goes_alone(self, rest: Rest) -> Bool {
+  rest.is_silent() or (@is_by_ear() and rest.symbols.size > 0 and rest.symbols[0].starts_with(" "))
+}
+
+spec fn Quest.turn(self, plan: Plan) -> Turn {
+  if @goes_alone(plan.whole) { return Turn { whole: true } }
+  if @goes_alone(plan.rival) { return Turn { rival: true } }
+  (a, b) = (@heard(plan.future().whole), @heard(plan.future().rival))
+  if a == b or not sounds.slips_first(a, b) { return Turn { whole: true, rival: true } }
+  Turn { whole: a.size >= b.size, rival: a.size <= b.size, slips: true }
+}
+
+spec fn Quest.splits(self, plan: Plan) -> Bool {
+  @awaits_second(plan.position) and plan.rival.moves.is_empty()
+}
+
+spec fn first_act(rest: Rest) -> Act {
+  if rest.is_silent() { return taking(rest.moves[0].entry()) }
+  if rest.symbols.first() is some(symbol) and symbol.size <= Size.max_items() {
+    :says(symbol)
+  } else {
+    :waits
+  }
+}
+
+spec fn Quest.step(self, plan: Plan) -> Step {
+  here = plan.position
+  if @splits(plan) { return Step { to: here.after_first() } }
+  turn = @turn(plan)
+  Step {
+    to: Position {
+      whole: if turn.whole { plan.whole.place(@whole, here.whole) } else { here.whole },
+      rival: if turn.rival { plan.rival.place(@rival_at(here), here.rival) } else { here.rival },
+      split: here.split,
+      may_slip: here.may_slip and not turn.slips,
+    },
+    whole: if turn.whole { first_act(plan.whole) } else { :waits },
+    rival: if turn.rival { first_act(plan.rival) } else { :waits },
+  }
+}
+
+spec fn Quest.next(self, plan: Plan) -> Plan {
+  position = @step(plan).to
+  if @splits(plan) {
+    return Plan { ..plan, position, rival: plan.later, later: nothing_left() }
+  }
+
+  Plan {
+    ..plan,
+    position,
+    whole: if @turn(plan).whole { plan.whole.next() } else { plan.whole },
+    rival: if @turn(plan).rival { plan.rival.next() } else { plan.rival },
+  }
+}
+
+spec fn Quest.has_steps(self, steps: [Step], here: Position) -> Bool {
+  whole = @whole.states.get(here.whole.state) else return false
+  rival = @rival_at(here).states.get(here.rival.state) else return false
+  slipped = Position { ..here, may_slip: false }
+  has_silent_steps(steps, here, @whole, @rival_at(here))
+    and (not @awaits_second(here)
+      or rival.endings.is_empty()
+      or steps.has(Step { to: here.after_first() }))
+    and has_shared_steps(steps, here, whole, rival)
+    and (not @is_by_ear() or has_lone_steps(steps, here, whole, rival, :written))
+    and (not here.may_slip or has_close_steps(steps, slipped, whole, rival))
+    and (not here.may_slip or has_lone_steps(steps, slipped, whole, rival, :faint))
+}
+
+spec fn has_silent_steps(steps: [Step], here: Position, whole: Network, rival: Network) -> Bool {
+  (every move: Move {
+    if whole.after_silent(here.whole, move) is some(to) {
+      steps.has(Step { to: Position { ..here, whole: to }, whole: taking(move.entry()) })
+    }
+  })
+    and every move: Move {
+      if rival.after_silent(here.rival, move) is some(to) {
+        steps.has(Step { to: Position { ..here, rival: to }, rival: taking(move.entry()) })
+      }
+    }
+}
+
+spec fn has_shared_steps(steps: [Step], here: Position, whole: State, rival: State) -> Bool {
+  every symbol, _ in whole.next { has_shared_step(steps, here, whole, rival, symbol) }
+}
+
+spec fn has_shared_step(
+  steps: [Step],
+  here: Position,
+  whole: State,
+  rival: State,
+  symbol: Text,
+) -> Bool {
+  if whole.next.get(symbol) is some(next) and rival.next.get(symbol) is some(rival_next) {
+    steps.has(Step { to: here.moved(next, rival_next), whole: :says(symbol), rival: :says(symbol) })
+  }
+}
+
+spec fn has_lone_steps(
+  steps: [Step],
+  here: Position,
+  whole: State,
+  rival: State,
+  loner: Loner,
+) -> Bool {
+  (every symbol, next in whole.next {
+    if loner.has(symbol) {
+      steps.has(Step { to: here.moved(next, here.rival.state), whole: :says(symbol) })
+    }
+  })
+    and every symbol, next in rival.next {
+      if loner.has(symbol) {
+        steps.has(Step { to: here.moved(here.whole.state, next), rival: :says(symbol) })
+      }
+    }
+}
+
+spec fn has_close_steps(steps: [Step], here: Position, whole: State, rival: State) -> Bool {
+  every sound, next in whole.next {
+    every close in sounds.close_to(sound) {
+      if rival.next.get(close) is some(rival_next) {
+        steps.has(Step {
+          to: here.moved(next, rival_next),
+          whole: :says(sound),
+          rival: :says(close),
+        })
+      }
+    }
+  }
+}
+
+proof fn takes_a_step(quest: Quest, steps: [Step], plan: Plan) {
+  require quest.has_steps(steps, plan.position), quest.can_follow(plan), not quest.is_done(plan)
+  claim steps.has(quest.step(plan))
+
+  goes_on(quest, plan)
+}
+
+proof fn acts_first(rest: Rest) {
+  claim entries_of(rest.moves) == first_act(rest).entries() + entries_of(rest.next().moves)
+
+  if rest.moves.size > 0 { prove rest.moves == [rest.moves[0]] + rest.moves[1..] }
+}
+
+proof fn is_heard_first(quest: Quest, symbols: [Text]) {
+  require symbols.size > 0
+
+  spec is_passed = quest.is_by_ear() and symbols[0].starts_with(" ")
+  claim quest.heard(symbols)
+    == (if is_passed { [] } else { [symbols[0]] }) + quest.heard(symbols[1..])
+
+  prove symbols == [symbols[0]] + symbols[1..]
+}
+
+proof fn still_meets(quest: Quest, plan: Plan) {
+  require quest.can_follow(plan), not quest.is_done(plan)
+
+  spec next = quest.next(plan)
+  claim meet(
+    quest.heard(next.future().whole),
+    quest.heard(next.future().rival),
+    next.position.may_slip,
+  )
+
+  here = plan.position
+  (ours, theirs) = (plan.future().whole, plan.future().rival)
+  takes_a_move(plan.whole, quest.whole, here.whole, quest.commands[0])
+  takes_a_move(
+    plan.rival,
+    quest.rival_at(here),
+    here.rival,
+    quest.commands[if here.split is none { 1 } else { quest.commands.size - 1 }],
+  )
+  if quest.splits(plan) { return }
+  if ours.size > 0 { is_heard_first(quest, ours) }
+  if theirs.size > 0 { is_heard_first(quest, theirs) }
+  turn = quest.turn(plan)
+  prove next.future().whole
+    == if turn.whole and not plan.whole.is_silent() { ours[1..] } else { ours }
+  prove next.future().rival
+    == if turn.rival and not plan.rival.is_silent() { theirs[1..] } else { theirs }
+}
+
+proof fn goes_on(quest: Quest, plan: Plan) {
+  require quest.can_follow(plan), not quest.is_done(plan)
+
+  spec next = quest.next(plan)
+  claim quest.can_follow(next)
+  claim next.size() < plan.size()
+  claim identical(plan.future(), next.future().behind(quest.step(plan)))
+
+  here = plan.position
+  still_meets(quest, plan)
+  acts_first(plan.whole)
+  acts_first(plan.rival)
+  takes_a_move(plan.whole, quest.whole, here.whole, quest.commands[0])
+  takes_a_move(
+    plan.rival,
+    quest.rival_at(here),
+    here.rival,
+    quest.commands[if here.split is none { 1 } else { quest.commands.size - 1 }],
+  )
+}
+
+spec fn Seen.has(self, trail: Trail) -> Bool {
+  @leads.get(trail.spot) is some(leads) and leads.has(trail.lead)
+}
+
+// The trail was added, or else it was there already, or two others were at its spot.
+spec fn was_added(was: Seen, now: Seen, trail: Trail, is_new: Bool) -> Bool {
+  (every other: Trail {
+    now.has(other) == (was.has(other) or (is_new and other == trail))
+  })
+    and (is_new or was.has(trail) or (was.leads.get(trail.spot) is some(leads) and leads.size >= 2))
+}
+
+spec fn Quest.is_served(self, seen: Seen, plan: Plan) -> Bool {
+  any trail: Trail { seen.has(trail) and @is_viable(trail, plan) }
+}
+
+spec fn Quest.is_pending(self, seen: Seen, waiting: [(Trail, Size)], plan: Plan) -> Bool {
+  @is_served(seen, plan) or any one in waiting { @is_viable(one.0, plan) }
+}
+
+proof fn keeps_enough(quest: Quest, was: Seen, now: Seen, trail: Trail, is_new: Bool) {
+  require was_added(was, now, trail, is_new)
+  claim every plan: Plan {
+    quest.is_served(now, plan) == (quest.is_served(was, plan) or quest.is_viable(trail, plan))
+  }
+
+  claim if not is_new {
+    every plan: Plan { quest.is_served(now, plan) == quest.is_served(was, plan) }
+  }
+
+  if was.leads.get(trail.spot) is some(leads) and leads.size >= 2 {
+    (one, other) = (Trail { ..trail, lead: leads[0] }, Trail { ..trail, lead: leads[1] })
+    prove every plan: Plan {
+      if quest.is_viable(trail, plan) { quest.is_served(was, plan) }
+    } by {
+      one_lead_evens_out(one.lead, other.lead, plan.future())
+      prove was.has(one) and was.has(other)
+      prove quest.is_viable(one, plan) or quest.is_viable(other, plan)
+    }
+  }
+}
+
+proof fn one_lead_evens_out(a: Lead?, b: Lead?, future: Future) {
+  claim if evens_out(a, future) and evens_out(b, future) { a == b }
+}
+
+proof fn none_is_served(quest: Quest, seen: Seen, plan: Plan) {
+  decreases plan.size()
+  require every one: Plan {
+    if quest.is_served(seen, one) {
+      not quest.is_done(one) and quest.is_served(seen, quest.next(one))
+    }
+  }
+
+  claim not quest.is_served(seen, plan)
+
+  if quest.is_served(seen, plan) {
+    goes_on(quest, plan)
+    none_is_served(quest, seen, quest.next(plan))
+  }
+}

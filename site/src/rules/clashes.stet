@@ -187,9 +187,7 @@ fn Proposals.search_inside(edit self, all: Vocabulary, commands: [Id]) {
   claim @keep(old self)
   claim every id in commands { @cover_inside(all, id) }
 
-  for at, id in commands {
-    invariant @keep(old self) and every done in commands[..at] { @cover_inside(all, done) }
-
+  for id in commands {
     if examples.two_readings(all, id) is some(found) { @add(:duplicate, found) }
   }
 }

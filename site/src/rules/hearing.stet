@@ -59,6 +59,7 @@ spec fn are_two_readings(one: Hearing, other: Hearing, id: Id) -> Bool {
   a.command == id and b.command == id and are_different(a, b)
 }
 
+// Returns a hearing for each set of commands that the words fit, and two if one reads them twice.
 pub fn hear(all: Vocabulary, said: [Text], context: Id, index: Index) -> List<Hearing> {
   require not all.commands.has(all.next_id)
   claim if succeeds {
@@ -141,14 +142,10 @@ fn with_second_reading(all: Vocabulary, hearing: Hearing) -> List<Hearing> {
   if hearing.kind != :duplicate { return [hearing] }
   [known] = hearing.readings[..] else panic("a duplicate is heard as one command")
   words = known.said()
-  prove words == known.words()
   found = examples.two_readings(all, known.command, said: words) else return [hearing]
   both = clash.confirm(all, :duplicate, found) else panic("the command can be active")
   if both.whole.said() != words { panic("the search gave an example with other words") }
-  one = Hearing { ..hearing, readings: [both.whole] }
-  other = Hearing { ..hearing, readings: both.parts }
-  prove are_two_readings(one, other, known.command)
-  [one, other]
+  [Hearing { ..hearing, readings: [both.whole] }, Hearing { ..hearing, readings: both.parts }]
 }
 
 // The utterance is tried as a new command in `context`, and each of its clashes is a way to hear

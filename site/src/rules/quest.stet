@@ -19,6 +19,7 @@ pub fn Wording.of(whole: Str, rival: Str) -> Wording {
   Wording { whole: Spelling.words.symbols(whole), rival: Spelling.words.symbols(rival) }
 }
 
+// The networks to walk in step, and the command that each side has to end in.
 pub data Quest {
   whole: Frozen<Network>,
   rivals: List<Frozen<Network>>,
@@ -75,6 +76,7 @@ data Spot { position: Position, followed: List<Progress> }
 // `lead` is none once the two readings are sure to differ.
 data Trail { spot: Spot, lead: Lead? }
 
+// Returns the first example of the sort that's wanted. It's the same one every time.
 pub fn Quest.first(self) -> Match? {
   claim if result is some(found) { found.commands() == @commands }
   claim if result is none {
@@ -152,7 +154,6 @@ fn Quest.successors(self, trail: Trail) -> List<(Trail, Note)> {
   } by {
     takes_a_step(self, steps, plan)
     goes_on(self, plan)
-    prove @is_promising(trail, @next(plan).future().behind(@step(plan)))
     prove every at, step in steps {
       if step == @step(plan) { @is_viable(found[at].0, @next(plan)) }
     }
@@ -342,11 +343,6 @@ fn Quest.after(self, trail: Trail, step: Step) -> Trail {
 fn Quest.progress_after(self, progress: Progress, step: Step) -> Progress? {
   claim every future: Future {
     (result is some(next) and @completes(next, future)) == @completes(progress, future.behind(step))
-  } by {
-    prove @words_in(future.behind(step).whole)
-      == @words_in(step.whole.symbols()) + @words_in(future.whole)
-    prove @words_in(future.behind(step).rival)
-      == @words_in(step.rival.symbols()) + @words_in(future.rival)
   }
 
   wording = @listed[progress.wording]

@@ -58,6 +58,7 @@ proof fn is_shown_if_listed(wanted: Quest, shown: [Clash], kind: Kind, example: 
   prove every at, one in shown {
     if has_wording(kind, wanted.listed[at], example) { are_worded_alike(kind, one, example) }
   } by {
+    // A guess has words of its own on each side.
     are_told_by_words(one.whole.words(), example.whole.words())
     are_told_by_words(one.parts[0].words(), example.parts[0].words())
   }
@@ -75,12 +76,10 @@ proof fn is_wanted_or_listed(all: Vocabulary, wanted: Quest, known: Clash, examp
     or any wording in wanted.listed { has_wording(known.kind, wording, example) }
 
   (first, last) = (example.parts[0], example.parts[example.parts.size - 1])
-  prove example.parts.size == wanted.rivals.size and example.whole.command == wanted.commands[0]
   prove first.command == wanted.commands[1] and last.command == wanted.commands[wanted.rivals.size]
   has_words(wanted.whole, all, example.whole)
   has_words(wanted.rivals[0], all, first)
   has_words(wanted.rivals[wanted.rivals.size - 1], all, last)
-  parts_join(first.words(), ' ', last.words())
 }
 
 proof fn are_told_by_words(a: [u8], b: [u8]) {
@@ -94,10 +93,6 @@ proof fn reads_one_way(all: Vocabulary, a: Reading, b: Reading) {
   require is_reading(all, a), is_reading(all, b), a.command == b.command, a.words() == b.words()
   require is_read_one_way(all, all.commands[a.command].phrase.forms)
   claim a.form == b.form and a.pieces == b.pieces
-
-  prove is_word_by_word(all, a.form)
-    and is_word_by_word(all, b.form)
-    and not part_at_a_slot(a.form, b.form)
 
   stay_together(all, a, b, 0)
 }

@@ -252,8 +252,6 @@ proof fn takes_a_step(quest: Quest, steps: [Step], plan: Plan) {
 
 proof fn acts_first(rest: Rest) {
   claim entries_of(rest.moves) == first_act(rest).entries() + entries_of(rest.next().moves)
-
-  if rest.moves.size > 0 { prove rest.moves == [rest.moves[0]] + rest.moves[1..] }
 }
 
 proof fn is_heard_first(quest: Quest, symbols: [Text]) {
@@ -262,8 +260,6 @@ proof fn is_heard_first(quest: Quest, symbols: [Text]) {
   spec is_passed = quest.is_by_ear() and symbols[0].starts_with(" ")
   claim quest.heard(symbols)
     == (if is_passed { [] } else { [symbols[0]] }) + quest.heard(symbols[1..])
-
-  prove symbols == [symbols[0]] + symbols[1..]
 }
 
 proof fn still_meets(quest: Quest, plan: Plan) {
@@ -276,16 +272,10 @@ proof fn still_meets(quest: Quest, plan: Plan) {
     next.position.may_slip,
   )
 
-  here = plan.position
   (ours, theirs) = (plan.future().whole, plan.future().rival)
-  takes_a_move(plan.whole, quest.whole, here.whole, quest.commands[0])
-  takes_a_move(
-    plan.rival,
-    quest.rival_at(here),
-    here.rival,
-    quest.commands[if here.split is none { 1 } else { quest.commands.size - 1 }],
-  )
   if quest.splits(plan) { return }
+
+  // Each side that speaks loses its first symbol, and so its first sound unless that's a word.
   if ours.size > 0 { is_heard_first(quest, ours) }
   if theirs.size > 0 { is_heard_first(quest, theirs) }
   turn = quest.turn(plan)
@@ -352,8 +342,6 @@ proof fn keeps_enough(quest: Quest, was: Seen, now: Seen, trail: Trail, is_new: 
       if quest.is_viable(trail, plan) { quest.is_served(was, plan) }
     } by {
       one_lead_evens_out(one.lead, other.lead, plan.future())
-      prove was.has(one) and was.has(other)
-      prove quest.is_viable(one, plan) or quest.is_viable(other, plan)
     }
   }
 }
@@ -372,6 +360,7 @@ proof fn none_is_served(quest: Quest, seen: Seen, plan: Plan) {
 
   claim not quest.is_served(seen, plan)
 
+  // Its next step would be served too, and so on for ever, but a plan gets shorter at each.
   if quest.is_served(seen, plan) {
     goes_on(quest, plan)
     none_is_served(quest, seen, quest.next(plan))

@@ -11,6 +11,7 @@ import ./readings { Reading, are_different, is_reading }
 import ./search { Match }
 import ./sounds
 import ./vocabulary { Vocabulary }
+import ./word_lists { Entry }
 
 part proofs/examples
 
@@ -68,21 +69,26 @@ pub fn two_readings(all: Vocabulary, id: Id, said: Str? = none) -> Match? {
   found
 }
 
-// Most commands plainly have one reading, which saves a walk through their lists. Each piece is one
-// word, but for a slot at the end, and any two forms part at plain words or where one of them ends.
+// Most commands plainly have one reading, which saves a walk through their lists. It's clear where
+// each piece ends, and any two forms part at plain words or where one of them ends.
 fn is_read_one_way(all: Vocabulary, forms: [Form]) -> Bool {
-  forms.all(form => is_word_by_word(all, form))
+  forms.all(form => has_clear_edges(all, form))
     and forms.all(a => forms.all(b => not part_at_a_slot(a, b)))
 }
 
-fn is_word_by_word(all: Vocabulary, form: [Token]) -> Bool {
+fn has_clear_edges(all: Vocabulary, form: [Token]) -> Bool {
   every at, token in form {
     match token {
       :word(word) => not word.has(' ')
-      :slot(name) =>
-        at == form.size - 1 or all.lists[name].entries.all(it => not it.spoken.has(' '))
+      :slot(name) => at == form.size - 1 or not may_run_into(all.lists[name].entries, form[at + 1])
     }
   }
+}
+
+// An entry of several words may have the next token's word among its later ones.
+fn may_run_into(entries: [Entry], next: Token) -> Bool {
+  inside = if next is :word(word) { " {word}" } else { " " }
+  entries.any(it => it.spoken.contains(inside))
 }
 
 fn part_at_a_slot(a: [Token], b: [Token]) -> Bool {

@@ -24,6 +24,7 @@ test "readings differ in an entry, in its list, in their order, or in whether on
   expect both(`go ({number} two | one {number})`) == "go/one/two = go/one/two"
   expect both(`pick ({fruit} | {color})`) == "pick/orange = pick/orange"
   expect both(`{ones} {ones}`) == "one one/one = one/one one"
+  expect both(`{ones} one {ones}`) == "one one/one/one = one/one/one one"
   expect both(`pick ({fruit} | apple)`) == "pick/apple = pick/apple"
 }
 
@@ -93,6 +94,6 @@ test "a command that plainly has one reading isn't walked" {
     "long",
     List.filled_by(500, n => "a{"b".repeat(n % 20)} c{"d".repeat(n / 20)}").join("\n"),
   )
-  id = add(edit all, `go (up | down) {number} [{long}]`)
+  id = add(edit all, `go (up | down) {number} {long} [to {long}]`)
   expect sim.bytes_allocated(() => _ = two_readings(all, id)) < 1000
 }

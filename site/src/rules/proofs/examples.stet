@@ -101,8 +101,8 @@ proof fn stay_together(all: Vocabulary, a: Reading, b: Reading, at: Size) {
   decreases a.form.size - at
   require is_reading(all, a),
     is_reading(all, b),
-    is_word_by_word(all, a.form),
-    is_word_by_word(all, b.form)
+    has_clear_edges(all, a.form),
+    has_clear_edges(all, b.form)
   require not part_at_a_slot(a.form, b.form)
   require at < a.form.size, at < b.form.size, a.form[..at] == b.form[..at]
   require a.pieces[at..].join(" ") == b.pieces[at..].join(" ")
@@ -110,7 +110,39 @@ proof fn stay_together(all: Vocabulary, a: Reading, b: Reading, at: Size) {
 
   joins_from_the_front(a.pieces[at..])
   joins_from_the_front(b.pieces[at..])
+  is_no_shorter(all, a, b, at)
+  is_no_shorter(all, b, a, at)
   if at + 1 < a.form.size and at + 1 < b.form.size { stay_together(all, a, b, at + 1) }
+}
+
+// If one entry were the start of the other, the longer would run into what follows the shorter.
+proof fn is_no_shorter(all: Vocabulary, a: Reading, b: Reading, at: Size) {
+  require is_reading(all, a), is_reading(all, b), has_clear_edges(all, a.form)
+  require at < a.form.size, at < b.form.size
+  require a.pieces[at..].join(" ") == b.pieces[at..].join(" ")
+  claim if a.form[at] == b.form[at] { a.pieces[at].size >= b.pieces[at].size }
+
+  joins_from_the_front(a.pieces[at..])
+  joins_from_the_front(b.pieces[at..])
+  (ours, theirs) = (a.pieces[at].bytes, b.pieces[at].bytes)
+  if a.form[at] == b.form[at] and ours.size < theirs.size {
+    prove at + 1 < a.form.size and theirs[ours.size] == ' '
+    joins_from_the_front(a.pieces[at + 1..])
+    next: [u8] = if a.form[at + 1] is :word(word) { word.bytes } else { [] }
+    runs_into(a.pieces[at..], ours.size, next, theirs)
+  }
+}
+
+proof fn runs_into(pieces: [Text], end: Int, word: [u8], longer: [u8]) {
+  spec said = pieces.join(" ")
+
+  require 0 <= end < longer.size, said[end..].starts_with(" " + word), not word.has(' ')
+  require said == longer or said.starts_with(longer + " ")
+
+  claim longer.contains(" " + word)
+
+  prove end + word.size < longer.size
+  prove longer[end..end + word.size + 1] == " " + word
 }
 
 proof fn joins_from_the_front(pieces: [Text]) {

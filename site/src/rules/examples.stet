@@ -17,6 +17,8 @@ part proofs/examples
 
 // It's two ways for the command to take the same words.
 pub spec fn is_read_twice(all: Vocabulary, id: Id, example: Match) -> Bool {
+  opaque
+
   collide(all, :duplicate, example) and example.commands() == [id, id]
 }
 
@@ -41,10 +43,7 @@ pub fn two_readings(all: Vocabulary, id: Id, said: Str? = none) -> Match? {
   claim if result is none and said is some(words) { has_one_reading_of(all, id, words) }
 
   if is_read_one_way(all, all.commands[id].phrase.forms) {
-    prove every example: Match { not is_read_twice(all, id, example) } by {
-      if is_read_twice(all, id, example) { reads_one_way(all, example.whole, example.parts[0]) }
-    }
-
+    proof needs_no_walk(all, id, said else "")
     return none
   }
 
@@ -56,14 +55,8 @@ pub fn two_readings(all: Vocabulary, id: Id, said: Str? = none) -> Match? {
   }
 
   found = wanted.first()
-  prove every example: Match {
-    if is_read_twice(all, id, example)
-        and (said is not some(words) or example.whole.words() == words) {
-      wanted.wants(example)
-    }
-  } by {
-    has_words(wanted.whole, all, example.whole)
-    has_words(wanted.whole, all, example.parts[0])
+  if found is none {
+    proof misses_no_reading(all, wanted, id, said else "")
   }
 
   found

@@ -89,6 +89,47 @@ proof fn are_told_by_words(a: [u8], b: [u8]) {
   parts_rejoin(b, b.parts(' '), " ")
 }
 
+proof fn misses_no_reading(all: Vocabulary, wanted: Quest, id: Id, said: Str) {
+  require wanted.commands == [id, id], wanted.wants_different
+  require wanted.whole.spelling == :words, wanted.whole.knows(all, id)
+  require identical(wanted.rivals[0], wanted.whole)
+  require every example: Match { not wanted.wants(example) }
+
+  spec words = said.bytes.parts(' ')
+  claim if not wanted.wants_listed and wanted.listed.is_empty() { has_one_reading(all, id) }
+  claim if wanted.wants_listed
+      and wanted.listed[..] is [only]
+      and only.whole == words
+      and only.rival == words {
+    has_one_reading_of(all, id, said.bytes)
+  }
+
+  prove every example: Match {
+    if is_read_twice(all, id, example) {
+      own = example.whole.words().parts(' ')
+      (any wording in wanted.listed { wording.whole == own and wording.rival == own })
+        != wanted.wants_listed
+    }
+  } by {
+    has_words(wanted.whole, all, example.whole)
+    has_words(wanted.whole, all, example.parts[0])
+    prove not wanted.wants(example)
+  }
+
+  prove every example: Match {
+    if example.whole.words() == said.bytes { example.whole.words().parts(' ') == words }
+  }
+}
+
+proof fn needs_no_walk(all: Vocabulary, id: Id, said: Str) {
+  require all.commands.has(id), is_read_one_way(all, all.commands[id].phrase.forms)
+  claim has_one_reading(all, id) and has_one_reading_of(all, id, said.bytes)
+
+  prove every example: Match { not is_read_twice(all, id, example) } by {
+    if is_read_twice(all, id, example) { reads_one_way(all, example.whole, example.parts[0]) }
+  }
+}
+
 proof fn reads_one_way(all: Vocabulary, a: Reading, b: Reading) {
   require is_reading(all, a), is_reading(all, b), a.command == b.command, a.words() == b.words()
   require is_read_one_way(all, all.commands[a.command].phrase.forms)

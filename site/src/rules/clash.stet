@@ -72,8 +72,6 @@ pub proof fn exact_clashes_collide(all: Vocabulary, clash: Clash) {
   require is_real(all, clash), not clash.kind.is_guess()
 
   claim collide(all, clash.kind, clash.example())
-
-  prove are_active(all, clash.example().commands(), clash.situation)
 }
 
 // It's a clash of that kind between just those commands, though a duplicate will do for a guess.

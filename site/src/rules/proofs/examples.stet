@@ -58,8 +58,9 @@ proof fn is_shown_if_listed(wanted: Quest, shown: [Clash], kind: Kind, example: 
   prove every at, one in shown {
     if has_wording(kind, wanted.listed[at], example) { are_worded_alike(kind, one, example) }
   } by {
-    // A guess has words of its own on each side.
     are_told_by_words(one.whole.words(), example.whole.words())
+
+    // A guess has words of its own on the other side too.
     are_told_by_words(one.parts[0].words(), example.parts[0].words())
   }
 }
@@ -113,9 +114,9 @@ proof fn misses_no_reading(all: Vocabulary, wanted: Quest, id: Id, said: Str) {
   } by {
     has_words(wanted.whole, all, example.whole)
     has_words(wanted.whole, all, example.parts[0])
-    prove not wanted.wants(example)
   }
 
+  // So an example in the words that were said would have had the listed wording.
   prove every example: Match {
     if example.whole.words() == said.bytes { example.whole.words().parts(' ') == words }
   }
@@ -182,7 +183,6 @@ proof fn runs_into(pieces: [Text], end: Int, word: [u8], longer: [u8]) {
 
   claim longer.contains(" " + word)
 
-  prove end + word.size < longer.size
   prove longer[end..end + word.size + 1] == " " + word
 }
 

@@ -89,6 +89,18 @@ test "every tab fits a phone" {
   }
 }
 
+test "every tab's whole name shows on a phone" {
+  tab = open_tab("/")
+  width = each(320, 360, 390)
+  tab.resize(width, 740)
+  expect not tab.overflows_horizontally(css("[role=tablist]"))
+  for name in tab.texts(role(:tab)) {
+    box = tab.bounding_box(role(:tab, name))
+    expect box.x >= 0.0 and box.x + box.width <= F64(width)
+    expect not tab.overflows_horizontally(role(:tab, name))
+  }
+}
+
 test "random clicking and typing never breaks the page" {
   set_time_limit(2m)
   open_tab("/").run_random_steps(150)

@@ -5,7 +5,7 @@ import ./readings { Reading, are_different, is_reading }
 import ./network { Spelling }
 import ./search { Match, Slip }
 import ./sounds
-import ./vocabulary { Vocabulary, are_active, are_together }
+import ./vocabulary { Vocabulary, are_active, are_chainable, are_together }
 
 pub type Kind = duplicate | chain | sound_alike
 pub Kind is Json
@@ -43,6 +43,7 @@ pub spec fn is_real(all: Vocabulary, clash: Clash) -> Bool {
     and (every part in clash.parts { is_heard(all, part, clash.situation) })
     and if clash.kind == :chain {
       clash.whole.words() == clash.parts[0].words() + " " + clash.parts[1].words()
+        and are_chainable(all, clash.parts[0].command, clash.parts[1].command)
     } else {
       (clash.whole.words() == clash.parts[0].words()) == (clash.kind == :duplicate)
     }
@@ -61,6 +62,7 @@ pub spec fn collide(all: Vocabulary, kind: Kind, example: Match) -> Bool {
     and match (kind, example.parts[..]) {
       (:duplicate, [other]) => are_different(whole, other) and whole.words() == other.words()
       (:chain, [first, second]) => whole.words() == first.words() + " " + second.words()
+        and are_chainable(all, first.command, second.command)
       (:sound_alike, [other]) => other.command != whole.command
         and sounds.are_alike(Spelling.sounds.of(whole.pieces), Spelling.sounds.of(other.pieces))
       else => false
@@ -82,7 +84,13 @@ pub spec fn Key.covers(self, kind: Kind, commands: [Id]) -> Bool {
     and @commands == [min(a, b), max(a, b)]
 }
 
-// Returns none if the commands can never be active together.
+// These commands can be active together. In a chain, the two in a row can be said that way.
+pub spec fn can_meet(all: Vocabulary, commands: [Id]) -> Bool {
+  are_together(all, commands)
+    and if commands is [_, first, second] { are_chainable(all, first, second) }
+}
+
+// Returns none if the commands can never be active together, or if an anchor rules out the chain.
 pub fn confirm(all: Vocabulary, kind: Kind, found: Match) -> Clash? {
   claim if result is some(clash) {
     is_real(all, clash)
@@ -91,7 +99,8 @@ pub fn confirm(all: Vocabulary, kind: Kind, found: Match) -> Clash? {
       and clash.parts == found.parts
   }
 
-  claim if result is none {
+  claim if result is none
+      and (kind != :chain or are_chainable(all, found.parts[0].command, found.parts[1].command)) {
     every active: List<Id> {
       not (is_situation(all.contexts, active)
         and is_heard(all, found.whole, active)
@@ -99,10 +108,15 @@ pub fn confirm(all: Vocabulary, kind: Kind, found: Match) -> Clash? {
     }
   }
 
-  claim (result is none) == not are_together(all, found.commands())
+  claim (result is none) == not can_meet(all, found.commands())
 
   if not is_example(all, kind, found) {
     panic("the search gave an example that doesn't read both ways")
+  }
+
+  if found.parts[..] is [first, second] {
+    if all.commands[first.command].phrase.anchors.at_end { return none }
+    if all.commands[second.command].phrase.anchors.at_start { return none }
   }
 
   wanted = [all.commands[found.whole.command].context]

@@ -1,5 +1,5 @@
 // Finds the clashes in a vocabulary.
-import ./clash { Clash, Key, Kind, collide, is_real }
+import ./clash { Clash, Key, Kind, can_meet, collide, is_real }
 import ./contexts { Id, everywhere }
 import ./examples
 import ./network { Network, Spelling, has_later_word, has_opening, is_spelled, says_what_it_knows }
@@ -300,7 +300,7 @@ fn Proposals.confirmed(self, all: Vocabulary) -> List<Clash> {
   claim are_distinct(result)
   claim every kind: Kind {
     every example: Match {
-      if @cover(kind, example.commands()) and are_together(all, example.commands()) {
+      if @cover(kind, example.commands()) and can_meet(all, example.commands()) {
         reports(result, kind, example)
       }
     }
@@ -312,7 +312,7 @@ fn Proposals.confirmed(self, all: Vocabulary) -> List<Clash> {
     invariant every found in clashes { is_real(all, found) and keys[..at].has(found.key()) }
     invariant are_distinct(clashes)
     invariant every done in keys[..at] {
-      if are_together(all, done.commands) {
+      if can_meet(all, done.commands) {
         any found in clashes { found.key() == done }
       }
     }

@@ -38,6 +38,21 @@ test "a chain can use one command twice, or split an entry" {
     == ["chain: go/ten one = go/ten + one"]
 }
 
+test "an anchor rules out just the chains that would have a command on that side of it" {
+  chain: List<Text> = ["chain: go/home = go + home"]
+  for (first, second, whole, expected) in [
+    ("go", "home", "go home", copy chain),
+    ("go", "^home", "go home", []),
+    ("go$", "home", "go home", []),
+    ("go", "^house | home", "go home", []),
+    ("^go", "home$", "^go home$", copy chain),
+  ] {
+    expect report([(first, editor), (second, editor), (whole, editor)]) == expected
+  }
+
+  expect report([("^home$", editor), ("home", editor)]) == ["duplicate: home = home"]
+}
+
 test "phrases with more expansions than could be listed are still compared" {
   many = `{number} `.repeat(30)
   found = report([("{many} ten", editor), ("two {many}", editor)])

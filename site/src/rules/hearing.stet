@@ -4,11 +4,11 @@ import ./clashes { Index, collides_with, index_stays_fresh, reports }
 import ./contexts { Id, is_situation }
 import ./examples
 import ./network { Spelling }
-import ./phrase { Mark, Phrase, Token }
+import ./phrase { Anchors, Mark, Phrase, Token }
 import ./readings { Reading, are_different, is_reading }
 import ./search { Match }
 import ./sounds
-import ./vocabulary { Command, Vocabulary, are_active }
+import ./vocabulary { Command, Vocabulary, are_active, are_chainable }
 
 part proofs/hearing
 
@@ -16,9 +16,13 @@ part proofs/hearing
 pub data Hearing { kind: Kind, readings: List<Reading>, situation: List<Id> }
 
 // These are real ways to say their commands, which can be active at once, along with `context`.
+// If there are two, they can be said in a row.
 spec fn is_possible(all: Vocabulary, context: Id, hearing: Hearing) -> Bool {
   is_situation(all.contexts, hearing.situation)
     and hearing.situation.has(context)
+    and (if hearing.readings[..] is [first, second] {
+      are_chainable(all, first.command, second.command)
+    })
     and every reading in hearing.readings { is_heard(all, reading, hearing.situation) }
 }
 
@@ -165,7 +169,7 @@ fn by_commands(all: Vocabulary, said: [Text], context: Id, index: Index) -> List
   }
 
   var trial = copy all
-  spoken = Phrase.of(said.map(word => Mark.word(word)))
+  spoken = Phrase.of(said.map(word => Mark.word(word)), Anchors {})
   prove spoken.forms == [said.map(word => Token.word(word))]
   id = trial.save_command(none, Command { phrase: spoken, action: "", context })
   prove id == all.next_id and is_trial(all, trial, said, context)

@@ -46,7 +46,8 @@ fn random_world(seed: u64) -> World {
 
   for depth in [0, 0, 0, 0, 0, 0, 0, 0, 1, 2] {
     said = random_phrase(edit rng, depth)
-    if is_allowed(said) { typed[add(edit all, said, rng.below(5))] = said }
+    anchored = ["^", "", "", "", ""][rng.below(5)] + said + ["$", "", "", "", ""][rng.below(5)]
+    if is_allowed(said) { typed[add(edit all, anchored, rng.below(5))] = anchored }
   }
 
   World { all, typed }
@@ -105,7 +106,7 @@ fn random_phrase(edit rng: Rng, depth: Int) -> Text {
 
 // Writes a phrase out with no brackets, by putting each choice in place of the innermost pair.
 fn forms(typed: Str) -> Set<Text> {
-  var done = Set<Text>(), waiting: List<Text> = ["({typed})"]
+  var done = Set<Text>(), waiting: List<Text> = ["({typed.replace("^", "").replace("$", "")})"]
   while waiting.pop() is some(text) {
     close = text.bytes.find_where(c => c is ')' | ']') else {
       _ = done.add(text.words().list().join(" "))
@@ -197,7 +198,8 @@ fn expected_clashes(world: World) -> Set<Key> {
 
       rests = said[a].keys().flat_map(whole => after_each(said[b], whole))
       for c in ids {
-        if rests.any(rest => said[c].has(rest)) {
+        is_anchored = world.typed[b].ends_with("$") or world.typed[c].starts_with("^")
+        if not is_anchored and rests.any(rest => said[c].has(rest)) {
           _ = keys.add(Key { kind: :chain, commands: [a, b, c] })
         }
       }

@@ -1,4 +1,5 @@
 // A command's phrase, such as "go (up | down) [{number}]", and the forms that it can take.
+import unicode
 import ./words { Refusal, refusal }
 
 // Brackets multiply, so a phrase that has more forms than this is refused. Slots don't count.
@@ -14,7 +15,14 @@ pub type Token = word(Text) | slot(list: Text)
 // One way through a phrase's brackets, such as "go up {number}".
 pub type Form = List<Token>
 
-pub type Phrase { pub readonly marks: List<Mark>, pub readonly forms: List<Form> }
+// With a "^" at its start, nothing is said before a command. With a "$" at its end, nothing after.
+pub data Anchors { at_start: Bool = false, at_end: Bool = false }
+
+pub type Phrase {
+  pub readonly marks: List<Mark>,
+  pub readonly forms: List<Form>,
+  pub readonly anchors: Anchors,
+}
   // Something has to be said, and no form has a slot that the written phrase lacks.
   claim every form in @forms { not form.is_empty() }
   claim has_slots_from(@marks, @forms)
@@ -38,9 +46,17 @@ spec fn is_only_form(forms: [Form], marks: [Mark]) -> Bool {
     and every at, mark in marks { mark is :word(word) and form[at] == :word(word) }
 }
 
-pub fn parse(typed: Str) -> Phrase { Phrase.of(read_marks(typed)) }
+pub fn parse(typed: Str) -> Phrase {
+  whole = unicode.trim(typed)
+  rest = whole.strip_prefix("^") else whole
+  inside = rest.strip_suffix("$") else rest
+  if inside.has('^') { fail refusal("A “^” can only be at the very start.") }
+  if inside.has('$') { fail refusal("A “$” can only be at the very end.") }
+  anchors = Anchors { at_start: whole.starts_with("^"), at_end: rest.ends_with("$") }
+  Phrase.of(read_marks(inside), anchors)
+}
 
-pub fn Phrase.of(marks: [Mark]) -> Phrase {
+pub fn Phrase.of(marks: [Mark], anchors: Anchors) -> Phrase {
   claim if succeeds and are_words(marks) { is_only_form(result.forms, marks) }
 
   if marks.is_empty() { fail refusal("Write the words that you’ll say.") }
@@ -52,7 +68,7 @@ pub fn Phrase.of(marks: [Mark]) -> Phrase {
     fail refusal("Some part has to be said, so it can’t all be optional.")
   }
 
-  Phrase { marks, forms }
+  Phrase { marks, forms, anchors }
 }
 
 pub Phrase is Shown, FromText {
@@ -63,7 +79,8 @@ pub Phrase is Shown, FromText {
   }
 
   fn text(self) -> Text {
-    List.filled_by(@marks.size, at => "{@space_before(at)}{@marks[at].text()}").join("")
+    inside = List.filled_by(@marks.size, at => "{@space_before(at)}{@marks[at].text()}").join("")
+    "{if @anchors.at_start { "^" } else { "" }}{inside}{if @anchors.at_end { "$" } else { "" }}"
   }
 }
 

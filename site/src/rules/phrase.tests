@@ -28,9 +28,25 @@ expect forms_of("go [up] [up]") == ["go", "go up", "go up up"]
 expect parse(`Go( up|DOWN )[ { Number } ]`).text() == `go (up | down) [{number}]`
 expect parse(`{a} to [{b}]`).lists() == ["a", "b"]
 
+test "anchors belong to the whole phrase, and add nothing to say" {
+  expect parse(" ^ go | home $ ").text() == "^go | home$"
+  expect forms_of("^go | home$") == ["go", "home"]
+  expect parse("^go").anchors == Anchors { at_start: true }
+  expect parse("go$").anchors == Anchors { at_end: true }
+}
+
 test "each mistake gets a sentence of its own" {
   expect complaint("  ") == "Write the words that you’ll say."
   expect complaint("[go] [up]") == "Some part has to be said, so it can’t all be optional."
+  expect complaint("^$") == "Write the words that you’ll say."
+  for typed in ["go ^home", "^^go", "(^go)", "^go | ^home", "go^"] {
+    expect complaint(typed) == "A “^” can only be at the very start."
+  }
+
+  for typed in ["go$ home", "go$$", "[go$]", "$go"] {
+    expect complaint(typed) == "A “$” can only be at the very end."
+  }
+
   expect complaint("go [up") == "A “[” is never closed."
   expect complaint("go (up]") == "A “(” is never closed."
   expect complaint("go up)") == "This “)” has nothing to close."
@@ -49,7 +65,22 @@ test "a phrase for spelling up to ten letters has ten forms" {
   expect forms_of(typed) == List.filled_by(10, extra => "spell" + " <letter>".repeat(extra + 1))
 }
 
-const pieces: List<Text> = ["go", "Up", " ", "-", "[", "]", "(", ")", "|", `{n}`, "é", "'"]
+const pieces: List<Text> = [
+  "go",
+  "Up",
+  " ",
+  "-",
+  "[",
+  "]",
+  "(",
+  ")",
+  "|",
+  `{n}`,
+  "é",
+  "'",
+  "^",
+  "$",
+]
 
 test "a phrase reads back from how it's written" (picks: List<u8>) {
   phrase = parse(picks.map(pick => pieces[pick % pieces.size]).join("")) catch _ { return }

@@ -136,8 +136,9 @@ spec fn is_clear(all: Vocabulary, id: Id) -> Bool {
 spec fn is_reworded(original: Phrase, target: Target, verdict: Verdict) -> Bool {
   require target.from <= target.to <= original.marks.size
 
-  verdict.phrase.marks
-    == original.marks[..target.from] + as_marks(verdict.word) + original.marks[target.to..]
+  verdict.phrase.anchors == original.anchors
+    and verdict.phrase.marks
+      == original.marks[..target.from] + as_marks(verdict.word) + original.marks[target.to..]
 }
 
 spec fn is_fair(all: Vocabulary, id: Id, verdict: Verdict) -> Bool {
@@ -172,7 +173,8 @@ pub fn users(all: Vocabulary, said: Str) -> List<Id> {
 }
 
 fn replaced(phrase: Phrase, target: Target, said: Str) -> Phrase {
-  Phrase.of(phrase.marks[..target.from] + as_marks(said) + phrase.marks[target.to..])
+  marks = phrase.marks[..target.from] + as_marks(said) + phrase.marks[target.to..]
+  Phrase.of(marks, phrase.anchors)
 }
 
 fn as_marks(said: Str) -> List<Mark> {

@@ -40,3 +40,11 @@ test "no word is offered that leaves a command with two readings" {
   expect advice.offers.is_empty()
     and advice.turned_down.map(it => it.clash?.is_internal()) == [some(true)]
 }
+
+test "an offer keeps the phrase's anchors, even when its word goes in front" {
+  (said, expected) = each(("^go$", "^zap$"), (`^{number}`, `^zap {number}`))
+  var all = desk()
+  id = add(edit all, said)
+  advice = advise(all, id, targets(all.commands[id].phrase)[0], ["zap"], Index.without(all, id))
+  expect advice.offers.map(it => it.phrase.text()) == [Text(expected)]
+}

@@ -101,6 +101,12 @@ pub fn Vocabulary.can_be_together(self, commands: [Id]) -> Bool {
   contexts.situation_with(@contexts, commands.map(id => @commands[id].context)) is not none
 }
 
+// Their anchors let the second command be said straight after the first.
+pub spec fn are_chainable(all: Vocabulary, first: Id, second: Id) -> Bool {
+  (some(early), some(late)) = (all.commands.get(first), all.commands.get(second)) else return false
+  not early.phrase.anchors.at_end and not late.phrase.anchors.at_start
+}
+
 // A list that gets a new name takes its slots along, in phrases and in actions.
 pub fn Vocabulary.save_list(edit self, id: Id?, name: Str, entries: [Entry]) -> ignorable Id {
   check_list(name, entries)
@@ -144,7 +150,7 @@ fn Vocabulary.rename_list(edit self, from: Str, to: Str) {
     edit command = @commands[id]
     marks =
       command.phrase.marks.map(mark => if mark == :slot(from) { Mark.slot(to) } else { copy mark })
-    command.phrase = Phrase.of(marks)
+    command.phrase = Phrase.of(marks, command.phrase.anchors)
     command.action = action_slots.replaced(command.action, slot => if slot.list == from {
       Slot { ..slot, list: to }.text()
     } else {

@@ -58,6 +58,14 @@ test "renaming a list renames its slots, and a list in use can't be deleted" {
   expect all.lists.is_empty()
 }
 
+test "renaming a list keeps a phrase's anchors" {
+  var all = desk()
+  numbers = all.lists["number"]
+  id = add(edit all, `^go {number}$`)
+  all.save_list(numbers.id, "count", numbers.entries)
+  expect all.commands[id].phrase.text() == `^go {count}$`
+}
+
 test "renaming a list leaves alone the braces in an action that aren't its slots" {
   var all = desk()
   numbers = all.lists["number"]

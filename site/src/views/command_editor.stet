@@ -49,7 +49,9 @@ pub view CommandEditor(original: Draft) {
     </label>
     <p class="hint muted">
       <code>"(up | down)"</code>" is a choice, "<code>"[please]"</code>" is optional, and "
-      <code>`{number}`</code>" is a word list. Yours are: {list_names()}."
+      <code>`{number}`</code>
+      " is a word list. Yours are: {list_names()}. No command is said before "
+      <code>"^"</code>" at the start, or after "<code>"$"</code>" at the end."
     </p>
     <div class="columns">
       <label>

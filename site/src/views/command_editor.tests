@@ -73,3 +73,16 @@ test "the editor shows a phrase's two readings as it's typed" {
   tab.type("Phrase", `jump {n} [by {n}]`)
   expect tab.texts(css("dialog h3"))[1] == "No clashes"
 }
+
+test "a typed phrase can have anchors at its ends, and nowhere else" {
+  tab = open_with(rules.desk())
+  tab.click("New command")
+  tab.type("Phrase", "go ^home")
+  tab.click("Save")
+  expect tab.texts(css(".problem")) == ["A “^” can only be at the very start."]
+  tab.type("Phrase", "^go home$")
+  tab.click("Save")
+  tab.reload()
+  tab.click("Commands")
+  expect tab.texts(css("tbody .spoken")) == ["^go home$"]
+}

@@ -7,6 +7,7 @@ import ../store
 
 pub view PhraseText(phrase: Phrase) {
   <span class="spoken">
+    if phrase.anchors.at_start { <span class="sign">"^"</span> }
     for at, mark in phrase.marks key at {
       {phrase.space_before(at)}
       match mark {
@@ -15,6 +16,7 @@ pub view PhraseText(phrase: Phrase) {
         :sign(_) => <span class="sign">{mark.text()}</span>
       }
     }
+    if phrase.anchors.at_end { <span class="sign">"$"</span> }
   </span>
 }
 

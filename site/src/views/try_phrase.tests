@@ -40,3 +40,13 @@ test "both of one command's readings are shown, for just the words that have two
   expect tab.count(css(".entries")) == 0
   expect tab.texts(css(".effect code")) == ["line 1 column 20"]
 }
+
+test "an anchor leaves one reading of words that were also two in a row" {
+  (first, second, readings) = each(("go", "home", 2), ("go", "^home", 1), ("go$", "home", 1))
+  var all = rules.desk()
+  for said in [first, second, "go home"] { rules.add(edit all, said) }
+  tab = open_with(all)
+  tab.click("Try a phrase")
+  tab.type("Something to say", "go home")
+  expect tab.count(css("article")) == readings
+}

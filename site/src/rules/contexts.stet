@@ -8,6 +8,9 @@ pub type Id = Size
 // The outermost context, which is always active.
 pub const everywhere: Id = 0
 
+// There's one language and one system at a time, wherever their contexts are nested.
+const wide_groups: List<Text> = ["code.language", "os"]
+
 // Contexts that have the same parent and the same group take turns, as applications do. One with
 // no group is a switch, which can be on beside any of the others.
 pub data Context { name: Text, parent: Id?, group: Text = "" }
@@ -21,6 +24,10 @@ pub fn Context.tidy(name: Str, parent: Id, group: Str) -> Context {
 pub fn Context.is_grouped_with(self, other: Context) -> Bool {
   if @parent != other.parent or unicode.trim(@group).is_empty() { return false }
   @group == other.group or unicode.name_key(@group) == unicode.name_key(other.group)
+}
+
+fn Context.is_in_group(self, group: Str) -> Bool {
+  unicode.trim(@group).equals_no_case_ascii(group)
 }
 
 pub type Contexts = Map<Id, Context>
@@ -57,10 +64,16 @@ spec fn is_closed(contexts: Contexts, active: [Id]) -> Bool {
 spec fn take_turns(contexts: Contexts, a: Id, b: Id) -> Bool {
   first = contexts.get(a) else return false
   second = contexts.get(b) else return false
-  a != b
-    and first.parent == second.parent
-    and unicode.trim(first.group) != ""
-    and unicode.name_key(first.group) == unicode.name_key(second.group)
+  if first.parent == second.parent {
+    a != b
+      and unicode.trim(first.group) != ""
+      and unicode.name_key(first.group) == unicode.name_key(second.group)
+  } else {
+    (any group in wide_groups { first.is_in_group(group) and second.is_in_group(group) })
+      and unicode.name_key(first.name) != unicode.name_key(second.name)
+      and not is_inside(contexts, a, b)
+      and not is_inside(contexts, b, a)
+  }
 }
 
 // Returns the least that has to be active for all of `wanted` to be, or none if they never can.
@@ -77,11 +90,15 @@ pub fn situation_with(contexts: Contexts, wanted: [Id]) -> List<Id>? {
   active
 }
 
-fn are_rivals(contexts: Contexts, a: Id, b: Id) -> Bool {
+pub fn are_rivals(contexts: Contexts, a: Id, b: Id) -> Bool {
   claim result == take_turns(contexts, a, b)
 
   (some(first), some(second)) = (contexts.get(a), contexts.get(b)) else return false
-  a != b and first.is_grouped_with(second)
+  if first.parent == second.parent { return a != b and first.is_grouped_with(second) }
+  wide_groups.any(group => first.is_in_group(group) and second.is_in_group(group))
+    and unicode.name_key(first.name) != unicode.name_key(second.name)
+    and not is_within(contexts, a, b)
+    and not is_within(contexts, b, a)
 }
 
 // Returns `ids`, and then everything that they're nested in.

@@ -42,6 +42,27 @@ test "a group's name only counts among contexts with the same parent" {
   expect together([mail, browser]) == "in Browser › Mail"
 }
 
+test "a language or a system takes turns across parents, unless it's a namesake or nested" {
+  (group, reaches) = each(("code.language", true), ("os", true), (" OS", true), ("language", false))
+  var all = desk()
+  all[python].group = group
+  all[10] = Context { name: "python", parent: everywhere, group }
+  all[11] = Context { name: "Go", parent: meeting, group }
+  all[12] = Context { name: "Cython", parent: python, group }
+  expect (situation_with(all, [python, 11]) is none) == reaches
+  expect (situation_with(all, [12, 10]) is none) == reaches
+  for wanted in [[python, 10], [python, 12], [python, meeting]] {
+    expect situation_with(all, wanted) is not none
+  }
+}
+
+test "a language doesn't take turns with a system" {
+  var all = desk()
+  all[python].group = "code.language"
+  all[10] = Context { name: "Linux", parent: everywhere, group: "os" }
+  expect situation_with(all, [python, 10]) is not none
+}
+
 expect is_within(desk(), rust, editor) and is_within(desk(), rust, rust)
 expect not is_within(desk(), editor, rust)
 

@@ -35,8 +35,11 @@ data World { all: Vocabulary, typed: Map<Id, Text> }
 fn random_world(seed: u64) -> World {
   var rng = random.new(seed), all = Vocabulary(), typed = Map<Id, Text>()
   for number in 1..=4 {
-    group = ["", "app", "app", "mode"][rng.below(4)]
-    all.save_context(none, Context { name: "{number}", parent: rng.below(number), group })
+    group = ["", "app", "app", "mode", "os", "os", "os", "code.language"][rng.below(8)]
+    parent = rng.below(number)
+    has_namesake = all.contexts.any((_, it) => it.parent == parent and it.name == "same")
+    name = if has_namesake or rng.below(2) == 0 { "{number}" } else { "same" }
+    all.save_context(none, Context { name, parent, group })
   }
 
   for name in ["red", "blue"] {
@@ -166,7 +169,21 @@ fn situations(all: Vocabulary) -> List<List<Id>> {
       and on.all(
         a => a.group == "" or on.count(b => (b.parent, b.group) == (a.parent, a.group)) == 1
       )
+      and active.all(a => active.all(b => not are_far_rivals(all, a, b)))
   })
+}
+
+fn are_far_rivals(all: Vocabulary, a: Id, b: Id) -> Bool {
+  (ours, theirs) = (all.contexts[a], all.contexts[b])
+  ours.group is "os" | "code.language"
+    and ours.group == theirs.group
+    and ours.name != theirs.name
+    and not is_under(all, a, b)
+    and not is_under(all, b, a)
+}
+
+fn is_under(all: Vocabulary, id: Id, outer: Id) -> Bool {
+  all.contexts[id].parent is some(parent) and (parent == outer or is_under(all, parent, outer))
 }
 
 fn sound_alike(a: [Text], b: [Text]) -> Bool {

@@ -64,7 +64,7 @@ pub view ContextEditor(id: Id?, original: Context) {
         </Combobox>
       </label>
     </div>
-    <p class="alert" role="status">{consequence(@context, @neighbors)}</p>
+    <p class="alert" role="status">{consequence(id else store.vocabulary.next_id, @context)}</p>
     view extra_buttons() {
       if id is some(known) {
         <button
@@ -84,12 +84,21 @@ fn possible_parents(id: Id?) -> List<Id> {
   all.keys().filter(other => not (id is some(own) and contexts.is_within(all, other, own)))
 }
 
-fn consequence(context: Context, neighbors: [Context]) -> Text {
+fn consequence(id: Id, context: Context) -> Text {
   if context.group.is_empty() {
     return "With no group it’s a switch, which can be on beside any of its neighbors."
   }
 
-  rivals = neighbors.filter(it => it.is_grouped_with(context)).map(it => copy it.name)
+  var all = copy store.vocabulary.contexts
+  all[id] = context
+  rivals = all.keys().filter(other => contexts.are_rivals(all, id, other)).map(other => {
+    if all[other].parent == context.parent {
+      copy all[other].name
+    } else {
+      contexts.path(all, other)
+    }
+  })
+
   if rivals.is_empty() { return "No neighbor is in the group “{context.group}” yet." }
   "It’s never active together with {rivals.join(" or ")}, so their commands can’t clash."
 }

@@ -32,6 +32,20 @@ test "a group is the same whether its accent is typed as one character or two" {
   expect heading(tab) == "No clashes"
 }
 
+test "the editor names the contexts that a language takes turns with under other parents" {
+  var all = rules.desk()
+  all.contexts[rules.python].group = "code.language"
+  tab = open_with(all)
+  tab.click("New context")
+  tab.type("Name", "Rust")
+  tab.type("Group", "code.language")
+  expect tab.is_visible(
+    "It’s never active together with Editor › Python, so their commands can’t clash."
+  )
+  tab.type("Name", "python")
+  expect tab.is_visible("No neighbor is in the group “code.language” yet.")
+}
+
 test "a new context starts inside the chosen one, and needs a name of its own" {
   tab = open_with(rules.desk())
   tab.click(css(".name", text: "Editor"))

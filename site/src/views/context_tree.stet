@@ -60,7 +60,7 @@ pub view ContextTree() {
       }
     </tree_view.Rows>
     <p class="muted">
-      "Neighbors in the same group take turns, so their commands never clash. A context with no group can be on beside any of them."
+      "Neighbors in the same group take turns, so their commands never clash. The groups code.language and os reach across parents. A context with no group can be on beside any of them."
     </p>
   </aside>
 }

@@ -56,7 +56,12 @@ pub view CommandEditor(original: Draft) {
     <div class="columns">
       <label>
         "Action"
-        <input class="action" autocomplete="off" spellcheck="false" value={edit @draft.action}/>
+        // An input would drop line breaks, but it's the one in which Enter saves.
+        if original.action.has('\n') {
+          <textarea class="action" spellcheck="false" value={edit @draft.action}></textarea>
+        } else {
+          <input class="action" autocomplete="off" spellcheck="false" value={edit @draft.action}/>
+        }
       </label>
       <ContextField
         label="Active in"

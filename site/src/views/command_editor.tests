@@ -86,3 +86,17 @@ test "a typed phrase can have anchors at its ends, and nowhere else" {
   tab.click("Commands")
   expect tab.texts(css("tbody .spoken")) == ["^go home$"]
 }
+
+test "an action keeps its line breaks, in the editor and in the table" {
+  var all = rules.desk()
+  rules.add(edit all, "save", action: "key(ctrl-k)\nkey(s)")
+  tab = open_with(all)
+  tab.click("Commands")
+  tab.click("Edit ag")
+  expect tab.value("Action") == "key(ctrl-k)\nkey(s)"
+  tab.type("Action", "one\ntwo\nthree")
+  tab.click("Save")
+  expect tab.bounding_box(css("tbody code")).height > 36.0
+  tab.click("Edit ag")
+  expect tab.value("Action") == "one\ntwo\nthree"
+}

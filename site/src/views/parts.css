@@ -1,7 +1,7 @@
 .slot { color: var(--primary-text); font-style: italic }
 .sign { color: var(--muted-foreground) }
 
-code { padding: 0; background: none; border: 0; font-size: 0.82rem; overflow-wrap: anywhere }
+code { padding: 0; background: none; border: 0; font-size: 0.82rem; overflow-wrap: anywhere; white-space: pre-line }
 
 .tag {
   display: inline-block;

@@ -1,0 +1,145 @@
+// Reads Talon's files. What they do to a register is for importing.stet to say.
+import unicode
+import ./phrase { Phrase }
+import ./words { refusal }
+
+// The header's keys that name contexts, from the outside in.
+const nesting_keys: List<Text> = ["app", "code.language", "os"]
+
+// Why a whole file can't be taken.
+pub data BadFile { line: Int?, reason: Text }
+
+pub data Line { number: Int, text: Text }
+
+// One of the contexts that a header nests a command in.
+pub data Level { name: Text, group: Text }
+
+// A command as it's written: its first line, and the indented ones below that.
+pub data Block { first: Line, rest: List<Text> = [] }
+
+// `places` has the levels for each combination of the header's values.
+pub data Script { places: List<List<Level>>, blocks: List<Block> }
+
+pub fn read_script(text: Str) -> Script fails BadFile {
+  (header, body) = sections(text)
+  var blocks = List<Block>()
+  for line in body {
+    if is_indented(line) and blocks.last() is some(last) and not is_indented(last.first) {
+      blocks[blocks.size - 1].rest.push(line.text.trim())
+    } else {
+      blocks.push(Block { first: line })
+    }
+  }
+
+  Script { places: read_places(header), blocks: blocks.filter(it => not is_setting(it.first)) }
+}
+
+// Returns the header and the body, without blank lines and comments.
+fn sections(text: Str) -> (List<Line>, List<Line>) {
+  var lines = List<Line>()
+  for index, line in text.replace("\r\n", "\n").replace("\r", "\n").lines() {
+    content = unicode.trim(line)
+    if content.is_empty() or content.starts_with("#") { continue }
+    lines.push(Line { number: index + 1, text: line })
+  }
+
+  dash =
+    lines.find_where(it => it.text.trim() == "-" and not is_indented(it)) else return ([], lines)
+  (lines[..dash], lines[dash + 1..])
+}
+
+fn is_indented(line: Line) -> Bool { line.text.starts_with(" ") or line.text.starts_with("\t") }
+
+// A key's name can have a colon or a bracket in it, as in "key(f9:down):" and "key(ctrl-)):".
+fn is_setting(line: Line) -> Bool {
+  (name, some(after)) = line.text.cut('(') else return false
+  (inside, some(later)) = after.cut(')') else return false
+  if name == "key" {
+    return (later.strip_prefix(")") else later).trim().starts_with(":")
+  }
+
+  name is "tag" | "settings" and inside.is_blank() and later.trim().starts_with(":")
+}
+
+fn read_places(header: [Line]) -> List<List<Level>> fails BadFile {
+  var values = Map<Text, List<Text>>(), switch = ""
+  for line in header {
+    (before, after) = line.text.cut(':')
+    lead = before.words().list()
+    if lead.first() == "not" {
+      fail bad(line, "A header line that begins with “not” can’t be followed.")
+    }
+
+    is_joined = lead.first() == "and"
+    if lead.last() is some(key) and nesting_keys.has(key) and after is some(value) {
+      if is_joined { fail bad(line, "A header can’t have “and” before “{key}”.") }
+      if lead.size == 1 {
+        if unicode.trim(value).is_empty() { fail bad(line, "“{key}” needs a value.") }
+        values.get_or_insert(key, []).push(unicode.trim(value))
+        continue
+      }
+    }
+
+    condition = lead.join(" ") + if after is some(value) { ": {value.trim()}" } else { "" }
+    if not switch.is_empty() {
+      switch += if is_joined { " " } else { ", " }
+    }
+
+    switch += if switch.is_empty() {
+      condition.strip_prefix("and ") else condition
+    } else {
+      condition
+    }
+  }
+
+  var places: List<List<Level>> = [[]]
+  for group in nesting_keys {
+    if values.get(group) is some(names) { places = nested(places, names, group) }
+  }
+
+  if switch.is_empty() { places } else { nested(places, [switch.trim()], "") }
+}
+
+fn nested(places: [List<Level>], names: [Text], group: Str) -> List<List<Level>> {
+  places.flat_map(outer => names.map(name => outer + [Level { name, group }]))
+}
+
+fn bad(line: Line, reason: Str) -> BadFile { BadFile { line: line.number, reason } }
+
+pub fn Block.phrase(self) -> Phrase {
+  if is_indented(@first) {
+    fail refusal("It’s indented, but there’s no command above it.")
+  }
+
+  (said, some(_)) =
+    @first.text.cut(':') else fail refusal("A command needs a colon after its phrase.")
+  if said.has('+') or said.has('*') { fail refusal("A repeat (“+” or “*”) can’t be imported.") }
+  phrase.parse(with_slots(said).0)
+}
+
+pub fn Block.action(self) -> Text {
+  first = Text((@first.text.cut(':').1 else "").trim())
+  ([first] + @rest).join("\n").trim()
+}
+
+// The lists that its phrase needs, even if it's refused for something else.
+pub fn Block.lists(self) -> List<Text> { with_slots(@first.text.cut(':').0).1.keys() }
+
+// Rewrites Talon's lists and captures as slots, and returns their names too.
+fn with_slots(said: Str) -> (Text, Set<Text>) {
+  var written = "", names = Set<Text>(), rest: Str = said
+  while rest.bytes.find_where(c => c is '<' | '{') is some(at) {
+    (inside, some(after)) = rest[at + 1..].cut(if rest[at] == '<' { '>' } else { '}' }) else break
+    name = list_name(inside)
+    if words.is_list_name(name) { _ = names.add(name) }
+    written += "{rest[..at]}\{{name}}"
+    rest = after
+  }
+
+  (written + rest, names)
+}
+
+fn list_name(written: Str) -> Text {
+  name = written.trim().lower_ascii()
+  name.strip_prefix("user.") else name
+}

@@ -1,6 +1,8 @@
 // Reads Talon's files. What they do to a register is for importing.stet to say.
 import unicode
 import ./phrase { Phrase }
+import ./vocabulary
+import ./word_lists { Entry }
 import ./words { refusal }
 
 // The header's keys that name contexts, from the outside in.
@@ -32,6 +34,43 @@ pub fn read_script(text: Str) -> Script fails BadFile {
   }
 
   Script { places: read_places(header), blocks: blocks.filter(it => not is_setting(it.first)) }
+}
+
+// `line` is the header's.
+pub data ListFile { name: Text, entries: List<Entry>, line: Int }
+
+pub fn read_list(text: Str) -> ListFile fails BadFile {
+  (header, body) = sections(text)
+  at = header.find_where(line => line.text.cut(':').0.trim() == "list") else fail BadFile {
+    line: 1,
+    reason: "It needs a header such as “list: user.letter”, and then “-”.",
+  }
+
+  if header.size > 1 {
+    fail bad(header[if at == 0 { 1 } else { 0 }], "Its header says more than the list’s name.")
+  }
+
+  var entries = Map<Text, Entry>()
+  for line in body {
+    word_lists.add_line(edit entries, without_quotes(line.text)) catch e {
+      fail bad(line, e.message)
+    }
+  }
+
+  name = list_name(header[at].text.cut(':').1 else "")
+  vocabulary.check_list(name, entries.values()) catch e { fail bad(header[at], e.message) }
+  ListFile { name, entries: entries.values(), line: header[at].number }
+}
+
+fn without_quotes(line: Str) -> Text {
+  (said, some(value)) = line.cut(':') else return line
+  for quote in [`"`, "'"] {
+    if value.trim().strip_prefix(quote)?.strip_suffix(quote) is some(inside) {
+      return "{said}:{inside}"
+    }
+  }
+
+  line
 }
 
 // Returns the header and the body, without blank lines and comments.

@@ -79,3 +79,43 @@ test "a header that can't be followed leaves out its file" {
 test "any text is read or refused" (text: Text) {
   _ = commands(text) catch _ { return }
 }
+
+test "a list's entries read as in the editor, without quotes around their values" {
+  text = """
+    # mine
+    list: user.letter
+    -
+    air: a
+    # more
+    Bat: "b"
+    colon: ':'
+    spamma: ", "
+    quote: "
+    mixed: "a'
+    main
+    """
+  list = read_list(text)
+  expect (list.name, list.line) == ("letter", 2)
+  expect list.entries.map(it => "{it.spoken}={it.value}")
+    == ["air=a", "bat=b", "colon=:", "spamma=,", `quote="`, `mixed="a'`, "main=main"]
+}
+
+test "a list's file is left out at the line that's wrong" {
+  (text, line, reason) = each(
+    ("air: a", 1, "It needs a header"),
+    ("app: a\n-\nair", 1, "It needs a header"),
+    ("list: user.a\nos: mac\n-\nair", 2, "Its header says more"),
+    ("#\nos: mac\nlist: user.a\n-\nair", 2, "Its header says more"),
+    ("list: user.a\nlist: user.b\n-\nair", 2, "Its header says more"),
+    ("list: user.f2\n-\nair", 1, "Name the list"),
+    ("\nlist: user.a\n-", 2, "A word list needs"),
+    ("list: user.a\n-\nair\n\nAir: b", 5, "“air” is in the list already."),
+    ("list: user.a\n-\nf1: f1", 3, "Write numbers"),
+  )
+  _ = read_list(text) catch e {
+    expect e.line == line and e.reason.starts_with(reason)
+    return
+  }
+
+  expect false
+}

@@ -123,7 +123,7 @@ pub fn Vocabulary.save_list(edit self, id: Id?, name: Str, entries: [Entry]) -> 
   saved
 }
 
-fn check_list(name: Str, entries: [Entry]) {
+pub fn check_list(name: Str, entries: [Entry]) {
   if not words.is_list_name(name) {
     fail refusal("Name the list with small letters and underscores, such as “arrow_key”.")
   }

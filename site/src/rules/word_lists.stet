@@ -13,15 +13,16 @@ pub fn read_entries(typed: Str) -> List<Entry> {
   var entries = Map<Text, Entry>()
   for index, line in typed.lines() {
     if line.is_blank() { continue }
-    entry = read_entry(line) catch e { fail refusal("Line {index + 1}: {e.message}") }
-    if entries.has(entry.spoken) {
-      fail refusal("Line {index + 1}: “{entry.spoken}” is in the list already.")
-    }
-
-    entries[entry.spoken] = entry
+    add_line(edit entries, line) catch e { fail refusal("Line {index + 1}: {e.message}") }
   }
 
   entries.values()
+}
+
+pub fn add_line(edit entries: Map<Text, Entry>, line: Str) {
+  entry = read_entry(line)
+  if entries.has(entry.spoken) { fail refusal("“{entry.spoken}” is in the list already.") }
+  entries[entry.spoken] = entry
 }
 
 fn read_entry(line: Str) -> Entry {

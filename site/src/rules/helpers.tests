@@ -1,5 +1,6 @@
 // Short ways to build a vocabulary in a test.
 import ./contexts { Context, Id, everywhere }
+import ./importing { Chosen }
 import ./phrase
 import ./vocabulary { Command, Vocabulary }
 import ./word_lists
@@ -57,3 +58,6 @@ pub fn lines_and_columns() -> Vocabulary {
   add(edit all, `go {n} [{n}]`, action: `line {n} column {n 2}`)
   all
 }
+
+// A " / " stands for a line break.
+pub fn file(name: Str, lines: Str) -> Chosen { Chosen { name, text: lines.replace(" / ", "\n") } }

@@ -1,8 +1,12 @@
-// All that's saved: the vocabulary, the clashes that are deliberate, and words to rename with.
+// All that's saved: the vocabulary, the clashes that are deliberate, words to rename with, and the
+// files that things came from.
 import json { Json }
 import ./clash { Clash, Key }
 import ./contexts { Id }
+import ./importing { Chosen }
 import ./readings { Reading, is_reading }
+import ./report { Report }
+import ./sources { Sources }
 import ./vocabulary { Vocabulary }
 import ./words { Refusal, refusal }
 
@@ -11,6 +15,7 @@ pub type Register {
   pub readonly vocabulary: Vocabulary,
   pub readonly overrides: List<Key> = [],
   pub spare_words: List<Text> = [],
+  pub readonly sources: Sources = Sources {},
 }
   // Whatever is done to a register, no override outlives a change to one of its commands.
   claim every method {
@@ -91,6 +96,16 @@ pub fn Register.change<R: Owned>(
   outcome
 }
 
+// The vocabulary is revised just once, so a mark can't end because of a step on the way.
+pub fn Register.import_files(edit self, chosen: [Chosen]) -> ignorable Report {
+  var revised = copy @vocabulary, from = copy @sources
+  report = importing.bring_in(edit revised, edit from, chosen)
+  marks = @overrides.size
+  @revise(revised)
+  @sources = from
+  Report { ..report, ended_marks: marks - @overrides.size }
+}
+
 // Marks one clash as deliberate, or takes the mark off.
 pub fn Register.set_deliberate(edit self, key: Key, is_deliberate: Bool) {
   claim @overrides.has(key) == is_deliberate and identical(@vocabulary, old @vocabulary)
@@ -122,6 +137,7 @@ pub fn Register.add_spare_words(edit self, typed: Str) {
 pub fn read(text: Str) -> Register fails Refusal {
   register = json.decode<Register>(text) catch e { fail refusal("{e}.") }
   register.vocabulary.check()
+  register.sources.check(register.vocabulary)
   var respelled = Register()
   respelled.add_spare_words(register.spare_words.join(","))
   if respelled.spare_words != register.spare_words {

@@ -73,6 +73,13 @@ test "a register reads back from JSON, unless it's damaged" {
   expect read("[]") fails Refusal { .. }
 }
 
+test "a register that was saved before there were imports still opens" {
+  saved = `{"vocabulary":{"contexts":[[0,{"name":"Everywhere","group":""}]],"lists":{},"commands":[[1,{"phrase":"go [up]","action":"x","context":0}]],"next_id":2},"overrides":[],"spare_words":[]}`
+  opened = read(saved)
+  expect opened.vocabulary.commands[1] == command("go [up]", action: "x")
+  expect opened.sources == Sources {}
+}
+
 test "applications take turns however a backup capitalizes their group" {
   var all = desk()
   for context in [editor, browser] { add(edit all, "tab close", context) }

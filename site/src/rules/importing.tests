@@ -1,0 +1,139 @@
+import json
+import ./clashes
+import ./helpers { add, add_list, command, file }
+import ./register { Register }
+
+fn imported(files: [Chosen]) -> Register {
+  var mine = Register()
+  mine.import_files(files)
+  mine
+}
+
+fn counts(report: Report) -> Text {
+  "+{report.added} ~{report.changed} ={report.unchanged} -{report.removed.size}"
+}
+
+fn listed(mine: Register) -> List<Text> {
+  all = mine.vocabulary
+  all.commands.map(
+    (id, it) => "{id} {contexts.path(all.contexts, it.context)}: {it.phrase}: {it.action}"
+  )
+}
+
+fn places(notes: [Note]) -> List<Text> { notes.map(it => sources.place_text(it.file, it.line)) }
+
+// The contexts of each clash's commands.
+fn clashing(mine: Register) -> List<Text> {
+  all = mine.vocabulary
+  mine.open(clashes.find(all)).map(
+    found => found.key().commands
+      .map(id => contexts.path(all.contexts, all.commands[id].context))
+      .join(" & ")
+  )
+}
+
+fn running_tests() -> List<Chosen> {
+  [
+    file("a.talon", "code.language: python / app: vscode / - / run tests: x"),
+    file("b.talon", "code.language: rust / - / run tests: x"),
+    file("c.talon", "code.language: python / - / run tests: x"),
+    file("d.talon", "app: firefox / app: chrome / - / run tests: x"),
+  ]
+}
+
+test "a language clashes with its namesake and with applications, but not with another language" {
+  mine = imported(running_tests())
+  expect mine.vocabulary.commands.size == 5
+  expect clashing(mine) == [
+    "vscode › python & python",
+    "rust & firefox",
+    "rust & chrome",
+    "python & firefox",
+    "python & chrome",
+  ]
+}
+
+test "other header lines make a switch, and a header with “not” leaves out its file" {
+  var mine = Register()
+  report = mine.import_files([
+    file("a.talon", "tag: terminal / and tag: user.git / - / send it: x"),
+    file("b.talon", "app: slack / - / send it: x"),
+    file("c.talon", "not app: slack / - / send it: x"),
+  ])
+  expect mine.vocabulary.contexts.values()[1..] == [
+    Context { name: "tag: terminal and tag: user.git", parent: everywhere },
+    Context { name: "slack", parent: everywhere, group: "app" },
+  ]
+  expect places(report.left_out) == ["c.talon line 1"]
+    and mine.sources.files == ["a.talon", "b.talon"]
+  expect counts(report) == "+2 ~0 =0 -0" and clashing(mine).size == 1
+}
+
+test "a context of mine is used as it is, and is still found once it's renamed and moved" {
+  var mine = Register()
+  (code, web) = mine.change(
+    (edit all) => (
+      all.save_context(none, Context { name: "VSCode", parent: everywhere }),
+      all.save_context(none, Context { name: "Web", parent: everywhere }),
+    )
+  )
+  mine.import_files([file("a.talon", "app: vscode / app: VSCODE / - / go: x")])
+  expect listed(mine) == ["3 VSCode: go: x"] and mine.vocabulary.contexts[code].group == ""
+
+  _ = mine.change((edit all) => all.save_context(code, Context { name: "Editor", parent: web }))
+  mine.import_files([file("b.talon", "app: vscode / os: mac / - / stop: x")])
+  expect listed(mine) == ["3 Web › Editor: go: x", "5 Web › Editor › mac: stop: x"]
+}
+
+test "a file with nothing to bring makes no context" {
+  mine = imported([file("a.talon", "app: a / - / tag(): b / tab 2: x")])
+  expect mine.vocabulary == Vocabulary() and mine.sources.files == ["a.talon"]
+}
+
+test "a command keeps its label wherever it moves, and repeated ones match in order" {
+  var mine = imported([file("a.talon", "go: a / stop: b / go: c / nap: d")])
+  report = mine.import_files([file("a.talon", "Stop: b / new: e / go: a / go: z / go: c")])
+  expect listed(mine).map(it => it.replace(" Everywhere:", ""))
+    == ["1 go: a", "2 stop: b", "3 go: z", "5 new: e", "6 go: c"]
+  expect counts(report) == "+2 ~1 =2 -1" and report.removed[0].subject == "nap"
+  expect mine.sources.commands.values().map(it => it.line) == [3, 1, 4, 2, 5]
+}
+
+test "an edit to one command doesn't cost another its label" {
+  original = file("a.talon", "go: a / go: b / run: c")
+  var mine = imported([original])
+  was = listed(mine)
+  edited = command(each("run", "walk"), action: "a")
+  _ = mine.change((edit all) => all.save_command(1, edited))
+  expect counts(mine.import_files([original])) == "+0 ~1 =2 -0" and listed(mine) == was
+}
+
+test "a file that's left out keeps what it brought before" {
+  var mine = imported([file("a.talon", "go: a")])
+  was = copy mine
+  chosen: List<Chosen> = match each(0..4) {
+    0 => [file("a.talon", "stop: a"), file("a.talon", "nap: a")]
+    1 => [Chosen { name: "a.talon", text: none }]
+    2 => [file("a.talon", "not os: mac / - / stop: a")]
+    else => [file("a.txt", "stop: a")]
+  }
+
+  report = mine.import_files(chosen)
+  expect mine == was and report.left_out.map(it => copy it.file) == chosen.map(it => copy it.name)
+}
+
+test "a line counts once for each list that it lacks, whatever else is wrong with it" {
+  report = Register().import_files([
+    file("a.talon", "app: a / app: b / - / go <c> <c>: x / say <b> <c>+: x / <a>: x"),
+  ])
+  expect report.missing_lists() == [("c", 2), ("a", 1), ("b", 1)]
+  expect places(report.left_out) == ["a.talon line 4", "a.talon line 5", "a.talon line 6"]
+}
+
+test "sources read back, unless they could claim what's made by hand" {
+  mine = imported(running_tests())
+  saved = json.encode(mine)
+  expect register.read(saved) == mine
+  expect register.read(saved.replace(`[3,{"file"`, `[99,{"file"`)) fails Refusal { .. }
+  expect register.read(saved.replace(`"files":["a.talon",`, `"files":[`)) fails Refusal { .. }
+}

@@ -1,0 +1,51 @@
+// Where imported things came from. It's kept apart from the vocabulary, so that a command which
+// moves to another line is still the same command.
+import json { Json }
+import ./contexts { Id }
+import ./vocabulary { Command, Vocabulary }
+import ./word_lists { Entry }
+import ./words { refusal }
+
+// A command with its phrase left as text, which is all that's needed to compare it.
+pub data Written { phrase: Text, action: Text, context: Id }
+
+pub fn Written.of(command: Command) -> Written {
+  Written { phrase: command.phrase.text(), action: command.action, context: command.context }
+}
+
+// A source has what its file said, and outlasts an edit or a deletion on the page. That's how the
+// next import knows of them.
+pub data CommandSource { file: Text, line: Int, written: Written }
+pub data ListSource { file: Text, name: Text, entries: List<Entry> }
+
+pub data Sources {
+  // In name order.
+  files: List<Text> = [],
+  commands: Map<Id, CommandSource> = Map(),
+  lists: Map<Id, ListSource> = Map(),
+  // The context that each header has led to, whatever it's called now.
+  contexts: Map<Text, Id> = Map(),
+}
+
+pub Sources is Json
+
+pub fn Sources.commands_from(self, file: Str) -> List<Id> {
+  @commands.keys().filter(id => @commands[id].file == file)
+}
+
+pub fn place_text(file: Str, line: Int?) -> Text {
+  if line is some(number) { "{file} line {number}" } else { file }
+}
+
+// An id that hasn't been given out yet would make the next thing that's made by hand a file's.
+pub fn Sources.check(self, all: Vocabulary) {
+  known = Set.of(@files)
+  list_files = @lists.values().map(source => copy source.file)
+  if (@commands.keys() + @lists.keys() + @contexts.values()).any(id => id >= all.next_id)
+      or known.size < @files.size
+      or Set.of(list_files).size < list_files.size
+      or list_files.any(file => not known.has(file))
+      or @commands.any((_, source) => not known.has(source.file)) {
+    fail refusal("Its record of imported files is muddled.")
+  }
+}

@@ -1,6 +1,7 @@
 // Brings Talon files into a vocabulary, each in place of what it brought before.
 import unicode
 import ./contexts { Context, Id, everywhere }
+import ./list_imports { ListFiles }
 import ./matching { Earlier }
 import ./report { Note, Report }
 import ./sources { CommandSource, Sources, Written }
@@ -16,21 +17,24 @@ data Wanted { line: Int, command: Command }
 
 pub fn bring_in(edit all: Vocabulary, edit from: Sources, chosen: [Chosen]) -> Report {
   var report = Report {}
-  scripts = read_files(chosen, edit report)
+  (scripts, readable_lists) = read_files(chosen, edit report)
+  var lists = readable_lists
+  list_imports.settle_names(all, from, scripts.keys(), edit lists, edit report)
+  list_imports.replace_lists(edit all, edit from, lists, edit report)
   for file, script in scripts {
     wanted = commands_in(edit all, edit from.contexts, file, script, edit report)
     replace_commands(edit all, edit from, file, wanted, edit report)
   }
 
-  report.files = scripts.keys()
+  report.files = lists.keys() + scripts.keys()
   report.left_out.sort_by(note => (copy note.file, note.line else 0))
   from.files = Set.of(from.files + report.files).keys().sorted()
   report
 }
 
 // Returns the files that can be read, in name order.
-fn read_files(chosen: [Chosen], edit report: Report) -> Map<Text, Script> {
-  var scripts = Map<Text, Script>(), copies = Map<Text, Int>()
+fn read_files(chosen: [Chosen], edit report: Report) -> (Map<Text, Script>, ListFiles) {
+  var scripts = Map<Text, Script>(), lists = ListFiles(), copies = Map<Text, Int>()
   for file in chosen { copies.increment(file.name) }
   for file in chosen.sorted_by(it => copy it.name) {
     {
@@ -39,17 +43,17 @@ fn read_files(chosen: [Chosen], edit report: Report) -> Map<Text, Script> {
       }
 
       text = file.text else fail bad_file("It can’t be read as text.")
-      if not file.name.lower_ascii().ends_with(".talon") {
-        fail bad_file("It isn’t a .talon or .talon-list file.")
+      match file.name.cut_last('.').1?.lower_ascii() else "" {
+        "talon" => scripts[file.name] = talon.read_script(text)
+        "talon-list" => lists[file.name] = talon.read_list(text)
+        else => fail bad_file("It isn’t a .talon or .talon-list file.")
       }
-
-      scripts[file.name] = talon.read_script(text)
     } catch e {
       report.left_out.push(Note { file: file.name, line: e.line, remark: e.reason })
     }
   }
 
-  scripts
+  (scripts, lists)
 }
 
 fn bad_file(reason: Str) -> BadFile { BadFile { line: none, reason } }

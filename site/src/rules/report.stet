@@ -10,6 +10,7 @@ pub data Report {
   changed: Int = 0,
   unchanged: Int = 0,
   removed: List<Note> = [],
+  lists: List<Note> = [],
   ended_marks: Int = 0,
   left_out: List<Note> = [],
   // How many lines need each list that's missing.

@@ -33,6 +33,18 @@ pub fn Sources.commands_from(self, file: Str) -> List<Id> {
   @commands.keys().filter(id => @commands[id].file == file)
 }
 
+pub fn Sources.list_from(self, file: Str) -> Id? {
+  @lists.keys().first_where(id => @lists[id].file == file)
+}
+
+pub fn Sources.has_command_from(self, id: Id, files: [Text]) -> Bool {
+  @commands.get(id) is some(source) and files.has(source.file)
+}
+
+pub fn Sources.has_list_from(self, id: Id, files: [Text]) -> Bool {
+  @lists.get(id) is some(source) and files.has(source.file)
+}
+
 pub fn place_text(file: Str, line: Int?) -> Text {
   if line is some(number) { "{file} line {number}" } else { file }
 }

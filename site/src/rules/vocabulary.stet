@@ -200,7 +200,7 @@ pub fn Vocabulary.check(self) {
   for _, command in @commands { @check_command(command) }
 }
 
-fn Vocabulary.new_id(edit self) -> Id {
+pub fn Vocabulary.new_id(edit self) -> Id {
   id = @next_id
   @next_id = Id.of(id + 1) else fail refusal("This register has run out of labels.")
   id

@@ -132,7 +132,7 @@ fn replace_commands(
 
   written = wanted.map(it => Written.of(it.command))
   pairs = matching.pair(earlier, written)
-  tell(edit report, all, earlier, written, pairs)
+  report.tell_of_commands(all.contexts, earlier, written, pairs)
 
   var kept = Set<Size>(), gone = Set<Id>()
   for id in own {
@@ -152,28 +152,5 @@ fn replace_commands(
     id = all.save_command(none, one.command)
     from.commands[id] = CommandSource { file, line: one.line, written: written[at] }
     report.added += 1
-  }
-}
-
-// Says what becomes of each of a file's earlier commands.
-fn tell(
-  edit report: Report,
-  all: Vocabulary,
-  earlier: [Earlier],
-  wanted: [Written],
-  pairs: Map<Id, Size>,
-) {
-  for one in earlier {
-    now = one.now else continue
-    match pairs.get(one.id) {
-      some(at) if wanted[at] == now => report.unchanged += 1
-      some(_) => report.changed += 1
-      none => report.removed.push(Note {
-        file: one.source.file,
-        line: one.source.line,
-        subject: now.phrase,
-        remark: contexts.path(all.contexts, now.context),
-      })
-    }
   }
 }

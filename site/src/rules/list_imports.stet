@@ -3,7 +3,7 @@ import ./report { Note, Report }
 import ./sources { ListSource, Sources }
 import ./talon { ListFile }
 import ./vocabulary { Vocabulary }
-import ./word_lists { Entry, WordList }
+import ./word_lists { WordList, are_same }
 
 // Lists by their files' names, in name order.
 pub type ListFiles = Map<Text, ListFile>
@@ -76,7 +76,7 @@ pub fn replace_lists(
     if from.lists.get(list.id) is some(source) { earlier[source.file] = list }
   }
 
-  for file, list in files { tell(edit report, all, from, file, list) }
+  for file, list in files { report.tell_of_list(all, from, file, list) }
   all.lists.retain((_, list) => not from.has_list_from(list.id, names))
   from.lists.retain((_, source) => not names.has(source.file))
   for file, list in files {
@@ -94,19 +94,4 @@ pub fn replace_lists(
     all.lists[list.name] = WordList { id, entries }
     from.lists[id] = ListSource { file, name: list.name, entries }
   }
-}
-
-fn are_same(a: [Entry], b: [Entry]) -> Bool { Set.of(a) == Set.of(b) }
-
-// Says what becomes of a file's list.
-fn tell(edit report: Report, all: Vocabulary, from: Sources, file: Str, list: ListFile) {
-  held = if from.list_from(file) is some(id) { all.list_name(id) } else { none }
-  remark = match held {
-    none => "Added."
-    some(name) if name != list.name => "Takes the place of “{name}”."
-    some(name) if are_same(all.lists[name].entries, list.entries) => "Unchanged."
-    some(_) => "Changed."
-  }
-
-  report.lists.push(Note { file, line: list.line, subject: list.name, remark })
 }

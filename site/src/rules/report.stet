@@ -1,4 +1,10 @@
 // What an import does, for the person to see before it's made.
+import ./contexts { Contexts, Id }
+import ./matching { Earlier }
+import ./sources { Sources, Written }
+import ./talon { ListFile }
+import ./vocabulary { Vocabulary }
+import ./word_lists { Entry }
 
 // A remark about a line of a file, or about all of it. `subject` is empty for a whole file.
 pub data Note { file: Text, line: Int?, subject: Text = "", remark: Text }
@@ -11,6 +17,7 @@ pub data Report {
   unchanged: Int = 0,
   removed: List<Note> = [],
   lists: List<Note> = [],
+  lost_edits: List<Note> = [],
   ended_marks: Int = 0,
   left_out: List<Note> = [],
   // How many lines need each list that's missing.
@@ -19,4 +26,114 @@ pub data Report {
 
 pub fn Report.missing_lists(self) -> List<(Text, Int)> {
   @needs.map((name, lines) => (copy name, lines)).sorted_by(((name, lines)) => (-lines, copy name))
+}
+
+// Says what becomes of a file's earlier commands. `pairs` has the place in `wanted` of each that
+// goes on.
+pub fn Report.tell_of_commands(
+  edit self,
+  places: Contexts,
+  earlier: [Earlier],
+  wanted: [Written],
+  pairs: Map<Id, Size>,
+) {
+  paired = Set.of(pairs.values())
+  var new_phrases = Set<Text>()
+  for at, written in wanted {
+    if not paired.has(at) { _ = new_phrases.add(written.phrase) }
+  }
+
+  for one in earlier {
+    was = one.source.written
+    about = Note {
+      file: one.source.file,
+      line: one.source.line,
+      subject: one.now?.phrase else was.phrase,
+      remark: "",
+    }
+
+    match (one.now, pairs.get(one.id)) {
+      (some(now), some(at)) => {
+        if wanted[at] == now { @unchanged += 1 } else { @changed += 1 }
+        @lose(about, losses(places, was, now, wanted[at]))
+      }
+      (some(now), none) => {
+        @removed.push(Note { ..about, remark: "In {contexts.path(places, now.context)}." })
+        if now != was { @lose(about, ["You edited it, and it would be removed."]) }
+      }
+      // One that was deleted along with its context comes back in a new one, so it has no pair.
+      (none, paired_at) => if paired_at is not none
+          or (not places.has(was.context) and new_phrases.has(was.phrase)) {
+        @lose(about, [comes_back])
+      }
+    }
+  }
+}
+
+const comes_back = "You deleted it, and it would come back."
+
+// An edit is lost if the file doesn't agree with the part that was edited.
+fn losses(places: Contexts, was: Written, now: Written, next: Written) -> List<Text> {
+  var lost = List<Text>()
+  if now.phrase != was.phrase and next.phrase != now.phrase {
+    lost.push("Your phrase would become “{next.phrase}”.")
+  }
+
+  if now.action != was.action and next.action != now.action {
+    lost.push("Your action “{now.action}” would become “{next.action}”.")
+  }
+
+  if now.context != was.context and next.context != now.context {
+    (here, there) = (contexts.path(places, now.context), contexts.path(places, next.context))
+    lost.push("You moved it to {here}, and it would go to {there}.")
+  }
+
+  lost
+}
+
+// Says what becomes of a file's list.
+pub fn Report.tell_of_list(edit self, all: Vocabulary, from: Sources, file: Str, next: ListFile) {
+  about = Note { file, line: next.line, subject: next.name, remark: "Added." }
+  id = from.list_from(file) else return @lists.push(about)
+  name = all.list_name(id) else {
+    @lists.push(about)
+    return @lose(about, [comes_back])
+  }
+
+  (was, entries) = (from.lists[id], all.lists[name].entries)
+  remark = if name != next.name {
+    "Takes the place of “{name}”."
+  } else if word_lists.are_same(entries, next.entries) {
+    "Unchanged."
+  } else {
+    "Changed."
+  }
+
+  @lists.push(Note { ..about, remark })
+  var lost = entry_losses(was.entries, entries, next.entries)
+  if name != was.name and name != next.name {
+    lost.insert(0, "Your name for it, “{name}”, would go.")
+  }
+
+  @lose(about, lost)
+}
+
+fn entry_losses(was: [Entry], now: [Entry], next: [Entry]) -> List<Text> {
+  (before, mine, theirs) = (values(was), values(now), values(next))
+  Set.of(before.keys() + mine.keys()).keys().filter_map(said => {
+    if mine.get(said) == before.get(said) or mine.get(said) == theirs.get(said) { return none }
+    value = mine.get(said) else return "You deleted “{said}”, and it would come back."
+    other = theirs.get(said) else return "Your entry “{said}” would be removed."
+    "Your value “{value}” for “{said}” would become “{other}”."
+  })
+}
+
+fn values(entries: [Entry]) -> Map<Text, Text> {
+  Map.of(entries, entry => (copy entry.spoken, copy entry.value))
+}
+
+fn Report.lose(edit self, about: Note, remarks: [Text]) {
+  if not remarks.is_empty() {
+    @lost_edits.push(Note { ..about, remark: remarks.join(" ") })
+  }
 }

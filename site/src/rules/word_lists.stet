@@ -32,6 +32,9 @@ fn read_entry(line: Str) -> Entry {
   Entry { value: after?.trim() else spoken, spoken }
 }
 
+// They differ in nothing but their order.
+pub fn are_same(a: [Entry], b: [Entry]) -> Bool { Set.of(a) == Set.of(b) }
+
 pub fn write_entries(entries: [Entry]) -> Text { entries.map(write_entry).join("\n") }
 
 fn write_entry(entry: Entry) -> Text {

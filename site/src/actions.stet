@@ -27,6 +27,7 @@ pub type Action =
   | new_context
   | new_list
   | paste
+  | import_files
   | download
   | undo
   | redo
@@ -48,6 +49,7 @@ pub const general: List<Command<Action>> = [
   Command { id: :new_context, label: "New context", keys: "shift+x" },
   Command { id: :new_list, label: "New word list", keys: "shift+l" },
   Command { id: :paste, label: "Paste commands", keys: "shift+p" },
+  Command { id: :import_files, label: "Import files", keys: "shift+i" },
   Command { id: :download, label: "Download a backup", keys: "shift+b" },
   Command { id: :undo, label: "Undo", keys: "mod+z" },
   Command { id: :redo, label: "Redo", keys: "mod+shift+z" },
@@ -120,6 +122,7 @@ pub action run(chosen: Action) {
     :new_context => dialogs.new_context()
     :new_list => dialogs.new_list()
     :paste => dialogs.open(:paste)
+    :import_files => dialogs.open(:import_files)
     :download => backups.download()
     :undo => store.go_back()
     :redo => store.go_forward()

@@ -13,6 +13,7 @@ import ./views/context_editor { ContextEditor }
 import ./views/context_tree { ContextTree }
 import ./store
 import ./views/help { Help }
+import ./views/import_dialog { ImportDialog }
 import ./views/list_cards { ListCards }
 import ./views/list_editor { ListEditor }
 import ./views/notices { Notice }
@@ -75,6 +76,7 @@ view OpenDialog() {
       on.close={dialogs.close()}
     />
     :paste => <PasteDialog/>
+    :import_files => <ImportDialog/>
     :help => <Help/>
     :rename(id) => if store.vocabulary.commands.get(id) is some(command) {
       <RenameDialog key={command.phrase.text()} id={id} command={command}/>

@@ -11,6 +11,7 @@ pub type Dialog =
   | context(id: Id?, original: Context)
   | list(id: Id?, name: Text, lines: Text)
   | paste
+  | import_files
   | palette
   | help
 

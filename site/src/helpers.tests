@@ -1,6 +1,7 @@
 // Steps that many page tests take.
 import json
 import test_tabs { BrowserTab, css, open_blank_tab }
+import ./rules/importing { Chosen }
 import ./rules/register { Register }
 import ./rules/vocabulary { Vocabulary }
 
@@ -16,3 +17,15 @@ pub fn open_with(all: Vocabulary, spare_words: Str = "") -> BrowserTab {
 }
 
 pub fn heading(tab: BrowserTab) -> Text { tab.texts(css("main h2")).join("") }
+
+// Opens the import's preview of these files.
+pub fn choose(tab: BrowserTab, files: [Chosen]) {
+  for file in files { tab.add_file(file.name, "text/plain", if file.text is some(text) { text.bytes } else { [0xff] }) }
+  tab.click("Import files")
+  tab.drop_files(css(".chooser"), files.map(file => file.name[..]))
+}
+
+pub fn import_files(tab: BrowserTab, files: [Chosen]) {
+  choose(tab, files)
+  tab.click("Import")
+}

@@ -8,6 +8,7 @@ import widgets/toasts
 import ./rules/clash { Key }
 import ./rules/clashes
 import ./rules/contexts { Id }
+import ./rules/importing { Chosen }
 import ./rules/pasting { Outcome }
 import ./rules/register { Register }
 import ./rules/sample
@@ -141,6 +142,11 @@ pub fn paste(context: Id, lines: Str) -> Outcome {
   skipped = if outcome.known > 0 { ", and skipped {outcome.known} that you had" } else { "" }
   announce("Added {outcome.added.with_noun("command", "commands")}{skipped}.")
   outcome
+}
+
+pub fn import_files(chosen: [Chosen]) {
+  taken = change((edit it) => it.import_files(chosen)).files.size
+  announce("Imported {taken.with_noun("file", "files")}.")
 }
 
 pub fn remove_spare_word(word: Str) {

@@ -7,7 +7,7 @@ import ../rules/readings { Reading }
 import ../rules/vocabulary { Vocabulary }
 import ./command_buttons { CommandButtons }
 import ./diagram { BothReadings, BothSounds }
-import ./parts { ActionText, PhraseText, Tag }
+import ./parts { ActionText, PhraseText, SourceText, Tag }
 
 // A card with no `number` is a preview, which has no buttons and no other phrases.
 pub view ClashCard(all: Vocabulary, clash: Clash, number: Str? = none, children: view()) {
@@ -108,6 +108,7 @@ pub view ReadingRow(
         <ActionText action={reading.action(all)}/>
         <span class="muted">" · {contexts.path(all.contexts, command.context)}"</span>
       </div>
+      <SourceText id={reading.command}/>
     </div>
     if has_buttons { <CommandButtons id={reading.command}/> }
   </li>

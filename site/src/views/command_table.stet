@@ -8,7 +8,7 @@ import ../rules/overview { Tally }
 import ../rules/readings
 import ../store
 import ./command_buttons { CommandButtons }
-import ./parts { ActionText, PhraseText, Tag }
+import ./parts { ActionText, PhraseText, SourceText, Tag }
 
 data Row {
   id: Id,
@@ -93,7 +93,7 @@ view Cell(row: Row, field: Str) {
     "label" => <Tag label={row.label}/>
     "phrase" => <PhraseText phrase={command.phrase}/>
     "action" => <ActionText action={row.action}/>
-    "context" => <span class="muted">{row.context}</span>
+    "context" => <div><span class="muted">{row.context}</span><SourceText id={row.id}/></div>
     "ways" => "{row.ways.with_commas()}{if row.ways == readings.countless { "+" } else { "" }}"
     "exact" => {
       if row.exact > 0 {

@@ -3,6 +3,8 @@
 
 code { padding: 0; background: none; border: 0; font-size: 0.82rem; overflow-wrap: anywhere; white-space: pre-line }
 
+.source { display: block; overflow-wrap: anywhere }
+
 .tag {
   display: inline-block;
   flex: none;

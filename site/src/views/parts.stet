@@ -1,8 +1,10 @@
 // Small pieces that many views draw.
 import ../dialogs
 import ../picking
+import ../rules/contexts { Id }
 import ../rules/labels
 import ../rules/phrase { Phrase }
+import ../rules/sources
 import ../store
 
 pub view PhraseText(phrase: Phrase) {
@@ -22,6 +24,13 @@ pub view PhraseText(phrase: Phrase) {
 
 pub view ActionText(action: Str) {
   if action.is_empty() { <span class="muted">"no action"</span> } else { <code>{action}</code> }
+}
+
+// An imported command's file and line.
+pub view SourceText(id: Id) {
+  if store.current.sources.commands.get(id) is some(source) {
+    <small class="source muted">{sources.place_text(source.file, source.line)}</small>
+  }
 }
 
 // A row's label. Its row is highlighted by the style sheet while it's picked.

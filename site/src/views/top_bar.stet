@@ -46,6 +46,7 @@ pub view TopBar() {
         <Icon name={icons.folder_open}/>
       </uploads.FileButton>
       <MoreMenu/>
+      <button on.click={dialogs.open(:import_files)}><Icon name={icons.file_input}/>"Import files"</button>
       <button class="primary" on.click={dialogs.new_command()}>
         <Icon name={icons.plus}/>"New command"
       </button>

@@ -17,6 +17,7 @@ pub type Action =
   | delete_context(Id)
   | delete_list(Id)
   | delete_spare_word(Text)
+  | remove_file(Text)
   | set_deliberate(Key, Bool)
   | clear_pick
   | show(Tab)
@@ -40,6 +41,7 @@ pub const general: List<Command<Action>> = [
   Command { id: :show(:commands), label: "Go to all commands", keys: "shift+a" },
   Command { id: :show(:lists), label: "Go to the word lists", keys: "shift+w" },
   Command { id: :show(:spare_words), label: "Go to the spare words", keys: "shift+s" },
+  Command { id: :show(:files), label: "Go to the imported files", keys: "shift+o" },
   Command { id: :show(:try_phrase), label: "Try a phrase", keys: "shift+t" },
   Command { id: :next_filter, label: "Show the next kind of clash", keys: "shift+f" },
   Command { id: :turn_page(1), label: "Next page", keys: "]" },
@@ -74,6 +76,7 @@ fn commands_for(row: Pick) -> List<Command<Action>> {
     :context(id) => [editing(:edit_context(id)), deleting(:delete_context(id))]
     :list(id) => [editing(:edit_list(id)), deleting(:delete_list(id))]
     :spare_word(word) => [deleting(:delete_spare_word(word))]
+    :file(name) => [Command { id: :remove_file(name), label: "Remove", keys: "delete" }]
     :clash(key) => {
       is_open = not store.current.overrides.has(key)
       label = if is_open { "It’s deliberate" } else { "Reopen" }
@@ -108,6 +111,7 @@ pub action run(chosen: Action) {
     :delete_context(id) => _ = await store.remove_context(id)
     :delete_list(id) => store.attempt("Deleted the word list.", (edit all) => all.remove_list(id))
     :delete_spare_word(word) => store.remove_spare_word(word)
+    :remove_file(name) => await store.remove_file(name)
     :set_deliberate(key, is_deliberate) => store.set_deliberate(key, is_deliberate)
     :clear_pick => {
       picking.clear()

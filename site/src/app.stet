@@ -12,6 +12,7 @@ import ./views/command_table { CommandTable }
 import ./views/context_editor { ContextEditor }
 import ./views/context_tree { ContextTree }
 import ./store
+import ./views/file_list { FileList }
 import ./views/help { Help }
 import ./views/import_dialog { ImportDialog }
 import ./views/list_cards { ListCards }
@@ -57,6 +58,7 @@ view Panels() {
         :commands => <CommandTable/>
         :lists => <ListCards/>
         :spare_words => <SpareWords/>
+        :files => <FileList/>
         :try_phrase => <TryPhrase/>
       }
     </tabs.Panel>

@@ -83,7 +83,7 @@ test "sixty applications can all have the same phrases" {
 test "every tab fits a phone" {
   tab = open_tab("/")
   tab.resize(360, 740)
-  for name in ["Commands", "Word lists", "Spare words", "Try a phrase", "Clashes"] {
+  for name in ["Commands", "Word lists", "Spare words", "Files", "Try a phrase", "Clashes"] {
     tab.click(role(:tab, name))
     expect not tab.overflows_horizontally(css("html"))
   }

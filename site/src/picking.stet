@@ -8,7 +8,7 @@ import ./store
 // A stray letter is forgotten after this long, so that it can't spoil the next label.
 const patience = 4s
 
-pub type Pick = command(Id) | context(Id) | list(Id) | clash(Key) | spare_word(Text)
+pub type Pick = command(Id) | context(Id) | list(Id) | clash(Key) | spare_word(Text) | file(Text)
 
 var chosen: Pick? = none
 pub var typed = ""
@@ -32,6 +32,7 @@ fn numbered_rows() -> List<(Text, Pick)> {
   picks: List<Pick> = match place.tab {
     :clashes => place.shown_clashes.map(found => Pick.clash(found.key()))
     :spare_words => store.current.spare_words.map(word => Pick.spare_word(word))
+    :files => store.current.sources.files.map(name => Pick.file(name))
     else => []
   }
 

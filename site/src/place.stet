@@ -12,6 +12,7 @@ pub table Tab | label: Str {
   commands    | "Commands"
   lists       | "Word lists"
   spare_words | "Spare words"
+  files       | "Files"
   try_phrase  | "Try a phrase"
 }
 

@@ -149,6 +149,13 @@ pub fn import_files(chosen: [Chosen]) {
   announce("Imported {taken.with_noun("file", "files")}.")
 }
 
+pub fn remove_file(file: Text) {
+  detail = "This also removes what it brought: {@current.sources.contents(@vocabulary, file)}."
+  if not await dialog.confirm("Remove {file}?", detail, accept: "Remove the file", is_destructive: true) { return }
+  change((edit it) => it.remove_file(file)) catch e { return report(e) }
+  announce("Removed {file}.")
+}
+
 pub fn remove_spare_word(word: Str) {
   change((edit it) => it.spare_words.retain(other => other != word)) catch e { report(e) }
 }

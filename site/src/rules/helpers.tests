@@ -61,3 +61,13 @@ pub fn lines_and_columns() -> Vocabulary {
 
 // A " / " stands for a line break.
 pub fn file(name: Str, lines: Str) -> Chosen { Chosen { name, text: lines.replace(" / ", "\n") } }
+
+// Four files with the same command, under languages and applications.
+pub fn running_tests() -> List<Chosen> {
+  [
+    file("a.talon", "code.language: python / app: vscode / - / run tests: x"),
+    file("b.talon", "code.language: rust / - / run tests: x"),
+    file("c.talon", "code.language: python / - / run tests: x"),
+    file("d.talon", "app: firefox / app: chrome / - / run tests: x"),
+  ]
+}

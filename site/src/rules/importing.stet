@@ -32,6 +32,19 @@ pub fn bring_in(edit all: Vocabulary, edit from: Sources, chosen: [Chosen]) -> R
   report
 }
 
+// Removes a file and what it brought. It's refused while its list fills a slot.
+pub fn take_out(edit all: Vocabulary, edit from: Sources, file: Str) {
+  if from.list_from(file) is some(id) { all.remove_list(id) }
+  drop_commands(edit all, edit from, Set.of(from.commands_from(file)))
+  from.lists.retain((_, source) => source.file != file)
+  from.files.retain(other => other != file)
+}
+
+fn drop_commands(edit all: Vocabulary, edit from: Sources, gone: Set<Id>) {
+  all.commands.retain((id, _) => not gone.has(id))
+  from.commands.retain((id, _) => not gone.has(id))
+}
+
 // Returns the files that can be read, in name order.
 fn read_files(chosen: [Chosen], edit report: Report) -> (Map<Text, Script>, ListFiles) {
   var scripts = Map<Text, Script>(), lists = ListFiles(), copies = Map<Text, Int>()
@@ -145,8 +158,7 @@ fn replace_commands(
     }
   }
 
-  all.commands.retain((id, _) => not gone.has(id))
-  from.commands.retain((id, _) => not gone.has(id))
+  drop_commands(edit all, edit from, gone)
   for at, one in wanted {
     if kept.has(at) { continue }
     id = all.save_command(none, one.command)

@@ -1,6 +1,6 @@
 import json
 import ./clashes
-import ./helpers { add, add_list, command, file }
+import ./helpers { command, file, running_tests }
 import ./register { Register }
 
 fn imported(files: [Chosen]) -> Register {
@@ -30,15 +30,6 @@ fn clashing(mine: Register) -> List<Text> {
       .map(id => contexts.path(all.contexts, all.commands[id].context))
       .join(" & ")
   )
-}
-
-fn running_tests() -> List<Chosen> {
-  [
-    file("a.talon", "code.language: python / app: vscode / - / run tests: x"),
-    file("b.talon", "code.language: rust / - / run tests: x"),
-    file("c.talon", "code.language: python / - / run tests: x"),
-    file("d.talon", "app: firefox / app: chrome / - / run tests: x"),
-  ]
 }
 
 test "a language clashes with its namesake and with applications, but not with another language" {

@@ -106,6 +106,13 @@ pub fn Register.import_files(edit self, chosen: [Chosen]) -> ignorable Report {
   Report { ..report, ended_marks: marks - @overrides.size }
 }
 
+pub fn Register.remove_file(edit self, file: Str) {
+  var revised = copy @vocabulary, from = copy @sources
+  importing.take_out(edit revised, edit from, file)
+  @revise(revised)
+  @sources = from
+}
+
 // Marks one clash as deliberate, or takes the mark off.
 pub fn Register.set_deliberate(edit self, key: Key, is_deliberate: Bool) {
   claim @overrides.has(key) == is_deliberate and identical(@vocabulary, old @vocabulary)

@@ -45,6 +45,12 @@ pub fn Sources.has_list_from(self, id: Id, files: [Text]) -> Bool {
   @lists.get(id) is some(source) and files.has(source.file)
 }
 
+// Says what's here from a file, such as "3 commands".
+pub fn Sources.contents(self, all: Vocabulary, file: Str) -> Text {
+  if @list_from(file) is some(id) and all.list_name(id) is some(name) { return "the word list “{name}”" }
+  @commands.count((id, source) => source.file == file and all.commands.has(id)).with_noun("command", "commands")
+}
+
 pub fn place_text(file: Str, line: Int?) -> Text {
   if line is some(number) { "{file} line {number}" } else { file }
 }

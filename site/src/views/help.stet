@@ -28,7 +28,7 @@ pub view Help() {
           "Outside a text field, type or spell a yellow label to pick its row. The bar at the bottom then shows what you can do with it."
         </p>
         <p>
-          "Commands, contexts and word lists keep their letters for good. Clashes and spare words are numbered where they’re shown."
+          "Commands, contexts and word lists keep their letters for good. Clashes, spare words and files are numbered where they’re shown."
         </p>
         <p>"Everything stays in this browser."</p>
       </div>

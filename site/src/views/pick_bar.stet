@@ -40,6 +40,7 @@ fn describe(row: Pick) -> Text {
     :list(id) => "\{{all.list_name(id) else ""}}"
     :clash(key) => place.shown_clashes.first_where(it => it.key() == key)?.whole.said() else ""
     :spare_word(word) => word
+    :file(name) => name
   }
 }
 

@@ -160,3 +160,22 @@ test "files can be chosen by the keys and the button, and Import needs some" {
   tab.type(css("dialog input[type=file]"), "a.talon")
   expect counts(tab) == "1 0 0 0"
 }
+
+test "a hundred and fifty files import together, and a backup remembers them" {
+  set_time_limit(4m)
+  verbs = "open close move copy paste select delete find show hide fold split join run stop build test push merge jump"
+  lines = verbs.words().list().map(verb => "{verb} window: key({verb})").join(" / ")
+  files = List.filled_by(150, n => file("app{n}.talon", "app: app{n} / - / {lines}"))
+  tab = open_with(Vocabulary())
+  import_files(tab, files)
+  expect heading(tab) == "No clashes"
+  expect tab.is_visible("Everywhere: 3,000 commands, said in 3,000 ways")
+  tab.click("Download a backup")
+
+  other = open_tab("/", browser: "laptop")
+  other.click("Start your own")
+  other.add_file("mine.json", "application/json", tab.downloads()[0].body)
+  other.type(css("input[type=file]"), "mine.json")
+  choose(other, files)
+  expect counts(other) == "0 0 3,000 0"
+}

@@ -1,5 +1,5 @@
 :global(.chooser) { display: flex; flex-wrap: wrap; align-items: center; gap: 0.5rem 1rem; padding: 1rem; border: 1px dashed var(--border); border-radius: var(--radius) }
-.stats { grid-template-columns: repeat(auto-fit, minmax(7rem, 1fr)) }
+.stats { grid-template-columns: repeat(auto-fit, minmax(7rem, 1fr)); margin: -0.6rem 0 0 }
 
 section { display: grid; grid-template-columns: minmax(0, 1fr); gap: 0.4rem }
 h3 { font-size: 0.9rem }

@@ -86,7 +86,8 @@ fn try_out(chosen: [Chosen]) -> Outcome {
 }
 
 view Consequences(report: Report) {
-  <dl class="stats" aria-label="Commands">
+  <h3>"Commands"</h3>
+  <dl class="stats">
     <div><dt>"Added"</dt><dd>{report.added.with_commas()}</dd></div>
     <div><dt>"Changed"</dt><dd>{report.changed.with_commas()}</dd></div>
     <div><dt>"Unchanged"</dt><dd>{report.unchanged.with_commas()}</dd></div>

@@ -46,10 +46,12 @@ pub view TopBar() {
         <Icon name={icons.folder_open}/>
       </uploads.FileButton>
       <MoreMenu/>
-      <button on.click={dialogs.open(:import_files)}><Icon name={icons.file_input}/>"Import files"</button>
-      <button class="primary" on.click={dialogs.new_command()}>
-        <Icon name={icons.plus}/>"New command"
-      </button>
+      <div class="row">
+        <button on.click={dialogs.open(:import_files)}><Icon name={icons.file_input}/>"Import files"</button>
+        <button class="primary" on.click={dialogs.new_command()}>
+          <Icon name={icons.plus}/>"New command"
+        </button>
+      </div>
     </div>
   </header>
 }

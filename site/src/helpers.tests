@@ -20,7 +20,10 @@ pub fn heading(tab: BrowserTab) -> Text { tab.texts(css("main h2")).join("") }
 
 // Opens the import's preview of these files.
 pub fn choose(tab: BrowserTab, files: [Chosen]) {
-  for file in files { tab.add_file(file.name, "text/plain", if file.text is some(text) { text.bytes } else { [0xff] }) }
+  for file in files {
+    tab.add_file(file.name, "text/plain", if file.text is some(text) { text.bytes } else { [0xff] })
+  }
+
   tab.click("Import files")
   tab.drop_files(css(".chooser"), files.map(file => file.name[..]))
 }

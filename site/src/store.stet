@@ -151,7 +151,15 @@ pub fn import_files(chosen: [Chosen]) {
 
 pub fn remove_file(file: Text) {
   detail = "This also removes what it brought: {@current.sources.contents(@vocabulary, file)}."
-  if not await dialog.confirm("Remove {file}?", detail, accept: "Remove the file", is_destructive: true) { return }
+  if not await dialog.confirm(
+    "Remove {file}?",
+    detail,
+    accept: "Remove the file",
+    is_destructive: true,
+  ) {
+    return
+  }
+
   change((edit it) => it.remove_file(file)) catch e { return report(e) }
   announce("Removed {file}.")
 }

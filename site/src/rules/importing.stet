@@ -4,7 +4,7 @@ import ./contexts { Context, Id, everywhere }
 import ./list_imports { ListFiles }
 import ./matching { Earlier }
 import ./report { Note, Report }
-import ./sources { CommandSource, Sources, Written }
+import ./sources { CommandSource, Sources, Written, spares_commands, spares_lists }
 import ./talon { BadFile, Block, Level, Script }
 import ./vocabulary { Command, Vocabulary }
 import ./words { Refusal }
@@ -15,7 +15,19 @@ pub data Chosen { name: Text, text: Text? }
 // One of a file's commands, in one of its contexts.
 data Wanted { line: Int, command: Command }
 
+fn Wanted.source(self, file: Str) -> CommandSource {
+  CommandSource { file, line: @line, written: Written.of(@command) }
+}
+
 pub fn bring_in(edit all: Vocabulary, edit from: Sources, chosen: [Chosen]) -> Report {
+  claim if succeeds {
+    (every name in result.files {
+      any file in chosen { file.name == name }
+    })
+      and spares_commands(old all, old from, all, from, result.files)
+      and spares_lists(old all, old from, all, result.files)
+  }
+
   var report = Report {}
   (scripts, readable_lists) = read_files(chosen, edit report)
   var lists = readable_lists
@@ -41,12 +53,29 @@ pub fn take_out(edit all: Vocabulary, edit from: Sources, file: Str) {
 }
 
 fn drop_commands(edit all: Vocabulary, edit from: Sources, gone: Set<Id>) {
+  claim identical(all, Vocabulary { ..old all, commands: all.commands })
+  claim identical(from, Sources { ..old from, commands: from.commands })
+  claim every id: Id {
+    if gone.has(id) {
+      not all.commands.has(id) and not from.commands.has(id)
+    } else {
+      identical(all.commands.get(id), (old all).commands.get(id))
+        and identical(from.commands.get(id), (old from).commands.get(id))
+    }
+  }
+
   all.commands.retain((id, _) => not gone.has(id))
   from.commands.retain((id, _) => not gone.has(id))
 }
 
 // Returns the files that can be read, in name order.
 fn read_files(chosen: [Chosen], edit report: Report) -> (Map<Text, Script>, ListFiles) {
+  claim every name: Text {
+    if result.0.has(name) or result.1.has(name) {
+      any file in chosen { file.name == name }
+    }
+  }
+
   var scripts = Map<Text, Script>(), lists = ListFiles(), copies = Map<Text, Int>()
   for file in chosen { copies.increment(file.name) }
   for file in chosen.sorted_by(it => copy it.name) {
@@ -80,6 +109,8 @@ fn commands_in(
   script: Script,
   edit report: Report,
 ) -> List<Wanted> {
+  claim adds_only_contexts(old all, all)
+
   var taken = List<Wanted>()
   for block in script.blocks {
     line = block.first.number
@@ -104,6 +135,12 @@ fn commands_in(
   }))
 }
 
+spec fn adds_only_contexts(was: Vocabulary, now: Vocabulary) -> Bool {
+  identical(now.commands, was.commands)
+    and identical(now.lists, was.lists)
+    and was.next_id <= now.next_id
+}
+
 fn read_command(all: Vocabulary, block: Block) -> Command {
   command = Command { phrase: block.phrase(), action: block.action(), context: everywhere }
   all.check_command(command)
@@ -114,6 +151,8 @@ fn read_command(all: Vocabulary, block: Block) -> Command {
 // makes it.
 fn context_for(edit all: Vocabulary, edit known: Map<Text, Id>, levels: [Level]) -> Id
     fails Refusal {
+  claim adds_only_contexts(old all, all)
+
   level = levels.last() else return everywhere
   header = levels.map(it => "{it.group}: {unicode.name_key(it.name)}").join("\n")
   if known.get(header) is some(id) and all.contexts.has(id) { return id }
@@ -132,12 +171,14 @@ fn context_for(edit all: Vocabulary, edit known: Map<Text, Id>, levels: [Level])
 fn replace_commands(
   edit all: Vocabulary,
   edit from: Sources,
-  file: Str,
+  file: Text,
   wanted: [Wanted],
   edit report: Report,
 ) {
-  own = from.commands_from(file)
-  earlier = own.map(id => Earlier {
+  claim spares_commands(old all, old from, all, from, [file])
+    and identical(all.lists, (old all).lists)
+
+  earlier = from.commands_from(file).map(id => Earlier {
     id,
     source: from.commands[id],
     now: all.commands.get(id).map(command => Written.of(command)),
@@ -147,11 +188,37 @@ fn replace_commands(
   pairs = matching.pair(earlier, written)
   report.tell_of_commands(all.contexts, earlier, written, pairs)
 
+  kept = update_commands(edit all, edit from, file, wanted, pairs)
+  for at, one in wanted {
+    invariant spares_commands(old all, old from, all, from, [file])
+
+    if kept.has(at) { continue }
+    id = all.save_command(none, one.command)
+    from.commands[id] = one.source(file)
+    report.added += 1
+  }
+}
+
+// Updates or removes each of a file's earlier commands. Returns the positions in `wanted` that have
+// kept a label.
+fn update_commands(
+  edit all: Vocabulary,
+  edit from: Sources,
+  file: Text,
+  wanted: [Wanted],
+  pairs: Map<Id, Size>,
+) -> Set<Size> {
+  claim spares_commands(old all, old from, all, from, [file])
+    and identical(all.lists, (old all).lists)
+
   var kept = Set<Size>(), gone = Set<Id>()
-  for id in own {
+  for id in from.commands_from(file) {
+    invariant spares_commands(old all, old from, all, from, [file])
+    invariant every other in gone { (old from).has_command_from(other, [file]) }
+
     if pairs.get(id) is some(at) and all.commands.has(id) {
       all.commands[id] = wanted[at].command
-      from.commands[id] = CommandSource { file, line: wanted[at].line, written: written[at] }
+      from.commands[id] = wanted[at].source(file)
       _ = kept.add(at)
     } else {
       _ = gone.add(id)
@@ -159,10 +226,5 @@ fn replace_commands(
   }
 
   drop_commands(edit all, edit from, gone)
-  for at, one in wanted {
-    if kept.has(at) { continue }
-    id = all.save_command(none, one.command)
-    from.commands[id] = CommandSource { file, line: one.line, written: written[at] }
-    report.added += 1
-  }
+  kept
 }

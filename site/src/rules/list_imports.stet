@@ -1,6 +1,6 @@
 // Brings the lists of .talon-list files into a vocabulary.
 import ./report { Note, Report }
-import ./sources { ListSource, Sources }
+import ./sources { ListSource, Sources, spares_lists }
 import ./talon { ListFile }
 import ./vocabulary { Vocabulary }
 import ./word_lists { WordList, are_same }
@@ -17,6 +17,8 @@ pub fn settle_names(
   edit files: ListFiles,
   edit report: Report,
 ) {
+  claim every file, _ in files { (old files).has(file) }
+
   _ = leave_out(
     edit files,
     reasons(files, file => why_held(all, from, scripts, files, file)),
@@ -70,6 +72,10 @@ pub fn replace_lists(
   files: ListFiles,
   edit report: Report,
 ) {
+  claim spares_lists(old all, old from, all, files.keys()) and (old all).next_id <= all.next_id
+  claim identical(all.commands, (old all).commands)
+    and identical(from.commands, (old from).commands)
+
   names = files.keys()
   var earlier = Map<Text, WordList>()
   for _, list in all.lists {

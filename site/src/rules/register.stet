@@ -6,7 +6,7 @@ import ./contexts { Id }
 import ./importing { Chosen }
 import ./readings { Reading, is_reading }
 import ./report { Report }
-import ./sources { Sources }
+import ./sources { Sources, spares_commands, spares_lists }
 import ./vocabulary { Vocabulary }
 import ./words { Refusal, refusal }
 
@@ -98,6 +98,25 @@ pub fn Register.change<R: Owned>(
 
 // The vocabulary is revised just once, so a mark can't end because of a step on the way.
 pub fn Register.import_files(edit self, chosen: [Chosen]) -> ignorable Report {
+  claim if fails { identical(self, old self) }
+
+  // Nothing is touched that was made by hand, or came from a file that's left out or not chosen.
+  claim if succeeds {
+    (every name in result.files {
+      any file in chosen { file.name == name }
+    })
+      and spares_commands(old @vocabulary, old @sources, @vocabulary, @sources, result.files)
+      and spares_lists(old @vocabulary, old @sources, @vocabulary, result.files)
+  }
+
+  // A mark ends just if one of its commands changes.
+  claim if succeeds {
+    every key: Key {
+      @overrides.has(key)
+        == ((old @overrides).has(key) and are_unchanged(old @vocabulary, @vocabulary, key))
+    }
+  }
+
   var revised = copy @vocabulary, from = copy @sources
   report = importing.bring_in(edit revised, edit from, chosen)
   marks = @overrides.size
@@ -106,7 +125,16 @@ pub fn Register.import_files(edit self, chosen: [Chosen]) -> ignorable Report {
   Report { ..report, ended_marks: marks - @overrides.size }
 }
 
-pub fn Register.remove_file(edit self, file: Str) {
+pub fn Register.remove_file(edit self, file: Text) {
+  claim if fails { identical(self, old self) }
+  claim spares_commands(old @vocabulary, old @sources, @vocabulary, @sources, [file])
+  claim spares_lists(old @vocabulary, old @sources, @vocabulary, [file])
+  claim if succeeds {
+    every id, source in (old @sources).commands {
+      if source.file == file { not @vocabulary.commands.has(id) }
+    }
+  }
+
   var revised = copy @vocabulary, from = copy @sources
   importing.take_out(edit revised, edit from, file)
   @revise(revised)

@@ -47,8 +47,38 @@ pub fn Sources.has_list_from(self, id: Id, files: [Text]) -> Bool {
 
 // Says what's here from a file, such as "3 commands".
 pub fn Sources.contents(self, all: Vocabulary, file: Str) -> Text {
-  if @list_from(file) is some(id) and all.list_name(id) is some(name) { return "the word list “{name}”" }
-  @commands.count((id, source) => source.file == file and all.commands.has(id)).with_noun("command", "commands")
+  if @list_from(file) is some(id) and all.list_name(id) is some(name) {
+    return "the word list “{name}”"
+  }
+
+  @commands
+    .count((id, source) => source.file == file and all.commands.has(id))
+    .with_noun("command", "commands")
+}
+
+// Each command that was made by hand, or came from none of these files, is as it was, and so is its
+// source. Every id in use is below `next_id`, which is checked when a register is read.
+pub spec fn spares_commands(
+  was: Vocabulary,
+  had: Sources,
+  now: Vocabulary,
+  has: Sources,
+  files: [Text],
+) -> Bool {
+  was.next_id <= now.next_id and every id: Id {
+    if id < was.next_id and not (had.commands.get(id) is some(source) and files.has(source.file)) {
+      identical(now.commands.get(id), was.commands.get(id))
+        and identical(has.commands.get(id), had.commands.get(id))
+    }
+  }
+}
+
+// So is each such list.
+pub spec fn spares_lists(was: Vocabulary, had: Sources, now: Vocabulary, files: [Text]) -> Bool {
+  every name, list in was.lists {
+    (had.lists.get(list.id) is some(source) and files.has(source.file))
+      or now.lists.get(name) == list
+  }
 }
 
 pub fn place_text(file: Str, line: Int?) -> Text {

@@ -47,7 +47,9 @@ pub view TopBar() {
       </uploads.FileButton>
       <MoreMenu/>
       <div class="row">
-        <button on.click={dialogs.open(:import_files)}><Icon name={icons.file_input}/>"Import files"</button>
+        <button on.click={dialogs.open(:import_files)}>
+          <Icon name={icons.file_input}/>"Import files"
+        </button>
         <button class="primary" on.click={dialogs.new_command()}>
           <Icon name={icons.plus}/>"New command"
         </button>

@@ -39,8 +39,8 @@ pub fn bring_in(edit all: Vocabulary, edit from: Sources, chosen: [Chosen]) -> R
   }
 
   report.files = lists.keys() + scripts.keys()
-  report.left_out.sort_by(note => (copy note.file, note.line else 0))
-  from.files = Set.of(from.files + report.files).keys().sorted()
+  report.left_out.sort_by(note => (name_order(note.file), note.line else 0))
+  from.files = Set.of(from.files + report.files).keys().sorted_by(name => name_order(name))
   report
 }
 
@@ -78,7 +78,7 @@ fn read_files(chosen: [Chosen], edit report: Report) -> (Map<Text, Script>, List
 
   var scripts = Map<Text, Script>(), lists = ListFiles(), copies = Map<Text, Int>()
   for file in chosen { copies.increment(file.name) }
-  for file in chosen.sorted_by(it => copy it.name) {
+  for file in chosen.sorted_by(it => name_order(it.name)) {
     {
       if copies[file.name] > 1 {
         fail bad_file("Another of the chosen files has the same name.")
@@ -97,6 +97,8 @@ fn read_files(chosen: [Chosen], edit report: Report) -> (Map<Text, Script>, List
 
   (scripts, lists)
 }
+
+fn name_order(name: Str) -> (Text, Text) { (unicode.name_key(name), name) }
 
 fn bad_file(reason: Str) -> BadFile { BadFile { line: none, reason } }
 

@@ -31,6 +31,12 @@ test "a name goes to me, then to the file that has it, and then to the first in 
   ]
 }
 
+test "name order takes no notice of capitals" {
+  var mine = Register()
+  mine.import_files([list_file("B", "x"), list_file("C", "y"), list_file("a", "x")])
+  expect mine.sources.files == ["a.talon-list", "C.talon-list"]
+}
+
 test "files can trade names in one import, unless one of them is left out" {
   var mine = Register()
   mine.import_files([list_file("a", "x"), list_file("b", "y"), list_file("c", "z")])

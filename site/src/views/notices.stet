@@ -46,7 +46,7 @@ pub view Notice() {
     <div class="notice">
       <p>
         <strong>"There are no commands yet."</strong>
-        " Add a context for each application and a word list for each slot, and then paste yours in."
+        " Import your Talon files. Or add a context for each application and a word list for each slot, and then paste yours in."
       </p>
       <button class="small" on.click={dialogs.open(:paste)}>"Paste your commands"</button>
     </div>

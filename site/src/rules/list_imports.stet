@@ -19,19 +19,16 @@ pub fn settle_names(
 ) {
   claim every file, _ in files { (old files).has(file) }
 
-  _ = leave_out(
-    edit files,
-    reasons(files, file => why_held(all, from, scripts, files, file)),
-    edit report,
-  )
+  held = reasons(files, file => why_held(all, from, scripts, files, file))
+  leave_out(edit files, held, edit report)
 
   // A name that one file gives up is free at once, or a second import would do more than the first.
   // But a file that's left out keeps its old name, which may then leave out another.
-  while leave_out(
-    edit files,
-    reasons(files, file => why_taken(all, from, files, file)),
-    edit report,
-  ) {}
+  loop {
+    taken = reasons(files, file => why_taken(all, from, files, file))
+    if taken.is_empty() { return }
+    leave_out(edit files, taken, edit report)
+  }
 }
 
 fn reasons(files: ListFiles, reason_for: fn(Str) -> Text?) -> List<Note> {
@@ -39,11 +36,9 @@ fn reasons(files: ListFiles, reason_for: fn(Str) -> Text?) -> List<Note> {
     .map(remark => Note { file, line: list.line, remark }))
 }
 
-// Returns false if there's none to leave out.
-fn leave_out(edit files: ListFiles, notes: [Note], edit report: Report) -> Bool {
+fn leave_out(edit files: ListFiles, notes: [Note], edit report: Report) {
   files.retain((file, _) => not notes.any(note => note.file == file))
   report.left_out.extend(notes)
-  not notes.is_empty()
 }
 
 // Renaming a list would alter the commands that use it, and they may not be this import's to alter.

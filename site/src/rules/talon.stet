@@ -120,14 +120,10 @@ fn read_places(header: [Line]) -> List<List<Level>> fails BadFile {
     }
 
     condition = lead.join(" ") + if after is some(value) { ": {value.trim()}" } else { "" }
-    if not switch.is_empty() {
-      switch += if is_joined { " " } else { ", " }
-    }
-
-    switch += if switch.is_empty() {
-      condition.strip_prefix("and ") else condition
+    if switch.is_empty() {
+      switch = condition.strip_prefix("and ") else condition
     } else {
-      condition
+      switch += if is_joined { " {condition}" } else { ", {condition}" }
     }
   }
 

@@ -8,6 +8,9 @@ import ./words { refusal }
 // The header's keys that name contexts, from the outside in.
 const nesting_keys: List<Text> = ["app", "code.language", "os"]
 
+// What can run an action without being said, as in "parrot(pop):".
+const unspoken_triggers: List<Text> = ["key", "parrot", "noise", "face", "gamepad", "deck"]
+
 // Why a whole file can't be taken.
 pub data BadFile { line: Int?, reason: Text }
 
@@ -93,7 +96,7 @@ fn is_indented(line: Line) -> Bool { line.text.starts_with(" ") or line.text.sta
 fn is_setting(line: Line) -> Bool {
   (name, some(after)) = line.text.cut('(') else return false
   (inside, some(later)) = after.cut(')') else return false
-  if name == "key" {
+  if unspoken_triggers.has(name) {
     return (later.strip_prefix(")") else later).trim().starts_with(":")
   }
 

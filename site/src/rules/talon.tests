@@ -34,6 +34,20 @@ test "tags, settings and keys are skipped, but not commands that begin like them
   expect commands(text) == ["7 key (up | down) = a", "8 key (up) now = b():", "9 tag = c"]
 }
 
+test "noises, faces, gamepads and decks are skipped just as keys are" {
+  name = each("parrot", "noise", "face", "gamepad", "deck")
+  text = """
+    {name}(pop): x
+    {name}(left:down) :
+      key(up)
+    {name} (left | right): a
+    {name}(up) now: b
+    {name}s(up): c
+    """
+  expect commands(text)
+    == ["4 {name} (left | right) = a", "5 {name} (up) now = b", "6 {name}s (up) = c"]
+}
+
 test "lists and captures are slots in a phrase, and an action is left as it's written" {
   text = `^{user.letter} [<user.letter>] <letter> {letter}$: insert("<b>{user.letter}")`
   expect commands(text)

@@ -74,8 +74,10 @@ view ContextRow(id: Id) {
 
   <span class="context">
     <Tag label={labels.label(id)}/>
-    <span class="name">{context.name}</span>
-    <small class="group">{context.group}</small>
+    <span class="title">
+      <span class="name">{context.name}</span>
+      <small class="group">{context.group}</small>
+    </span>
     if @tally.exact > 0 {
       <span class="count" role="img" aria-label={@tally.summary()}>"{@tally.exact}"</span>
     }

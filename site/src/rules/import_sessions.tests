@@ -7,6 +7,7 @@ import ./helpers { add, add_list, command, file }
 import ./importing { Chosen }
 import ./register { Register }
 import ./report { Report }
+import ./sources { CommandSource }
 import ./vocabulary { Vocabulary }
 import ./word_lists
 
@@ -73,6 +74,15 @@ fn edit_by_hand(edit all: Vocabulary, edit rng: Rng) {
   }
 }
 
+fn shown_lines(mine: Register) -> Map<Id, CommandSource> {
+  var lines = Map<Id, CommandSource>()
+  for id, _ in mine.vocabulary.commands {
+    lines[id] = mine.sources.line_of(mine.vocabulary, id) else continue
+  }
+
+  lines
+}
+
 fn expect_accounted(now: Register, report: Report, drawn: Drawn) {
   name = drawn.chosen.name
   left_out = report.left_out.filter(note => note.file == name)
@@ -81,7 +91,7 @@ fn expect_accounted(now: Register, report: Report, drawn: Drawn) {
     return
   }
 
-  brought = now.sources.commands.filter((_, source) => source.file == name)
+  brought = shown_lines(now).filter((_, source) => source.file == name)
   expect brought.all((_, source) => drawn.commands.has(source.line))
   for line, (said, action) in drawn.commands {
     ids = brought.keys().filter(id => brought[id].line == line)
@@ -114,7 +124,7 @@ fn expect_true_report(was: Register, now: Register, report: Report) {
   expect report.removed.size == before.count((id, _) => not after.has(id))
   expect report.changed == before.count((id, it) => after.has(id) and after[id] != it)
   expect report.added + report.changed + report.unchanged
-    == now.sources.commands.count((_, source) => report.files.has(source.file))
+    == shown_lines(now).count((_, source) => report.files.has(source.file))
   expect report.ended_marks == was.overrides.count(key => not now.overrides.has(key))
 }
 

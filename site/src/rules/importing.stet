@@ -5,6 +5,7 @@ import ./list_imports { ListFiles }
 import ./matching { Earlier }
 import ./report { Note, Report }
 import ./sources { CommandSource, Sources, Written, spares_commands, spares_lists }
+import ./stand_ins { StandIns }
 import ./talon { BadFile, Block, Level, Script }
 import ./vocabulary { Command, Vocabulary }
 import ./words { Refusal }
@@ -33,11 +34,13 @@ pub fn bring_in(edit all: Vocabulary, edit from: Sources, chosen: [Chosen]) -> R
   var lists = readable_lists
   list_imports.settle_names(all, from, scripts.keys(), edit lists, edit report)
   list_imports.replace_lists(edit all, edit from, lists, edit report)
+  var typed = StandIns(all, from, scripts.keys(), find_staying(all, from, scripts))
   for file, script in scripts {
     wanted = commands_in(edit all, edit from.contexts, file, script, edit report)
-    replace_commands(edit all, edit from, file, wanted, edit report)
+    replace_commands(edit all, edit from, edit typed, file, wanted, edit report)
   }
 
+  typed.record(edit from, scripts.keys())
   report.files = lists.keys() + scripts.keys()
   report.left_out.sort_by(note => (name_order(note.file), note.line else 0))
   from.files = Set.of(from.files + report.files).keys().sorted_by(name => name_order(name))
@@ -49,6 +52,7 @@ pub fn take_out(edit all: Vocabulary, edit from: Sources, file: Str) {
   if from.list_from(file) is some(id) { all.remove_list(id) }
   drop_commands(edit all, edit from, Set.of(from.commands_from(file)))
   from.lists.retain((_, source) => source.file != file)
+  from.stand_ins.retain((_, source) => source.file != file)
   from.files.retain(other => other != file)
 }
 
@@ -170,9 +174,39 @@ fn context_for(edit all: Vocabulary, edit known: Map<Text, Id>, levels: [Level])
   found
 }
 
+// Returns the position in its file of each typed command that keeps its line. A line may have moved
+// to an earlier file, so this looks ahead through them all, and makes their contexts in a copy.
+fn find_staying(all: Vocabulary, from: Sources, scripts: Map<Text, Script>) -> Map<Id, Size> {
+  var staying = Map<Id, Size>()
+  if not from.stand_ins.any((_, source) => scripts.has(source.file)) { return staying }
+
+  var trial = copy all, known = copy from.contexts, unshown = Report {}
+  for file, script in scripts {
+    wanted = commands_in(edit trial, edit known, file, script, edit unshown)
+    written = wanted.map(it => Written.of(it.command))
+    for id, at in matching.staying(earlier_in(all, from, file), written) { staying[id] = at }
+  }
+
+  staying
+}
+
+fn earlier_in(all: Vocabulary, from: Sources, file: Str) -> List<Earlier> {
+  var earlier = List<Earlier>()
+  for is_typed in [false, true] {
+    for id, source in if is_typed { from.stand_ins } else { from.commands } {
+      if source.file != file { continue }
+      now = if all.commands.get(id) is some(command) { some(Written.of(command)) } else { none }
+      earlier.push(Earlier { id, source, now, is_typed })
+    }
+  }
+
+  earlier
+}
+
 fn replace_commands(
   edit all: Vocabulary,
   edit from: Sources,
+  edit typed: StandIns,
   file: Text,
   wanted: [Wanted],
   edit report: Report,
@@ -180,25 +214,26 @@ fn replace_commands(
   claim spares_commands(old all, old from, all, from, [file])
     and identical(all.lists, (old all).lists)
 
-  earlier = from.commands_from(file).map(id => Earlier {
-    id,
-    source: from.commands[id],
-    now: all.commands.get(id).map(command => Written.of(command)),
-  })
-
+  earlier = earlier_in(all, from, file)
   written = wanted.map(it => Written.of(it.command))
   pairs = matching.pair(earlier, written)
-  report.tell_of_commands(all.contexts, earlier, written, pairs)
-
   kept = update_commands(edit all, edit from, file, wanted, pairs)
+  var matched = Set<Size>()
   for at, one in wanted {
     invariant spares_commands(old all, old from, all, from, [file])
 
     if kept.has(at) { continue }
-    id = all.save_command(none, one.command)
-    from.commands[id] = one.source(file)
-    report.added += 1
+    source = one.source(file)
+    if typed.give(at, source) {
+      _ = matched.add(at)
+    } else {
+      id = all.save_command(none, one.command)
+      from.commands[id] = source
+      report.added += 1
+    }
   }
+
+  report.tell_of_commands(all.contexts, earlier, written, pairs, matched)
 }
 
 // Updates or removes each of a file's earlier commands. Returns the positions in `wanted` that have

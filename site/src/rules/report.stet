@@ -15,6 +15,8 @@ pub data Report {
   added: Int = 0,
   changed: Int = 0,
   unchanged: Int = 0,
+  // How many of the unchanged ones were made by hand.
+  typed: Int = 0,
   removed: List<Note> = [],
   lists: List<Note> = [],
   lost_edits: List<Note> = [],
@@ -29,21 +31,25 @@ pub fn Report.missing_lists(self) -> List<(Text, Int)> {
 }
 
 // Says what becomes of a file's earlier commands. `pairs` has the place in `wanted` of each that
-// goes on.
+// goes on, and `matched` has the places that typed commands stand for.
 pub fn Report.tell_of_commands(
   edit self,
   places: Contexts,
   earlier: [Earlier],
   wanted: [Written],
   pairs: Map<Id, Size>,
+  matched: Set<Size>,
 ) {
+  @unchanged += matched.size
+  @typed += matched.size
   paired = Set.of(pairs.values())
   var new_phrases = Set<Text>()
   for at, written in wanted {
-    if not paired.has(at) { _ = new_phrases.add(written.phrase) }
+    if not paired.has(at) and not matched.has(at) { _ = new_phrases.add(written.phrase) }
   }
 
   for one in earlier {
+    if one.is_typed and one.now is not none { continue }
     was = one.source.written
     about = Note {
       file: one.source.file,
@@ -62,7 +68,7 @@ pub fn Report.tell_of_commands(
         if now != was { @lose(about, ["You edited it, and it would be removed."]) }
       }
       // One that was deleted along with its context comes back in a new one, so it has no pair.
-      (none, paired_at) => if paired_at is not none
+      (none, paired_at) => if (paired_at is some(at) and not matched.has(at))
           or (not places.has(was.context) and new_phrases.has(was.phrase)) {
         @lose(about, [comes_back])
       }

@@ -25,12 +25,23 @@ pub data Sources {
   lists: Map<Id, ListSource> = Map(),
   // The context that each header has led to, whatever it's called now.
   contexts: Map<Text, Id> = Map(),
+  // The lines that commands made by hand were matched with. Those commands aren't their files' to
+  // change or remove, so they're kept out of `commands`.
+  stand_ins: Map<Id, CommandSource> = Map(),
 }
 
 pub Sources is Json
 
 pub fn Sources.commands_from(self, file: Str) -> List<Id> {
   @commands.keys().filter(id => @commands[id].file == file)
+}
+
+// The line that a command came from or stands for. One that was made by hand only stands for its
+// line while the two are the same.
+pub fn Sources.line_of(self, all: Vocabulary, id: Id) -> CommandSource? {
+  if @commands.get(id) is some(source) { return source }
+  matched = try @stand_ins.get(id)
+  if Written.of(try all.commands.get(id)) == matched.written { matched } else { none }
 }
 
 pub fn Sources.list_from(self, file: Str) -> Id? {
@@ -89,11 +100,13 @@ pub fn place_text(file: Str, line: Int?) -> Text {
 pub fn Sources.check(self, all: Vocabulary) {
   known = Set.of(@files)
   list_files = @lists.values().map(source => copy source.file)
-  if (@commands.keys() + @lists.keys() + @contexts.values()).any(id => id >= all.next_id)
+  ids = @commands.keys() + @stand_ins.keys() + @lists.keys() + @contexts.values()
+  if ids.any(id => id >= all.next_id)
       or known.size < @files.size
       or Set.of(list_files).size < list_files.size
       or list_files.any(file => not known.has(file))
-      or @commands.any((_, source) => not known.has(source.file)) {
+      or @commands.any((_, source) => not known.has(source.file))
+      or @stand_ins.any((id, source) => not known.has(source.file) or @commands.has(id)) {
     fail refusal("Its record of imported files is muddled.")
   }
 }

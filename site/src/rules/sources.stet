@@ -56,15 +56,20 @@ pub fn Sources.has_list_from(self, id: Id, files: [Text]) -> Bool {
   @lists.get(id) is some(source) and files.has(source.file)
 }
 
+// How many commands that were made by hand stand for this file's lines.
+pub fn Sources.typed_count(self, all: Vocabulary, file: Str) -> Int {
+  @stand_ins.count((id, source) => source.file == file and @line_of(all, id) is not none)
+}
+
 // Says what's here from a file, such as "3 commands".
-pub fn Sources.contents(self, all: Vocabulary, file: Str) -> Text {
+pub fn Sources.contents(self, all: Vocabulary, file: Str, counts_typed: Bool = true) -> Text {
   if @list_from(file) is some(id) and all.list_name(id) is some(name) {
     return "the word list “{name}”"
   }
 
-  @commands
-    .count((id, source) => source.file == file and all.commands.has(id))
-    .with_noun("command", "commands")
+  brought = @commands.count((id, source) => source.file == file and all.commands.has(id))
+  typed = if counts_typed { @typed_count(all, file) } else { 0 }
+  (brought + typed).with_noun("command", "commands")
 }
 
 // Each command that was made by hand, or came from none of these files, is as it was, and so is its

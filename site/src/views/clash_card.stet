@@ -108,7 +108,7 @@ pub view ReadingRow(
         <ActionText action={reading.action(all)}/>
         <span class="muted">" · {contexts.path(all.contexts, command.context)}"</span>
       </div>
-      <SourceText id={reading.command}/>
+      <SourceText all={all} id={reading.command}/>
     </div>
     if has_buttons { <CommandButtons id={reading.command}/> }
   </li>

@@ -1,5 +1,6 @@
 import test_tabs { BrowserTab, css, open_tab, role }
 import ../helpers { choose, heading, import_files, open_with }
+import ../rules/contexts { Context, everywhere }
 import ../rules/helpers as rules { file }
 import ../rules/importing { Chosen }
 import ../rules/vocabulary { Vocabulary }
@@ -161,21 +162,124 @@ test "files can be chosen by the keys and the button, and Import needs some" {
   expect counts(tab) == "1 0 0 0"
 }
 
+fn my_keys(first_lines: Str = "# mine") -> Chosen {
+  file("keys.talon", "{first_lines} / Save: key(ctrl-s) / stop: key(esc)")
+}
+
+// "save" is ab, and "nap" is ac.
+fn open_typed() -> BrowserTab {
+  tab = open_with(Vocabulary())
+  tab.click("Paste your commands")
+  tab.type(css("textarea"), "save: key(ctrl-s)\nnap: sleep()")
+  tab.click("Add")
+  tab
+}
+
+// Each command's label and phrase, and then its file and line if it shows them.
+fn rows(tab: BrowserTab) -> Text {
+  tab.click("Commands")
+  tab.texts(css("tbody .tag, tbody .spoken, tbody .source")).join(" ")
+}
+
+test "a command that I typed stands for its line, until that's undone" {
+  tab = open_typed()
+  choose(tab, [my_keys()])
+  expect counts(tab) == "1 0 1 0"
+  expect tab.texts(css(".typed")) == ["You typed 1 of the unchanged commands."]
+  tab.click("Import")
+  expect heading(tab) == "No clashes"
+  expect rows(tab) == "ab save keys.talon line 2 ac nap ad stop keys.talon line 3"
+  tab.click("Files")
+  expect tab.texts(css("main li > div")) == ["keys.talon 2 commands"]
+  tab.click("Undo")
+  expect rows(tab) == "ab save ac nap"
+}
+
+test "mine follows its line through a reload, a later import and a backup" {
+  set_time_limit(2m)
+  tab = open_typed()
+  import_files(tab, [my_keys()])
+  tab.reload()
+  choose(tab, [my_keys()])
+  expect counts(tab) == "0 0 2 0" and tab.count(css(".typed")) == 1
+  tab.click("Import")
+  expect tab.is_disabled("Undo")
+  import_files(tab, [my_keys("# more / # mine")])
+  moved = "ab save keys.talon line 3 ac nap ad stop keys.talon line 4"
+  expect rows(tab) == moved
+  tab.click("Download a backup")
+  expect rows(open_backup_from(tab)) == moved
+}
+
+test "a card shows the line that mine stands for, until I edit it" {
+  tab = open_typed()
+  import_files(tab, [my_keys(), file("more.talon", "save: key(ctrl-s)")])
+  expect tab.texts(css(".clash .source")) == ["keys.talon line 2", "more.talon line 1"]
+  tab.click("Edit ab")
+  tab.type("Action", "key(cmd-s)")
+  expect tab.texts(css("dialog .source")) == ["more.talon line 1"]
+  tab.click("Save")
+  expect tab.texts(css(".clash .source")) == ["more.talon line 1"]
+  tab.click("Files")
+  expect tab.texts(css("main li > div")) == ["keys.talon 1 command", "more.talon 1 command"]
+  choose(tab, [my_keys()])
+  expect counts(tab) == "1 0 1 0" and tab.count(css(".typed")) == 0
+}
+
+test "removing a file leaves what I typed, and says so" {
+  tab = open_typed()
+  import_files(tab, [my_keys()])
+  tab.click("Files")
+  tab.click("Remove keys.talon")
+  expect tab.is_visible(
+    "This also removes what it brought: 1 command. It leaves 1 command that you typed."
+  )
+  tab.click("Remove the file")
+  expect rows(tab) == "ab save ac nap"
+}
+
+const verbs = "open close move copy paste select delete find show hide fold split join run stop build test push merge jump"
+
+fn many_files() -> List<Chosen> {
+  lines = verbs.words().list().map(verb => "{verb} window: key({verb})").join(" / ")
+  List.filled_by(150, n => file("app{n}.talon", "app: app{n} / - / {lines}"))
+}
+
+fn open_backup_from(tab: BrowserTab) -> BrowserTab {
+  other = open_tab("/", browser: "laptop")
+  other.click("Start your own")
+  other.add_file("mine.json", "application/json", tab.downloads()[0].body)
+  other.type(css("input[type=file]"), "mine.json")
+  other
+}
+
+test "three thousand commands that I typed stand for the lines of a hundred and fifty files" {
+  set_time_limit(4m)
+  var all = Vocabulary()
+  for n in 0..150 {
+    app = all.save_context(none, Context { name: "app{n}", parent: everywhere, group: "app" })
+    for verb in verbs.words() { rules.add(edit all, "{verb} window", app, "key({verb})") }
+  }
+
+  tab = open_with(all)
+  choose(tab, many_files())
+  expect counts(tab) == "0 0 3,000 0"
+  expect tab.texts(css(".typed")) == ["You typed 3,000 of the unchanged commands."]
+  tab.click("Import")
+  expect heading(tab) == "No clashes"
+  expect tab.is_visible("Everywhere: 3,000 commands, said in 3,000 ways")
+}
+
 test "a hundred and fifty files import together, and a backup remembers them" {
   set_time_limit(4m)
-  verbs = "open close move copy paste select delete find show hide fold split join run stop build test push merge jump"
-  lines = verbs.words().list().map(verb => "{verb} window: key({verb})").join(" / ")
-  files = List.filled_by(150, n => file("app{n}.talon", "app: app{n} / - / {lines}"))
+  files = many_files()
   tab = open_with(Vocabulary())
   import_files(tab, files)
   expect heading(tab) == "No clashes"
   expect tab.is_visible("Everywhere: 3,000 commands, said in 3,000 ways")
   tab.click("Download a backup")
 
-  other = open_tab("/", browser: "laptop")
-  other.click("Start your own")
-  other.add_file("mine.json", "application/json", tab.downloads()[0].body)
-  other.type(css("input[type=file]"), "mine.json")
+  other = open_backup_from(tab)
   choose(other, files)
   expect counts(other) == "0 0 3,000 0"
 }

@@ -5,6 +5,7 @@ import ../rules/contexts { Id }
 import ../rules/labels
 import ../rules/phrase { Phrase }
 import ../rules/sources
+import ../rules/vocabulary { Vocabulary }
 import ../store
 
 pub view PhraseText(phrase: Phrase) {
@@ -26,9 +27,9 @@ pub view ActionText(action: Str) {
   if action.is_empty() { <span class="muted">"no action"</span> } else { <code>{action}</code> }
 }
 
-// An imported command's file and line.
-pub view SourceText(id: Id) {
-  if store.current.sources.commands.get(id) is some(source) {
+// The file and line that a command came from or stands for.
+pub view SourceText(all: Vocabulary, id: Id) {
+  if store.current.sources.line_of(all, id) is some(source) {
     <small class="source muted">{sources.place_text(source.file, source.line)}</small>
   }
 }

@@ -176,3 +176,115 @@ test "the random sessions meet each thing that an import can do" {
     expect reports.count(it => it.left_out.any(note => note.remark.starts_with(reason))) > 3
   }
 }
+
+// These sessions have so few different commands that typed ones often match a line.
+fn draw_script(edit rng: Rng, name: Str) -> Chosen {
+  header = one_of(edit rng, ["-", "-", "app: a / -", "app: a / app: b / -"])
+  lines = List.filled_by(rng.below(5), _ => one_of(edit rng, ["go: p", "go: q", "stop: p", "#"]))
+  file(name, ([header] + lines).join(" / "))
+}
+
+fn type_by_hand(edit mine: Register, edit rng: Rng) {
+  var all = copy mine.vocabulary
+  context = one_of(edit rng, all.contexts.keys())
+  said: Text = one_of(edit rng, ["go", "stop"])
+  action: Text = one_of(edit rng, ["p", "q"])
+  typed = command(said, context, action)
+  id = if all.commands.is_empty() { none } else { some(one_of(edit rng, all.commands.keys())) }
+  match rng.below(8) {
+    0 => return mine.remove_file(one_of(edit rng, ["0.talon", "1.talon", "2.talon"]))
+    1 => all.remove_command(id else return)
+    2 => all.save_command(id, typed)
+    3 if context != everywhere => all.remove_context(context)
+    else => all.save_command(none, typed)
+  }
+
+  mine.revise(all)
+}
+
+// Each command that shows one of these files, with its line.
+fn from_files(mine: Register, files: [Text]) -> List<Text> {
+  all = mine.vocabulary
+  shown_lines(mine)
+    .filter((_, source) => files.has(source.file))
+    .map((id, source) => {
+      it = all.commands[id]
+      "{source.file} {source.line} {contexts.path(all.contexts, it.context)} {it.phrase}: {it.action}"
+    })
+    .sorted()
+}
+
+fn expect_fair_matches(was: Register, now: Register, report: Report) {
+  (before, after, commands) = (shown_lines(was), shown_lines(now), now.vocabulary.commands)
+  typed = was.vocabulary.commands.keys().filter(id => not was.sources.commands.has(id))
+  added = commands.keys().filter(id => not was.vocabulary.commands.has(id))
+  for id in typed {
+    if before.get(id) is some(line) and not report.files.has(line.file) {
+      expect after.get(id) == line
+    }
+
+    if not after.has(id) {
+      expect not added.any(other => commands[other] == commands[id])
+    }
+  }
+
+  // Of those that had no line, the older gets the earlier, and ahead of any copy that's added.
+  free = typed.filter(id => not before.has(id))
+  for older in free {
+    for newer in free + added {
+      if newer <= older or commands[newer] != commands[older] or not after.has(newer) { continue }
+      expect (after[older].file, after[older].line) < (after[newer].file, after[newer].line)
+    }
+  }
+
+  expect report.typed == typed.count(id => report.files.has(after.get(id)?.file else ""))
+  expect was.overrides.all(
+    key => now.overrides.has(key) or key.commands.any(id => not typed.has(id))
+  )
+}
+
+// Returns the report of each import.
+fn run_typed_session(seed: u64) -> List<Report> {
+  var rng = random.new(seed), mine = Register(), reports = List<Report>()
+  var on_disk = List.filled_by(3, n => draw_script(edit rng, "{n}.talon"))
+  for _ in 0..6 {
+    for _ in 0..rng.below(6) { type_by_hand(edit mine, edit rng) }
+    for found in clashes.find(mine.vocabulary) { mine.set_deliberate(found.key(), true) }
+    for edit one in on_disk {
+      if rng.below(2) == 0 { one = draw_script(edit rng, copy one.name) }
+    }
+
+    chosen = on_disk.filter(_ => rng.below(3) > 0)
+    was = copy mine
+    report = mine.import_files(chosen)
+    expect_others_alone(was, mine, report.files)
+    expect_true_report(was, mine, report)
+    expect_fair_matches(was, mine, report)
+    expect register.read(json.encode(mine)) == mine
+
+    // Each line has a command of its own, just as if nothing had been typed, so no clash is lost.
+    var untyped = Register()
+    untyped.import_files(chosen)
+    expect from_files(mine, report.files) == from_files(untyped, report.files)
+
+    once = json.encode(mine)
+    again = mine.import_files(chosen.reversed())
+    expect json.encode(mine) == once and again.lost_edits.is_empty() and again.typed == report.typed
+    reports.push(report)
+  }
+
+  reports
+}
+
+test "typed commands take the place of copies, and lose nothing by it" (seed: u64) {
+  _ = run_typed_session(seed)
+}
+
+test "typed commands meet each thing that an import can do" {
+  reports = List
+    .filled_by(60, seed => run_typed_session(u64(seed)))
+    .flat_map(session => session.filter(it => it.typed > 0))
+  expect reports.count(it => it.typed > 1) > 10 and reports.count(it => it.added > 0) > 10
+  expect reports.count(it => it.changed > 0) > 10 and reports.count(it => it.ended_marks > 0) > 10
+  expect reports.count(it => not it.lost_edits.is_empty()) > 10
+}

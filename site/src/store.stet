@@ -153,7 +153,10 @@ pub fn remove_file(file: Text) {
   brought = @current.sources.contents(@vocabulary, file, counts_typed: false)
   typed = @current.sources.typed_count(@vocabulary, file)
   var detail = "This also removes what it brought: {brought}."
-  if typed > 0 { detail += " It leaves {typed.with_noun("command", "commands")} that you typed." }
+  if typed > 0 {
+    detail += " It leaves {typed.with_noun("command", "commands")} that you typed."
+  }
+
   if not await dialog.confirm(
     "Remove {file}?",
     detail,

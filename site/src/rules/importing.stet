@@ -4,7 +4,9 @@ import ./contexts { Context, Id, everywhere }
 import ./list_imports { ListFiles }
 import ./matching { Earlier }
 import ./report { Note, Report }
-import ./sources { CommandSource, Sources, Written, spares_commands, spares_lists }
+import ./sources {
+  CommandSource, Sources, Written, spares_commands, spares_lists, spares_stand_ins,
+}
 import ./stand_ins { StandIns }
 import ./talon { BadFile, Block, Level, Script }
 import ./vocabulary { Command, Vocabulary }
@@ -27,6 +29,7 @@ pub fn bring_in(edit all: Vocabulary, edit from: Sources, chosen: [Chosen]) -> R
     })
       and spares_commands(old all, old from, all, from, result.files)
       and spares_lists(old all, old from, all, result.files)
+      and spares_stand_ins(old all, old from, from, result.files)
   }
 
   var report = Report {}
@@ -214,6 +217,11 @@ fn replace_commands(
   claim spares_commands(old all, old from, all, from, [file])
     and identical(all.lists, (old all).lists)
 
+  claim identical(from.stand_ins, (old from).stand_ins)
+  claim every id: Id {
+    if typed.has(id) { (old typed).has(id) }
+  }
+
   earlier = earlier_in(all, from, file)
   written = wanted.map(it => Written.of(it.command))
   pairs = matching.pair(earlier, written)
@@ -247,6 +255,7 @@ fn update_commands(
 ) -> Set<Size> {
   claim spares_commands(old all, old from, all, from, [file])
     and identical(all.lists, (old all).lists)
+  claim identical(from.stand_ins, (old from).stand_ins)
 
   var kept = Set<Size>(), gone = Set<Id>()
   for id in from.commands_from(file) {

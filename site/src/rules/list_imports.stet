@@ -70,6 +70,7 @@ pub fn replace_lists(
   claim spares_lists(old all, old from, all, files.keys()) and (old all).next_id <= all.next_id
   claim identical(all.commands, (old all).commands)
     and identical(from.commands, (old from).commands)
+    and identical(from.stand_ins, (old from).stand_ins)
 
   names = files.keys()
   var earlier = Map<Text, WordList>()

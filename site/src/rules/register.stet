@@ -6,7 +6,7 @@ import ./contexts { Id }
 import ./importing { Chosen }
 import ./readings { Reading, is_reading }
 import ./report { Report }
-import ./sources { Sources, spares_commands, spares_lists }
+import ./sources { Sources, spares_commands, spares_lists, spares_stand_ins }
 import ./vocabulary { Vocabulary }
 import ./words { Refusal, refusal }
 
@@ -107,6 +107,7 @@ pub fn Register.import_files(edit self, chosen: [Chosen]) -> ignorable Report {
     })
       and spares_commands(old @vocabulary, old @sources, @vocabulary, @sources, result.files)
       and spares_lists(old @vocabulary, old @sources, @vocabulary, result.files)
+      and spares_stand_ins(old @vocabulary, old @sources, @sources, result.files)
   }
 
   // A mark ends just if one of its commands changes.
@@ -129,6 +130,7 @@ pub fn Register.remove_file(edit self, file: Text) {
   claim if fails { identical(self, old self) }
   claim spares_commands(old @vocabulary, old @sources, @vocabulary, @sources, [file])
   claim spares_lists(old @vocabulary, old @sources, @vocabulary, [file])
+  claim spares_stand_ins(old @vocabulary, old @sources, @sources, [file])
   claim if succeeds {
     every id, source in (old @sources).commands {
       if source.file == file { not @vocabulary.commands.has(id) }

@@ -39,9 +39,25 @@ pub fn Sources.commands_from(self, file: Str) -> List<Id> {
 // The line that a command came from or stands for. One that was made by hand only stands for its
 // line while the two are the same.
 pub fn Sources.line_of(self, all: Vocabulary, id: Id) -> CommandSource? {
+  claim if not @commands.has(id) {
+    result == if is_standing(all, self, id) { @stand_ins.get(id) } else { none }
+  }
+
   if @commands.get(id) is some(source) { return source }
   matched = try @stand_ins.get(id)
   if Written.of(try all.commands.get(id)) == matched.written { matched } else { none }
+}
+
+spec fn is_standing(all: Vocabulary, from: Sources, id: Id) -> Bool {
+  (some(command), some(source)) = (all.commands.get(id), from.stand_ins.get(id)) else return false
+  command.phrase.text() == source.written.phrase
+    and command.action == source.written.action
+    and command.context == source.written.context
+}
+
+// This command stands for a line in some file other than these.
+pub spec fn stands_elsewhere(all: Vocabulary, from: Sources, id: Id, files: [Text]) -> Bool {
+  is_standing(all, from, id) and not files.has(from.stand_ins[id].file)
 }
 
 pub fn Sources.list_from(self, file: Str) -> Id? {
@@ -94,6 +110,13 @@ pub spec fn spares_lists(was: Vocabulary, had: Sources, now: Vocabulary, files: 
   every name, list in was.lists {
     (had.lists.get(list.id) is some(source) and files.has(source.file))
       or now.lists.get(name) == list
+  }
+}
+
+// No other file's line loses the command that stands for it, which could hide a clash.
+pub spec fn spares_stand_ins(was: Vocabulary, had: Sources, has: Sources, files: [Text]) -> Bool {
+  every id: Id {
+    if stands_elsewhere(was, had, id, files) { has.stand_ins.get(id) == had.stand_ins.get(id) }
   }
 }
 

@@ -1,6 +1,6 @@
 // Hands out the commands that were made by hand, each to one line that would otherwise add a copy.
 import ./contexts { Id }
-import ./sources { CommandSource, Sources, Written }
+import ./sources { CommandSource, Sources, Written, stands_elsewhere }
 import ./vocabulary { Vocabulary }
 
 // It lasts for one import.
@@ -12,6 +12,12 @@ pub type StandIns {
   given: Map<Id, CommandSource> = Map(),
 }
 
+pub spec fn StandIns.has(self, id: Id) -> Bool {
+  @given.has(id)
+    or (any _, other in @staying { other == id })
+    or (any _, others in @free { others.has(id) })
+}
+
 // `files` are the ones being imported, and `staying` has the position of each command that keeps
 // its line in one of them.
 pub fn StandIns.new(
@@ -20,6 +26,10 @@ pub fn StandIns.new(
   files: [Text],
   staying: Map<Id, Size>,
 ) -> StandIns {
+  claim every id: Id {
+    if result.has(id) { not stands_elsewhere(all, from, id, files) }
+  }
+
   var typed = StandIns {}
   for id in all.commands.keys().sorted().reversed() {
     if from.commands.has(id) { continue }
@@ -39,6 +49,10 @@ pub fn StandIns.new(
 
 // Has a command stand for this line, and returns false if there's none to do so.
 pub fn StandIns.give(edit self, at: Size, source: CommandSource) -> Bool {
+  claim every other: Id {
+    if @has(other) { (old self).has(other) }
+  }
+
   id = @staying.get((source.file, at)) else @free.get(source.written)?.pop() else return false
   @given[id] = source
   true
@@ -46,6 +60,11 @@ pub fn StandIns.give(edit self, at: Size, source: CommandSource) -> Bool {
 
 // Records the lines that have been given out, in place of these files' earlier ones.
 pub fn StandIns.record(self, edit from: Sources, files: [Text]) {
+  claim identical(from, Sources { ..old from, stand_ins: from.stand_ins })
+  claim every id, source in (old from).stand_ins {
+    @has(id) or files.has(source.file) or from.stand_ins.get(id) == source
+  }
+
   from.stand_ins.retain((id, source) => @given.has(id) or not files.has(source.file))
   for id, source in @given { from.stand_ins[id] = source }
 }

@@ -4,7 +4,6 @@ import ./clashes
 import ./contexts { Context, everywhere }
 import ./helpers { add, add_list, command, file }
 import ./importing { Chosen }
-import ./pasting
 import ./register { Register }
 import ./report { Report }
 import ./words { Refusal }

@@ -93,7 +93,9 @@ view Cell(row: Row, field: Str) {
     "label" => <Tag label={row.label}/>
     "phrase" => <PhraseText phrase={command.phrase}/>
     "action" => <ActionText action={row.action}/>
-    "context" => <div><span class="muted">{row.context}</span><SourceText all={store.vocabulary} id={row.id}/></div>
+    "context" => <div>
+      <span class="muted">{row.context}</span><SourceText all={store.vocabulary} id={row.id}/>
+    </div>
     "ways" => "{row.ways.with_commas()}{if row.ways == readings.countless { "+" } else { "" }}"
     "exact" => {
       if row.exact > 0 {

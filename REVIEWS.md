@@ -76,3 +76,65 @@ These follow README.md, but could hurt. I saw each of them.
   `go home now`, or `check` and `out` with `checkout`.
 - **Rename can offer to drop a choice.** With the spare word "down", it offers `go (down | down)` for
   `go (up | down)`.
+
+## 2027-01-09, a second look, at 6596b66
+
+I worked the built page in headless Chromium, where the review above didn't. The code hasn't changed
+since, so its three bugs are still open. Cases are written as above.
+
+**Tried, with nothing found:**
+
+- 234 random registers full of sound-alikes, against a brute-force model of my own that shares only
+  the spelling rules, the close pairs and the faint sounds. It checked each guess, each card's other
+  phrases and "and more", Rename's verdicts, the editor's counts, and guesses in Try a phrase.
+- About 5,000 random clicks, keys, edits and imports across two tabs, watching for a panic or a save
+  that can't be read back.
+- Keys sent with no pause, double clicks, Escape again and again, the palette, and Ctrl+Z in a field.
+- Storage that's really full, with Undo and Redo. Backups with a BOM or CRLF, or with no record of
+  files. A dropped folder. Other scripts, control characters, and a list called `__proto__`.
+- 500 files of 6,000 commands, a list of nearly 3,000 entries, a paste of 5,000 lines, 500 spare
+  words, 110 marks and then Undo, and phrases of up to ten slots. No one step took much over 10 s.
+
+### Bug
+
+**4. Renaming an imported system or language hides real clashes, and importing again doesn't bring
+them back.**
+
+- Input: import a.talon, `os: mac / - / save: x`. Edit the context mac, and change only its name, to
+  "macOS". Import b.talon, `app: vscode / os: mac / - / save: y`.
+- Right: one duplicate, on "save", as there is without the renaming. Both files say `os: mac`.
+  README.md says that a context "is still found after you edit it", and that "two lines that clash in
+  your files still clash here".
+- Seen: "No clashes", with no warning in the context editor or the preview. The tree has macOS and
+  vscode › mac, whose commands are taken never to be active together. Importing both files again
+  changes nothing.
+- Languages do the same. Import `code.language: cpp / - / state if: x` with
+  `app: vscode / code.language: cpp / - / state if: y`, and rename the outer cpp to "C++". The
+  duplicate goes, and stays gone even if both files are removed and imported again. In this order the
+  editor does say "It's never active together with vscode › cpp".
+- README.md does say that differently named contexts in these groups take turns. But here the files
+  give them one name, and in the first case it's the import that makes the second context.
+
+### For the owner to decide
+
+These follow README.md, or it's silent on them, but they could hurt. I saw each of them.
+
+- **A language that you made by hand isn't a rival of imported ones.** Make Python in the group
+  "language", which the editor suggests and the sample uses. Import `state if` under
+  `code.language: python` and under `code.language: rust`. They're reported as a duplicate.
+- **A pattern in a header is taken for one more application.** `back` under `app: /fire|chrom/` and
+  under `app: firefox` gets "No clashes" and "Nothing is left out".
+- **Deleting doesn't ask about another tab's work.** While "Delete x? … including 1 command" is open,
+  paste two more into x in another tab. The question still says one, and all three go. The command
+  editor's Delete likewise removes another tab's version unasked, where Save would ask. Undo helps
+  only until a reload or the other tab's next change.
+- **A mark can end though its line only moved.** With `save: x / save: y` in one file, mark the clash
+  between `save: y` and another file's `save`. Delete the first line and import again. `save: y` takes
+  the deleted line's label and loses its mark, and the preview names line 2 as the one removed. A
+  line that moves to another file loses its mark too. The preview does count the ended mark.
+- **A letter said by its name gets no guess.** `c` and `see`, `u` and `you`, `r` and `are`, and `q`
+  and `queue` are missed, as are `queue` and `cue`, and `ok` and `okay`.
+- **Spare words that are entered one to a line become one word.** "nab", "wipe" and "zap" on three
+  lines give the spare word "nab wipe zap". The field does ask for commas.
+- **Two in a row is drawn backwards in a right-to-left script.** The first command is always on the
+  left, so the card for `שלום עולם` shows its words in the wrong order.

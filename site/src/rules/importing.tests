@@ -128,3 +128,22 @@ test "sources read back, unless they could claim what's made by hand" {
   expect register.read(saved.replace(`[3,{"file"`, `[99,{"file"`)) fails Refusal { .. }
   expect register.read(saved.replace(`"files":["a.talon",`, `"files":[`)) fails Refusal { .. }
 }
+
+test "a pattern in a header is a switch, so it clashes with each application" {
+  var mine = Register()
+  report = mine.import_files([
+    file("a.talon", "app: /fire|chrom/ / - / back: x"),
+    file("b.talon", "app: firefox / - / back: x"),
+    file("c.talon", "app: slack / - / back: x"),
+  ])
+  expect report.left_out.is_empty()
+  expect clashing(mine) == ["/fire|chrom/ & firefox", "/fire|chrom/ & slack"]
+}
+
+test "a pattern for systems clashes with a system under another parent" {
+  mine = imported([
+    file("a.talon", "os: /mac|linux/i / - / back: x"),
+    file("b.talon", "app: vscode / os: mac / - / back: x"),
+  ])
+  expect clashing(mine) == ["/mac|linux/i & vscode › mac"]
+}

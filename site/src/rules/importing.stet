@@ -163,7 +163,7 @@ fn context_for(edit all: Vocabulary, edit known: Map<Text, Id>, levels: [Level])
   claim adds_only_contexts(old all, all)
 
   level = levels.last() else return everywhere
-  header = levels.map(it => "{it.group}: {unicode.name_key(it.name)}").join("\n")
+  header = levels.map(it => "{it.key}: {unicode.name_key(it.name)}").join("\n")
   if known.get(header) is some(id) and all.contexts.has(id) { return id }
 
   parent = context_for(edit all, edit known, levels[..levels.size - 1])
@@ -172,7 +172,7 @@ fn context_for(edit all: Vocabulary, edit known: Map<Text, Id>, levels: [Level])
       and unicode.equals_no_case(all.contexts[id].name, level.name)
   )
   found =
-    namesake else all.save_context(none, Context { name: level.name, parent, group: level.group })
+    namesake else all.save_context(none, Context { name: level.name, parent, group: level.group() })
   known[header] = found
   found
 }

@@ -147,3 +147,11 @@ test "a pattern for systems clashes with a system under another parent" {
   ])
   expect clashing(mine) == ["/mac|linux/i & vscode › mac"]
 }
+
+test "a pattern's context that's in a group stays there" {
+  files = [file("a.talon", "app: /fire/ / - / back: x")]
+  var mine = imported(files)
+  _ = mine.change((edit all) => all.contexts[1].group = "app")
+  was = copy mine
+  expect counts(mine.import_files(files)) == "+0 ~0 =1 -0" and mine == was
+}

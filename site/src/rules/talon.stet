@@ -16,8 +16,20 @@ pub data BadFile { line: Int?, reason: Text }
 
 pub data Line { number: Int, text: Text }
 
-// One of the contexts that a header nests a command in.
-pub data Level { name: Text, group: Text }
+// One of the contexts that a header nests a command in. `key` is empty for the switch that its
+// other lines name.
+pub data Level { name: Text, key: Text }
+
+// The group that its context starts in. A pattern could match anything, so it's a switch.
+pub fn Level.group(self) -> Text {
+  if is_pattern(@name) { "" } else { @key }
+}
+
+// It's between slashes, and may have letters after them, as in "/mac|linux/i".
+fn is_pattern(value: Str) -> Bool {
+  (_, some(flags)) = (value.strip_prefix("/") else return false).cut_last('/') else return false
+  flags.bytes.all(c => c is 'a'..='z' | 'A'..='Z')
+}
 
 // A command as it's written: its first line, and the indented ones below that.
 pub data Block { first: Line, rest: List<Text> = [] }
@@ -131,15 +143,15 @@ fn read_places(header: [Line]) -> List<List<Level>> fails BadFile {
   }
 
   var places: List<List<Level>> = [[]]
-  for group in nesting_keys {
-    if values.get(group) is some(names) { places = nested(places, names, group) }
+  for key in nesting_keys {
+    if values.get(key) is some(names) { places = nested(places, names, key) }
   }
 
   if switch.is_empty() { places } else { nested(places, [switch.trim()], "") }
 }
 
-fn nested(places: [List<Level>], names: [Text], group: Str) -> List<List<Level>> {
-  places.flat_map(outer => names.map(name => outer + [Level { name, group }]))
+fn nested(places: [List<Level>], names: [Text], key: Str) -> List<List<Level>> {
+  places.flat_map(outer => names.map(name => outer + [Level { name, key }]))
 }
 
 fn bad(line: Line, reason: Str) -> BadFile { BadFile { line: line.number, reason } }

@@ -7,7 +7,7 @@ fn commands(text: Str) -> List<Text> {
 
 fn places(header: Str) -> List<Text> {
   read_script("{header}\n-\ngo: x").places
-    .map(levels => levels.map(level => "{level.name} ({level.group})").join(" > "))
+    .map(levels => levels.map(level => "{level.name} ({level.group()})").join(" > "))
 }
 
 expect commands("") == [] and read_script("go: x").places == [[]]
@@ -75,6 +75,14 @@ test "contexts nest by application, language and system, in each combination" {
     "B (app) > python (code.language) > mac (os)",
     "B (app) > python (code.language) > linux (os)",
   ]
+}
+
+test "a value between slashes is a switch, in its key's place" {
+  expect places("os: /mac/i\ncode.language: /c/\napp: /a/b|c/\napp: d")
+    == ["/a/b|c/ () > /c/ () > /mac/i ()", "d (app) > /c/ () > /mac/i ()"]
+  for plain in ["/", "/a", "a/", "a/b/", "/opt/a.out"] {
+    expect places("app: {plain}") == ["{plain} (app)"]
+  }
 }
 
 test "all other header lines name one switch, innermost" {

@@ -1,6 +1,7 @@
 import test_tabs { BrowserTab, css, open_tab }
-import ../helpers { heading, open_with }
-import ../rules/helpers as rules
+import ../helpers { heading, import_files, open_with }
+import ../rules/helpers as rules { file }
+import ../rules/vocabulary { Vocabulary }
 
 with test_tabs
 
@@ -142,4 +143,47 @@ test "new applications take turns, and one whose group is cleared is a switch" {
     "Two commands answer to this, in Firefox + Meeting.",
     "Two commands answer to this, in Slack + Meeting.",
   ]
+}
+
+// Opens the editor on the context with this label, and changes just its name.
+fn type_name(tab: BrowserTab, label: Str, name: Str) {
+  tab.click(css("aside .tag", text: label))
+  tab.click("Edit context")
+  tab.type("Name", name)
+}
+
+test "a system that's been renamed still clashes with its namesake, after a reload and in a backup" {
+  tab = open_with(Vocabulary())
+  import_files(tab, [file("a.talon", "os: mac / - / save: x")])
+  type_name(tab, "ab", "macOS")
+  tab.click("Save")
+  import_files(tab, [
+    file("b.talon", "app: vscode / os: mac / - / save: y"),
+    file("c.talon", "app: vscode / os: linux / - / save: z"),
+  ])
+  expect tab.texts(css(".clash .effect")) == ["x · macOS", "y · vscode › mac"]
+  tab.reload()
+  expect heading(tab) == "1 clash"
+
+  tab.click("Download a backup")
+  other = open_tab("/", browser: "other")
+  other.add_file("backup.json", "application/json", tab.downloads()[0].body)
+  other.type(css("input[type=file]"), "backup.json")
+  expect other.texts(css(".clash .effect")) == ["x · macOS", "y · vscode › mac"]
+}
+
+test "renaming a language leaves its rivals and its deliberate clash as they were" {
+  tab = open_with(Vocabulary())
+  import_files(tab, [
+    file("a.talon", "code.language: cpp / - / state if: x"),
+    file("b.talon", "app: vscode / code.language: cpp / - / state if: y"),
+    file("c.talon", "app: vscode / code.language: rust / - / state if: z"),
+  ])
+  tab.click("It’s deliberate")
+  type_name(tab, "ab", each("C++", "rust"))
+  expect tab.is_visible(
+    "It’s never active together with vscode › rust, so their commands can’t clash."
+  )
+  tab.click("Save")
+  expect heading(tab) == "No clashes" and tab.is_visible("Deliberate 1")
 }

@@ -2,6 +2,7 @@
 // to clash in the register, and other lines mustn't.
 import random { Rng }
 import ./clashes
+import ./contexts { Context, everywhere }
 import ./helpers { file }
 import ./importing { Chosen }
 import ./register { Register }
@@ -84,4 +85,36 @@ test "imported lines clash just where they do in their files" (seed: u64) {
   files = draw_files(edit rng)
   mine.import_files(files.map(it => it.chosen()))
   expect_true_clashes(mine, files)
+}
+
+// The new name is often one that a header has, or will have.
+fn rename_one(edit mine: Register, edit rng: Rng) {
+  ids = mine.vocabulary.contexts.keys().filter(id => id != everywhere)
+  if ids.is_empty() { return }
+  id = ids[rng.below(ids.size)]
+  name = if rng.below(3) == 0 { "mine" } else { draw_value(edit rng, keys[rng.below(3)]).written }
+  _ = mine.change((edit all) => all.save_context(id, Context {
+    ..all.contexts[id],
+    name,
+  })) catch e {
+    expect e.message.contains("is already in")
+  }
+}
+
+test "no name that a context is given adds or removes a clash, before an import or after" (
+  seed: u64,
+) {
+  var rng = random.new(seed), mine = Register(), unrenamed = Register()
+  files = draw_files(edit rng)
+  for at, drawn in files {
+    mine.import_files([drawn.chosen()])
+    unrenamed.import_files([drawn.chosen()])
+    for _ in 0..3 { rename_one(edit mine, edit rng) }
+    expect_true_clashes(mine, files[..at + 1])
+    expect clashing_files(mine) == clashing_files(unrenamed)
+  }
+
+  was = copy mine
+  mine.import_files(files.map(it => it.chosen()))
+  expect mine == was
 }

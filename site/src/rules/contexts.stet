@@ -11,9 +11,20 @@ pub const everywhere: Id = 0
 // There's one language and one system at a time, wherever their contexts are nested.
 const wide_groups: List<Text> = ["code.language", "os"]
 
+// A header's key and value that led an import to a context. `value` is a `name_key`, and `key` is
+// empty for the switch that a header's other lines name.
+pub data Origin { key: Text, value: Text }
+
 // Contexts that have the same parent and the same group take turns, as applications do. One with
 // no group is a switch, which can be on beside any of the others.
-pub data Context { name: Text, parent: Id?, group: Text = "" }
+pub data Context {
+  name: Text,
+  parent: Id?,
+  group: Text = "",
+  // What it stands for, whatever it's called now. It's empty until a header leads here.
+  origins: List<Origin> = [],
+}
+
 pub Context is Json
 
 pub fn Context.tidy(name: Str, parent: Id, group: Str) -> Context {
@@ -30,7 +41,33 @@ fn Context.is_in_group(self, group: Str) -> Bool {
   unicode.trim(@group).equals_no_case_ascii(group)
 }
 
+// It's the same language or system as the other. A name only counts if one has nothing else to go
+// by.
+fn Context.is_same_as(self, other: Context) -> Bool {
+  if @origins.is_empty() { return other.answers_to(unicode.name_key(@name)) }
+  if other.origins.is_empty() { return @answers_to(unicode.name_key(other.name)) }
+  @origins.any(origin => other.has_value(origin.value))
+}
+
+fn Context.answers_to(self, name: Str) -> Bool {
+  unicode.name_key(@name) == name or @has_value(name)
+}
+
+fn Context.has_value(self, value: Str) -> Bool { @origins.any(it => it.value == value) }
+
+pub fn Context.add_origin(edit self, origin: Origin) {
+  if not @origins.has(origin) { @origins.push(origin) }
+}
+
 pub type Contexts = Map<Id, Context>
+
+// Adds a context as the editor has it, or replaces one, which goes on standing for what it did.
+pub fn put(edit contexts: Contexts, id: Id, edited: Context) {
+  claim if (old contexts).get(id) is some(was) { contexts[id].origins == was.origins }
+
+  origins = copy (contexts.get(id)?.origins else [])
+  contexts[id] = Context { ..edited, origins }
+}
 
 // The group that a new context starts in: the commonest among its neighbors, and then the oldest's.
 pub fn usual_group(contexts: Contexts, parent: Id) -> Text {
@@ -62,18 +99,43 @@ spec fn is_closed(contexts: Contexts, active: [Id]) -> Bool {
 }
 
 spec fn take_turns(contexts: Contexts, a: Id, b: Id) -> Bool {
+  opaque
+
   first = contexts.get(a) else return false
   second = contexts.get(b) else return false
   if first.parent == second.parent {
     a != b
       and unicode.trim(first.group) != ""
       and unicode.name_key(first.group) == unicode.name_key(second.group)
+      and not any origin in first.origins { second.origins.has(origin) }
   } else {
     (any group in wide_groups { first.is_in_group(group) and second.is_in_group(group) })
-      and unicode.name_key(first.name) != unicode.name_key(second.name)
+      and not are_namesakes(first, second)
       and not is_inside(contexts, a, b)
       and not is_inside(contexts, b, a)
   }
+}
+
+// Two imported contexts go by their headers' values alone.
+spec fn are_namesakes(a: Context, b: Context) -> Bool {
+  (ours, theirs) = (unicode.name_key(a.name), unicode.name_key(b.name))
+  (any one in a.origins {
+    any other in b.origins { one.value == other.value }
+  })
+    or (a.origins.is_empty() and any other in b.origins { other.value == ours })
+    or (b.origins.is_empty() and any one in a.origins { one.value == theirs })
+    or ((a.origins.is_empty() or b.origins.is_empty()) and ours == theirs)
+}
+
+// Whether two imported contexts take turns has nothing to do with what any context is called.
+pub proof fn names_change_no_turns(was: Contexts, now: Contexts, a: Id, b: Id) {
+  require every id: Id { was.has(id) == now.has(id) }
+  require every id, context in was { now[id] == Context { ..context, name: now[id].name } }
+  require every id in [a, b] {
+    was.get(id) is some(context) and not context.origins.is_empty()
+  }
+
+  claim take_turns(now, a, b) == take_turns(was, a, b)
 }
 
 // Returns the least that has to be active for all of `wanted` to be, or none if they never can.
@@ -93,10 +155,16 @@ pub fn situation_with(contexts: Contexts, wanted: [Id]) -> List<Id>? {
 pub fn are_rivals(contexts: Contexts, a: Id, b: Id) -> Bool {
   claim result == take_turns(contexts, a, b)
 
-  (some(first), some(second)) = (contexts.get(a), contexts.get(b)) else return false
-  if first.parent == second.parent { return a != b and first.is_grouped_with(second) }
+  first = contexts.get(a) else return false
+  second = contexts.get(b) else return false
+  if first.parent == second.parent {
+    return a != b
+      and first.is_grouped_with(second)
+      and not first.origins.any(origin => second.origins.has(origin))
+  }
+
   wide_groups.any(group => first.is_in_group(group) and second.is_in_group(group))
-    and unicode.name_key(first.name) != unicode.name_key(second.name)
+    and not first.is_same_as(second)
     and not is_within(contexts, a, b)
     and not is_within(contexts, b, a)
 }

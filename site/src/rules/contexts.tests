@@ -56,6 +56,15 @@ test "a language or a system takes turns across parents, unless it's a namesake 
   }
 }
 
+test "a language that I made matches an imported one by its name, or by its header's value" {
+  var all = desk()
+  origins = [Origin { key: "code.language", value: "cpp" }]
+  all[10] = Context { name: "C++", parent: everywhere, group: "code.language", origins }
+  (name, is_same) = each(("c++", true), ("CPP", true), ("C", false))
+  all[python] = Context { name, parent: editor, group: "code.language" }
+  expect are_rivals(all, 10, python) != is_same and are_rivals(all, python, 10) != is_same
+}
+
 test "a language doesn't take turns with a system" {
   var all = desk()
   all[python].group = "code.language"

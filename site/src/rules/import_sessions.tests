@@ -115,7 +115,11 @@ fn expect_others_alone(was: Register, now: Register, taken: [Text]) {
     expect now.vocabulary.lists.get(name) == kept
   }
 
-  expect was.vocabulary.contexts.all((id, kept) => now.vocabulary.contexts.get(id) == kept)
+  // A context only learns what it stands for, the first time that a header leads to it.
+  for id, kept in was.vocabulary.contexts {
+    after = now.vocabulary.contexts[id]
+    expect kept == if kept.origins.is_empty() { Context { ..after, origins: [] } } else { after }
+  }
 }
 
 fn expect_true_report(was: Register, now: Register, report: Report) {

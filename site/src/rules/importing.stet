@@ -156,25 +156,48 @@ fn read_command(all: Vocabulary, block: Block) -> Command {
   command
 }
 
-// Finds the context that these levels led to before, or one with that name in that place, or else
-// makes it.
+// Finds the context that these levels led to before, or one for the last of them in its place, or
+// else makes it.
 fn context_for(edit all: Vocabulary, edit known: Map<Text, Id>, levels: [Level]) -> Id
     fails Refusal {
   claim adds_only_contexts(old all, all)
 
   level = levels.last() else return everywhere
-  header = levels.map(it => "{it.key}: {unicode.name_key(it.name)}").join("\n")
+  header = sources.header_text(levels.map(it => it.origin()))
   if known.get(header) is some(id) and all.contexts.has(id) { return id }
 
   parent = context_for(edit all, edit known, levels[..levels.size - 1])
-  namesake = all.contexts.keys().first_where(
-    id => all.contexts[id].parent == parent
-      and unicode.equals_no_case(all.contexts[id].name, level.name)
-  )
-  found =
-    namesake else all.save_context(none, Context { name: level.name, parent, group: level.group() })
+  found = existing_context(all, parent, level) else all.save_context(none, Context {
+    name: free_name(all, parent, level),
+    parent,
+    group: level.group(),
+  })
+
+  all.contexts[found].add_origin(level.origin())
   known[header] = found
   found
+}
+
+// A context is only known by its name until a header has led to it.
+fn existing_context(all: Vocabulary, parent: Id, level: Level) -> Id? {
+  origin = level.origin()
+  imported = all.contexts.keys()
+    .filter(id => all.contexts[id].parent == parent and all.contexts[id].origins.has(origin))
+  by_hand =
+    all.contexts_called(level.name, parent).filter(id => all.contexts[id].origins.is_empty())
+  (imported + by_hand).first()
+}
+
+// The level's own name, or one such as "stata (app)" if a neighbor has that.
+fn free_name(all: Vocabulary, parent: Id, level: Level) -> Text {
+  hint = if level.key.is_empty() { "header" } else { level.key[..] }
+  var name = copy level.name, tries = 0
+  while not all.contexts_called(name, parent).is_empty() {
+    tries += 1
+    name = if tries == 1 { "{level.name} ({hint})" } else { "{level.name} ({hint} {tries})" }
+  }
+
+  name
 }
 
 // Returns the position in its file of each typed command that keeps its line. A line may have moved

@@ -51,7 +51,7 @@ test "other header lines make a switch, and a header with “not” leaves out i
     file("b.talon", "app: slack / - / send it: x"),
     file("c.talon", "not app: slack / - / send it: x"),
   ])
-  expect mine.vocabulary.contexts.values()[1..] == [
+  expect mine.vocabulary.contexts.values()[1..].map(it => Context { ..it, origins: [] }) == [
     Context { name: "tag: terminal and tag: user.git", parent: everywhere },
     Context { name: "slack", parent: everywhere, group: "app" },
   ]
@@ -159,4 +159,25 @@ test "a pattern's context that's in a group stays there" {
 test "a register that was saved with a renamed system has its clash" {
   saved = `{"vocabulary":{"contexts":[[0,{"name":"Everywhere","group":""}],[1,{"name":"macOS","parent":0,"group":"os"}],[3,{"name":"vscode","parent":0,"group":"app"}],[4,{"name":"mac","parent":3,"group":"os"}]],"lists":{},"commands":[[2,{"phrase":"save","action":"x","context":1}],[5,{"phrase":"save","action":"y","context":4}]],"next_id":6},"overrides":[],"spare_words":[],"sources":{"files":["a.talon","b.talon"],"commands":[[2,{"file":"a.talon","line":3,"written":{"phrase":"save","action":"x","context":1}}],[5,{"file":"b.talon","line":4,"written":{"phrase":"save","action":"y","context":4}}]],"lists":[],"contexts":{"os: mac":1,"app: vscode":3,"app: vscode\nos: mac":4},"stand_ins":[]}}`
   expect clashing(register.read(saved)) == ["macOS & vscode › mac"]
+}
+
+fn edit_context(edit mine: Register, id: Id, name: Str, parent: Id, group: Str) {
+  _ = mine.change((edit all) => all.save_context(id, Context { name, parent, group }))
+}
+
+test "a context that's been given another system's name isn't taken for it" {
+  var mine = imported([file("a.talon", "os: mac / - / save: x")])
+  edit_context(edit mine, 1, "linux", everywhere, "os")
+  _ = mine.change((edit all) => all.save_context(none, Context { name: "Linux (os)", parent: 0 }))
+  mine.import_files([file("b.talon", "os: linux / - / save: y")])
+  expect listed(mine) == ["2 linux: save: x", "5 linux (os 2): save: y"] and clashing(mine) == []
+}
+
+test "a system that's renamed and moved beside its namesake clashes with it, whichever came first" {
+  (inner, outer) =
+    (file("a.talon", "app: vscode / os: mac / - / go: x"), file("b.talon", "os: mac / - / go: y"))
+  var mine = imported(if each(true, false) { [inner, copy outer] } else { [inner] })
+  edit_context(edit mine, 2, "macOS", everywhere, "os")
+  mine.import_files([outer])
+  expect clashing(mine).size == 1
 }

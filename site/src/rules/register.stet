@@ -172,7 +172,8 @@ pub fn Register.add_spare_words(edit self, typed: Str) {
 
 // Reads a register that was saved, or that someone has edited by hand.
 pub fn read(text: Str) -> Register fails Refusal {
-  register = json.decode<Register>(text) catch e { fail refusal("{e}.") }
+  var register = json.decode<Register>(text) catch e { fail refusal("{e}.") }
+  register.sources.restore_origins(edit register.vocabulary)
   register.vocabulary.check()
   register.sources.check(register.vocabulary)
   var respelled = Register()

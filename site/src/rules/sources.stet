@@ -1,7 +1,7 @@
 // Where imported things came from. It's kept apart from the vocabulary, so that a command which
 // moves to another line is still the same command.
 import json { Json }
-import ./contexts { Id }
+import ./contexts { Id, Origin, everywhere }
 import ./vocabulary { Command, Vocabulary }
 import ./word_lists { Entry }
 import ./words { refusal }
@@ -31,6 +31,23 @@ pub data Sources {
 }
 
 pub Sources is Json
+
+// A header as `Sources.contexts` has it, with a line for each of its contexts from the outside in.
+pub fn header_text(origins: [Origin]) -> Text {
+  origins.map(it => "{it.key}: {it.value}").join("\n")
+}
+
+fn innermost(header: Str) -> Origin {
+  (key, value) = (header.cut_last('\n').1 else header).cut_text(": ")
+  Origin { key, value: value else "" }
+}
+
+// A register that was saved before contexts had origins still has them in its headers.
+pub fn Sources.restore_origins(self, edit all: Vocabulary) {
+  for header, id in @contexts {
+    if id != everywhere and all.contexts.has(id) { all.contexts[id].add_origin(innermost(header)) }
+  }
+}
 
 pub fn Sources.commands_from(self, file: Str) -> List<Id> {
   @commands.keys().filter(id => @commands[id].file == file)

@@ -1,5 +1,6 @@
 // Reads Talon's files. What they do to a register is for importing.stet to say.
 import unicode
+import ./contexts { Origin }
 import ./phrase { Phrase }
 import ./vocabulary
 import ./word_lists { Entry }
@@ -19,6 +20,8 @@ pub data Line { number: Int, text: Text }
 // One of the contexts that a header nests a command in. `key` is empty for the switch that its
 // other lines name.
 pub data Level { name: Text, key: Text }
+
+pub fn Level.origin(self) -> Origin { Origin { key: @key, value: unicode.name_key(@name) } }
 
 // The group that its context starts in. A pattern could match anything, so it's a switch.
 pub fn Level.group(self) -> Text {

@@ -46,7 +46,7 @@ pub fn Vocabulary.save_context(edit self, id: Id?, context: Context) -> ignorabl
   if id is some(known) and not @contexts.has(known) { fail gone("context") }
   @check_context(id, context)
   saved = id else @new_id()
-  @contexts[saved] = context
+  contexts.put(edit @contexts, saved, context)
   saved
 }
 
@@ -58,13 +58,17 @@ fn Vocabulary.check_context(self, id: Id?, context: Context) {
     fail refusal("A context can’t be inside itself.")
   }
 
-  for other_id, other in @contexts {
-    if other_id != id
-        and other.parent == parent
-        and unicode.equals_no_case(other.name, context.name) {
-      fail refusal("“{other.name}” is already in {@contexts[parent].name}.")
+  for other in @contexts_called(context.name, parent) {
+    if other != id {
+      fail refusal("“{@contexts[other].name}” is already in {@contexts[parent].name}.")
     }
   }
+}
+
+pub fn Vocabulary.contexts_called(self, name: Str, parent: Id) -> List<Id> {
+  @contexts.keys().filter(
+    id => @contexts[id].parent == parent and unicode.equals_no_case(@contexts[id].name, name)
+  )
 }
 
 // Removes a context, along with the contexts and commands inside it.

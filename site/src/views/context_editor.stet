@@ -90,7 +90,7 @@ fn consequence(id: Id, context: Context) -> Text {
   }
 
   var all = copy store.vocabulary.contexts
-  all[id] = context
+  contexts.put(edit all, id, context)
   rivals = all.keys().filter(other => contexts.are_rivals(all, id, other)).map(other => {
     if all[other].parent == context.parent {
       copy all[other].name

@@ -181,3 +181,61 @@ test "a system that's renamed and moved beside its namesake clashes with it, whi
   mine.import_files([outer])
   expect clashing(mine).size == 1
 }
+
+// An application and a language that are both called stata. `order` numbers the files.
+fn stata_files(order: [Int]) -> List<Chosen> {
+  texts = [
+    "app: stata / - / do edit: x",
+    "code.language: stata / - / run it: y",
+    "app: vscode / - / run it: z / do edit: z",
+    "app: vscode / code.language: stata / - / run it: w",
+  ]
+  List.filled_by(4, at => file("{order[at]}.talon", texts[at])).sorted_by(it => copy it.name)
+}
+
+// The phrases and actions of each clash's commands.
+fn clashing_lines(mine: Register) -> List<Text> {
+  all = mine.vocabulary
+  clashes.find(all)
+    .map(found => {
+      actions = found.key().commands.map(id => copy all.commands[id].action)
+      "{found.whole.said()}: {actions.sorted().join(" ")}"
+    })
+    .sorted()
+}
+
+test "an application and a language of one name get a context each, in any order" {
+  order = [each(0..4), each(0..4), each(0..4), each(0..4)]
+  if Set.of(order).size < 4 { return }
+  files = stata_files(order)
+  var one_at_a_time = Register()
+  for one in files { one_at_a_time.import_files([copy one]) }
+  for was in [imported(files), one_at_a_time] {
+    expect clashing_lines(was) == ["run it: w y", "run it: w z", "run it: y z"]
+    var mine = copy was
+    expect counts(mine.import_files(files)) == "+0 ~0 =5 -0" and mine == was
+  }
+}
+
+test "importing again parts an application and a language that were saved in one context" {
+  saved = `{"vocabulary":{"contexts":[[0,{"name":"Everywhere","group":""}],[1,{"name":"stata","parent":0,"group":"app"}],[4,{"name":"vscode","parent":0,"group":"app"}]],"lists":{},"commands":[[2,{"phrase":"do edit","action":"x","context":1}],[3,{"phrase":"run it","action":"y","context":1}],[5,{"phrase":"run it","action":"z","context":4}]],"next_id":6},"overrides":[],"spare_words":[],"sources":{"files":["a.talon","b.talon","c.talon"],"commands":[[2,{"file":"a.talon","line":3,"written":{"phrase":"do edit","action":"x","context":1}}],[3,{"file":"b.talon","line":3,"written":{"phrase":"run it","action":"y","context":1}}],[5,{"file":"c.talon","line":3,"written":{"phrase":"run it","action":"z","context":4}}]],"lists":[],"contexts":{"app: stata":1,"code.language: stata":1,"app: vscode":4},"stand_ins":[]}}`
+  var mine = register.read(saved)
+  mine.import_files([
+    file("a.talon", "app: stata / - / do edit: x"),
+    file("b.talon", "code.language: stata / - / run it: y"),
+    file("c.talon", "app: vscode / - / run it: z"),
+  ])
+  expect clashing_lines(mine) == ["run it: y z"]
+  expect listed(mine)
+    == ["2 stata: do edit: x", "5 vscode: run it: z", "7 stata (code.language): run it: y"]
+}
+
+test "a context of mine isn't used for one key while it's in another's group" {
+  (group, is_used) =
+    each(("app", false), (" OS", false), ("code.language", true), ("language", true), ("", true))
+  var mine = Register()
+  _ = mine.change((edit all) => all.save_context(none, Context { name: "Stata", parent: 0, group }))
+  mine.import_files([file("a.talon", "code.language: stata / - / go: x")])
+  expect listed(mine)[0]
+    == if is_used { "2 Stata: go: x" } else { "3 stata (code.language): go: x" }
+}

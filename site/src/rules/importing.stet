@@ -37,6 +37,7 @@ pub fn bring_in(edit all: Vocabulary, edit from: Sources, chosen: [Chosen]) -> R
   var lists = readable_lists
   list_imports.settle_names(all, from, scripts.keys(), edit lists, edit report)
   list_imports.replace_lists(edit all, edit from, lists, edit report)
+  from.forget_wrong_headers(all)
   var typed = StandIns(all, from, scripts.keys(), find_staying(all, from, scripts))
   for file, script in scripts {
     wanted = commands_in(edit all, edit from.contexts, file, script, edit report)
@@ -185,7 +186,7 @@ fn existing_context(all: Vocabulary, parent: Id, level: Level) -> Id? {
     .filter(id => all.contexts[id].parent == parent and all.contexts[id].origins.has(origin))
   by_hand =
     all.contexts_called(level.name, parent).filter(id => all.contexts[id].origins.is_empty())
-  (imported + by_hand).first()
+  (imported + by_hand).first_where(id => all.contexts[id].can_serve(level.key))
 }
 
 // The level's own name, or one such as "stata (app)" if a neighbor has that.

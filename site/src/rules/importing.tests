@@ -239,3 +239,18 @@ test "a context of mine isn't used for one key while it's in another's group" {
   expect listed(mine)[0]
     == if is_used { "2 Stata: go: x" } else { "3 stata (code.language): go: x" }
 }
+
+test "a switch of mine is kept for the first key that leads to it" {
+  var mine = Register()
+  _ = mine.change((edit all) => all.save_context(none, Context { name: "Stata", parent: 0 }))
+  mine.import_files(stata_files([1, 0, 2, 3])[..2])
+  expect listed(mine) == ["2 Stata: run it: y", "4 stata (app): do edit: x"]
+}
+
+test "a header's switch is still found once it's been made an application" {
+  files = [file("a.talon", "app.name: Mail / - / go: x")]
+  var mine = imported(files)
+  edit_context(edit mine, 1, "Mail", everywhere, "app")
+  was = copy mine
+  expect counts(mine.import_files(files)) == "+0 ~0 =1 -0" and mine == was
+}

@@ -49,6 +49,18 @@ pub fn Sources.restore_origins(self, edit all: Vocabulary) {
   }
 }
 
+// Forgets each header that led to another key's context, along with those that went on from there.
+pub fn Sources.forget_wrong_headers(edit self, all: Vocabulary) {
+  claim identical(self, Sources { ..old self, contexts: @contexts })
+
+  wrong = @contexts.keys().filter(header => {
+    all.contexts.get(@contexts[header]) is some(context)
+      and not context.can_serve(innermost(header).key)
+  })
+
+  @contexts.retain((header, _) => not wrong.any(it => "{header}\n".starts_with("{it}\n")))
+}
+
 pub fn Sources.commands_from(self, file: Str) -> List<Id> {
   @commands.keys().filter(id => @commands[id].file == file)
 }

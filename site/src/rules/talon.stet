@@ -1,13 +1,10 @@
 // Reads Talon's files. What they do to a register is for importing.stet to say.
 import unicode
-import ./contexts { Origin }
+import ./contexts { Origin, nesting_keys }
 import ./phrase { Phrase }
 import ./vocabulary
 import ./word_lists { Entry }
 import ./words { refusal }
-
-// The header's keys that name contexts, from the outside in.
-const nesting_keys: List<Text> = ["app", "code.language", "os"]
 
 // What can run an action without being said, as in "parrot(pop):".
 const unspoken_triggers: List<Text> = ["key", "parrot", "noise", "face", "gamepad", "deck"]

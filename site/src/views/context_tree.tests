@@ -1,5 +1,5 @@
 import test_tabs { BrowserTab, css, wait }
-import ../helpers { choose, open_with }
+import ../helpers { choose, import_files, open_with }
 import ../rules/contexts { Context, everywhere }
 import ../rules/helpers as rules { file }
 import ../rules/vocabulary { Vocabulary }
@@ -57,4 +57,14 @@ test "the last of many tall rows can be reached, and shows a long word whole" {
     tab.bounding_box(css("aside .name", text: long_name(99))),
   )
   expect tree.y <= last.y and last.y + last.height <= tree.y + tree.height
+}
+
+test "an application and a language of one name can be told apart, in the tree and on cards" {
+  tab = open_with(Vocabulary())
+  import_files(tab, [
+    file("a.talon", "app: stata / - / run it: x"),
+    file("b.talon", "code.language: stata / - / run it: y"),
+  ])
+  expect tab.texts(css("aside .name")) == ["Everywhere", "stata", "stata (code.language)"]
+  expect tab.texts(css(".clash .effect")) == ["x · stata", "y · stata (code.language)"]
 }

@@ -1,0 +1,71 @@
+// Registers with more clashes than the page lists.
+import test_tabs { BrowserTab, css, open_tab }
+import ./helpers { heading, import_files, open_with }
+import ./rules/helpers as rules { file }
+import ./rules/importing { Chosen }
+import ./rules/vocabulary { Vocabulary }
+
+with test_tabs
+
+fn alike_files(count: Size) -> List<Chosen> {
+  lines = rules.ten_phrases.replace(",", ": x / ") + ": x"
+  List.filled_by(count, n => file("{n}.talon", "app.name: App{n} / - / {lines}"))
+}
+
+fn open_with_my_own() -> BrowserTab {
+  var all = Vocabulary()
+  rules.add(edit all, "my own", action: "x")
+  open_with(all)
+}
+
+fn has_notice(tab: BrowserTab) -> Bool {
+  tab.has_text(css(".notice"), "There are more than 100,000 clashes")
+}
+
+test "an import with four million clashes says that there are too many, and can be undone" {
+  set_time_limit(2m)
+  tab = open_with_my_own()
+  import_files(tab, alike_files(100))
+  expect heading(tab) == "Too many clashes" and has_notice(tab)
+  expect tab.count(css(".clash, .segmented, aside .count")) == 0
+
+  tab.click("Commands")
+  expect tab.is_visible("1,001 commands, said in 1,001 ways") and has_notice(tab)
+  expect tab.count(css("tbody td", text: "not counted")) == 50
+  tab.click("Undo")
+  expect tab.texts(css("tbody .spoken")) == ["my own"] and not tab.is_visible("not counted")
+  tab.click("Clashes")
+  expect heading(tab) == "No clashes" and not has_notice(tab)
+}
+
+test "91,588 clashes are all listed" {
+  set_time_limit(2m)
+  tab = open_with_my_own()
+  import_files(tab, alike_files(28))
+  expect heading(tab) == "91,588 clashes" and not has_notice(tab)
+}
+
+test "a saved register with too many clashes opens, and can be edited and backed up" {
+  set_time_limit(3m)
+  tab = open_with(rules.alike_applications(100, group: ""))
+  expect heading(tab) == "Too many clashes"
+
+  tab.click("Commands")
+  tab.click("Edit ac")
+  expect tab.texts(css("dialog h3")) == ["Said in 1 way", "20,099 clashes"]
+  tab.type("Phrase", "z")
+  tab.click("Save")
+  tab.click(css(".name", text: "App 1"))
+  tab.click("Edit context")
+  tab.click("Delete")
+  tab.click("Delete the context")
+
+  tab.click("Download a backup")
+  other = open_tab("/", browser: "other")
+  other.add_file("backup.json", "application/json", tab.downloads()[0].body)
+  other.type(css("input[type=file]"), "backup.json")
+  expect heading(other) == "Too many clashes"
+  other.click("Commands")
+  expect other.is_visible("990 commands, said in 990 ways")
+  expect other.texts(css("tbody .spoken"))[0] == "z"
+}

@@ -12,6 +12,9 @@ import ./word_lists { Entry }
 
 part proofs/clashes
 
+// Clashes can grow with the cube of the commands, so no search goes on past this many.
+pub const max_listed = 100_000
+
 // Some of a vocabulary's commands, made ready to search by their words and by their sounds.
 pub type Index { words: Frozen<Network>, sounds: Frozen<Network> }
   claim @words.spelling == :words and @sounds.spelling == :sounds
@@ -68,7 +71,7 @@ spec fn are_distinct(clashes: [Clash]) -> Bool {
 // Returns one clash for each set of commands that has any, with duplicates first and guesses last.
 pub fn find(all: Vocabulary) -> List<Clash> {
   claim every found in result { is_real(all, found) }
-  claim are_distinct(result)
+  claim are_distinct(result) and result.size <= max_listed
 
   // No clash is missed.
   claim every kind: Kind {
@@ -120,6 +123,7 @@ pub fn find(all: Vocabulary) -> List<Clash> {
 // while many versions of that command are tried.
 pub fn involving(all: Vocabulary, id: Id, others: Index) -> List<Clash> {
   claim every found in result { is_real(all, found) and found.involves(id) }
+  claim result.size <= max_listed
 
   // None of that command's clashes is missed.
   claim if others.knows_all_but(all, id) {

@@ -33,9 +33,10 @@ pub live context: Id = if store.vocabulary.contexts.has(@chosen_context) {
 pub live page = min(@chosen_page, @page_count)
 
 pub live commands = store.vocabulary.commands_within(@context)
-pub live clashes = overview.within(store.vocabulary, store.all_clashes, @context)
-pub live open_clashes = store.current.open(@clashes)
-live listed = overview.filtered(store.current, @clashes, @filter)
+
+// It's none if the register has too many to list.
+pub live clashes = store.all_clashes.map(all => overview.within(store.vocabulary, all, @context))
+live listed = @clashes.map(found => overview.filtered(store.current, found, @filter)) else []
 pub live page_count: Size = max(1, @listed.size.ceil_div(clashes_per_page))
 live first_shown = (@page - 1) * clashes_per_page
 

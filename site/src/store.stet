@@ -5,7 +5,7 @@ import tab
 import extra/undo
 import widgets/dialog
 import widgets/toasts
-import ./rules/clash { Key }
+import ./rules/clash { Clash, Key }
 import ./rules/clashes
 import ./rules/contexts { Id }
 import ./rules/importing { Chosen }
@@ -31,12 +31,19 @@ live saved = storage.slot(
 
 pub live current: Register = @saved.value
 pub live vocabulary = @current.vocabulary
-pub live all_clashes = clashes.find(@vocabulary)
-pub live open_clashes = @current.open(@all_clashes)
+
+// These are none if there are too many to list.
+pub live all_clashes = listed_clashes(@vocabulary)
+pub live open_clashes = @all_clashes.map(found => @current.open(found))
+pub live has_too_many = @all_clashes is none
 pub live is_unreadable = @saved.is_unreadable
 pub live is_unsaved = @saved.has_failed
 pub live can_undo = @history.can_undo()
 pub live can_redo = @history.can_redo()
+
+fn listed_clashes(all: Vocabulary) -> List<Clash>? {
+  clashes.find(all) catch _ { return none }
+}
 
 fn read_saved(text: Str) -> Register? {
   register.read(text) catch _ { return none }
@@ -102,10 +109,21 @@ pub fn revise<R: Owned>(
 ) -> R {
   overrides = Set.of(@current.overrides)
   outcome = change((edit it) => it.change((edit all) => make_change(edit all)))
-  reopened = @open_clashes.count(found => overrides.has(found.key()))
-  warning = reopened.with_noun("deliberate clash is", "deliberate clashes are")
-  announce(if reopened == 0 { notice } else { "{notice} {warning} open again." })
+  announce(if lapse_warning(overrides) is some(warning) { "{notice} {warning}" } else { notice })
   outcome
+}
+
+// With too many clashes, there's no telling which of these earlier overrides still have one.
+fn lapse_warning(overrides: Set<Key>) -> Text? {
+  open = @open_clashes else {
+    ended = overrides.size - Set.of(@current.overrides).size
+    if ended == 0 { return none }
+    return "{ended.with_noun("deliberate mark has", "deliberate marks have")} ended."
+  }
+
+  reopened = open.count(found => overrides.has(found.key()))
+  if reopened == 0 { return none }
+  "{reopened.with_noun("deliberate clash is", "deliberate clashes are")} open again."
 }
 
 // The same, for a change that has no form in which to show a refusal.

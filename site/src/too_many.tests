@@ -1,8 +1,11 @@
 // Registers with more clashes than the page lists.
-import test_tabs { BrowserTab, css, open_tab }
+import json
+import test_tabs { BrowserTab, css, open_tab, role }
 import ./helpers { heading, import_files, open_with }
+import ./rules/clash { Key }
 import ./rules/helpers as rules { file }
 import ./rules/importing { Chosen }
+import ./rules/register { Register }
 import ./rules/vocabulary { Vocabulary }
 
 with test_tabs
@@ -19,7 +22,7 @@ fn open_with_my_own() -> BrowserTab {
 }
 
 fn has_notice(tab: BrowserTab) -> Bool {
-  tab.has_text(css(".notice"), "There are more than 100,000 clashes")
+  tab.count(css(".notice"), showing: "There are more than 100,000 clashes") == 1
 }
 
 test "an import with four million clashes says that there are too many, and can be undone" {
@@ -34,7 +37,7 @@ test "an import with four million clashes says that there are too many, and can 
   expect tab.count(css("tbody td", text: "not counted")) == 50
   tab.click("Undo")
   expect tab.texts(css("tbody .spoken")) == ["my own"] and not tab.is_visible("not counted")
-  tab.click("Clashes")
+  tab.click(role(:tab, "Clashes"))
   expect heading(tab) == "No clashes" and not has_notice(tab)
 }
 
@@ -68,4 +71,53 @@ test "a saved register with too many clashes opens, and can be edited and backed
   other.click("Commands")
   expect other.is_visible("990 commands, said in 990 ways")
   expect other.texts(css("tbody .spoken"))[0] == "z"
+}
+
+test "an edit says which marks it ended, even with too many clashes to list" {
+  set_time_limit(2m)
+  var saved = Register()
+  saved.revise(rules.alike_applications(30, group: ""))
+  saved.set_deliberate(Key { kind: :duplicate, commands: [2, 13] }, true)
+  tab = open_with(Vocabulary())
+  tab.store(:local, "register", json.encode(saved))
+  tab.click("Commands")
+  tab.click("Edit ac")
+  tab.type("Action", "y")
+  tab.click("Save")
+  expect tab.is_visible("Saved the command. 1 deliberate mark has ended.")
+}
+
+// They're each other's duplicates, and with "a" there would be 102,400 chains too.
+fn halves() -> Vocabulary {
+  var all = Vocabulary()
+  for _ in 0..320 {
+    for said in ["a go", "go"] { rules.add(edit all, said) }
+  }
+
+  all
+}
+
+test "the editor and Try a phrase say when one phrase is in too many clashes" {
+  set_time_limit(2m)
+  tab = open_with(halves())
+  tab.click("Try a phrase")
+  tab.type("Something to say", "a")
+  expect tab.has_text(css("main"), "These words are in more than 100,000 clashes")
+
+  tab.click("New command")
+  tab.type("Phrase", "a")
+  expect tab.has_text(css("dialog"), "It would be in more than 100,000 clashes")
+  tab.click("Save")
+  expect tab.is_visible("Saved the command.")
+}
+
+test "a word list says when too many of its entries sound alike" {
+  set_time_limit(2m)
+  var all = Vocabulary()
+  entries = List.filled_by(450, n => "p{"p".repeat(n / 30)}op{"p".repeat(n % 30)}")
+  rules.add_list(edit all, "pops", entries.join("\n"))
+  tab = open_with(all)
+  tab.click("Word lists")
+  expect tab.texts(css(".confusable"))
+    == ["Guess More than 100,000 pairs may sound alike, which is too many to list."]
 }

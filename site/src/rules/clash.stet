@@ -12,10 +12,22 @@ pub Kind is Json
 
 pub fn Kind.is_guess(self) -> Bool { self == :sound_alike }
 
+// How many commands a clash of this kind names.
+pub fn Kind.command_count(self) -> Size {
+  if self == :chain { 3 } else { 2 }
+}
+
 // What a clash is between. In a chain the whole command comes first, and otherwise the older one. A
 // command that has two readings is named twice.
 pub data Key { kind: Kind, commands: List<Id> }
 pub Key is Json
+
+pub fn Key.of(kind: Kind, commands: [Id]) -> Key {
+  claim result.kind == kind
+  claim if commands.size == kind.command_count() { result.covers(kind, commands) }
+
+  Key { kind, commands: if kind == :chain { copy commands } else { commands.sorted() } }
+}
 
 pub type Clash {
   pub readonly kind: Kind,
@@ -146,8 +158,7 @@ pub fn key_of(kind: Kind, whole: Reading, parts: [Reading]) -> Key {
     result.covers(kind, [whole.command] + parts.map(part => part.command))
   }
 
-  commands = [whole.command] + parts.map(part => part.command)
-  Key { kind, commands: if kind == :chain { commands } else { commands.sorted() } }
+  Key.of(kind, [whole.command] + parts.map(part => part.command))
 }
 
 pub spec fn Clash.involves(self, id: Id) -> Bool {

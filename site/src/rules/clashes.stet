@@ -1,11 +1,12 @@
 // Finds the clashes in a vocabulary.
-import ./clash { Clash, Key, Kind, can_meet, collide, is_real }
+import ./clash { Clash, Key, Kind, collide, is_real }
 import ./contexts { Id, everywhere }
 import ./examples
 import ./network { Network, Spelling, has_later_word, has_opening, is_spelled, says_what_it_knows }
 import ./phrase
+import ./proposals { Proposals, are_distinct, reports }
 import ./readings { Reading, is_reading }
-import ./search { Match, has_match, is_findable }
+import ./search { Match, is_findable }
 import ./sounds
 import ./vocabulary { Command, Vocabulary, are_together }
 import ./word_lists { Entry }
@@ -13,7 +14,14 @@ import ./word_lists { Entry }
 part proofs/clashes
 
 // Clashes can grow with the cube of the commands, so no search goes on past this many.
-pub const max_listed = 100_000
+pub const max_listed: Size = 100_000
+
+// There are more clashes than the limit. It has none of them, so that they can't be taken for all.
+pub data TooMany {}
+
+spec fn are_more_than(all: Vocabulary, limit: Size, clashes: [Clash]) -> Bool {
+  clashes.size > limit and are_distinct(clashes) and every found in clashes { is_real(all, found) }
+}
 
 // Some of a vocabulary's commands, made ready to search by their words and by their sounds.
 pub type Index { words: Frozen<Network>, sounds: Frozen<Network> }
@@ -57,27 +65,26 @@ pub fn Index.without(all: Vocabulary, id: Id) -> Index {
   Index.of(all, all.commands.keys().filter(other => other != id))
 }
 
-// One of these clashes is between the example's commands.
-pub spec fn reports(clashes: [Clash], kind: Kind, example: Match) -> Bool {
-  any found in clashes { found.key().covers(kind, example.commands()) }
-}
-
-spec fn are_distinct(clashes: [Clash]) -> Bool {
-  every later in 0..clashes.size {
-    every earlier in 0..later { clashes[earlier].key() != clashes[later].key() }
-  }
-}
-
 // Returns one clash for each set of commands that has any, with duplicates first and guesses last.
-pub fn find(all: Vocabulary) -> List<Clash> {
-  claim every found in result { is_real(all, found) }
-  claim are_distinct(result) and result.size <= max_listed
+pub fn find(all: Vocabulary, limit: Size = max_listed) -> List<Clash> fails TooMany {
+  claim if succeeds {
+    every found in result { is_real(all, found) }
+  }
+
+  claim if succeeds { are_distinct(result) and result.size <= limit }
 
   // No clash is missed.
-  claim every kind: Kind {
-    every example: Match {
-      if collide(all, kind, example) { reports(result, kind, example) }
+  claim if succeeds {
+    every kind: Kind {
+      every example: Match {
+        if collide(all, kind, example) { reports(result, kind, example) }
+      }
     }
+  }
+
+  // It only gives up if there really are too many.
+  claim if fails {
+    any clashes: List<Clash> { are_more_than(all, limit, clashes) }
   }
 
   index = Index.of(all, all.commands.keys())
@@ -85,20 +92,20 @@ pub fn find(all: Vocabulary) -> List<Clash> {
     if all.commands.has(id) { index.knows(all, id) }
   }
 
-  var proposed = Proposals {}
-  proposed.search(all, :duplicate, index.words, [index.words])
-  proposed.search_inside(all, all.commands.keys())
+  var proposed = Proposals(limit)
+  search.propose(all, :duplicate, index.words, [index.words], edit proposed)
+  search_inside(edit proposed, all, all.commands.keys())
   prove every id: Id {
-    if all.commands.has(id) { proposed.cover_inside(all, id) }
+    if all.commands.has(id) { cover_inside(proposed, all, id) }
   }
 
-  proposed.search(all, :chain, index.words, [index.words, index.words])
-  proposed.search(all, :sound_alike, index.sounds, [index.sounds])
+  search.propose(all, :chain, index.words, [index.words, index.words], edit proposed)
+  search.propose(all, :sound_alike, index.sounds, [index.sounds], edit proposed)
   prove every example: Match {
     if collide(all, :duplicate, example) { proposed.cover(:duplicate, example.commands()) }
   } by {
     duplicate_is_findable(all, example, index, index)
-    prove proposed.cover_inside(all, example.whole.command)
+    prove cover_inside(proposed, all, example.whole.command)
     prove if example.parts[0].command == example.whole.command {
       examples.is_read_twice(all, example.whole.command, example)
     }
@@ -116,40 +123,72 @@ pub fn find(all: Vocabulary) -> List<Clash> {
     guess_is_findable(all, example, index, index)
   }
 
-  proposed.confirmed(all)
+  clashes = proposed.confirmed(all)
+  if clashes.size > limit {
+    prove are_more_than(all, limit, clashes)
+    fail TooMany {}
+  }
+
+  clashes
 }
 
 // Returns just the clashes that one command is in. `others` has all the rest, so it can be kept
 // while many versions of that command are tried.
-pub fn involving(all: Vocabulary, id: Id, others: Index) -> List<Clash> {
-  claim every found in result { is_real(all, found) and found.involves(id) }
-  claim result.size <= max_listed
+pub fn involving(all: Vocabulary, id: Id, others: Index, limit: Size = max_listed) -> List<Clash>
+    fails TooMany {
+  claim if succeeds {
+    every found in result { is_real(all, found) and found.involves(id) }
+  }
 
-  // None of that command's clashes is missed.
-  claim if others.knows_all_but(all, id) {
-    every kind: Kind {
-      every example: Match {
-        if collides_with(all, id, kind, example) { reports(result, kind, example) }
-      }
+  claim if succeeds { result.size <= limit }
+  claim if succeeds and others.knows_all_but(all, id) { has_all_of(all, id, result) }
+  claim if fails {
+    any clashes: List<Clash> {
+      are_more_than(all, limit, clashes) and every found in clashes { found.involves(id) }
     }
   }
 
-  own = Index.of(all, [id])
-  var proposed = Proposals {}
-  proposed.search_pairs(all, id, :duplicate, own, others)
-  proposed.search_chains(all, id, own, others)
-  proposed.search_pairs(all, id, :sound_alike, own, others)
+  clashes = some_involving(all, id, others, limit)
+  if clashes.size > limit {
+    prove are_more_than(all, limit, clashes)
+    fail TooMany {}
+  }
 
-  // `own` is in every search, so this should drop nothing. It's what the first claim rests on.
-  proposed.confirmed(all).filter(found => found.key().commands.has(id))
+  clashes
+}
+
+// None of that command's clashes is missed.
+pub spec fn has_all_of(all: Vocabulary, id: Id, clashes: [Clash]) -> Bool {
+  every kind: Kind {
+    every example: Match {
+      if collides_with(all, id, kind, example) { reports(clashes, kind, example) }
+    }
+  }
+}
+
+// It stops once it has more than `limit`.
+pub fn some_involving(all: Vocabulary, id: Id, others: Index, limit: Size) -> List<Clash> {
+  claim every found in result { is_real(all, found) and found.involves(id) }
+  claim are_distinct(result)
+  claim if result.size <= limit and others.knows_all_but(all, id) { has_all_of(all, id, result) }
+
+  own = Index.of(all, [id])
+  var proposed = Proposals(limit)
+  search_pairs(edit proposed, all, id, :duplicate, own, others)
+  search_chains(edit proposed, all, id, own, others)
+  search_pairs(edit proposed, all, id, :sound_alike, own, others)
+
+  clashes = proposed.confirmed(all)
+  if clashes.any(found => not found.key().commands.has(id)) { panic("`own` is in every search") }
+  clashes
 }
 
 pub spec fn collides_with(all: Vocabulary, id: Id, kind: Kind, example: Match) -> Bool {
   collide(all, kind, example) and example.commands().has(id)
 }
 
-fn Proposals.search_pairs(
-  edit self,
+fn search_pairs(
+  edit proposed: Proposals,
   all: Vocabulary,
   id: Id,
   kind: Kind,
@@ -157,21 +196,23 @@ fn Proposals.search_pairs(
   others: Index,
 ) {
   require kind != :chain
-  claim @keep(old self)
-  claim if own.knows(all, id) and others.knows_all_but(all, id) { @cover_all(all, id, kind) }
+  claim proposed.keep(old proposed)
+  claim if own.knows(all, id) and others.knows_all_but(all, id) {
+    cover_all(proposed, all, id, kind)
+  }
 
   if kind.is_guess() {
-    @search(all, kind, own.sounds, [others.sounds])
+    search.propose(all, kind, own.sounds, [others.sounds], edit proposed)
   } else {
-    @search(all, kind, own.words, [others.words])
-    @search_inside(all, [id])
+    search.propose(all, kind, own.words, [others.words], edit proposed)
+    search_inside(edit proposed, all, [id])
   }
 
   prove every example: Match {
     if own.knows(all, id)
         and others.knows_all_but(all, id)
         and collides_with(all, id, kind, example) {
-      @cover(kind, example.commands())
+      proposed.cover(kind, example.commands())
     }
   } by {
     turned = own_first(id, example)
@@ -179,26 +220,29 @@ fn Proposals.search_pairs(
     duplicate_is_findable(all, turned, own, others)
     guess_is_findable(all, turned, own, others)
     prove if turned.parts[0].command == id {
-      examples.is_read_twice(all, id, turned) and @cover_inside(all, id)
+      examples.is_read_twice(all, id, turned) and cover_inside(proposed, all, id)
     }
 
-    prove @cover(kind, turned.commands())
+    prove proposed.cover(kind, turned.commands())
   }
 }
 
 // Looks for two readings within each of these commands.
-fn Proposals.search_inside(edit self, all: Vocabulary, commands: [Id]) {
-  claim @keep(old self)
-  claim every id in commands { @cover_inside(all, id) }
+fn search_inside(edit proposed: Proposals, all: Vocabulary, commands: [Id]) {
+  claim proposed.keep(old proposed)
+  claim every id in commands { cover_inside(proposed, all, id) }
 
   for id in commands {
-    if examples.two_readings(all, id) is some(found) { @add(:duplicate, found) }
+    if proposed.is_full() { return }
+    if examples.two_readings(all, id) is some(found) { proposed.add(:duplicate, found) }
   }
 }
 
-fn Proposals.search_chains(edit self, all: Vocabulary, id: Id, own: Index, others: Index) {
-  claim @keep(old self)
-  claim if own.knows(all, id) and others.knows_all_but(all, id) { @cover_all(all, id, :chain) }
+fn search_chains(edit proposed: Proposals, all: Vocabulary, id: Id, own: Index, others: Index) {
+  claim proposed.keep(old proposed)
+  claim if own.knows(all, id) and others.knows_all_but(all, id) {
+    cover_all(proposed, all, id, :chain)
+  }
 
   places = chain_places(own, others)
   prove every example: Match {
@@ -214,13 +258,19 @@ fn Proposals.search_chains(edit self, all: Vocabulary, id: Id, own: Index, other
   for at, place in places {
     invariant every done in places[..at] {
       every example: Match {
-        if done.know(all, example) { @cover(:chain, example.commands()) }
+        if done.know(all, example) { proposed.cover(:chain, example.commands()) }
       }
     }
 
-    @search(all, :chain, place.whole.words, [place.first.words, place.second.words])
+    search.propose(
+      all,
+      :chain,
+      place.whole.words,
+      [place.first.words, place.second.words],
+      edit proposed,
+    )
     prove every example: Match {
-      if place.know(all, example) { @cover(:chain, example.commands()) }
+      if place.know(all, example) { proposed.cover(:chain, example.commands()) }
     } by {
       chain_is_findable(all, example, place)
     }
@@ -249,93 +299,19 @@ fn chain_places(own: Index, others: Index) -> List<Places> {
   places
 }
 
-// An example of each clash that the searches have come upon.
-type Proposals { examples: Map<Key, Match> = Map() }
-  claim every key, example in @examples {
-    key == clash.key_of(key.kind, example.whole, example.parts)
-  }
-
-// Duplicates have to be searched for first, as there's nothing to guess about them.
-fn Proposals.search(
-  edit self,
-  all: Vocabulary,
-  kind: Kind,
-  whole: Frozen<Network>,
-  rivals: [Frozen<Network>],
-) {
-  require rivals.size == if kind == :chain { 2 } else { 1 }
-  claim @keep(old self)
-  claim every wanted: Match {
-    if is_findable(whole, rivals, kind.is_guess(), wanted)
-        and are_together(all, wanted.commands()) {
-      @cover(kind, wanted.commands())
-    }
-  }
-
-  matches = search.matches(all, whole, rivals, may_slip: kind.is_guess())
-  for at, found in matches {
-    invariant @keep(old self)
-    invariant every done in matches[..at] {
-      if done.parts.size == rivals.size { @cover(kind, done.commands()) }
-    }
-
-    @add(kind, found)
-  }
-}
-
-// The first example of each clash is kept, since the search finds short ones first, unless a later
-// one needs no slip.
-fn Proposals.add(edit self, kind: Kind, found: Match) {
-  claim @keep(old self)
-  claim if found.parts.size == if kind == :chain { 2 } else { 1 } { @cover(kind, found.commands()) }
-
-  example = found.older_first()
-  key = clash.key_of(kind, example.whole, example.parts)
-  if kind.is_guess() and @examples.has(Key { ..key, kind: :duplicate }) { return }
-  if @examples.get(key) is some(known) and (known.slip is none or example.slip is not none) {
-    return
-  }
-
-  @examples[key] = example
-}
-
-fn Proposals.confirmed(self, all: Vocabulary) -> List<Clash> {
-  claim every found in result { is_real(all, found) }
-  claim are_distinct(result)
-  claim every kind: Kind {
-    every example: Match {
-      if @cover(kind, example.commands()) and can_meet(all, example.commands()) {
-        reports(result, kind, example)
-      }
-    }
-  }
-
-  var clashes = List<Clash>()
-  keys = @examples.keys().sorted_by(key => (Int(key.kind), copy key.commands))
-  for at, key in keys {
-    invariant every found in clashes { is_real(all, found) and keys[..at].has(found.key()) }
-    invariant are_distinct(clashes)
-    invariant every done in keys[..at] {
-      if can_meet(all, done.commands) {
-        any found in clashes { found.key() == done }
-      }
-    }
-
-    prove not keys[..at].has(key)
-    if clash.confirm(all, key.kind, @examples[key]) is some(found) { clashes.push(found) }
-  }
-
-  clashes
-}
-
 // Guesses which entries of one list could be taken for each other. No two commands are involved,
 // so it makes each entry a command, in a vocabulary of their own.
-pub fn confusable_entries(entries: [Entry]) -> List<(Text, Text)> {
+pub fn confusable_entries(entries: [Entry]) -> List<(Text, Text)> fails TooMany {
   var all = Vocabulary()
   for entry in entries {
     said = phrase.parse(entry.spoken) catch _ { continue }  // It's too long to be misheard.
     all.commands[all.commands.size] = Command { phrase: said, action: "", context: everywhere }
   }
 
-  find(all).filter(it => it.kind.is_guess()).map(it => (it.whole.said(), it.parts[0].said()))
+  // Entries that read as two others are no fault of a list, and mustn't count toward the limit.
+  heard = Frozen.of(Network(all, all.commands.keys(), :sounds))
+  var proposed = Proposals(max_listed)
+  search.propose(all, :sound_alike, heard, [heard], edit proposed)
+  if proposed.is_full() { fail TooMany {} }
+  proposed.confirmed(all).map(it => (it.whole.said(), it.parts[0].said()))
 }

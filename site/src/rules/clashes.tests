@@ -1,5 +1,5 @@
 import sim
-import ./contexts { everywhere }
+import ./contexts { Context, everywhere }
 import ./helpers { add, add_list, alike_applications, browser, desk, editor, meeting, python }
 
 // Each clash as its pieces, with "/" between them and " + " between two commands in a row.
@@ -100,4 +100,42 @@ test "phrases aren't tried in every mix of three applications" {
   id = add(edit all, "close", all.contexts.keys()[1])
   others = Index.without(all, id)
   expect sim.bytes_allocated(() => _ = involving(all, id, others)) < 200_000
+}
+
+// Each of many switches has these phrases.
+fn crowd(switches: Size, phrases: [Str]) -> Vocabulary {
+  var all = Vocabulary()
+  for n in 0..switches {
+    switch = all.save_context(none, Context { name: "{n}", parent: everywhere })
+    for said in phrases { add(edit all, said, switch) }
+  }
+
+  all
+}
+
+// There are a million chains, or hundreds of thousands of pairs, of which it needs only a few.
+test "the search stops at its limit, whatever kind of clash there are too many of" {
+  all = match each(Kind.duplicate, Kind.chain, Kind.sound_alike) {
+    :duplicate => crowd(1000, ["go"])
+    :chain => crowd(100, ["go", "go go"])
+    :sound_alike => {
+      var alike = Vocabulary()
+      for n in 0..900 {
+        add(edit alike, "p{"p".repeat(n / 30)}op{"p".repeat(n % 30)}")
+      }
+
+      alike
+    }
+  }
+
+  expect sim.bytes_allocated(() => expect find(all, limit: 10_000) fails TooMany {}) < 50_000_000
+}
+
+test "chains that anchors rule out don't count toward the limit, and aren't tried" {
+  all = crowd(100, [each("^go", "go$"), "go go"])
+  expect sim.bytes_allocated(() => expect find(all, limit: 9900).size == 9900) < 50_000_000
+}
+
+test "a clash counts once, however many ways its commands meet" {
+  expect find(crowd(10, ["go [up] [on] [now] (pin | bin)"]), limit: 45).size == 45
 }

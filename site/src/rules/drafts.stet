@@ -1,8 +1,9 @@
 // What would happen if a command that's being typed were saved.
 import ./clash { Clash, Kind, is_real }
-import ./clashes { Index, collides_with, reports }
+import ./clashes { Index, collides_with }
 import ./contexts { Id }
 import ./phrase
+import ./proposals { reports }
 import ./register { Register, are_unchanged }
 import ./search { Match }
 import ./vocabulary { Command, Vocabulary }

@@ -1,10 +1,11 @@
 // Every way that one utterance could be taken.
 import ./clash { Clash, Kind, is_heard, is_real }
-import ./clashes { Index, collides_with, index_stays_fresh, reports }
+import ./clashes { Index, collides_with, index_stays_fresh }
 import ./contexts { Id, is_situation }
 import ./examples
 import ./network { Spelling }
 import ./phrase { Anchors, Mark, Phrase, Token }
+import ./proposals { reports }
 import ./readings { Reading, are_different, is_reading }
 import ./search { Match }
 import ./sounds

@@ -24,14 +24,13 @@ pub fn desk() -> Vocabulary {
 // Four of these also read as two commands in a row.
 pub const ten_phrases = "tab,close,next,go,back,find,tab close,tab next,go back,find next"
 
-// Each application has the same ten phrases. With no group they're switches, and clash in every mix.
+// Each application has the same ten phrases. With no group they're switches, and clash in every
+// mix.
 pub fn alike_applications(count: Size, group: Str = "app") -> Vocabulary {
   var all = Vocabulary()
   for n in 0..count {
     app = all.save_context(none, Context { name: "App {n}", parent: everywhere, group })
-    for said in ten_phrases.split(',') {
-      add(edit all, said, app)
-    }
+    for said in ten_phrases.split(',') { add(edit all, said, app) }
   }
 
   all

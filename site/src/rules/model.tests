@@ -3,7 +3,7 @@
 // with the parser or the search.
 import random { Rng }
 import ./clash { Clash, Key }
-import ./clashes
+import ./clashes { Index, TooMany }
 import ./contexts { Context, Id, everywhere }
 import ./examples
 import ./hearing
@@ -308,8 +308,25 @@ test "a search for one command's clashes finds just those" (seed: u64) {
   world = random_world(seed)
   expected = expected_clashes(world).keys()
   for id in world.typed.keys() {
-    found = clashes.involving(world.all, id, clashes.Index.without(world.all, id))
+    found = clashes.involving(world.all, id, Index.without(world.all, id))
     expect Set.of(found.map(it => it.key())) == Set.of(expected.filter(key => key.commands.has(id)))
+  }
+}
+
+test "a search gives up just when there are more clashes than its limit" (seed: u64) {
+  world = random_world(seed)
+  (all, expected) = (world.all, expected_clashes(world).keys())
+  expect clashes.find(all, limit: expected.size) == clashes.find(all)
+  if expected.size > 0 {
+    expect clashes.find(all, limit: expected.size - 1) fails TooMany {}
+  }
+
+  for id in world.typed.keys() {
+    (own, others) = (expected.count(key => key.commands.has(id)), Index.without(all, id))
+    expect clashes.involving(all, id, others, limit: own).size == own
+    if own > 0 {
+      expect clashes.involving(all, id, others, limit: own - 1) fails TooMany {}
+    }
   }
 }
 
@@ -370,7 +387,7 @@ test "a rename that's offered has no clash, and one that's turned down has" (see
   all = world.all
   id = all.commands.keys().first() else return
   for target in renaming.targets(all.commands[id].phrase) {
-    advice = renaming.advise(all, id, target, ["go", "pins", "zap"], clashes.Index.without(all, id))
+    advice = renaming.advise(all, id, target, ["go", "pins", "zap"], Index.without(all, id))
     for verdict in advice.offers + advice.turned_down {
       var renamed = copy world
       renamed.typed[id] = verdict.phrase.text()
@@ -407,7 +424,7 @@ fn expect_same_hearings(world: World, said: Str, context: Id) {
   })
 
   spoken = said.words().list().map(word => Text(word))
-  heard = hearing.hear(world.all, spoken, context, clashes.Index.without(world.all, id))
+  heard = hearing.hear(world.all, spoken, context, Index.without(world.all, id))
   keys = heard.map(it => Key { kind: it.kind, commands: it.readings.map(one => one.command) })
   twice = expected.filter(
     key => key.kind == :duplicate

@@ -105,7 +105,7 @@ fn worst_clash(all: Vocabulary, id: Id, others: Index) -> Clash? {
   claim if result is some(found) { is_real(all, found) and found.involves(id) }
   claim if result is none and others.knows_all_but(all, id) { is_clear(all, id) }
 
-  clashes.involving(all, id, others).first()
+  clashes.some_involving(all, id, others, clashes.max_listed).first()
 }
 
 // `renamed` is the same vocabulary, except that this command has this phrase.

@@ -37,7 +37,8 @@ fn assemble() -> Register {
   sample.add_spare_words(spare_words)
 
   // A terminal copies and pastes with keys of its own, so those two clashes are meant.
-  for found in clashes.find(sample.vocabulary) {
+  planted = clashes.find(sample.vocabulary) catch _ { panic("the sample has too many clashes") }
+  for found in planted {
     if found.whole.said() is "copy that" | "paste that" { sample.set_deliberate(found.key(), true) }
   }
 

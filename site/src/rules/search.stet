@@ -2,11 +2,13 @@
 //
 // One side reads an utterance as a whole command. The other, its rival, reads it as one command or
 // as two in a row. The nearest pairs of places are visited first, so examples come out short.
+import ./clash { Kind, can_meet }
 import ./contexts { Id }
 import ./network { Ending, Move, Network, Place, State, ends, route, start }
+import ./proposals { Proposals }
 import ./readings { Filling, Reading }
 import ./sounds
-import ./vocabulary { Vocabulary, are_together }
+import ./vocabulary { Vocabulary }
 
 part proofs/search
 
@@ -34,13 +36,14 @@ pub type Note = nothing | whole_entry(Filling) | rival_entry(Filling) | slip(Sli
 pub data Visit { position: Position, previous: Size, note: Note }
 
 type Walk {
+  kind: Kind,
   whole: Frozen<Network>,
   rivals: List<Frozen<Network>>,
   visits: List<Visit>,
   seen: Set<Position> = Set(),
   current: Size = 0,
 }
-  claim 1 <= @rivals.size <= 2
+  claim @rivals.size == @kind.command_count() - 1
   claim every position in @seen { has_visit(@visits, position) }
 
 // The networks have routes for these readings, which come to the same symbols, or nearly.
@@ -66,38 +69,38 @@ pub spec fn meet(a: [Text], b: [Text], may_slip: Bool) -> Bool {
   a == b or (may_slip and sounds.are_alike(a, b))
 }
 
-pub spec fn has_match(found: [Match], commands: [Id]) -> Bool {
-  any one in found { one.commands() == commands }
-}
-
-// `rivals` has the network for each of the rival's commands, so there are one or two. With
-// `may_slip`, the networks are of sounds, and the two sides may differ in one of them.
-pub fn matches(
+// Adds the clashes of this kind to `found`, until it's full. `rivals` has the network for each of
+// the rival's commands. For a guess, the networks are of sounds, and the two sides may differ in
+// one of them.
+pub fn propose(
   all: Vocabulary,
+  kind: Kind,
   whole: Frozen<Network>,
   rivals: [Frozen<Network>],
-  may_slip: Bool = false,
-) -> List<Match> {
-  require 1 <= rivals.size <= 2
+  edit found: Proposals,
+) {
+  require rivals.size == kind.command_count() - 1
+  claim found.keep(old found)
   claim every wanted: Match {
-    if is_findable(whole, rivals, may_slip, wanted) and are_together(all, wanted.commands()) {
-      has_match(result, wanted.commands())
+    if is_findable(whole, rivals, kind.is_guess(), wanted) and can_meet(all, wanted.commands()) {
+      found.cover(kind, wanted.commands())
     }
   }
 
-  position = origin(may_slip)
-  var walk = Walk { whole, rivals, visits: [Visit { position, previous: 0, note: :nothing }] }
-  var found = List<Match>()
+  position = origin(may_slip: kind.is_guess())
+  var walk = Walk { kind, whole, rivals, visits: [Visit { position, previous: 0, note: :nothing }] }
   while walk.current < walk.visits.size {
+    invariant found.keep(old found) and walk.kind == kind
     invariant every at in 0..walk.current {
       is_stepped(whole, rivals, walk.visits, walk.visits[at].position)
     }
 
     invariant every at in 0..walk.current {
-      is_collected(all, whole, rivals, found, walk.visits[at].position)
+      is_collected(all, kind, whole, rivals, found, walk.visits[at].position)
     }
 
     walk.collect(all, edit found)
+    if found.is_full() { return }
     walk.step()
     walk.current += 1
   }
@@ -105,14 +108,12 @@ pub fn matches(
   // Every position that was visited has now been stepped from, and had its matches collected.
   prove is_finished(all, walk, found)
   prove every wanted: Match {
-    if is_findable(whole, rivals, may_slip, wanted) and are_together(all, wanted.commands()) {
-      has_match(found, wanted.commands())
+    if is_findable(whole, rivals, kind.is_guess(), wanted) and can_meet(all, wanted.commands()) {
+      found.cover(kind, wanted.commands())
     }
   } by {
     finds(Run { all, walk, found, commands: wanted.commands() }, position, wanted)
   }
-
-  found
 }
 
 fn Walk.step(edit self) {
@@ -250,28 +251,99 @@ fn Walk.push(edit self, position: Position, take note: Note) {
   @visits.push(Visit { position, previous: @current, note })
 }
 
-// Adds a match for each way that both sides can end at the current position. Many applications may
-// have the same phrase, so commands that are never together are dropped here, a pair at a time.
-fn Walk.collect(self, all: Vocabulary, edit found: List<Match>) {
-  claim every one in old found { found.has(one) }
+// Proposes each way that both sides can end at the current position. Many applications may have the
+// same phrase, so commands that can't meet are dropped here, before they're tried in every mix.
+fn Walk.collect(self, all: Vocabulary, edit found: Proposals) {
+  claim found.keep(old found)
   claim @visits.get(@current) is some(visit)
-    and is_collected(all, @whole, @rivals, found, visit.position)
+    and is_collected(all, @kind, @whole, @rivals, found, visit.position)
 
   here = @visits[@current].position
-  if @awaits_second(here) { return }
-  for whole in @whole.states[here.whole.state].endings {
-    for last in @rivals[@rivals.size - 1].states[here.rival.state].endings {
+  wholes = @whole.states[here.whole.state].endings
+  if @awaits_second(here) or wholes.is_empty() { return }
+  lasts = @rivals[@rivals.size - 1].states[here.rival.state].endings
+  if here.split is some(split) {
+    @collect_chains(all, wholes, @rivals[0].states[split].endings, lasts, edit found)
+  } else {
+    @collect_pairs(all, wholes, lasts, edit found)
+  }
+}
+
+fn Walk.collect_pairs(
+  self,
+  all: Vocabulary,
+  wholes: [Ending],
+  others: [Ending],
+  edit found: Proposals,
+) {
+  require @kind != :chain
+  claim found.keep(old found)
+  claim are_pairs_settled(all, @kind, found, wholes, others)
+
+  for at, whole in wholes {
+    invariant found.keep(old found) and are_pairs_settled(all, @kind, found, wholes[..at], others)
+
+    spec before = found
+    for next, other in others {
+      invariant found.keep(before) and are_pairs_settled(all, @kind, found, [whole], others[..next])
+
+      if other.command == whole.command { continue }
+      if not all.can_be_together([whole.command, other.command]) { continue }
+      @offer(whole, [other], edit found)
+      if found.is_full() { return }
+    }
+  }
+}
+
+fn Walk.collect_chains(
+  self,
+  all: Vocabulary,
+  wholes: [Ending],
+  firsts: [Ending],
+  lasts: [Ending],
+  edit found: Proposals,
+) {
+  require @kind == :chain
+  claim found.keep(old found)
+  claim are_chains_settled(all, found, wholes, firsts, lasts)
+
+  if lasts.is_empty() { return }
+  leaders = firsts.filter(it => not all.commands[it.command].phrase.anchors.at_end)
+  followers = lasts.filter(it => not all.commands[it.command].phrase.anchors.at_start)
+  for at, whole in wholes {
+    invariant found.keep(old found)
+    invariant are_chains_settled(all, found, wholes[..at], leaders, followers)
+
+    spec before = found
+    for next, last in followers {
+      invariant found.keep(before)
+      invariant are_chains_settled(all, found, [whole], leaders, followers[..next])
+
       if not all.can_be_together([whole.command, last.command]) { continue }
-      if here.split is some(split) {
-        for first in @rivals[0].states[split].endings {
-          if all.can_be_together([whole.command, first.command, last.command]) {
-            found.push(trace(@visits, @current, whole, [first, copy last]))
-          }
-        }
-      } else if last.command != whole.command {
-        found.push(trace(@visits, @current, whole, [last]))
+      spec earlier = found
+      for done, first in leaders {
+        invariant found.keep(earlier)
+        invariant are_chains_settled(all, found, [whole], leaders[..done], [last])
+
+        if not all.can_be_together([whole.command, first.command, last.command]) { continue }
+        @offer(whole, [first, copy last], edit found)
+        if found.is_full() { return }
       }
     }
+  }
+}
+
+// The same commands can meet in many ways, so an example is only traced if it would be kept.
+fn Walk.offer(self, whole: Ending, parts: [Ending], edit found: Proposals) {
+  claim found.keep(old found)
+  claim if parts.size == @rivals.size {
+    found.cover(@kind, [whole.command] + parts.map(part => part.command))
+  }
+
+  commands = [whole.command] + parts.map(part => part.command)
+  has_slip = @kind.is_guess() and not @visits[@current].position.may_slip
+  if found.want(@kind, commands, has_slip) {
+    found.add(@kind, trace(@visits, @current, whole, parts))
   }
 }
 

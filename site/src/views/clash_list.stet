@@ -2,23 +2,42 @@
 import icons { Icon }
 import extra/data_table/pagination { Pagination }
 import ../place
+import ../rules/clash { Clash }
 import ../rules/contexts
 import ../rules/overview { Filter }
 import ../store
 import ./clash_card { ClashCard }
 
 pub view ClashList() {
+  if place.clashes is some(clashes) {
+    <Listed clashes={clashes}/>
+  } else {
+    <div class="panel">
+      <header><Heading title="Too many clashes"/></header>
+      <div class="empty">
+        <Icon name={icons.triangle_alert}/>
+        <p>"They’ll be listed again once there are fewer. Your deliberate marks are kept."</p>
+      </div>
+    </div>
+  }
+}
+
+view Heading(title: Str) {
+  <hgroup>
+    <h2>{title}</h2>
+    <p>
+      "{contexts.path(store.vocabulary.contexts, place.context)}: {overview.extent(store.vocabulary, place.commands)}"
+    </p>
+  </hgroup>
+}
+
+view Listed(clashes: [Clash]) {
   live is_deliberate = place.filter == :deliberate
 
   <div class="panel">
     <header>
-      <hgroup>
-        <h2>{overview.tally(place.open_clashes).summary()}</h2>
-        <p>
-          "{contexts.path(store.vocabulary.contexts, place.context)}: {overview.extent(store.vocabulary, place.commands)}"
-        </p>
-      </hgroup>
-      <Filters/>
+      <Heading title={overview.tally(store.current.open(clashes)).summary()}/>
+      <Filters clashes={clashes}/>
     </header>
     for at, clash in place.shown_clashes key clash.key() {
       <ClashCard all={store.vocabulary} clash={clash} number="{at + 1}">
@@ -37,12 +56,12 @@ pub view ClashList() {
   </div>
 }
 
-view Filters() {
+view Filters(clashes: [Clash]) {
   <div class="segmented" role="group" aria-label="Show">
     for filter in Filter.all {
       <button aria-pressed={place.filter == filter} on.click={place.choose_filter(filter)}>
         "{filter.label} "
-        <span class="muted">"{overview.filtered(store.current, place.clashes, filter).size}"</span>
+        <span class="muted">"{overview.filtered(store.current, clashes, filter).size}"</span>
       </button>
     }
   </div>

@@ -1,9 +1,10 @@
 // Adds or changes a command, and shows its expansions and clashes as it's typed.
 import ../dialogs
-import ../rules/clashes { Index }
+import ../rules/clashes { Index, TooMany, max_listed }
 import ../rules/drafts { Draft, Preview }
 import ../rules/overview
 import ../rules/readings
+import ../rules/words { Refusal }
 import ../store
 import ./clash_card { ClashCard }
 import ./form { ContextField, FormDialog }
@@ -11,7 +12,7 @@ import ./form { ContextField, FormDialog }
 const expansions_shown = 10
 const clashes_shown = 6
 
-type Outcome = ready(Preview) | refused(message: Text)
+type Outcome = ready(Preview) | refused(message: Text) | too_many
 
 pub view CommandEditor(original: Draft) {
   var draft = original
@@ -71,6 +72,9 @@ pub view CommandEditor(original: Draft) {
     </div>
     match @outcome {
       :ready(preview) => <Consequences preview={preview}/>
+      :too_many => <p class="alert warning" role="status">
+        "It would be in more than {max_listed.with_commas()} clashes, which is too many to list. Give it another phrase or a narrower context."
+      </p>
       :refused(message) => if @problem.is_empty() { <p class="unfinished muted">{message}</p> }
     }
     view extra_buttons() {
@@ -91,7 +95,12 @@ pub view CommandEditor(original: Draft) {
 }
 
 fn try_out(draft: Draft, others: Index) -> Outcome {
-  :ready(draft.preview(store.current, others) catch e { return :refused(e.message) })
+  :ready(draft.preview(store.current, others) catch e {
+    return match e {
+      Refusal(refused) => :refused(refused.message)
+      TooMany(_) => :too_many
+    }
+  })
 }
 
 fn list_names() -> Text {
@@ -118,7 +127,8 @@ view Consequences(preview: Preview) {
   }
   if preview.clashes.size > clashes_shown {
     <p class="muted">
-      "The other {preview.clashes.size - clashes_shown} will be under Clashes once this is saved."
+      "The other {preview.clashes.size - clashes_shown} will be under Clashes once this is saved"
+      if store.has_too_many { " and there are few enough to list." } else { "." }
     </p>
   }
 }

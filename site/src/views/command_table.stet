@@ -69,10 +69,10 @@ pub view CommandTable() {
 
 fn rows() -> List<Row> {
   all = store.vocabulary
-  tallies = overview.tally_by_command(store.open_clashes)
+  tallies = store.open_clashes.map(open => overview.tally_by_command(open))
   place.commands.map(id => {
     command = all.commands[id]
-    tally = tallies.get(id) else Tally {}
+    tally = tallies?.get(id) else Tally {}
     Row {
       id,
       label: labels.label(id),
@@ -97,6 +97,7 @@ view Cell(row: Row, field: Str) {
       <span class="muted">{row.context}</span><SourceText all={store.vocabulary} id={row.id}/>
     </div>
     "ways" => "{row.ways.with_commas()}{if row.ways == readings.countless { "+" } else { "" }}"
+    "exact" if store.has_too_many => <span class="muted">"not counted"</span>
     "exact" => {
       if row.exact > 0 {
         <span class="badge danger">{row.exact.with_noun("clash", "clashes")}</span>

@@ -68,7 +68,8 @@ pub view ContextTree() {
 fn id_of(row: Str) -> Id { row.to_int() else panic("a row's id is its context's") }
 
 view ContextRow(id: Id) {
-  live tally = overview.tally(overview.within(store.vocabulary, store.open_clashes, id))
+  live tally =
+    store.open_clashes.map(open => overview.tally(overview.within(store.vocabulary, open, id)))
 
   context = store.vocabulary.contexts.get(id) else return
 
@@ -78,8 +79,8 @@ view ContextRow(id: Id) {
       <span class="name">{context.name}</span>
       <small class="group">{context.group}</small>
     </span>
-    if @tally.exact > 0 {
-      <span class="count" role="img" aria-label={@tally.summary()}>"{@tally.exact}"</span>
+    if @tally is some(tally) and tally.exact > 0 {
+      <span class="count" role="img" aria-label={tally.summary()}>"{tally.exact}"</span>
     }
   </span>
 }

@@ -1,9 +1,9 @@
 // The word lists, each with its entries and the commands that it fills.
 import icons { Icon }
 import ../dialogs
-import ../rules/clashes
+import ../rules/clashes { max_listed }
 import ../rules/labels
-import ../rules/word_lists { WordList }
+import ../rules/word_lists { Entry, WordList }
 import ../store
 import ./parts { Tag }
 
@@ -35,7 +35,7 @@ pub view ListCards() {
 
 view ListCard(name: Str, list: WordList) {
   live users = store.vocabulary.commands_using(name).size
-  live pairs = clashes.confusable_entries(list.entries)
+  live confusion = confusion_in(list.entries)
 
   <article class="sheet-card">
     <header>
@@ -64,12 +64,20 @@ view ListCard(name: Str, list: WordList) {
         <li class="more muted">"and {list.entries.size - entries_shown} more"</li>
       }
     </ul>
-    if not @pairs.is_empty() {
+    if @confusion is some(note) {
       <p class="confusable">
-        <span class="badge guessed">"Guess"</span>" These may sound alike: {describe(@pairs)}."
+        <span class="badge guessed">"Guess"</span>" {note}"
       </p>
     }
   </article>
+}
+
+fn confusion_in(entries: [Entry]) -> Text? {
+  pairs = clashes.confusable_entries(entries) catch _ {
+    return "More than {max_listed.with_commas()} pairs may sound alike, which is too many to list."
+  }
+
+  if pairs.is_empty() { none } else { "These may sound alike: {describe(pairs)}." }
 }
 
 fn describe(pairs: [(Text, Text)]) -> Text {

@@ -1,7 +1,8 @@
-// What the page says above its lists: that something isn't saved or can't be read, that this is the
-// sample, or that there's nothing here yet.
+// What the page says above its lists: that something isn't saved or can't be read, that there are
+// too many clashes, that this is the sample, or that there's nothing here yet.
 import ../backups
 import ../dialogs
+import ../rules/clashes { max_listed }
 import ../store
 
 pub view Notice() {
@@ -12,6 +13,17 @@ pub view Notice() {
       </p>
       <button class="small" on.click={backups.download()}>"Download these changes"</button>
       <button class="small" on.click={store.save_again()}>"Try saving again"</button>
+    </div>
+  }
+
+  if store.has_too_many {
+    <div class="notice damaged" role="alert">
+      <p>
+        <strong>
+          "There are more than {max_listed.with_commas()} clashes, which is too many to list."
+        </strong>
+        " If some contexts take turns, as applications do, edit them to have the same group, such as “app”. Or undo your last change, remove files under Files, or delete contexts or commands."
+      </p>
     </div>
   }
 

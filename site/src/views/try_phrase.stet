@@ -1,10 +1,10 @@
 // Shows what saying something would do.
 import icons { Icon }
 import ../place
-import ../rules/clashes { Index }
+import ../rules/clashes { Index, TooMany, max_listed }
 import ../rules/contexts
 import ../rules/hearing { Hearing }
-import ../rules/words
+import ../rules/words { Refusal }
 import ../store
 import ./clash_card { KindBadge, ReadingRow }
 
@@ -56,7 +56,10 @@ fn scope() -> Text {
 
 fn try_out(typed: Str, index: Index) -> Outcome {
   :heard(hearing.hear(store.vocabulary, words.split(typed), place.context, index) catch e {
-    return :refused(e.message)
+    return :refused(match e {
+      Refusal(refused) => refused.message
+      TooMany(_) => "These words are in more than {max_listed.with_commas()} clashes, which is too many to list. Choose a context to narrow that."
+    })
   })
 }
 

@@ -1,22 +1,14 @@
 // Why the search can find any readings that collide, given networks that know their commands.
 part of clashes
 
-spec fn Proposals.cover(self, kind: Kind, commands: [Id]) -> Bool {
-  any key, _ in @examples { key.covers(kind, commands) }
-}
-
-spec fn Proposals.keep(self, earlier: Proposals) -> Bool {
-  every key, _ in earlier.examples { @examples.has(key) }
-}
-
-spec fn Proposals.cover_all(self, all: Vocabulary, id: Id, kind: Kind) -> Bool {
+spec fn cover_all(proposed: Proposals, all: Vocabulary, id: Id, kind: Kind) -> Bool {
   every example: Match {
-    if collides_with(all, id, kind, example) { @cover(kind, example.commands()) }
+    if collides_with(all, id, kind, example) { proposed.cover(kind, example.commands()) }
   }
 }
 
-spec fn Proposals.cover_inside(self, all: Vocabulary, id: Id) -> Bool {
-  @cover(:duplicate, [id, id]) or examples.has_one_reading(all, id)
+spec fn cover_inside(proposed: Proposals, all: Vocabulary, id: Id) -> Bool {
+  proposed.cover(:duplicate, [id, id]) or examples.has_one_reading(all, id)
 }
 
 proof fn duplicate_is_findable(all: Vocabulary, example: Match, whole: Index, rival: Index) {

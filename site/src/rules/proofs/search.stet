@@ -8,7 +8,8 @@ spec fn has_visit(visits: [Visit], position: Position) -> Bool {
 
 // Nothing has changed, except that there may be more visits.
 spec fn goes_on(was: Walk, now: Walk) -> Bool {
-  identical(now.whole, was.whole)
+  now.kind == was.kind
+    and identical(now.whole, was.whole)
     and identical(now.rivals, was.rivals)
     and now.current == was.current
     and now.visits.size >= was.visits.size
@@ -82,27 +83,61 @@ spec fn is_on_last(rivals: [Frozen<Network>], here: Position, commands: [Id]) ->
   }
 }
 
+spec fn is_settled(all: Vocabulary, kind: Kind, found: Proposals, commands: [Id]) -> Bool {
+  if can_meet(all, commands) { found.cover(kind, commands) }
+}
+
+spec fn are_pairs_settled(
+  all: Vocabulary,
+  kind: Kind,
+  found: Proposals,
+  wholes: [Ending],
+  others: [Ending],
+) -> Bool {
+  every whole in wholes {
+    every other in others {
+      whole.command == other.command or is_settled(all, kind, found, [whole.command, other.command])
+    }
+  }
+}
+
+spec fn are_chains_settled(
+  all: Vocabulary,
+  found: Proposals,
+  wholes: [Ending],
+  firsts: [Ending],
+  lasts: [Ending],
+) -> Bool {
+  every whole in wholes {
+    every last in lasts {
+      every first in firsts {
+        is_settled(all, :chain, found, [whole.command, first.command, last.command])
+      }
+    }
+  }
+}
+
 spec fn is_collected(
   all: Vocabulary,
+  kind: Kind,
   whole: Network,
   rivals: [Frozen<Network>],
-  found: [Match],
+  found: Proposals,
   here: Position,
 ) -> Bool {
   every commands: List<Id> {
     if is_on_last(rivals, here, commands)
         and ends(whole.states, here.whole.state, commands[0])
-        and ends(rivals[rivals.size - 1].states, here.rival.state, commands[commands.size - 1])
-        and are_together(all, commands) {
-      has_match(found, commands)
+        and ends(rivals[rivals.size - 1].states, here.rival.state, commands[commands.size - 1]) {
+      is_settled(all, kind, found, commands)
     }
   }
 }
 
-spec fn is_finished(all: Vocabulary, walk: Walk, found: [Match]) -> Bool {
+spec fn is_finished(all: Vocabulary, walk: Walk, found: Proposals) -> Bool {
   every visit in walk.visits {
     is_stepped(walk.whole, walk.rivals, walk.visits, visit.position)
-      and is_collected(all, walk.whole, walk.rivals, found, visit.position)
+      and is_collected(all, walk.kind, walk.whole, walk.rivals, found, visit.position)
   }
 }
 
@@ -156,18 +191,16 @@ pub proof fn takes_a_move(rest: Rest, network: Network, from: Place, id: Id) {
 }
 
 // A walk that has finished, and some commands that it should have found.
-spec data Run { all: Vocabulary, walk: Walk, found: List<Match>, commands: List<Id> }
+spec data Run { all: Vocabulary, walk: Walk, found: Proposals, commands: List<Id> }
 
 spec fn Run.has_reached(self, here: Position) -> Bool {
-  is_finished(@all, @walk, @found)
-    and are_together(@all, @commands)
-    and has_visit(@walk.visits, here)
+  is_finished(@all, @walk, @found) and can_meet(@all, @commands) and has_visit(@walk.visits, here)
 }
 
 proof fn finds(run: Run, here: Position, wanted: Match) {
   require run.has_reached(here), run.commands == wanted.commands(), here == origin(here.may_slip)
   require is_findable(run.walk.whole, run.walk.rivals, here.may_slip, wanted)
-  claim has_match(run.found, run.commands)
+  claim run.found.cover(run.walk.kind, run.commands)
 
   whole = Rest.of(run.walk.whole, wanted.whole)
   first = Rest.of(run.walk.rivals[0], wanted.parts[0])
@@ -186,7 +219,7 @@ proof fn follows_first(run: Run, here: Position, whole: Rest, first: Rest, secon
   require whole.leads(run.walk.whole, here.whole, run.commands[0])
   require first.leads(run.walk.rivals[0], here.rival, run.commands[1])
   require second.leads(run.walk.rivals[1], Place { state: start }, run.commands[2])
-  claim has_match(run.found, run.commands)
+  claim run.found.cover(run.walk.kind, run.commands)
 
   walk = run.walk
   ours = whole.place(walk.whole, here.whole)
@@ -213,7 +246,7 @@ proof fn follows_last(run: Run, here: Position, whole: Rest, rival: Rest) {
   require rival.leads(last, here.rival, run.commands[run.commands.size - 1])
   require meet(whole.symbols, rival.symbols, here.may_slip)
 
-  claim has_match(run.found, run.commands)
+  claim run.found.cover(run.walk.kind, run.commands)
 
   walk = run.walk
   prove is_stepped(walk.whole, walk.rivals, walk.visits, here)

@@ -1,5 +1,6 @@
 // Shows what saying something would do.
 import icons { Icon }
+import extra/data_table/pagination { Pagination }
 import ../place
 import ../rules/clashes { Index, TooMany, max_listed }
 import ../rules/contexts
@@ -7,6 +8,9 @@ import ../rules/hearing { Hearing }
 import ../rules/words { Refusal }
 import ../store
 import ./clash_card { KindBadge, ReadingRow }
+
+// Where contexts share their phrases, a few words can be heard in tens of thousands of ways.
+const hearings_per_page = 100
 
 type Outcome = heard(List<Hearing>) | refused(message: Text)
 
@@ -32,9 +36,7 @@ pub view TryPhrase() {
     match @outcome {
       :refused(message) => <div class="empty"><Icon name={icons.mic}/><p>{message}</p></div>
       :heard(hearings) => {
-        for at, one in hearings key at {
-          <HearingCard hearing={one} shows_entries={is_heard_twice(one, hearings)}/>
-        }
+        <HearingCards key={@typed} hearings={hearings}/>
         if hearings.is_empty() {
           <div class="empty">
             <Icon name={icons.circle_check}/>
@@ -61,6 +63,29 @@ fn try_out(typed: Str, index: Index) -> Outcome {
       TooMany(_) => "These words are in more than {max_listed.with_commas()} clashes, which is too many to list. Choose a context to narrow that."
     })
   })
+}
+
+view HearingCards(hearings: [Hearing]) {
+  var chosen_page = 1
+  live page_count: Size = max(1, hearings.size.ceil_div(hearings_per_page))
+  live page: Size = @chosen_page.clamp(1, @page_count)
+  live first = (@page - 1) * hearings_per_page
+
+  for at, one in hearings[@first..min(@first + hearings_per_page, hearings.size)] key at {
+    <HearingCard hearing={one} shows_entries={is_heard_twice(one, hearings)}/>
+  }
+
+  if @page_count > 1 {
+    <p class="muted">"It can be heard in {hearings.size.with_commas()} ways."</p>
+    <Pagination
+      page={@page}
+      page_count={@page_count}
+      on.change={
+        @chosen_page = value
+        Window.scroll_to("top")
+      }
+    />
+  }
 }
 
 fn is_heard_twice(one: Hearing, hearings: [Hearing]) -> Bool {

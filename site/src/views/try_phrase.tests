@@ -50,3 +50,14 @@ test "an anchor leaves one reading of words that were also two in a row" {
   tab.type("Something to say", "go home")
   expect tab.count(css("article")) == readings
 }
+
+test "many hearings are shown a page at a time" {
+  tab = open_with(rules.alike_applications(10, group: ""))
+  tab.click("Try a phrase")
+  tab.type("Something to say", "go back")
+  expect tab.count(css("main article")) == 100 and tab.is_visible("It can be heard in 110 ways.")
+  tab.click("Next page")
+  expect tab.count(css("main article")) == 10
+  tab.type("Something to say", "go")
+  expect tab.count(css("main article")) == 10 and not tab.is_visible("Next page")
+}

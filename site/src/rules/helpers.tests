@@ -73,3 +73,43 @@ pub fn running_tests() -> List<Chosen> {
     file("d.talon", "app: firefox / app: chrome / - / run tests: x"),
   ]
 }
+
+const small_numbers = """
+  zero one two three four five six seven eight nine ten eleven twelve thirteen fourteen fifteen
+  sixteen seventeen eighteen nineteen
+  """
+
+fn in_words(n: Int) -> Text {
+  if n < 20 { return small_numbers.words().list()[n] }
+  tens = "twenty thirty forty fifty sixty seventy eighty ninety".words().list()
+  (lead, rest) =
+    if n < 100 { (Text(tens[n / 10 - 2]), n % 10) } else { ("{in_words(n / 100)} hundred", n % 100) }
+  if rest == 0 { lead } else { "{lead} {in_words(rest)}" }
+}
+
+const verbs = """
+  open close move copy paste select delete find show hide fold split join run stop build test push
+  pull merge
+  """
+
+const alphabet = """
+  air bat cap drum each fine gust harp sit jury crunch look made near odd pit quench red sun trap
+  urge vest whale plex yank zip
+  """
+
+pub const twenty_spare_words = """
+  poke, plum, pearl, moss, kiwi, jig, fudge, zap, nib, quill, wren, yodel, slurp, gecko, mango
+  oomph, waltz, chirp, dwarf, fjord
+  """
+
+// Its first command is "{number} times", and 520 more end in one of those thousand numbers.
+pub fn counted_commands() -> Vocabulary {
+  var all = Vocabulary()
+  add_list(edit all, "number", List.filled_by(1000, n => in_words(n)).join("\n"))
+  add(edit all, `{number} times`)
+  for verb in verbs.words() {
+    for letter in alphabet.words() { add(edit all, "{verb} {letter} \{number}") }
+  }
+
+  all
+}

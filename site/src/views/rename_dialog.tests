@@ -1,4 +1,4 @@
-import test_tabs { css, open_tab }
+import test_tabs { css, open_tab, wait }
 import ../helpers { heading, open_with }
 import ../rules/helpers as rules
 
@@ -54,4 +54,20 @@ test "a word that would give the command two readings is turned down" {
   tab.press("right")
   expect tab.texts(css(".offer")) == [`1 go {n} [zap]`]
   expect tab.texts(css("dialog li")) == ["one Duplicate “go twenty one” would have two readings."]
+}
+
+test "among a thousand numbers, it can be closed at once, and turns down twenty words" {
+  set_time_limit(2m)
+  var all = rules.counted_commands()
+  rules.add(edit all, `{number}`)
+  tab = open_with(all, rules.twenty_spare_words)
+  tab.click("Commands")
+  tab.click("Rename ac")
+  tab.press("escape")
+  expect tab.count(css("dialog")) == 0
+
+  tab.click("Rename ac")
+  wait(1s)
+  expect tab.has_text(css("dialog"), "None of your spare words is safe here.")
+  expect tab.texts(css("dialog li .badge")) == List.filled(20, "Two in a row")
 }

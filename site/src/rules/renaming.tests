@@ -1,4 +1,5 @@
-import ./helpers { add, browser, desk, editor, lines_and_columns }
+import sim
+import ./helpers { add, alike_applications, browser, desk, editor, lines_and_columns }
 
 fn target_words(said: Str) -> List<Text> {
   parsed = phrase.parse(said)
@@ -47,4 +48,15 @@ test "an offer keeps the phrase's anchors, even when its word goes in front" {
   id = add(edit all, said)
   advice = advise(all, id, targets(all.commands[id].phrase)[0], ["zap"], Index.without(all, id))
   expect advice.offers.map(it => it.phrase.text()) == [Text(expected)]
+}
+
+// Among 200 switches "go" would be in over 40,000 clashes, and one of them is enough.
+test "turning down a word takes little work, however many clashes it has" {
+  var all = alike_applications(each(2, 200), group: "")
+  id = add(edit all, "mine")
+  (others, target) = (Index.without(all, id), Target { from: 0, to: 1 })
+  bare = sim.bytes_allocated(() => _ = advise(all, id, target, [], others))
+  one_word =
+    sim.bytes_allocated(() => expect advise(all, id, target, ["go"], others).turned_down.size == 1)
+  expect one_word - bare < 100_000
 }

@@ -1,4 +1,4 @@
-import test_tabs { css, open_tab, wait }
+import test_tabs { BrowserTab, css, open_tab, wait }
 import ../helpers { heading, open_with }
 import ../rules/helpers as rules
 
@@ -70,4 +70,34 @@ test "among a thousand numbers, it can be closed at once, and turns down twenty 
   wait(1s)
   expect tab.has_text(css("dialog"), "None of your spare words is safe here.")
   expect tab.texts(css("dialog li .badge")) == List.filled(20, "Two in a row")
+}
+
+fn is_working(tab: BrowserTab) -> Bool {
+  tab.is_visible("Trying your spare words…") and tab.count(css("dialog .offer, dialog li")) == 0
+}
+
+// A test's clock stands still while the page is held, so any verdict that shows before a wait was
+// worked out in a way that could freeze it.
+test "no word is tried while the page is held, whatever starts the work, and it can be left" {
+  var all = rules.desk()
+  for said in ["save all", "save", "all"] { rules.add(edit all, said) }
+  tab = open_with(all, spare_words: "zap, save")
+  tab.click("Rename ag")
+  start = each("opening", "another part", "another tab")
+  if start != "opening" {
+    wait(1s)
+    expect not is_working(tab)
+  }
+
+  if start == "another part" { tab.press("right") }
+  if start == "another tab" {
+    other = open_tab("/")
+    other.click("Spare words")
+    other.click("Remove zap")
+  }
+
+  expect is_working(tab)
+  if each(true, false) { tab.press("escape") } else { tab.click("Cancel") }
+  wait(1s)
+  expect tab.count(css("dialog")) == 0 and heading(tab) == "1 clash"
 }

@@ -1,4 +1,4 @@
-import test_tabs { css, open_tab, role }
+import test_tabs { css, open_tab, role, wait }
 import ./helpers { heading, open_with }
 import ./rules/contexts { Context, everywhere }
 import ./rules/helpers as rules
@@ -62,6 +62,7 @@ test "a register of a thousand commands can be added to and renamed in" {
   for key in ["v", "k", "m"] { tab.press(key) }
   expect tab.is_visible("open file four two")
   tab.press("shift+r")
+  wait(1s)
   expect tab.count(css(".offer")) == 9
   tab.press("1")
   expect heading(tab).starts_with("No clashes")

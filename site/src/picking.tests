@@ -22,6 +22,7 @@ test "a clash can be silenced and a command renamed with nothing but keys" {
   spell(tab, "d c")
   expect bar(tab) == "dc pip" and tab.is_focused(css("main .is-picked"))
   spell(tab, "shift+r 1")
+  wait(100ms)
   expect bar(tab) == "dc nab" and heading(tab) == "6 clashes, 3 guesses"
   spell(tab, "ctrl+z ctrl+z")
   expect heading(tab) == "7 clashes, 4 guesses"

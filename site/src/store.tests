@@ -163,6 +163,7 @@ test "no change is made to a register that the tab hasn't shown, and the tab the
     "shift+s 1 delete",
   )
   for key in keys.split(' ') { tab.press(key) }
+  wait(100ms)
   expect tab.stored(:local, "register") == theirs and tab.has_text(css("body"), behind)
   if tab.count(css("dialog")) > 0 { tab.click("Cancel") }
   tab.press("shift+c")
@@ -205,7 +206,9 @@ test "the editor, Rename and Try a phrase all take in a command that another tab
     }
   }
 
+  wait(100ms)
   expect tab.texts(css(shown)) == before
   add_command(open_tab("/"), "zap")
+  wait(100ms)
   expect tab.texts(css(shown)) == after
 }

@@ -391,8 +391,13 @@ test "a rename that's offered has no clash, and one that's turned down has" (see
     for verdict in advice.offers + advice.turned_down {
       var renamed = copy world
       renamed.typed[id] = verdict.phrase.text()
-      is_clear = expected_clashes(renamed).keys().all(key => not key.commands.has(id))
-      expect is_clear == advice.offers.has(verdict)
+      own = expected_clashes(renamed).keys().filter(key => key.commands.has(id))
+      expect own.is_empty() == advice.offers.has(verdict)
+
+      // Its reason is one of its clashes, and of the worst kind.
+      if verdict.clash is some(reason) {
+        expect own.has(reason.key()) and own.all(key => Int(reason.kind) <= Int(key.kind))
+      }
     }
   }
 }

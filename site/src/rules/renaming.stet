@@ -12,7 +12,7 @@ const max_offers = 9
 // The marks of a phrase that a spare word takes the place of. If there are none, it goes in front.
 pub data Target { from: Size, to: Size }
 
-// `clash` is the worst that the command would be in with this phrase.
+// `clash` is one of the worst kind that the command would be in with this phrase.
 pub data Verdict { word: Text, phrase: Phrase, clash: Clash? }
 
 pub data Advice { offers: List<Verdict> = [], turned_down: List<Verdict> = [] }
@@ -101,11 +101,13 @@ pub fn advise(
   advice
 }
 
+// Duplicates are searched for first and guesses last, so the first that's found is of the worst
+// kind.
 fn worst_clash(all: Vocabulary, id: Id, others: Index) -> Clash? {
   claim if result is some(found) { is_real(all, found) and found.involves(id) }
   claim if result is none and others.knows_all_but(all, id) { is_clear(all, id) }
 
-  clashes.some_involving(all, id, others, clashes.max_listed).first()
+  clashes.some_involving(all, id, others, 0).first()
 }
 
 // `renamed` is the same vocabulary, except that this command has this phrase.

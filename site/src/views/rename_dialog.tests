@@ -9,6 +9,7 @@ test "renaming offers the safe words, says why the rest aren't, and ends the cla
   for said in ["save all", "save", "all", "pop", "nab"] { rules.add(edit all, said) }
   tab = open_with(all, spare_words: "slurp, nab, bop, zap")
   tab.click("Rename ag")
+  wait(1s)
   expect tab.texts(css(".offer")) == ["1 zap", "2 slurp"]
   expect tab.texts(css("dialog li")) == [
     "bop Guess It may sound like “pop”, which is command aj.",
@@ -16,6 +17,7 @@ test "renaming offers the safe words, says why the rest aren't, and ends the cla
   ]
 
   tab.press("right")
+  wait(1s)
   expect tab.texts(css(".offer")) == ["1 bop all", "2 zap all", "3 slurp all"]
   expect tab.texts(css("dialog li"))
     == ["nab Two in a row “nab all” would also be “nab” and then “all”."]
@@ -33,6 +35,7 @@ test "with no spare words, it says where to add some" {
   for _ in 0..2 { rules.add(edit all, "save") }
   tab = open_with(all)
   tab.click("Rename ag")
+  wait(1s)
   expect tab.is_visible("You have no spare words yet. Add some under Spare words.")
 }
 
@@ -52,6 +55,7 @@ test "a word that would give the command two readings is turned down" {
   tab = open_with(all, spare_words: "one, zap")
   tab.click("Rename ac")
   tab.press("right")
+  wait(1s)
   expect tab.texts(css(".offer")) == [`1 go {n} [zap]`]
   expect tab.texts(css("dialog li")) == ["one Duplicate “go twenty one” would have two readings."]
 }
@@ -100,4 +104,18 @@ test "no word is tried while the page is held, whatever starts the work, and it 
   if each(true, false) { tab.press("escape") } else { tab.click("Cancel") }
   wait(1s)
   expect tab.count(css("dialog")) == 0 and heading(tab) == "1 clash"
+}
+
+test "a digit that comes before the offers picks one for the part that was chosen then, or none" {
+  var all = rules.desk()
+  for said in ["save all", "save", "all"] { rules.add(edit all, said) }
+  tab = open_with(all, spare_words: "zap")
+  tab.click("Commands")
+  tab.click("Rename ag")
+  wait(1s)
+  (keys, phrase) =
+    each(("right 1", "zap all"), ("right 1 right", "save all"), ("right 1 escape", "save all"))
+  for key in keys.split(' ') { tab.press(key) }
+  wait(2s)
+  expect tab.texts(css("tbody .spoken"))[0] == phrase
 }

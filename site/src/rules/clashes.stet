@@ -3,7 +3,7 @@ import ./clash { Clash, Key, Kind, collide, is_real }
 import ./contexts { Id, everywhere }
 import ./examples
 import ./network { Network, Spelling, has_later_word, has_opening, is_spelled, says_what_it_knows }
-import ./phrase
+import ./phrase { Form, Token }
 import ./proposals { Proposals, are_distinct, reports }
 import ./readings { Reading, is_reading }
 import ./search { Match, is_findable }
@@ -244,7 +244,7 @@ fn search_chains(edit proposed: Proposals, all: Vocabulary, id: Id, own: Index, 
     cover_all(proposed, all, id, :chain)
   }
 
-  places = chain_places(own, others)
+  places = chain_places(own, others, all.commands[id].phrase.forms)
   prove every example: Match {
     if own.knows(all, id)
         and others.knows_all_but(all, id)
@@ -253,6 +253,7 @@ fn search_chains(edit proposed: Proposals, all: Vocabulary, id: Id, own: Index, 
     }
   } by {
     second_begins_later(all, example, Places { whole: others, first: others, second: own })
+    second_is_said_later(all, example, Places { whole: others, first: others, second: own })
   }
 
   for at, place in places {
@@ -281,7 +282,7 @@ fn search_chains(edit proposed: Proposals, all: Vocabulary, id: Id, own: Index, 
 data Places { whole: Index, first: Index, second: Index }
 
 // The ways for one command to be in a chain: as the whole, the first part or the second.
-fn chain_places(own: Index, others: Index) -> List<Places> {
+fn chain_places(own: Index, others: Index, forms: [Form]) -> List<Places> {
   var places: List<Places> = [
     Places { whole: own, first: own, second: own },
     Places { whole: own, first: own, second: others },
@@ -292,11 +293,21 @@ fn chain_places(own: Index, others: Index) -> List<Places> {
   ]
 
   // This search is by far the slowest, and can usually be ruled out at a glance.
-  if others.words.has_later(own.words.openings()) {
+  if others.words.has_later(own.words.openings()) and forms.any(it => may_end(others.words, it)) {
     places.push(Places { whole: others, first: others, second: own })
   }
 
   places
+}
+
+// A command can only end in this form if it has each of the form's words after its beginning.
+fn may_end(commands: Network, form: [Token]) -> Bool {
+  claim result == is_said_later(commands, form)
+
+  form.all(token => match token {
+    :word(word) => commands.has_later(Spelling.words.symbols(word))
+    :slot(_) => true
+  })
 }
 
 // Guesses which entries of one list could be taken for each other. No two commands are involved,

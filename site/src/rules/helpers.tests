@@ -82,8 +82,12 @@ const small_numbers = """
 fn in_words(n: Int) -> Text {
   if n < 20 { return small_numbers.words().list()[n] }
   tens = "twenty thirty forty fifty sixty seventy eighty ninety".words().list()
-  (lead, rest) =
-    if n < 100 { (Text(tens[n / 10 - 2]), n % 10) } else { ("{in_words(n / 100)} hundred", n % 100) }
+  (lead, rest) = if n < 100 {
+    (Text(tens[n / 10 - 2]), n % 10)
+  } else {
+    ("{in_words(n / 100)} hundred", n % 100)
+  }
+
   if rest == 0 { lead } else { "{lead} {in_words(rest)}" }
 }
 

@@ -119,3 +119,13 @@ test "a digit that comes before the offers picks one for the part that was chose
   wait(2s)
   expect tab.texts(css("tbody .spoken"))[0] == phrase
 }
+
+test "among a thousand numbers, it offers the nine shortest words" {
+  set_time_limit(2m)
+  tab = open_with(rules.counted_commands(), rules.twenty_spare_words)
+  tab.click("Commands")
+  tab.click("Rename ac")
+  wait(1s)
+  words = ["jig", "zap", "nib", "poke", "plum", "moss", "kiwi", "wren", "pearl"]
+  expect tab.texts(css(".offer")) == List.filled_by(9, at => "{at + 1} \{number} {words[at]}")
+}

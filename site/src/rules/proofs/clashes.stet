@@ -112,3 +112,40 @@ proof fn second_begins_later(all: Vocabulary, example: Match, places: Places) {
     )
   }
 }
+
+spec fn is_said_later(commands: Network, form: [Token]) -> Bool {
+  every token in form {
+    if token is :word(word) {
+      any symbol in Spelling.words.symbols(word) { commands.says_later(symbol) }
+    }
+  }
+}
+
+// The whole command has each of the second part's plain words after its beginning too.
+proof fn second_is_said_later(all: Vocabulary, example: Match, places: Places) {
+  claim if places.know(all, example) {
+    is_said_later(places.whole.words, example.parts[1].form)
+  } by {
+    chain_is_findable(all, example, places)
+    has_route(places.whole, all, example.whole)
+    has_route(places.first, all, example.parts[0])
+    has_route(places.second, all, example.parts[1])
+    lead = Spelling.words.of(example.parts[0].pieces).size
+    prove every at, symbol in Spelling.words.of(example.parts[1].pieces) {
+      places.whole.words.says_later(symbol)
+    } by {
+      has_later_word(places.whole.words, example.whole, lead + at)
+    }
+
+    second = example.parts[1]
+    prove every at, token in second.form {
+      if token is :word(word) {
+        any symbol in Spelling.words.symbols(word) { places.whole.words.says_later(symbol) }
+      }
+    } by {
+      symbols = Spelling.words.symbols(second.pieces[at])
+      prove symbols.size > 0
+      prove Spelling.words.of(second.pieces).has(symbols[0])
+    }
+  }
+}

@@ -149,10 +149,7 @@ pub fn involving(all: Vocabulary, id: Id, others: Index, limit: Size = max_liste
   }
 
   clashes = some_involving(all, id, others, limit)
-  if clashes.size > limit {
-    prove are_more_than(all, limit, clashes)
-    fail TooMany {}
-  }
+  if clashes.size > limit { fail TooMany {} }
 
   clashes
 }

@@ -280,9 +280,7 @@ fn Walk.collect_pairs(
   claim found.keep(old found)
   claim are_pairs_settled(all, @kind, found, wholes, others)
 
-  for at, whole in wholes {
-    invariant found.keep(old found) and are_pairs_settled(all, @kind, found, wholes[..at], others)
-
+  for whole in wholes {
     spec before = found
     for next, other in others {
       invariant found.keep(before) and are_pairs_settled(all, @kind, found, [whole], others[..next])

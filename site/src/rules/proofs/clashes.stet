@@ -128,7 +128,6 @@ proof fn second_is_said_later(all: Vocabulary, example: Match, places: Places) {
   } by {
     chain_is_findable(all, example, places)
     has_route(places.whole, all, example.whole)
-    has_route(places.first, all, example.parts[0])
     has_route(places.second, all, example.parts[1])
     lead = Spelling.words.of(example.parts[0].pieces).size
     prove every at, symbol in Spelling.words.of(example.parts[1].pieces) {
@@ -144,7 +143,6 @@ proof fn second_is_said_later(all: Vocabulary, example: Match, places: Places) {
       }
     } by {
       symbols = Spelling.words.symbols(second.pieces[at])
-      prove symbols.size > 0
       prove Spelling.words.of(second.pieces).has(symbols[0])
     }
   }

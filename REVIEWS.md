@@ -1,5 +1,8 @@
 # Reviews
 
+Bugs 1 to 4 below have since been fixed, and a pattern in a header now makes a switch. The other
+points stand.
+
 ## 2027-01-09, at c35483b
 
 I worked the built page in headless Chromium. A ` / ` separates a file's lines, and each case begins

@@ -1,5 +1,5 @@
-import test_tabs { css, open_tab, role, wait }
-import ./helpers { heading, open_with }
+import test_tabs { css, open_tab, role }
+import ./helpers { heading, open_with, spell, wait_for_rename }
 import ./rules/contexts { Context, everywhere }
 import ./rules/helpers as rules
 import ./rules/vocabulary { Vocabulary }
@@ -59,10 +59,10 @@ test "a register of a thousand commands can be added to and renamed in" {
   expect tab.texts(css("dialog .words")) == ["open file four two"]
   tab.click("Save")
   expect heading(tab).starts_with("1 clash")
-  for key in ["v", "k", "m"] { tab.press(key) }
+  spell(tab, "v k m")
   expect tab.is_visible("open file four two")
   tab.press("shift+r")
-  wait(1s)
+  wait_for_rename()
   expect tab.count(css(".offer")) == 9
   tab.press("1")
   expect heading(tab).starts_with("No clashes")

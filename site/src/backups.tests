@@ -1,5 +1,5 @@
-import test_tabs { BrowserTab, css, open_blank_tab, open_tab }
-import ./helpers { heading }
+import test_tabs { BrowserTab, css, open_tab }
+import ./helpers { heading, open_backup, open_saved, spell }
 
 with test_tabs
 
@@ -29,24 +29,17 @@ test "a backup brings everything back, overrides included" {
   tab.click("Start empty")
   tab.click("Replace")
   expect heading(tab) == "No clashes"
-  tab.add_file("mine.json", "application/json", backup)
-  tab.type(css("input[type=file]"), "mine.json")
+  open_backup(tab, backup)
   expect heading(tab) == "6 clashes, 4 guesses" and tab.is_visible("Deliberate 3")
 }
 
 test "a file that isn't a register changes nothing" {
   tab = open_tab("/")
-  tab.add_file("notes.json", "application/json", "[1]".bytes)
-  tab.type(css("input[type=file]"), "notes.json")
+  open_backup(tab, "[1]")
   expect tab.has_text(css(".toast"), "That file isn’t a register.") and tab.is_disabled("Undo")
 }
 
-fn open_damaged() -> BrowserTab {
-  tab = open_blank_tab()
-  tab.store(:local, "register", "half a regis")
-  tab.visit("/")
-  tab
-}
+fn open_damaged() -> BrowserTab { open_saved("half a regis") }
 
 test "saved text that's damaged is owned up to, and can be downloaded" {
   tab = open_damaged()
@@ -56,17 +49,14 @@ test "saved text that's damaged is owned up to, and can be downloaded" {
 
 test "a stray key in the sample doesn't put the damaged text out of reach" {
   tab = open_damaged()
-  for key in ["1", "shift+d"] { tab.press(key) }
+  spell(tab, "1 shift+d")
   expect tab.is_visible("Download what was saved")
 }
 
 test "damaged text can be downloaded after any change or reload, until the person deletes it" {
   set_time_limit(2m)
   tab = open_damaged()
-  for key in each("1 shift+d", "1 shift+d ctrl+z", "d s delete", "shift+n s enter").split(' ') {
-    tab.press(key)
-  }
-
+  spell(tab, each("1 shift+d", "1 shift+d ctrl+z", "d s delete", "shift+n s enter"))
   if each(true, false) {
     tab.click("More")
     tab.click("Start empty")

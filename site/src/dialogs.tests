@@ -1,21 +1,21 @@
 import test_tabs { BrowserTab, css, open_tab }
-import ./helpers { open_with }
+import ./helpers { open_with, spell }
 import ./rules/helpers as rules
 
 with test_tabs
 
 const outdated = "Another tab has changed this since you opened it."
 
-// A row by its label, one of its editor's fields, and something to type there.
+// A row by its label as it's spelled, one of its editor's fields, and something to type there.
 data Field { label: Text, name: Text, typed: Text }
 
-const phrase_field = Field { label: "ag", name: "Phrase", typed: "zap" }
-const action_field = Field { label: "ag", name: "Action", typed: "ctrl-s" }
-const place_field = Field { label: "ag", name: "Active in", typed: "Browser" }
-const context_name = Field { label: "ae", name: "Name", typed: "Call" }
-const context_parent = Field { label: "ae", name: "Inside", typed: "Browser" }
-const list_name = Field { label: "af", name: "Name", typed: "count" }
-const list_entries = Field { label: "af", name: "Entries", typed: "six: 6" }
+const phrase_field = Field { label: "a g", name: "Phrase", typed: "zap" }
+const action_field = Field { label: "a g", name: "Action", typed: "ctrl-s" }
+const place_field = Field { label: "a g", name: "Active in", typed: "Browser" }
+const context_name = Field { label: "a e", name: "Name", typed: "Call" }
+const context_parent = Field { label: "a e", name: "Inside", typed: "Browser" }
+const list_name = Field { label: "a f", name: "Name", typed: "count" }
+const list_entries = Field { label: "a f", name: "Entries", typed: "six: 6" }
 
 fn open_desk() -> BrowserTab {
   var all = rules.desk()
@@ -24,8 +24,7 @@ fn open_desk() -> BrowserTab {
 }
 
 fn fill_in(tab: BrowserTab, field: Field) {
-  for letter in field.label.chars { tab.press("{letter}") }
-  tab.press("shift+e")
+  spell(tab, "{field.label} shift+e")
   tab.type(field.name, field.typed)
 }
 
@@ -86,7 +85,7 @@ test "an editor asks before it replaces a new command that has taken its row's l
   expect (tab.stored(:local, "register") else "").contains("precious")
 }
 
-const context_group = Field { label: "ae", name: "Group", typed: "app" }
+const context_group = Field { label: "a e", name: "Group", typed: "app" }
 
 // Types in one of the fields that hold work of the person's own, and returns its name.
 fn start_typing(tab: BrowserTab) -> Text {
@@ -127,12 +126,8 @@ test "a dialog that's untouched, saved, canceled or discarded leaves nothing to 
   set_time_limit(2m)
   tab = open_desk()
   match each(0..4) {
-    0 => {
-      for key in [each("shift+n", "shift+x", "shift+l", "shift+p"), "escape"] { tab.press(key) }
-    }
-    1 => {
-      for key in ["a", each("e", "f", "g"), "shift+e", "escape"] { tab.press(key) }
-    }
+    0 => spell(tab, each("shift+n", "shift+x", "shift+l", "shift+p") + " escape")
+    1 => spell(tab, each("a e", "a f", "a g") + " shift+e escape")
     2 => {
       fill_in(tab, list_entries)
       tab.click(each("Save", "Cancel"))

@@ -1,11 +1,7 @@
 import test_tabs { BrowserTab, css, open_tab, role, wait }
-import ./helpers { heading }
+import ./helpers { heading, spell, wait_for_rename }
 
 with test_tabs
-
-fn spell(tab: BrowserTab, keys: Str) {
-  for key in keys.split(' ') { tab.press(key) }
-}
 
 fn bar(tab: BrowserTab) -> Text { tab.texts(css(".app > footer p")).join("") }
 
@@ -22,7 +18,7 @@ test "a clash can be silenced and a command renamed with nothing but keys" {
   spell(tab, "d c")
   expect bar(tab) == "dc pip" and tab.is_focused(css("main .is-picked"))
   spell(tab, "shift+r 1")
-  wait(100ms)
+  wait_for_rename()
   expect bar(tab) == "dc nab" and heading(tab) == "6 clashes, 3 guesses"
   spell(tab, "ctrl+z ctrl+z")
   expect heading(tab) == "7 clashes, 4 guesses"

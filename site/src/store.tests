@@ -1,6 +1,6 @@
 import json
 import test_tabs { BrowserTab, css, open_tab, role, wait }
-import ./helpers { heading, open_with }
+import ./helpers { heading, open_with, spell, wait_for_rename }
 import ./rules/helpers as rules
 import ./rules/register
 
@@ -162,8 +162,8 @@ test "no change is made to a register that the tab hasn't shown, and the tab the
     "shift+p s tab tab tab enter",
     "shift+s 1 delete",
   )
-  for key in keys.split(' ') { tab.press(key) }
-  wait(100ms)
+  spell(tab, keys)
+  wait_for_rename()
   expect tab.stored(:local, "register") == theirs and tab.has_text(css("body"), behind)
   if tab.count(css("dialog")) > 0 { tab.click("Cancel") }
   tab.press("shift+c")
@@ -206,9 +206,9 @@ test "the editor, Rename and Try a phrase all take in a command that another tab
     }
   }
 
-  wait(100ms)
+  wait_for_rename()
   expect tab.texts(css(shown)) == before
   add_command(open_tab("/"), "zap")
-  wait(100ms)
+  wait_for_rename()
   expect tab.texts(css(shown)) == after
 }

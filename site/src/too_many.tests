@@ -1,7 +1,7 @@
 // Registers with more clashes than the page lists.
 import json
-import test_tabs { BrowserTab, css, open_tab, role }
-import ./helpers { heading, import_files, open_with }
+import test_tabs { BrowserTab, css, role }
+import ./helpers { heading, import_files, move_by_backup, open_with }
 import ./rules/clash { Key }
 import ./rules/helpers as rules { file }
 import ./rules/importing { Chosen }
@@ -63,10 +63,7 @@ test "a saved register with too many clashes opens, and can be edited and backed
   tab.click("Delete")
   tab.click("Delete the context")
 
-  tab.click("Download a backup")
-  other = open_tab("/", browser: "other")
-  other.add_file("backup.json", "application/json", tab.downloads()[0].body)
-  other.type(css("input[type=file]"), "backup.json")
+  other = move_by_backup(tab)
   expect heading(other) == "Too many clashes"
   other.click("Commands")
   expect other.is_visible("990 commands, said in 990 ways")

@@ -1,5 +1,5 @@
 import test_tabs { BrowserTab, css, open_tab }
-import ../helpers { heading, open_with }
+import ../helpers { heading, open_with, spell }
 import ../rules/contexts { everywhere }
 import ../rules/helpers as rules
 
@@ -122,7 +122,7 @@ test "a mark on two readings silences no other clash, and lapses when their list
   expect tab.texts(css(".clash header p")) == ["Two commands answer to this, everywhere."]
   expect tab.is_visible("Deliberate 1")
 
-  for key in ["a", "b", "shift+e"] { tab.press(key) }
+  spell(tab, "a b shift+e")
   tab.type("Entries", "one: 1\ntwenty: 20\ntwenty one: 21\ntwo: 2")
   tab.click("Save")
   tab.click("Clashes")
@@ -149,7 +149,7 @@ test "a card says that there are more just when it can't show them all" {
   tab = open_with(all)
   six: List<Text> = ["tab one", "tab two", "tab three", "tab four", "tab five", "tab six"]
   for has_seven in [false, true] {
-    for key in ["a", "f", "shift+e"] { tab.press(key) }
+    spell(tab, "a f shift+e")
     tab.type("Entries", "one\ntwo\nthree\nfour\nfive\nsix" + if has_seven { "\nseven" } else { "" })
     tab.click("Save")
     tab.click("Clashes")

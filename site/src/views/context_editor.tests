@@ -1,5 +1,5 @@
 import test_tabs { BrowserTab, css, open_tab }
-import ../helpers { heading, import_files, open_with }
+import ../helpers { heading, import_files, move_by_backup, open_with }
 import ../rules/helpers as rules { file }
 import ../rules/vocabulary { Vocabulary }
 
@@ -165,10 +165,7 @@ test "a system that's been renamed still clashes with its namesake, after a relo
   tab.reload()
   expect heading(tab) == "1 clash"
 
-  tab.click("Download a backup")
-  other = open_tab("/", browser: "other")
-  other.add_file("backup.json", "application/json", tab.downloads()[0].body)
-  other.type(css("input[type=file]"), "backup.json")
+  other = move_by_backup(tab)
   expect other.texts(css(".clash .effect")) == ["x · macOS", "y · vscode › mac"]
 }
 

@@ -1,5 +1,5 @@
 import test_tabs { BrowserTab, css, wait }
-import ../helpers { choose, import_files, open_with }
+import ../helpers { choose, import_files, open_with, previewed }
 import ../rules/contexts { Context, everywhere }
 import ../rules/helpers as rules { file }
 import ../rules/vocabulary { Vocabulary }
@@ -25,7 +25,7 @@ test "blocks that nobody says are skipped, and long names keep to their own rows
     ),
     file("b.talon", "mode: command / mode: dictation / - / nap: x"),
   ])
-  expect tab.texts(css(".stats dd")) == ["2", "0", "0", "0"]
+  expect previewed(tab) == "2 0 0 0"
   expect tab.is_visible("Nothing is left out.")
   tab.click("Import")
   tab.click("Commands")

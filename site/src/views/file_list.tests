@@ -1,5 +1,5 @@
 import test_tabs { css }
-import ../helpers { heading, import_files, open_with }
+import ../helpers { heading, import_files, open_with, spell }
 import ../rules/helpers as rules { file, running_tests }
 import ../rules/vocabulary { Vocabulary }
 
@@ -16,7 +16,7 @@ test "a file is listed, and is removed with its commands by its label" {
   expect tab.texts(css("main li > div"))
     == ["a.talon 1 command", "b.talon 1 command", "c.talon 1 command", "d.talon 2 commands"]
 
-  for key in ["4", "delete"] { tab.press(key) }
+  spell(tab, "4 delete")
   expect tab.is_visible("This also removes what it brought: 2 commands.")
   tab.click("Remove the file")
   expect heading(tab) == "3 imported files"

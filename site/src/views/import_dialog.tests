@@ -1,5 +1,5 @@
 import test_tabs { BrowserTab, css, open_tab, role }
-import ../helpers { choose, heading, import_files, open_with }
+import ../helpers { choose, heading, import_files, move_by_backup, open_with, previewed }
 import ../rules/contexts { Context, everywhere }
 import ../rules/helpers as rules { file }
 import ../rules/importing { Chosen }
@@ -26,14 +26,11 @@ fn open_imported() -> BrowserTab {
   tab
 }
 
-// How many commands are added, changed, unchanged and removed.
-fn counts(tab: BrowserTab) -> Text { tab.texts(css(".stats dd")).join(" ") }
-
 test "three files are previewed, imported together, and undone in one step" {
   tab = open_with(Vocabulary())
   empty = tab.stored(:local, "register")
   choose(tab, [letters(), keys(), code()])
-  expect counts(tab) == "3 0 0 0" and tab.is_visible("Nothing is left out.")
+  expect previewed(tab) == "3 0 0 0" and tab.is_visible("Nothing is left out.")
   expect tab.texts(css(".lists li")) == ["letter.talon-list line 1 letter Added."]
   expect tab.stored(:local, "register") == empty
   tab.click("Import")
@@ -64,7 +61,7 @@ test "importing again keeps labels, marks and my own commands, and follows a ren
   tab.reload()
 
   choose(tab, [letters(), keys(), code()])
-  expect counts(tab) == "0 0 3 0"
+  expect previewed(tab) == "0 0 3 0"
   tab.click("Import")
   expect tab.texts(css("aside .name")) == ["Everywhere", "Editor"] and tab.is_disabled("Undo")
 
@@ -74,13 +71,14 @@ test "importing again keeps labels, marks and my own commands, and follows a ren
   expect tab.texts(css(".clash .source")) == ["code.talon line 5", "keys.talon line 3"]
 
   choose(tab, [code(code_lines.replace("key(s)", "key(w)"))])
-  expect counts(tab) == "0 1 0 0" and tab.texts(css(".marks")) == ["1 deliberate mark would end."]
+  expect previewed(tab) == "0 1 0 0"
+    and tab.texts(css(".marks")) == ["1 deliberate mark would end."]
   tab.click("Import")
   tab.click("Open 1")
   expect tab.texts(css(".reading .tag")) == ["ad", "af"]
 
   choose(tab, [code("app: vscode / - / tag(): user.tabs")])
-  expect counts(tab) == "0 0 0 1"
+  expect previewed(tab) == "0 0 0 1"
   expect tab.texts(css(".removed li")) == ["code.talon line 4 save In Editor."]
   tab.click("Import")
   tab.click("Commands")
@@ -104,7 +102,7 @@ test "an edit that would be lost is named, until the file agrees with it" {
   expect tab.stored(:local, "register") == edited
 
   choose(tab, [code(code_lines.replace("save", "stash"))])
-  expect counts(tab) == "0 0 1 0" and tab.count(css(".lost")) == 0
+  expect previewed(tab) == "0 0 1 0" and tab.count(css(".lost")) == 0
   tab.click("Import")
   expect tab.texts(css("tbody tr:first-of-type td"))[..2] == ["ad", "stash"]
 }
@@ -118,7 +116,7 @@ test "what's left out is shown with its reason, and comes in once its list is ma
     `say <user.text>: x / note <user.text>: x / tab <number>: x / press {user.letter}+: x / tab 2: x / stop: x`,
   )
   choose(tab, [letters(), mixed, Chosen { name: "odd.talon", text: none }])
-  expect counts(tab) == "1 0 0 0"
+  expect previewed(tab) == "1 0 0 0"
   expect tab.texts(css(".missing li")) == ["text (2 lines)", "number (1 line)"]
   expect tab.texts(css(".left-out li")) == [
     "letter.talon-list line 1 The whole file. You’ve made a word list called “letter”.",
@@ -145,9 +143,9 @@ test "what's left out is shown with its reason, and comes in once its list is ma
 test "a preview follows what another tab does while it's open" {
   (tab, other) = (open_with(Vocabulary()), open_tab("/"))
   choose(tab, [keys()])
-  expect counts(tab) == "1 0 0 0"
+  expect previewed(tab) == "1 0 0 0"
   import_files(other, [letters(), code()])
-  expect counts(tab) == "2 0 0 0"
+  expect previewed(tab) == "2 0 0 0"
   tab.click("Import")
   expect other.is_visible("Everywhere: 3 commands, said in 4 ways")
 }
@@ -159,7 +157,7 @@ test "files can be chosen by the keys and the button, and Import needs some" {
   expect tab.texts(css(".problem")) == ["Choose some files first."]
   tab.add_file("a.talon", "", "go: x".bytes)
   tab.type(css("dialog input[type=file]"), "a.talon")
-  expect counts(tab) == "1 0 0 0"
+  expect previewed(tab) == "1 0 0 0"
 }
 
 fn my_keys(first_lines: Str = "# mine") -> Chosen {
@@ -184,7 +182,7 @@ fn rows(tab: BrowserTab) -> Text {
 test "a command that I typed stands for its line, until that's undone" {
   tab = open_typed()
   choose(tab, [my_keys()])
-  expect counts(tab) == "1 0 1 0"
+  expect previewed(tab) == "1 0 1 0"
   expect tab.texts(css(".typed")) == ["You typed 1 of the unchanged commands."]
   tab.click("Import")
   expect heading(tab) == "No clashes"
@@ -201,14 +199,13 @@ test "mine follows its line through a reload, a later import and a backup" {
   import_files(tab, [my_keys()])
   tab.reload()
   choose(tab, [my_keys()])
-  expect counts(tab) == "0 0 2 0" and tab.count(css(".typed")) == 1
+  expect previewed(tab) == "0 0 2 0" and tab.count(css(".typed")) == 1
   tab.click("Import")
   expect tab.is_disabled("Undo")
   import_files(tab, [my_keys("# more / # mine")])
   moved = "ab save keys.talon line 3 ac nap ad stop keys.talon line 4"
   expect rows(tab) == moved
-  tab.click("Download a backup")
-  expect rows(open_backup_from(tab)) == moved
+  expect rows(move_by_backup(tab)) == moved
 }
 
 test "a card shows the line that mine stands for, until I edit it" {
@@ -223,7 +220,7 @@ test "a card shows the line that mine stands for, until I edit it" {
   tab.click("Files")
   expect tab.texts(css("main li > div")) == ["keys.talon 1 command", "more.talon 1 command"]
   choose(tab, [my_keys()])
-  expect counts(tab) == "1 0 1 0" and tab.count(css(".typed")) == 0
+  expect previewed(tab) == "1 0 1 0" and tab.count(css(".typed")) == 0
 }
 
 test "removing a file leaves what I typed, and says so" {
@@ -245,14 +242,6 @@ fn many_files() -> List<Chosen> {
   List.filled_by(150, n => file("app{n}.talon", "app: app{n} / - / {lines}"))
 }
 
-fn open_backup_from(tab: BrowserTab) -> BrowserTab {
-  other = open_tab("/", browser: "laptop")
-  other.click("Start your own")
-  other.add_file("mine.json", "application/json", tab.downloads()[0].body)
-  other.type(css("input[type=file]"), "mine.json")
-  other
-}
-
 test "three thousand commands that I typed stand for the lines of a hundred and fifty files" {
   set_time_limit(4m)
   var all = Vocabulary()
@@ -263,7 +252,7 @@ test "three thousand commands that I typed stand for the lines of a hundred and 
 
   tab = open_with(all)
   choose(tab, many_files())
-  expect counts(tab) == "0 0 3,000 0"
+  expect previewed(tab) == "0 0 3,000 0"
   expect tab.texts(css(".typed")) == ["You typed 3,000 of the unchanged commands."]
   tab.click("Import")
   expect heading(tab) == "No clashes"
@@ -277,9 +266,8 @@ test "a hundred and fifty files import together, and a backup remembers them" {
   import_files(tab, files)
   expect heading(tab) == "No clashes"
   expect tab.is_visible("Everywhere: 3,000 commands, said in 3,000 ways")
-  tab.click("Download a backup")
 
-  other = open_backup_from(tab)
+  other = move_by_backup(tab)
   choose(other, files)
-  expect counts(other) == "0 0 3,000 0"
+  expect previewed(other) == "0 0 3,000 0"
 }

@@ -1,5 +1,5 @@
 import test_tabs { BrowserTab, css, open_tab, wait }
-import ../helpers { heading, open_with }
+import ../helpers { heading, open_with, spell, wait_for_rename }
 import ../rules/helpers as rules
 
 with test_tabs
@@ -9,7 +9,7 @@ test "renaming offers the safe words, says why the rest aren't, and ends the cla
   for said in ["save all", "save", "all", "pop", "nab"] { rules.add(edit all, said) }
   tab = open_with(all, spare_words: "slurp, nab, bop, zap")
   tab.click("Rename ag")
-  wait(1s)
+  wait_for_rename()
   expect tab.texts(css(".offer")) == ["1 zap", "2 slurp"]
   expect tab.texts(css("dialog li")) == [
     "bop Guess It may sound like “pop”, which is command aj.",
@@ -17,7 +17,7 @@ test "renaming offers the safe words, says why the rest aren't, and ends the cla
   ]
 
   tab.press("right")
-  wait(1s)
+  wait_for_rename()
   expect tab.texts(css(".offer")) == ["1 bop all", "2 zap all", "3 slurp all"]
   expect tab.texts(css("dialog li"))
     == ["nab Two in a row “nab all” would also be “nab” and then “all”."]
@@ -35,7 +35,7 @@ test "with no spare words, it says where to add some" {
   for _ in 0..2 { rules.add(edit all, "save") }
   tab = open_with(all)
   tab.click("Rename ag")
-  wait(1s)
+  wait_for_rename()
   expect tab.is_visible("You have no spare words yet. Add some under Spare words.")
 }
 
@@ -55,7 +55,7 @@ test "a word that would give the command two readings is turned down" {
   tab = open_with(all, spare_words: "one, zap")
   tab.click("Rename ac")
   tab.press("right")
-  wait(1s)
+  wait_for_rename()
   expect tab.texts(css(".offer")) == [`1 go {n} [zap]`]
   expect tab.texts(css("dialog li")) == ["one Duplicate “go twenty one” would have two readings."]
 }
@@ -71,7 +71,7 @@ test "among a thousand numbers, it can be closed at once, and turns down twenty 
   expect tab.count(css("dialog")) == 0
 
   tab.click("Rename ac")
-  wait(1s)
+  wait_for_rename()
   expect tab.has_text(css("dialog"), "None of your spare words is safe here.")
   expect tab.texts(css("dialog li .badge")) == List.filled(20, "Two in a row")
 }
@@ -89,7 +89,7 @@ test "no word is tried while the page is held, whatever starts the work, and it 
   tab.click("Rename ag")
   start = each("opening", "another part", "another tab")
   if start != "opening" {
-    wait(1s)
+    wait_for_rename()
     expect not is_working(tab)
   }
 
@@ -102,7 +102,7 @@ test "no word is tried while the page is held, whatever starts the work, and it 
 
   expect is_working(tab)
   if each(true, false) { tab.press("escape") } else { tab.click("Cancel") }
-  wait(1s)
+  wait_for_rename()
   expect tab.count(css("dialog")) == 0 and heading(tab) == "1 clash"
 }
 
@@ -112,11 +112,11 @@ test "a digit that comes before the offers picks one for the part that was chose
   tab = open_with(all, spare_words: "zap")
   tab.click("Commands")
   tab.click("Rename ag")
-  wait(1s)
+  wait_for_rename()
   (keys, phrase) =
     each(("right 1", "zap all"), ("right 1 right", "save all"), ("right 1 escape", "save all"))
-  for key in keys.split(' ') { tab.press(key) }
-  wait(2s)
+  spell(tab, keys)
+  wait(2s)  // A digit waits a second for its offer, so by now it has picked one or given up.
   expect tab.texts(css("tbody .spoken"))[0] == phrase
 }
 
@@ -125,7 +125,7 @@ test "among a thousand numbers, it offers the nine shortest words" {
   tab = open_with(rules.counted_commands(), rules.twenty_spare_words)
   tab.click("Commands")
   tab.click("Rename ac")
-  wait(1s)
+  wait_for_rename()
   words = ["jig", "zap", "nib", "poke", "plum", "moss", "kiwi", "wren", "pearl"]
   expect tab.texts(css(".offer")) == List.filled_by(9, at => "{at + 1} \{number} {words[at]}")
 }

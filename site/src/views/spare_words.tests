@@ -1,5 +1,5 @@
 import test_tabs { css }
-import ../helpers { heading, open_with }
+import ../helpers { heading, open_with, spell }
 import ../rules/helpers as rules
 
 with test_tabs
@@ -26,7 +26,7 @@ test "words that haven't been added yet outlast a look at another view, and a re
   tab = open_with(rules.desk())
   tab.click("Spare words")
   tab.type("Words to add", "zap, nab")
-  for key in ["escape", "shift+c", "shift+s"] { tab.press(key) }
+  spell(tab, "escape shift+c shift+s")
   expect tab.value("Words to add") == "zap, nab"
   tab.reload()
   expect tab.browser_messages() == ["Leave site?"]

@@ -6,11 +6,6 @@ import ./rules/vocabulary { Vocabulary }
 
 with test_tabs
 
-const verbs = """
-  open close move copy paste select delete find show hide fold split join run stop build test push
-  pull merge jump mark swap wrap sort
-  """
-
 const nouns = """
   file tab line word block window panel buffer project branch commit symbol class method string
   comment bracket error warning result folder image table column row page link bookmark history
@@ -34,7 +29,7 @@ fn large_vocabulary() -> Vocabulary {
     "number",
     List.filled_by(100, n => "{digits[n / 10]} {digits[n % 10]}: {n}").join("\n"),
   )
-  for verb in verbs.words() {
+  for verb in rules.verbs(25) {
     for noun in nouns.words() {
       n = all.commands.size
       slot = if n % 3 == 0 { `[{number}]` } else { "" }
@@ -70,7 +65,7 @@ test "a register of a thousand commands can be added to and renamed in" {
 
 test "sixty applications can all have the same phrases" {
   set_time_limit(2m)
-  tab = open_with(rules.alike_applications(60))
+  tab = open_with(rules.crowd(60, group: "app"))
   expect heading(tab) == "240 clashes"
 
   // It's a duplicate in each application, and the second half of "tab close" there too.

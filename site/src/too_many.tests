@@ -50,7 +50,7 @@ test "91,588 clashes are all listed" {
 
 test "a saved register with too many clashes opens, and can be edited and backed up" {
   set_time_limit(3m)
-  tab = open_with(rules.alike_applications(100, group: ""))
+  tab = open_with(rules.crowd(100))
   expect heading(tab) == "Too many clashes"
 
   tab.click("Commands")
@@ -73,7 +73,7 @@ test "a saved register with too many clashes opens, and can be edited and backed
 test "an edit says which marks it ended, even with too many clashes to list" {
   set_time_limit(2m)
   var saved = Register()
-  saved.revise(rules.alike_applications(30, group: ""))
+  saved.revise(rules.crowd(30))
   saved.set_deliberate(Key { kind: :duplicate, commands: [2, 13] }, true)
   tab = open_with(Vocabulary())
   tab.store(:local, "register", json.encode(saved))

@@ -1,6 +1,6 @@
 import sim
-import ./contexts { Context, everywhere }
-import ./helpers { add, add_list, alike_applications, browser, desk, editor, meeting, python }
+import ./contexts { everywhere }
+import ./helpers { add, add_list, browser, crowd, desk, editor, meeting, python }
 
 // Each clash as its pieces, with "/" between them and " + " between two commands in a row.
 fn report(commands: [(Str, Id)]) -> List<Text> {
@@ -83,7 +83,7 @@ test "a guess prefers an example that sounds just the same, and gives way to a d
 }
 
 test "applications that have the same phrases each get their own clashes, and no more" {
-  all = alike_applications(60)
+  all = crowd(60, group: "app")
   found = find(all)
   expect found.size == 240
   for app in all.contexts.keys()[1..] {
@@ -94,7 +94,7 @@ test "applications that have the same phrases each get their own clashes, and no
 
 // This counts all that's allocated, even if it's soon freed. Trying every mix took over 600 MB.
 test "phrases aren't tried in every mix of three applications" {
-  var all = alike_applications(60)
+  var all = crowd(60, group: "app")
   expect sim.bytes_allocated(() => _ = find(all)) < 20_000_000
 
   id = add(edit all, "close", all.contexts.keys()[1])
@@ -102,22 +102,11 @@ test "phrases aren't tried in every mix of three applications" {
   expect sim.bytes_allocated(() => _ = involving(all, id, others)) < 200_000
 }
 
-// Each of many switches has these phrases.
-fn crowd(switches: Size, phrases: [Str]) -> Vocabulary {
-  var all = Vocabulary()
-  for n in 0..switches {
-    switch = all.save_context(none, Context { name: "{n}", parent: everywhere })
-    for said in phrases { add(edit all, said, switch) }
-  }
-
-  all
-}
-
 // There are a million chains, or hundreds of thousands of pairs, of which it needs only a few.
 test "the search stops at its limit, whatever kind of clash there are too many of" {
   all = match each(Kind.duplicate, Kind.chain, Kind.sound_alike) {
-    :duplicate => crowd(1000, ["go"])
-    :chain => crowd(100, ["go", "go go"])
+    :duplicate => crowd(1000, "go")
+    :chain => crowd(100, "go,go go")
     :sound_alike => {
       var alike = Vocabulary()
       for n in 0..900 {
@@ -132,10 +121,10 @@ test "the search stops at its limit, whatever kind of clash there are too many o
 }
 
 test "chains that anchors rule out don't count toward the limit, and aren't tried" {
-  all = crowd(100, [each("^go", "go$"), "go go"])
+  all = crowd(100, each("^go,go go", "go$,go go"))
   expect sim.bytes_allocated(() => expect find(all, limit: 9900).size == 9900) < 50_000_000
 }
 
 test "a clash counts once, however many ways its commands meet" {
-  expect find(crowd(10, ["go [up] [on] [now] (pin | bin)"]), limit: 45).size == 45
+  expect find(crowd(10, "go [up] [on] [now] (pin | bin)"), limit: 45).size == 45
 }

@@ -1,26 +1,21 @@
-const editor: Id = 1
-const browser: Id = 2
-const python: Id = 3
-const rust: Id = 4
-const debugging: Id = 5
-const mail: Id = 6
-const meeting: Id = 7
+import ./helpers { browser, desk, editor, meeting, python }
 
-fn desk() -> Contexts {
-  var all = Contexts()
-  all[everywhere] = Context { name: "Everywhere", parent: none }
-  all[editor] = Context { name: "Editor", parent: everywhere, group: "app" }
-  all[browser] = Context { name: "Browser", parent: everywhere, group: "app" }
-  all[python] = Context { name: "Python", parent: editor, group: "language" }
+// The desk's own ids end at 5.
+const rust: Id = 6
+const debugging: Id = 7
+const mail: Id = 8
+
+// The desk's contexts, with three more inside its applications.
+fn tree() -> Contexts {
+  var all = desk().contexts
   all[rust] = Context { name: "Rust", parent: editor, group: "language" }
   all[debugging] = Context { name: "Debugging", parent: editor }
   all[mail] = Context { name: "Mail", parent: browser, group: "app" }
-  all[meeting] = Context { name: "Meeting", parent: everywhere }
   all
 }
 
 fn together(wanted: [Id]) -> Text {
-  describe(desk(), situation_with(desk(), wanted) else return "never")
+  describe(tree(), situation_with(tree(), wanted) else return "never")
 }
 
 test "contexts that take turns are never together, and nor is what's inside them" {
@@ -44,7 +39,7 @@ test "a group's name only counts among contexts with the same parent" {
 
 test "a language or a system takes turns across parents, unless it's a namesake or nested" {
   (group, reaches) = each(("code.language", true), ("os", true), (" OS", true), ("language", false))
-  var all = desk()
+  var all = tree()
   all[python].group = group
   all[10] = Context { name: "python", parent: everywhere, group }
   all[11] = Context { name: "Go", parent: meeting, group }
@@ -57,7 +52,7 @@ test "a language or a system takes turns across parents, unless it's a namesake 
 }
 
 test "a language that I made matches an imported one by its name, or by its header's value" {
-  var all = desk()
+  var all = tree()
   origins = [Origin { key: "code.language", value: "cpp" }]
   all[10] = Context { name: "C++", parent: everywhere, group: "code.language", origins }
   (name, is_same) = each(("c++", true), ("CPP", true), ("C", false))
@@ -66,18 +61,18 @@ test "a language that I made matches an imported one by its name, or by its head
 }
 
 test "a language doesn't take turns with a system" {
-  var all = desk()
+  var all = tree()
   all[python].group = "code.language"
   all[10] = Context { name: "Linux", parent: everywhere, group: "os" }
   expect situation_with(all, [python, 10]) is not none
 }
 
-expect is_within(desk(), rust, editor) and is_within(desk(), rust, rust)
-expect not is_within(desk(), editor, rust)
+expect is_within(tree(), rust, editor) and is_within(tree(), rust, rust)
+expect not is_within(tree(), editor, rust)
 
 // Its neighbors are listed from the youngest to the oldest, as a backup may have them.
 fn usual_among(groups: [Str]) -> Text {
-  var all = desk()
+  var all = tree()
   for at, group in reverse groups {
     all[10 + at] = Context { name: "{at}", parent: meeting, group }
   }
@@ -94,7 +89,7 @@ test "a new context joins most of its grouped neighbors, or the oldest of those 
 }
 
 test "with no grouped neighbor, only a context directly inside Everywhere is an application" {
-  var all = desk()
+  var all = tree()
   expect usual_group(all, editor) == "language" and usual_group(all, python) == ""
   for id in [editor, browser] { all[id].group = "" }
   expect usual_group(all, everywhere) == "app"

@@ -2,9 +2,8 @@
 // to clash in the register, and other lines mustn't.
 import json
 import random { Rng }
-import ./clashes
 import ./contexts { Context, everywhere }
-import ./helpers { add, file }
+import ./helpers { add, file, open_clashes }
 import ./importing { Chosen }
 import ./register { Register }
 import ./sources { CommandSource, Sources, Written }
@@ -64,10 +63,7 @@ fn things(values: [Value]) -> List<Text> { values.flat_map(it => copy it.things)
 
 // The names of the files that each clash is between.
 fn clashing_files(mine: Register) -> Set<List<Text>> {
-  Set.of(
-    clashes.find(mine.vocabulary)
-      .map(found => found.key().commands.map(id => copy mine.sources.commands[id].file).sorted())
-  )
+  Set.of(open_clashes(mine).map(ids => ids.map(id => copy mine.sources.commands[id].file).sorted()))
 }
 
 // Patterns aren't read, so one may be reported where it has no clash.

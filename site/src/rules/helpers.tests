@@ -1,7 +1,10 @@
-// Short ways to build a vocabulary in a test.
+// Short ways to build a vocabulary in a test, and to read back what became of it.
+import ./clashes
 import ./contexts { Context, Id, everywhere }
 import ./importing { Chosen }
 import ./phrase
+import ./register { Register }
+import ./report { Report }
 import ./vocabulary { Command, Vocabulary }
 import ./word_lists
 
@@ -24,13 +27,13 @@ pub fn desk() -> Vocabulary {
 // Four of these also read as two commands in a row.
 pub const ten_phrases = "tab,close,next,go,back,find,tab close,tab next,go back,find next"
 
-// Each application has the same ten phrases. With no group they're switches, and clash in every
-// mix.
-pub fn alike_applications(count: Size, group: Str = "app") -> Vocabulary {
+// Each of many contexts has the same phrases, which have commas between them. With no group they're
+// switches, and clash in every mix.
+pub fn crowd(count: Size, phrases: Str = ten_phrases, group: Str = "") -> Vocabulary {
   var all = Vocabulary()
   for n in 0..count {
     app = all.save_context(none, Context { name: "App {n}", parent: everywhere, group })
-    for said in ten_phrases.split(',') { add(edit all, said, app) }
+    for said in phrases.split(',') { add(edit all, said, app) }
   }
 
   all
@@ -64,6 +67,32 @@ pub fn lines_and_columns() -> Vocabulary {
 // A " / " stands for a line break.
 pub fn file(name: Str, lines: Str) -> Chosen { Chosen { name, text: lines.replace(" / ", "\n") } }
 
+pub fn imported(files: [Chosen]) -> Register {
+  var mine = Register()
+  mine.import_files(files)
+  mine
+}
+
+// The commands that an import adds, changes, leaves unchanged and removes, and then how many of the
+// unchanged ones were typed, if any were.
+pub fn counts(report: Report) -> Text {
+  "+{report.added} ~{report.changed} ={report.unchanged} -{report.removed.size}"
+    + if report.typed > 0 { ", typed {report.typed}" } else { "" }
+}
+
+// The commands of each clash that isn't marked as deliberate.
+pub fn open_clashes(mine: Register) -> List<List<Id>> {
+  mine.open(clashes.find(mine.vocabulary)).map(found => found.key().commands)
+}
+
+// Each command's id, context, phrase and action.
+pub fn listed(mine: Register) -> List<Text> {
+  all = mine.vocabulary
+  all.commands.map(
+    (id, it) => "{id} {contexts.path(all.contexts, it.context)}: {it.phrase}: {it.action}"
+  )
+}
+
 // Four files with the same command, under languages and applications.
 pub fn running_tests() -> List<Chosen> {
   [
@@ -91,10 +120,13 @@ fn in_words(n: Int) -> Text {
   if rest == 0 { lead } else { "{lead} {in_words(rest)}" }
 }
 
-const verbs = """
+const all_verbs = """
   open close move copy paste select delete find show hide fold split join run stop build test push
-  pull merge
+  pull merge jump mark swap wrap sort
   """
+
+// There are up to 25.
+pub fn verbs(count: Size) -> List<Text> { all_verbs.words().list()[..count].map(it => Text(it)) }
 
 const alphabet = """
   air bat cap drum each fine gust harp sit jury crunch look made near odd pit quench red sun trap
@@ -111,7 +143,7 @@ pub fn counted_commands() -> Vocabulary {
   var all = Vocabulary()
   add_list(edit all, "number", List.filled_by(1000, n => in_words(n)).join("\n"))
   add(edit all, `{number} times`)
-  for verb in verbs.words() {
+  for verb in verbs(20) {
     for letter in alphabet.words() { add(edit all, "{verb} {letter} \{number}") }
   }
 

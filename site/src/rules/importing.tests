@@ -1,41 +1,21 @@
 import json
 import ./clashes
-import ./helpers { command, file, running_tests }
+import ./helpers { command, counts, file, imported, listed, open_clashes, running_tests }
 import ./register { Register }
-
-fn imported(files: [Chosen]) -> Register {
-  var mine = Register()
-  mine.import_files(files)
-  mine
-}
-
-fn counts(report: Report) -> Text {
-  "+{report.added} ~{report.changed} ={report.unchanged} -{report.removed.size}"
-}
-
-fn listed(mine: Register) -> List<Text> {
-  all = mine.vocabulary
-  all.commands.map(
-    (id, it) => "{id} {contexts.path(all.contexts, it.context)}: {it.phrase}: {it.action}"
-  )
-}
 
 fn places(notes: [Note]) -> List<Text> { notes.map(it => sources.place_text(it.file, it.line)) }
 
 // The contexts of each clash's commands.
-fn clashing(mine: Register) -> List<Text> {
+fn clashing_contexts(mine: Register) -> List<Text> {
   all = mine.vocabulary
-  mine.open(clashes.find(all)).map(
-    found => found.key().commands
-      .map(id => contexts.path(all.contexts, all.commands[id].context))
-      .join(" & ")
-  )
+  open_clashes(mine)
+    .map(ids => ids.map(id => contexts.path(all.contexts, all.commands[id].context)).join(" & "))
 }
 
 test "a language clashes with its namesake and with applications, but not with another language" {
   mine = imported(running_tests())
   expect mine.vocabulary.commands.size == 5
-  expect clashing(mine) == [
+  expect clashing_contexts(mine) == [
     "vscode › python & python",
     "rust & firefox",
     "rust & chrome",
@@ -57,7 +37,7 @@ test "other header lines make a switch, and a header with “not” leaves out i
   ]
   expect places(report.left_out) == ["c.talon line 1"]
     and mine.sources.files == ["a.talon", "b.talon"]
-  expect counts(report) == "+2 ~0 =0 -0" and clashing(mine).size == 1
+  expect counts(report) == "+2 ~0 =0 -0" and open_clashes(mine).size == 1
 }
 
 test "a context of mine is used as it is, and is still found once it's renamed and moved" {
@@ -137,7 +117,7 @@ test "a pattern in a header is a switch, so it clashes with each application" {
     file("c.talon", "app: slack / - / back: x"),
   ])
   expect report.left_out.is_empty()
-  expect clashing(mine) == ["/fire|chrom/ & firefox", "/fire|chrom/ & slack"]
+  expect clashing_contexts(mine) == ["/fire|chrom/ & firefox", "/fire|chrom/ & slack"]
 }
 
 test "a pattern for systems clashes with a system under another parent" {
@@ -145,7 +125,7 @@ test "a pattern for systems clashes with a system under another parent" {
     file("a.talon", "os: /mac|linux/i / - / back: x"),
     file("b.talon", "app: vscode / os: mac / - / back: x"),
   ])
-  expect clashing(mine) == ["/mac|linux/i & vscode › mac"]
+  expect clashing_contexts(mine) == ["/mac|linux/i & vscode › mac"]
 }
 
 test "a pattern's context that's in a group stays there" {
@@ -158,7 +138,7 @@ test "a pattern's context that's in a group stays there" {
 
 test "a register that was saved with a renamed system has its clash" {
   saved = `{"vocabulary":{"contexts":[[0,{"name":"Everywhere","group":""}],[1,{"name":"macOS","parent":0,"group":"os"}],[3,{"name":"vscode","parent":0,"group":"app"}],[4,{"name":"mac","parent":3,"group":"os"}]],"lists":{},"commands":[[2,{"phrase":"save","action":"x","context":1}],[5,{"phrase":"save","action":"y","context":4}]],"next_id":6},"overrides":[],"spare_words":[],"sources":{"files":["a.talon","b.talon"],"commands":[[2,{"file":"a.talon","line":3,"written":{"phrase":"save","action":"x","context":1}}],[5,{"file":"b.talon","line":4,"written":{"phrase":"save","action":"y","context":4}}]],"lists":[],"contexts":{"os: mac":1,"app: vscode":3,"app: vscode\nos: mac":4},"stand_ins":[]}}`
-  expect clashing(register.read(saved)) == ["macOS & vscode › mac"]
+  expect clashing_contexts(register.read(saved)) == ["macOS & vscode › mac"]
 }
 
 fn edit_context(edit mine: Register, id: Id, name: Str, parent: Id, group: Str) {
@@ -170,7 +150,8 @@ test "a context that's been given another system's name isn't taken for it" {
   edit_context(edit mine, 1, "linux", everywhere, "os")
   _ = mine.change((edit all) => all.save_context(none, Context { name: "Linux (os)", parent: 0 }))
   mine.import_files([file("b.talon", "os: linux / - / save: y")])
-  expect listed(mine) == ["2 linux: save: x", "5 linux (os 2): save: y"] and clashing(mine) == []
+  expect listed(mine) == ["2 linux: save: x", "5 linux (os 2): save: y"]
+    and open_clashes(mine) == []
 }
 
 test "a system that's renamed and moved beside its namesake clashes with it, whichever came first" {
@@ -179,7 +160,7 @@ test "a system that's renamed and moved beside its namesake clashes with it, whi
   var mine = imported(if each(true, false) { [inner, copy outer] } else { [inner] })
   edit_context(edit mine, 2, "macOS", everywhere, "os")
   mine.import_files([outer])
-  expect clashing(mine).size == 1
+  expect open_clashes(mine).size == 1
 }
 
 // An application and a language that are both called stata. `order` numbers the files.

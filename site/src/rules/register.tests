@@ -1,6 +1,5 @@
-import ./clashes
 import ./contexts { Context, everywhere }
-import ./helpers { add, add_list, browser, command, desk, editor, python }
+import ./helpers { add, add_list, browser, command, desk, editor, open_clashes, python }
 import ./word_lists
 
 // The desk's own ids end at 5.
@@ -13,12 +12,10 @@ fn overridden() -> Register {
   add(edit all, "tab one", editor, action: "first")
   var register = Register()
   register.revise(all)
-  expect count_open(register) == 1
+  expect open_clashes(register).size == 1
   register.set_deliberate(Key { kind: :duplicate, commands: [general, special] }, true)
   register
 }
-
-fn count_open(register: Register) -> Int { register.open(clashes.find(register.vocabulary)).size }
 
 test "an override stays silent through changes to other things" {
   var register = overridden()
@@ -30,7 +27,7 @@ test "an override stays silent through changes to other things" {
   }))
 
   _ = register.change((edit all) => all.save_command(special, command("Tab  one", editor, "first")))
-  expect count_open(register) == 0
+  expect open_clashes(register).size == 0
 }
 
 test "an override lapses when either command changes, and changing it back doesn't restore it" {
@@ -46,15 +43,15 @@ test "an override lapses when either command changes, and changing it back doesn
   }
 
   register.revise(all)
-  expect count_open(register) == 1
+  expect open_clashes(register).size == 1
   register.revise(was)
-  expect count_open(register) == 1
+  expect open_clashes(register).size == 1
 }
 
 test "an override doesn't cover a third command with the same phrase" {
   var register = overridden()
   _ = register.change((edit all) => add(edit all, "tab one", python))
-  expect count_open(register) == 2
+  expect open_clashes(register).size == 2
 }
 
 test "spare words are tidied and kept once, and none is added if one is refused" {
@@ -86,7 +83,7 @@ test "applications take turns however a backup capitalizes their group" {
   all.contexts[browser].group = "App"
   var edited = Register()
   edited.revise(all)
-  expect count_open(read(json.encode(edited))) == 0
+  expect open_clashes(read(json.encode(edited))).size == 0
 }
 
 test "a backup that has used up its ids refuses a new command" {

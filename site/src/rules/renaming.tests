@@ -1,5 +1,5 @@
 import sim
-import ./helpers { add, alike_applications, browser, desk, editor, lines_and_columns }
+import ./helpers { add, browser, crowd, desk, editor, lines_and_columns }
 
 fn target_words(said: Str) -> List<Text> {
   parsed = phrase.parse(said)
@@ -52,7 +52,7 @@ test "an offer keeps the phrase's anchors, even when its word goes in front" {
 
 // Among 200 switches "go" would be in over 40,000 clashes, and one of them is enough.
 test "turning down a word takes little work, however many clashes it has" {
-  var all = alike_applications(each(2, 200), group: "")
+  var all = crowd(each(2, 200))
   id = add(edit all, "mine")
   (others, target) = (Index.without(all, id), Target { from: 0, to: 1 })
   bare = sim.bytes_allocated(() => _ = advise(all, id, target, [], others))

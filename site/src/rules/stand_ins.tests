@@ -1,11 +1,9 @@
 import json
 import ./clash { Key }
-import ./clashes
 import ./contexts { Context, everywhere }
-import ./helpers { add, add_list, command, file }
+import ./helpers { add, add_list, command, counts, file, open_clashes }
 import ./importing { Chosen }
 import ./register { Register }
-import ./report { Report }
 import ./words { Refusal }
 
 // A " / " separates the commands, whose ids count from 1.
@@ -23,10 +21,6 @@ fn a(lines: Str) -> Chosen { file("a.talon", lines) }
 
 fn b(lines: Str) -> Chosen { file("b.talon", lines) }
 
-fn counts(report: Report) -> Text {
-  "+{report.added} ~{report.changed} ={report.unchanged} -{report.removed.size}, typed {report.typed}"
-}
-
 // Each command's id, and then its file's initial and its line if it shows one.
 fn lines(mine: Register) -> Text {
   mine.vocabulary.commands.keys()
@@ -35,10 +29,6 @@ fn lines(mine: Register) -> Text {
       "{id}={source.file[..1]}{source.line}"
     })
     .join(" ")
-}
-
-fn open_clashes(mine: Register) -> List<List<Id>> {
-  mine.open(clashes.find(mine.vocabulary)).map(found => found.key().commands)
 }
 
 test "a line is matched in each of its contexts, and mine keeps its mark" {
@@ -60,7 +50,7 @@ test "a line is matched in each of its contexts, and mine keeps its mark" {
 test "a line with another action, phrase or context is added" {
   var mine = with_typed("save: key(ctrl-s)")
   other = each("save: key(cmd-s)", "^save: key(ctrl-s)", "app: vscode / - / save: key(ctrl-s)")
-  expect counts(mine.import_files([a(other)])) == "+1 ~0 =0 -0, typed 0"
+  expect counts(mine.import_files([a(other)])) == "+1 ~0 =0 -0"
   expect lines(mine).starts_with("1 ") and open_clashes(mine).size == 1
 }
 
@@ -82,7 +72,7 @@ test "a copy that's already imported isn't merged with mine, until its file is r
   var mine = Register()
   mine.import_files([a("save: x")])
   _ = mine.change((edit all) => add(edit all, "save", action: "x"))
-  expect counts(mine.import_files([a("save: x")])) == "+0 ~0 =1 -0, typed 0"
+  expect counts(mine.import_files([a("save: x")])) == "+0 ~0 =1 -0"
   expect lines(mine) == "1=a1 2"
   mine.remove_file("a.talon")
   mine.import_files([a("save: x")])
@@ -94,9 +84,9 @@ test "mine stays as it is when its line changes or goes, or its file is removed"
   was = copy mine
   mine.import_files([a("save: x")])
   var changed = copy mine, emptied = copy mine
-  expect counts(changed.import_files([a("save: y")])) == "+1 ~0 =0 -0, typed 0"
+  expect counts(changed.import_files([a("save: y")])) == "+1 ~0 =0 -0"
   expect lines(changed) == "1 2=a1" and changed.vocabulary.commands[1].action == "x"
-  expect counts(emptied.import_files([a("")])) == "+0 ~0 =0 -0, typed 0"
+  expect counts(emptied.import_files([a("")])) == "+0 ~0 =0 -0"
   expect lines(emptied) == "1" and emptied.vocabulary == was.vocabulary
   mine.remove_file("a.talon")
   expect mine == was

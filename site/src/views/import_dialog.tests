@@ -235,10 +235,8 @@ test "removing a file leaves what I typed, and says so" {
   expect rows(tab) == "ab save ac nap"
 }
 
-const verbs = "open close move copy paste select delete find show hide fold split join run stop build test push merge jump"
-
 fn many_files() -> List<Chosen> {
-  lines = verbs.words().list().map(verb => "{verb} window: key({verb})").join(" / ")
+  lines = rules.verbs(20).map(verb => "{verb} window: key({verb})").join(" / ")
   List.filled_by(150, n => file("app{n}.talon", "app: app{n} / - / {lines}"))
 }
 
@@ -247,7 +245,7 @@ test "three thousand commands that I typed stand for the lines of a hundred and 
   var all = Vocabulary()
   for n in 0..150 {
     app = all.save_context(none, Context { name: "app{n}", parent: everywhere, group: "app" })
-    for verb in verbs.words() { rules.add(edit all, "{verb} window", app, "key({verb})") }
+    for verb in rules.verbs(20) { rules.add(edit all, "{verb} window", app, "key({verb})") }
   }
 
   tab = open_with(all)

@@ -52,7 +52,7 @@ test "an anchor leaves one reading of words that were also two in a row" {
 }
 
 test "many hearings are shown a page at a time" {
-  tab = open_with(rules.alike_applications(10, group: ""))
+  tab = open_with(rules.crowd(10))
   tab.click("Try a phrase")
   tab.type("Something to say", "go back")
   expect tab.count(css("main article")) == 100 and tab.is_visible("It can be heard in 110 ways.")

@@ -1,173 +1,192 @@
-// Random headers, with what they mean in Talon worked out here. Lines that clash in the files have
-// to clash in the register, and other lines mustn't.
-import json
-import random { Rng }
-import ./contexts { Context, everywhere }
-import ./helpers { add, file, open_clashes }
+// Which context a header leads to, a case at a time. random_headers.tests has drawn ones.
+import ./clashes
+import ./contexts { Context, Id, everywhere }
+import ./helpers { counts, file, imported, lines_of, listed, open_clashes, running_tests }
 import ./importing { Chosen }
 import ./register { Register }
-import ./sources { CommandSource, Sources, Written }
-import ./talon
 import ./vocabulary { Vocabulary }
 
-const keys: List<Text> = ["app", "code.language", "os"]
+// Registers that were saved before contexts had origins.
+const renamed_system: Str = embed "older/renamed_system.json"
+const one_stata_for_two_keys: Str = embed "older/one_stata_for_two_keys.json"
 
-// A header's value, and the things that it's true of.
-data Value { written: Text, things: List<Text> }
-
-// A file whose one command is "go". It has some values, or none, for each of the keys.
-data Drawn { name: Text, values: List<List<Value>> }
-
-// Applications, languages and systems all have the same few names.
-fn draw_value(edit rng: Rng) -> Value {
-  (a, b) = ("n{rng.below(3)}", "n{rng.below(3)}")
-  match rng.below(10) {
-    0 => Value { written: "/{a}|{b}/", things: [a, b] }
-    1 => Value { written: "/{a}/i", things: [a] }
-    2 => Value { written: a.upper_ascii(), things: [a] }
-    else => Value { written: a, things: [a] }
-  }
+// The contexts of each clash's commands.
+fn clashing_contexts(mine: Register) -> List<Text> {
+  all = mine.vocabulary
+  open_clashes(mine)
+    .map(ids => ids.map(id => contexts.path(all.contexts, all.commands[id].context)).join(" & "))
 }
 
-fn draw_files(edit rng: Rng) -> List<Drawn> {
-  List.filled_by(6, n => Drawn {
-    name: "{n}.talon",
-    values: keys.map(
-      _key => List.filled_by([0, 0, 0, 1, 1, 2][rng.below(6)], _ => draw_value(edit rng))
-    ),
-  })
+test "a language clashes with its namesake and with applications, but not with another language" {
+  mine = imported(running_tests())
+  expect mine.vocabulary.commands.size == 5
+  expect clashing_contexts(mine) == [
+    "vscode › python & python",
+    "rust & firefox",
+    "rust & chrome",
+    "python & firefox",
+    "python & chrome",
+  ]
 }
 
-fn Drawn.chosen(self) -> Chosen {
-  var header = ""
-  for at, key in keys {
-    for value in @values[at] { header += "{key}: {value.written} / " }
-  }
-
-  file(@name, "{header}- / go: x")
+test "other header lines make a switch, and a header with “not” leaves out its file" {
+  var mine = Register()
+  report = mine.import_files([
+    file("a.talon", "tag: terminal / and tag: user.git / - / send it: x"),
+    file("b.talon", "app: slack / - / send it: x"),
+    file("c.talon", "not app: slack / - / send it: x"),
+  ])
+  expect mine.vocabulary.contexts.values()[1..].map(it => Context { ..it, origins: [] }) == [
+    Context { name: "tag: terminal and tag: user.git", parent: everywhere },
+    Context { name: "slack", parent: everywhere, group: "app" },
+  ]
+  expect lines_of(report.left_out) == ["c.talon line 1"]
+    and mine.sources.files == ["a.talon", "b.talon"]
+  expect counts(report) == "+2 ~0 =0 -0" and open_clashes(mine).size == 1
 }
 
-fn Drawn.has_pattern(self) -> Bool {
-  @values.any(values => values.any(it => it.written.starts_with("/")))
+test "a context of mine is used as it is, and is still found once it's renamed and moved" {
+  var mine = Register()
+  (code, web) = mine.change(
+    (edit all) => (
+      all.save_context(none, Context { name: "VSCode", parent: everywhere }),
+      all.save_context(none, Context { name: "Web", parent: everywhere }),
+    )
+  )
+  mine.import_files([file("a.talon", "app: vscode / app: VSCODE / - / go: x")])
+  expect listed(mine) == ["3 VSCode: go: x"] and mine.vocabulary.contexts[code].group == ""
+
+  _ = mine.change((edit all) => all.save_context(code, Context { name: "Editor", parent: web }))
+  mine.import_files([file("b.talon", "app: vscode / os: mac / - / stop: x")])
+  expect listed(mine) == ["3 Web › Editor: go: x", "5 Web › Editor › mac: stop: x"]
 }
 
-// Talon has one application, one language and one system at a time.
-fn are_together(a: Drawn, b: Drawn) -> Bool {
-  every at in 0..keys.size {
-    (ours, theirs) = (things(a.values[at]), things(b.values[at]))
-    ours.is_empty() or theirs.is_empty() or ours.any(it => theirs.has(it))
-  }
+test "a file with nothing to bring makes no context" {
+  mine = imported([file("a.talon", "app: a / - / tag(): b / tab 2: x")])
+  expect mine.vocabulary == Vocabulary() and mine.sources.files == ["a.talon"]
 }
 
-fn things(values: [Value]) -> List<Text> { values.flat_map(it => copy it.things) }
-
-// The names of the files that each clash is between.
-fn clashing_files(mine: Register) -> Set<List<Text>> {
-  Set.of(open_clashes(mine).map(ids => ids.map(id => copy mine.sources.commands[id].file).sorted()))
+test "a pattern in a header is a switch, so it clashes with each application" {
+  var mine = Register()
+  report = mine.import_files([
+    file("a.talon", "app: /fire|chrom/ / - / back: x"),
+    file("b.talon", "app: firefox / - / back: x"),
+    file("c.talon", "app: slack / - / back: x"),
+  ])
+  expect report.left_out.is_empty()
+  expect clashing_contexts(mine) == ["/fire|chrom/ & firefox", "/fire|chrom/ & slack"]
 }
 
-// Patterns aren't read, so one may be reported where it has no clash.
-fn expect_true_clashes(mine: Register, files: [Drawn]) {
-  found = clashing_files(mine)
-  for at, a in files {
-    for b in files[at + 1..] {
-      is_reported = found.has([copy a.name, copy b.name].sorted())
-      if are_together(a, b) {
-        expect is_reported
-      } else {
-        expect not is_reported or a.has_pattern() or b.has_pattern()
-      }
-    }
-  }
+test "a pattern for systems clashes with a system under another parent" {
+  mine = imported([
+    file("a.talon", "os: /mac|linux/i / - / back: x"),
+    file("b.talon", "app: vscode / os: mac / - / back: x"),
+  ])
+  expect clashing_contexts(mine) == ["/mac|linux/i & vscode › mac"]
 }
 
-test "imported lines clash just where they do in their files" (seed: u64) {
-  var rng = random.new(seed), mine = Register()
-  files = draw_files(edit rng)
-  mine.import_files(files.map(it => it.chosen()))
-  expect_true_clashes(mine, files)
-}
-
-// The new name is often one that a header has, or will have.
-fn rename_one(edit mine: Register, edit rng: Rng) {
-  ids = mine.vocabulary.contexts.keys().filter(id => id != everywhere)
-  if ids.is_empty() { return }
-  id = ids[rng.below(ids.size)]
-  name = if rng.below(3) == 0 { "mine" } else { draw_value(edit rng).written }
-  _ = mine.change((edit all) => all.save_context(id, Context {
-    ..all.contexts[id],
-    name,
-  })) catch e {
-    expect e.message.contains("is already in")
-  }
-}
-
-test "no name that a context is given adds or removes a clash, before an import or after" (
-  seed: u64,
-) {
-  var rng = random.new(seed), mine = Register(), unrenamed = Register()
-  files = draw_files(edit rng)
-  for at, drawn in files {
-    mine.import_files([drawn.chosen()])
-    unrenamed.import_files([drawn.chosen()])
-    for _ in 0..3 { rename_one(edit mine, edit rng) }
-    expect_true_clashes(mine, files[..at + 1])
-    expect clashing_files(mine) == clashing_files(unrenamed)
-  }
-
+test "a pattern's context that's in a group stays there" {
+  files = [file("a.talon", "app: /fire/ / - / back: x")]
+  var mine = imported(files)
+  _ = mine.change((edit all) => all.contexts[1].group = "app")
   was = copy mine
-  mine.import_files(files.map(it => it.chosen()))
-  expect mine == was
+  expect counts(mine.import_files(files)) == "+0 ~0 =1 -0" and mine == was
 }
 
-test "contexts that I made in those groups hide no clash and add none, whatever they're called" (
-  seed: u64,
-) {
-  var rng = random.new(seed), mine = Register()
-  for n in 0..3 {
-    made = Context { name: "n{n}", parent: everywhere, group: keys[rng.below(3)] }
-    _ = mine.change((edit all) => all.save_context(none, made))
-  }
-
-  files = draw_files(edit rng)
-  mine.import_files(files.map(it => it.chosen()))
-  expect_true_clashes(mine, files)
+test "a register that was saved with a renamed system has its clash" {
+  expect clashing_contexts(register.read(renamed_system)) == ["macOS & vscode › mac"]
 }
 
-// These files as earlier versions saved them, with each context found by its name alone.
-fn saved_by_name(files: [Drawn]) -> Text {
-  var all = Vocabulary(), from = Sources { files: files.map(it => copy it.name) }
-  for drawn in files {
-    script = talon.read_script(drawn.chosen().text else "")
-    for levels in script.places {
-      var context = everywhere, header = List<Text>()
-      for level in levels {
-        made = Context { name: level.name, parent: context, group: level.group() }
-        context = all.contexts_called(level.name, context).first() else all.save_context(none, made)
-        header.push("{level.key}: {level.name.lower_ascii()}")
-        from.contexts[header.join("\n")] = context
-      }
-
-      id = add(edit all, "go", context, "x")
-      written = Written.of(all.commands[id])
-      from.commands[id] = CommandSource { file: drawn.name, line: 1, written }
-    }
-  }
-
-  `{"vocabulary":` + json.encode(all) + `,"sources":` + json.encode(from) + "}"
+fn edit_context(edit mine: Register, id: Id, name: Str, parent: Id, group: Str) {
+  _ = mine.change((edit all) => all.save_context(id, Context { name, parent, group }))
 }
 
-test "importing again puts right a register whose keys share contexts, in any order" (seed: u64) {
-  var rng = random.new(seed), files = draw_files(edit rng)
-  var mine = register.read(saved_by_name(files))
-  rng.shuffle(edit files)
-  for drawn in files {
-    mine = register.read(json.encode(mine))
-    mine.import_files([drawn.chosen()])
-  }
+test "a context that's been given another system's name isn't taken for it" {
+  var mine = imported([file("a.talon", "os: mac / - / save: x")])
+  edit_context(edit mine, 1, "linux", everywhere, "os")
+  _ = mine.change((edit all) => all.save_context(none, Context { name: "Linux (os)", parent: 0 }))
+  mine.import_files([file("b.talon", "os: linux / - / save: y")])
+  expect listed(mine) == ["2 linux: save: x", "5 linux (os 2): save: y"]
+    and open_clashes(mine) == []
+}
 
-  expect_true_clashes(mine, files)
+test "a system that's renamed and moved beside its namesake clashes with it, whichever came first" {
+  (inner, outer) =
+    (file("a.talon", "app: vscode / os: mac / - / go: x"), file("b.talon", "os: mac / - / go: y"))
+  var mine = imported(if each(true, false) { [inner, copy outer] } else { [inner] })
+  edit_context(edit mine, 2, "macOS", everywhere, "os")
+  mine.import_files([outer])
+  expect open_clashes(mine).size == 1
+}
+
+// An application and a language that are both called stata. `order` numbers the files.
+fn stata_files(order: [Int]) -> List<Chosen> {
+  texts = [
+    "app: stata / - / do edit: x",
+    "code.language: stata / - / run it: y",
+    "app: vscode / - / run it: z / do edit: z",
+    "app: vscode / code.language: stata / - / run it: w",
+  ]
+  List.filled_by(4, at => file("{order[at]}.talon", texts[at])).sorted_by(it => copy it.name)
+}
+
+// The phrases and actions of each clash's commands.
+fn clashing_lines(mine: Register) -> List<Text> {
+  all = mine.vocabulary
+  clashes.find(all)
+    .map(found => {
+      actions = found.key().commands.map(id => copy all.commands[id].action)
+      "{found.whole.said()}: {actions.sorted().join(" ")}"
+    })
+    .sorted()
+}
+
+test "an application and a language of one name get a context each, in any order" {
+  order = [each(0..4), each(0..4), each(0..4), each(0..4)]
+  if Set.of(order).size < 4 { return }
+  files = stata_files(order)
+  var one_at_a_time = Register()
+  for one in files { one_at_a_time.import_files([copy one]) }
+  for was in [imported(files), one_at_a_time] {
+    expect clashing_lines(was) == ["run it: w y", "run it: w z", "run it: y z"]
+    var mine = copy was
+    expect counts(mine.import_files(files)) == "+0 ~0 =5 -0" and mine == was
+  }
+}
+
+test "importing again parts an application and a language that were saved in one context" {
+  var mine = register.read(one_stata_for_two_keys)
+  mine.import_files([
+    file("a.talon", "app: stata / - / do edit: x"),
+    file("b.talon", "code.language: stata / - / run it: y"),
+    file("c.talon", "app: vscode / - / run it: z"),
+  ])
+  expect clashing_lines(mine) == ["run it: y z"]
+  expect listed(mine)
+    == ["2 stata: do edit: x", "5 vscode: run it: z", "7 stata (code.language): run it: y"]
+}
+
+test "a context of mine isn't used for one key while it's in another's group" {
+  (group, is_used) =
+    each(("app", false), (" OS", false), ("code.language", true), ("language", true), ("", true))
+  var mine = Register()
+  _ = mine.change((edit all) => all.save_context(none, Context { name: "Stata", parent: 0, group }))
+  mine.import_files([file("a.talon", "code.language: stata / - / go: x")])
+  expect listed(mine)[0]
+    == if is_used { "2 Stata: go: x" } else { "3 stata (code.language): go: x" }
+}
+
+test "a switch of mine is kept for the first key that leads to it" {
+  var mine = Register()
+  _ = mine.change((edit all) => all.save_context(none, Context { name: "Stata", parent: 0 }))
+  mine.import_files(stata_files([1, 0, 2, 3])[..2])
+  expect listed(mine) == ["2 Stata: run it: y", "4 stata (app): do edit: x"]
+}
+
+test "a header's switch is still found once it's been made an application" {
+  files = [file("a.talon", "app.name: Mail / - / go: x")]
+  var mine = imported(files)
+  edit_context(edit mine, 1, "Mail", everywhere, "app")
   was = copy mine
-  mine.import_files(files.map(it => it.chosen()))
-  expect mine == was
+  expect counts(mine.import_files(files)) == "+0 ~0 =1 -0" and mine == was
 }

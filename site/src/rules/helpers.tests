@@ -4,7 +4,8 @@ import ./contexts { Context, Id, everywhere }
 import ./importing { Chosen }
 import ./phrase
 import ./register { Register }
-import ./report { Report }
+import ./report { Note, Report }
+import ./sources
 import ./vocabulary { Command, Vocabulary }
 import ./word_lists
 
@@ -78,6 +79,11 @@ pub fn imported(files: [Chosen]) -> Register {
 pub fn counts(report: Report) -> Text {
   "+{report.added} ~{report.changed} ={report.unchanged} -{report.removed.size}"
     + if report.typed > 0 { ", typed {report.typed}" } else { "" }
+}
+
+// The file and line that each note is about.
+pub fn lines_of(notes: [Note]) -> List<Text> {
+  notes.map(it => sources.place_text(it.file, it.line))
 }
 
 // The commands of each clash that isn't marked as deliberate.

@@ -2,6 +2,8 @@ import ./contexts { Context, everywhere }
 import ./helpers { add, add_list, browser, command, desk, editor, open_clashes, python }
 import ./word_lists
 
+const before_imports: Str = embed "older/before_imports.json"
+
 // The desk's own ids end at 5.
 const general: Id = 6
 const special: Id = 7
@@ -71,8 +73,7 @@ test "a register reads back from JSON, unless it's damaged" {
 }
 
 test "a register that was saved before there were imports still opens" {
-  saved = `{"vocabulary":{"contexts":[[0,{"name":"Everywhere","group":""}]],"lists":{},"commands":[[1,{"phrase":"go [up]","action":"x","context":0}]],"next_id":2},"overrides":[],"spare_words":[]}`
-  opened = read(saved)
+  opened = read(before_imports)
   expect opened.vocabulary.commands[1] == command("go [up]", action: "x")
   expect opened.sources == Sources {}
 }

@@ -22,7 +22,8 @@ fn open_with_my_own() -> BrowserTab {
 }
 
 fn has_notice(tab: BrowserTab) -> Bool {
-  tab.count(css(".notice"), showing: "There are more than 100,000 clashes") == 1
+  tab.texts(css(".notice strong"))
+    == ["There are more than 100,000 clashes, which is too many to list."]
 }
 
 test "an import with four million clashes says that there are too many, and can be undone" {
@@ -84,6 +85,18 @@ test "an edit says which marks it ended, even with too many clashes to list" {
   expect tab.is_visible("Saved the command. 1 deliberate mark has ended.")
 }
 
+test "the editor counts a command's clashes while the register has too many to list" {
+  set_time_limit(2m)
+  tab = open_with(rules.crowd(29))
+  expect heading(tab) == "Too many clashes"
+  tab.click("New command")
+  tab.type("Phrase", "go back")
+  expect tab.texts(css("dialog h3"))[1] == "870 clashes"
+  expect tab.is_visible(
+    "The other 864 will be under Clashes once this is saved and there are few enough to list."
+  )
+}
+
 // They're each other's duplicates, and with "a" there would be 102,400 chains too.
 fn halves() -> Vocabulary {
   var all = Vocabulary()
@@ -99,11 +112,15 @@ test "the editor and Try a phrase say when one phrase is in too many clashes" {
   tab = open_with(halves())
   tab.click("Try a phrase")
   tab.type("Something to say", "a")
-  expect tab.has_text(css("main"), "These words are in more than 100,000 clashes")
+  expect tab.is_visible(
+    "These words are in more than 100,000 clashes, which is too many to list. Choose a context to narrow that."
+  )
 
   tab.click("New command")
   tab.type("Phrase", "a")
-  expect tab.has_text(css("dialog"), "It would be in more than 100,000 clashes")
+  expect tab.is_visible(
+    "It would be in more than 100,000 clashes, which is too many to list. Give it another phrase or a narrower context."
+  )
   tab.click("Save")
   expect tab.is_visible("Saved the command.")
 }

@@ -114,7 +114,7 @@ const small_numbers = """
   sixteen seventeen eighteen nineteen
   """
 
-fn in_words(n: Int) -> Text {
+pub fn in_words(n: Int) -> Text {
   if n < 20 { return small_numbers.words().list()[n] }
   tens = "twenty thirty forty fifty sixty seventy eighty ninety".words().list()
   (lead, rest) = if n < 100 {

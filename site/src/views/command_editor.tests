@@ -1,6 +1,7 @@
 import test_tabs { css, open_tab }
 import ../helpers { heading, open_with }
 import ../rules/helpers as rules
+import ../rules/vocabulary { Vocabulary }
 
 with test_tabs
 
@@ -99,4 +100,14 @@ test "an action keeps its line breaks, in the editor and in the table" {
   expect tab.bounding_box(css("tbody code")).height > 36.0
   tab.click("Edit ag")
   expect tab.value("Action") == "one\ntwo\nthree"
+}
+
+test "the editor shows six clashes, and says where the others will be" {
+  var all = Vocabulary()
+  for _ in 0..8 { rules.add(edit all, "go") }
+  tab = open_with(all)
+  tab.click("New command")
+  tab.type("Phrase", "go")
+  expect tab.texts(css("dialog h3"))[1] == "8 clashes" and tab.count(css("dialog .clash")) == 6
+  expect tab.is_visible("The other 2 will be under Clashes once this is saved.")
 }

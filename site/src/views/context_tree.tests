@@ -1,10 +1,12 @@
 import test_tabs { BrowserTab, css, wait }
-import ../helpers { choose, import_files, open_with, previewed }
+import ../helpers { choose, heading, import_files, open_saved, open_with, previewed, spell }
 import ../rules/contexts { Context, everywhere }
 import ../rules/helpers as rules { file }
 import ../rules/vocabulary { Vocabulary }
 
 with test_tabs
+
+const mac_and_linux_in_one: Str = embed "../rules/older/mac_and_linux_in_one.json"
 
 // The whole name is inside its own row, and clear of the row's top and bottom.
 fn expect_room(tab: BrowserTab, name: Str) {
@@ -67,4 +69,52 @@ test "an application and a language of one name can be told apart, in the tree a
   ])
   expect tab.texts(css("aside .name")) == ["Everywhere", "stata", "stata (code.language)"]
   expect tab.texts(css(".clash .effect")) == ["x · stata", "y · stata (code.language)"]
+}
+
+// Each context's label and name, and then its group if it has one.
+fn rows(tab: BrowserTab) -> Text {
+  tab.texts(css("aside .tag, aside .name, aside .group")).filter(it => it != "").join(" ")
+}
+
+test "an application that's put in the group os loses its commands to a new context" {
+  tab = open_with(Vocabulary())
+  files = [file("a.talon", "app: stata / - / run it: x")]
+  import_files(tab, files)
+  spell(tab, "a b shift+e")
+  tab.type("Group", "os")
+  tab.click("Save")
+
+  choose(tab, files)
+  expect previewed(tab) == "1 0 0 1"
+  tab.click("Import")
+  expect rows(tab) == "aa Everywhere ab stata os ad stata (app) app"
+  spell(tab, "a a shift+a")
+  expect tab.texts(css("tbody td"))[..4] == ["ae", "run it", "x", "stata (app) a.talon line 3"]
+  expect tab.count(css("tbody tr")) == 1
+
+  choose(tab, files)
+  expect previewed(tab) == "0 0 1 0" and tab.count(css("dialog section")) == 0
+}
+
+test "a header's switch doesn't take over an application that's been given its name" {
+  tab = open_with(Vocabulary())
+  import_files(tab, [file("a.talon", "app: code / - / go: x")])
+  spell(tab, "a b shift+e")
+  tab.type("Name", "tag: t")
+  tab.click("Save")
+  import_files(tab, [file("b.talon", "tag: t / - / go: y")])
+  expect rows(tab) == "aa Everywhere ab tag: t app ad tag: t (header)"
+  expect heading(tab) == "1 clash" and tab.is_visible("Duplicates 1")
+  expect tab.texts(css(".clash .effect")) == ["x · tag: t", "y · tag: t (header)"]
+}
+
+test "an older context that stands for two systems clashes with each, though they take turns" {
+  tab = open_saved(mac_and_linux_in_one)
+  import_files(tab, [
+    file("c.talon", "app: vscode / os: mac / - / save: z"),
+    file("d.talon", "app: vscode / os: linux / - / save: w"),
+  ])
+  expect heading(tab) == "5 clashes" and tab.is_visible("Duplicates 5")
+  expect tab.texts(css(".clash .effect code")).chunks(2).map(pair => pair.join(""))
+    == ["xy", "xz", "xw", "yz", "yw"]
 }

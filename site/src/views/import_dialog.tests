@@ -235,6 +235,26 @@ test "removing a file leaves what I typed, and says so" {
   expect rows(tab) == "ab save ac nap"
 }
 
+test "mine keeps its line from an earlier file, and labels are given out a file at a time" {
+  var all = Vocabulary()
+  rules.add(edit all, "save", action: "x")
+  tab = open_with(all)
+  import_files(tab, [file("b.talon", "save: x")])
+  choose(tab, [
+    file("A.TALON", "app: code / - / stop: y"),
+    file("a.talon", "save: x"),
+    file("b.talon", "# moved / save: x"),
+  ])
+  expect previewed(tab) == "2 0 1 0"
+  tab.click("Import")
+  expect heading(tab) == "1 clash" and tab.is_visible("Duplicates 1")
+  expect tab.texts(css("aside .tag, aside .name")) == ["aa", "Everywhere", "ac", "code"]
+  expect rows(tab) == "ab save b.talon line 2 ad stop A.TALON line 3 ae save a.talon line 1"
+  tab.click("Files")
+  expect tab.texts(css("main li > div"))
+    == ["A.TALON 1 command", "a.talon 1 command", "b.talon 1 command"]
+}
+
 fn many_files() -> List<Chosen> {
   lines = rules.verbs(20).map(verb => "{verb} window: key({verb})").join(" / ")
   List.filled_by(150, n => file("app{n}.talon", "app: app{n} / - / {lines}"))

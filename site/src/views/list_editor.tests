@@ -1,6 +1,7 @@
 import test_tabs { css, open_tab }
 import ../helpers { heading, open_with }
 import ../rules/helpers as rules
+import ../rules/vocabulary { Vocabulary }
 
 with test_tabs
 
@@ -15,6 +16,20 @@ test "each list shows its entries, its use, and the entries that may be misheard
     == ["control ctrl", "shift", "option alt", "super"]
   expect tab.texts(css("article:nth-of-type(5) .confusable"))
     == ["Guess These may sound alike: fifteen ≈ fifty."]
+}
+
+test "a card names eight pairs and shows forty entries, and counts the rest" {
+  var all = Vocabulary()
+  rules.add_list(edit all, "alike", "right\nwrite\nrite\nwright\nryte")
+  numbers = List.filled_by(45, n => rules.in_words(n))
+  rules.add_list(edit all, "number", numbers.join("\n"))
+  tab = open_with(all)
+  tab.click("Word lists")
+  expect tab.texts(css("article:nth-of-type(1) .confusable")) == [
+    "Guess These may sound alike: right ≈ write, right ≈ rite, right ≈ wright, right ≈ ryte, write ≈ rite, write ≈ wright, write ≈ ryte, rite ≈ wright, and 2 more.",
+  ]
+  expect tab.texts(css("article:nth-of-type(2) header p")) == ["45 entries, in 0 commands"]
+  expect tab.texts(css("article:nth-of-type(2) li")) == numbers[..40] + ["and 5 more"]
 }
 
 test "a new entry can make a clash, and a new name reaches the phrases" {

@@ -1,6 +1,7 @@
 import test_tabs { BrowserTab, css, open_tab, wait }
 import ../helpers { heading, open_with, spell, wait_for_rename }
 import ../rules/helpers as rules
+import ../rules/vocabulary { Vocabulary }
 
 with test_tabs
 
@@ -28,6 +29,18 @@ test "renaming offers the safe words, says why the rest aren't, and ends the cla
   expect heading(tab) == "No clashes" and tab.is_visible("Renamed it to “slurp all”.")
   tab.click("Commands")
   expect tab.texts(css("tbody .spoken")) == ["slurp all", "save", "all", "pop", "nab"]
+}
+
+test "the arrows go through the parts of a phrase, and wrap round at both ends" {
+  var all = Vocabulary()
+  for _ in 0..2 { rules.add(edit all, "go up now") }
+  tab = open_with(all, spare_words: "zap")
+  tab.click("Rename ab")
+  for (keys, offer) in [("left", "go up zap"), ("left", "go zap now"), ("right right", "zap")] {
+    spell(tab, keys)
+    wait_for_rename()
+    expect tab.texts(css(".offer")) == ["1 {offer}"]
+  }
 }
 
 test "with no spare words, it says where to add some" {

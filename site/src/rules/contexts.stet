@@ -11,11 +11,8 @@ pub const everywhere: Id = 0
 // There's one language and one system at a time, wherever their contexts are nested.
 const wide_groups: List<Text> = ["code.language", "os"]
 
-// The keys of a Talon header that name contexts, from the outside in. Each is also a group.
-pub const nesting_keys: List<Text> = ["app", "code.language", "os"]
-
-// A header's key and value that led an import to a context. `value` is a `name_key`, and `key` is
-// empty for the switch that a header's other lines name.
+// A header's key and value that led an import to a context, as headers.stet decides. `value` is a
+// `name_key`.
 pub data Origin { key: Text, value: Text }
 
 // Contexts that have the same parent and the same group take turns, as applications do. One with
@@ -40,7 +37,7 @@ pub fn Context.is_grouped_with(self, other: Context) -> Bool {
   @group == other.group or unicode.name_key(@group) == unicode.name_key(other.group)
 }
 
-fn Context.is_in_group(self, group: Str) -> Bool {
+pub fn Context.is_in_group(self, group: Str) -> Bool {
   unicode.trim(@group).equals_no_case_ascii(group)
 }
 
@@ -57,17 +54,6 @@ fn Context.answers_to(self, name: Str) -> Bool {
 }
 
 fn Context.has_value(self, value: Str) -> Bool { @origins.any(it => it.value == value) }
-
-// A context serves just one of the nesting keys: its group's, or else the first that led to it.
-pub fn Context.can_serve(self, key: Str) -> Bool {
-  if key.is_empty() { return true }
-  if nesting_keys.any(it => @is_in_group(it)) { return @is_in_group(key) }
-  (@origins.first_where(it => not it.key.is_empty()) else return true).key == key
-}
-
-pub fn Context.add_origin(edit self, origin: Origin) {
-  if not @origins.has(origin) { @origins.push(origin) }
-}
 
 pub type Contexts = Map<Id, Context>
 

@@ -1,10 +1,8 @@
 // Which context a header leads to, a case at a time. random_headers.tests has drawn ones.
 import ./clashes
-import ./contexts { Context, Id, everywhere }
 import ./helpers { counts, file, imported, lines_of, listed, open_clashes, running_tests }
 import ./importing { Chosen }
 import ./register { Register }
-import ./vocabulary { Vocabulary }
 
 // Registers that were saved before contexts had origins.
 const renamed_system: Str = embed "older/renamed_system.json"

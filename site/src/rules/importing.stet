@@ -1,6 +1,7 @@
 // Brings Talon files into a vocabulary, each in place of what it brought before.
 import unicode
-import ./contexts { Context, Id, everywhere }
+import ./contexts { Id, everywhere }
+import ./headers { KnownHeaders, adds_only_contexts }
 import ./list_imports { ListFiles }
 import ./matching { Earlier }
 import ./report { Note, Report }
@@ -8,9 +9,8 @@ import ./sources {
   CommandSource, Sources, Written, spares_commands, spares_lists, spares_stand_ins,
 }
 import ./stand_ins { StandIns }
-import ./talon { BadFile, Block, Level, Script }
+import ./talon { BadFile, Block, Script }
 import ./vocabulary { Command, Vocabulary }
-import ./words { Refusal }
 
 // `text` is none if the file couldn't be read.
 pub data Chosen { name: Text, text: Text? }
@@ -37,7 +37,7 @@ pub fn bring_in(edit all: Vocabulary, edit from: Sources, chosen: [Chosen]) -> R
   var lists = readable_lists
   list_imports.settle_names(all, from, scripts.keys(), edit lists, edit report)
   list_imports.replace_lists(edit all, edit from, lists, edit report)
-  from.forget_wrong_headers(all)
+  headers.forget_wrong_keys(edit from.contexts, all)
   var typed = StandIns(all, from, scripts.keys(), find_staying(all, from, scripts))
   for file, script in scripts {
     wanted = commands_in(edit all, edit from.contexts, file, script, edit report)
@@ -114,7 +114,7 @@ fn bad_file(reason: Str) -> BadFile { BadFile { line: none, reason } }
 // there.
 fn commands_in(
   edit all: Vocabulary,
-  edit known: Map<Text, Id>,
+  edit known: KnownHeaders,
   file: Str,
   script: Script,
   edit report: Report,
@@ -137,68 +137,21 @@ fn commands_in(
   }
 
   if taken.is_empty() { return [] }
-  var places = Set<Id>()
-  for levels in script.places { _ = places.add(context_for(edit all, edit known, levels)) }
-  places.keys().flat_map(context => taken.map(it => Wanted {
+  var ids = Set<Id>()
+  for header in script.headers {
+    _ = ids.add(headers.context_for(edit all, edit known, header))
+  }
+
+  ids.keys().flat_map(context => taken.map(it => Wanted {
     ..it,
     command: Command { ..it.command, context },
   }))
-}
-
-spec fn adds_only_contexts(was: Vocabulary, now: Vocabulary) -> Bool {
-  identical(now.commands, was.commands)
-    and identical(now.lists, was.lists)
-    and was.next_id <= now.next_id
 }
 
 fn read_command(all: Vocabulary, block: Block) -> Command {
   command = Command { phrase: block.phrase(), action: block.action(), context: everywhere }
   all.check_command(command)
   command
-}
-
-// Finds the context that these levels led to before, or one for the last of them in its place, or
-// else makes it.
-fn context_for(edit all: Vocabulary, edit known: Map<Text, Id>, levels: [Level]) -> Id
-    fails Refusal {
-  claim adds_only_contexts(old all, all)
-
-  level = levels.last() else return everywhere
-  header = sources.header_text(levels.map(it => it.origin()))
-  if known.get(header) is some(id) and all.contexts.has(id) { return id }
-
-  parent = context_for(edit all, edit known, levels[..levels.size - 1])
-  found = existing_context(all, parent, level) else all.save_context(none, Context {
-    name: free_name(all, parent, level),
-    parent,
-    group: level.group(),
-  })
-
-  all.contexts[found].add_origin(level.origin())
-  known[header] = found
-  found
-}
-
-// A context is only known by its name until a header has led to it.
-fn existing_context(all: Vocabulary, parent: Id, level: Level) -> Id? {
-  origin = level.origin()
-  imported = all.contexts.keys()
-    .filter(id => all.contexts[id].parent == parent and all.contexts[id].origins.has(origin))
-  by_hand =
-    all.contexts_called(level.name, parent).filter(id => all.contexts[id].origins.is_empty())
-  (imported + by_hand).first_where(id => all.contexts[id].can_serve(level.key))
-}
-
-// The level's own name, or one such as "stata (app)" if a neighbor has that.
-fn free_name(all: Vocabulary, parent: Id, level: Level) -> Text {
-  hint = if level.key.is_empty() { "header" } else { level.key[..] }
-  var name = copy level.name, tries = 0
-  while not all.contexts_called(name, parent).is_empty() {
-    tries += 1
-    name = if tries == 1 { "{level.name} ({hint})" } else { "{level.name} ({hint} {tries})" }
-  }
-
-  name
 }
 
 // Returns the position in its file of each typed command that keeps its line. A line may have moved

@@ -1,6 +1,7 @@
 import json
 import ./helpers { command, counts, file, imported, lines_of, listed, running_tests }
 import ./register { Register }
+import ./words { Refusal }
 
 test "a command keeps its label wherever it moves, and repeated ones match in order" {
   var mine = imported([file("a.talon", "go: a / stop: b / go: c / nap: d")])

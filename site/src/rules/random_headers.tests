@@ -139,12 +139,12 @@ fn saved_by_name(files: [Drawn]) -> Text {
   var all = Vocabulary(), from = Sources { files: files.map(it => copy it.name) }
   for drawn in files {
     script = talon.read_script(drawn.chosen().text else "")
-    for levels in script.places {
+    for levels in script.headers {
       var context = everywhere, header = List<Text>()
       for level in levels {
         made = Context { name: level.name, parent: context, group: level.group() }
         context = all.contexts_called(level.name, context).first() else all.save_context(none, made)
-        header.push("{level.key}: {level.name.lower_ascii()}")
+        header.push("{level.origin.key}: {level.name.lower_ascii()}")
         from.contexts[header.join("\n")] = context
       }
 

@@ -3,6 +3,7 @@
 import json { Json }
 import ./clash { Clash, Key }
 import ./contexts { Id }
+import ./headers
 import ./importing { Chosen }
 import ./readings { Reading, is_reading }
 import ./report { Report }
@@ -173,7 +174,7 @@ pub fn Register.add_spare_words(edit self, typed: Str) {
 // Reads a register that was saved, or that someone has edited by hand.
 pub fn read(text: Str) -> Register fails Refusal {
   var register = json.decode<Register>(text) catch e { fail refusal("{e}.") }
-  register.sources.restore_origins(edit register.vocabulary)
+  headers.restore_origins(edit register.vocabulary, register.sources.contexts)
   register.vocabulary.check()
   register.sources.check(register.vocabulary)
   var respelled = Register()

@@ -1,7 +1,7 @@
 // Where imported things came from. It's kept apart from the vocabulary, so that a command which
 // moves to another line is still the same command.
 import json { Json }
-import ./contexts { Id, Origin, everywhere }
+import ./contexts { Id }
 import ./vocabulary { Command, Vocabulary }
 import ./word_lists { Entry }
 import ./words { refusal }
@@ -19,11 +19,12 @@ pub data CommandSource { file: Text, line: Int, written: Written }
 pub data ListSource { file: Text, name: Text, entries: List<Entry> }
 
 pub data Sources {
-  // In name order.
+  // Each file that has been imported, in name order, even if it brought nothing.
   files: List<Text> = [],
+  // The commands and lists that files brought, which are theirs to replace or remove.
   commands: Map<Id, CommandSource> = Map(),
   lists: Map<Id, ListSource> = Map(),
-  // The context that each header has led to, whatever it's called now.
+  // Lets the next import find each header's context, even if it's been moved. See headers.stet.
   contexts: Map<Text, Id> = Map(),
   // The lines that commands made by hand were matched with. Those commands aren't their files' to
   // change or remove, so they're kept out of `commands`.
@@ -31,35 +32,6 @@ pub data Sources {
 }
 
 pub Sources is Json
-
-// A header as `Sources.contexts` has it, with a line for each of its contexts from the outside in.
-pub fn header_text(origins: [Origin]) -> Text {
-  origins.map(it => "{it.key}: {it.value}").join("\n")
-}
-
-fn innermost(header: Str) -> Origin {
-  (key, value) = (header.cut_last('\n').1 else header).cut_text(": ")
-  Origin { key, value: value else "" }
-}
-
-// A register that was saved before contexts had origins still has them in its headers.
-pub fn Sources.restore_origins(self, edit all: Vocabulary) {
-  for header, id in @contexts {
-    if id != everywhere and all.contexts.has(id) { all.contexts[id].add_origin(innermost(header)) }
-  }
-}
-
-// Forgets each header that led to another key's context, along with those that went on from there.
-pub fn Sources.forget_wrong_headers(edit self, all: Vocabulary) {
-  claim identical(self, Sources { ..old self, contexts: @contexts })
-
-  wrong = @contexts.keys().filter(header => {
-    all.contexts.get(@contexts[header]) is some(context)
-      and not context.can_serve(innermost(header).key)
-  })
-
-  @contexts.retain((header, _) => not wrong.any(it => "{header}\n".starts_with("{it}\n")))
-}
 
 pub fn Sources.commands_from(self, file: Str) -> List<Id> {
   @commands.keys().filter(id => @commands[id].file == file)

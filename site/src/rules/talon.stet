@@ -1,6 +1,6 @@
 // Reads Talon's files. What they do to a register is for importing.stet to say.
 import unicode
-import ./contexts { Origin, nesting_keys }
+import ./headers { Header, Level, nesting_keys }
 import ./phrase { Phrase }
 import ./vocabulary
 import ./word_lists { Entry }
@@ -14,28 +14,11 @@ pub data BadFile { line: Int?, reason: Text }
 
 pub data Line { number: Int, text: Text }
 
-// One of the contexts that a header nests a command in. `key` is empty for the switch that its
-// other lines name.
-pub data Level { name: Text, key: Text }
-
-pub fn Level.origin(self) -> Origin { Origin { key: @key, value: unicode.name_key(@name) } }
-
-// The group that its context starts in. A pattern could match anything, so it's a switch.
-pub fn Level.group(self) -> Text {
-  if is_pattern(@name) { "" } else { @key }
-}
-
-// It's between slashes, and may have letters after them, as in "/mac|linux/i".
-fn is_pattern(value: Str) -> Bool {
-  (_, some(flags)) = (value.strip_prefix("/") else return false).cut_last('/') else return false
-  flags.bytes.all(c => c is 'a'..='z' | 'A'..='Z')
-}
-
 // A command as it's written: its first line, and the indented ones below that.
 pub data Block { first: Line, rest: List<Text> = [] }
 
-// `places` has the levels for each combination of the header's values.
-pub data Script { places: List<List<Level>>, blocks: List<Block> }
+// A key can have several values, so there's one of `headers` for each combination of them.
+pub data Script { headers: List<Header>, blocks: List<Block> }
 
 pub fn read_script(text: Str) -> Script fails BadFile {
   (header, body) = sections(text)
@@ -48,7 +31,7 @@ pub fn read_script(text: Str) -> Script fails BadFile {
     }
   }
 
-  Script { places: read_places(header), blocks: blocks.filter(it => not is_setting(it.first)) }
+  Script { headers: read_headers(header), blocks: blocks.filter(it => not is_setting(it.first)) }
 }
 
 // `line` is the header's.
@@ -115,9 +98,9 @@ fn is_setting(line: Line) -> Bool {
   name is "tag" | "settings" and inside.is_blank() and later.trim().starts_with(":")
 }
 
-fn read_places(header: [Line]) -> List<List<Level>> fails BadFile {
+fn read_headers(lines: [Line]) -> List<Header> fails BadFile {
   var values = Map<Text, List<Text>>(), switch = ""
-  for line in header {
+  for line in lines {
     (before, after) = line.text.cut(':')
     lead = before.words().list()
     if lead.first() == "not" {
@@ -142,16 +125,16 @@ fn read_places(header: [Line]) -> List<List<Level>> fails BadFile {
     }
   }
 
-  var places: List<List<Level>> = [[]]
+  var found: List<Header> = [[]]
   for key in nesting_keys {
-    if values.get(key) is some(names) { places = nested(places, names, key) }
+    if values.get(key) is some(names) { found = nested(found, names.map(name => Level(key, name))) }
   }
 
-  if switch.is_empty() { places } else { nested(places, [switch.trim()], "") }
+  if switch.is_empty() { found } else { nested(found, [Level.of_switch(switch.trim())]) }
 }
 
-fn nested(places: [List<Level>], names: [Text], key: Str) -> List<List<Level>> {
-  places.flat_map(outer => names.map(name => outer + [Level { name, key }]))
+fn nested(outer: [Header], choices: [Level]) -> List<Header> {
+  outer.flat_map(header => choices.map(level => header + [copy level]))
 }
 
 fn bad(line: Line, reason: Str) -> BadFile { BadFile { line: line.number, reason } }

@@ -5,12 +5,12 @@ fn commands(text: Str) -> List<Text> {
   })
 }
 
-fn places(header: Str) -> List<Text> {
-  read_script("{header}\n-\ngo: x").places
+fn nestings(header: Str) -> List<Text> {
+  read_script("{header}\n-\ngo: x").headers
     .map(levels => levels.map(level => "{level.name} ({level.group()})").join(" > "))
 }
 
-expect commands("") == [] and read_script("go: x").places == [[]]
+expect commands("") == [] and read_script("go: x").headers == [[]]
 
 test "indented lines continue an action, past blank lines and comments" {
   text =
@@ -68,8 +68,8 @@ test "a line that isn't a command says why" {
 }
 
 test "contexts nest by application, language and system, in each combination" {
-  expect places("# nothing") == [""]
-  expect places("os: mac\ncode.language: python\napp: a\n os : linux\napp:B") == [
+  expect nestings("# nothing") == [""]
+  expect nestings("os: mac\ncode.language: python\napp: a\n os : linux\napp:B") == [
     "a (app) > python (code.language) > mac (os)",
     "a (app) > python (code.language) > linux (os)",
     "B (app) > python (code.language) > mac (os)",
@@ -78,24 +78,24 @@ test "contexts nest by application, language and system, in each combination" {
 }
 
 test "a value between slashes is a switch, in its key's place" {
-  expect places("os: /mac/i\ncode.language: /c/\napp: /a/b|c/\napp: d")
+  expect nestings("os: /mac/i\ncode.language: /c/\napp: /a/b|c/\napp: d")
     == ["/a/b|c/ () > /c/ () > /mac/i ()", "d (app) > /c/ () > /mac/i ()"]
   for plain in ["/", "/a", "a/", "a/b/", "/opt/a.out"] {
-    expect places("app: {plain}") == ["{plain} (app)"]
+    expect nestings("app: {plain}") == ["{plain} (app)"]
   }
 }
 
 test "all other header lines name one switch, innermost" {
-  expect places("tag: terminal\nand tag: user.git") == ["tag: terminal and tag: user.git ()"]
-  expect places("mode:command\napp: a\napp.name: B\nnotes: c")
+  expect nestings("tag: terminal\nand tag: user.git") == ["tag: terminal and tag: user.git ()"]
+  expect nestings("mode:command\napp: a\napp.name: B\nnotes: c")
     == ["a (app) > mode: command, app.name: B, notes: c ()"]
-  expect places("app: a\nand tag: b") == places("tag: b\napp: a")
+  expect nestings("app: a\nand tag: b") == nestings("tag: b\napp: a")
 }
 
 test "a header that can't be followed leaves out its file" {
   line =
     each("not app: a", "not tag: a", "and app: a", "and os: a", "and not code.language: a", "os:")
-  expect places("tag: b\n{line}") fails BadFile { line: some(2), .. }
+  expect nestings("tag: b\n{line}") fails BadFile { line: some(2), .. }
 }
 
 test "any text is read or refused" (text: Text) {

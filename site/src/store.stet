@@ -168,11 +168,11 @@ pub fn import_files(chosen: [Chosen]) {
 }
 
 pub fn remove_file(file: Text) {
-  brought = @current.sources.contents(@vocabulary, file, counts_typed: false)
-  typed = @current.sources.typed_count(@vocabulary, file)
+  brought = @current.sources.brought_by(@vocabulary, file)
+  stand_ins = @current.sources.stand_in_count(@vocabulary, file)
   var detail = "This also removes what it brought: {brought}."
-  if typed > 0 {
-    detail += " It leaves {typed.with_noun("command", "commands")} that you typed."
+  if stand_ins > 0 {
+    detail += " It leaves {stand_ins.with_noun("command", "commands")} that you typed."
   }
 
   if not await dialog.confirm(

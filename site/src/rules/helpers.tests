@@ -75,10 +75,10 @@ pub fn imported(files: [Chosen]) -> Register {
 }
 
 // The commands that an import adds, changes, leaves unchanged and removes, and then how many of the
-// unchanged ones were typed, if any were.
+// unchanged ones are stand-ins, if any are.
 pub fn counts(report: Report) -> Text {
   "+{report.added} ~{report.changed} ={report.unchanged} -{report.removed.size}"
-    + if report.typed > 0 { ", typed {report.typed}" } else { "" }
+    + if report.stand_ins > 0 { ", stand-ins {report.stand_ins}" } else { "" }
 }
 
 // The file and line that each note is about.

@@ -181,7 +181,7 @@ test "the random sessions meet each thing that an import can do" {
   }
 }
 
-// These sessions have so few different commands that typed ones often match a line.
+// These sessions have so few different commands that the person's own can often stand for a line.
 fn draw_script(edit rng: Rng, name: Str) -> Chosen {
   header = one_of(edit rng, ["-", "-", "app: a / -", "app: a / app: b / -"])
   lines = List.filled_by(rng.below(5), _ => one_of(edit rng, ["go: p", "go: q", "stop: p", "#"]))
@@ -218,7 +218,7 @@ fn from_files(mine: Register, files: [Text]) -> List<Text> {
     .sorted()
 }
 
-fn expect_fair_matches(was: Register, now: Register, report: Report) {
+fn expect_fair_stand_ins(was: Register, now: Register, report: Report) {
   (before, after, commands) = (shown_lines(was), shown_lines(now), now.vocabulary.commands)
   typed = was.vocabulary.commands.keys().filter(id => not was.sources.commands.has(id))
   added = commands.keys().filter(id => not was.vocabulary.commands.has(id))
@@ -241,14 +241,14 @@ fn expect_fair_matches(was: Register, now: Register, report: Report) {
     }
   }
 
-  expect report.typed == typed.count(id => report.files.has(after.get(id)?.file else ""))
+  expect report.stand_ins == typed.count(id => report.files.has(after.get(id)?.file else ""))
   expect was.overrides.all(
     key => now.overrides.has(key) or key.commands.any(id => not typed.has(id))
   )
 }
 
 // Returns the report of each import.
-fn run_typed_session(seed: u64) -> List<Report> {
+fn run_stand_in_session(seed: u64) -> List<Report> {
   var rng = random.new(seed), mine = Register(), reports = List<Report>()
   var on_disk = List.filled_by(3, n => draw_script(edit rng, "{n}.talon"))
   for _ in 0..6 {
@@ -263,7 +263,7 @@ fn run_typed_session(seed: u64) -> List<Report> {
     report = mine.import_files(chosen)
     expect_others_alone(was, mine, report.files)
     expect_true_report(was, mine, report)
-    expect_fair_matches(was, mine, report)
+    expect_fair_stand_ins(was, mine, report)
     expect register.read(json.encode(mine)) == mine
 
     // Each line has a command of its own, just as if nothing had been typed, so no clash is lost.
@@ -273,22 +273,24 @@ fn run_typed_session(seed: u64) -> List<Report> {
 
     once = json.encode(mine)
     again = mine.import_files(chosen.reversed())
-    expect json.encode(mine) == once and again.lost_edits.is_empty() and again.typed == report.typed
+    expect json.encode(mine) == once
+      and again.lost_edits.is_empty()
+      and again.stand_ins == report.stand_ins
     reports.push(report)
   }
 
   reports
 }
 
-test "typed commands take the place of copies, and lose nothing by it" (seed: u64) {
-  _ = run_typed_session(seed)
+test "stand-ins take the place of copies, and lose nothing by it" (seed: u64) {
+  _ = run_stand_in_session(seed)
 }
 
-test "typed commands meet each thing that an import can do" {
+test "stand-ins meet each thing that an import can do" {
   reports = List
-    .filled_by(60, seed => run_typed_session(u64(seed)))
-    .flat_map(session => session.filter(it => it.typed > 0))
-  expect reports.count(it => it.typed > 1) > 10 and reports.count(it => it.added > 0) > 10
+    .filled_by(60, seed => run_stand_in_session(u64(seed)))
+    .flat_map(session => session.filter(it => it.stand_ins > 0))
+  expect reports.count(it => it.stand_ins > 1) > 10 and reports.count(it => it.added > 0) > 10
   expect reports.count(it => it.changed > 0) > 10 and reports.count(it => it.ended_marks > 0) > 10
   expect reports.count(it => not it.lost_edits.is_empty()) > 10
 }

@@ -101,7 +101,7 @@ pub fn Register.change<R: Owned>(
 pub fn Register.import_files(edit self, chosen: [Chosen]) -> ignorable Report {
   claim if fails { identical(self, old self) }
 
-  // Nothing is touched that was made by hand, or came from a file that's left out or not chosen.
+  // Nothing is touched that no file brought, or that came from one that's left out or not chosen.
   claim if succeeds {
     (every name in result.files {
       any file in chosen { file.name == name }

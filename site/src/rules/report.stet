@@ -1,7 +1,7 @@
 // What an import does, for the person to see before it's made.
-import ./contexts { Contexts, Id }
-import ./matching { Earlier }
-import ./sources { Sources, Written }
+import ./contexts
+import ./matching { Plan }
+import ./sources { CommandSource, Sources, Written }
 import ./talon { ListFile }
 import ./vocabulary { Vocabulary }
 import ./word_lists { Entry }
@@ -15,8 +15,8 @@ pub data Report {
   added: Int = 0,
   changed: Int = 0,
   unchanged: Int = 0,
-  // How many of the unchanged ones were made by hand.
-  typed: Int = 0,
+  // How many of the unchanged ones are stand-ins.
+  stand_ins: Int = 0,
   removed: List<Note> = [],
   lists: List<Note> = [],
   lost_edits: List<Note> = [],
@@ -30,56 +30,39 @@ pub fn Report.missing_lists(self) -> List<(Text, Int)> {
   @needs.map((name, lines) => (copy name, lines)).sorted_by(((name, lines)) => (-lines, copy name))
 }
 
-// Says what becomes of a file's earlier commands. `pairs` has the place in `wanted` of each that
-// goes on, and `matched` has the places that typed commands stand for.
-pub fn Report.tell_of_commands(
-  edit self,
-  places: Contexts,
-  earlier: [Earlier],
-  wanted: [Written],
-  pairs: Map<Id, Size>,
-  matched: Set<Size>,
-) {
-  @unchanged += matched.size
-  @typed += matched.size
-  paired = Set.of(pairs.values())
-  var new_phrases = Set<Text>()
-  for at, written in wanted {
-    if not paired.has(at) and not matched.has(at) { _ = new_phrases.add(written.phrase) }
-  }
-
-  for one in earlier {
-    if one.is_typed and one.now is not none { continue }
-    was = one.source.written
-    about = Note {
-      file: one.source.file,
-      line: one.source.line,
-      subject: one.now?.phrase else was.phrase,
-      remark: "",
-    }
-
-    match (one.now, pairs.get(one.id)) {
-      (some(now), some(at)) => {
-        if wanted[at] == now { @unchanged += 1 } else { @changed += 1 }
-        @lose(about, losses(places, was, now, wanted[at]))
+// Says what becomes of a file's commands.
+pub fn Report.tell_of_commands(edit self, all: Vocabulary, plan: Plan) {
+  @added += plan.added.size
+  for _, fate in plan.fates {
+    match fate {
+      :updated(was, now, next) => {
+        if next.source.written == now { @unchanged += 1 } else { @changed += 1 }
+        @lose(note_on(was, now.phrase), losses(all, was.written, now, next.source.written))
       }
-      (some(now), none) => {
-        @removed.push(Note { ..about, remark: "In {contexts.path(places, now.context)}." })
-        if now != was { @lose(about, ["You edited it, and it would be removed."]) }
+      :removed(was, now) => {
+        about = note_on(was, now.phrase)
+        @removed.push(Note { ..about, remark: "In {contexts.path(all.contexts, now.context)}." })
+        if now != was.written { @lose(about, ["You edited it, and it would be removed."]) }
       }
-      // One that was deleted along with its context comes back in a new one, so it has no pair.
-      (none, paired_at) => if (paired_at is some(at) and not matched.has(at))
-          or (not places.has(was.context) and new_phrases.has(was.phrase)) {
-        @lose(about, [comes_back])
-      }
+      :comes_back(was) => @lose(note_on(was, was.written.phrase), [comes_back])
     }
   }
+}
+
+// A line that has a stand-in counts as unchanged.
+pub fn Report.tell_of_stand_ins(edit self, count: Int) {
+  @unchanged += count
+  @stand_ins += count
+}
+
+fn note_on(source: CommandSource, subject: Str) -> Note {
+  Note { file: source.file, line: source.line, subject, remark: "" }
 }
 
 const comes_back = "You deleted it, and it would come back."
 
 // An edit is lost if the file doesn't agree with the part that was edited.
-fn losses(places: Contexts, was: Written, now: Written, next: Written) -> List<Text> {
+fn losses(all: Vocabulary, was: Written, now: Written, next: Written) -> List<Text> {
   var lost = List<Text>()
   if now.phrase != was.phrase and next.phrase != now.phrase {
     lost.push("Your phrase would become “{next.phrase}”.")
@@ -90,7 +73,8 @@ fn losses(places: Contexts, was: Written, now: Written, next: Written) -> List<T
   }
 
   if now.context != was.context and next.context != now.context {
-    (here, there) = (contexts.path(places, now.context), contexts.path(places, next.context))
+    (here, there) =
+      (contexts.path(all.contexts, now.context), contexts.path(all.contexts, next.context))
     lost.push("You moved it to {here}, and it would go to {there}.")
   }
 

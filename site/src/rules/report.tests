@@ -1,3 +1,4 @@
+import ./contexts { Id }
 import ./helpers { command, file }
 import ./importing { Chosen }
 import ./register { Register }

@@ -26,8 +26,8 @@ pub data Sources {
   lists: Map<Id, ListSource> = Map(),
   // Lets the next import find each header's context, even if it's been moved. See headers.stet.
   contexts: Map<Text, Id> = Map(),
-  // The lines that commands made by hand were matched with. Those commands aren't their files' to
-  // change or remove, so they're kept out of `commands`.
+  // The line that each stand-in stands for. No file brought it, so none may change or remove it,
+  // and it's kept out of `commands`. See stand_ins.stet.
   stand_ins: Map<Id, CommandSource> = Map(),
 }
 
@@ -37,16 +37,16 @@ pub fn Sources.commands_from(self, file: Str) -> List<Id> {
   @commands.keys().filter(id => @commands[id].file == file)
 }
 
-// The line that a command came from or stands for. One that was made by hand only stands for its
-// line while the two are the same.
+// The line that a command came from or stands for. A stand-in only has its line while the two are
+// the same.
 pub fn Sources.line_of(self, all: Vocabulary, id: Id) -> CommandSource? {
   claim if not @commands.has(id) {
     result == if is_standing(all, self, id) { @stand_ins.get(id) } else { none }
   }
 
   if @commands.get(id) is some(source) { return source }
-  matched = try @stand_ins.get(id)
-  if Written.of(try all.commands.get(id)) == matched.written { matched } else { none }
+  line = try @stand_ins.get(id)
+  if Written.of(try all.commands.get(id)) == line.written { line } else { none }
 }
 
 spec fn is_standing(all: Vocabulary, from: Sources, id: Id) -> Bool {
@@ -73,24 +73,33 @@ pub fn Sources.has_list_from(self, id: Id, files: [Text]) -> Bool {
   @lists.get(id) is some(source) and files.has(source.file)
 }
 
-// How many commands that were made by hand stand for this file's lines.
-pub fn Sources.typed_count(self, all: Vocabulary, file: Str) -> Int {
+pub fn Sources.stand_in_count(self, all: Vocabulary, file: Str) -> Int {
   @stand_ins.count((id, source) => source.file == file and @line_of(all, id) is not none)
 }
 
-// Says what's here from a file, such as "3 commands".
-pub fn Sources.contents(self, all: Vocabulary, file: Str, counts_typed: Bool = true) -> Text {
-  if @list_from(file) is some(id) and all.list_name(id) is some(name) {
-    return "the word list “{name}”"
-  }
-
-  brought = @commands.count((id, source) => source.file == file and all.commands.has(id))
-  typed = if counts_typed { @typed_count(all, file) } else { 0 }
-  (brought + typed).with_noun("command", "commands")
+fn Sources.brought_count(self, all: Vocabulary, file: Str) -> Int {
+  @commands.count((id, source) => source.file == file and all.commands.has(id))
 }
 
-// Each command that was made by hand, or came from none of these files, is as it was, and so is its
-// source. Every id in use is below `next_id`, which is checked when a register is read.
+// Says what a file has here, stand-ins included, such as "3 commands".
+pub fn Sources.contents(self, all: Vocabulary, file: Str) -> Text {
+  @list_text(all, file) else commands_text(@brought_count(all, file) + @stand_in_count(all, file))
+}
+
+// Says what a file brought, which is what goes if it's removed.
+pub fn Sources.brought_by(self, all: Vocabulary, file: Str) -> Text {
+  @list_text(all, file) else commands_text(@brought_count(all, file))
+}
+
+fn Sources.list_text(self, all: Vocabulary, file: Str) -> Text? {
+  name = try all.list_name(try @list_from(file))
+  "the word list “{name}”"
+}
+
+fn commands_text(count: Int) -> Text { count.with_noun("command", "commands") }
+
+// Each command that none of these files brought is as it was, and so is its source.
+// Every id in use is below `next_id`, which is checked when a register is read.
 pub spec fn spares_commands(
   was: Vocabulary,
   had: Sources,
@@ -125,7 +134,7 @@ pub fn place_text(file: Str, line: Int?) -> Text {
   if line is some(number) { "{file} line {number}" } else { file }
 }
 
-// An id that hasn't been given out yet would make the next thing that's made by hand a file's.
+// An id that hasn't been given out yet would give a file the next thing that the person makes.
 pub fn Sources.check(self, all: Vocabulary) {
   known = Set.of(@files)
   list_files = @lists.values().map(source => copy source.file)

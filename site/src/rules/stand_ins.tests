@@ -31,7 +31,7 @@ fn lines(mine: Register) -> Text {
     .join(" ")
 }
 
-test "a line is matched in each of its contexts, and mine keeps its mark" {
+test "a line can have a stand-in in each of its contexts, and mine keeps its mark" {
   var mine = Register()
   marked = mine.change((edit all) => {
     add_list(edit all, "letter", "air\nbat")
@@ -42,7 +42,7 @@ test "a line is matched in each of its contexts, and mine keeps its mark" {
   mine.set_deliberate(Key { kind: :duplicate, commands: marked }, true)
   report =
     mine.import_files([a("app: vscode / app: firefox / - / press <user.letter>: key(letter)")])
-  expect counts(report) == "+1 ~0 =1 -0, typed 1" and report.ended_marks == 0
+  expect counts(report) == "+1 ~0 =1 -0, stand-ins 1" and report.ended_marks == 0
   expect lines(mine) == "3=a4 4 6=a4" and open_clashes(mine) == [[4, 6]]
   expect contexts.path(mine.vocabulary.contexts, mine.vocabulary.commands[6].context) == "firefox"
 }
@@ -56,8 +56,8 @@ test "a line with another action, phrase or context is added" {
 
 test "each of mine stands for one line, by name order and line, and the oldest first" {
   (typed, counted, shown) = each(
-    ("save: x", "+2 ~0 =1 -0, typed 1", "1=a1 2=a2 3=b1"),
-    ("save: x / save: x", "+1 ~0 =2 -0, typed 2", "1=a1 2=a2 3=b1"),
+    ("save: x", "+2 ~0 =1 -0, stand-ins 1", "1=a1 2=a2 3=b1"),
+    ("save: x / save: x", "+1 ~0 =2 -0, stand-ins 2", "1=a1 2=a2 3=b1"),
   )
   var mine = with_typed(typed)
   files = [b("save: x"), a("save: x / save: x")]

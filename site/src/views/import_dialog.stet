@@ -93,8 +93,10 @@ view Consequences(report: Report) {
     <div><dt>"Unchanged"</dt><dd>{report.unchanged.with_commas()}</dd></div>
     <div><dt>"Removed"</dt><dd>{report.removed.size.with_commas()}</dd></div>
   </dl>
-  if report.typed > 0 {
-    <p class="typed muted">"You typed {report.typed.with_commas()} of the unchanged commands."</p>
+  if report.stand_ins > 0 {
+    <p class="typed muted">
+      "You typed {report.stand_ins.with_commas()} of the unchanged commands."
+    </p>
   }
   if report.ended_marks > 0 {
     <p class="marks alert warning">

@@ -34,9 +34,15 @@ pub live page = min(@chosen_page, @page_count)
 
 pub live commands = store.vocabulary.commands_within(@context)
 
-// It's none if the register has too many to list.
-pub live clashes = store.all_clashes.map(all => overview.within(store.vocabulary, all, @context))
-live listed = @clashes.map(found => overview.filtered(store.current, found, @filter)) else []
+pub live clashes =
+  store.all_clashes.narrowed(all => overview.within(store.vocabulary, all, @context))
+
+live listed = if @clashes is :listed(found) {
+  overview.filtered(store.current, found, @filter)
+} else {
+  []
+}
+
 pub live page_count: Size = max(1, @listed.size.ceil_div(clashes_per_page))
 live first_shown = (@page - 1) * clashes_per_page
 

@@ -5,10 +5,11 @@ import tab
 import extra/undo
 import widgets/dialog
 import widgets/toasts
-import ./rules/clash { Clash, Key }
+import ./rules/clash { Key }
 import ./rules/clashes
 import ./rules/contexts { Id }
 import ./rules/importing { Chosen }
+import ./rules/limit { Listing }
 import ./rules/pasting { Outcome }
 import ./rules/register { Register }
 import ./rules/sample
@@ -32,17 +33,15 @@ live saved = storage.slot(
 pub live current: Register = @saved.value
 pub live vocabulary = @current.vocabulary
 
-// These are none if there are too many to list.
 pub live all_clashes = listed_clashes(@vocabulary)
-pub live open_clashes = @all_clashes.map(found => @current.open(found))
-pub live has_too_many = @all_clashes is none
+pub live open_clashes = @all_clashes.narrowed(found => @current.open(found))
 pub live is_unreadable = @saved.is_unreadable
 pub live is_unsaved = @saved.has_failed
 pub live can_undo = @history.can_undo()
 pub live can_redo = @history.can_redo()
 
-fn listed_clashes(all: Vocabulary) -> List<Clash>? {
-  clashes.find(all) catch _ { return none }
+fn listed_clashes(all: Vocabulary) -> Listing {
+  :listed(clashes.find(all) catch _ { return :too_many })
 }
 
 fn read_saved(text: Str) -> Register? {
@@ -115,7 +114,7 @@ pub fn revise<R: Owned>(
 
 // With too many clashes, there's no telling which of these earlier overrides still have one.
 fn lapse_warning(overrides: Set<Key>) -> Text? {
-  open = @open_clashes else {
+  :listed(open) = @open_clashes else {
     ended = overrides.size - Set.of(@current.overrides).size
     if ended == 0 { return none }
     return "{ended.with_noun("deliberate mark has", "deliberate marks have")} ended."

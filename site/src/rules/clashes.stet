@@ -2,9 +2,10 @@
 import ./clash { Clash, Key, Kind, collide, is_real }
 import ./contexts { Id, everywhere }
 import ./examples
+import ./limit { TooMany, max_listed }
 import ./network { Network, Spelling, has_later_word, has_opening, is_spelled, says_what_it_knows }
 import ./phrase { Form, Token }
-import ./proposals { Proposals, are_distinct, reports }
+import ./proposals { Proposals, are_distinct, are_more_than, reports }
 import ./readings { Reading, is_reading }
 import ./search { Match, is_findable }
 import ./sounds
@@ -12,16 +13,6 @@ import ./vocabulary { Command, Vocabulary, are_together }
 import ./word_lists { Entry }
 
 part proofs/clashes
-
-// Clashes can grow with the cube of the commands, so no search goes on past this many.
-pub const max_listed: Size = 100_000
-
-// There are more clashes than the limit. It has none of them, so that they can't be taken for all.
-pub data TooMany {}
-
-spec fn are_more_than(all: Vocabulary, limit: Size, clashes: [Clash]) -> Bool {
-  clashes.size > limit and are_distinct(clashes) and every found in clashes { is_real(all, found) }
-}
 
 // Some of a vocabulary's commands, made ready to search by their words and by their sounds.
 pub type Index { words: Frozen<Network>, sounds: Frozen<Network> }
@@ -92,44 +83,40 @@ pub fn find(all: Vocabulary, limit: Size = max_listed) -> List<Clash> fails TooM
     if all.commands.has(id) { index.knows(all, id) }
   }
 
-  var proposed = Proposals(limit)
+  var proposed = Proposals.up_to(limit)
   search.propose(all, :duplicate, index.words, [index.words], edit proposed)
   search_inside(edit proposed, all, all.commands.keys())
   prove every id: Id {
-    if all.commands.has(id) { cover_inside(proposed, all, id) }
+    if all.commands.has(id) { has_inside_or_is_full(proposed, all, id) }
   }
 
   search.propose(all, :chain, index.words, [index.words, index.words], edit proposed)
   search.propose(all, :sound_alike, index.sounds, [index.sounds], edit proposed)
   prove every example: Match {
-    if collide(all, :duplicate, example) { proposed.cover(:duplicate, example.commands()) }
+    if collide(all, :duplicate, example) { proposed.has_or_is_full(:duplicate, example.commands()) }
   } by {
     duplicate_is_findable(all, example, index, index)
-    prove cover_inside(proposed, all, example.whole.command)
+    prove has_inside_or_is_full(proposed, all, example.whole.command)
     prove if example.parts[0].command == example.whole.command {
       examples.is_read_twice(all, example.whole.command, example)
     }
   }
 
   prove every example: Match {
-    if collide(all, :chain, example) { proposed.cover(:chain, example.commands()) }
+    if collide(all, :chain, example) { proposed.has_or_is_full(:chain, example.commands()) }
   } by {
     chain_is_findable(all, example, Places { whole: index, first: index, second: index })
   }
 
   prove every example: Match {
-    if collide(all, :sound_alike, example) { proposed.cover(:sound_alike, example.commands()) }
+    if collide(all, :sound_alike, example) {
+      proposed.has_or_is_full(:sound_alike, example.commands())
+    }
   } by {
     guess_is_findable(all, example, index, index)
   }
 
-  clashes = proposed.confirmed(all)
-  if clashes.size > limit {
-    prove are_more_than(all, limit, clashes)
-    fail TooMany {}
-  }
-
-  clashes
+  proposed.confirmed(all)
 }
 
 // Returns just the clashes that one command is in. `others` has all the rest, so it can be kept
@@ -148,14 +135,13 @@ pub fn involving(all: Vocabulary, id: Id, others: Index, limit: Size = max_liste
     }
   }
 
-  clashes = some_involving(all, id, others, limit)
-  if clashes.size > limit { fail TooMany {} }
-
-  clashes
+  var proposed = Proposals.up_to(limit)
+  search_involving(edit proposed, all, id, others)
+  proposed.confirmed(all)
 }
 
 // None of that command's clashes is missed.
-pub spec fn has_all_of(all: Vocabulary, id: Id, clashes: [Clash]) -> Bool {
+spec fn has_all_of(all: Vocabulary, id: Id, clashes: [Clash]) -> Bool {
   every kind: Kind {
     every example: Match {
       if collides_with(all, id, kind, example) { reports(clashes, kind, example) }
@@ -163,21 +149,36 @@ pub spec fn has_all_of(all: Vocabulary, id: Id, clashes: [Clash]) -> Bool {
   }
 }
 
-// It stops once it has more than `limit`.
-pub fn some_involving(all: Vocabulary, id: Id, others: Index, limit: Size) -> List<Clash> {
-  claim every found in result { is_real(all, found) and found.involves(id) }
-  claim are_distinct(result)
-  claim if result.size <= limit and others.knows_all_but(all, id) { has_all_of(all, id, result) }
+// Returns one of a command's clashes, of the worst kind that it has, and looks no further.
+pub fn worst_involving(all: Vocabulary, id: Id, others: Index) -> Clash? {
+  claim if result is some(found) { is_real(all, found) and found.involves(id) }
+  claim if result is none and others.knows_all_but(all, id) { is_clear(all, id) }
+
+  var proposed = Proposals.first_only()
+  search_involving(edit proposed, all, id, others)
+  proposed.first(all)
+}
+
+pub spec fn is_clear(all: Vocabulary, id: Id) -> Bool {
+  opaque
+
+  every kind: Kind {
+    every example: Match { not collides_with(all, id, kind, example) }
+  }
+}
+
+// The worst kinds are searched for first.
+fn search_involving(edit proposed: Proposals, all: Vocabulary, id: Id, others: Index) {
+  claim proposed.keep(old proposed) and proposed.all_involve(id)
+  claim if others.knows_all_but(all, id) {
+    every kind: Kind { has_all_or_is_full(proposed, all, id, kind) }
+  }
 
   own = Index.of(all, [id])
-  var proposed = Proposals(limit)
   search_pairs(edit proposed, all, id, :duplicate, own, others)
   search_chains(edit proposed, all, id, own, others)
   search_pairs(edit proposed, all, id, :sound_alike, own, others)
-
-  clashes = proposed.confirmed(all)
-  if clashes.any(found => not found.key().commands.has(id)) { panic("`own` is in every search") }
-  clashes
+  if not proposed.all_involve(id) { panic("`own` is in every search") }
 }
 
 pub spec fn collides_with(all: Vocabulary, id: Id, kind: Kind, example: Match) -> Bool {
@@ -195,7 +196,7 @@ fn search_pairs(
   require kind != :chain
   claim proposed.keep(old proposed)
   claim if own.knows(all, id) and others.knows_all_but(all, id) {
-    cover_all(proposed, all, id, kind)
+    has_all_or_is_full(proposed, all, id, kind)
   }
 
   if kind.is_guess() {
@@ -209,7 +210,7 @@ fn search_pairs(
     if own.knows(all, id)
         and others.knows_all_but(all, id)
         and collides_with(all, id, kind, example) {
-      proposed.cover(kind, example.commands())
+      proposed.has_or_is_full(kind, example.commands())
     }
   } by {
     turned = own_first(id, example)
@@ -217,17 +218,17 @@ fn search_pairs(
     duplicate_is_findable(all, turned, own, others)
     guess_is_findable(all, turned, own, others)
     prove if turned.parts[0].command == id {
-      examples.is_read_twice(all, id, turned) and cover_inside(proposed, all, id)
+      examples.is_read_twice(all, id, turned) and has_inside_or_is_full(proposed, all, id)
     }
 
-    prove proposed.cover(kind, turned.commands())
+    prove proposed.has_or_is_full(kind, turned.commands())
   }
 }
 
 // Looks for two readings within each of these commands.
 fn search_inside(edit proposed: Proposals, all: Vocabulary, commands: [Id]) {
   claim proposed.keep(old proposed)
-  claim every id in commands { cover_inside(proposed, all, id) }
+  claim every id in commands { has_inside_or_is_full(proposed, all, id) }
 
   for id in commands {
     if proposed.is_full() { return }
@@ -238,7 +239,7 @@ fn search_inside(edit proposed: Proposals, all: Vocabulary, commands: [Id]) {
 fn search_chains(edit proposed: Proposals, all: Vocabulary, id: Id, own: Index, others: Index) {
   claim proposed.keep(old proposed)
   claim if own.knows(all, id) and others.knows_all_but(all, id) {
-    cover_all(proposed, all, id, :chain)
+    has_all_or_is_full(proposed, all, id, :chain)
   }
 
   places = chain_places(own, others, all.commands[id].phrase.forms)
@@ -256,7 +257,7 @@ fn search_chains(edit proposed: Proposals, all: Vocabulary, id: Id, own: Index, 
   for at, place in places {
     invariant every done in places[..at] {
       every example: Match {
-        if done.know(all, example) { proposed.cover(:chain, example.commands()) }
+        if done.know(all, example) { proposed.has_or_is_full(:chain, example.commands()) }
       }
     }
 
@@ -268,7 +269,7 @@ fn search_chains(edit proposed: Proposals, all: Vocabulary, id: Id, own: Index, 
       edit proposed,
     )
     prove every example: Match {
-      if place.know(all, example) { proposed.cover(:chain, example.commands()) }
+      if place.know(all, example) { proposed.has_or_is_full(:chain, example.commands()) }
     } by {
       chain_is_findable(all, example, place)
     }
@@ -318,8 +319,8 @@ pub fn confusable_entries(entries: [Entry]) -> List<(Text, Text)> fails TooMany 
 
   // Entries that read as two others are no fault of a list, and mustn't count toward the limit.
   heard = Frozen.of(Network(all, all.commands.keys(), :sounds))
-  var proposed = Proposals(max_listed)
+  var proposed = Proposals.up_to(max_listed)
   search.propose(all, :sound_alike, heard, [heard], edit proposed)
-  if proposed.is_full() { fail TooMany {} }
+  if proposed.is_full() { fail TooMany {} }  // This saves confirming them all first.
   proposed.confirmed(all).map(it => (it.whole.said(), it.parts[0].said()))
 }

@@ -3,11 +3,12 @@
 // with the parser or the search.
 import random { Rng }
 import ./clash { Clash, Key }
-import ./clashes { Index, TooMany }
+import ./clashes { Index }
 import ./contexts { Context, Id, everywhere }
 import ./examples
 import ./hearing
 import ./helpers { add, add_list }
+import ./limit { TooMany }
 import ./phrase
 import ./renaming
 import ./sounds

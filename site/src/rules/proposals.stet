@@ -1,27 +1,40 @@
-// An example of each clash that the searches have come upon, up to one more than a limit.
+// An example of each clash that the searches have come upon. They stop once there's no more room.
 import ./clash { Clash, Key, Kind, is_real }
 import ./contexts { Id }
+import ./limit { TooMany }
 import ./search { Match }
 import ./vocabulary { Vocabulary }
 
-pub type Proposals { pub readonly limit: Size, examples: Map<Key, Match> }
-  claim @examples.size <= @limit + 1
+pub type Proposals { pub readonly room: Int, examples: Map<Key, Match> }
+  claim 0 < @room and @examples.size <= @room
   claim every key, example in @examples {
     key == clash.key_of(key.kind, example.whole, example.parts)
   }
 
-pub fn Proposals.new(limit: Size) -> Proposals { Proposals { limit, examples: Map() } }
+// It has room for one more than the limit, which shows that there are too many.
+pub fn Proposals.up_to(limit: Size) -> Proposals {
+  Proposals { room: Int(limit) + 1, examples: Map() }
+}
 
-// There are more clashes than the limit, so every search can stop.
-pub fn Proposals.is_full(self) -> Bool { @examples.size > @limit }
+pub fn Proposals.first_only() -> Proposals { Proposals { room: 1, examples: Map() } }
 
-// There's no need to look for this clash, since it's here or there's no room for it.
-pub spec fn Proposals.cover(self, kind: Kind, commands: [Id]) -> Bool {
+pub fn Proposals.is_full(self) -> Bool { @examples.size >= @room }
+
+// Either way, there's no need to look for this clash.
+pub spec fn Proposals.has_or_is_full(self, kind: Kind, commands: [Id]) -> Bool {
   @is_full() or any key, _ in @examples { key.covers(kind, commands) }
 }
 
+pub spec fn Proposals.has(self, key: Key) -> Bool { @examples.has(key) }
+
+pub fn Proposals.all_involve(self, id: Id) -> Bool {
+  claim result == every key: Key { not @has(key) or key.commands.has(id) }
+
+  @examples.all((key, _) => key.commands.has(id))
+}
+
 pub spec fn Proposals.keep(self, earlier: Proposals) -> Bool {
-  @limit == earlier.limit
+  @room == earlier.room
     and @examples.size >= earlier.examples.size
     and every key, _ in earlier.examples { @examples.has(key) }
 }
@@ -31,7 +44,7 @@ pub spec fn Proposals.keep(self, earlier: Proposals) -> Bool {
 // them.
 pub fn Proposals.want(self, kind: Kind, commands: [Id], has_slip: Bool) -> Bool {
   claim if result { not @is_full() }
-  claim if not result and commands.size == kind.command_count() { @cover(kind, commands) }
+  claim if not result and commands.size == kind.command_count() { @has_or_is_full(kind, commands) }
 
   if @is_full() { return false }
   key = Key.of(kind, commands)
@@ -43,7 +56,7 @@ pub fn Proposals.want(self, kind: Kind, commands: [Id], has_slip: Bool) -> Bool 
 // Its commands have to be able to meet, or it would count toward the limit without being a clash.
 pub fn Proposals.add(edit self, kind: Kind, found: Match) {
   claim @keep(old self)
-  claim if found.commands().size == kind.command_count() { @cover(kind, found.commands()) }
+  claim if found.commands().size == kind.command_count() { @has_or_is_full(kind, found.commands()) }
 
   commands = [found.whole.command] + found.parts.map(part => part.command)
   if not @want(kind, commands, has_slip: found.slip is not none) { return }
@@ -62,13 +75,30 @@ pub spec fn are_distinct(clashes: [Clash]) -> Bool {
   }
 }
 
-// Returns a clash for each example, with duplicates first and guesses last.
-pub fn Proposals.confirmed(self, all: Vocabulary) -> List<Clash> {
-  claim every found in result { is_real(all, found) }
-  claim are_distinct(result)
-  claim result.size > @limit or every kind: Kind {
-    every example: Match {
-      if @cover(kind, example.commands()) { reports(result, kind, example) }
+pub spec fn are_more_than(all: Vocabulary, limit: Int, clashes: [Clash]) -> Bool {
+  clashes.size > limit and are_distinct(clashes) and every found in clashes { is_real(all, found) }
+}
+
+// Returns a clash for each example, with duplicates first and guesses last. If it's full, the
+// searches may have stopped short.
+pub fn Proposals.confirmed(self, all: Vocabulary) -> List<Clash> fails TooMany {
+  claim if succeeds {
+    are_distinct(result)
+      and result.size < @room
+      and every found in result { is_real(all, found) and @has(found.key()) }
+  }
+
+  claim if succeeds {
+    every kind: Kind {
+      every example: Match {
+        if @has_or_is_full(kind, example.commands()) { reports(result, kind, example) }
+      }
+    }
+  }
+
+  claim if fails {
+    any clashes: List<Clash> {
+      are_more_than(all, @room - 1, clashes) and every found in clashes { @has(found.key()) }
     }
   }
 
@@ -83,9 +113,32 @@ pub fn Proposals.confirmed(self, all: Vocabulary) -> List<Clash> {
     }
 
     prove not keys[..at].has(key)
-    found = clash.confirm(all, key.kind, @examples[key]) else panic("its commands can meet")
-    clashes.push(found)
+    clashes.push(@confirm(all, key))
+  }
+
+  // It only gives up once they've all been confirmed, so there really are too many.
+  if @is_full() {
+    prove are_more_than(all, @room - 1, clashes)
+    fail TooMany {}
   }
 
   clashes
+}
+
+// Returns the clash that was proposed first.
+pub fn Proposals.first(self, all: Vocabulary) -> Clash? {
+  claim if result is some(found) { is_real(all, found) and @has(found.key()) }
+  claim if result is none {
+    every kind: Kind {
+      every example: Match { not @has_or_is_full(kind, example.commands()) }
+    }
+  }
+
+  @confirm(all, try @examples.keys().first())
+}
+
+fn Proposals.confirm(self, all: Vocabulary, key: Key) -> Clash {
+  claim is_real(all, result) and result.key() == key
+
+  clash.confirm(all, key.kind, @examples[key]) else panic("its commands can meet")
 }

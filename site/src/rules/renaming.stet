@@ -1,9 +1,8 @@
 // Offers safer names for a command, from the person's own list of spare words.
-import ./clash { Clash, Kind, is_real }
-import ./clashes { Index, collides_with, index_stays_fresh }
+import ./clash { Clash, is_real }
+import ./clashes { Index, index_stays_fresh, is_clear }
 import ./contexts { Id }
 import ./phrase { Mark, Phrase }
-import ./search { Match }
 import ./vocabulary { Command, Vocabulary }
 
 // One digit is then enough to pick any of them.
@@ -90,7 +89,7 @@ pub fn advise(
     trial.commands[id].phrase = renamed
     prove is_renamed(all, trial, id, renamed)
     proof index_stays_fresh(others, all, trial, id)
-    verdict = Verdict { word, phrase: renamed, clash: worst_clash(trial, id, others) }
+    verdict = Verdict { word, phrase: renamed, clash: clashes.worst_involving(trial, id, others) }
     if verdict.clash is none {
       advice.offers.push(verdict)
     } else {
@@ -99,15 +98,6 @@ pub fn advise(
   }
 
   advice
-}
-
-// Duplicates are searched for first and guesses last, so the first that's found is of the worst
-// kind.
-fn worst_clash(all: Vocabulary, id: Id, others: Index) -> Clash? {
-  claim if result is some(found) { is_real(all, found) and found.involves(id) }
-  claim if result is none and others.knows_all_but(all, id) { is_clear(all, id) }
-
-  clashes.some_involving(all, id, others, 0).first()
 }
 
 // `renamed` is the same vocabulary, except that this command has this phrase.
@@ -124,14 +114,6 @@ spec fn is_renamed(all: Vocabulary, renamed: Vocabulary, id: Id, phrase: Phrase)
 spec fn is_safe(all: Vocabulary, id: Id, offer: Verdict) -> Bool {
   any renamed: Vocabulary {
     is_renamed(all, renamed, id, offer.phrase) and is_clear(renamed, id)
-  }
-}
-
-spec fn is_clear(all: Vocabulary, id: Id) -> Bool {
-  opaque
-
-  every kind: Kind {
-    every example: Match { not collides_with(all, id, kind, example) }
   }
 }
 

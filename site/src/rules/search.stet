@@ -83,7 +83,7 @@ pub fn propose(
   claim found.keep(old found)
   claim every wanted: Match {
     if is_findable(whole, rivals, kind.is_guess(), wanted) and can_meet(all, wanted.commands()) {
-      found.cover(kind, wanted.commands())
+      found.has_or_is_full(kind, wanted.commands())
     }
   }
 
@@ -109,7 +109,7 @@ pub fn propose(
   prove is_finished(all, walk, found)
   prove every wanted: Match {
     if is_findable(whole, rivals, kind.is_guess(), wanted) and can_meet(all, wanted.commands()) {
-      found.cover(kind, wanted.commands())
+      found.has_or_is_full(kind, wanted.commands())
     }
   } by {
     finds(Run { all, walk, found, commands: wanted.commands() }, position, wanted)
@@ -335,7 +335,7 @@ fn Walk.collect_chains(
 fn Walk.offer(self, whole: Ending, parts: [Ending], edit found: Proposals) {
   claim found.keep(old found)
   claim if parts.size == @rivals.size {
-    found.cover(@kind, [whole.command] + parts.map(part => part.command))
+    found.has_or_is_full(@kind, [whole.command] + parts.map(part => part.command))
   }
 
   commands = [whole.command] + parts.map(part => part.command)

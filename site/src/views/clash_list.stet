@@ -9,7 +9,7 @@ import ../store
 import ./clash_card { ClashCard }
 
 pub view ClashList() {
-  if place.clashes is some(clashes) {
+  if place.clashes is :listed(clashes) {
     <Listed clashes={clashes}/>
   } else {
     <div class="panel">

@@ -1,7 +1,8 @@
 // Adds or changes a command, and shows its expansions and clashes as it's typed.
 import ../dialogs
-import ../rules/clashes { Index, TooMany, max_listed }
+import ../rules/clashes { Index }
 import ../rules/drafts { Draft, Preview }
+import ../rules/limit { TooMany, too_many_text }
 import ../rules/overview
 import ../rules/readings
 import ../rules/words { Refusal }
@@ -73,7 +74,7 @@ pub view CommandEditor(original: Draft) {
     match @outcome {
       :ready(preview) => <Consequences preview={preview}/>
       :too_many => <p class="alert warning" role="status">
-        "It would be in more than {max_listed.with_commas()} clashes, which is too many to list. Give it another phrase or a narrower context."
+        "{too_many_text("It would be in more than")} Give it another phrase or a narrower context."
       </p>
       :refused(message) => if @problem.is_empty() { <p class="unfinished muted">{message}</p> }
     }
@@ -128,7 +129,7 @@ view Consequences(preview: Preview) {
   if preview.clashes.size > clashes_shown {
     <p class="muted">
       "The other {preview.clashes.size - clashes_shown} will be under Clashes once this is saved"
-      if store.has_too_many { " and there are few enough to list." } else { "." }
+      if store.all_clashes is :too_many { " and there are few enough to list." } else { "." }
     </p>
   }
 }

@@ -17,8 +17,9 @@ data Row {
   action: Text,
   context: Text,
   ways: Int,
-  exact: Int,
-  guesses: Int,
+  // These are none if the clashes haven't been counted.
+  exact: Int?,
+  guesses: Int?,
 }
 
 Row is fields.Fields
@@ -69,10 +70,14 @@ pub view CommandTable() {
 
 fn rows() -> List<Row> {
   all = store.vocabulary
-  tallies = store.open_clashes.map(open => overview.tally_by_command(open))
+  tallies = match store.open_clashes {
+    :listed(open) => some(overview.tally_by_command(open))
+    :too_many => none
+  }
+
   place.commands.map(id => {
     command = all.commands[id]
-    tally = tallies?.get(id) else Tally {}
+    tally = if tallies is some(counted) { some(counted.get(id) else Tally {}) } else { none }
     Row {
       id,
       label: labels.label(id),
@@ -80,8 +85,8 @@ fn rows() -> List<Row> {
       action: command.action,
       context: contexts.path(all.contexts, command.context),
       ways: readings.count(all, command.phrase),
-      exact: tally.exact,
-      guesses: tally.guesses,
+      exact: tally?.exact,
+      guesses: tally?.guesses,
     }
   })
 }
@@ -97,14 +102,15 @@ view Cell(row: Row, field: Str) {
       <span class="muted">{row.context}</span><SourceText all={store.vocabulary} id={row.id}/>
     </div>
     "ways" => "{row.ways.with_commas()}{if row.ways == readings.countless { "+" } else { "" }}"
-    "exact" if store.has_too_many => <span class="muted">"not counted"</span>
-    "exact" => {
-      if row.exact > 0 {
-        <span class="badge danger">{row.exact.with_noun("clash", "clashes")}</span>
+    "exact" => if (row.exact, row.guesses) is (some(exact), some(guesses)) {
+      if exact > 0 {
+        <span class="badge danger">{exact.with_noun("clash", "clashes")}</span>
       }
-      if row.guesses > 0 {
-        <span class="badge guessed">{row.guesses.with_noun("guess", "guesses")}</span>
+      if guesses > 0 {
+        <span class="badge guessed">{guesses.with_noun("guess", "guesses")}</span>
       }
+    } else {
+      <span class="muted">"not counted"</span>
     }
     else => <CommandButtons id={row.id}/>
   }

@@ -68,8 +68,11 @@ pub view ContextTree() {
 fn id_of(row: Str) -> Id { row.to_int() else panic("a row's id is its context's") }
 
 view ContextRow(id: Id) {
-  live tally =
-    store.open_clashes.map(open => overview.tally(overview.within(store.vocabulary, open, id)))
+  live tally = if store.open_clashes is :listed(open) {
+    some(overview.tally(overview.within(store.vocabulary, open, id)))
+  } else {
+    none
+  }
 
   context = store.vocabulary.contexts.get(id) else return
 

@@ -1,8 +1,9 @@
 // The word lists, each with its entries and the commands that it fills.
 import icons { Icon }
 import ../dialogs
-import ../rules/clashes { max_listed }
+import ../rules/clashes
 import ../rules/labels
+import ../rules/limit { too_many_text }
 import ../rules/word_lists { Entry, WordList }
 import ../store
 import ./parts { Tag }
@@ -74,7 +75,7 @@ view ListCard(name: Str, list: WordList) {
 
 fn confusion_in(entries: [Entry]) -> Text? {
   pairs = clashes.confusable_entries(entries) catch _ {
-    return "More than {max_listed.with_commas()} pairs may sound alike, which is too many to list."
+    return too_many_text("More than", counted: "pairs may sound alike")
   }
 
   if pairs.is_empty() { none } else { "These may sound alike: {describe(pairs)}." }

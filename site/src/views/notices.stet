@@ -2,7 +2,7 @@
 // too many clashes, that this is the sample, or that there's nothing here yet.
 import ../backups
 import ../dialogs
-import ../rules/clashes { max_listed }
+import ../rules/limit { too_many_text }
 import ../store
 
 pub view Notice() {
@@ -16,12 +16,10 @@ pub view Notice() {
     </div>
   }
 
-  if store.has_too_many {
+  if store.all_clashes is :too_many {
     <div class="notice damaged" role="alert">
       <p>
-        <strong>
-          "There are more than {max_listed.with_commas()} clashes, which is too many to list."
-        </strong>
+        <strong>{too_many_text("There are more than")}</strong>
         " If some contexts take turns, as applications do, edit them to have the same group, such as “app”. Or undo your last change, remove files under Files, or delete contexts or commands."
       </p>
     </div>

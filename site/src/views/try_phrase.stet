@@ -2,9 +2,10 @@
 import icons { Icon }
 import extra/data_table/pagination { Pagination }
 import ../place
-import ../rules/clashes { Index, TooMany, max_listed }
+import ../rules/clashes { Index }
 import ../rules/contexts
 import ../rules/hearing { Hearing }
+import ../rules/limit { TooMany, too_many_text }
 import ../rules/words { Refusal }
 import ../store
 import ./clash_card { KindBadge, ReadingRow }
@@ -60,7 +61,8 @@ fn try_out(typed: Str, index: Index) -> Outcome {
   :heard(hearing.hear(store.vocabulary, words.split(typed), place.context, index) catch e {
     return :refused(match e {
       Refusal(refused) => refused.message
-      TooMany(_) => "These words are in more than {max_listed.with_commas()} clashes, which is too many to list. Choose a context to narrow that."
+      TooMany(_) =>
+        "{too_many_text("These words are in more than")} Choose a context to narrow that."
     })
   })
 }

@@ -1,14 +1,14 @@
 // Why the search can find any readings that collide, given networks that know their commands.
 part of clashes
 
-spec fn cover_all(proposed: Proposals, all: Vocabulary, id: Id, kind: Kind) -> Bool {
+spec fn has_all_or_is_full(proposed: Proposals, all: Vocabulary, id: Id, kind: Kind) -> Bool {
   every example: Match {
-    if collides_with(all, id, kind, example) { proposed.cover(kind, example.commands()) }
+    if collides_with(all, id, kind, example) { proposed.has_or_is_full(kind, example.commands()) }
   }
 }
 
-spec fn cover_inside(proposed: Proposals, all: Vocabulary, id: Id) -> Bool {
-  proposed.cover(:duplicate, [id, id]) or examples.has_one_reading(all, id)
+spec fn has_inside_or_is_full(proposed: Proposals, all: Vocabulary, id: Id) -> Bool {
+  proposed.has_or_is_full(:duplicate, [id, id]) or examples.has_one_reading(all, id)
 }
 
 proof fn duplicate_is_findable(all: Vocabulary, example: Match, whole: Index, rival: Index) {

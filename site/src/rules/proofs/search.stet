@@ -84,7 +84,7 @@ spec fn is_on_last(rivals: [Frozen<Network>], here: Position, commands: [Id]) ->
 }
 
 spec fn is_settled(all: Vocabulary, kind: Kind, found: Proposals, commands: [Id]) -> Bool {
-  if can_meet(all, commands) { found.cover(kind, commands) }
+  if can_meet(all, commands) { found.has_or_is_full(kind, commands) }
 }
 
 spec fn are_pairs_settled(
@@ -200,7 +200,7 @@ spec fn Run.has_reached(self, here: Position) -> Bool {
 proof fn finds(run: Run, here: Position, wanted: Match) {
   require run.has_reached(here), run.commands == wanted.commands(), here == origin(here.may_slip)
   require is_findable(run.walk.whole, run.walk.rivals, here.may_slip, wanted)
-  claim run.found.cover(run.walk.kind, run.commands)
+  claim run.found.has_or_is_full(run.walk.kind, run.commands)
 
   whole = Rest.of(run.walk.whole, wanted.whole)
   first = Rest.of(run.walk.rivals[0], wanted.parts[0])
@@ -219,7 +219,7 @@ proof fn follows_first(run: Run, here: Position, whole: Rest, first: Rest, secon
   require whole.leads(run.walk.whole, here.whole, run.commands[0])
   require first.leads(run.walk.rivals[0], here.rival, run.commands[1])
   require second.leads(run.walk.rivals[1], Place { state: start }, run.commands[2])
-  claim run.found.cover(run.walk.kind, run.commands)
+  claim run.found.has_or_is_full(run.walk.kind, run.commands)
 
   walk = run.walk
   ours = whole.place(walk.whole, here.whole)
@@ -246,7 +246,7 @@ proof fn follows_last(run: Run, here: Position, whole: Rest, rival: Rest) {
   require rival.leads(last, here.rival, run.commands[run.commands.size - 1])
   require meet(whole.symbols, rival.symbols, here.may_slip)
 
-  claim run.found.cover(run.walk.kind, run.commands)
+  claim run.found.has_or_is_full(run.walk.kind, run.commands)
 
   walk = run.walk
   prove is_stepped(walk.whole, walk.rivals, walk.visits, here)

@@ -25,6 +25,12 @@ pub spec fn Index.knows(self, all: Vocabulary, id: Id) -> Bool {
   @words.knows(all, id) and @sounds.knows(all, id)
 }
 
+pub spec fn Index.knows_all(self, all: Vocabulary) -> Bool {
+  every id: Id {
+    if all.commands.has(id) { @knows(all, id) }
+  }
+}
+
 pub spec fn Index.knows_all_but(self, all: Vocabulary, id: Id) -> Bool {
   every other: Id {
     if other != id and all.commands.has(other) { @knows(all, other) }
@@ -48,6 +54,12 @@ fn Index.of(all: Vocabulary, commands: [Id]) -> Index {
     words: Frozen.of(Network(all, commands, :words)),
     sounds: Frozen.of(Network(all, commands, :sounds)),
   }
+}
+
+pub fn Index.of_all(all: Vocabulary) -> Index {
+  claim result.knows_all(all)
+
+  Index.of(all, all.commands.keys())
 }
 
 pub fn Index.without(all: Vocabulary, id: Id) -> Index {
@@ -78,11 +90,7 @@ pub fn find(all: Vocabulary, limit: Size = max_listed) -> List<Clash> fails TooM
     any clashes: List<Clash> { are_more_than(all, limit, clashes) }
   }
 
-  index = Index.of(all, all.commands.keys())
-  prove every id: Id {
-    if all.commands.has(id) { index.knows(all, id) }
-  }
-
+  index = Index.of_all(all)
   var proposed = Proposals.up_to(limit)
   search.propose(all, :duplicate, index.words, [index.words], edit proposed)
   search_inside(edit proposed, all, all.commands.keys())

@@ -13,8 +13,20 @@ import ./vocabulary { Command, Vocabulary, are_active, are_chainable }
 
 part proofs/hearing
 
-// `kind` says how the readings meet the utterance: as one command, as two, or only by their sound.
-pub data Hearing { kind: Kind, readings: List<Reading>, situation: List<Id> }
+// How the words are heard, and the kind of clash that a command with just those words would have.
+pub table HeardAs | clash_kind: Kind {
+  one_command     | :duplicate
+  two_in_a_row    | :chain
+  guess           | :sound_alike
+}
+
+table heard_as(clash_kind: Kind) -> HeardAs {
+  :duplicate   => :one_command
+  :chain       => :two_in_a_row
+  :sound_alike => :guess
+}
+
+pub data Hearing { kind: HeardAs, readings: List<Reading>, situation: List<Id> }
 
 // These are real ways to say their commands, which can be active at once, along with `context`.
 // If there are two, they can be said in a row.
@@ -30,9 +42,9 @@ spec fn is_possible(all: Vocabulary, context: Id, hearing: Hearing) -> Bool {
 // One command or two come to the very words that were said. A guess is one that doesn't.
 spec fn fits(said: [Text], hearing: Hearing) -> Bool {
   match (hearing.kind, hearing.readings[..]) {
-    (:duplicate, [one]) => one.words() == said.join(" ")
-    (:chain, [first, second]) => first.words() + " " + second.words() == said.join(" ")
-    (:sound_alike, [one]) => one.words() != said.join(" ")
+    (:one_command, [one]) => one.words() == said.join(" ")
+    (:two_in_a_row, [first, second]) => first.words() + " " + second.words() == said.join(" ")
+    (:guess, [one]) => one.words() != said.join(" ")
     else => false
   }
 }
@@ -40,13 +52,13 @@ spec fn fits(said: [Text], hearing: Hearing) -> Bool {
 spec fn is_due(all: Vocabulary, said: [Text], context: Id, hearing: Hearing) -> Bool {
   is_possible(all, context, hearing)
     and fits(said, hearing)
-    and (not hearing.kind.is_guess()
+    and (hearing.kind != :guess
       or sounds.are_alike(Spelling.sounds.of(said), Spelling.sounds.of(hearing.readings[0].pieces)))
 }
 
 // It's the same commands, heard in the same way, though an exact hearing will do for a guess.
 spec fn stands_for(shown: Hearing, due: Hearing) -> Bool {
-  (shown.kind == due.kind or (shown.kind == :duplicate and due.kind.is_guess()))
+  (shown.kind == due.kind or (shown.kind == :one_command and due.kind == :guess))
     and shown.readings.size == due.readings.size
     and every at, reading in shown.readings { reading.command == due.readings[at].command }
 }
@@ -59,7 +71,7 @@ spec fn shows_twice(hearings: [Hearing], id: Id) -> Bool {
 }
 
 spec fn are_two_readings(one: Hearing, other: Hearing, id: Id) -> Bool {
-  (:duplicate, [a], :duplicate, [b]) =
+  (:one_command, [a], :one_command, [b]) =
     (one.kind, one.readings[..], other.kind, other.readings[..]) else return false
   a.command == id and b.command == id and are_different(a, b)
 }
@@ -72,7 +84,7 @@ pub fn hear(all: Vocabulary, said: [Text], context: Id, index: Index) -> List<He
   }
 
   // No way to hear it is left out.
-  claim if succeeds and index.knows_all_but(all, all.next_id) {
+  claim if succeeds and index.knows_all(all) {
     every due: Hearing {
       if is_due(all, said, context, due) {
         any shown in result { stands_for(shown, due) }
@@ -81,7 +93,7 @@ pub fn hear(all: Vocabulary, said: [Text], context: Id, index: Index) -> List<He
   }
 
   // Nor is a command's second reading.
-  claim if succeeds and index.knows_all_but(all, all.next_id) {
+  claim if succeeds and index.knows_all(all) {
     every id: Id {
       every one: Hearing {
         every other: Hearing {
@@ -114,7 +126,7 @@ pub fn hear(all: Vocabulary, said: [Text], context: Id, index: Index) -> List<He
   prove every id: Id {
     every one: Hearing {
       every other: Hearing {
-        if index.knows_all_but(all, all.next_id)
+        if index.knows_all(all)
             and is_due(all, said, context, one)
             and is_due(all, said, context, other)
             and are_two_readings(one, other, id) {
@@ -128,7 +140,7 @@ pub fn hear(all: Vocabulary, said: [Text], context: Id, index: Index) -> List<He
     prove examples.is_read_twice(all, id, example)
     prove every shown in found {
       if stands_for(shown, one) {
-        shown.kind == :duplicate
+        shown.kind == :one_command
           and shown.readings[0].command == id
           and not examples.has_one_reading_of(all, id, shown.readings[0].words())
       }
@@ -144,8 +156,8 @@ fn with_second_reading(all: Vocabulary, hearing: Hearing) -> List<Hearing> {
   claim every shown in result { is_as_good(all, shown, hearing) }
   claim is_shown_fully(all, result, hearing)
 
-  if hearing.kind != :duplicate { return [hearing] }
-  [known] = hearing.readings[..] else panic("a duplicate is heard as one command")
+  if hearing.kind != :one_command { return [hearing] }
+  [known] = hearing.readings[..] else panic("one command has one reading")
   words = known.said()
   found = examples.two_readings(all, known.command, said: words) else return [hearing]
   both = clash.confirm(all, :duplicate, found) else panic("the command can be active")
@@ -161,7 +173,7 @@ fn by_commands(all: Vocabulary, said: [Text], context: Id, index: Index) -> List
     every shown in result { is_possible(all, context, shown) and fits(said, shown) }
   }
 
-  claim if succeeds and index.knows_all_but(all, all.next_id) {
+  claim if succeeds and index.knows_all(all) {
     every due: Hearing {
       if is_due(all, said, context, due) {
         any shown in result { stands_for(shown, due) }
@@ -193,15 +205,15 @@ fn by_commands(all: Vocabulary, said: [Text], context: Id, index: Index) -> List
   }
 
   prove every due: Hearing {
-    if index.knows_all_but(all, id) and is_due(all, said, context, due) {
+    if index.knows_all(all) and is_due(all, said, context, due) {
       any shown in hearings { stands_for(shown, due) }
     }
   } by {
     example = as_example(id, said, due)
     is_a_collision(all, trial, said, context, due)
-    prove reports(found, due.kind, example)
+    prove reports(found, due.kind.clash_kind, example)
     prove every one in found {
-      if one.key().covers(due.kind, example.commands()) {
+      if one.key().covers(due.kind.clash_kind, example.commands()) {
         is_about(one, id) and every shown in hearings {
           if is_hearing_of(one, id, shown) { stands_for(shown, due) }
         }
@@ -221,5 +233,5 @@ fn as_hearing(found: Clash, id: Id) -> Hearing? {
   // A longer command that only begins or ends with the utterance isn't a way to hear it.
   if found.kind == :chain and not is_whole { return none }
   readings = if is_whole { copy found.parts } else { [copy found.whole] }
-  Hearing { kind: found.kind, readings, situation: found.situation }
+  Hearing { kind: heard_as(found.kind), readings, situation: found.situation }
 }

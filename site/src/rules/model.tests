@@ -430,8 +430,9 @@ fn expect_same_hearings(world: World, said: Str, context: Id) {
   })
 
   spoken = said.words().list().map(word => Text(word))
-  heard = hearing.hear(world.all, spoken, context, Index.without(world.all, id))
-  keys = heard.map(it => Key { kind: it.kind, commands: it.readings.map(one => one.command) })
+  heard = hearing.hear(world.all, spoken, context, Index.of_all(world.all))
+  keys =
+    heard.map(it => Key { kind: it.kind.clash_kind, commands: it.readings.map(one => one.command) })
   twice = expected.filter(
     key => key.kind == :duplicate
       and twice_read(world.all, world.typed[key.commands[0]]).has("{said} ")

@@ -18,7 +18,11 @@ type Outcome = ready(Preview) | refused(message: Text) | too_many
 pub view CommandEditor(original: Draft) {
   var draft = original
   var problem = ""
-  live others = Index.without(store.vocabulary, original.id else store.vocabulary.next_id)
+  live others = match original.id {
+    some(id) => Index.without(store.vocabulary, id)
+    none => Index.of_all(store.vocabulary)
+  }
+
   live outcome = try_out(@draft, @others)
 
   fn save() {

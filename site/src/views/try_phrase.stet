@@ -17,7 +17,7 @@ type Outcome = heard(List<Hearing>) | refused(message: Text)
 
 pub view TryPhrase() {
   var typed = ""
-  live index = Index.without(store.vocabulary, store.vocabulary.next_id)
+  live index = Index.of_all(store.vocabulary)
   live outcome = try_out(@typed, @index)
 
   <div class="panel">
@@ -91,9 +91,9 @@ view HearingCards(hearings: [Hearing]) {
 }
 
 fn is_heard_twice(one: Hearing, hearings: [Hearing]) -> Bool {
-  one.kind == :duplicate
+  one.kind == :one_command
     and hearings.count(
-      it => it.kind == :duplicate and it.readings[0].command == one.readings[0].command
+      it => it.kind == :one_command and it.readings[0].command == one.readings[0].command
     ) > 1
 }
 
@@ -102,12 +102,12 @@ view HearingCard(hearing: Hearing, shows_entries: Bool) {
 
   <article class="sheet-card">
     <p>
-      if hearing.kind == :duplicate {
+      if hearing.kind == :one_command {
         <span class="badge success">"One command"</span>
       } else {
-        <KindBadge kind={hearing.kind}/>
+        <KindBadge kind={hearing.kind.clash_kind}/>
       }
-      if hearing.kind.is_guess() { " It may be misheard as " } else { " It’s heard as " }
+      if hearing.kind == :guess { " It may be misheard as " } else { " It’s heard as " }
       "{@said}, {contexts.describe(store.vocabulary.contexts, hearing.situation)}."
     </p>
     <ul>
@@ -115,7 +115,7 @@ view HearingCard(hearing: Hearing, shows_entries: Bool) {
         <ReadingRow
           all={store.vocabulary}
           reading={reading}
-          place={if hearing.kind == :chain { at + 1 } else { 0 }}
+          place={if hearing.kind == :two_in_a_row { at + 1 } else { 0 }}
           has_buttons
           shows_entries={shows_entries}
         />

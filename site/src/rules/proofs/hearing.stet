@@ -17,7 +17,7 @@ spec fn is_trial(all: Vocabulary, trial: Vocabulary, said: [Text], context: Id) 
 spec fn is_about(found: Clash, id: Id) -> Bool { found.kind != :chain or found.whole.command == id }
 
 spec fn is_hearing_of(found: Clash, id: Id, hearing: Hearing) -> Bool {
-  hearing.kind == found.kind
+  hearing.kind.clash_kind == found.kind
     and hearing.situation == found.situation
     and hearing.readings == if found.whole.command == id { found.parts[..] } else { [found.whole] }
 }
@@ -68,15 +68,15 @@ proof fn is_a_collision(
   require is_trial(all, trial, said, context), is_due(all, said, context, due)
 
   spec example = as_example(all.next_id, said, due)
-  claim collides_with(trial, all.next_id, due.kind, example)
+  claim collides_with(trial, all.next_id, due.kind.clash_kind, example)
   claim every reading in due.readings { reading.command != all.next_id }
 }
 
 // It's the same hearing, or has another of that command's readings of the same words.
 spec fn is_as_good(all: Vocabulary, shown: Hearing, hearing: Hearing) -> Bool {
   identical(shown, hearing)
-    or (shown.kind == :duplicate
-      and hearing.kind == :duplicate
+    or (shown.kind == :one_command
+      and hearing.kind == :one_command
       and shown.situation == hearing.situation
       and shown.readings[..] is [ours]
       and hearing.readings.first() is some(theirs)
@@ -88,7 +88,7 @@ spec fn is_as_good(all: Vocabulary, shown: Hearing, hearing: Hearing) -> Bool {
 // One of these has its commands, and two do if its command can read its words in two ways.
 spec fn is_shown_fully(all: Vocabulary, hearings: [Hearing], hearing: Hearing) -> Bool {
   (any shown in hearings { shown.kind == hearing.kind and stands_for(shown, hearing) })
-    and if hearing.kind == :duplicate and hearing.readings.first() is some(known) {
+    and if hearing.kind == :one_command and hearing.readings.first() is some(known) {
       shows_twice(hearings, known.command)
         or examples.has_one_reading_of(all, known.command, known.words())
     }

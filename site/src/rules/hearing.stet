@@ -4,7 +4,7 @@ import ./clashes { Index, collides_with, index_stays_fresh }
 import ./contexts { Id, is_situation }
 import ./examples
 import ./network { Spelling }
-import ./phrase { Anchors, Mark, Phrase, Token }
+import ./phrase { Anchors, Term, Phrase, Token }
 import ./proposals { reports }
 import ./readings { Reading, are_different, is_reading }
 import ./search { Match }
@@ -182,7 +182,7 @@ fn by_commands(all: Vocabulary, said: [Text], context: Id, index: Index) -> List
   }
 
   var trial = copy all
-  spoken = Phrase.of(said.map(word => Mark.word(word)), Anchors {})
+  spoken = Phrase.of(said.map(word => Term.word(word)), Anchors {})
   prove spoken.forms == [said.map(word => Token.word(word))]
   id = trial.save_command(none, Command { phrase: spoken, action: "", context })
   prove id == all.next_id and is_trial(all, trial, said, context)

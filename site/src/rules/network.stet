@@ -65,8 +65,8 @@ pub type Network {
 pub spec fn Network.knows(self, all: Vocabulary, id: Id) -> Bool {
   command = all.commands.get(id) else return false
   (every form in command.phrase.forms { has_form(@spelling, @states, id, form) })
-    and every mark in command.phrase.marks {
-      if mark is :slot(name) { @list_starts.has(name) }
+    and every term in command.phrase.terms {
+      if term is :slot(name) { @list_starts.has(name) }
     }
     and has_roots(self, all.lists)
 }

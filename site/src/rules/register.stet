@@ -34,8 +34,8 @@ pub fn Register.new() -> Register { Register { vocabulary: Vocabulary() } }
 spec fn is_unchanged(was: Vocabulary, now: Vocabulary, id: Id) -> Bool {
   was.commands.get(id) is some(command)
     and now.commands.get(id) == command
-    and every mark in command.phrase.marks {
-      if mark is :slot(name) { was.lists.get(name) == now.lists.get(name) }
+    and every term in command.phrase.terms {
+      if term is :slot(name) { was.lists.get(name) == now.lists.get(name) }
     }
 }
 
@@ -74,7 +74,7 @@ pub fn Register.revise(edit self, take revised: Vocabulary) {
 
 fn is_same(was: Vocabulary, now: Vocabulary, id: Id) -> Bool {
   command = was.commands.get(id) else return false
-  now.commands.get(id) == command and command.phrase.marks.all(mark => match mark {
+  now.commands.get(id) == command and command.phrase.terms.all(term => match term {
     :slot(name) => was.lists.get(name) == now.lists.get(name)
     else => true
   })

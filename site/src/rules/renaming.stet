@@ -2,13 +2,13 @@
 import ./clash { Clash, is_real }
 import ./clashes { Index, index_stays_fresh, is_clear }
 import ./contexts { Id }
-import ./phrase { Mark, Phrase }
+import ./phrase { Term, Phrase }
 import ./vocabulary { Command, Vocabulary }
 
 // One digit is then enough to pick any of them.
 const max_offers = 9
 
-// The marks of a phrase that a spare word takes the place of. If there are none, it goes in front.
+// The terms of a phrase that a spare word takes the place of. If there are none, it goes in front.
 pub data Target { from: Size, to: Size }
 
 // `clash` is one of the worst kind that the command would be in with this phrase.
@@ -20,13 +20,13 @@ pub data Advice { offers: List<Verdict> = [], turned_down: List<Verdict> = [] }
 pub fn targets(phrase: Phrase) -> List<Target> {
   // Renaming never takes away a slot or a bracket.
   claim result.size > 0 and every target in result {
-    target.from <= target.to <= phrase.marks.size
-      and every mark in phrase.marks[target.from..target.to] { mark is :word(_) }
+    target.from <= target.to <= phrase.terms.size
+      and every term in phrase.terms[target.from..target.to] { term is :word(_) }
   }
 
   var found = List<Target>(), from: Size = 0
-  for at in 0..=phrase.marks.size {
-    if phrase.marks.get(at) is some(:word(_)) { continue }
+  for at in 0..=phrase.terms.size {
+    if phrase.terms.get(at) is some(:word(_)) { continue }
     if at - from > 1 { found.push(Target { from, to: at }) }
     for single in from..at { found.push(Target { from: single, to: single + 1 }) }
     from = at + 1
@@ -36,7 +36,7 @@ pub fn targets(phrase: Phrase) -> List<Target> {
 }
 
 pub fn Target.words(self, phrase: Phrase) -> Text {
-  phrase.marks[@from..@to].map(mark => mark.text()).join(" ")
+  phrase.terms[@from..@to].map(term => term.text()).join(" ")
 }
 
 // Tries the spare words in a target's place, until enough of them have turned out to be safe.
@@ -47,7 +47,7 @@ pub fn advise(
   spare_words: [Text],
   others: Index,
 ) -> Advice {
-  require all.commands.has(id), target.from <= target.to <= all.commands[id].phrase.marks.size
+  require all.commands.has(id), target.from <= target.to <= all.commands[id].phrase.terms.size
   spec original = all.commands[id].phrase
 
   // Only the person's own words are offered, and never one for which a clash was found.
@@ -118,11 +118,11 @@ spec fn is_safe(all: Vocabulary, id: Id, offer: Verdict) -> Bool {
 }
 
 spec fn is_reworded(original: Phrase, target: Target, verdict: Verdict) -> Bool {
-  require target.from <= target.to <= original.marks.size
+  require target.from <= target.to <= original.terms.size
 
   verdict.phrase.anchors == original.anchors
-    and verdict.phrase.marks
-      == original.marks[..target.from] + as_marks(verdict.word) + original.marks[target.to..]
+    and verdict.phrase.terms
+      == original.terms[..target.from] + as_terms(verdict.word) + original.terms[target.to..]
 }
 
 spec fn is_fair(all: Vocabulary, id: Id, verdict: Verdict) -> Bool {
@@ -149,22 +149,22 @@ fn by_preference(all: Vocabulary, spare_words: [Text]) -> List<Text> {
 
 // The commands whose phrases have these words, one after another.
 pub fn users(all: Vocabulary, said: Str) -> List<Id> {
-  wanted = as_marks(said)
+  wanted = as_terms(said)
   all.commands.keys().filter(id => {
-    marks = all.commands[id].phrase.marks
-    any at in 0..marks.size { marks[at..].starts_with(wanted) }
+    terms = all.commands[id].phrase.terms
+    any at in 0..terms.size { terms[at..].starts_with(wanted) }
   })
 }
 
 fn replaced(phrase: Phrase, target: Target, said: Str) -> Phrase {
-  marks = phrase.marks[..target.from] + as_marks(said) + phrase.marks[target.to..]
-  Phrase.of(marks, phrase.anchors)
+  terms = phrase.terms[..target.from] + as_terms(said) + phrase.terms[target.to..]
+  Phrase.of(terms, phrase.anchors)
 }
 
-fn as_marks(said: Str) -> List<Mark> {
+fn as_terms(said: Str) -> List<Term> {
   spec words = said.bytes.parts(' ')
   claim result.size == words.size
-  claim every at, mark in result { mark is :word(word) and word == words[at] }
+  claim every at, term in result { term is :word(word) and word == words[at] }
 
-  said.split(' ').list().map(word => Mark.word(word))
+  said.split(' ').list().map(word => Term.word(word))
 }

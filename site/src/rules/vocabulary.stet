@@ -3,7 +3,7 @@ import json { Json }
 import unicode
 import ./action_slots { Slot }
 import ./contexts { Context, Contexts, Id, everywhere, is_inside, is_situation }
-import ./phrase { Mark, Phrase }
+import ./phrase { Term, Phrase }
 import ./word_lists { Entry, WordList }
 import ./words { Refusal, refusal }
 
@@ -152,9 +152,9 @@ fn Vocabulary.rename_list(edit self, from: Str, to: Str) {
 
   for id in users {
     edit command = @commands[id]
-    marks =
-      command.phrase.marks.map(mark => if mark == :slot(from) { Mark.slot(to) } else { copy mark })
-    command.phrase = Phrase.of(marks, command.phrase.anchors)
+    terms =
+      command.phrase.terms.map(term => if term == :slot(from) { Term.slot(to) } else { copy term })
+    command.phrase = Phrase.of(terms, command.phrase.anchors)
     command.action = action_slots.replaced(command.action, slot => if slot.list == from {
       Slot { ..slot, list: to }.text()
     } else {

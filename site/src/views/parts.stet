@@ -11,12 +11,12 @@ import ../store
 pub view PhraseText(phrase: Phrase) {
   <span class="spoken">
     if phrase.anchors.at_start { <span class="sign">"^"</span> }
-    for at, mark in phrase.marks key at {
+    for at, term in phrase.terms key at {
       {phrase.space_before(at)}
-      match mark {
+      match term {
         :word(word) => "{word}"
-        :slot(_) => <span class="slot">{mark.text()}</span>
-        :sign(_) => <span class="sign">{mark.text()}</span>
+        :slot(_) => <span class="slot">{term.text()}</span>
+        :sign(_) => <span class="sign">{term.text()}</span>
       }
     }
     if phrase.anchors.at_end { <span class="sign">"$"</span> }

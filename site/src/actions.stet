@@ -78,7 +78,7 @@ fn commands_for(row: Pick) -> List<Command<Action>> {
     :spare_word(word) => [deleting(:delete_spare_word(word))]
     :file(name) => [Command { id: :remove_file(name), label: "Remove", keys: "delete" }]
     :clash(key) => {
-      is_open = not store.current.overrides.has(key)
+      is_open = not store.current.marks.has(key)
       label = if is_open { "It’s deliberate" } else { "Reopen" }
       [Command { id: :set_deliberate(key, is_open), label, keys: "shift+d" }]
     }

@@ -80,7 +80,7 @@ fn replace_with(next: Register, notice: Str) {
     return
   }
 
-  store.change((edit it) => it = copy next) catch e { return store.report(e) }
+  store.change_register((edit it) => it = copy next) catch e { return store.report(e) }
   picking.clear()
   place.choose_context(everywhere)
   store.announce(notice)

@@ -19,7 +19,7 @@ test "someone starts their own register by pasting, and mends the lines that wer
   expect heading(tab) == "1 clash" and tab.is_visible("Everywhere: 4 commands, said in 4 ways")
 }
 
-test "a backup brings everything back, overrides included" {
+test "a backup brings everything back, marks included" {
   tab = open_tab("/")
   tab.click(css(".clash:nth-of-type(1) header button"))
   tab.click("Download a backup")

@@ -8,7 +8,7 @@ import ./rules/vocabulary { Vocabulary }
 // Opens the page on a register of the test's own, in place of the sample.
 pub fn open_with(all: Vocabulary, spare_words: Str = "") -> BrowserTab {
   var saved = Register()
-  saved.revise(all)
+  saved.set_vocabulary(all)
   saved.add_spare_words(spare_words)
   open_saved(json.encode(saved))
 }

@@ -62,7 +62,7 @@ task guard_unsaved {
 }
 
 // Saves a change as one step for Undo.
-pub fn change<R: Owned>(make_change: pure fn(edit Register) -> R fails Refusal) -> R {
+pub fn change_register<R: Owned>(make_change: pure fn(edit Register) -> R fails Refusal) -> R {
   before = copy @current
   outcome = write((edit it) => make_change(edit it))
   if @current != before { @history.record(before) }
@@ -101,33 +101,33 @@ pub fn announce(notice: Str) {
   }
 }
 
-// Changes the vocabulary, and says so, along with any overrides that the change has ended.
-pub fn revise<R: Owned>(
+// Changes the vocabulary, and says so, along with any marks that the change has ended.
+pub fn change_vocabulary<R: Owned>(
   notice: Str,
   make_change: pure fn(edit Vocabulary) -> R fails Refusal,
 ) -> R {
-  overrides = Set.of(@current.overrides)
-  outcome = change((edit it) => it.change((edit all) => make_change(edit all)))
-  announce(if lapse_warning(overrides) is some(warning) { "{notice} {warning}" } else { notice })
+  marks = Set.of(@current.marks)
+  outcome = change_register((edit it) => it.change_vocabulary((edit all) => make_change(edit all)))
+  announce(if lapse_warning(marks) is some(warning) { "{notice} {warning}" } else { notice })
   outcome
 }
 
-// With too many clashes, there's no telling which of these earlier overrides still have one.
-fn lapse_warning(overrides: Set<Key>) -> Text? {
+// With too many clashes, there's no telling which of these earlier marks still have one.
+fn lapse_warning(marks: Set<Key>) -> Text? {
   :listed(open) = @open_clashes else {
-    ended = overrides.size - Set.of(@current.overrides).size
+    ended = marks.size - Set.of(@current.marks).size
     if ended == 0 { return none }
     return "{ended.with_noun("deliberate mark has", "deliberate marks have")} ended."
   }
 
-  reopened = open.count(found => overrides.has(found.key()))
+  reopened = open.count(found => marks.has(found.key()))
   if reopened == 0 { return none }
   "{reopened.with_noun("deliberate clash is", "deliberate clashes are")} open again."
 }
 
 // The same, for a change that has no form in which to show a refusal.
 pub fn attempt(notice: Str, make_change: pure fn(edit Vocabulary) fails Refusal) {
-  revise(notice, (edit all) => make_change(edit all)) catch e { report(e) }
+  change_vocabulary(notice, (edit all) => make_change(edit all)) catch e { report(e) }
 }
 
 pub fn remove_command(id: Id) {
@@ -153,8 +153,9 @@ pub fn remove_context(id: Id) -> Bool {
 }
 
 pub fn paste(context: Id, lines: Str) -> Outcome {
-  outcome =
-    change((edit it) => it.change((edit all) => pasting.add_lines(edit all, context, lines)))
+  outcome = change_register(
+    (edit it) => it.change_vocabulary((edit all) => pasting.add_lines(edit all, context, lines))
+  )
 
   skipped = if outcome.known > 0 { ", and skipped {outcome.known} that you had" } else { "" }
   announce("Added {outcome.added.with_noun("command", "commands")}{skipped}.")
@@ -162,7 +163,7 @@ pub fn paste(context: Id, lines: Str) -> Outcome {
 }
 
 pub fn import_files(chosen: [Chosen]) {
-  taken = change((edit it) => it.import_files(chosen)).files.size
+  taken = change_register((edit it) => it.import_files(chosen)).files.size
   announce("Imported {taken.with_noun("file", "files")}.")
 }
 
@@ -183,16 +184,16 @@ pub fn remove_file(file: Text) {
     return
   }
 
-  change((edit it) => it.remove_file(file)) catch e { return report(e) }
+  change_register((edit it) => it.remove_file(file)) catch e { return report(e) }
   announce("Removed {file}.")
 }
 
 pub fn remove_spare_word(word: Str) {
-  change((edit it) => it.spare_words.retain(other => other != word)) catch e { report(e) }
+  change_register((edit it) => it.spare_words.retain(other => other != word)) catch e { report(e) }
 }
 
 pub fn set_deliberate(key: Key, is_deliberate: Bool) {
-  change((edit it) => it.set_deliberate(key, is_deliberate)) catch e { return report(e) }
+  change_register((edit it) => it.set_deliberate(key, is_deliberate)) catch e { return report(e) }
   announce(
     if is_deliberate {
       "Marked as deliberate. It stays silent until one of its commands changes."

@@ -119,7 +119,7 @@ test "undoing all that wasn't saved brings in the other tab's work, and ends Red
 // saved.
 fn save_unheard(tab: BrowserTab) -> Text {
   var theirs = tab.stored(:local, "register").map(it => register.read(it)) else sample_register
-  _ = theirs.change((edit all) => rules.add(edit all, "precious"))
+  _ = theirs.change_vocabulary((edit all) => rules.add(edit all, "precious"))
   text = json.encode(theirs)
   tab.store(:local, "register", text, is_heard: false)
   text

@@ -74,7 +74,7 @@ test "a saved register with too many clashes opens, and can be edited and backed
 test "an edit says which marks it ended, even with too many clashes to list" {
   set_time_limit(2m)
   var saved = Register()
-  saved.revise(rules.crowd(30))
+  saved.set_vocabulary(rules.crowd(30))
   saved.set_deliberate(Key { kind: :duplicate, commands: [2, 13] }, true)
   tab = open_with(Vocabulary())
   tab.store(:local, "register", json.encode(saved))

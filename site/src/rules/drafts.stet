@@ -40,7 +40,7 @@ pub fn Draft.preview(self, register: Register, others: Index) -> Preview {
     every kind: Kind {
       every example: Match {
         if collides_with(result.vocabulary, result.id, kind, example) {
-          reports(result.clashes, kind, example) or any key in register.overrides {
+          reports(result.clashes, kind, example) or any key in register.marks {
             key.covers(kind, example.commands())
               and are_unchanged(register.vocabulary, result.vocabulary, key)
           }
@@ -50,7 +50,7 @@ pub fn Draft.preview(self, register: Register, others: Index) -> Preview {
   }
 
   var revised = copy register
-  id = revised.change((edit all) => @save(edit all))
+  id = revised.change_vocabulary((edit all) => @save(edit all))
   found = revised.open(clashes.involving(revised.vocabulary, id, others))
   Preview { vocabulary: revised.vocabulary, id, clashes: found }
 }

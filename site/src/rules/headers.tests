@@ -45,7 +45,7 @@ test "other header lines make a switch, and a header with “not” leaves out i
 
 test "a context of mine is used as it is, and is still found once it's renamed and moved" {
   var mine = Register()
-  (code, web) = mine.change(
+  (code, web) = mine.change_vocabulary(
     (edit all) => (
       all.save_context(none, Context { name: "VSCode", parent: everywhere }),
       all.save_context(none, Context { name: "Web", parent: everywhere }),
@@ -54,7 +54,11 @@ test "a context of mine is used as it is, and is still found once it's renamed a
   mine.import_files([file("a.talon", "app: vscode / app: VSCODE / - / go: x")])
   expect listed(mine) == ["3 VSCode: go: x"] and mine.vocabulary.contexts[code].group == ""
 
-  _ = mine.change((edit all) => all.save_context(code, Context { name: "Editor", parent: web }))
+  _ = mine.change_vocabulary((edit all) => all.save_context(code, Context {
+    name: "Editor",
+    parent: web,
+  }))
+
   mine.import_files([file("b.talon", "app: vscode / os: mac / - / stop: x")])
   expect listed(mine) == ["3 Web › Editor: go: x", "5 Web › Editor › mac: stop: x"]
 }
@@ -86,7 +90,7 @@ test "a pattern for systems clashes with a system under another parent" {
 test "a pattern's context that's in a group stays there" {
   files = [file("a.talon", "app: /fire/ / - / back: x")]
   var mine = imported(files)
-  _ = mine.change((edit all) => all.contexts[1].group = "app")
+  _ = mine.change_vocabulary((edit all) => all.contexts[1].group = "app")
   was = copy mine
   expect counts(mine.import_files(files)) == "+0 ~0 =1 -0" and mine == was
 }
@@ -96,13 +100,17 @@ test "a register that was saved with a renamed system has its clash" {
 }
 
 fn edit_context(edit mine: Register, id: Id, name: Str, parent: Id, group: Str) {
-  _ = mine.change((edit all) => all.save_context(id, Context { name, parent, group }))
+  _ = mine.change_vocabulary((edit all) => all.save_context(id, Context { name, parent, group }))
 }
 
 test "a context that's been given another system's name isn't taken for it" {
   var mine = imported([file("a.talon", "os: mac / - / save: x")])
   edit_context(edit mine, 1, "linux", everywhere, "os")
-  _ = mine.change((edit all) => all.save_context(none, Context { name: "Linux (os)", parent: 0 }))
+  _ = mine.change_vocabulary((edit all) => all.save_context(none, Context {
+    name: "Linux (os)",
+    parent: 0,
+  }))
+
   mine.import_files([file("b.talon", "os: linux / - / save: y")])
   expect listed(mine) == ["2 linux: save: x", "5 linux (os 2): save: y"]
     and open_clashes(mine) == []
@@ -168,7 +176,12 @@ test "a context of mine isn't used for one key while it's in another's group" {
   (group, is_used) =
     each(("app", false), (" OS", false), ("code.language", true), ("language", true), ("", true))
   var mine = Register()
-  _ = mine.change((edit all) => all.save_context(none, Context { name: "Stata", parent: 0, group }))
+  _ = mine.change_vocabulary((edit all) => all.save_context(none, Context {
+    name: "Stata",
+    parent: 0,
+    group,
+  }))
+
   mine.import_files([file("a.talon", "code.language: stata / - / go: x")])
   expect listed(mine)[0]
     == if is_used { "2 Stata: go: x" } else { "3 stata (code.language): go: x" }
@@ -176,7 +189,11 @@ test "a context of mine isn't used for one key while it's in another's group" {
 
 test "a switch of mine is kept for the first key that leads to it" {
   var mine = Register()
-  _ = mine.change((edit all) => all.save_context(none, Context { name: "Stata", parent: 0 }))
+  _ = mine.change_vocabulary((edit all) => all.save_context(none, Context {
+    name: "Stata",
+    parent: 0,
+  }))
+
   mine.import_files(stata_files([1, 0, 2, 3])[..2])
   expect listed(mine) == ["2 Stata: run it: y", "4 stata (app): do edit: x"]
 }

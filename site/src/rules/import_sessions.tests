@@ -129,7 +129,7 @@ fn expect_true_report(was: Register, now: Register, report: Report) {
   expect report.changed == before.count((id, it) => after.has(id) and after[id] != it)
   expect report.added + report.changed + report.unchanged
     == shown_lines(now).count((_, source) => report.files.has(source.file))
-  expect report.ended_marks == was.overrides.count(key => not now.overrides.has(key))
+  expect report.ended_marks == was.marks.count(key => not now.marks.has(key))
 }
 
 // Returns the report of each import.
@@ -156,7 +156,7 @@ fn run_session(seed: u64) -> List<Report> {
     for _ in 0..rng.below(4) {
       var all = copy mine.vocabulary
       edit_by_hand(edit all, edit rng) catch _ { continue }
-      mine.revise(all)
+      mine.set_vocabulary(all)
     }
 
     reports.push(report)
@@ -203,7 +203,7 @@ fn type_by_hand(edit mine: Register, edit rng: Rng) {
     else => all.save_command(none, typed)
   }
 
-  mine.revise(all)
+  mine.set_vocabulary(all)
 }
 
 // Each command that shows one of these files, with its line.
@@ -242,9 +242,7 @@ fn expect_fair_stand_ins(was: Register, now: Register, report: Report) {
   }
 
   expect report.stand_ins == typed.count(id => report.files.has(after.get(id)?.file else ""))
-  expect was.overrides.all(
-    key => now.overrides.has(key) or key.commands.any(id => not typed.has(id))
-  )
+  expect was.marks.all(key => now.marks.has(key) or key.commands.any(id => not typed.has(id)))
 }
 
 // Returns the report of each import.

@@ -17,7 +17,7 @@ test "an edit to one command doesn't cost another its label" {
   var mine = imported([original])
   was = listed(mine)
   edited = command(each("run", "walk"), action: "a")
-  _ = mine.change((edit all) => all.save_command(1, edited))
+  _ = mine.change_vocabulary((edit all) => all.save_command(1, edited))
   expect counts(mine.import_files([original])) == "+0 ~1 =2 -0" and listed(mine) == was
 }
 

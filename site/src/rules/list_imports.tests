@@ -17,7 +17,7 @@ fn left_out(report: Report) -> List<Text> { report.left_out.map(it => "{it.file}
 
 test "a name goes to me, then to the file that has it, and then to the first in name order" {
   var mine = Register()
-  _ = mine.change((edit all) => add_list(edit all, "x", "own"))
+  _ = mine.change_vocabulary((edit all) => add_list(edit all, "x", "own"))
   mine.import_files([list_file("m", "y")])
   report = mine.import_files([
     list_file("d", "z"), list_file("c", "z"), list_file("m", "y"), list_file("b", "y"),
@@ -64,11 +64,12 @@ test "a list only takes a new name if all its commands are imported along with i
 test "a mark ends when an imported list changes, but not when its entries only move" {
   var mine = Register()
   mine.import_files([list_file("a", "x", "air / bat")])
-  commands = mine.change((edit all) => [add(edit all, `go {x}`), add(edit all, "go air")])
+  commands =
+    mine.change_vocabulary((edit all) => [add(edit all, `go {x}`), add(edit all, "go air")])
   mine.set_deliberate(Key { kind: :duplicate, commands }, true)
   (entries, remark, ended) =
     each(("bat / # / air", "Unchanged.", 0), ("air / bat: b", "Changed.", 1))
   report = mine.import_files([list_file("a", "x", entries)])
   expect report.lists[0].remark == remark
-  expect report.ended_marks == ended and mine.overrides.size == 1 - ended
+  expect report.ended_marks == ended and mine.marks.size == 1 - ended
 }

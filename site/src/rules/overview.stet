@@ -17,7 +17,7 @@ pub table Filter | label: Str     | kind: Kind? {
 }
 
 spec fn is_under(register: Register, found: Clash, filter: Filter) -> Bool {
-  is_open = not register.overrides.has(found.key())
+  is_open = not register.marks.has(found.key())
   match filter {
     :open => is_open
     :duplicates => is_open and found.kind == :duplicate
@@ -32,15 +32,13 @@ pub fn filtered(register: Register, clashes: [Clash], filter: Filter) -> List<Cl
   claim result == clashes.filter(found => is_under(register, found, filter))
 
   // A deliberate clash shows up nowhere but under its own filter, and no other is ever hidden.
-  claim every found in result {
-    register.overrides.has(found.key()) == (filter == :deliberate)
-  }
+  claim every found in result { register.marks.has(found.key()) == (filter == :deliberate) }
 
   claim if filter == :open {
-    every found in clashes { register.overrides.has(found.key()) or result.has(found) }
+    every found in clashes { register.marks.has(found.key()) or result.has(found) }
   }
 
-  silent = Set.of(register.overrides)
+  silent = Set.of(register.marks)
   clashes.filter(found => {
     is_kind = filter.kind is none or filter.kind == found.kind
     is_kind and silent.has(found.key()) == (filter == :deliberate)

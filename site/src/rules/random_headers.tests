@@ -94,7 +94,7 @@ fn rename_one(edit mine: Register, edit rng: Rng) {
   if ids.is_empty() { return }
   id = ids[rng.below(ids.size)]
   name = if rng.below(3) == 0 { "mine" } else { draw_value(edit rng).written }
-  _ = mine.change((edit all) => all.save_context(id, Context {
+  _ = mine.change_vocabulary((edit all) => all.save_context(id, Context {
     ..all.contexts[id],
     name,
   })) catch e {
@@ -126,7 +126,7 @@ test "contexts that I made in those groups hide no clash and add none, whatever 
   var rng = random.new(seed), mine = Register()
   for n in 0..3 {
     made = Context { name: "n{n}", parent: everywhere, group: keys[rng.below(3)] }
-    _ = mine.change((edit all) => all.save_context(none, made))
+    _ = mine.change_vocabulary((edit all) => all.save_context(none, made))
   }
 
   files = draw_files(edit rng)

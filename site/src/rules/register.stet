@@ -11,21 +11,22 @@ import ./sources { Sources, spares_commands, spares_lists, spares_stand_ins }
 import ./vocabulary { Vocabulary }
 import ./words { Refusal, refusal }
 
-// Other files can't write the vocabulary, so every change to it goes through `revise`.
+// Other files can't write the vocabulary, so every change to it goes through `set_vocabulary`.
 pub type Register {
   pub readonly vocabulary: Vocabulary,
-  pub readonly overrides: List<Key> = [],
+  // The clashes that are marked as deliberate, which SPEC.md and a saved register call overrides.
+  pub readonly marks: List<Key> = [],
   pub spare_words: List<Text> = [],
   pub readonly sources: Sources = Sources {},
 }
-  // Whatever is done to a register, no override outlives a change to one of its commands.
+  // Whatever is done to a register, no mark outlives a change to one of its commands.
   claim every method {
-    every key in @overrides {
+    every key in @marks {
       identical(@vocabulary, old @vocabulary) or are_unchanged(old @vocabulary, @vocabulary, key)
     }
   }
 
-pub Register is Json
+pub Register is Json { marks as "overrides" }
 
 pub fn Register.new() -> Register { Register { vocabulary: Vocabulary() } }
 
@@ -43,24 +44,23 @@ pub spec fn are_unchanged(was: Vocabulary, now: Vocabulary, key: Key) -> Bool {
   every id in key.commands { is_unchanged(was, now, id) }
 }
 
-// An override that lapses is gone for good, even if the command is later changed back.
-pub fn Register.revise(edit self, take revised: Vocabulary) {
+// A mark that lapses is gone for good, even if the command is later changed back.
+pub fn Register.set_vocabulary(edit self, take revised: Vocabulary) {
   claim identical(@vocabulary, revised) and @spare_words == old @spare_words
   claim every key: Key {
-    @overrides.has(key)
-      == ((old @overrides).has(key) and are_unchanged(old @vocabulary, revised, key))
+    @marks.has(key) == ((old @marks).has(key) and are_unchanged(old @vocabulary, revised, key))
   }
 
   // So a clash stays silent just if it was, and none of the commands in it has changed.
   claim every found: Clash {
-    @overrides.has(found.key())
-      == ((old @overrides).has(found.key()) and every id: Id {
+    @marks.has(found.key())
+      == ((old @marks).has(found.key()) and every id: Id {
         if found.involves(id) { is_unchanged(old @vocabulary, revised, id) }
       })
   }
 
-  // No new way to say a command can hide behind an old override.
-  claim every key in @overrides {
+  // No new way to say a command can hide behind an old mark.
+  claim every key in @marks {
     every reading: Reading {
       if key.commands.has(reading.command) and is_reading(revised, reading) {
         is_reading(old @vocabulary, reading)
@@ -68,7 +68,7 @@ pub fn Register.revise(edit self, take revised: Vocabulary) {
     }
   }
 
-  @overrides = @overrides.filter(key => key.commands.all(id => is_same(@vocabulary, revised, id)))
+  @marks = @marks.filter(key => key.commands.all(id => is_same(@vocabulary, revised, id)))
   @vocabulary = revised
 }
 
@@ -81,23 +81,23 @@ fn is_same(was: Vocabulary, now: Vocabulary, id: Id) -> Bool {
 }
 
 // Makes a change to the vocabulary. One that's refused leaves everything as it was.
-pub fn Register.change<R: Owned>(
+pub fn Register.change_vocabulary<R: Owned>(
   edit self,
   make_change: pure fn(edit Vocabulary) -> R fails Refusal,
 ) -> R {
   claim if fails { identical(self, old self) }
-  claim every key in @overrides { (old @overrides).has(key) }
-  claim every key in old @overrides {
-    if are_unchanged(old @vocabulary, @vocabulary, key) { @overrides.has(key) }
+  claim every key in @marks { (old @marks).has(key) }
+  claim every key in old @marks {
+    if are_unchanged(old @vocabulary, @vocabulary, key) { @marks.has(key) }
   }
 
   var revised = copy @vocabulary
   outcome = make_change(edit revised)
-  @revise(revised)
+  @set_vocabulary(revised)
   outcome
 }
 
-// The vocabulary is revised just once, so a mark can't end because of a step on the way.
+// The vocabulary is set just once, so a mark can't end because of a step on the way.
 pub fn Register.import_files(edit self, chosen: [Chosen]) -> ignorable Report {
   claim if fails { identical(self, old self) }
 
@@ -114,17 +114,17 @@ pub fn Register.import_files(edit self, chosen: [Chosen]) -> ignorable Report {
   // A mark ends just if one of its commands changes.
   claim if succeeds {
     every key: Key {
-      @overrides.has(key)
-        == ((old @overrides).has(key) and are_unchanged(old @vocabulary, @vocabulary, key))
+      @marks.has(key)
+        == ((old @marks).has(key) and are_unchanged(old @vocabulary, @vocabulary, key))
     }
   }
 
   var revised = copy @vocabulary, from = copy @sources
   report = importing.bring_in(edit revised, edit from, chosen)
-  marks = @overrides.size
-  @revise(revised)
+  marks_before = @marks.size
+  @set_vocabulary(revised)
   @sources = from
-  Report { ..report, ended_marks: marks - @overrides.size }
+  Report { ..report, ended_marks: marks_before - @marks.size }
 }
 
 pub fn Register.remove_file(edit self, file: Text) {
@@ -140,26 +140,24 @@ pub fn Register.remove_file(edit self, file: Text) {
 
   var revised = copy @vocabulary, from = copy @sources
   importing.take_out(edit revised, edit from, file)
-  @revise(revised)
+  @set_vocabulary(revised)
   @sources = from
 }
 
 // Marks one clash as deliberate, or takes the mark off.
 pub fn Register.set_deliberate(edit self, key: Key, is_deliberate: Bool) {
-  claim @overrides.has(key) == is_deliberate and identical(@vocabulary, old @vocabulary)
-  claim every other: Key {
-    other == key or @overrides.has(other) == (old @overrides).has(other)
-  }
+  claim @marks.has(key) == is_deliberate and identical(@vocabulary, old @vocabulary)
+  claim every other: Key { other == key or @marks.has(other) == (old @marks).has(other) }
 
-  @overrides.retain(other => other != key)
-  if is_deliberate { @overrides.push(key) }
+  @marks.retain(other => other != key)
+  if is_deliberate { @marks.push(key) }
 }
 
 // Returns the clashes that call for attention.
 pub fn Register.open(self, clashes: [Clash]) -> List<Clash> {
-  claim result == clashes.filter(found => not @overrides.has(found.key()))
+  claim result == clashes.filter(found => not @marks.has(found.key()))
 
-  silent = Set.of(@overrides)
+  silent = Set.of(@marks)
   clashes.filter(found => not silent.has(found.key()))
 }
 

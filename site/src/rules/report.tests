@@ -14,7 +14,7 @@ fn lost(mine: Register, chosen: Chosen) -> List<Text> {
 fn edited(said: Str, context: Id, action: Str) -> Register {
   var mine = Register()
   mine.import_files([code("save: x")])
-  _ = mine.change((edit all) => all.save_command(2, command(said, context, action)))
+  _ = mine.change_vocabulary((edit all) => all.save_command(2, command(said, context, action)))
   mine
 }
 
@@ -46,7 +46,7 @@ test "an edit that the file has caught up with is no longer mine" {
 test "a deletion is an edit too, with or without its context" {
   var mine = edited("save", 1, "x")
   with_context = each(true, false)
-  mine.change((edit all) => if with_context {
+  mine.change_vocabulary((edit all) => if with_context {
     all.remove_context(1)
   } else {
     all.remove_command(2)
@@ -62,12 +62,14 @@ test "each edit to an imported list is named, unless the file agrees with it" {
   mine.import_files([list])
   expect lost(mine, file("a.talon-list", "list: user.z / - / cap")) == []
 
-  _ = mine.change((edit all) => all.save_list(1, "y", word_lists.read_entries("air: A\ncap")))
+  _ = mine.change_vocabulary(
+    (edit all) => all.save_list(1, "y", word_lists.read_entries("air: A\ncap"))
+  )
   expect lost(mine, list) == [
     "x: Your name for it, “y”, would go. Your value “A” for “air” would become “a”. You deleted “bat”, and it would come back. Your entry “cap” would be removed.",
   ]
   expect lost(mine, file("a.talon-list", "list: user.y / - / cap / air: A / drum")) == []
 
-  mine.change((edit all) => all.remove_list(1))
+  mine.change_vocabulary((edit all) => all.remove_list(1))
   expect lost(mine, list) == ["x: You deleted it, and it would come back."]
 }

@@ -33,7 +33,7 @@ fn assemble() -> Register {
   }
 
   var sample = Register()
-  sample.revise(all)
+  sample.set_vocabulary(all)
   sample.add_spare_words(spare_words)
 
   // A terminal copies and pastes with keys of its own, so those two clashes are meant.

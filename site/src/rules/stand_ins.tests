@@ -11,7 +11,7 @@ fn with_typed(lines: Str) -> Register {
   var mine = Register()
   for line in lines.split_text(" / ") {
     (said, action) = line.cut(':')
-    _ = mine.change((edit all) => add(edit all, said, action: (action else "").trim()))
+    _ = mine.change_vocabulary((edit all) => add(edit all, said, action: (action else "").trim()))
   }
 
   mine
@@ -33,7 +33,7 @@ fn lines(mine: Register) -> Text {
 
 test "a line can have a stand-in in each of its contexts, and mine keeps its mark" {
   var mine = Register()
-  marked = mine.change((edit all) => {
+  marked = mine.change_vocabulary((edit all) => {
     add_list(edit all, "letter", "air\nbat")
     code = all.save_context(none, Context { name: "vscode", parent: everywhere, group: "app" })
     [add(edit all, `press {letter}`, code, "key(letter)"), add(edit all, "press air", action: "x")]
@@ -71,7 +71,7 @@ test "each of mine stands for one line, by name order and line, and the oldest f
 test "a copy that's already imported isn't merged with mine, until its file is removed" {
   var mine = Register()
   mine.import_files([a("save: x")])
-  _ = mine.change((edit all) => add(edit all, "save", action: "x"))
+  _ = mine.change_vocabulary((edit all) => add(edit all, "save", action: "x"))
   expect counts(mine.import_files([a("save: x")])) == "+0 ~0 =1 -0"
   expect lines(mine) == "1=a1 2"
   mine.remove_file("a.talon")
@@ -120,7 +120,7 @@ test "mine follows its own line among repeats, and costs the others no label" {
 test "one that I edit leaves its line, and is free for another" {
   var mine = with_typed("save: x")
   mine.import_files([a("save: x")])
-  _ = mine.change((edit all) => all.save_command(1, command("save", action: "y")))
+  _ = mine.change_vocabulary((edit all) => all.save_command(1, command("save", action: "y")))
   expect lines(mine) == "1"
   (next, shown) = each((a("save: x"), "1 2=a1"), (a("save: y"), "1=a1"), (b("save: y"), "1=b1"))
   expect mine.import_files([next]).lost_edits == [] and lines(mine) == shown
@@ -131,12 +131,12 @@ test "a deleted command is only said to come back if none of mine takes its line
   var mine = with_typed("save: x")
   mine.import_files([a("save: x / save: x")])
   deleted = each(1, 2)
-  mine.change((edit all) => all.remove_command(deleted))
+  mine.change_vocabulary((edit all) => all.remove_command(deleted))
   var retyped = copy mine
   expect mine.import_files([a("save: x / save: x")]).lost_edits.map(it => copy it.remark)
     == ["You deleted it, and it would come back."]
 
-  _ = retyped.change((edit all) => add(edit all, "save", action: "x"))
+  _ = retyped.change_vocabulary((edit all) => add(edit all, "save", action: "x"))
   report = retyped.import_files([a("save: x / save: x")])
   expect report.added == 0 and report.lost_edits == []
 }

@@ -27,7 +27,10 @@ pub view CommandEditor(original: Draft) {
 
   fn save() {
     finished = copy @draft
-    _ = store.revise("Saved the command.", (edit all) => finished.save(edit all)) catch e {
+    _ = store.change_vocabulary(
+      "Saved the command.",
+      (edit all) => finished.save(edit all),
+    ) catch e {
       @problem = e.message
       return
     }

@@ -37,7 +37,7 @@ test "a phrase with a mistake isn't saved, and Cancel leaves nothing behind" {
   expect tab.value("Phrase") == ""
 }
 
-test "an override survives a save that changes nothing, and lapses at one that does" {
+test "a mark survives a save that changes nothing, and lapses at one that does" {
   tab = open_tab("/")
   tab.click("Deliberate 2")
   tab.click("Edit at")

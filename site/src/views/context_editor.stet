@@ -28,7 +28,7 @@ pub view ContextEditor(id: Id?, original: Context) {
   fn save() {
     (saved_id, finished) = (id, copy @context)
     place.choose_context(
-      store.revise(
+      store.change_vocabulary(
         "Saved the context.",
         (edit all) => all.save_context(saved_id, finished),
       ) catch e {

@@ -14,7 +14,7 @@ pub view ListEditor(id: Id?, original_name: Str, original_lines: Str) {
     (saved_id, new_name) = (id, @name.trim().lower_ascii())
     {
       entries = word_lists.read_entries(@lines)
-      _ = store.revise(
+      _ = store.change_vocabulary(
         "Saved the word list.",
         (edit all) => all.save_list(saved_id, new_name, entries),
       )
@@ -26,7 +26,7 @@ pub view ListEditor(id: Id?, original_name: Str, original_lines: Str) {
 
   fn remove(known: Id) {
     {
-      store.revise("Deleted the word list.", (edit all) => all.remove_list(known))
+      store.change_vocabulary("Deleted the word list.", (edit all) => all.remove_list(known))
       dialogs.close()
     } catch e {
       @problem = e.message

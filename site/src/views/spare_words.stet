@@ -21,7 +21,7 @@ pub view SpareWords() {
 
   fn add() {
     offered = copy @typed
-    store.change((edit it) => it.add_spare_words(offered)) catch e {
+    store.change_register((edit it) => it.add_spare_words(offered)) catch e {
       @problem = e.message
       return
     }

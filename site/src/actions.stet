@@ -1,9 +1,9 @@
 // All that can be done by a key. The keys, the palette and the bar at the bottom share these lists.
 import widgets/shortcuts { Command }
 import ./backups
+import ./browsing { Tab }
 import ./dialogs
 import ./picking { Pick }
-import ./place { Tab }
 import ./rules/clash { Key }
 import ./rules/contexts { Id, everywhere }
 import ./store
@@ -118,9 +118,9 @@ pub action run(chosen: Action) {
       Window.focus("main")
     }
     :show(:try_phrase) => go_to_field(:try_phrase)
-    :show(tab) => place.choose_tab(tab)
-    :turn_page(step) => place.turn_page(step)
-    :next_filter => place.next_filter()
+    :show(tab) => browsing.choose_tab(tab)
+    :turn_page(step) => browsing.turn_page(step)
+    :next_filter => browsing.next_filter()
     :search => go_to_field(:commands)
     :new_command => dialogs.new_command()
     :new_context => dialogs.new_context()
@@ -136,6 +136,6 @@ pub action run(chosen: Action) {
 }
 
 fn go_to_field(tab: Tab) {
-  place.choose_tab(tab)
+  browsing.choose_tab(tab)
   Window.focus_match("main input", 0)
 }

@@ -4,8 +4,8 @@ import widgets/tabs
 import widgets/toasts
 import widgets/tooltips
 import ./actions
+import ./browsing { Tab }
 import ./dialogs
-import ./place { Tab }
 import ./views/clash_list { ClashList }
 import ./views/command_editor { CommandEditor }
 import ./views/command_table { CommandTable }
@@ -47,13 +47,13 @@ view Panels() {
       id="panels"
       aria-label="Views"
       items={Tab.all}
-      selected={place.tab}
-      on.select={place.choose_tab(value)}
+      selected={browsing.tab}
+      on.select={browsing.choose_tab(value)}
     >
       view label(tab) { "{tab.label}" }
     </tabs.Tabs>
     <tabs.Panel id="panels">
-      match place.tab {
+      match browsing.tab {
         :clashes => <ClashList/>
         :commands => <CommandTable/>
         :lists => <ListCards/>

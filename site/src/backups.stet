@@ -4,8 +4,8 @@ import json
 import storage
 import widgets/dialog
 import widgets/toasts
+import ./browsing
 import ./picking
-import ./place
 import ./rules/contexts { everywhere }
 import ./rules/register { Register }
 import ./store
@@ -82,6 +82,6 @@ fn replace_with(next: Register, notice: Str) {
 
   store.change_register((edit it) => it = copy next) catch e { return store.report(e) }
   picking.clear()
-  place.choose_context(everywhere)
+  browsing.choose_context(everywhere)
   store.announce(notice)
 }

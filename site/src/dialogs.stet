@@ -1,5 +1,5 @@
 // Which dialog is open, if any.
-import ./place
+import ./browsing
 import ./rules/contexts { Context, Id }
 import ./rules/drafts { Draft }
 import ./rules/word_lists
@@ -28,13 +28,13 @@ task close_when_orphaned {
 }
 
 pub fn new_command() {
-  @shown = :command(Draft { id: none, context: place.context })
+  @shown = :command(Draft { id: none, context: browsing.context })
 }
 
 pub fn edit_command(id: Id) { @shown = command_editor(id) else return }
 
 pub fn new_context() {
-  @shown = :context(none, Context { name: "", parent: place.context })
+  @shown = :context(none, Context { name: "", parent: browsing.context })
 }
 
 pub fn edit_context(id: Id) { @shown = context_editor(id) else return }

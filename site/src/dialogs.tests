@@ -11,7 +11,7 @@ data Field { label: Text, name: Text, typed: Text }
 
 const phrase_field = Field { label: "a g", name: "Phrase", typed: "zap" }
 const action_field = Field { label: "a g", name: "Action", typed: "ctrl-s" }
-const place_field = Field { label: "a g", name: "Active in", typed: "Browser" }
+const active_in_field = Field { label: "a g", name: "Active in", typed: "Browser" }
 const context_name = Field { label: "a e", name: "Name", typed: "Call" }
 const context_parent = Field { label: "a e", name: "Inside", typed: "Browser" }
 const list_name = Field { label: "a f", name: "Name", typed: "count" }
@@ -33,8 +33,8 @@ test "every editor asks before it replaces another tab's version of its row" {
   (tab, other) = (open_desk(), open_tab("/"))
   (ours, theirs) = each(
     (phrase_field, action_field),
-    (action_field, place_field),
-    (place_field, phrase_field),
+    (action_field, active_in_field),
+    (active_in_field, phrase_field),
     (context_name, context_parent),
     (context_parent, context_name),
     (list_name, list_entries),
@@ -92,7 +92,7 @@ fn start_typing(tab: BrowserTab) -> Text {
   field = each(
     some(phrase_field),
     some(action_field),
-    some(place_field),
+    some(active_in_field),
     some(context_name),
     some(context_parent),
     some(context_group),

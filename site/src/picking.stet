@@ -1,5 +1,5 @@
 // Picks a row when its label is typed, which a voice user does by spelling it.
-import ./place
+import ./browsing
 import ./rules/clash { Key }
 import ./rules/contexts { Id }
 import ./rules/labels
@@ -29,8 +29,8 @@ fn lettered_rows() -> List<(Text, Pick)> {
 }
 
 fn numbered_rows() -> List<(Text, Pick)> {
-  picks: List<Pick> = match place.tab {
-    :clashes => place.shown_clashes.map(found => Pick.clash(found.key()))
+  picks: List<Pick> = match browsing.tab {
+    :clashes => browsing.shown_clashes.map(found => Pick.clash(found.key()))
     :spare_words => store.current.spare_words.map(word => Pick.spare_word(word))
     :files => store.current.sources.files.map(name => Pick.file(name))
     else => []
@@ -72,8 +72,8 @@ action forget_after_a_pause() {
 
 fn pick(row: Pick) {
   @chosen = row
-  if row is :context(id) { place.choose_context(id) }
-  if row is :list(_) { place.choose_tab(:lists) }
+  if row is :context(id) { browsing.choose_context(id) }
+  if row is :list(_) { browsing.choose_tab(:lists) }
   Window.focus_match("main .tag.is-picked", 0)
 }
 

@@ -113,7 +113,7 @@ pub fn find(all: Vocabulary, limit: Size = max_listed) -> List<Clash> fails TooM
   prove every example: Match {
     if collide(all, :chain, example) { proposed.has_or_is_full(:chain, example.commands()) }
   } by {
-    chain_is_findable(all, example, Places { whole: index, first: index, second: index })
+    chain_is_findable(all, example, ChainIndexes { whole: index, first: index, second: index })
   }
 
   prove every example: Match {
@@ -250,20 +250,21 @@ fn search_chains(edit proposed: Proposals, all: Vocabulary, id: Id, own: Index, 
     has_all_or_is_full(proposed, all, id, :chain)
   }
 
-  places = chain_places(own, others, all.commands[id].phrase.forms)
+  searches = chain_searches(own, others, all.commands[id].phrase.forms)
   prove every example: Match {
     if own.knows(all, id)
         and others.knows_all_but(all, id)
         and collides_with(all, id, :chain, example) {
-      place_of(id, example) < places.size and places[place_of(id, example)].know(all, example)
+      search_for(id, example) < searches.size
+        and searches[search_for(id, example)].know(all, example)
     }
   } by {
-    second_begins_later(all, example, Places { whole: others, first: others, second: own })
-    second_is_said_later(all, example, Places { whole: others, first: others, second: own })
+    second_begins_later(all, example, ChainIndexes { whole: others, first: others, second: own })
+    second_is_said_later(all, example, ChainIndexes { whole: others, first: others, second: own })
   }
 
-  for at, place in places {
-    invariant every done in places[..at] {
+  for at, indexes in searches {
+    invariant every done in searches[..at] {
       every example: Match {
         if done.know(all, example) { proposed.has_or_is_full(:chain, example.commands()) }
       }
@@ -272,38 +273,38 @@ fn search_chains(edit proposed: Proposals, all: Vocabulary, id: Id, own: Index, 
     search.propose(
       all,
       :chain,
-      place.whole.words,
-      [place.first.words, place.second.words],
+      indexes.whole.words,
+      [indexes.first.words, indexes.second.words],
       edit proposed,
     )
     prove every example: Match {
-      if place.know(all, example) { proposed.has_or_is_full(:chain, example.commands()) }
+      if indexes.know(all, example) { proposed.has_or_is_full(:chain, example.commands()) }
     } by {
-      chain_is_findable(all, example, place)
+      chain_is_findable(all, example, indexes)
     }
   }
 }
 
 // Where to look for each of a chain's three commands.
-data Places { whole: Index, first: Index, second: Index }
+data ChainIndexes { whole: Index, first: Index, second: Index }
 
 // The ways for one command to be in a chain: as the whole, the first part or the second.
-fn chain_places(own: Index, others: Index, forms: [Form]) -> List<Places> {
-  var places: List<Places> = [
-    Places { whole: own, first: own, second: own },
-    Places { whole: own, first: own, second: others },
-    Places { whole: own, first: others, second: own },
-    Places { whole: own, first: others, second: others },
-    Places { whole: others, first: own, second: own },
-    Places { whole: others, first: own, second: others },
+fn chain_searches(own: Index, others: Index, forms: [Form]) -> List<ChainIndexes> {
+  var searches: List<ChainIndexes> = [
+    ChainIndexes { whole: own, first: own, second: own },
+    ChainIndexes { whole: own, first: own, second: others },
+    ChainIndexes { whole: own, first: others, second: own },
+    ChainIndexes { whole: own, first: others, second: others },
+    ChainIndexes { whole: others, first: own, second: own },
+    ChainIndexes { whole: others, first: own, second: others },
   ]
 
   // This search is by far the slowest, and can usually be ruled out at a glance.
   if others.words.has_later(own.words.openings()) and forms.any(it => may_end(others.words, it)) {
-    places.push(Places { whole: others, first: others, second: own })
+    searches.push(ChainIndexes { whole: others, first: others, second: own })
   }
 
-  places
+  searches
 }
 
 // A command can only end in this form if it has each of the form's words after its beginning.

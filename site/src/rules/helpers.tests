@@ -83,7 +83,7 @@ pub fn counts(report: Report) -> Text {
 
 // The file and line that each note is about.
 pub fn lines_of(notes: [Note]) -> List<Text> {
-  notes.map(it => sources.place_text(it.file, it.line))
+  notes.map(it => sources.location_text(it.file, it.line))
 }
 
 // The commands of each clash that isn't marked as deliberate.

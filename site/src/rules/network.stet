@@ -52,8 +52,8 @@ pub data State {
   entries: List<Filling> = [],
 }
 
-// Inside a list's tree, `back` is the state to return to.
-pub data Place { state: Size, back: Size? = none }
+// How far one side of a walk has come. Inside a list's tree, `back` is the state to return to.
+pub data Cursor { state: Size, back: Size? = none }
 
 pub type Network {
   pub readonly spelling: Spelling,

@@ -3,7 +3,7 @@
 // The main search forgets how it came to a position. This one remembers just enough to tell whether
 // an example is of the sort that's wanted, so it never has to list the ways to say a command.
 import ./contexts { Id }
-import ./network { Ending, Move, Network, Place, Spelling, State, ends, entries_of, start }
+import ./network { Ending, Move, Network, Cursor, Spelling, State, ends, entries_of, start }
 import ./readings { Filling, taken }
 import ./search { Match, Note, Position, Rest, Slip, Visit, meet, takes_a_move }
 import ./sounds
@@ -214,12 +214,12 @@ fn silent_steps(here: Position, whole: Network, rival: Network) -> List<Step> {
   claim has_silent_steps(result, here, whole, rival)
 
   var steps = List<Step>()
-  for (place, entry) in search.silent_moves(whole, here.whole) {
-    steps.push(Step { to: Position { ..here, whole: place }, whole: taking(entry) })
+  for (cursor, entry) in search.silent_moves(whole, here.whole) {
+    steps.push(Step { to: Position { ..here, whole: cursor }, whole: taking(entry) })
   }
 
-  for (place, entry) in search.silent_moves(rival, here.rival) {
-    steps.push(Step { to: Position { ..here, rival: place }, rival: taking(entry) })
+  for (cursor, entry) in search.silent_moves(rival, here.rival) {
+    steps.push(Step { to: Position { ..here, rival: cursor }, rival: taking(entry) })
   }
 
   steps

@@ -1,10 +1,10 @@
 // Finds what can be said in two ways, by walking two networks in step.
 //
 // One side reads an utterance as a whole command. The other, its rival, reads it as one command or
-// as two in a row. The nearest pairs of places are visited first, so examples come out short.
+// as two in a row. The nearest positions are visited first, so examples come out short.
 import ./clash { Kind, can_meet }
 import ./contexts { Id }
-import ./network { Ending, Move, Network, Place, State, ends, route, start }
+import ./network { Ending, Move, Network, Cursor, State, ends, route, start }
 import ./proposals { Proposals }
 import ./readings { Filling, Reading }
 import ./sounds
@@ -28,7 +28,7 @@ pub fn Match.older_first(take self) -> Match {
 }
 
 // Once the rival is in its second command, `split` is the state where its first ended.
-pub data Position { whole: Place, rival: Place, split: Size? = none, may_slip: Bool }
+pub data Position { whole: Cursor, rival: Cursor, split: Size? = none, may_slip: Bool }
 
 // What a step adds to the example: an entry that filled a slot on one side, or a misheard sound.
 pub type Note = nothing | whole_entry(Filling) | rival_entry(Filling) | slip(Slip)
@@ -142,12 +142,12 @@ fn Walk.step(edit self) {
 fn Walk.step_silently(edit self, here: Position, whole: Network, rival: Network) {
   claim goes_on(old self, self) and has_silent_steps(@visits, here, whole, rival)
 
-  for (place, entry) in silent_moves(whole, here.whole) {
-    @visit(Position { ..here, whole: place }, entry.map(it => Note.whole_entry(it)) else :nothing)
+  for (cursor, entry) in silent_moves(whole, here.whole) {
+    @visit(Position { ..here, whole: cursor }, entry.map(it => Note.whole_entry(it)) else :nothing)
   }
 
-  for (place, entry) in silent_moves(rival, here.rival) {
-    @visit(Position { ..here, rival: place }, entry.map(it => Note.rival_entry(it)) else :nothing)
+  for (cursor, entry) in silent_moves(rival, here.rival) {
+    @visit(Position { ..here, rival: cursor }, entry.map(it => Note.rival_entry(it)) else :nothing)
   }
 }
 
@@ -191,48 +191,48 @@ fn Walk.slip(edit self, here: Position, whole: State, rival: State) {
 }
 
 // The moves that take no speech: into a slot's list, or back out of it with an entry.
-pub fn silent_moves(network: Network, place: Place) -> List<(Place, Filling?)> {
+pub fn silent_moves(network: Network, cursor: Cursor) -> List<(Cursor, Filling?)> {
   claim every move: Move {
-    if network.after_silent(place, move) is some(to) {
+    if network.after_silent(cursor, move) is some(to) {
       any found in result { found.0 == to and found.1 == move.entry() }
     }
   }
 
-  state = network.states[place.state]
-  var moves = List<(Place, Filling?)>()
+  state = network.states[cursor.state]
+  var moves = List<(Cursor, Filling?)>()
   for name, after in state.slots {
-    moves.push((Place { state: network.list_starts[name], back: after }, none))
+    moves.push((Cursor { state: network.list_starts[name], back: after }, none))
   }
 
-  if place.back is some(back) {
-    for entry in state.entries { moves.push((Place { state: back }, some(entry))) }
+  if cursor.back is some(back) {
+    for entry in state.entries { moves.push((Cursor { state: back }, some(entry))) }
   }
 
   prove every name, after in state.slots {
-    moves.has((Place { state: network.list_starts[name], back: after }, none))
+    moves.has((Cursor { state: network.list_starts[name], back: after }, none))
   }
 
   prove every entry in state.entries {
-    if place.back is some(back) { moves.has((Place { state: back }, some(entry))) }
+    if cursor.back is some(back) { moves.has((Cursor { state: back }, some(entry))) }
   }
 
   moves
 }
 
 pub fn origin(may_slip: Bool) -> Position {
-  Position { whole: Place { state: start }, rival: Place { state: start }, may_slip }
+  Position { whole: Cursor { state: start }, rival: Cursor { state: start }, may_slip }
 }
 
 pub fn Position.moved(self, whole: Size, rival: Size) -> Position {
   Position {
     ..self,
-    whole: Place { ..@whole, state: whole },
-    rival: Place { ..@rival, state: rival },
+    whole: Cursor { ..@whole, state: whole },
+    rival: Cursor { ..@rival, state: rival },
   }
 }
 
 pub fn Position.after_first(self) -> Position {
-  Position { ..self, rival: Place { state: start }, split: @rival.state }
+  Position { ..self, rival: Cursor { state: start }, split: @rival.state }
 }
 
 fn Walk.awaits_second(self, position: Position) -> Bool {

@@ -130,7 +130,7 @@ pub spec fn spares_stand_ins(was: Vocabulary, had: Sources, has: Sources, files:
   }
 }
 
-pub fn place_text(file: Str, line: Int?) -> Text {
+pub fn location_text(file: Str, line: Int?) -> Text {
   if line is some(number) { "{file} line {number}" } else { file }
 }
 

@@ -15,9 +15,9 @@ header p { flex: 1 1 12rem; font-size: 0.875rem }
 .reading { display: flex; align-items: center; gap: 0.6rem; margin: 0; padding: 0.1rem 0 0.1rem 0.6rem; border-left: 3px solid var(--ink) }
 .reading > div { flex: 1; min-width: 0; line-height: 1.35; overflow-wrap: anywhere }
 .entries, .effect { font-size: 0.82rem }
-.place-0 { --ink: var(--reading-0) }
-.place-1 { --ink: var(--reading-1) }
-.place-2 { --ink: var(--reading-2) }
+.ink-0 { --ink: var(--reading-0) }
+.ink-1 { --ink: var(--reading-1) }
+.ink-2 { --ink: var(--reading-2) }
 
 @media (max-width: 62rem) {
   .clash { grid-template-columns: minmax(0, 1fr); gap: 0.75rem }

@@ -31,7 +31,7 @@ pub view ClashCard(all: Vocabulary, clash: Clash, number: Str? = none, children:
         <ReadingRow
           all={all}
           reading={reading}
-          place={at}
+          ink={at}
           has_buttons={number is not none}
           shows_entries={clash.is_internal()}
         />
@@ -88,18 +88,18 @@ fn explanation(all: Vocabulary, clash: Clash) -> Text {
   "{trouble}, {contexts.describe(all.contexts, clash.situation)}."
 }
 
-// `place` gives the row the color that its reading has in the diagram. Two readings of one command
+// `ink` gives the row the color that its reading has in the diagram. Two readings of one command
 // can have the same action, so their rows show the entries too.
 pub view ReadingRow(
   all: Vocabulary,
   reading: Reading,
-  place: Size,
+  ink: Size,
   has_buttons: Bool,
   shows_entries: Bool = false,
 ) {
   command = all.commands.get(reading.command) else return
 
-  <li class="reading place-{place}">
+  <li class="reading ink-{ink}">
     <Tag label={labels.label(reading.command)}/>
     <div>
       <div class="phrase"><PhraseText phrase={command.phrase}/></div>

@@ -1,7 +1,7 @@
 // The clashes in the chosen context, a page at a time.
 import icons { Icon }
 import extra/data_table/pagination { Pagination }
-import ../place
+import ../browsing
 import ../rules/clash { Clash }
 import ../rules/contexts
 import ../rules/overview { Filter }
@@ -9,7 +9,7 @@ import ../store
 import ./clash_card { ClashCard }
 
 pub view ClashList() {
-  if place.clashes is :listed(clashes) {
+  if browsing.clashes is :listed(clashes) {
     <Listed clashes={clashes}/>
   } else {
     <div class="panel">
@@ -26,20 +26,20 @@ view Heading(title: Str) {
   <hgroup>
     <h2>{title}</h2>
     <p>
-      "{contexts.path(store.vocabulary.contexts, place.context)}: {overview.extent(store.vocabulary, place.commands)}"
+      "{contexts.path(store.vocabulary.contexts, browsing.context)}: {overview.extent(store.vocabulary, browsing.commands)}"
     </p>
   </hgroup>
 }
 
 view Listed(clashes: [Clash]) {
-  live is_deliberate = place.filter == :deliberate
+  live is_deliberate = browsing.filter == :deliberate
 
   <div class="panel">
     <header>
       <Heading title={overview.tally(store.current.open(clashes)).summary()}/>
       <Filters clashes={clashes}/>
     </header>
-    for at, clash in place.shown_clashes key clash.key() {
+    for at, clash in browsing.shown_clashes key clash.key() {
       <ClashCard all={store.vocabulary} clash={clash} number="{at + 1}">
         <button class="small" on.click={store.set_deliberate(clash.key(), not @is_deliberate)}>
           <Icon name={if @is_deliberate { icons.bell } else { icons.bell_off }}/>
@@ -47,11 +47,15 @@ view Listed(clashes: [Clash]) {
         </button>
       </ClashCard>
     }
-    if place.shown_clashes.is_empty() {
-      <div class="empty"><Icon name={icons.ear}/><p>{nothing_under(place.filter)}</p></div>
+    if browsing.shown_clashes.is_empty() {
+      <div class="empty"><Icon name={icons.ear}/><p>{nothing_under(browsing.filter)}</p></div>
     }
-    if place.page_count > 1 {
-      <Pagination page={place.page} page_count={place.page_count} on.change={place.turn_to(value)}/>
+    if browsing.page_count > 1 {
+      <Pagination
+        page={browsing.page}
+        page_count={browsing.page_count}
+        on.change={browsing.turn_to(value)}
+      />
     }
   </div>
 }
@@ -59,7 +63,7 @@ view Listed(clashes: [Clash]) {
 view Filters(clashes: [Clash]) {
   <div class="segmented" role="group" aria-label="Show">
     for filter in Filter.all {
-      <button aria-pressed={place.filter == filter} on.click={place.choose_filter(filter)}>
+      <button aria-pressed={browsing.filter == filter} on.click={browsing.choose_filter(filter)}>
         "{filter.label} "
         <span class="muted">"{overview.filtered(store.current, clashes, filter).size}"</span>
       </button>

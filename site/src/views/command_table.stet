@@ -1,7 +1,7 @@
 // The commands in the chosen context, to search and sort.
 import fields
 import extra/data_table
-import ../place
+import ../browsing
 import ../rules/contexts { Id }
 import ../rules/labels
 import ../rules/overview { Tally }
@@ -38,21 +38,21 @@ pub view CommandTable() {
     rows(),
     row => row.label,
     @columns,
-    place.query,
-    on.query: place.show_query(value),
+    browsing.query,
+    on.query: browsing.show_query(value),
   )
 
   task count_pages {
     restart on @table.page_count
 
-    place.set_command_pages(@table.page_count)
+    browsing.set_command_pages(@table.page_count)
   }
 
   <div class="panel">
     <header>
       <hgroup>
-        <h2>{contexts.path(store.vocabulary.contexts, place.context)}</h2>
-        <p>{overview.extent(store.vocabulary, place.commands)}</p>
+        <h2>{contexts.path(store.vocabulary.contexts, browsing.context)}</h2>
+        <p>{overview.extent(store.vocabulary, browsing.commands)}</p>
       </hgroup>
       <data_table.Search table={@table} label="Search commands"/>
     </header>
@@ -75,7 +75,7 @@ fn rows() -> List<Row> {
     :too_many => none
   }
 
-  place.commands.map(id => {
+  browsing.commands.map(id => {
     command = all.commands[id]
     tally = if tallies is some(counted) { some(counted.get(id) else Tally {}) } else { none }
     Row {

@@ -1,7 +1,7 @@
 // Adds or changes a context, and says which others it would take turns with.
 import widgets/combobox { Combobox }
+import ../browsing
 import ../dialogs
-import ../place
 import ../rules/contexts { Context, Id, everywhere }
 import ../store
 import ./form { ContextField, FormDialog }
@@ -27,7 +27,7 @@ pub view ContextEditor(id: Id?, original: Context) {
 
   fn save() {
     (saved_id, finished) = (id, copy @context)
-    place.choose_context(
+    browsing.choose_context(
       store.change_vocabulary(
         "Saved the context.",
         (edit all) => all.save_context(saved_id, finished),

@@ -3,8 +3,8 @@ import icons { Icon }
 import extra/tree_view
 import extra/viewers/trees
 import ../actions
+import ../browsing
 import ../dialogs
-import ../place
 import ../rules/contexts { Id, everywhere }
 import ../rules/labels
 import ../rules/overview
@@ -19,9 +19,9 @@ pub view ContextTree() {
   )
   live tree = tree_view.tree(
     @outline,
-    selected: "{place.context}",
+    selected: "{browsing.context}",
     selects_branches: true,
-    on.select: place.choose_context(id_of(value)),
+    on.select: browsing.choose_context(id_of(value)),
   )
 
   <aside aria-label="Contexts">
@@ -31,8 +31,8 @@ pub view ContextTree() {
         class="ghost icon small"
         aria-label="Edit context"
         data-tip="Edit the chosen context"
-        disabled={place.context == everywhere}
-        on.click={dialogs.edit_context(place.context)}
+        disabled={browsing.context == everywhere}
+        on.click={dialogs.edit_context(browsing.context)}
       >
         <Icon name={icons.pencil}/>
       </button>

@@ -129,7 +129,7 @@ view Notes(title: Str, notes: [Note], ...section) {
       <ul class="notes">
         for at, note in notes key at {
           <li>
-            <span class="muted">{sources.place_text(note.file, note.line)}</span>" "
+            <span class="muted">{sources.location_text(note.file, note.line)}</span>" "
             <span>
               if note.subject.is_empty() {
                 <strong>"The whole file."</strong>

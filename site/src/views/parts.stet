@@ -30,7 +30,7 @@ pub view ActionText(action: Str) {
 // The file and line that a command came from or stands for.
 pub view SourceText(all: Vocabulary, id: Id) {
   if store.current.sources.line_of(all, id) is some(source) {
-    <small class="source muted">{sources.place_text(source.file, source.line)}</small>
+    <small class="source muted">{sources.location_text(source.file, source.line)}</small>
   }
 }
 

@@ -1,13 +1,13 @@
 // Adds many commands at once. Lines that can't be read stay in the box, to be mended.
+import ../browsing
 import ../dialogs
-import ../place
 import ../rules/pasting { Outcome }
 import ../store
 import ./form { ContextField, FormDialog }
 
 pub view PasteDialog() {
   var lines = ""
-  var context = place.context
+  var context = browsing.context
   var outcome = Outcome {}
   var problem = ""
 

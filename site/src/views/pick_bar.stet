@@ -1,8 +1,8 @@
 // The bar along the bottom, which echoes a label as it's spelled and offers what its row can do.
 import widgets/shortcuts { KeyCaps }
 import ../actions
+import ../browsing
 import ../picking { Pick }
-import ../place
 import ../rules/contexts
 import ../rules/labels
 import ../store
@@ -38,13 +38,13 @@ fn describe(row: Pick) -> Text {
     :command(id) => all.commands[id].phrase.text()
     :context(id) => contexts.path(all.contexts, id)
     :list(id) => "\{{all.list_name(id) else ""}}"
-    :clash(key) => place.shown_clashes.first_where(it => it.key() == key)?.whole.said() else ""
+    :clash(key) => browsing.shown_clashes.first_where(it => it.key() == key)?.whole.said() else ""
     :spare_word(word) => word
     :file(name) => name
   }
 }
 
 fn example() -> Text {
-  label = labels.label((place.shown_clashes.first() else return "").whole.command)
+  label = labels.label((browsing.shown_clashes.first() else return "").whole.command)
   ", as in “{labels.spelled(store.vocabulary, label) else return ""}” for “{label}”"
 }

@@ -1,7 +1,7 @@
 // Shows what saying something would do.
 import icons { Icon }
 import extra/data_table/pagination { Pagination }
-import ../place
+import ../browsing
 import ../rules/clashes { Index }
 import ../rules/contexts
 import ../rules/hearing { Hearing }
@@ -50,15 +50,15 @@ pub view TryPhrase() {
 }
 
 fn scope() -> Text {
-  if place.context == contexts.everywhere {
+  if browsing.context == contexts.everywhere {
     return "It’s tried against all your commands. Choose a context to narrow that."
   }
 
-  "It’s tried against every command that can be active in {contexts.path(store.vocabulary.contexts, place.context)}."
+  "It’s tried against every command that can be active in {contexts.path(store.vocabulary.contexts, browsing.context)}."
 }
 
 fn try_out(typed: Str, index: Index) -> Outcome {
-  :heard(hearing.hear(store.vocabulary, words.split(typed), place.context, index) catch e {
+  :heard(hearing.hear(store.vocabulary, words.split(typed), browsing.context, index) catch e {
     return :refused(match e {
       Refusal(refused) => refused.message
       TooMany(_) =>
@@ -115,7 +115,7 @@ view HearingCard(hearing: Hearing, shows_entries: Bool) {
         <ReadingRow
           all={store.vocabulary}
           reading={reading}
-          place={if hearing.kind == :two_in_a_row { at + 1 } else { 0 }}
+          ink={if hearing.kind == :two_in_a_row { at + 1 } else { 0 }}
           has_buttons
           shows_entries={shows_entries}
         />

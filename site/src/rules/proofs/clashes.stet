@@ -23,20 +23,20 @@ proof fn duplicate_is_findable(all: Vocabulary, example: Match, whole: Index, ri
   }
 }
 
-spec fn Places.know(self, all: Vocabulary, example: Match) -> Bool {
+spec fn ChainIndexes.know(self, all: Vocabulary, example: Match) -> Bool {
   collide(all, :chain, example)
     and @whole.knows(all, example.whole.command)
     and @first.knows(all, example.parts[0].command)
     and @second.knows(all, example.parts[1].command)
 }
 
-proof fn chain_is_findable(all: Vocabulary, example: Match, places: Places) {
-  claim if places.know(all, example) {
-    is_findable(places.whole.words, [places.first.words, places.second.words], false, example)
+proof fn chain_is_findable(all: Vocabulary, example: Match, indexes: ChainIndexes) {
+  claim if indexes.know(all, example) {
+    is_findable(indexes.whole.words, [indexes.first.words, indexes.second.words], false, example)
   } by {
-    has_route(places.whole, all, example.whole)
-    has_route(places.first, all, example.parts[0])
-    has_route(places.second, all, example.parts[1])
+    has_route(indexes.whole, all, example.whole)
+    has_route(indexes.first, all, example.parts[0])
+    has_route(indexes.second, all, example.parts[1])
 
     // The whole's words are the first part's, and then the second's.
     parts_join(example.parts[0].words(), ' ', example.parts[1].words())
@@ -87,26 +87,26 @@ proof fn turning_changes_nothing(all: Vocabulary, id: Id, kind: Kind, example: M
   }
 }
 
-// Which of `chain_places` has this example.
-spec fn place_of(id: Id, example: Match) -> Size {
+// Which of `chain_searches` has this example.
+spec fn search_for(id: Id, example: Match) -> Size {
   [first, second] = example.parts[..] else return 0
   (early, late) = (Int(first.command != id), Int(second.command != id))
   if example.whole.command == id { 2 * early + late } else { 4 + 2 * early + late }
 }
 
 // The second part's first word is one that the whole command has after its beginning.
-proof fn second_begins_later(all: Vocabulary, example: Match, places: Places) {
-  claim if places.know(all, example) {
+proof fn second_begins_later(all: Vocabulary, example: Match, indexes: ChainIndexes) {
+  claim if indexes.know(all, example) {
     any word: Text {
-      places.second.words.can_open_with(word) and places.whole.words.says_later(word)
+      indexes.second.words.can_open_with(word) and indexes.whole.words.says_later(word)
     }
   } by {
-    chain_is_findable(all, example, places)
-    has_route(places.first, all, example.parts[0])
-    has_route(places.second, all, example.parts[1])
-    has_opening(places.second.words, example.parts[1])
+    chain_is_findable(all, example, indexes)
+    has_route(indexes.first, all, example.parts[0])
+    has_route(indexes.second, all, example.parts[1])
+    has_opening(indexes.second.words, example.parts[1])
     has_later_word(
-      places.whole.words,
+      indexes.whole.words,
       example.whole,
       Spelling.words.of(example.parts[0].pieces).size,
     )
@@ -122,24 +122,24 @@ spec fn is_said_later(commands: Network, form: [Token]) -> Bool {
 }
 
 // The whole command has each of the second part's plain words after its beginning too.
-proof fn second_is_said_later(all: Vocabulary, example: Match, places: Places) {
-  claim if places.know(all, example) {
-    is_said_later(places.whole.words, example.parts[1].form)
+proof fn second_is_said_later(all: Vocabulary, example: Match, indexes: ChainIndexes) {
+  claim if indexes.know(all, example) {
+    is_said_later(indexes.whole.words, example.parts[1].form)
   } by {
-    chain_is_findable(all, example, places)
-    has_route(places.whole, all, example.whole)
-    has_route(places.second, all, example.parts[1])
+    chain_is_findable(all, example, indexes)
+    has_route(indexes.whole, all, example.whole)
+    has_route(indexes.second, all, example.parts[1])
     lead = Spelling.words.of(example.parts[0].pieces).size
     prove every at, symbol in Spelling.words.of(example.parts[1].pieces) {
-      places.whole.words.says_later(symbol)
+      indexes.whole.words.says_later(symbol)
     } by {
-      has_later_word(places.whole.words, example.whole, lead + at)
+      has_later_word(indexes.whole.words, example.whole, lead + at)
     }
 
     second = example.parts[1]
     prove every at, token in second.form {
       if token is :word(word) {
-        any symbol in Spelling.words.symbols(word) { places.whole.words.says_later(symbol) }
+        any symbol in Spelling.words.symbols(word) { indexes.whole.words.says_later(symbol) }
       }
     } by {
       symbols = Spelling.words.symbols(second.pieces[at])

@@ -95,7 +95,7 @@ spec fn Quest.can_follow(self, plan: Plan) -> Bool {
     and meet(@heard(plan.future().whole), @heard(plan.future().rival), here.may_slip)
     and (here.split is not some(split) or ends(@rivals[0].states, split, @commands[1]))
     and if @awaits_second(here) {
-      plan.later.leads(@rivals[1], Place { state: start }, @commands[2])
+      plan.later.leads(@rivals[1], Cursor { state: start }, @commands[2])
     } else {
       plan.later.moves.is_empty() and plan.later.symbols.is_empty()
     }
@@ -143,8 +143,8 @@ spec fn Quest.step(self, plan: Plan) -> Step {
   turn = @turn(plan)
   Step {
     to: Position {
-      whole: if turn.whole { plan.whole.place(@whole, here.whole) } else { here.whole },
-      rival: if turn.rival { plan.rival.place(@rival_at(here), here.rival) } else { here.rival },
+      whole: if turn.whole { plan.whole.cursor(@whole, here.whole) } else { here.whole },
+      rival: if turn.rival { plan.rival.cursor(@rival_at(here), here.rival) } else { here.rival },
       split: here.split,
       may_slip: here.may_slip and not turn.slips,
     },

@@ -8,23 +8,23 @@ pub spec fn Move.entry(self) -> Filling? {
   if self is :leave(filling) { some(filling) } else { none }
 }
 
-pub spec fn Network.after_silent(self, from: Place, move: Move) -> Place? {
+pub spec fn Network.after_silent(self, from: Cursor, move: Move) -> Cursor? {
   state = try @states.get(from.state)
   match move {
     :enter(name) =>
-      some(Place { state: try @list_starts.get(name), back: Size(try state.slots.get(name)) })
-    :leave(filling) if state.entries.has(filling) => some(Place { state: try from.back })
+      some(Cursor { state: try @list_starts.get(name), back: Size(try state.slots.get(name)) })
+    :leave(filling) if state.entries.has(filling) => some(Cursor { state: try from.back })
     else => none
   }
 }
 
-pub spec fn Network.after_spoken(self, from: Place, symbol: Str) -> Place? {
-  Place { ..from, state: try (try @states.get(from.state)).next.get(symbol) }
+pub spec fn Network.after_spoken(self, from: Cursor, symbol: Str) -> Cursor? {
+  Cursor { ..from, state: try (try @states.get(from.state)).next.get(symbol) }
 }
 
 // Making these moves says just these symbols, and ends the command. No state on the way belongs to
 // another command alone.
-pub spec fn Network.leads(self, from: Place, moves: [Move], symbols: [Text], id: Id) -> Bool {
+pub spec fn Network.leads(self, from: Cursor, moves: [Move], symbols: [Text], id: Id) -> Bool {
   decreases moves.size
 
   if not is_open(@states, from.state, :only(id)) { return false }
@@ -68,7 +68,7 @@ pub proof fn takes_its_entries(spelling: Spelling, form: [Token], pieces: [Text]
 
 pub spec fn Network.can_say(self, reading: Reading) -> Bool {
   moves = route(@spelling, reading.form, reading.pieces)
-  @leads(Place { state: start }, moves, @spelling.of(reading.pieces), reading.command)
+  @leads(Cursor { state: start }, moves, @spelling.of(reading.pieces), reading.command)
 }
 
 pub proof fn says_what_it_knows(network: Network, all: Vocabulary, reading: Reading) {
@@ -125,9 +125,9 @@ proof fn form_leads(
   require is_open(network.states, start, :several), form.size == pieces.size
   require every at, token in form { fills(network, token, pieces[at]) }
   require follow_form(network.spelling, network.states, form, id) is some(to)
-    and network.leads(Place { state: to }, moves, symbols, id)
+    and network.leads(Cursor { state: to }, moves, symbols, id)
   claim network.leads(
-    Place { state: start },
+    Cursor { state: start },
     route(network.spelling, form, pieces) + moves,
     network.spelling.of(pieces) + symbols,
     id,
@@ -140,7 +140,7 @@ proof fn form_leads(
   if form[last] is :slot(name) {
     slot_leads(network, from, name, pieces[last], id, moves, symbols)
   } else {
-    path_leads(network, Place { state: from }, said, :only(id), id, moves, symbols)
+    path_leads(network, Cursor { state: from }, said, :only(id), id, moves, symbols)
   }
 
   form_leads(
@@ -164,15 +164,15 @@ proof fn slot_leads(
 ) {
   require is_open(network.states, from, :only(id)), fills(network, :slot(name), piece)
   require after_slot(network.states, from, name, :only(id)) is some(to)
-    and network.leads(Place { state: to }, moves, symbols, id)
+    and network.leads(Cursor { state: to }, moves, symbols, id)
   claim network.leads(
-    Place { state: from },
+    Cursor { state: from },
     moves_for(network.spelling, :slot(name), piece) + moves,
     network.spelling.symbols(piece) + symbols,
     id,
   )
 
-  inside = network.after_silent(Place { state: from }, :enter(name)) else Place { state: start }
+  inside = network.after_silent(Cursor { state: from }, :enter(name)) else Cursor { state: start }
   said = network.spelling.symbols(piece)
   back = Move.leave(Filling { list: name, entry: piece })
   path_leads(network, inside, said, :several, id, [back] + moves, symbols)
@@ -180,7 +180,7 @@ proof fn slot_leads(
 
 proof fn path_leads(
   network: Network,
-  from: Place,
+  from: Cursor,
   path: [Text],
   owner: Owner,
   id: Id,
@@ -190,7 +190,7 @@ proof fn path_leads(
   decreases path.size
   require owner == :several or owner == :only(id), is_open(network.states, from.state, owner)
   require follow(network.states, from.state, path, owner) is some(to)
-    and network.leads(Place { ..from, state: to }, moves, symbols, id)
+    and network.leads(Cursor { ..from, state: to }, moves, symbols, id)
   claim network.leads(from, speaking(path) + moves, path + symbols, id)
 
   if path.is_empty() { return }
@@ -244,12 +244,12 @@ pub proof fn has_later_word(network: Network, reading: Reading, at: Int) {
   claim network.says_later(said[at])
 
   moves = route(network.spelling, reading.form, reading.pieces)
-  never_returns(network, Place { state: start }, moves, said, reading.command, at)
+  never_returns(network, Cursor { state: start }, moves, said, reading.command, at)
 }
 
 proof fn never_returns(
   network: Network,
-  from: Place,
+  from: Cursor,
   moves: [Move],
   symbols: [Text],
   id: Id,

@@ -153,7 +153,7 @@ pub spec fn Rest.of(network: Network, reading: Reading) -> Rest {
 
 pub spec fn Rest.is_silent(self) -> Bool { @moves.size > 0 and @moves[0] is not :speak }
 
-pub spec fn Rest.leads(self, network: Network, from: Place, id: Id) -> Bool {
+pub spec fn Rest.leads(self, network: Network, from: Cursor, id: Id) -> Bool {
   network.leads(from, @moves, @symbols, id)
 }
 
@@ -166,27 +166,27 @@ pub spec fn Rest.next(self) -> Rest {
 }
 
 // Where its first move goes.
-pub spec fn Rest.place(self, network: Network, from: Place) -> Place {
+pub spec fn Rest.cursor(self, network: Network, from: Cursor) -> Cursor {
   if @is_silent() { return network.after_silent(from, @moves[0]) else from }
   symbol = @symbols.first() else return from
   network.after_spoken(from, symbol) else from
 }
 
-pub proof fn takes_a_move(rest: Rest, network: Network, from: Place, id: Id) {
+pub proof fn takes_a_move(rest: Rest, network: Network, from: Cursor, id: Id) {
   require rest.leads(network, from, id)
   claim network.states.get(from.state) is some(state)
     and (state.owner == :several or state.owner == :only(id))
   claim if rest.moves.is_empty() {
     rest.symbols.is_empty() and ends(network.states, from.state, id)
   } else {
-    rest.next().leads(network, rest.place(network, from), id)
+    rest.next().leads(network, rest.cursor(network, from), id)
   }
 
   claim if rest.is_silent() {
-    network.after_silent(from, rest.moves[0]) == rest.place(network, from)
+    network.after_silent(from, rest.moves[0]) == rest.cursor(network, from)
   } else if rest.moves.size > 0 {
     rest.symbols.size > 0
-      and network.after_spoken(from, rest.symbols[0]) == rest.place(network, from)
+      and network.after_spoken(from, rest.symbols[0]) == rest.cursor(network, from)
   }
 }
 
@@ -218,12 +218,12 @@ proof fn follows_first(run: Run, here: Position, whole: Rest, first: Rest, secon
   require here.split is none, whole.symbols == first.symbols + second.symbols
   require whole.leads(run.walk.whole, here.whole, run.commands[0])
   require first.leads(run.walk.rivals[0], here.rival, run.commands[1])
-  require second.leads(run.walk.rivals[1], Place { state: start }, run.commands[2])
+  require second.leads(run.walk.rivals[1], Cursor { state: start }, run.commands[2])
   claim run.found.has_or_is_full(run.walk.kind, run.commands)
 
   walk = run.walk
-  ours = whole.place(walk.whole, here.whole)
-  theirs = first.place(walk.rivals[0], here.rival)
+  ours = whole.cursor(walk.whole, here.whole)
+  theirs = first.cursor(walk.rivals[0], here.rival)
   if first.moves.is_empty() {
     follows_last(run, here.after_first(), whole, second)
   } else if whole.is_silent() {
@@ -252,8 +252,8 @@ proof fn follows_last(run: Run, here: Position, whole: Rest, rival: Rest) {
   prove is_stepped(walk.whole, walk.rivals, walk.visits, here)
   takes_a_move(whole, walk.whole, here.whole, run.commands[0])
   takes_a_move(rival, last, here.rival, run.commands[run.commands.size - 1])
-  ours = whole.place(walk.whole, here.whole)
-  theirs = rival.place(last, here.rival)
+  ours = whole.cursor(walk.whole, here.whole)
+  theirs = rival.cursor(last, here.rival)
   (a, b) = (whole.symbols, rival.symbols)
   slipped = Position { ..here, may_slip: false }
   if whole.is_silent() {

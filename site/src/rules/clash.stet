@@ -3,9 +3,9 @@ import json { Json }
 import ./contexts { Id, has_all, is_situation }
 import ./readings { Reading, are_different, is_reading }
 import ./network { Spelling }
-import ./search { Match, Slip }
 import ./sounds
 import ./vocabulary { Vocabulary, are_active, are_chainable, are_together }
+import ./walks { Match, Slip }
 
 pub type Kind = duplicate | chain | sound_alike
 pub Kind is Json

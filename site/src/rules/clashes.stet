@@ -7,9 +7,10 @@ import ./network { Network, Spelling, has_later_word, has_opening, is_spelled, s
 import ./phrase { Form, Token }
 import ./proposals { Proposals, are_distinct, are_more_than, reports }
 import ./readings { Reading, is_reading }
-import ./search { Match, is_findable }
+import ./search { is_findable }
 import ./sounds
 import ./vocabulary { Command, Vocabulary, are_together }
+import ./walks { Match }
 import ./word_lists { Entry }
 
 part proofs/clashes

@@ -5,8 +5,8 @@ import ./contexts { Id }
 import ./phrase
 import ./proposals { reports }
 import ./register { Register, are_unchanged }
-import ./search { Match }
 import ./vocabulary { Command, Vocabulary }
+import ./walks { Match }
 
 // `id` is none for a command that's new.
 pub data Draft { id: Id?, phrase: Text = "", action: Text = "", context: Id }

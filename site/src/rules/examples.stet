@@ -8,9 +8,9 @@ import ./network {
 import ./phrase { Form, Token }
 import ./quest { Quest, Wording }
 import ./readings { Reading, are_different, is_reading }
-import ./search { Match }
 import ./sounds
 import ./vocabulary { Vocabulary }
+import ./walks { Match }
 import ./word_lists { Entry }
 
 part proofs/examples

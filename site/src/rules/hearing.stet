@@ -7,9 +7,9 @@ import ./network { Spelling }
 import ./phrase { Anchors, Term, Phrase, Token }
 import ./proposals { reports }
 import ./readings { Reading, are_different, is_reading }
-import ./search { Match }
 import ./sounds
 import ./vocabulary { Command, Vocabulary, are_active, are_chainable }
+import ./walks { Match }
 
 part proofs/hearing
 

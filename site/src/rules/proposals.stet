@@ -2,8 +2,8 @@
 import ./clash { Clash, Key, Kind, is_real }
 import ./contexts { Id }
 import ./limit { TooMany }
-import ./search { Match }
 import ./vocabulary { Vocabulary }
+import ./walks { Match }
 
 pub type Proposals { pub readonly room: Int, examples: Map<Key, Match> }
   claim 0 < @room and @examples.size <= @room

@@ -3,10 +3,10 @@
 // The main search forgets how it came to a position. This one remembers just enough to tell whether
 // an example is of the sort that's wanted, so it never has to list the ways to say a command.
 import ./contexts { Id }
-import ./network { Ending, Move, Network, Cursor, Spelling, State, ends, entries_of, start }
+import ./network { Cursor, Ending, Move, Network, Spelling, State, ends, entries_of, start }
 import ./readings { Filling, taken }
-import ./search { Match, Note, Position, Rest, Slip, Visit, meet, takes_a_move }
 import ./sounds
+import ./walks { Match, Note, Position, Rest, Slip, Visit, meet, takes_a_move }
 
 part proofs/quest
 
@@ -104,7 +104,7 @@ pub fn Quest.first(self) -> Match? {
     proof keeps_enough(self, before, seen, trail, is_new)
     if not is_new { continue }
     if @example_at(trail) is some(endings) {
-      return search.trace(visits, at, endings[0], endings[1..])
+      return walks.trace(visits, at, endings[0], endings[1..])
     }
 
     spec earlier = waiting
@@ -153,7 +153,7 @@ fn Quest.successors(self, trail: Trail) -> List<(Trail, Note)> {
     }
   } by {
     takes_a_step(self, steps, plan)
-    goes_on(self, plan)
+    plan_advances(self, plan)
     prove every at, step in steps {
       if step == @step(plan) { @is_viable(found[at].0, @next(plan)) }
     }
@@ -172,7 +172,7 @@ fn Quest.origin(self) -> Trail {
 
   followed = List.filled_by(@listed.size, wording => Progress { wording })
   Trail {
-    spot: Spot { position: search.origin(may_slip: @is_by_ear()), followed },
+    spot: Spot { position: walks.origin(may_slip: @is_by_ear()), followed },
     lead: if @wants_different { Lead {} } else { none },
   }
 }
@@ -188,11 +188,11 @@ fn Quest.accepts(self, trail: Trail) -> Bool {
 fn Quest.steps(self, here: Position) -> List<Step> {
   claim @has_steps(result, here)
 
-  rival = @rivals[if here.split is none { 0 } else { @rivals.size - 1 }]
+  rival = @rivals[here.current_part(@rivals.size)]
   whole_state = @whole.states[here.whole.state]
   rival_state = rival.states[here.rival.state]
   var steps = silent_steps(here, @whole, rival)
-  if @awaits_second(here) and not rival_state.endings.is_empty() {
+  if here.awaits_second(@rivals.size) and not rival_state.endings.is_empty() {
     steps.push(Step { to: here.after_first() })
   }
 
@@ -214,11 +214,11 @@ fn silent_steps(here: Position, whole: Network, rival: Network) -> List<Step> {
   claim has_silent_steps(result, here, whole, rival)
 
   var steps = List<Step>()
-  for (cursor, entry) in search.silent_moves(whole, here.whole) {
+  for (cursor, entry) in walks.silent_moves(whole, here.whole) {
     steps.push(Step { to: Position { ..here, whole: cursor }, whole: taking(entry) })
   }
 
-  for (cursor, entry) in search.silent_moves(rival, here.rival) {
+  for (cursor, entry) in walks.silent_moves(rival, here.rival) {
     steps.push(Step { to: Position { ..here, rival: cursor }, rival: taking(entry) })
   }
 
@@ -311,11 +311,9 @@ fn Act.symbol(self) -> Text {
 
 pub fn Quest.is_by_ear(self) -> Bool { @whole.spelling == :sounds_and_words }
 
-fn Quest.awaits_second(self, here: Position) -> Bool { @rivals.size == 2 and here.split is none }
-
 // The form in which each command ends here, if they all do.
 fn Quest.endings(self, here: Position) -> List<Ending>? {
-  if @awaits_second(here) { return none }
+  if here.awaits_second(@rivals.size) { return none }
   whole = try ending(@whole, here.whole.state, @commands[0])
   last = try ending(@rivals[@rivals.size - 1], here.rival.state, @commands[@commands.size - 1])
   if @rivals.size == 1 { return [whole, last] }

@@ -1,39 +1,14 @@
-// Finds what can be said in two ways, by walking two networks in step.
-//
-// One side reads an utterance as a whole command. The other, its rival, reads it as one command or
-// as two in a row. The nearest positions are visited first, so examples come out short.
+// Finds the clashes between networks, by a breadth-first walk. The nearest positions are visited
+// first, so examples come out short.
 import ./clash { Kind, can_meet }
 import ./contexts { Id }
-import ./network { Ending, Move, Network, Cursor, State, ends, route, start }
+import ./network { Cursor, Ending, Move, Network, State, ends, start }
 import ./proposals { Proposals }
-import ./readings { Filling, Reading }
 import ./sounds
 import ./vocabulary { Vocabulary }
+import ./walks { Match, Note, Position, Rest, Slip, Visit, meet, origin, takes_a_move }
 
 part proofs/search
-
-// The same utterance, read as `whole` and as each of `parts` in turn.
-pub data Match { whole: Reading, parts: List<Reading>, slip: Slip? = none }
-
-pub spec fn Match.commands(self) -> [Id] { [@whole.command] + @parts.map(part => part.command) }
-
-// The one sound in which the two sides differ. It's empty on a side that has no sound there.
-pub data Slip { whole: Text, rival: Text }
-
-// Where one command meets one other, either could be called the whole. This picks the older.
-pub fn Match.older_first(take self) -> Match {
-  if @parts.size != 1 or @whole.command < @parts[0].command { return self }
-  slip = @slip.map(it => Slip { whole: it.rival, rival: it.whole })
-  Match { whole: @parts[0], parts: [@whole], slip }
-}
-
-// Once the rival is in its second command, `split` is the state where its first ended.
-pub data Position { whole: Cursor, rival: Cursor, split: Size? = none, may_slip: Bool }
-
-// What a step adds to the example: an entry that filled a slot on one side, or a misheard sound.
-pub type Note = nothing | whole_entry(Filling) | rival_entry(Filling) | slip(Slip)
-
-pub data Visit { position: Position, previous: Size, note: Note }
 
 type Walk {
   kind: Kind,
@@ -63,10 +38,6 @@ pub spec fn is_findable(
       and said == early.spelling.of(first.pieces) + late.spelling.of(second.pieces)
     else => false
   }
-}
-
-pub spec fn meet(a: [Text], b: [Text], may_slip: Bool) -> Bool {
-  a == b or (may_slip and sounds.are_alike(a, b))
 }
 
 // Adds the clashes of this kind to `found`, until it's full. `rivals` has the network for each of
@@ -117,19 +88,19 @@ pub fn propose(
 }
 
 fn Walk.step(edit self) {
-  claim goes_on(old self, self)
+  claim only_adds_visits(old self, self)
   claim old @visits.get(@current) is some(visit)
     and is_stepped(@whole, @rivals, @visits, visit.position)
 
   here = copy @visits[@current].position
   whole = copy @whole
-  rival = copy @rivals[if here.split is none { 0 } else { @rivals.size - 1 }]
+  rival = copy @rivals[here.current_part(@rivals.size)]
   whole_state = whole.states[here.whole.state]
   rival_state = rival.states[here.rival.state]
   if @rivals.size == 1 and is_one_command(whole_state, rival_state) { return }
 
   @step_silently(here, whole, rival)
-  if @awaits_second(here) and not rival_state.endings.is_empty() {
+  if here.awaits_second(@rivals.size) and not rival_state.endings.is_empty() {
     @visit(here.after_first(), :nothing)
   }
 
@@ -140,19 +111,19 @@ fn Walk.step(edit self) {
 }
 
 fn Walk.step_silently(edit self, here: Position, whole: Network, rival: Network) {
-  claim goes_on(old self, self) and has_silent_steps(@visits, here, whole, rival)
+  claim only_adds_visits(old self, self) and has_silent_visits(@visits, here, whole, rival)
 
-  for (cursor, entry) in silent_moves(whole, here.whole) {
+  for (cursor, entry) in walks.silent_moves(whole, here.whole) {
     @visit(Position { ..here, whole: cursor }, entry.map(it => Note.whole_entry(it)) else :nothing)
   }
 
-  for (cursor, entry) in silent_moves(rival, here.rival) {
+  for (cursor, entry) in walks.silent_moves(rival, here.rival) {
     @visit(Position { ..here, rival: cursor }, entry.map(it => Note.rival_entry(it)) else :nothing)
   }
 }
 
 fn Walk.step_together(edit self, here: Position, whole: State, rival: State) {
-  claim goes_on(old self, self) and has_shared_steps(@visits, here, whole, rival)
+  claim only_adds_visits(old self, self) and has_shared_visits(@visits, here, whole, rival)
 
   for symbol, next in whole.next {
     if rival.next.get(symbol) is some(rival_next) {
@@ -169,7 +140,7 @@ fn is_one_command(whole: State, rival: State) -> Bool {
 
 // Takes a step in which one side has a sound that's close to the other's, or a faint one by itself.
 fn Walk.slip(edit self, here: Position, whole: State, rival: State) {
-  claim goes_on(old self, self) and has_slips(@visits, here, whole, rival)
+  claim only_adds_visits(old self, self) and has_slip_visits(@visits, here, whole, rival)
 
   for sound, next in whole.next {
     for close in sounds.close_to(sound) {
@@ -190,63 +161,14 @@ fn Walk.slip(edit self, here: Position, whole: State, rival: State) {
   }
 }
 
-// The moves that take no speech: into a slot's list, or back out of it with an entry.
-pub fn silent_moves(network: Network, cursor: Cursor) -> List<(Cursor, Filling?)> {
-  claim every move: Move {
-    if network.after_silent(cursor, move) is some(to) {
-      any found in result { found.0 == to and found.1 == move.entry() }
-    }
-  }
-
-  state = network.states[cursor.state]
-  var moves = List<(Cursor, Filling?)>()
-  for name, after in state.slots {
-    moves.push((Cursor { state: network.list_starts[name], back: after }, none))
-  }
-
-  if cursor.back is some(back) {
-    for entry in state.entries { moves.push((Cursor { state: back }, some(entry))) }
-  }
-
-  prove every name, after in state.slots {
-    moves.has((Cursor { state: network.list_starts[name], back: after }, none))
-  }
-
-  prove every entry in state.entries {
-    if cursor.back is some(back) { moves.has((Cursor { state: back }, some(entry))) }
-  }
-
-  moves
-}
-
-pub fn origin(may_slip: Bool) -> Position {
-  Position { whole: Cursor { state: start }, rival: Cursor { state: start }, may_slip }
-}
-
-pub fn Position.moved(self, whole: Size, rival: Size) -> Position {
-  Position {
-    ..self,
-    whole: Cursor { ..@whole, state: whole },
-    rival: Cursor { ..@rival, state: rival },
-  }
-}
-
-pub fn Position.after_first(self) -> Position {
-  Position { ..self, rival: Cursor { state: start }, split: @rival.state }
-}
-
-fn Walk.awaits_second(self, position: Position) -> Bool {
-  @rivals.size == 2 and position.split is none
-}
-
 fn Walk.visit(edit self, position: Position, take note: Note) {
-  claim goes_on(old self, self) and has_visit(@visits, position)
+  claim only_adds_visits(old self, self) and has_visit(@visits, position)
 
   if @seen.add(position) { @visits.push(Visit { position, previous: @current, note }) }
 }
 
 fn Walk.push(edit self, position: Position, take note: Note) {
-  claim goes_on(old self, self) and has_visit(@visits, position)
+  claim only_adds_visits(old self, self) and has_visit(@visits, position)
 
   @visits.push(Visit { position, previous: @current, note })
 }
@@ -260,7 +182,7 @@ fn Walk.collect(self, all: Vocabulary, edit found: Proposals) {
 
   here = @visits[@current].position
   wholes = @whole.states[here.whole.state].endings
-  if @awaits_second(here) or wholes.is_empty() { return }
+  if here.awaits_second(@rivals.size) or wholes.is_empty() { return }
   lasts = @rivals[@rivals.size - 1].states[here.rival.state].endings
   if here.split is some(split) {
     @collect_chains(all, wholes, @rivals[0].states[split].endings, lasts, edit found)
@@ -341,39 +263,6 @@ fn Walk.offer(self, whole: Ending, parts: [Ending], edit found: Proposals) {
   commands = [whole.command] + parts.map(part => part.command)
   has_slip = @kind.is_guess() and not @visits[@current].position.may_slip
   if found.want(@kind, commands, has_slip) {
-    found.add(@kind, trace(@visits, @current, whole, parts))
+    found.add(@kind, walks.trace(@visits, @current, whole, parts))
   }
-}
-
-// Follows the visits back to the start, to learn which entries were said.
-pub fn trace(visits: [Visit], last: Size, whole: Ending, parts: [Ending]) -> Match {
-  claim result.commands() == [whole.command] + parts.map(part => part.command)
-
-  var whole_entries = Deque<Text>(), rival_entries = Deque<Text>(), at = last
-  var slip: Slip? = none
-  while at > 0 {
-    match visits[at].note {
-      :whole_entry(taken) => whole_entries.push_front(taken.entry)
-      :rival_entry(taken) => rival_entries.push_front(taken.entry)
-      :slip(misheard) => slip = misheard
-      :nothing => {}
-    }
-
-    at = visits[at].previous
-  }
-
-  Match {
-    whole: read(whole, edit whole_entries),
-    parts: parts.map(part => read(part, edit rival_entries)),
-    slip,
-  }
-}
-
-fn read(ending: Ending, edit entries: Deque<Text>) -> Reading {
-  pieces = ending.form.map(token => match token {
-    :word(word) => copy word
-    :slot(_) => entries.pop_front() else panic("each slot on a path was left with an entry")
-  })
-
-  Reading { command: ending.command, form: ending.form, pieces }
 }

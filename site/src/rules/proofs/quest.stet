@@ -54,7 +54,7 @@ spec fn nothing_left() -> Rest { Rest { moves: [], symbols: [] } }
 
 spec fn Quest.plan_for(self, example: Match) -> Plan {
   Plan {
-    position: search.origin(may_slip: @is_by_ear()),
+    position: walks.origin(may_slip: @is_by_ear()),
     whole: Rest.of(@whole, example.whole),
     rival: if example.parts.first() is some(first) {
       Rest.of(@rivals[0], first)
@@ -94,7 +94,7 @@ spec fn Quest.can_follow(self, plan: Plan) -> Bool {
     and plan.rival.leads(@rival_at(here), here.rival, rival)
     and meet(@heard(plan.future().whole), @heard(plan.future().rival), here.may_slip)
     and (here.split is not some(split) or ends(@rivals[0].states, split, @commands[1]))
-    and if @awaits_second(here) {
+    and if here.awaits_second(@rivals.size) {
       plan.later.leads(@rivals[1], Cursor { state: start }, @commands[2])
     } else {
       plan.later.moves.is_empty() and plan.later.symbols.is_empty()
@@ -106,7 +106,9 @@ spec fn Quest.is_viable(self, trail: Trail, plan: Plan) -> Bool {
 }
 
 spec fn Quest.is_done(self, plan: Plan) -> Bool {
-  not @awaits_second(plan.position) and plan.whole.moves.is_empty() and plan.rival.moves.is_empty()
+  not plan.position.awaits_second(@rivals.size)
+    and plan.whole.moves.is_empty()
+    and plan.rival.moves.is_empty()
 }
 
 // Which sides make their next move, and whether that uses up the slip.
@@ -125,7 +127,7 @@ spec fn Quest.turn(self, plan: Plan) -> Turn {
 }
 
 spec fn Quest.splits(self, plan: Plan) -> Bool {
-  @awaits_second(plan.position) and plan.rival.moves.is_empty()
+  plan.position.awaits_second(@rivals.size) and plan.rival.moves.is_empty()
 }
 
 spec fn first_act(rest: Rest) -> Act {
@@ -172,7 +174,7 @@ spec fn Quest.has_steps(self, steps: [Step], here: Position) -> Bool {
   rival = @rival_at(here).states.get(here.rival.state) else return false
   slipped = Position { ..here, may_slip: false }
   has_silent_steps(steps, here, @whole, @rival_at(here))
-    and (not @awaits_second(here)
+    and (not here.awaits_second(@rivals.size)
       or rival.endings.is_empty()
       or steps.has(Step { to: here.after_first() }))
     and has_shared_steps(steps, here, whole, rival)
@@ -247,7 +249,7 @@ proof fn takes_a_step(quest: Quest, steps: [Step], plan: Plan) {
   require quest.has_steps(steps, plan.position), quest.can_follow(plan), not quest.is_done(plan)
   claim steps.has(quest.step(plan))
 
-  goes_on(quest, plan)
+  plan_advances(quest, plan)
 }
 
 proof fn acts_first(rest: Rest) {
@@ -285,7 +287,7 @@ proof fn still_meets(quest: Quest, plan: Plan) {
     == if turn.rival and not plan.rival.is_silent() { theirs[1..] } else { theirs }
 }
 
-proof fn goes_on(quest: Quest, plan: Plan) {
+proof fn plan_advances(quest: Quest, plan: Plan) {
   require quest.can_follow(plan), not quest.is_done(plan)
 
   spec next = quest.next(plan)
@@ -362,7 +364,7 @@ proof fn none_is_served(quest: Quest, seen: Seen, plan: Plan) {
 
   // Its next step would be served too, and so on for ever, but a plan gets shorter at each.
   if quest.is_served(seen, plan) {
-    goes_on(quest, plan)
+    plan_advances(quest, plan)
     none_is_served(quest, seen, quest.next(plan))
   }
 }

@@ -6,8 +6,7 @@ spec fn has_visit(visits: [Visit], position: Position) -> Bool {
   any visit in visits { visit.position == position }
 }
 
-// Nothing has changed, except that there may be more visits.
-spec fn goes_on(was: Walk, now: Walk) -> Bool {
+spec fn only_adds_visits(was: Walk, now: Walk) -> Bool {
   now.kind == was.kind
     and identical(now.whole, was.whole)
     and identical(now.rivals, was.rivals)
@@ -30,14 +29,14 @@ spec fn is_stepped(
   rival_state = rival.states.get(here.rival.state) else return false
   if rivals.size == 1 and is_one_command(whole_state, rival_state) { return true }
   may_split = rivals.size == 2 and here.split is none and not rival_state.endings.is_empty()
-  has_silent_steps(visits, here, whole, rival)
+  has_silent_visits(visits, here, whole, rival)
     and (not may_split or has_visit(visits, here.after_first()))
-    and has_shared_steps(visits, here, whole_state, rival_state)
+    and has_shared_visits(visits, here, whole_state, rival_state)
     and (not here.may_slip
-      or has_slips(visits, Position { ..here, may_slip: false }, whole_state, rival_state))
+      or has_slip_visits(visits, Position { ..here, may_slip: false }, whole_state, rival_state))
 }
 
-spec fn has_silent_steps(visits: [Visit], here: Position, whole: Network, rival: Network) -> Bool {
+spec fn has_silent_visits(visits: [Visit], here: Position, whole: Network, rival: Network) -> Bool {
   (every move: Move {
     if whole.after_silent(here.whole, move) is some(to) {
       has_visit(visits, Position { ..here, whole: to })
@@ -50,7 +49,7 @@ spec fn has_silent_steps(visits: [Visit], here: Position, whole: Network, rival:
     }
 }
 
-spec fn has_shared_steps(visits: [Visit], here: Position, whole: State, rival: State) -> Bool {
+spec fn has_shared_visits(visits: [Visit], here: Position, whole: State, rival: State) -> Bool {
   every symbol, next in whole.next {
     if rival.next.get(symbol) is some(rival_next) {
       has_visit(visits, here.moved(next, rival_next))
@@ -58,7 +57,7 @@ spec fn has_shared_steps(visits: [Visit], here: Position, whole: State, rival: S
   }
 }
 
-spec fn has_slips(visits: [Visit], here: Position, whole: State, rival: State) -> Bool {
+spec fn has_slip_visits(visits: [Visit], here: Position, whole: State, rival: State) -> Bool {
   (every sound, next in whole.next {
     every close in sounds.close_to(sound) {
       if rival.next.get(close) is some(rival_next) {
@@ -138,55 +137,6 @@ spec fn is_finished(all: Vocabulary, walk: Walk, found: Proposals) -> Bool {
   every visit in walk.visits {
     is_stepped(walk.whole, walk.rivals, walk.visits, visit.position)
       and is_collected(all, walk.kind, walk.whole, walk.rivals, found, visit.position)
-  }
-}
-
-// What's left of one side's route.
-pub spec data Rest { moves: [Move], symbols: [Text] }
-
-pub spec fn Rest.of(network: Network, reading: Reading) -> Rest {
-  Rest {
-    moves: route(network.spelling, reading.form, reading.pieces),
-    symbols: network.spelling.of(reading.pieces),
-  }
-}
-
-pub spec fn Rest.is_silent(self) -> Bool { @moves.size > 0 and @moves[0] is not :speak }
-
-pub spec fn Rest.leads(self, network: Network, from: Cursor, id: Id) -> Bool {
-  network.leads(from, @moves, @symbols, id)
-}
-
-pub spec fn Rest.next(self) -> Rest {
-  if @moves.is_empty() { return self }
-  Rest {
-    moves: @moves[1..],
-    symbols: if @is_silent() or @symbols.is_empty() { @symbols } else { @symbols[1..] },
-  }
-}
-
-// Where its first move goes.
-pub spec fn Rest.cursor(self, network: Network, from: Cursor) -> Cursor {
-  if @is_silent() { return network.after_silent(from, @moves[0]) else from }
-  symbol = @symbols.first() else return from
-  network.after_spoken(from, symbol) else from
-}
-
-pub proof fn takes_a_move(rest: Rest, network: Network, from: Cursor, id: Id) {
-  require rest.leads(network, from, id)
-  claim network.states.get(from.state) is some(state)
-    and (state.owner == :several or state.owner == :only(id))
-  claim if rest.moves.is_empty() {
-    rest.symbols.is_empty() and ends(network.states, from.state, id)
-  } else {
-    rest.next().leads(network, rest.cursor(network, from), id)
-  }
-
-  claim if rest.is_silent() {
-    network.after_silent(from, rest.moves[0]) == rest.cursor(network, from)
-  } else if rest.moves.size > 0 {
-    rest.symbols.size > 0
-      and network.after_spoken(from, rest.symbols[0]) == rest.cursor(network, from)
   }
 }
 

@@ -2,11 +2,11 @@
 // phrases.
 import ./clash { Clash, Kind, collide, is_real }
 import ./contexts { Id }
+import ./example_search { ExampleQuery, Wording }
 import ./network {
   Network, Spelling, has_its_sounds_and_words, has_the_same_words, says_what_it_knows,
 }
 import ./phrase { Form, Token }
-import ./quest { Quest, Wording }
 import ./readings { Reading, are_different, is_reading }
 import ./sounds
 import ./vocabulary { Vocabulary }
@@ -48,7 +48,7 @@ pub fn two_readings(all: Vocabulary, id: Id, said: Str? = none) -> Match? {
   }
 
   own = Frozen.of(Network(all, [id], :words))
-  var wanted = Quest { whole: own, rivals: [own], commands: [id, id], wants_different: true }
+  var wanted = ExampleQuery { whole: own, rivals: [own], commands: [id, id], wants_different: true }
   if said is some(words) {
     wanted.listed = [Wording.of(words, words)]
     wanted.wants_listed = true
@@ -112,7 +112,7 @@ pub fn others(all: Vocabulary, known: Clash, limit: Size) -> List<Clash> {
   spelling: Spelling = if known.kind.is_guess() { :sounds_and_words } else { :words }
   commands = known.readings().map(reading => reading.command)
   networks = commands.map(id => Frozen.of(Network(all, [id], spelling)))
-  var wanted = Quest {
+  var wanted = ExampleQuery {
     whole: networks[0],
     rivals: networks[1..],
     commands,

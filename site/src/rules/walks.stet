@@ -2,7 +2,7 @@
 // One side reads an utterance as a whole command. The other, its rival, reads it as one command or
 // as two in a row, and has a network for each.
 //
-// search.stet finds every clash, and quest.stet finds one example of a given sort.
+// search.stet finds every clash, and example_search.stet finds one example of a given sort.
 import ./contexts { Id }
 import ./network { Cursor, Ending, Move, Network, ends, route, start }
 import ./readings { Filling, Reading }

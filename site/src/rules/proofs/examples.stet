@@ -1,4 +1,4 @@
-// Why each example that matters is one that a quest wants, or is ruled out at a glance.
+// Why each example that matters is one that a query wants, or is ruled out at a glance.
 part of examples
 
 proof fn has_words(own: Network, all: Vocabulary, reading: Reading) {
@@ -18,7 +18,7 @@ proof fn has_words(own: Network, all: Vocabulary, reading: Reading) {
 }
 
 // It has a network for each of the clash's commands, and wants any wording that isn't listed.
-spec fn is_about(all: Vocabulary, wanted: Quest, known: Clash) -> Bool {
+spec fn is_about(all: Vocabulary, wanted: ExampleQuery, known: Clash) -> Bool {
   spelling: Spelling = if known.kind.is_guess() { :sounds_and_words } else { :words }
   wanted.commands == known.example().commands()
     and wanted.whole.spelling == spelling
@@ -30,14 +30,14 @@ spec fn is_about(all: Vocabulary, wanted: Quest, known: Clash) -> Bool {
     and not wanted.wants_listed
 }
 
-spec fn lists(wanted: Quest, shown: [Clash], kind: Kind) -> Bool {
+spec fn lists(wanted: ExampleQuery, shown: [Clash], kind: Kind) -> Bool {
   wanted.listed.size == shown.size and every at, one in shown {
     wanted.listed[at].whole == one.whole.words().parts(' ')
       and (not kind.is_guess() or wanted.listed[at].rival == one.parts[0].words().parts(' '))
   }
 }
 
-proof fn shows_all(all: Vocabulary, wanted: Quest, shown: [Clash], known: Clash) {
+proof fn shows_all(all: Vocabulary, wanted: ExampleQuery, shown: [Clash], known: Clash) {
   require is_about(all, wanted, known), lists(wanted, shown, known.kind)
   require every example: Match { not wanted.wants(example) }
   claim show_all(all, shown, known)
@@ -50,7 +50,7 @@ proof fn shows_all(all: Vocabulary, wanted: Quest, shown: [Clash], known: Clash)
   }
 }
 
-proof fn is_shown_if_listed(wanted: Quest, shown: [Clash], kind: Kind, example: Match) {
+proof fn is_shown_if_listed(wanted: ExampleQuery, shown: [Clash], kind: Kind, example: Match) {
   require lists(wanted, shown, kind), example.parts.size == 1 or kind == :chain
   require any wording in wanted.listed { has_wording(kind, wording, example) }
   claim is_among(kind, shown, example)
@@ -71,7 +71,7 @@ spec fn has_wording(kind: Kind, wording: Wording, example: Match) -> Bool {
       or (example.parts.first() is some(other) and wording.rival == other.words().parts(' ')))
 }
 
-proof fn is_wanted_or_listed(all: Vocabulary, wanted: Quest, known: Clash, example: Match) {
+proof fn is_wanted_or_listed(all: Vocabulary, wanted: ExampleQuery, known: Clash, example: Match) {
   require is_about(all, wanted, known), is_example_of(all, known, example)
   claim wanted.wants(example)
     or any wording in wanted.listed { has_wording(known.kind, wording, example) }
@@ -90,7 +90,7 @@ proof fn are_told_by_words(a: [u8], b: [u8]) {
   parts_rejoin(b, b.parts(' '), " ")
 }
 
-proof fn misses_no_reading(all: Vocabulary, wanted: Quest, id: Id, said: Str) {
+proof fn misses_no_reading(all: Vocabulary, wanted: ExampleQuery, id: Id, said: Str) {
   require wanted.commands == [id, id], wanted.wants_different
   require wanted.whole.spelling == :words, wanted.whole.knows(all, id)
   require identical(wanted.rivals[0], wanted.whole)

@@ -1,7 +1,7 @@
 // Why the depth-first walk misses nothing. A plan is the rest of some wanted example. Whenever the
-// walk leaves a trail from which a plan could be carried out, it keeps one for the plan's next
-// step.
-part of quest
+// walk leaves a partial example from which a plan could be carried out, it keeps one for the plan's
+// next step.
+part of example_search
 
 // What each side has yet to say, and the entries that it has yet to take.
 spec data Future {
@@ -33,7 +33,7 @@ spec fn evens_out(lead: Lead?, future: Future) -> Bool {
   lead is some(it) and it.whole + future.whole_entries == it.rival + future.rival_entries
 }
 
-spec fn Quest.completes(self, progress: Progress, future: Future) -> Bool {
+spec fn ExampleQuery.completes(self, progress: Progress, future: Future) -> Bool {
   @listed.get(progress.wording) is some(wording)
     and progress.whole <= wording.whole.size
     and progress.rival <= wording.rival.size
@@ -41,10 +41,10 @@ spec fn Quest.completes(self, progress: Progress, future: Future) -> Bool {
     and wording.rival[progress.rival..] == @words_in(future.rival)
 }
 
-// Going on from the trail in this way would give an example of the sort that's wanted.
-spec fn Quest.is_promising(self, trail: Trail, future: Future) -> Bool {
-  (any progress in trail.spot.followed { @completes(progress, future) }) == @wants_listed
-    and not evens_out(trail.lead, future)
+// Going on from here in this way would give an example of the sort that's wanted.
+spec fn ExampleQuery.is_promising(self, partial: PartialExample, future: Future) -> Bool {
+  (any progress in partial.reached.followed { @completes(progress, future) }) == @wants_listed
+    and not evens_out(partial.lead, future)
 }
 
 // `later` is the route of the rival's second command, until it begins.
@@ -52,7 +52,7 @@ spec data Plan { position: Position, whole: Rest, rival: Rest, later: Rest }
 
 spec fn nothing_left() -> Rest { Rest { moves: [], symbols: [] } }
 
-spec fn Quest.plan_for(self, example: Match) -> Plan {
+spec fn ExampleQuery.plan_for(self, example: Match) -> Plan {
   Plan {
     position: walks.origin(may_slip: @is_by_ear()),
     whole: Rest.of(@whole, example.whole),
@@ -82,12 +82,12 @@ spec fn Plan.size(self) -> Int {
   @whole.moves.size + @rival.moves.size + @later.moves.size + Int(@position.split is none)
 }
 
-spec fn Quest.rival_at(self, here: Position) -> Network {
+spec fn ExampleQuery.rival_at(self, here: Position) -> Network {
   @rivals[if here.split is none { 0 } else { @rivals.size - 1 }]
 }
 
 // Its routes lead to the ends of the commands, and what they say meets.
-spec fn Quest.can_follow(self, plan: Plan) -> Bool {
+spec fn ExampleQuery.can_follow(self, plan: Plan) -> Bool {
   here = plan.position
   rival = @commands[if here.split is none { 1 } else { @commands.size - 1 }]
   plan.whole.leads(@whole, here.whole, @commands[0])
@@ -101,11 +101,13 @@ spec fn Quest.can_follow(self, plan: Plan) -> Bool {
     }
 }
 
-spec fn Quest.is_viable(self, trail: Trail, plan: Plan) -> Bool {
-  trail.spot.position == plan.position and @can_follow(plan) and @is_promising(trail, plan.future())
+spec fn ExampleQuery.is_viable(self, partial: PartialExample, plan: Plan) -> Bool {
+  partial.reached.position == plan.position
+    and @can_follow(plan)
+    and @is_promising(partial, plan.future())
 }
 
-spec fn Quest.is_done(self, plan: Plan) -> Bool {
+spec fn ExampleQuery.is_done(self, plan: Plan) -> Bool {
   not plan.position.awaits_second(@rivals.size)
     and plan.whole.moves.is_empty()
     and plan.rival.moves.is_empty()
@@ -114,11 +116,11 @@ spec fn Quest.is_done(self, plan: Plan) -> Bool {
 // Which sides make their next move, and whether that uses up the slip.
 spec data Turn { whole: Bool = false, rival: Bool = false, slips: Bool = false }
 
-spec fn Quest.goes_alone(self, rest: Rest) -> Bool {
+spec fn ExampleQuery.goes_alone(self, rest: Rest) -> Bool {
   rest.is_silent() or (@is_by_ear() and rest.symbols.size > 0 and rest.symbols[0].starts_with(" "))
 }
 
-spec fn Quest.turn(self, plan: Plan) -> Turn {
+spec fn ExampleQuery.turn(self, plan: Plan) -> Turn {
   if @goes_alone(plan.whole) { return Turn { whole: true } }
   if @goes_alone(plan.rival) { return Turn { rival: true } }
   (a, b) = (@heard(plan.future().whole), @heard(plan.future().rival))
@@ -126,7 +128,7 @@ spec fn Quest.turn(self, plan: Plan) -> Turn {
   Turn { whole: a.size >= b.size, rival: a.size <= b.size, slips: true }
 }
 
-spec fn Quest.splits(self, plan: Plan) -> Bool {
+spec fn ExampleQuery.splits(self, plan: Plan) -> Bool {
   plan.position.awaits_second(@rivals.size) and plan.rival.moves.is_empty()
 }
 
@@ -139,7 +141,7 @@ spec fn first_act(rest: Rest) -> Act {
   }
 }
 
-spec fn Quest.step(self, plan: Plan) -> Step {
+spec fn ExampleQuery.step(self, plan: Plan) -> Step {
   here = plan.position
   if @splits(plan) { return Step { to: here.after_first() } }
   turn = @turn(plan)
@@ -155,7 +157,7 @@ spec fn Quest.step(self, plan: Plan) -> Step {
   }
 }
 
-spec fn Quest.next(self, plan: Plan) -> Plan {
+spec fn ExampleQuery.next(self, plan: Plan) -> Plan {
   position = @step(plan).to
   if @splits(plan) {
     return Plan { ..plan, position, rival: plan.later, later: nothing_left() }
@@ -169,7 +171,7 @@ spec fn Quest.next(self, plan: Plan) -> Plan {
   }
 }
 
-spec fn Quest.has_steps(self, steps: [Step], here: Position) -> Bool {
+spec fn ExampleQuery.has_steps(self, steps: [Step], here: Position) -> Bool {
   whole = @whole.states.get(here.whole.state) else return false
   rival = @rival_at(here).states.get(here.rival.state) else return false
   slipped = Position { ..here, may_slip: false }
@@ -217,15 +219,15 @@ spec fn has_lone_steps(
   here: Position,
   whole: State,
   rival: State,
-  loner: Loner,
+  kind: LoneSymbolKind,
 ) -> Bool {
   (every symbol, next in whole.next {
-    if loner.has(symbol) {
+    if kind.has(symbol) {
       steps.has(Step { to: here.moved(next, here.rival.state), whole: :says(symbol) })
     }
   })
     and every symbol, next in rival.next {
-      if loner.has(symbol) {
+      if kind.has(symbol) {
         steps.has(Step { to: here.moved(here.whole.state, next), rival: :says(symbol) })
       }
     }
@@ -245,103 +247,117 @@ spec fn has_close_steps(steps: [Step], here: Position, whole: State, rival: Stat
   }
 }
 
-proof fn takes_a_step(quest: Quest, steps: [Step], plan: Plan) {
-  require quest.has_steps(steps, plan.position), quest.can_follow(plan), not quest.is_done(plan)
-  claim steps.has(quest.step(plan))
+proof fn takes_a_step(query: ExampleQuery, steps: [Step], plan: Plan) {
+  require query.has_steps(steps, plan.position), query.can_follow(plan), not query.is_done(plan)
+  claim steps.has(query.step(plan))
 
-  plan_advances(quest, plan)
+  plan_advances(query, plan)
 }
 
 proof fn acts_first(rest: Rest) {
   claim entries_of(rest.moves) == first_act(rest).entries() + entries_of(rest.next().moves)
 }
 
-proof fn is_heard_first(quest: Quest, symbols: [Text]) {
+proof fn is_heard_first(query: ExampleQuery, symbols: [Text]) {
   require symbols.size > 0
 
-  spec is_passed = quest.is_by_ear() and symbols[0].starts_with(" ")
-  claim quest.heard(symbols)
-    == (if is_passed { [] } else { [symbols[0]] }) + quest.heard(symbols[1..])
+  spec is_passed = query.is_by_ear() and symbols[0].starts_with(" ")
+  claim query.heard(symbols)
+    == (if is_passed { [] } else { [symbols[0]] }) + query.heard(symbols[1..])
 }
 
-proof fn still_meets(quest: Quest, plan: Plan) {
-  require quest.can_follow(plan), not quest.is_done(plan)
+proof fn still_meets(query: ExampleQuery, plan: Plan) {
+  require query.can_follow(plan), not query.is_done(plan)
 
-  spec next = quest.next(plan)
+  spec next = query.next(plan)
   claim meet(
-    quest.heard(next.future().whole),
-    quest.heard(next.future().rival),
+    query.heard(next.future().whole),
+    query.heard(next.future().rival),
     next.position.may_slip,
   )
 
   (ours, theirs) = (plan.future().whole, plan.future().rival)
-  if quest.splits(plan) { return }
+  if query.splits(plan) { return }
 
   // Each side that speaks loses its first symbol, and so its first sound unless that's a word.
-  if ours.size > 0 { is_heard_first(quest, ours) }
-  if theirs.size > 0 { is_heard_first(quest, theirs) }
-  turn = quest.turn(plan)
+  if ours.size > 0 { is_heard_first(query, ours) }
+  if theirs.size > 0 { is_heard_first(query, theirs) }
+  turn = query.turn(plan)
   prove next.future().whole
     == if turn.whole and not plan.whole.is_silent() { ours[1..] } else { ours }
   prove next.future().rival
     == if turn.rival and not plan.rival.is_silent() { theirs[1..] } else { theirs }
 }
 
-proof fn plan_advances(quest: Quest, plan: Plan) {
-  require quest.can_follow(plan), not quest.is_done(plan)
+proof fn plan_advances(query: ExampleQuery, plan: Plan) {
+  require query.can_follow(plan), not query.is_done(plan)
 
-  spec next = quest.next(plan)
-  claim quest.can_follow(next)
+  spec next = query.next(plan)
+  claim query.can_follow(next)
   claim next.size() < plan.size()
-  claim identical(plan.future(), next.future().behind(quest.step(plan)))
+  claim identical(plan.future(), next.future().behind(query.step(plan)))
 
   here = plan.position
-  still_meets(quest, plan)
+  still_meets(query, plan)
   acts_first(plan.whole)
   acts_first(plan.rival)
-  takes_a_move(plan.whole, quest.whole, here.whole, quest.commands[0])
+  takes_a_move(plan.whole, query.whole, here.whole, query.commands[0])
   takes_a_move(
     plan.rival,
-    quest.rival_at(here),
+    query.rival_at(here),
     here.rival,
-    quest.commands[if here.split is none { 1 } else { quest.commands.size - 1 }],
+    query.commands[if here.split is none { 1 } else { query.commands.size - 1 }],
   )
 }
 
-spec fn Seen.has(self, trail: Trail) -> Bool {
-  @leads.get(trail.spot) is some(leads) and leads.has(trail.lead)
+spec fn Seen.has(self, partial: PartialExample) -> Bool {
+  @leads.get(partial.reached) is some(leads) and leads.has(partial.lead)
 }
 
-// The trail was added, or else it was there already, or two others were at its spot.
-spec fn was_added(was: Seen, now: Seen, trail: Trail, is_new: Bool) -> Bool {
-  (every other: Trail {
-    now.has(other) == (was.has(other) or (is_new and other == trail))
+// It was added, or else it was there already, or two others had reached as far.
+spec fn was_added(was: Seen, now: Seen, partial: PartialExample, is_new: Bool) -> Bool {
+  (every other: PartialExample {
+    now.has(other) == (was.has(other) or (is_new and other == partial))
   })
-    and (is_new or was.has(trail) or (was.leads.get(trail.spot) is some(leads) and leads.size >= 2))
+    and (is_new
+      or was.has(partial)
+      or (was.leads.get(partial.reached) is some(leads) and leads.size >= 2))
 }
 
-spec fn Quest.is_served(self, seen: Seen, plan: Plan) -> Bool {
-  any trail: Trail { seen.has(trail) and @is_viable(trail, plan) }
+spec fn ExampleQuery.is_served(self, seen: Seen, plan: Plan) -> Bool {
+  any partial: PartialExample { seen.has(partial) and @is_viable(partial, plan) }
 }
 
-spec fn Quest.is_pending(self, seen: Seen, waiting: [(Trail, Size)], plan: Plan) -> Bool {
+spec fn ExampleQuery.is_pending(
+  self,
+  seen: Seen,
+  waiting: [(PartialExample, Size)],
+  plan: Plan,
+) -> Bool {
   @is_served(seen, plan) or any one in waiting { @is_viable(one.0, plan) }
 }
 
-proof fn keeps_enough(quest: Quest, was: Seen, now: Seen, trail: Trail, is_new: Bool) {
-  require was_added(was, now, trail, is_new)
+proof fn keeps_enough(
+  query: ExampleQuery,
+  was: Seen,
+  now: Seen,
+  partial: PartialExample,
+  is_new: Bool,
+) {
+  require was_added(was, now, partial, is_new)
   claim every plan: Plan {
-    quest.is_served(now, plan) == (quest.is_served(was, plan) or quest.is_viable(trail, plan))
+    query.is_served(now, plan) == (query.is_served(was, plan) or query.is_viable(partial, plan))
   }
 
   claim if not is_new {
-    every plan: Plan { quest.is_served(now, plan) == quest.is_served(was, plan) }
+    every plan: Plan { query.is_served(now, plan) == query.is_served(was, plan) }
   }
 
-  if was.leads.get(trail.spot) is some(leads) and leads.size >= 2 {
-    (one, other) = (Trail { ..trail, lead: leads[0] }, Trail { ..trail, lead: leads[1] })
+  if was.leads.get(partial.reached) is some(leads) and leads.size >= 2 {
+    (one, other) =
+      (PartialExample { ..partial, lead: leads[0] }, PartialExample { ..partial, lead: leads[1] })
     prove every plan: Plan {
-      if quest.is_viable(trail, plan) { quest.is_served(was, plan) }
+      if query.is_viable(partial, plan) { query.is_served(was, plan) }
     } by {
       one_lead_evens_out(one.lead, other.lead, plan.future())
     }
@@ -352,19 +368,19 @@ proof fn one_lead_evens_out(a: Lead?, b: Lead?, future: Future) {
   claim if evens_out(a, future) and evens_out(b, future) { a == b }
 }
 
-proof fn none_is_served(quest: Quest, seen: Seen, plan: Plan) {
+proof fn none_is_served(query: ExampleQuery, seen: Seen, plan: Plan) {
   decreases plan.size()
   require every one: Plan {
-    if quest.is_served(seen, one) {
-      not quest.is_done(one) and quest.is_served(seen, quest.next(one))
+    if query.is_served(seen, one) {
+      not query.is_done(one) and query.is_served(seen, query.next(one))
     }
   }
 
-  claim not quest.is_served(seen, plan)
+  claim not query.is_served(seen, plan)
 
   // Its next step would be served too, and so on for ever, but a plan gets shorter at each.
-  if quest.is_served(seen, plan) {
-    plan_advances(quest, plan)
-    none_is_served(quest, seen, quest.next(plan))
+  if query.is_served(seen, plan) {
+    plan_advances(query, plan)
+    none_is_served(query, seen, query.next(plan))
   }
 }

@@ -8,7 +8,7 @@ import ./readings { Filling, taken }
 import ./sounds
 import ./walks { Match, Note, Position, Rest, Slip, Visit, meet, takes_a_move }
 
-part proofs/quest
+part proofs/example_search
 
 // The words that each side says.
 pub data Wording { whole: List<Text>, rival: List<Text> }
@@ -19,8 +19,9 @@ pub fn Wording.of(whole: Str, rival: Str) -> Wording {
   Wording { whole: Spelling.words.symbols(whole), rival: Spelling.words.symbols(rival) }
 }
 
-// The networks to walk in step, and the command that each side has to end in.
-pub data Quest {
+// The sort of example that's wanted: the networks to walk in step, the command that each side has
+// to end in, and what it has to have.
+pub data ExampleQuery {
   whole: Frozen<Network>,
   rivals: List<Frozen<Network>>,
   commands: List<Id>,
@@ -32,7 +33,7 @@ pub data Quest {
 } where 1 <= rivals.size <= 2 and commands.size == rivals.size + 1
 
 // The networks have routes for these readings, which meet, and are of the sort that's wanted.
-pub spec fn Quest.wants(self, example: Match) -> Bool {
+pub spec fn ExampleQuery.wants(self, example: Match) -> Bool {
   if example.commands() != @commands { return false }
   (whole, first, last) = (example.whole, example.parts[0], example.parts[@rivals.size - 1])
   ours = @whole.spelling.of(whole.pieces)
@@ -49,11 +50,11 @@ pub spec fn Quest.wants(self, example: Match) -> Bool {
       or (@rivals.size == 1 and taken(whole.form, whole.pieces) != taken(first.form, first.pieces)))
 }
 
-pub spec fn Quest.heard(self, symbols: [Text]) -> [Text] {
+pub spec fn ExampleQuery.heard(self, symbols: [Text]) -> [Text] {
   if @is_by_ear() { sounds.audible(symbols) } else { symbols }
 }
 
-pub spec fn Quest.words_in(self, symbols: [Text]) -> [[u8]] {
+pub spec fn ExampleQuery.words_in(self, symbols: [Text]) -> [[u8]] {
   if @is_by_ear() { sounds.written(symbols) } else { symbols.map(it => it.bytes) }
 }
 
@@ -70,24 +71,26 @@ data Lead { whole: List<Filling> = [], rival: List<Filling> = [] }
 // How many words of a listed wording each side has said.
 data Progress { wording: Size, whole: Size = 0, rival: Size = 0 }
 
-// `followed` has the listed wordings that begin with what's been said so far.
-data Spot { position: Position, followed: List<Progress> }
+// A position, and the listed wordings that begin with what was said on the way to it.
+data WordedPosition { position: Position, followed: List<Progress> }
 
-// `lead` is none once the two readings are sure to differ.
-data Trail { spot: Spot, lead: Lead? }
+// As much as matters of an example so far. `lead` is none once the two readings are sure to differ.
+data PartialExample { reached: WordedPosition, lead: Lead? }
 
 // Returns the first example of the sort that's wanted. It's the same one every time.
-pub fn Quest.first(self) -> Match? {
+pub fn ExampleQuery.first(self) -> Match? {
   claim if result is some(found) { found.commands() == @commands }
   claim if result is none {
     every example: Match { not @wants(example) }
   }
 
   origin = @origin()
-  var visits: List<Visit> = [Visit { position: origin.spot.position, previous: 0, note: :nothing }]
-  var waiting: List<(Trail, Size)> = [(origin, 0)]
+  var visits: List<Visit> = [
+    Visit { position: origin.reached.position, previous: 0, note: :nothing },
+  ]
+  var waiting: List<(PartialExample, Size)> = [(origin, 0)]
   var seen = Seen {}
-  while waiting.pop() is some((trail, at)) {
+  while waiting.pop() is some((partial, at)) {
     invariant every example: Match {
       if @wants(example) { @is_pending(seen, waiting, @plan_for(example)) }
     }
@@ -98,17 +101,17 @@ pub fn Quest.first(self) -> Match? {
       }
     }
 
-    if @wants_listed and trail.spot.followed.is_empty() { continue }
+    if @wants_listed and partial.reached.followed.is_empty() { continue }
     spec before = seen
-    is_new = seen.add(trail)
-    proof keeps_enough(self, before, seen, trail, is_new)
+    is_new = seen.add(partial)
+    proof keeps_enough(self, before, seen, partial, is_new)
     if not is_new { continue }
-    if @example_at(trail) is some(endings) {
+    if @example_at(partial) is some(endings) {
       return walks.trace(visits, at, endings[0], endings[1..])
     }
 
     spec earlier = waiting
-    successors = @successors(trail)
+    successors = @successors(partial)
     for index, (next, note) in reverse successors {
       invariant every one in earlier { waiting.has(one) }
       invariant every done in successors[index..] {
@@ -116,7 +119,7 @@ pub fn Quest.first(self) -> Match? {
       }
 
       waiting.push((next, visits.size))
-      visits.push(Visit { position: next.spot.position, previous: at, note })
+      visits.push(Visit { position: next.reached.position, previous: at, note })
     }
   }
 
@@ -127,28 +130,28 @@ pub fn Quest.first(self) -> Match? {
   none
 }
 
-// The form in which each command ends, if this trail ends in an example.
-fn Quest.example_at(self, trail: Trail) -> List<Ending>? {
+// The form in which each command ends, if this is a whole example.
+fn ExampleQuery.example_at(self, partial: PartialExample) -> List<Ending>? {
   claim if result is some(endings) { endings.map(it => it.command) == @commands }
   claim if result is none {
-    every plan: Plan { not (@is_viable(trail, plan) and @is_done(plan)) }
+    every plan: Plan { not (@is_viable(partial, plan) and @is_done(plan)) }
   }
 
-  if @accepts(trail) { @endings(trail.spot.position) } else { none }
+  if @accepts(partial) { @endings(partial.reached.position) } else { none }
 }
 
-fn Quest.successors(self, trail: Trail) -> List<(Trail, Note)> {
+fn ExampleQuery.successors(self, partial: PartialExample) -> List<(PartialExample, Note)> {
   claim every plan: Plan {
-    if @is_viable(trail, plan) and not @is_done(plan) {
+    if @is_viable(partial, plan) and not @is_done(plan) {
       any found in result { @is_viable(found.0, @next(plan)) }
     }
   }
 
-  here = trail.spot.position
+  here = partial.reached.position
   steps = @steps(here)
-  found = steps.map(step => (@after(trail, step), step.note(here)))
+  found = steps.map(step => (@after(partial, step), step.note(here)))
   prove every plan: Plan {
-    if @is_viable(trail, plan) and not @is_done(plan) {
+    if @is_viable(partial, plan) and not @is_done(plan) {
       any one in found { @is_viable(one.0, @next(plan)) }
     }
   } by {
@@ -162,7 +165,7 @@ fn Quest.successors(self, trail: Trail) -> List<(Trail, Note)> {
   found
 }
 
-fn Quest.origin(self) -> Trail {
+fn ExampleQuery.origin(self) -> PartialExample {
   claim every example: Match {
     if @wants(example) { @is_viable(result, @plan_for(example)) }
   } by {
@@ -171,21 +174,21 @@ fn Quest.origin(self) -> Trail {
   }
 
   followed = List.filled_by(@listed.size, wording => Progress { wording })
-  Trail {
-    spot: Spot { position: walks.origin(may_slip: @is_by_ear()), followed },
+  PartialExample {
+    reached: WordedPosition { position: walks.origin(may_slip: @is_by_ear()), followed },
     lead: if @wants_different { Lead {} } else { none },
   }
 }
 
 // Whether an example that ended here would be of the sort that's wanted.
-fn Quest.accepts(self, trail: Trail) -> Bool {
-  is_listed = trail.spot.followed.any(
+fn ExampleQuery.accepts(self, partial: PartialExample) -> Bool {
+  is_listed = partial.reached.followed.any(
     it => it.whole == @listed[it.wording].whole.size and it.rival == @listed[it.wording].rival.size
   )
-  is_listed == @wants_listed and not (trail.lead is some(lead) and lead.is_even())
+  is_listed == @wants_listed and not (partial.lead is some(lead) and lead.is_even())
 }
 
-fn Quest.steps(self, here: Position) -> List<Step> {
+fn ExampleQuery.steps(self, here: Position) -> List<Step> {
   claim @has_steps(result, here)
 
   rival = @rivals[here.current_part(@rivals.size)]
@@ -253,25 +256,25 @@ fn shared_steps(here: Position, whole: State, rival: State) -> List<Step> {
   steps
 }
 
-// A symbol that one side can say without the other.
-type Loner = written | faint
+// The kinds of symbol that one side can say without the other.
+type LoneSymbolKind = written | faint
 
-fn Loner.has(self, symbol: Str) -> Bool {
+fn LoneSymbolKind.has(self, symbol: Str) -> Bool {
   if self == :written { sounds.is_written(symbol) } else { sounds.is_faint(symbol) }
 }
 
-fn lone_steps(here: Position, whole: State, rival: State, loner: Loner) -> List<Step> {
-  claim has_lone_steps(result, here, whole, rival, loner)
+fn lone_steps(here: Position, whole: State, rival: State, kind: LoneSymbolKind) -> List<Step> {
+  claim has_lone_steps(result, here, whole, rival, kind)
 
   var steps = List<Step>()
   for symbol, next in whole.next {
-    if loner.has(symbol) {
+    if kind.has(symbol) {
       steps.push(Step { to: here.moved(next, here.rival.state), whole: :says(symbol) })
     }
   }
 
   for symbol, next in rival.next {
-    if loner.has(symbol) {
+    if kind.has(symbol) {
       steps.push(Step { to: here.moved(here.whole.state, next), rival: :says(symbol) })
     }
   }
@@ -309,10 +312,10 @@ fn Act.symbol(self) -> Text {
   if self is :says(symbol) { symbol } else { "" }
 }
 
-pub fn Quest.is_by_ear(self) -> Bool { @whole.spelling == :sounds_and_words }
+pub fn ExampleQuery.is_by_ear(self) -> Bool { @whole.spelling == :sounds_and_words }
 
 // The form in which each command ends here, if they all do.
-fn Quest.endings(self, here: Position) -> List<Ending>? {
+fn ExampleQuery.endings(self, here: Position) -> List<Ending>? {
   if here.awaits_second(@rivals.size) { return none }
   whole = try ending(@whole, here.whole.state, @commands[0])
   last = try ending(@rivals[@rivals.size - 1], here.rival.state, @commands[@commands.size - 1])
@@ -324,21 +327,21 @@ fn ending(network: Network, state: Size, id: Id) -> Ending? {
   network.states[state].endings.first_where(it => it.command == id)
 }
 
-fn Quest.after(self, trail: Trail, step: Step) -> Trail {
-  claim result.spot.position == step.to
+fn ExampleQuery.after(self, partial: PartialExample, step: Step) -> PartialExample {
+  claim result.reached.position == step.to
   claim every future: Future {
-    @is_promising(result, future) == @is_promising(trail, future.behind(step))
+    @is_promising(result, future) == @is_promising(partial, future.behind(step))
   }
 
-  followed = trail.spot.followed.filter_map(it => @progress_after(it, step))
-  Trail {
-    spot: Spot { position: step.to, followed },
-    lead: if trail.lead is some(lead) { lead.after(step) } else { none },
+  followed = partial.reached.followed.filter_map(it => @progress_after(it, step))
+  PartialExample {
+    reached: WordedPosition { position: step.to, followed },
+    lead: if partial.lead is some(lead) { lead.after(step) } else { none },
   }
 }
 
 // It's none if the step strays from the wording.
-fn Quest.progress_after(self, progress: Progress, step: Step) -> Progress? {
+fn ExampleQuery.progress_after(self, progress: Progress, step: Step) -> Progress? {
   claim every future: Future {
     (result is some(next) and @completes(next, future)) == @completes(progress, future.behind(step))
   }
@@ -351,7 +354,7 @@ fn Quest.progress_after(self, progress: Progress, step: Step) -> Progress? {
   }
 }
 
-fn Quest.count_after(self, words: [Text], count: Size, act: Act) -> Size? {
+fn ExampleQuery.count_after(self, words: [Text], count: Size, act: Act) -> Size? {
   spec said = @words_in(act.symbols())
   claim result
     == if said is [word] {
@@ -379,17 +382,17 @@ fn Lead.after(self, step: Step) -> Lead? {
   if whole[0] == rival[0] { Lead { whole: whole[1..], rival: rival[1..] } } else { none }
 }
 
-// A spot can be reached with very many leads, but two are enough: whatever is said from there
-// on makes up for at most one of them.
-type Seen { leads: Map<Spot, List<Lead?>> = Map() }
+// A worded position can be reached with very many leads, but two are enough: whatever is said from
+// there on makes up for at most one of them.
+type Seen { leads: Map<WordedPosition, List<Lead?>> = Map() }
   claim every _, leads in @leads { leads.size < 2 or leads[0] != leads[1] }
 
-// Returns false if there's no need to follow this trail.
-fn Seen.add(edit self, trail: Trail) -> Bool {
-  claim was_added(old self, self, trail, result)
+// Returns false if there's no need to go on from this one.
+fn Seen.add(edit self, partial: PartialExample) -> Bool {
+  claim was_added(old self, self, partial, result)
 
-  edit leads = @leads.get_or_insert(trail.spot, [])
-  if leads.size >= 2 or leads.has(trail.lead) { return false }
-  leads.push(trail.lead)
+  edit leads = @leads.get_or_insert(partial.reached, [])
+  if leads.size >= 2 or leads.has(partial.lead) { return false }
+  leads.push(partial.lead)
   true
 }

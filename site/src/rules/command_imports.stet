@@ -3,7 +3,9 @@ import ./contexts { Id, everywhere }
 import ./headers { Header, KnownHeaders, adds_only_contexts }
 import ./matching { Plan, Wanted }
 import ./report { Note, Report }
-import ./sources { CommandSource, Sources, Written, spares_commands, spares_stand_ins }
+import ./sources {
+  CommandSource, Sources, Written, spares_commands, spares_stand_ins, stands_elsewhere,
+}
 import ./stand_ins { StandIns }
 import ./talon { Block, Script }
 import ./vocabulary { Command, Vocabulary }
@@ -25,13 +27,22 @@ pub fn replace_commands(
 
   names = scripts.keys()
   var files = Map<Text, CommandFile>()
-  for name, script in scripts { files[name] = read_commands(all, name, script, edit report) }
+  for name, script in scripts {
+    invariant every done, _ in files { names.has(done) }
+
+    files[name] = read_commands(all, name, script, edit report)
+  }
 
   headers.forget_wrong_keys(edit from.contexts, all)
   var stand_ins = StandIns(all, from, names, find_staying(all, from, files))
 
   // Labels are given out a file at a time, to its contexts and then to its commands.
   for name, file in files {
+    invariant spares_commands(old all, old from, all, from, names)
+    invariant every id: Id {
+      if stand_ins.has(id) { not stands_elsewhere(old all, old from, id, names) }
+    }
+
     wanted = in_contexts(edit all, edit from.contexts, file)
     plan = matching.plan(all, from, name, wanted, edit stand_ins)
     report.tell_of_commands(all, plan)

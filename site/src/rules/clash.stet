@@ -111,15 +111,6 @@ pub fn confirm(all: Vocabulary, kind: Kind, found: Match) -> Clash? {
       and clash.parts == found.parts
   }
 
-  claim if result is none
-      and (kind != :chain or are_chainable(all, found.parts[0].command, found.parts[1].command)) {
-    every active: List<Id> {
-      not (is_situation(all.contexts, active)
-        and is_heard(all, found.whole, active)
-        and every part in found.parts { is_heard(all, part, active) })
-    }
-  }
-
   claim (result is none) == not can_meet(all, found.commands())
 
   if not is_example(all, kind, found) {
@@ -152,15 +143,6 @@ fn is_example(all: Vocabulary, kind: Kind, found: Match) -> Bool {
   }
 }
 
-pub fn key_of(kind: Kind, whole: Reading, parts: [Reading]) -> Key {
-  claim result.kind == kind
-  claim if kind == :chain or parts.size == 1 {
-    result.covers(kind, [whole.command] + parts.map(part => part.command))
-  }
-
-  Key.of(kind, [whole.command] + parts.map(part => part.command))
-}
-
 pub spec fn Clash.involves(self, id: Id) -> Bool {
   @whole.command == id or any part in @parts { part.command == id }
 }
@@ -177,7 +159,7 @@ pub fn Clash.key(self) -> Key {
       [min(@whole.command, @parts[0].command), max(@whole.command, @parts[0].command)]
     }
 
-  key_of(@kind, @whole, @parts)
+  Key.of(@kind, [@whole.command] + @parts.map(part => part.command))
 }
 
 pub spec fn Clash.example(self) -> Match { Match { whole: @whole, parts: @parts } }

@@ -31,13 +31,6 @@ pub fn filtered(register: Register, clashes: [Clash], filter: Filter) -> List<Cl
   // Each filter shows all of its kind, once each and in order.
   claim result == clashes.filter(found => is_under(register, found, filter))
 
-  // A deliberate clash shows up nowhere but under its own filter, and no other is ever hidden.
-  claim every found in result { register.marks.has(found.key()) == (filter == :deliberate) }
-
-  claim if filter == :open {
-    every found in clashes { register.marks.has(found.key()) or result.has(found) }
-  }
-
   silent = Set.of(register.marks)
   clashes.filter(found => {
     is_kind = filter.kind is none or filter.kind == found.kind

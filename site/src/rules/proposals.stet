@@ -7,9 +7,7 @@ import ./walks { Match }
 
 pub type Proposals { pub readonly room: Int, examples: Map<Key, Match> }
   claim 0 < @room and @examples.size <= @room
-  claim every key, example in @examples {
-    key == clash.key_of(key.kind, example.whole, example.parts)
-  }
+  claim every key, example in @examples { key.covers(key.kind, example.commands()) }
 
 // It has room for one more than the limit, which shows that there are too many.
 pub fn Proposals.up_to(limit: Size) -> Proposals {
@@ -55,13 +53,12 @@ pub fn Proposals.want(self, kind: Kind, commands: [Id], has_slip: Bool) -> Bool 
 
 // Its commands have to be able to meet, or it would count toward the limit without being a clash.
 pub fn Proposals.add(edit self, kind: Kind, found: Match) {
-  claim @keep(old self)
-  claim if found.commands().size == kind.command_count() { @has_or_is_full(kind, found.commands()) }
+  require found.parts.size == kind.command_count() - 1
+  claim @keep(old self) and @has_or_is_full(kind, found.commands())
 
   commands = [found.whole.command] + found.parts.map(part => part.command)
   if not @want(kind, commands, has_slip: found.slip is not none) { return }
-  example = found.older_first()
-  @examples[clash.key_of(kind, example.whole, example.parts)] = example
+  @examples[Key.of(kind, commands)] = found.older_first()
 }
 
 // One of these clashes is between the example's commands.

@@ -1,5 +1,5 @@
 // Finds the clashes in a vocabulary.
-import ./clash { Clash, Key, Kind, collide, is_real }
+import ./clash { Clash, Key, Kind, can_meet, collide, is_real }
 import ./contexts { Id, everywhere }
 import ./examples
 import ./limit { TooMany, max_listed }
@@ -95,22 +95,9 @@ pub fn find(all: Vocabulary, limit: Size = max_listed) -> List<Clash> fails TooM
   var proposed = Proposals.up_to(limit)
   search.propose(all, :duplicate, index.words, [index.words], edit proposed)
   search_inside(edit proposed, all, all.commands.keys())
-  prove every id: Id {
-    if all.commands.has(id) { has_inside_or_is_full(proposed, all, id) }
-  }
-
+  proof has_every_duplicate(all, index, proposed)
   search.propose(all, :chain, index.words, [index.words, index.words], edit proposed)
   search.propose(all, :sound_alike, index.sounds, [index.sounds], edit proposed)
-  prove every example: Match {
-    if collide(all, :duplicate, example) { proposed.has_or_is_full(:duplicate, example.commands()) }
-  } by {
-    duplicate_is_findable(all, example, index, index)
-    prove has_inside_or_is_full(proposed, all, example.whole.command)
-    prove if example.parts[0].command == example.whole.command {
-      examples.is_read_twice(all, example.whole.command, example)
-    }
-  }
-
   prove every example: Match {
     if collide(all, :chain, example) { proposed.has_or_is_full(:chain, example.commands()) }
   } by {

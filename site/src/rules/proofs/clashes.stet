@@ -23,6 +23,27 @@ proof fn duplicate_is_findable(all: Vocabulary, example: Match, whole: Index, ri
   }
 }
 
+// Two commands are found by the walk, and one that has two readings by the search inside it.
+proof fn has_every_duplicate(all: Vocabulary, index: Index, proposed: Proposals) {
+  require index.knows_all(all)
+  require every id, _ in all.commands { has_inside_or_is_full(proposed, all, id) }
+  require every wanted: Match {
+    if is_findable(index.words, [index.words], false, wanted) and can_meet(all, wanted.commands()) {
+      proposed.has_or_is_full(:duplicate, wanted.commands())
+    }
+  }
+
+  claim every example: Match {
+    if collide(all, :duplicate, example) { proposed.has_or_is_full(:duplicate, example.commands()) }
+  } by {
+    duplicate_is_findable(all, example, index, index)
+    prove has_inside_or_is_full(proposed, all, example.whole.command)
+    prove if example.parts[0].command == example.whole.command {
+      examples.is_read_twice(all, example.whole.command, example)
+    }
+  }
+}
+
 spec fn ChainIndexes.know(self, all: Vocabulary, example: Match) -> Bool {
   collide(all, :chain, example)
     and @whole.knows(all, example.whole.command)

@@ -58,6 +58,7 @@ proof fn is_shown_if_listed(wanted: ExampleQuery, shown: [Clash], kind: Kind, ex
   prove every at, one in shown {
     if has_wording(kind, wanted.listed[at], example) { are_worded_alike(kind, one, example) }
   } by {
+    // The same list of words makes the same text.
     are_told_by_words(one.whole.words(), example.whole.words())
 
     // A guess has words of its own on the other side too.

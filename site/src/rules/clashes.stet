@@ -123,7 +123,7 @@ pub fn involving(all: Vocabulary, id: Id, others: Index, limit: Size = max_liste
     every found in result { is_real(all, found) and found.involves(id) }
   }
 
-  claim if succeeds { result.size <= limit }
+  claim if succeeds { are_distinct(result) and result.size <= limit }
   claim if succeeds and others.knows_all_but(all, id) { has_all_of(all, id, result) }
   claim if fails {
     any clashes: List<Clash> {

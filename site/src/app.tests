@@ -6,6 +6,27 @@ import ./rules/vocabulary { Vocabulary }
 
 with test_tabs
 
+test "the example in README.md runs as shown" {
+  tab = open_tab("/")
+  tab.click("Start your own")
+  tab.click("Paste your commands")
+  tab.type(css("textarea"), "save: ctrl-s\nall: ctrl-a\nsave all: ctrl-k s")
+  tab.click("Add")
+  expect heading(tab) == "1 clash" and tab.texts(css(".clash .badge")) == ["Two in a row"]
+  expect tab.texts(css(".reading .tag, .reading .phrase"))
+    == ["ad", "save all", "ab", "save", "ac", "all"]
+
+  tab.click("Spare words")
+  tab.type("Words to add", "stash")
+  tab.click("Add")
+  tab.click("Clashes")
+  tab.click("Rename ad")
+  wait_for_rename()
+  expect tab.texts(css(".offer")) == ["1 stash"]
+  tab.press("1")
+  expect heading(tab) == "No clashes"
+}
+
 const nouns = """
   file tab line word block window panel buffer project branch commit symbol class method string
   comment bracket error warning result folder image table column row page link bookmark history
